@@ -1,0 +1,50 @@
+// Days and minutes as plain numbers. Every time is what the clock at home shows, so there are no
+// time zones, and a day always has 24 hours.
+import time
+
+pub const minutes_in_day = 24 * 60
+
+// Day 0 is 1 January 1970, and minute 0 is the midnight that began it. A Day reaches well past the
+// years 0 to 9999, so that a claim about every real date can also speak of the days around it.
+pub type Day = Int where -10_000_000 <= it <= 10_000_000
+pub type Minute = Int
+
+// A time of day, in minutes after midnight.
+pub type ClockTime = Int where 0 <= it < minutes_in_day
+
+pub table Weekday | label: Str {
+  monday          | "Monday"
+  tuesday         | "Tuesday"
+  wednesday       | "Wednesday"
+  thursday        | "Thursday"
+  friday          | "Friday"
+  saturday        | "Saturday"
+  sunday          | "Sunday"
+}
+
+// A stretch of time that includes `start` and stops just before `end`. So someone who gets home at
+// 4:00 can leave again at 4:00.
+pub data Span { start: Minute, end: Minute }
+
+pub fn Span.overlaps(self, other: Span) -> Bool {
+  claim result == (max(@start, other.start) < min(@end, other.end))
+
+  @start < @end and other.start < other.end and @start < other.end and other.start < @end
+}
+
+pub fn Span.day(self) -> Day { day_of(@start) }
+
+pub fn clock(hour: time.Hour, minute: time.MinuteOrSecond = 0) -> ClockTime { hour * 60 + minute }
+
+pub fn midnight(day: Day) -> Minute { day * minutes_in_day }
+
+pub fn day_of(minute: Minute) -> Day { minute.floor_div(minutes_in_day) }
+
+// Counts from 0 for a Monday. Day 0 was a Thursday.
+pub fn days_since_monday(day: Day) -> Int { (day + 3).floor_mod(7) }
+
+pub fn weekday_of(day: Day) -> Weekday { Weekday.all[days_since_monday(day)] }
+
+pub fn monday_of(day: Day) -> Day { day - days_since_monday(day) }
+
+pub fn date_of(day: Day) -> time.Date { time.Date.from_day_number(day) }

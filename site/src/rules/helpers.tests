@@ -1,0 +1,34 @@
+// Ways to write dates and rosters in the tests. Every date is in 2027 unless it says otherwise.
+import time
+import ./calendar { Day, Minute, Span, clock, midnight }
+import ./roster { Flights, Pattern, Roster }
+
+// Takes "03-09" or "2026-03-09".
+pub fn day(text: Str) -> Day {
+  date = time.Date.parse(if text.size == 5 { "2027-{text}" } else { "{text}" })
+  (date else panic("that isn't a date")).day_number()
+}
+
+// Takes "03-09 16:30".
+pub fn at(text: Str) -> Minute {
+  (date, some(hour)) = text.cut(' ') else panic("that has no time")
+  of_day = time.TimeOfDay.parse(hour) else panic("that isn't a time")
+  midnight(day(date)) + clock(of_day.hour, of_day.minute)
+}
+
+pub fn span(start: Str, end: Str) -> Span { Span { start: at(start), end: at(end) } }
+
+// He leaves at 4:30 on Tuesday 9 March, is in at 19:15 on the 23rd and is rested by the 25th. The
+// next flights out are on 30 March, 20 April and 11 May.
+pub fn two_and_one() -> Roster {
+  Roster {
+    pattern: Pattern { first_flight: day("03-09"), days_away: 14, days_home: 7 },
+    flights: Flights {
+      takes_off: clock(6),
+      minutes_before: 90,
+      lands: clock(18, 30),
+      minutes_after: 45,
+      recovery_days: 1,
+    },
+  }
+}

@@ -1,0 +1,132 @@
+// When the fly-in worker is away, and when they're home and rested.
+import time { DayNumber }
+import ./calendar { ClockTime, Day, Span, day_of, midnight, minutes_in_day }
+
+pub const max_days = 90
+pub const max_recovery_days = 7
+pub const max_airport_minutes = 12 * 60
+
+pub type DayCount = Int where 1 <= it <= max_days
+pub type RecoveryDays = Int where 0 <= it <= max_recovery_days
+pub type AirportMinutes = Int where 0 <= it <= max_airport_minutes
+
+// The usual roster, which repeats both before and after `first_flight`. The days away run from the
+// day of the flight out up to the day of the flight home, so 14 and 7 keep to one weekday.
+pub data Pattern { first_flight: DayNumber, days_away: DayCount, days_home: DayCount }
+
+pub data Flights {
+  takes_off: ClockTime,
+  minutes_before: AirportMinutes,
+  lands: ClockTime,
+  minutes_after: AirportMinutes,
+  // These are whole days, after the day of the flight home.
+  recovery_days: RecoveryDays,
+}
+
+// One spell at work, by the days of its two flights.
+pub data Stint { out: Day, back: Day } where out < back
+
+pub type Swap = moved(Stint) | given_away
+
+// Each swap is kept under the day on which its stint would usually have begun. The pattern never
+// looks at the swaps, which is why one can't shift the rest.
+pub data Roster { pattern: Pattern, flights: Flights, swaps: Map<DayNumber, Swap> = Map() }
+
+pub fn Pattern.flies_out_on(self, day: Day) -> Bool {
+  (day - @first_flight).floor_mod(@days_away + @days_home) == 0
+}
+
+pub fn Pattern.stint_from(self, day: Day) -> Stint { Stint { out: day, back: day + @days_away } }
+
+// From leaving the house to walking back in.
+pub fn Flights.time_away(self, stint: Stint) -> Span {
+  Span {
+    start: midnight(stint.out) + @takes_off - @minutes_before,
+    end: midnight(stint.back) + @lands + @minutes_after,
+  }
+}
+
+// From leaving the house to being home and rested.
+pub fn Flights.time_busy(self, stint: Stint) -> Span {
+  claim result.start == @time_away(stint).start and result.end >= @time_away(stint).end
+
+  away = @time_away(stint)
+  if @recovery_days == 0 { return away }
+  rested = midnight(stint.back) + (1 + @recovery_days) * minutes_in_day
+  Span { start: away.start, end: max(away.end, rested) }
+}
+
+// The stint that's worked in place of the usual one from this day. It's none if the pattern has no
+// flight out then, or if that stint was given away.
+pub fn Roster.stint_for(self, usual_out: DayNumber) -> Stint? {
+  if not @pattern.flies_out_on(usual_out) { return none }
+  match @swaps.get(usual_out) {
+    none => @pattern.stint_from(usual_out)
+    some(:moved(stint)) => stint
+    some(:given_away) => none
+  }
+}
+
+// What it means to be home: no stint of the whole endless roster takes up any of the time.
+pub spec fn is_home(roster: Roster, span: Span) -> Bool {
+  every usual_out: DayNumber {
+    if roster.stint_for(usual_out) is some(stint) {
+      not roster.flights.time_busy(stint).overlaps(span)
+    }
+  }
+}
+
+// The stints that take up any of this time, in no particular order.
+pub fn Roster.stints_during(self, span: Span) -> List<Stint> {
+  claim result.is_empty() == is_home(self, span)
+
+  // A usual stint that begins outside these days can't reach the span, but a moved one might.
+  first = day_of(span.start) - @pattern.days_away - @flights.recovery_days - 1
+  last = day_of(span.end) + 1
+
+  var found = List<Stint>()
+  for day in first..=last {
+    invariant found.is_empty() == every done in first..day { @stint_during(done, span) is none }
+
+    if @stint_during(day, span) is some(stint) { found.push(stint) }
+  }
+
+  for day, _ in @swaps {
+    invariant found.is_empty() == every done: DayNumber {
+      if first <= done <= last or (@swaps.has(done) and not _rest.has(done)) {
+        @stint_during(done, span) is none
+      }
+    }
+
+    if first <= day <= last { continue }
+    if @stint_during(day, span) is some(stint) { found.push(stint) }
+  }
+
+  found
+}
+
+fn Roster.stint_during(self, usual_out: DayNumber, span: Span) -> Stint? {
+  stint = try @stint_for(usual_out)
+  if @flights.time_busy(stint).overlaps(span) { stint } else { none }
+}
+
+// Swaps one stint, or with none puts it back as it usually is.
+pub fn Roster.swap(edit self, usual_out: DayNumber, swap: Swap?) {
+  claim @swaps.get(usual_out) == swap
+  claim @pattern == old @pattern and @flights == old @flights
+  claim every other: DayNumber {
+    if other != usual_out { @stint_for(other) == (old self).stint_for(other) }
+  }
+
+  // Nobody gains or loses a minute at home outside the stint's old and new dates.
+  claim every span: Span {
+    if (old self).stint_during(usual_out, span) is none and @stint_during(usual_out, span) is none {
+      is_home(self, span) == is_home(old self, span)
+    }
+  }
+
+  match swap {
+    some(made) => @swaps[usual_out] = made
+    none => _ = @swaps.swap_remove(usual_out)
+  }
+}
