@@ -1,7 +1,9 @@
 // Ways to write dates and rosters in the tests. Every date is in 2027 unless it says otherwise.
 import time
-import ./calendar { Day, Minute, Span, clock, midnight }
+import ./calendar { Day, Minute, Span, Weekday, clock, midnight }
+import ./family { Family }
 import ./roster { Flights, Pattern, Roster }
+import ./school { Hours, School }
 
 // Takes "03-09" or "2026-03-09".
 pub fn day(text: Str) -> Day {
@@ -31,4 +33,11 @@ pub fn two_and_one() -> Roster {
       recovery_days: 1,
     },
   }
+}
+
+// She leaves for school at 8:35 on weekdays, and is home at 15:10.
+pub fn example_family() -> Family {
+  hours = Hours { starts: clock(8, 45), ends: clock(15) }
+  week = Map.of(Weekday.all[..5], weekday => (weekday, hours))
+  Family { roster: two_and_one(), school: School { week, minutes_each_way: 10 } }
 }

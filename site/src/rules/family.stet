@@ -1,0 +1,33 @@
+// Whether the two of them can both be somewhere.
+import ./calendar { Span }
+import ./roster { Roster, is_home }
+import ./school { School, TripMinutes, is_out_of_school }
+
+// `extra_minutes` is added to each trip, for a family that lives out of town.
+pub data Family { roster: Roster, school: School, extra_minutes: TripMinutes = 0 }
+
+pub type Obstacle = away | recovering | at_school
+
+// The rule for a session: both are free for all of it, and for the trips there and back.
+pub spec fn can_both_go(family: Family, session: Span, minutes_each_way: TripMinutes) -> Bool {
+  trip = minutes_each_way + family.extra_minutes
+  outing = Span { start: session.start - trip, end: session.end + trip }
+  is_home(family.roster, outing) and is_out_of_school(family.school, outing)
+}
+
+// From leaving the house for a session to walking back in.
+pub fn Family.outing(self, session: Span, minutes_each_way: TripMinutes) -> Span {
+  trip = minutes_each_way + @extra_minutes
+  Span { start: session.start - trip, end: session.end + trip }
+}
+
+// What keeps them from a session, or none if they can go. Of several, it's the hardest to change.
+pub fn Family.obstacle(self, session: Span, minutes_each_way: TripMinutes) -> Obstacle? {
+  claim (result is none) == can_both_go(self, session, minutes_each_way)
+
+  outing = @outing(session, minutes_each_way)
+  stints = @roster.stints_during(outing)
+  if stints.any(stint => @roster.flights.time_away(stint).overlaps(outing)) { return :away }
+  if @school.takes_up(outing) { return :at_school }
+  if stints.is_empty() { none } else { :recovering }
+}
