@@ -1,15 +1,20 @@
 // Ways to write dates and rosters in the tests. Every date is in 2027 unless it says otherwise.
 import time
+import ./activity { Activity, Price }
 import ./calendar { Day, Minute, Span, Weekday, clock, midnight }
 import ./family { Family }
 import ./roster { Flights, Pattern, Roster }
 import ./school { Hours, School }
+import ./timetable { SessionCount, Timetable }
 
 // Takes "03-09" or "2026-03-09".
 pub fn day(text: Str) -> Day {
   date = time.Date.parse(if text.size == 5 { "2027-{text}" } else { "{text}" })
   (date else panic("that isn't a date")).day_number()
 }
+
+// Takes "03-09 03-16".
+pub fn days(text: Str) -> List<Day> { text.split(' ').list().map(word => day(word)) }
 
 // Takes "03-09 16:30".
 pub fn at(text: Str) -> Minute {
@@ -40,4 +45,23 @@ pub fn example_family() -> Family {
   hours = Hours { starts: clock(8, 45), ends: clock(15) }
   week = Map.of(Weekday.all[..5], weekday => (weekday, hours))
   Family { roster: two_and_one(), school: School { week, minutes_each_way: 10 } }
+}
+
+// From 10 to 11, in term time.
+pub fn saturdays(sessions: SessionCount) -> Timetable {
+  Timetable { weekdays: [:saturday], starts: clock(10), minutes: 60, sessions, intake: :any_week }
+}
+
+// It costs $120, and is a quarter of an hour from home.
+pub fn saturday_class(sessions: SessionCount) -> Activity {
+  Activity {
+    id: "class",
+    name: "Saturday class",
+    kind: :class,
+    venue: "The hall",
+    about: "",
+    minutes_each_way: 15,
+    timetable: saturdays(sessions),
+    price: Price { fee: 12000 },
+  }
 }
