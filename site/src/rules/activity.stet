@@ -1,7 +1,7 @@
 // A class, a club or an event, with its price and what it does about missed sessions.
 import ./calendar { ClockTime, Weekday }
 import ./school { TripMinutes }
-import ./timetable { SessionCount, Timetable }
+import ./timetable { SessionCount, Tally, Timetable }
 
 pub type Cents = Int where 0 <= it <= 1_000_000
 
@@ -39,6 +39,8 @@ pub data Activity {
   price: Price,
   policy: Policy = :no_makeups,
 }
+  // Makeups have a weekday of their own, so one can't fall on top of an ordinary session.
+  where not (policy is :makeups(makeups) and timetable.weekdays.has(makeups.weekday))
 
 pub fn Activity.makeup_limit(self) -> Int {
   if @policy is :makeups(makeups) { makeups.limit } else { 0 }
@@ -49,7 +51,7 @@ pub data Bill { fee: Cents, visits: Int, refund: Int }
 
 pub fn Bill.total(self) -> Int { @fee + @visits - @refund }
 
-pub fn Activity.bill(self, attended: Size, missed: Size) -> Bill {
+pub fn Activity.bill(self, attended: Tally, missed: Tally) -> Bill {
   claim result.fee == @price.fee and result.visits == attended * @price.each_visit
 
   // A refund is only for sessions that were missed, and nobody is ever paid to stay away.

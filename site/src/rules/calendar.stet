@@ -26,8 +26,12 @@ pub table Weekday | label: Str {
 // 4:00 can leave again at 4:00.
 pub data Span { start: Minute, end: Minute }
 
+pub spec fn takes_any_of(span: Span, from: Int, to: Int) -> Bool {
+  max(span.start, from) < min(span.end, to)
+}
+
 pub fn Span.overlaps(self, other: Span) -> Bool {
-  claim result == (max(@start, other.start) < min(@end, other.end))
+  claim result == takes_any_of(self, other.start, other.end)
 
   @start < @end and other.start < other.end and @start < other.end and other.start < @end
 }

@@ -11,8 +11,8 @@ pub type Obstacle = away | recovering | at_school
 // The rule for a session: both are free for all of it, and for the trips there and back.
 pub spec fn can_both_go(family: Family, session: Span, minutes_each_way: TripMinutes) -> Bool {
   trip = minutes_each_way + family.extra_minutes
-  outing = Span { start: session.start - trip, end: session.end + trip }
-  is_home(family.roster, outing) and is_out_of_school(family.school, outing)
+  (leave, get_back) = (session.start - trip, session.end + trip)
+  is_home(family.roster, leave, get_back) and is_out_of_school(family.school, leave, get_back)
 }
 
 // From leaving the house for a session to walking back in.

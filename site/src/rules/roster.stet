@@ -1,6 +1,6 @@
 // When the fly-in worker is away, and when they're home and rested.
 import time { DayNumber }
-import ./calendar { ClockTime, Day, Span, day_of, midnight, minutes_in_day }
+import ./calendar { ClockTime, Day, Span, day_of, midnight, minutes_in_day, takes_any_of }
 
 pub const max_days = 90
 pub const max_recovery_days = 7
@@ -68,17 +68,17 @@ pub fn Roster.stint_for(self, usual_out: DayNumber) -> Stint? {
 }
 
 // What it means to be home: no stint of the whole endless roster takes up any of the time.
-pub spec fn is_home(roster: Roster, span: Span) -> Bool {
+pub spec fn is_home(roster: Roster, from: Int, to: Int) -> Bool {
   every usual_out: DayNumber {
     if roster.stint_for(usual_out) is some(stint) {
-      not roster.flights.time_busy(stint).overlaps(span)
+      not takes_any_of(roster.flights.time_busy(stint), from, to)
     }
   }
 }
 
 // The stints that take up any of this time, in no particular order.
 pub fn Roster.stints_during(self, span: Span) -> List<Stint> {
-  claim result.is_empty() == is_home(self, span)
+  claim result.is_empty() == is_home(self, span.start, span.end)
 
   // A usual stint that begins outside these days can't reach the span, but a moved one might.
   first = day_of(span.start) - @pattern.days_away - @flights.recovery_days - 1
@@ -121,7 +121,7 @@ pub fn Roster.swap(edit self, usual_out: DayNumber, swap: Swap?) {
   // Nobody gains or loses a minute at home outside the stint's old and new dates.
   claim every span: Span {
     if (old self).stint_during(usual_out, span) is none and @stint_during(usual_out, span) is none {
-      is_home(self, span) == is_home(old self, span)
+      is_home(self, span.start, span.end) == is_home(old self, span.start, span.end)
     }
   }
 

@@ -1,6 +1,6 @@
 // When the child is at school, or on the way there or back.
 import time { DayNumber }
-import ./calendar { ClockTime, Span, Weekday, day_of, midnight, weekday_of }
+import ./calendar { ClockTime, Span, Weekday, day_of, midnight, takes_any_of, weekday_of }
 import ./terms
 
 pub const max_trip_minutes = 120
@@ -22,14 +22,14 @@ pub fn School.time_busy(self, day: DayNumber) -> Span? {
 }
 
 // What it means to be out of school: no school day of any year takes up any of the time.
-pub spec fn is_out_of_school(school: School, span: Span) -> Bool {
+pub spec fn is_out_of_school(school: School, from: Int, to: Int) -> Bool {
   every day: DayNumber {
-    if school.time_busy(day) is some(busy) { not busy.overlaps(span) }
+    if school.time_busy(day) is some(busy) { not takes_any_of(busy, from, to) }
   }
 }
 
 pub fn School.takes_up(self, span: Span) -> Bool {
-  claim result == not is_out_of_school(self, span)
+  claim result == not is_out_of_school(self, span.start, span.end)
 
   // The trip to or from school could cross midnight, so the days on each side count too.
   first = day_of(span.start) - 1

@@ -9,7 +9,10 @@ pub type Intake =
   | week_of_month(Int)
   | holidays
 
-pub type SessionCount = Int where 1 <= it <= 52
+const max_sessions = 52
+
+pub type SessionCount = Int where 1 <= it <= max_sessions
+pub type Tally = Int where 0 <= it <= max_sessions
 
 pub data Timetable {
   // A course always starts on the first of these.

@@ -1,0 +1,104 @@
+// How one activity would go for a family, from one start date.
+import ./activity { Activity, Bill }
+import ./calendar { Day, Span, weekday_of }
+import ./family { Family, Obstacle, can_both_go }
+
+pub data Session { time: Span, is_compulsory: Bool, obstacle: Obstacle?, makeup: Span? = none }
+
+pub data Enrolment { start: Day, sessions: List<Session>, bill: Bill }
+
+pub fn Session.is_shared(self) -> Bool { @obstacle is none or @makeup is not none }
+
+// A makeup counts as a session shared.
+pub fn Enrolment.shared(self) -> Size { @sessions.count(session => session.is_shared()) }
+
+pub fn Enrolment.makeups(self) -> Size { @sessions.count(session => session.makeup is not none) }
+
+pub fn Enrolment.misses_compulsory(self) -> Bool {
+  @sessions.any(session => session.is_compulsory and session.obstacle is not none)
+}
+
+pub fn Enrolment.is_possible(self) -> Bool { not @misses_compulsory() and @shared() > 0 }
+
+// It's rounded to the nearest cent, and is none if there's no session to share the cost over.
+pub fn Enrolment.cost_per_session(self) -> Int? {
+  shared = @shared()
+  if shared == 0 { return none }
+  (@bill.total() + shared / 2) / shared
+}
+
+// Each session is marked as missed exactly when they can't both go, and the compulsory ones come
+// first.
+pub spec fn is_marked_truly(sessions: [Session], activity: Activity, family: Family) -> Bool {
+  every i, session in sessions {
+    session.is_compulsory == (i < activity.compulsory)
+      and (session.obstacle is none) == can_both_go(family, session.time, activity.minutes_each_way)
+  }
+}
+
+// A makeup is for a session that was missed and needn't have been attended. It comes in the weeks
+// that the policy allows, and they can both go to it.
+spec fn is_fair_makeup(makeup: Span, missed: Session, activity: Activity, family: Family) -> Bool {
+  activity.policy is :makeups(makeups)
+    and missed.obstacle is not none
+    and not missed.is_compulsory
+    and missed.time.day() < makeup.day() <= missed.time.day() + 7 * makeups.within_weeks
+    and can_both_go(family, makeup, activity.minutes_each_way)
+}
+
+pub spec fn has_fair_makeups(sessions: [Session], activity: Activity, family: Family) -> Bool {
+  sessions.count(session => session.makeup is not none) <= activity.makeup_limit()
+    and every i, session in sessions {
+      if session.makeup is some(makeup) {
+        is_fair_makeup(makeup, session, activity, family)
+          // No makeup is counted twice.
+          and every j in 0..i {
+            if sessions[j].makeup is some(earlier) { earlier.day() < makeup.day() }
+          }
+      }
+    }
+}
+
+pub fn enrol(activity: Activity, family: Family, start: Day) -> Enrolment {
+  claim result.start == start and result.sessions.size == activity.timetable.sessions
+  claim is_marked_truly(result.sessions, activity, family)
+  claim has_fair_makeups(result.sessions, activity, family)
+  claim result.bill == activity.bill(result.shared(), result.sessions.size - result.shared())
+
+  // Each missed session takes the first makeup that's left, which leaves the most for later ones.
+  var sessions = List<Session>(), makeups_left = activity.makeup_limit(), last_makeup = start
+  for i, time in activity.timetable.sessions_from(start) {
+    invariant has_fair_makeups(sessions, activity, family)
+    invariant makeups_left == activity.makeup_limit() - sessions.count(it => it.makeup is not none)
+    invariant sessions.all(it => if it.makeup is some(made) { made.day() <= last_makeup })
+
+    obstacle = family.obstacle(time, activity.minutes_each_way)
+    var session = Session { time, is_compulsory: i < activity.compulsory, obstacle }
+    if obstacle is not none and not session.is_compulsory and makeups_left > 0 {
+      session.makeup = first_makeup(activity, family, time.day(), last_makeup)
+    }
+
+    if session.makeup is some(makeup) {
+      makeups_left -= 1
+      last_makeup = makeup.day()
+    }
+
+    sessions.push(session)
+  }
+
+  shared = sessions.count(session => session.is_shared())
+  bill = activity.bill(shared, sessions.size - shared)
+  Enrolment { start, sessions, bill }
+}
+
+// The first makeup that they can go to for a session on `missed`, leaving out any up to `taken`.
+fn first_makeup(activity: Activity, family: Family, missed: Day, taken: Day) -> Span? {
+  :makeups(makeups) = activity.policy else return none
+  for day in max(missed, taken) + 1..=missed + 7 * makeups.within_weeks {
+    if weekday_of(day) != makeups.weekday or not activity.timetable.runs_on(day) { continue }
+    time = activity.timetable.session_at(day, makeups.starts)
+    if family.obstacle(time, activity.minutes_each_way) is none { return time }
+  }
+
+  none
+}
