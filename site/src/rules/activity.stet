@@ -47,7 +47,7 @@ pub fn Activity.makeup_limit(self) -> Int {
 }
 
 // What a whole course costs the two of them, in cents.
-pub data Bill { fee: Cents, visits: Int, refund: Int }
+pub data Bill { fee: Cents, visits: u32, refund: Cents }
 
 pub fn Bill.total(self) -> Int { @fee + @visits - @refund }
 
@@ -59,5 +59,9 @@ pub fn Activity.bill(self, attended: Tally, missed: Tally) -> Bill {
   claim if missed == 0 or @policy is not :refunds(_) { result.refund == 0 }
 
   refund = if @policy is :refunds(refunds) { min(missed, refunds.limit) * refunds.each } else { 0 }
-  Bill { fee: @price.fee, visits: attended * @price.each_visit, refund: min(refund, @price.fee) }
+  Bill {
+    fee: @price.fee,
+    visits: u32(attended * @price.each_visit),
+    refund: min(refund, @price.fee),
+  }
 }

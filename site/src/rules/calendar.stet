@@ -36,13 +36,13 @@ pub fn Span.overlaps(self, other: Span) -> Bool {
   @start < @end and other.start < other.end and @start < other.end and other.start < @end
 }
 
-pub fn Span.day(self) -> Day { day_of(@start) }
+pub fn Span.day(self) -> Int { day_of(@start) }
 
 pub fn clock(hour: time.Hour, minute: time.MinuteOrSecond = 0) -> ClockTime { hour * 60 + minute }
 
 pub fn midnight(day: Day) -> Minute { day * minutes_in_day }
 
-pub fn day_of(minute: Minute) -> Day { minute.floor_div(minutes_in_day) }
+pub fn day_of(minute: Minute) -> Int { minute.floor_div(minutes_in_day) }
 
 // Counts from 0 for a Monday. Day 0 was a Thursday.
 pub fn days_since_monday(day: Day) -> Int { (day + 3).floor_mod(7) }

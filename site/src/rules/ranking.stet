@@ -1,0 +1,104 @@
+// Which start date is best for each activity, and which activities are best for the family.
+import ./activity { Activity }
+import ./calendar { Day }
+import ./enrolment { Enrolment, enrol, has_fair_makeups, is_marked_truly }
+import ./family { Family, can_both_go }
+
+// Each order settles its ties by the other.
+pub table Order | label: Str {
+  most_sessions | "Most sessions together"
+  lowest_cost   | "Lowest cost per session"
+}
+
+// The first and last days on which the family would start something.
+pub data Window { first: Day, last: Day }
+
+// An activity that they can do, from the start that suits them best.
+pub data Match { activity: Activity, best: Enrolment } where best.is_possible()
+
+pub data Directory { matches: List<Match>, dropped: List<Activity> }
+
+// Lower is better.
+fn score(enrolment: Enrolment, order: Order) -> (Int, Int) {
+  cost = enrolment.cost_per_session() else Int.max_value()
+  match order {
+    :most_sessions => (-enrolment.shared(), cost)
+    :lowest_cost => (cost, -enrolment.shared())
+  }
+}
+
+// How the activity would go from each of its start dates, earliest first.
+pub fn enrolments(activity: Activity, family: Family, window: Window) -> List<Enrolment> {
+  claim result.map(it => it.start) == activity.timetable.start_days(window.first, window.last)
+  claim every enrolment in result {
+    is_marked_truly(enrolment.sessions, activity, family)
+      and has_fair_makeups(enrolment.sessions, activity, family)
+  }
+
+  activity.timetable.start_days(window.first, window.last).map(day => enrol(activity, family, day))
+}
+
+// Of equally good starts, it's the first.
+pub fn best_of(enrolments: [Enrolment]) -> Enrolment? {
+  claim (result is none) == enrolments.all(enrolment => not enrolment.is_possible())
+  claim if result is some(best) { enrolments.has(best) and best.is_possible() }
+  claim every other in enrolments {
+    if result is some(best) and other.is_possible() { is_as_good(best, other, :most_sessions) }
+  }
+
+  possible = enrolments.filter(enrolment => enrolment.is_possible())
+  possible.min_by(enrolment => score(enrolment, :most_sessions))
+}
+
+spec fn is_as_good(one: Enrolment, other: Enrolment, order: Order) -> Bool {
+  (cost, other_cost) = (one.cost_per_session() else 0, other.cost_per_session() else 0)
+  match order {
+    :most_sessions =>
+      one.shared() > other.shared() or (one.shared() == other.shared() and cost <= other_cost)
+    :lowest_cost => cost < other_cost or (cost == other_cost and one.shared() >= other.shared())
+  }
+}
+
+// They're never sent to a course that would turn them away, or promised a session that they'd miss.
+spec fn can_be_relied_on(found: Match, family: Family) -> Bool {
+  travel = found.activity.minutes_each_way
+  every i, session in found.best.sessions {
+    if i < found.activity.compulsory {
+      can_both_go(family, session.time, travel)
+    } else {
+      if session.is_shared() {
+        can_both_go(family, session.makeup else session.time, travel)
+      }
+    }
+  }
+}
+
+pub fn directory(activities: [Activity], family: Family, window: Window) -> Directory {
+  claim result.matches.size + result.dropped.size == activities.size
+  claim every found in result.matches { can_be_relied_on(found, family) }
+  claim every found in result.matches {
+    best_of(enrolments(found.activity, family, window)) == found.best
+  }
+
+  claim every activity in result.dropped { best_of(enrolments(activity, family, window)) is none }
+
+  var matches = List<Match>(), dropped = List<Activity>()
+  for activity in activities {
+    match best_of(enrolments(activity, family, window)) {
+      some(best) => matches.push(Match { activity, best })
+      none => dropped.push(activity)
+    }
+  }
+
+  Directory { matches, dropped }
+}
+
+// The matches that have enough sessions to share, best first.
+pub fn ranked(matches: [Match], order: Order, least_shared: Int) -> List<Match> {
+  claim is_permutation(result, matches.filter(found => found.best.shared() >= least_shared))
+  claim every i in 1..result.size { is_as_good(result[i - 1].best, result[i].best, order) }
+
+  var kept = matches.filter(found => found.best.shared() >= least_shared)
+  kept.sort_by(found => score(found.best, order))
+  kept
+}
