@@ -1,0 +1,11 @@
+// A page test's clock starts on Monday 1 March 2027. The example family has him home and rested
+// from Thursday to Monday on 4–8 March, 25–29 March, 15–19 April, 6–10 May, 27–31 May and 17–21
+// June. The holidays are 12–25 April. The tests' answers were worked out by hand from those dates.
+import test_tabs { BrowserTab, css }
+
+// An activity's sessions, cost per session and best start, as its card shows them.
+pub fn figures(tab: BrowserTab, id: Str) -> Text {
+  tab.texts(css(".match[data-id={id}] :is(.shared, .cost, .best-start strong)")).join(", ")
+}
+
+pub fn ranked_names(tab: BrowserTab) -> List<Text> { tab.texts(css(".match h3")) }

@@ -1,0 +1,43 @@
+// One activity in the ranked list.
+import ../rules/enrolment { Enrolment }
+import ../rules/ranking { Match }
+import ../wording
+import ./activity_icon { ActivityIcon }
+
+pub view MatchCard(rank: Int, found: Match) {
+  (activity, best) = (found.activity, found.best)
+
+  <li class="match panel" data-id={activity.id}>
+    <header>
+      <span class="rank">"{rank}"</span>
+      <ActivityIcon activity={activity}/>
+      <hgroup>
+        <h3>{activity.name}</h3>
+        <p>"{activity.kind.label} · {wording.when(activity.timetable)}"</p>
+      </hgroup>
+      <Figures enrolment={best}/>
+    </header>
+    <footer>
+      <p class="best-start">"Best start " <strong>{wording.date(best.start)}</strong></p>
+      if wording.compulsory(activity) is some(words) { <span class="badge">{words}</span> }
+      if best.makeups() > 0 {
+        <span class="badge">"Counts {best.makeups().with_noun("makeup", "makeups")}"</span>
+      }
+      if best.bill.refund > 0 {
+        <span class="badge">"{wording.dollars(best.bill.refund)} refunded"</span>
+      }
+    </footer>
+  </li>
+}
+
+pub view Figures(enrolment: Enrolment) {
+  <dl class="figures">
+    <div>
+      <dt>"together"</dt>
+      <dd class="shared">"{enrolment.shared()}" <small>" of {enrolment.sessions.size}"</small></dd>
+    </div>
+    if enrolment.cost_per_session() is some(cost) {
+      <div><dt>"a session"</dt><dd class="cost">{wording.dollars_or_free(cost)}</dd></div>
+    }
+  </dl>
+}
