@@ -1,5 +1,6 @@
 // A directory of things to do with your child, ranked by the sessions that a fly-in roster leaves.
 import icons { Icon }
+import widgets/tooltips
 import ./catalogue/catalogue
 import ./views/directory { Directory }
 
@@ -11,5 +12,6 @@ view Page() {
       <p>"What's on in {catalogue.town}, counted by the sessions you'd be home for."</p>
     </header>
     <main><Directory/></main>
+    <tooltips.Tooltips/>
   </div>
 }

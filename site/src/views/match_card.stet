@@ -1,8 +1,10 @@
 // One activity in the ranked list.
 import ../rules/enrolment { Enrolment }
 import ../rules/ranking { Match }
+import ../state/household
 import ../wording
 import ./activity_icon { ActivityIcon }
+import ./timeline { CourseTimeline }
 
 pub view MatchCard(rank: Int, found: Match) {
   (activity, best) = (found.activity, found.best)
@@ -17,6 +19,7 @@ pub view MatchCard(rank: Int, found: Match) {
       </hgroup>
       <Figures enrolment={best}/>
     </header>
+    <CourseTimeline enrolment={best} roster={household.family.roster}/>
     <footer>
       <p class="best-start">"Best start " <strong>{wording.date(best.start)}</strong></p>
       if wording.compulsory(activity) is some(words) { <span class="badge">{words}</span> }

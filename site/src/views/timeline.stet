@@ -1,0 +1,99 @@
+// The roster as a strip of time, with a course's sessions laid over it.
+import ../rules/calendar { Span, midnight }
+import ../rules/enrolment { Enrolment }
+import ../rules/roster { Roster }
+import ../scale { Scale }
+import ../wording
+
+table Band | label: Str {
+  home     | "Home and rested"
+  resting  | "Recovering"
+  away     | "Away"
+  holidays | "School holidays"
+}
+
+table Mark | label: Str {
+  together | "Together"
+  makeup   | "Makeup"
+  missed   | "Missed"
+}
+
+pub view CourseTimeline(enrolment: Enrolment, roster: Roster) {
+  scale = Scale.of_course(enrolment)
+  shared = enrolment.sessions.filter(session => session.is_shared())
+  days = shared.map(session => (session.makeup else session.time).day()).sorted()
+  label = "Days together: {wording.listed(days.map(day => wording.day_and_month(day)))}"
+
+  <Timeline
+    scale={scale}
+    roster={roster}
+    label={if days.is_empty() { "No days together" } else { label }}
+  >
+    for i, session in enrolment.sessions key i {
+      <Dot
+        scale={scale}
+        time={session.time}
+        mark={if session.obstacle is none { :together } else { :missed }}
+      />
+      if session.makeup is some(makeup) { <Dot scale={scale} time={makeup} mark={:makeup}/> }
+    }
+  </Timeline>
+}
+
+pub view Timeline(scale: Scale, roster: Roster, label: Str, children: view()) {
+  stints = roster.stints_during(scale.span()).sorted_by(stint => stint.out)
+
+  <div class="timeline" role="img" aria-label={label}>
+    <div class="track">
+      // One stint's recovery may run into the next, so all the time away is painted over it.
+      for i, stint in stints key i {
+        <Stretch scale={scale} span={roster.flights.time_busy(stint)} band={:resting}/>
+      }
+      for i, stint in stints key i {
+        <Stretch scale={scale} span={roster.flights.time_away(stint)} band={:away}/>
+      }
+      for i, span in scale.holidays() key i {
+        <Stretch scale={scale} span={span} band={:holidays}/>
+      }
+    </div>
+    children()
+    for day in scale.labelled_days() {
+      <span class="tick" style.left="{scale.percent(midnight(day)).round_to(2)}%">
+        {wording.day_and_month(day)}
+      </span>
+    }
+  </div>
+}
+
+view Stretch(scale: Scale, span: Span, band: Band) {
+  (left, right) = (scale.percent(span.start), scale.percent(span.end))
+
+  <span
+    class="band"
+    data-band={band}
+    style.left="{left.round_to(2)}%"
+    style.width="{(right - left).round_to(2)}%"
+  ></span>
+}
+
+view Dot(scale: Scale, time: Span, mark: Mark) {
+  <span
+    class="dot"
+    data-mark={mark}
+    data-tip="{wording.date(time.day())}: {mark.label}"
+    style.left="{scale.percent(time.start).round_to(2)}%"
+  ></span>
+}
+
+pub view Legend(has_marks: Bool = true) {
+  <ul class="legend" aria-label="Key">
+    for band in Band.all {
+      <li><span class="swatch" data-band={band}></span>{band.label}</li>
+    }
+    if has_marks {
+      for mark in Mark.all {
+        <li><span class="dot" data-mark={mark}></span>{mark.label}</li>
+      }
+    }
+  </ul>
+}
