@@ -4,3 +4,16 @@
 .masthead > :global(svg) { width: 1.75rem; height: 1.75rem; color: var(--away-ink) }
 .masthead h1 { font-size: 1.5rem }
 .masthead p { margin: 0 0 0 auto; color: var(--muted-foreground) }
+
+main { display: grid; grid-template-columns: 20.5rem minmax(0, 1fr); align-items: start; gap: 1.25rem }
+
+@media (min-width: 60.01rem) {
+  aside { position: sticky; top: 1rem; max-height: calc(100dvh - 2rem); overflow-y: auto; border-radius: 1rem }
+}
+
+@media (max-width: 60rem) {
+  .page { padding: 1rem 0.75rem 3rem }
+  .masthead h1 { font-size: 1.3rem }
+  .masthead p { flex-basis: 100% }
+  main { grid-template-columns: minmax(0, 1fr); gap: 1rem }
+}

@@ -3,6 +3,7 @@ import icons { Icon }
 import widgets/tooltips
 import ./catalogue/catalogue
 import ./views/directory { Directory }
+import ./views/family_form { FamilyForm }
 
 view Page() {
   <div class="page">
@@ -11,7 +12,10 @@ view Page() {
       <h1>"Activities Around the Roster"</h1>
       <p>"What's on in {catalogue.town}, counted by the sessions you'd be home for."</p>
     </header>
-    <main><Directory/></main>
+    <main>
+      <aside aria-label="Your family"><FamilyForm/></aside>
+      <div><Directory/></div>
+    </main>
     <tooltips.Tooltips/>
   </div>
 }

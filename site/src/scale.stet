@@ -33,7 +33,9 @@ pub fn Scale.percent(self, minute: Minute) -> F64 {
 
 pub fn Scale.labelled_days(self) -> List<Day> {
   step = @weeks.ceil_div(most_labels)
-  List.filled_by(@weeks / step, i => @monday + 7 * step * i)
+
+  // A label is left out if it would be too near the end to fit.
+  List.filled_by((@weeks + step / 2) / step, i => @monday + 7 * step * i)
 }
 
 pub fn Scale.holidays(self) -> List<Span> {

@@ -6,9 +6,9 @@ pub const max_days = 90
 pub const max_recovery_days = 7
 pub const max_airport_minutes = 12 * 60
 
-pub type DayCount = Int where 1 <= it <= max_days
-pub type RecoveryDays = Int where 0 <= it <= max_recovery_days
-pub type AirportMinutes = Int where 0 <= it <= max_airport_minutes
+pub type DayCount = Int where 1 <= it <= max_days, "must be from 1 to 90 days"
+pub type RecoveryDays = Int where 0 <= it <= max_recovery_days, "must be from 0 to 7 days"
+pub type AirportMinutes = Int where 0 <= it <= max_airport_minutes, "must be from 0 to 720 minutes"
 
 // The usual roster, which repeats both before and after `first_flight`. The days away run from the
 // day of the flight out up to the day of the flight home, so 14 and 7 keep to one weekday.

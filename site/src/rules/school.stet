@@ -5,7 +5,7 @@ import ./terms
 
 pub const max_trip_minutes = 120
 
-pub type TripMinutes = Int where 0 <= it <= max_trip_minutes
+pub type TripMinutes = Int where 0 <= it <= max_trip_minutes, "must be from 0 to 120 minutes"
 pub data Hours { starts: ClockTime, ends: ClockTime } where starts < ends
 
 // A weekday that isn't in `week` has no school.

@@ -1,11 +1,39 @@
-// What the family has told the page.
+// What the family has told the page, which is saved in the browser.
+import json { Json }
+import storage
 import time
+import unicode
 import ../rules/calendar { Weekday, clock }
 import ../rules/family { Family }
 import ../rules/roster { Flights, Pattern, Roster }
 import ../rules/school { Hours, School }
 
-pub live family = example()
+pub data Names { worker: Text = "Dad", child: Text = "Mia" }
+
+data Saved { names: Names, family: Family }
+Saved is Json
+
+live store = storage.slot("household", Saved { names: Names {}, family: example() })
+
+pub live family = @store.value.family
+pub live names = @store.value.names
+pub live worker = name_or(@names.worker, "Parent")
+pub live child = name_or(@names.child, "Child")
+pub live is_example = @family == example()
+pub live is_unreadable = @store.is_unreadable
+
+pub fn change(make_change: pure fn(edit Family)) {
+  @store.change(saved => make_change(edit saved.family))
+}
+
+pub fn rename(make_change: pure fn(edit Names)) {
+  @store.change(saved => make_change(edit saved.names))
+}
+
+fn name_or(typed: Str, fallback: Str) -> Text {
+  name = unicode.trim(typed)
+  if name.is_empty() { fallback } else { name }
+}
 
 // Two weeks away and one at home, flying on Tuesdays.
 fn example() -> Family {

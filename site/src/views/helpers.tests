@@ -9,3 +9,14 @@ pub fn figures(tab: BrowserTab, id: Str) -> Text {
 }
 
 pub fn ranked_names(tab: BrowserTab) -> List<Text> { tab.texts(css(".match h3")) }
+
+pub fn is_listed(tab: BrowserTab, id: Str) -> Bool { tab.count(css(".match[data-id={id}]")) == 1 }
+
+// Types in a field and finishes with it.
+pub fn enter(tab: BrowserTab, label: Str, text: Str) {
+  tab.type(label, text)
+  tab.press("enter")
+}
+
+// Opens a part of the family's form.
+pub fn unfold(tab: BrowserTab, title: Str) { tab.click(css("summary strong", text: title)) }
