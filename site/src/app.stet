@@ -4,6 +4,7 @@ import widgets/tooltips
 import ./catalogue/catalogue
 import ./views/directory { Directory }
 import ./views/family_form { FamilyForm }
+import ./views/overview { Overview }
 
 view Page() {
   <div class="page">
@@ -13,6 +14,7 @@ view Page() {
       <p>"What's on in {catalogue.town}, counted by the sessions you'd be home for."</p>
     </header>
     <main>
+      <Overview/>
       <aside aria-label="Your family"><FamilyForm/></aside>
       <div><Directory/></div>
     </main>

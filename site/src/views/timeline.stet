@@ -85,15 +85,13 @@ view Dot(scale: Scale, time: Span, mark: Mark) {
   ></span>
 }
 
-pub view Legend(has_marks: Bool = true) {
+pub view Legend() {
   <ul class="legend" aria-label="Key">
     for band in Band.all {
       <li><span class="swatch" data-band={band}></span>{band.label}</li>
     }
-    if has_marks {
-      for mark in Mark.all {
-        <li><span class="dot" data-mark={mark}></span>{mark.label}</li>
-      }
+    for mark in Mark.all {
+      <li><span class="dot" data-mark={mark}></span>{mark.label}</li>
     }
   </ul>
 }

@@ -1,0 +1,41 @@
+// The roster a day at a time, as a calendar shows it.
+import ./calendar { Day, Span, midnight, weekday_of }
+import ./roster { Roster, is_home }
+
+pub table DayKind | label: Str {
+  home            | "Home and rested"
+  flies_out       | "Flies out"
+  away            | "Away"
+  flies_home      | "Flies home"
+  travelling      | "Travelling"
+  recovering      | "Recovering"
+}
+
+pub fn kind_of_day(roster: Roster, day: Day) -> DayKind {
+  // A day is called home exactly when every minute of it is free.
+  claim (result == :home) == is_home(roster, midnight(day), midnight(day + 1))
+
+  whole_day = Span { start: midnight(day), end: midnight(day + 1) }
+  stints = roster.stints_during(whole_day)
+  if stints.is_empty() { return :home }
+
+  // A swap can run one stint into the next, and then nobody flies between them.
+  is_away_before = stints.any(stint => stint.out < day <= stint.back)
+  is_away_after = stints.any(stint => stint.out <= day < stint.back)
+  if is_away_before and is_away_after { return :away }
+  if is_away_after { return :flies_out }
+  if is_away_before { return :flies_home }
+
+  is_on_the_road = stints.any(stint => roster.flights.time_away(stint).overlaps(whole_day))
+  if is_on_the_road { :travelling } else { :recovering }
+}
+
+pub data TimeAtHome { days: Size, weekends: Size }
+
+// Counts the days from `first` to `last` that are wholly free, and the weekends with both days so.
+pub fn time_at_home(roster: Roster, first: Day, last: Day) -> TimeAtHome {
+  days = List.filled_by(last - first + 1, i => first + i)
+  free = days.filter(day => kind_of_day(roster, day) == :home)
+  weekends = free.count(day => weekday_of(day) == :saturday and free.has(day + 1))
+  TimeAtHome { days: free.size, weekends }
+}
