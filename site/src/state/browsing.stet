@@ -29,6 +29,8 @@ pub live shown = ranking.ranked(
   @filters.least_shared,
 )
 
+pub live dropped = @directory.dropped.filter(activity => @filters.allow(activity))
+
 pub fn set_filters(take chosen: Filters) { @filters = chosen }
 
 pub fn set_order(chosen: Order) { @order = chosen }

@@ -3,6 +3,7 @@ import ../catalogue/catalogue
 import ../rules/activity { Kind }
 import ../rules/ranking { Order }
 import ../state/browsing { Filters, Horizon }
+import ./dropped { Dropped }
 import ./match_card { MatchCard }
 
 const most_to_ask_for = 12
@@ -35,6 +36,7 @@ pub view Directory() {
         <MatchCard rank={i + 1} found={found}/>
       }
     </ol>
+    <Dropped/>
   </div>
 }
 

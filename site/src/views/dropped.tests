@@ -1,0 +1,47 @@
+import test_tabs { BrowserTab, css, open_tab }
+import ./helpers { enter, is_listed }
+
+with test_tabs
+
+fn reason(tab: BrowserTab, id: Str) -> Text {
+  tab.texts(css(".dropped [data-id={id}] .reason")).join("")
+}
+
+test "each dropped activity says what's in the way" {
+  tab = open_tab("/")
+  expect tab.texts(css(".dropped h3")) == [
+    "Family Karate",
+    "Learn to Sail a Dinghy",
+    "Build a Billycart",
+    "Trail Riding",
+    "Chess and Toasties",
+  ]
+
+  expect reason(tab, "sailing") == "Every start misses a compulsory session: Dad is away."
+  expect reason(tab, "riding") == "No session fits: Dad is away, or it cuts into Mia's school day."
+  expect reason(tab, "woodwork")
+    == "Every start misses the compulsory session: Dad is away or recovering."
+}
+
+test "an activity that would work later says when" {
+  tab = open_tab("/")
+
+  // Karate starts on a month's first Monday in term, and 3 May, 7 June and 6 September are all
+  // away.
+  expect reason(tab, "karate").ends_with("Dad is away. A start on Mon 2 Aug 2027 would work.")
+  tab.type("Start within", "6 weeks")
+  expect reason(tab, "robots")
+    == "It has no start date that soon. A start on Thu 6 May 2027 would work."
+}
+
+test "sailing comes back when he's home two Sundays running" {
+  tab = open_tab("/")
+  enter(tab, "Days home", "14")
+  expect is_listed(tab, "sailing") and reason(tab, "sailing") == ""
+}
+
+test "a search looks through the dropped activities too" {
+  tab = open_tab("/")
+  tab.type("Search", "chess")
+  expect tab.texts(css(".dropped h3")) == ["Chess and Toasties"]
+}

@@ -1,0 +1,32 @@
+// Why a session or an activity doesn't work, in the family's own names.
+import ../rules/activity { Activity }
+import ../rules/family { Obstacle }
+import ../rules/setbacks { Setback }
+import ../state/household
+
+pub fn obstacle(obstacle: Obstacle) -> Text { obstacles([obstacle]) }
+
+pub fn setback(setback: Setback, activity: Activity) -> Text {
+  match setback {
+    :no_start => "It has no start date that soon."
+    :misses_everything(found) => "No session fits: {obstacles(found)}."
+    :misses_compulsory(found) => {
+      sessions = if activity.compulsory == 1 {
+        "the compulsory session"
+      } else {
+        "a compulsory session"
+      }
+
+      "Every start misses {sessions}: {obstacles(found)}."
+    }
+  }
+}
+
+fn obstacles(found: [Obstacle]) -> Text {
+  var states = List<Text>(), clauses = List<Text>()
+  if found.has(:away) { states.push("away") }
+  if found.has(:recovering) { states.push("recovering") }
+  if not states.is_empty() { clauses.push("{household.worker} is {states.join(" or ")}") }
+  if found.has(:at_school) { clauses.push("it cuts into {household.child}'s school day") }
+  clauses.join(", or ")
+}
