@@ -40,3 +40,10 @@ body { background: var(--paper) }
 
 .cards { display: grid; gap: 0.75rem; margin: 0; padding: 0; list-style: none }
 .cards > li { min-width: 0; margin: 0 }
+
+/* A click anywhere on such a card opens it, and its title is a button for the keyboard. */
+.panel.opens { cursor: pointer }
+.panel.opens:hover { border-color: var(--together) }
+.panel.opens h3 button { font: inherit; color: inherit; text-align: start }
+
+:root:has(:modal) { overflow: hidden }

@@ -2,6 +2,8 @@
 import icons { Icon }
 import widgets/tooltips
 import ./catalogue/catalogue
+import ./state/opened
+import ./views/details { Details }
 import ./views/directory { Directory }
 import ./views/family_form { FamilyForm }
 import ./views/overview { Overview }
@@ -18,6 +20,7 @@ view Page() {
       <aside aria-label="Your family"><FamilyForm/></aside>
       <div><Directory/></div>
     </main>
+    if opened.current is some(it) { <Details activity={it.activity} start={it.start}/> }
     <tooltips.Tooltips/>
   </div>
 }

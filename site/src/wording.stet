@@ -1,8 +1,9 @@
 // How dates, times, money and an activity's terms are put into words. The town is Australian, so
 // they're written as they would be there.
 import time
-import ./rules/activity { Activity, Price }
+import ./rules/activity { Activity, Bill, Price }
 import ./rules/calendar { ClockTime, Day, Minute, date_of, minutes_in_day, weekday_of }
+import ./rules/enrolment { Enrolment }
 import ./rules/timetable { Timetable }
 
 pub fn short_month(day: Day) -> Text { time.month_names[date_of(day).month - 1].first_bytes(3) }
@@ -70,4 +71,21 @@ pub fn policy(activity: Activity) -> Text {
     }
     :refunds(refunds) => "{dollars(refunds.each)} back for each, up to {refunds.limit}"
   }
+}
+
+pub fn bill(bill: Bill) -> Text {
+  var parts = List<Text>()
+  if bill.fee > 0 { parts.push("{dollars(bill.fee)} up front") }
+  if bill.visits > 0 { parts.push("{dollars(bill.visits)} for visits") }
+  refund = if bill.refund > 0 { ", less {dollars(bill.refund)} refunded" } else { "" }
+  if parts.is_empty() { return "Nothing to pay" }
+  if parts.size == 1 and bill.refund == 0 { return "{dollars(bill.total())} in all" }
+  "{dollars(bill.total())} in all: {listed(parts)}{refund}"
+}
+
+pub fn why_impossible(enrolment: Enrolment) -> Text? {
+  if enrolment.is_possible() { return none }
+  missed = enrolment.sessions.first_where(it => it.is_compulsory and it.obstacle is not none)
+    else return "This start can't be done: there's no session that you could both go to."
+  "This start can't be done: the compulsory session on {date(missed.time.day())} would be missed."
 }

@@ -4,6 +4,7 @@ import ../rules/calendar { date_of }
 import ../rules/setbacks
 import ../state/browsing
 import ../state/household
+import ../state/opened
 import ../wording
 import ./activity_icon { ActivityIcon }
 import ./explanations
@@ -23,10 +24,10 @@ view DroppedCard(activity: Activity) {
   live setback = setbacks.setback(activity, household.family, browsing.window)
   live later = setbacks.later_start(activity, household.family, browsing.window)
 
-  <li class="panel" data-id={activity.id}>
+  <li class="panel opens" data-id={activity.id} on.click={opened.open(activity)}>
     <ActivityIcon activity={activity}/>
     <div>
-      <h3>{activity.name}</h3>
+      <h3><button class="plain">{activity.name}</button></h3>
       <p class="muted">{wording.when(activity.timetable)}</p>
       <p class="reason">
         {explanations.setback(@setback, activity)}

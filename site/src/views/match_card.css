@@ -1,4 +1,4 @@
-.match { position: relative; display: grid; gap: 0.85rem }
+.match { display: grid; gap: 0.85rem }
 .match > header { display: flex; align-items: center; gap: 0.85rem }
 .match > footer { display: flex; flex-wrap: wrap; align-items: center; gap: 0.4rem }
 
@@ -12,7 +12,8 @@
 hgroup { flex: 1; min-width: 0 }
 h3 { font-size: 1.25rem; line-height: 1.2 }
 hgroup p { margin: 0.1rem 0 0; color: var(--muted-foreground) }
-.best-start { margin: 0 auto 0 0 }
+.best-start { margin-right: 0.4rem }
+.more { display: flex; align-items: center; margin-left: auto; color: var(--primary-text) }
 
 .figures { display: flex; gap: 1.25rem; margin: 0; text-align: right }
 .figures div { display: flex; flex-direction: column-reverse; min-width: 4.75rem }

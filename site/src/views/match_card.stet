@@ -1,7 +1,9 @@
 // One activity in the ranked list.
+import icons { Icon }
 import ../rules/enrolment { Enrolment }
 import ../rules/ranking { Match }
 import ../state/household
+import ../state/opened
 import ../wording
 import ./activity_icon { ActivityIcon }
 import ./timeline { CourseTimeline }
@@ -9,12 +11,12 @@ import ./timeline { CourseTimeline }
 pub view MatchCard(rank: Int, found: Match) {
   (activity, best) = (found.activity, found.best)
 
-  <li class="match panel" data-id={activity.id}>
+  <li class="match panel opens" data-id={activity.id} on.click={opened.open(activity)}>
     <header>
       <span class="rank">"{rank}"</span>
       <ActivityIcon activity={activity}/>
       <hgroup>
-        <h3>{activity.name}</h3>
+        <h3><button class="plain">{activity.name}</button></h3>
         <p>"{activity.kind.label} · {wording.when(activity.timetable)}"</p>
       </hgroup>
       <Figures enrolment={best}/>
@@ -29,6 +31,9 @@ pub view MatchCard(rank: Int, found: Match) {
       if best.bill.refund > 0 {
         <span class="badge">"{wording.dollars(best.bill.refund)} refunded"</span>
       }
+      <span class="more" aria-hidden="true">
+        "Dates and details" <Icon name={icons.chevron_right}/>
+      </span>
     </footer>
   </li>
 }

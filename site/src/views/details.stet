@@ -1,0 +1,84 @@
+// All about one activity: its terms, its start dates, and each session from the chosen one.
+import icons { Icon }
+import widgets/dialog
+import ../rules/activity { Activity }
+import ../rules/calendar { Day }
+import ../rules/enrolment { Enrolment, enrol }
+import ../rules/ranking
+import ../state/browsing
+import ../state/household
+import ../state/opened
+import ../wording
+import ./activity_icon { ActivityIcon }
+import ./match_card { Figures }
+import ./session_table { SessionTable }
+import ./start_chart { StartChart }
+import ./timeline { CourseTimeline }
+
+pub view Details(activity: Activity, start: Day?) {
+  live options = ranking.enrolments(activity, household.family, browsing.window)
+  live best = ranking.best_of(@options)
+  live chosen = (start else @best?.start else @options.first()?.start).map(
+    day => enrol(activity, household.family, day)
+  )
+
+  <dialog.Dialog class="details" aria-label={activity.name} on.close={opened.close()}>
+    <header>
+      <ActivityIcon activity={activity}/>
+      <hgroup><h2>{activity.name}</h2><p>{activity.about}</p></hgroup>
+      <button class="ghost icon" aria-label="Close" on.click={opened.close()}>
+        <Icon name={icons.x}/>
+      </button>
+    </header>
+    <Terms activity={activity}/>
+    <section>
+      <h3>"When to start"</h3>
+      if @options.is_empty() {
+        <p class="muted">"It has no start date in the next {browsing.horizon.label}."</p>
+      } else {
+        <StartChart
+          options={@options}
+          best={@best?.start}
+          chosen={@chosen?.start}
+          on.choose={opened.open(activity, value)}
+        />
+      }
+    </section>
+    if @chosen is some(enrolment) { <Course activity={activity} enrolment={enrolment}/> }
+  </dialog.Dialog>
+}
+
+view Terms(activity: Activity) {
+  travel = activity.minutes_each_way + household.family.extra_minutes
+  breaks = if activity.timetable.has_term_breaks {
+    "Stops for school holidays"
+  } else {
+    "Runs in school holidays"
+  }
+
+  <dl class="terms">
+    <div><dt>"When"</dt><dd>{wording.when(activity.timetable)}</dd></div>
+    <div><dt>"Where"</dt><dd>"{activity.venue}, {travel} minutes each way"</dd></div>
+    <div><dt>"Price for two"</dt><dd>{wording.price(activity.price)}</dd></div>
+    <div><dt>"Term breaks"</dt><dd>{breaks}</dd></div>
+    <div>
+      <dt>"Attendance"</dt><dd>{wording.compulsory(activity) else "Nothing is compulsory"}</dd>
+    </div>
+    <div><dt>"Missed sessions"</dt><dd>{wording.policy(activity)}</dd></div>
+  </dl>
+}
+
+view Course(activity: Activity, enrolment: Enrolment) {
+  <section class="course">
+    <div class="course-heading">
+      <hgroup>
+        <h3>"Starting {wording.date(enrolment.start)}"</h3>
+        if enrolment.is_possible() { <p class="bill">{wording.bill(enrolment.bill)}</p> }
+      </hgroup>
+      if enrolment.is_possible() { <Figures enrolment={enrolment}/> }
+    </div>
+    if wording.why_impossible(enrolment) is some(words) { <p class="alert danger">{words}</p> }
+    <CourseTimeline enrolment={enrolment} roster={household.family.roster}/>
+    <SessionTable activity={activity} enrolment={enrolment}/>
+  </section>
+}

@@ -1,0 +1,81 @@
+import test_tabs { BrowserTab, css, open_tab }
+
+with test_tabs
+
+fn outcomes(tab: BrowserTab) -> List<Text> { tab.texts(css("dialog tbody td:nth-child(3)")) }
+
+fn course_figures(tab: BrowserTab) -> List<Text> { tab.texts(css(".course :is(h3, .bill, dd)")) }
+
+test "the details open at the best start, with what happens at each session" {
+  tab = open_tab("/")
+  tab.click("Pottery for Two")
+  expect course_figures(tab) == ["Starting Sat 27 Mar", "$240 in all", "5 of 8", "$48"]
+  expect tab.texts(css("dialog tbody tr:first-child td"))
+    == ["Sat 27 Mar (compulsory)", "9:45am–11:45am", "Together"]
+  expect outcomes(tab) == [
+    "Together",
+    "Missed: Dad is away",
+    "Missed: Dad is away",
+    "Made up on Sun 9 May at 2pm, as Dad is away",
+    "Together",
+    "Made up on Sun 30 May at 2pm, as Dad is away",
+    "Missed: Dad is away",
+    "Together",
+  ]
+
+  tab.press("escape")
+  expect tab.count(css("dialog[open]")) == 0
+}
+
+test "each start date can be looked at, including one that can't be done" {
+  tab = open_tab("/")
+  tab.click("Pottery for Two")
+  expect tab.texts(css(".start .date"))
+    == ["13 Mar", "20 Mar", "27 Mar", "1 May", "8 May", "15 May"]
+  expect tab.texts(css(".start .column")) == ["✕", "✕", "5", "✕", "5", "✕"]
+  expect tab.texts(css(".start.best .date")) == ["27 Mar"]
+
+  tab.click("Sat 13 Mar: can't be done")
+  expect course_figures(tab) == ["Starting Sat 13 Mar"]
+  expect tab.has_text(css(".course .alert"), "the compulsory session on Sat 13 Mar would be missed")
+
+  // The next activity starts from its own best date.
+  tab.click("Close")
+  tab.click("Climbing Buddies")
+  expect course_figures(tab)[..2]
+    == ["Starting Fri 5 Mar", "$101 in all: $45 up front and $56 for visits"]
+}
+
+test "the bars are as tall as their sessions" {
+  tab = open_tab("/")
+  tab.click("Moonlight Movies")
+  expect tab.texts(css(".start .column")) == ["1", "2"]
+  heights = tab.bounding_boxes(css(".start .bar")).map(bar => bar.height)
+  expect heights[1] == 2.0 * heights[0] and heights[0] > 0.0
+}
+
+test "an activity's terms and its refunds are spelled out" {
+  tab = open_tab("/")
+  tab.click("Archery Pairs")
+  expect tab.texts(css(".terms dd")) == [
+    "Sundays 1:30pm–3pm", "Quarry Road Range, 25 minutes each way", "$198 up front",
+    "Stops for school holidays", "First session compulsory", "$15 back for each, up to 3",
+  ]
+  expect tab.texts(css(".bill")) == ["$153 in all: $198 up front, less $45 refunded"]
+}
+
+test "a dropped activity opens too, even with no start to show" {
+  tab = open_tab("/")
+  tab.click("Trail Riding")
+  expect outcomes(tab)[..2] == ["Missed: it cuts into Mia's school day", "Missed: Dad is away"]
+  tab.click("Close")
+  tab.type("Start within", "6 weeks")
+  tab.click("Robot Workshop")
+  expect tab.is_visible("It has no start date in the next 6 weeks.") and outcomes(tab) == []
+}
+
+test "the longest course has all its sessions listed, and opens from anywhere on its card" {
+  tab = open_tab("/")
+  tab.click(css("[data-id=karate] .reason"))
+  expect outcomes(tab).size == 16
+}

@@ -1,0 +1,1 @@
+.shared { font-weight: 600; color: var(--together) }

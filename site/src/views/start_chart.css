@@ -1,0 +1,20 @@
+.starts { display: grid; grid-template-columns: repeat(auto-fill, minmax(3.5rem, 1fr)); gap: 0.25rem }
+
+.start {
+  display: grid;
+  justify-items: center;
+  gap: 0.1rem;
+  padding: 0.35rem 0.1rem 0.2rem;
+  border-radius: 0.5rem;
+  text-align: center;
+}
+
+.start:hover { background: var(--secondary) }
+.start[aria-pressed="true"] { background: var(--selected); box-shadow: inset 0 0 0 1.5px var(--together) }
+.column { display: flex; flex-direction: column; align-items: center; justify-content: end; height: 5.4rem }
+.bar { width: 1.6rem; border-radius: 0.3rem 0.3rem 0 0; background: color-mix(in srgb, var(--together) 40%, var(--card)) }
+.best .bar { background: var(--together) }
+.cross { color: var(--away-ink) }
+.date { font-size: 0.8rem; white-space: nowrap }
+small { height: 1rem; font-size: 0.72rem; font-weight: 700; line-height: 1rem; color: var(--together) }
+p { font-size: 0.85rem }
