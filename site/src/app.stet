@@ -1,12 +1,15 @@
 // A directory of things to do with your child, ranked by the sessions that a fly-in roster leaves.
 import icons { Icon }
+import widgets/tabs
 import widgets/tooltips
 import ./catalogue/catalogue
+import ./state/navigation { Tab }
 import ./state/opened
 import ./views/details { Details }
 import ./views/directory { Directory }
 import ./views/family_form { FamilyForm }
 import ./views/overview { Overview }
+import ./views/roster_calendar { RosterCalendar }
 
 view Page() {
   <div class="page">
@@ -18,9 +21,29 @@ view Page() {
     <main>
       <Overview/>
       <aside aria-label="Your family"><FamilyForm/></aside>
-      <div><Directory/></div>
+      <Sections/>
     </main>
     if opened.current is some(it) { <Details activity={it.activity} start={it.start}/> }
     <tooltips.Tooltips/>
+  </div>
+}
+
+view Sections() {
+  <div class="sections">
+    <tabs.Tabs
+      id="sections"
+      aria-label="Sections"
+      items={Tab.all}
+      selected={navigation.tab}
+      on.select={navigation.show(value)}
+    >
+      view label(tab) { {tab.label} }
+    </tabs.Tabs>
+    <tabs.Panel id="sections">
+      match navigation.tab {
+        :activities => <Directory/>
+        :calendar => <RosterCalendar/>
+      }
+    </tabs.Panel>
   </div>
 }

@@ -1,0 +1,31 @@
+import test_tabs { BrowserTab, css, open_tab }
+
+with test_tabs
+
+fn days_in_march(tab: BrowserTab, selector: Str) -> Text {
+  tab.texts(css(".month:first-child {selector}")).join(" ")
+}
+
+test "the calendar shows the flights, the recovery days and the days at home" {
+  tab = open_tab("/")
+  tab.click("Calendar and swaps")
+  expect days_in_march(tab, "[data-day=flies_out]") == "9 30"
+  expect days_in_march(tab, "[data-day=flies_home]") == "2 23"
+  expect days_in_march(tab, "[data-day=recovering]") == "3 24"
+  expect days_in_march(tab, "[data-day=home]") == "4 5 6 7 8 25 26 27 28 29"
+  expect tab.texts(css("[aria-current=date]")) == ["1"]
+  expect tab.texts(css(".day.holiday")).join(" ") == "12 13 14 15 16 17 18 19 20 21 22 23 24 25"
+
+  // April begins on a Thursday, after seven headings and three blanks.
+  expect tab.texts(css(".month:nth-child(2) .grid > :nth-child(11)")) == ["1"]
+}
+
+test "it turns three months at a time, and not back before this one" {
+  tab = open_tab("/")
+  tab.click("Calendar and swaps")
+  expect tab.is_disabled("Earlier")
+  for _ in 0..3 { tab.click("Later") }
+  expect tab.texts(css(".month h3")) == ["December 2027", "January 2028", "February 2028"]
+  tab.click("Earlier")
+  expect tab.texts(css(".month h3"))[0] == "September 2027"
+}
