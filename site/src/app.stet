@@ -10,6 +10,7 @@ import ./views/directory { Directory }
 import ./views/family_form { FamilyForm }
 import ./views/overview { Overview }
 import ./views/roster_calendar { RosterCalendar }
+import ./views/stints { StraySwaps }
 
 view Page() {
   <div class="page">
@@ -30,6 +31,7 @@ view Page() {
 
 view Sections() {
   <div class="sections">
+    <StraySwaps/>
     <tabs.Tabs
       id="sections"
       aria-label="Sections"

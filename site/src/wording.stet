@@ -4,6 +4,7 @@ import time
 import ./rules/activity { Activity, Bill, Price }
 import ./rules/calendar { ClockTime, Day, Minute, date_of, minutes_in_day, weekday_of }
 import ./rules/enrolment { Enrolment }
+import ./rules/roster { Stint }
 import ./rules/timetable { Timetable }
 
 pub fn short_month(day: Day) -> Text { time.month_names[date_of(day).month - 1].first_bytes(3) }
@@ -13,6 +14,8 @@ pub fn day_and_month(day: Day) -> Text { "{date_of(day).day} {short_month(day)}"
 pub fn date(day: Day) -> Text {
   "{weekday_of(day).label.first_bytes(3)} {day_and_month(day)}"
 }
+
+pub fn stint(stint: Stint) -> Text { "{date(stint.out)} – {date(stint.back)}" }
 
 pub fn hour(at: Minute) -> Text {
   of_day: ClockTime = at.floor_mod(minutes_in_day)

@@ -5,7 +5,7 @@ import time
 import unicode
 import ../rules/calendar { Weekday, clock }
 import ../rules/family { Family }
-import ../rules/roster { Flights, Pattern, Roster }
+import ../rules/roster { Flights, Pattern, Roster, Swap }
 import ../rules/school { Hours, School }
 
 pub data Names { worker: Text = "Dad", child: Text = "Mia" }
@@ -24,6 +24,10 @@ pub live is_unreadable = @store.is_unreadable
 
 pub fn change(make_change: pure fn(edit Family)) {
   @store.change(saved => make_change(edit saved.family))
+}
+
+pub fn swap(usual_out: time.DayNumber, swap: Swap?) {
+  change(it => it.roster.swap(usual_out, swap))
 }
 
 pub fn rename(make_change: pure fn(edit Names)) {

@@ -4,6 +4,7 @@ import time { YearMonth }
 import ../rules/calendar { date_of }
 import ../state/today
 import ./months { Months }
+import ./stints { Stints }
 
 const months_shown = 3
 
@@ -21,6 +22,10 @@ pub view RosterCalendar() {
       </button>
     </div>
     <Months months={@months}/>
+    <Stints
+      first={@months[0].first_day().day_number()}
+      last={@months[months_shown - 1].last_day().day_number()}
+    />
   </div>
 }
 

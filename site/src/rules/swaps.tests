@@ -1,0 +1,23 @@
+import ./helpers { day, days, two_and_one }
+
+fn usual() -> Stint { Stint { out: day("03-30"), back: day("04-13") } }
+
+fn turns_in_april(roster: Roster) -> List<Day> {
+  turns_between(roster, day("04-01"), day("04-30")).map(turn => turn.usual.out)
+}
+
+test "a month has the turns that touch it, and any that were moved into it" {
+  var roster = two_and_one()
+  expect turns_in_april(roster) == days("03-30 04-20")
+  roster.swap(day("03-09"), some(:moved(Stint { out: day("04-15"), back: day("04-17") })))
+  roster.swap(day("04-20"), some(:given_away))
+  expect turns_in_april(roster) == days("03-09 03-30 04-20")
+}
+
+test "new dates have to make sense" {
+  expect swap_to(usual(), day("04-02"), day("04-02")) fails BadDates.backwards
+  expect swap_to(usual(), day("04-02"), day("07-02")) fails BadDates.too_long
+  expect swap_to(usual(), day("04-02"), day("07-01")) is some(:moved(_))
+  expect swap_to(usual(), day("2026-04-02"), day("2026-04-09")) fails BadDates.too_far
+  expect swap_to(usual(), day("03-30"), day("04-13")) is none
+}

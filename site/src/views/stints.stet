@@ -1,0 +1,74 @@
+// The stints on the calendar, each of which can be swapped.
+import icons { Icon }
+import ../rules/calendar { Day, date_of }
+import ../rules/swaps { Turn }
+import ../state/household
+import ../wording
+import ./swap_dialog { SwapDialog }
+
+pub view Stints(first: Day, last: Day) {
+  var swapping: Turn? = none
+
+  <section class="stints panel">
+    <h2>"Stints"</h2>
+    <p class="muted">
+      "A swap changes that stint's dates alone. The rest of the roster stays where it is."
+    </p>
+    <ul class="list">
+      for turn in swaps.turns_between(household.family.roster, first, last) key turn.usual.out {
+        <StintRow turn={turn} on.swap={@swapping = turn}/>
+      }
+    </ul>
+    if @swapping is some(turn) { <SwapDialog turn={turn} on.close={@swapping = none}/> }
+  </section>
+}
+
+view StintRow(turn: Turn, on.swap) {
+  usual = wording.stint(turn.usual)
+
+  <li>
+    <div class="dates">
+      match turn.swap {
+        none => <strong>{usual}</strong>
+        some(:moved(stint)) => {
+          <strong>{wording.stint(stint)}</strong>
+          <small>"Swapped from {usual}"</small>
+        }
+        some(:given_away) => {
+          <strong>"Staying home"</strong>
+          <small>"Gave away {usual}"</small>
+        }
+      }
+    </div>
+    if turn.swap is not none {
+      <button
+        class="ghost"
+        aria-label="Put back {usual}"
+        on.click={household.swap(turn.usual.out, none)}
+      >
+        "Put back"
+      </button>
+    }
+    <button aria-label="Swap {usual}" on.click={on.swap()}>
+      <Icon name={icons.arrow_left_right}/>"Swap"
+    </button>
+  </li>
+}
+
+// This shows on every tab, since a swap that isn't counted changes every figure.
+pub view StraySwaps() {
+  for day in swaps.stray_swaps(household.family.roster) {
+    <div class="stray alert warning" role="alert">
+      <p>
+        "You swapped a stint from {wording.date(day)} {date_of(day).year}, but the roster no longer has one then. That swap isn't being counted."
+      </p>
+      <button
+        class="small"
+        aria-label="Forget the swap from {wording.date(day)}"
+        on.click={household.swap(day, none)}
+      >
+        "Forget it"
+      </button>
+    </div>
+  }
+}

@@ -1,0 +1,114 @@
+// Swapping one stint, with a look at what that would change before it's saved.
+import time
+import widgets/dialog
+import ../catalogue/catalogue
+import ../rules/calendar { date_of }
+import ../rules/family { Family }
+import ../rules/ranking
+import ../rules/roster { Stint, Swap }
+import ../rules/swaps { BadDates, Turn }
+import ../scale { Scale }
+import ../state/browsing
+import ../state/household
+import ../wording
+import ./timeline { Timeline }
+
+type Proposal = ready(Swap?) | not_ready(Text)
+
+pub view SwapDialog(turn: Turn, on.close) {
+  var is_given_away = turn.swap is some(:given_away)
+  var out: time.Date? = date_of(dates_of(turn).out)
+  var back: time.Date? = date_of(dates_of(turn).back)
+  live proposal: Proposal = if @is_given_away {
+    :ready(some(:given_away))
+  } else {
+    propose(turn.usual, @out, @back)
+  }
+
+  fn save() {
+    :ready(swap) = @proposal else return
+    household.swap(turn.usual.out, swap)
+    on.close()
+  }
+
+  <dialog.AlertDialog class="swap" aria-label="Swap a stint" on.close={on.close()}>
+    <form on.submit={save()}>
+      <h2>"Swap {wording.stint(turn.usual)}"</h2>
+      <div class="dates">
+        <label>"Fly out" <input type="date" disabled={@is_given_away} value={edit @out}/></label>
+        <label>"Fly home" <input type="date" disabled={@is_given_away} value={edit @back}/></label>
+      </div>
+      <label>
+        <input type="checkbox" checked={edit @is_given_away}/>"Give this stint away, and stay home"
+      </label>
+      match @proposal {
+        :ready(swap) => <Preview turn={turn} swap={swap}/>
+        :not_ready(problem) => <p class="alert danger" role="alert">{problem}</p>
+      }
+      <footer>
+        <button type="button" on.click={on.close()}>"Cancel"</button>
+        <button class="primary" disabled={@proposal is :not_ready(_)}>"Save swap"</button>
+      </footer>
+    </form>
+  </dialog.AlertDialog>
+}
+
+fn dates_of(turn: Turn) -> Stint {
+  if turn.swap is some(:moved(stint)) { stint } else { turn.usual }
+}
+
+fn propose(usual: Stint, out: time.Date?, back: time.Date?) -> Proposal {
+  (some(leaves), some(returns)) = (out, back) else return :not_ready("Fill in both dates.")
+  swap = swaps.swap_to(usual, leaves.day_number(), returns.day_number()) catch problem {
+    return :not_ready(explain(problem))
+  }
+
+  :ready(swap)
+}
+
+table explain(problem: BadDates) -> Str {
+  :backwards => "The flight home has to be on a later day than the flight out."
+  :too_long  => "A stint can't be longer than 90 days."
+  :too_far   => "That's more than six months from the usual date. Check the year."
+}
+
+fn swapped(take family: Family, turn: Turn, swap: Swap?) -> Family {
+  family.roster.swap(turn.usual.out, swap)
+  family
+}
+
+view Preview(turn: Turn, swap: Swap?) {
+  live after = swapped(household.family, turn, swap)
+  live directory = ranking.directory(catalogue.activities, @after, browsing.window)
+  live changes = swaps.changes(catalogue.activities, browsing.directory, @directory)
+
+  // There's room on each side to see that the neighbouring stints stay where they are.
+  (was, will_be) = (dates_of(turn), dates_of(Turn { ..turn, swap }))
+  margin = household.family.roster.pattern.days_home + 10
+  scale = Scale.covering(min(was.out, will_be.out) - margin, max(was.back, will_be.back) + margin)
+
+  <div class="before-and-after">
+    <span>"Now"</span>
+    <Timeline scale={scale} roster={household.family.roster} label="The roster now"/>
+    <span>"After"</span>
+    <Timeline scale={scale} roster={@after.roster} label="The roster after the swap"/>
+  </div>
+  <section class="effects">
+    <h3>"Sessions together, from each best start"</h3>
+    if @changes.is_empty() { <p class="muted">"No activity gains or loses any."</p> }
+    <ul>
+      for change in @changes key change.activity.id {
+        <li>
+          "{change.activity.name} "
+          <span class={if change.after > change.before { "badge success" } else { "badge danger" }}>
+            "{sessions(change.before)} → {sessions(change.after)}"
+          </span>
+        </li>
+      }
+    </ul>
+  </section>
+}
+
+fn sessions(count: Size) -> Text {
+  if count == 0 { "dropped" } else { "{count}" }
+}

@@ -1,0 +1,95 @@
+import test_tabs { BrowserTab, css, open_tab }
+import ./helpers { enter, figures, is_listed }
+
+with test_tabs
+
+const usual_stints: List<Text> = [
+  "Tue 16 Feb – Tue 2 Mar", "Tue 9 Mar – Tue 23 Mar", "Tue 30 Mar – Tue 13 Apr",
+  "Tue 20 Apr – Tue 4 May", "Tue 11 May – Tue 25 May",
+]
+
+fn stints(tab: BrowserTab) -> List<Text> { tab.texts(css(".stints strong")) }
+
+fn begin_swap() -> BrowserTab {
+  tab = open_tab("/")
+  tab.click("Calendar and swaps")
+  tab.click("Swap Tue 20 Apr – Tue 4 May")
+  tab
+}
+
+test "a swap moves its own stint and no other, lasts, and can be put back" {
+  tab = begin_swap()
+  tab.type("Fly out", "2027-04-18")
+  tab.type("Fly home", "2027-04-30")
+  tab.click("Save swap")
+  tab.reload()
+  tab.click("Calendar and swaps")
+
+  var expected = copy usual_stints
+  expected[3] = "Sun 18 Apr – Fri 30 Apr"
+  expect stints(tab) == expected
+  expect tab.texts(css("[data-day=flies_out]")) == ["9", "30", "18", "11"]
+
+  tab.click("Put back Tue 20 Apr – Tue 4 May")
+  expect stints(tab) == usual_stints
+}
+
+test "the preview says what a swap would do, and the directory then agrees" {
+  tab = begin_swap()
+  expect tab.is_visible("No activity gains or loses any.")
+
+  // He'd be rested for sailing's two compulsory Sundays, 2 and 9 May, and home on 30 May and 20
+  // June. But he'd be flying out on the second day of the bushcraft weekend.
+  tab.type("Fly out", "2027-04-18")
+  tab.type("Fly home", "2027-04-30")
+  effects = tab.texts(css(".effects li"))
+  expect effects.has("Learn to Sail a Dinghy dropped → 4")
+    and effects.has("Bushcraft Weekend 2 → dropped")
+
+  tab.click("Save swap")
+  tab.click("Activities")
+  expect figures(tab, "sailing") == "4 of 8, $95, Sun 2 May" and not is_listed(tab, "camp")
+}
+
+test "a stint can be given away, even with its dates half filled" {
+  tab = begin_swap()
+  tab.type("Fly out", "")
+  tab.click("Give this stint away, and stay home")
+  tab.click("Save swap")
+  expect stints(tab)[3] == "Staying home"
+  expect tab.texts(css("[data-day=flies_out]")) == ["9", "30", "11"]
+}
+
+test "dates that make no sense can't be saved, and cancelling changes nothing" {
+  tab = begin_swap()
+
+  // A date field takes the year 0027 to be still half typed.
+  for (typed, problem) in [
+    ("", "Fill in both"), ("2027-05-04", "a later day"), ("0027-04-20", "Fill in both"),
+    ("2026-04-20", "Check the year"),
+  ] {
+    tab.type("Fly out", typed)
+    expect tab.has_text(css("dialog .alert"), problem) and tab.is_disabled("Save swap")
+  }
+
+  tab.type("Fly out", "2027-04-22")
+  tab.press("escape")
+  expect stints(tab) == usual_stints
+  tab.click("Swap Tue 20 Apr – Tue 4 May")
+  expect tab.value("Fly out") == "2027-04-20"
+}
+
+test "a swap whose stint has gone from the roster is pointed out, and comes back with it" {
+  tab = begin_swap()
+  tab.click("Give this stint away, and stay home")
+  tab.click("Save swap")
+  enter(tab, "Days home", "8")
+  expect tab.has_text(css(".stray"), "from Tue 20 Apr 2027") and not stints(tab).has("Staying home")
+  enter(tab, "Days home", "7")
+  expect tab.count(css(".stray")) == 0 and stints(tab)[3] == "Staying home"
+
+  enter(tab, "Days home", "8")
+  tab.click("Forget the swap from Tue 20 Apr")
+  enter(tab, "Days home", "7")
+  expect stints(tab) == usual_stints
+}
