@@ -32,6 +32,7 @@ h1, h2, h3 { font-family: var(--font-heading) }
 body { background: var(--paper) }
 
 .panel {
+  --background: var(--card);
   padding: 1.1rem 1.25rem;
   border: 1px solid var(--border);
   border-radius: 1rem;

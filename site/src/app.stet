@@ -1,13 +1,16 @@
 // A directory of things to do with your child, ranked by the sessions that a fly-in roster leaves.
 import icons { Icon }
 import widgets/tabs
+import widgets/toasts
 import widgets/tooltips
 import ./catalogue/catalogue
 import ./state/navigation { Tab }
 import ./state/opened
+import ./state/planning
 import ./views/details { Details }
 import ./views/directory { Directory }
 import ./views/family_form { FamilyForm }
+import ./views/our_plan { OurPlan }
 import ./views/overview { Overview }
 import ./views/roster_calendar { RosterCalendar }
 import ./views/stints { StraySwaps }
@@ -25,6 +28,7 @@ view Page() {
       <Sections/>
     </main>
     if opened.current is some(it) { <Details activity={it.activity} start={it.start}/> }
+    <toasts.ToastList/>
     <tooltips.Tooltips/>
   </div>
 }
@@ -39,12 +43,18 @@ view Sections() {
       selected={navigation.tab}
       on.select={navigation.show(value)}
     >
-      view label(tab) { {tab.label} }
+      view label(tab) {
+        {tab.label}
+        if tab == :plan and not planning.bookings.is_empty() {
+          <span class="badge primary" aria-hidden="true">"{planning.bookings.size}"</span>
+        }
+      }
     </tabs.Tabs>
     <tabs.Panel id="sections">
       match navigation.tab {
         :activities => <Directory/>
         :calendar => <RosterCalendar/>
+        :plan => <OurPlan/>
       }
     </tabs.Panel>
   </div>

@@ -2,6 +2,7 @@
 pub table Tab | label: Str {
   activities  | "Activities"
   calendar    | "Calendar and swaps"
+  plan        | "Our plan"
 }
 
 pub var tab = Tab.activities

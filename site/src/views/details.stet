@@ -8,6 +8,7 @@ import ../rules/ranking
 import ../state/browsing
 import ../state/household
 import ../state/opened
+import ../state/planning
 import ../wording
 import ./activity_icon { ActivityIcon }
 import ./match_card { Figures }
@@ -75,10 +76,33 @@ view Course(activity: Activity, enrolment: Enrolment) {
         <h3>"Starting {wording.date(enrolment.start)}"</h3>
         if enrolment.is_possible() { <p class="bill">{wording.bill(enrolment.bill)}</p> }
       </hgroup>
-      if enrolment.is_possible() { <Figures enrolment={enrolment}/> }
+      if enrolment.is_possible() {
+        <Figures enrolment={enrolment}/>
+        <PlanButton activity={activity} start={enrolment.start}/>
+      }
     </div>
     if wording.why_impossible(enrolment) is some(words) { <p class="alert danger">{words}</p> }
     <CourseTimeline enrolment={enrolment} roster={household.family.roster}/>
     <SessionTable activity={activity} enrolment={enrolment}/>
   </section>
+}
+
+// It stays one button whatever it says, so that it keeps the focus.
+view PlanButton(activity: Activity, start: Day) {
+  planned = planning.picks.get(activity.id)
+
+  <button
+    class="plan"
+    class.primary={planned != start}
+    aria-disabled={planned == start}
+    on.click={planning.pick(activity.id, start)}
+  >
+    if planned == start {
+      <Icon name={icons.check}/>"In our plan"
+    } else if planned is none {
+      <Icon name={icons.plus}/>"Add to our plan"
+    } else {
+      "Move our plan to this start"
+    }
+  </button>
 }

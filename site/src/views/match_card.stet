@@ -4,6 +4,7 @@ import ../rules/enrolment { Enrolment }
 import ../rules/ranking { Match }
 import ../state/household
 import ../state/opened
+import ../state/planning
 import ../wording
 import ./activity_icon { ActivityIcon }
 import ./timeline { CourseTimeline }
@@ -24,6 +25,9 @@ pub view MatchCard(rank: Int, found: Match) {
     <CourseTimeline enrolment={best} roster={household.family.roster}/>
     <footer>
       <p class="best-start">"Best start " <strong>{wording.date(best.start)}</strong></p>
+      if planning.picks.get(activity.id) is some(start) {
+        <span class="badge primary">"In our plan from {wording.day_and_month(start)}"</span>
+      }
       if wording.compulsory(activity) is some(words) { <span class="badge">{words}</span> }
       if best.makeups() > 0 {
         <span class="badge">"Counts {best.makeups().with_noun("makeup", "makeups")}"</span>

@@ -1,0 +1,35 @@
+import ./calendar { ClockTime, clock }
+import ./helpers { day, days, example_family, saturday_class }
+
+// It has two Saturdays to share from 6 March: that one and the 27th.
+fn class_at(id: Str, starts: ClockTime) -> Activity {
+  var class = Activity { ..saturday_class(4), id }
+  class.timetable.starts = starts
+  class
+}
+
+fn book(activities: [Activity]) -> List<Booking> {
+  bookings(activities, Map.of(activities, it => (copy it.id, day("03-06"))), example_family())
+}
+
+fn days_out(booked: [Booking]) -> List<Int> {
+  without_clashes(outings(booked, example_family())).map(outing => outing.time.day())
+}
+
+test "two activities clash unless there's time to get home from one and out to the other" {
+  expect days_out(book([class_at("a", clock(10)), class_at("b", clock(11, 29))])) == []
+  expect days_out(book([class_at("a", clock(10)), class_at("b", clock(11, 30))]))
+    == days("03-06 03-06 03-27 03-27")
+}
+
+test "a booking that misses a compulsory session adds no outings and no cost" {
+  booked = book([class_at("a", clock(10)), Activity { ..class_at("b", clock(14)), compulsory: 2 }])
+  expect booked.map(booking => booking.shared()) == [2, 0]
+  expect days_out(booked) == days("03-06 03-27") and total_cost(booked) == 12000
+}
+
+test "a pick that's no longer in the catalogue is passed over" {
+  var picks: Picks = Map()
+  picks["gone"] = day("03-06")
+  expect bookings([saturday_class(4)], picks, example_family()) == []
+}

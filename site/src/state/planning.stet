@@ -1,0 +1,30 @@
+// The family's plan, which is saved in the browser.
+import json { Json }
+import storage
+import widgets/toasts
+import ../catalogue/catalogue
+import ../rules/calendar { Day }
+import ../rules/plan { Picks }
+import ./household
+
+data Saved { picks: Picks = Map() }
+Saved is Json
+
+live store = storage.slot("plan", Saved {})
+
+pub live picks = @store.value.picks
+pub live bookings = plan.bookings(catalogue.activities, @picks, household.family)
+pub live outings = plan.outings(@bookings, household.family)
+
+// An activity is in the plan once at most, so picking it again moves its start.
+pub fn pick(id: Str, start: Day) { @store.change(saved => saved.picks[id] = start) }
+
+pub action remove(id: Text, name: Text) {
+  overlap if running
+
+  start = @store.change(saved => saved.picks.swap_remove(id)) else return
+  wants_undo = await toasts.show_with_button("Removed {name} from the plan.", "Undo")
+
+  // If it has been picked again meanwhile, the newer choice stands.
+  if wants_undo and not @picks.has(id) { pick(id, start) }
+}

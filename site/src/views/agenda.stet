@@ -1,0 +1,48 @@
+// The outings that are still to come.
+import fields
+import extra/data_table
+import ../rules/plan { Outing }
+import ../state/planning
+import ../state/today
+import ../wording
+
+data Row { id: Text, date: Text, activity: Text, outing: Text, note: Text, is_clash: Bool }
+Row is fields.Fields
+
+pub view Agenda() {
+  live coming = planning.outings.filter(outing => outing.time.day() >= today.day)
+  live columns = [
+    data_table.column("date", "Date", sortable: false),
+    data_table.column("activity", "Activity", sortable: false),
+    data_table.column("outing", "Door to door", sortable: false),
+    data_table.column("note", "Note", sortable: false, cell_class: "wrap"),
+  ]
+  live rows = @coming.map(outing => row_for(outing))
+  live table = data_table.table(@rows, row => row.id, @columns)
+
+  <section class="agenda panel">
+    <h2>"Coming up"</h2>
+    <data_table.Table table={@table} label="Outings" empty="There are no outings to come.">
+      view cell(row, field) {
+        <span class.warning={row.is_clash and field == "note"}>{@table.cell_text(row, field)}</span>
+      }
+    </data_table.Table>
+    if @table.page_count > 1 { <data_table.Footer table={@table}/> }
+  </section>
+}
+
+fn row_for(outing: Outing) -> Row {
+  clash = outing.clash(planning.outings)
+  var notes = List<Text>()
+  if outing.is_compulsory { notes.push("Compulsory") }
+  if outing.is_makeup { notes.push("Makeup") }
+  if clash is some(other) { notes.push("Clashes with {other.name}") }
+  Row {
+    id: "{outing.id} {outing.time.start}",
+    date: wording.date(outing.time.day()),
+    activity: outing.name,
+    outing: wording.hours(outing.trip.start, outing.trip.end),
+    note: notes.join(". "),
+    is_clash: clash is not none,
+  }
+}

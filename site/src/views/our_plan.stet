@@ -1,0 +1,79 @@
+// The activities that the family has chosen, and the outings that they add up to.
+import ../rules/plan { Booking }
+import ../state/household
+import ../state/navigation
+import ../state/opened
+import ../state/planning
+import ../wording
+import ./activity_icon { ActivityIcon }
+import ./agenda { Agenda }
+import ./match_card { Figures }
+import ./timeline { CourseTimeline }
+
+pub view OurPlan() {
+  if planning.bookings.is_empty() {
+    <div class="empty">
+      <p>"Nothing is planned yet. Open an activity, pick a start date, and add it here."</p>
+      <button on.click={navigation.show(:activities)}>"Look through the activities"</button>
+    </div>
+  } else {
+    <div class="stack">
+      <Totals/>
+      <ul class="cards">
+        for booking in planning.bookings key booking.activity.id {
+          <BookingCard booking={booking}/>
+        }
+      </ul>
+      <Agenda/>
+    </div>
+  }
+}
+
+view Totals() {
+  counted = plan.without_clashes(planning.outings).size
+  clashing = planning.outings.size - counted
+
+  <h2 class="totals">
+    <em>{counted.with_noun("session", "sessions")}</em>
+    " together, for "
+    <em>{wording.dollars(plan.total_cost(planning.bookings))}</em>
+    " in all"
+  </h2>
+  if clashing > 0 {
+    <p class="clashes alert warning">
+      "Another {clashing} sessions clash with each other, so they aren't counted. A different start may clear that."
+    </p>
+  }
+}
+
+view BookingCard(booking: Booking) {
+  (activity, enrolment) = (booking.activity, booking.enrolment)
+
+  <li class="booking panel" data-id={activity.id}>
+    <header>
+      <ActivityIcon activity={activity}/>
+      <hgroup>
+        <h3>{activity.name}</h3><p>"From {wording.date(enrolment.start)} · {activity.venue}"</p>
+      </hgroup>
+      if enrolment.is_possible() { <Figures enrolment={enrolment}/> }
+    </header>
+    if wording.why_impossible(enrolment) is some(words) { <p class="alert danger">{words}</p> }
+    <CourseTimeline enrolment={enrolment} roster={household.family.roster}/>
+    <div class="row">
+      <button
+        class="small"
+        aria-label="Dates for {activity.name}"
+        on.click={opened.open(activity, enrolment.start)}
+      >
+        "Dates and details"
+      </button>
+      <button
+        class="small ghost"
+        aria-label="Remove {activity.name}"
+        on.click={planning.remove(activity.id, activity.name)}
+      >
+        "Remove"
+      </button>
+    </div>
+  </li>
+}

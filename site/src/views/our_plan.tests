@@ -1,0 +1,91 @@
+import test_tabs { BrowserTab, css, open_tab, wait }
+import ./helpers { enter, plan }
+
+with test_tabs
+
+fn totals(tab: BrowserTab) -> List<Text> { tab.texts(css(".totals em")) }
+
+fn agenda(tab: BrowserTab, column: Int) -> List<Text> {
+  tab.texts(css(".agenda tbody td:nth-child({column})"))
+}
+
+test "an empty plan leads back to the activities" {
+  tab = open_tab("/")
+  tab.click("Our plan")
+  tab.click("Look through the activities")
+  expect tab.is_visible("Pottery for Two")
+}
+
+test "the plan adds up its activities and lists their outings in order, after a reload too" {
+  tab = open_tab("/")
+  plan(tab, "Pottery for Two")
+  plan(tab, "Stargazing Nights")
+  tab.reload()
+  expect tab.is_visible("In our plan from 27 Mar")
+  tab.click("Our plan")
+  expect totals(tab) == ["8 sessions", "$312"]
+  expect agenda(tab, 1).join(", ")
+    == "Fri 5 Mar, Fri 26 Mar, Sat 27 Mar, Fri 16 Apr, Sat 8 May, Sun 9 May, Sat 29 May, Sun 30 May"
+  expect tab.texts(css(".agenda tbody tr:nth-child(6) td"))
+    == ["Sun 9 May", "Pottery for Two", "1:45pm–3:45pm", "Makeup"]
+
+  // An outing stays on the list for the whole of its day, and in the totals for good.
+  wait(96h)
+  expect agenda(tab, 1)[0] == "Fri 5 Mar"
+  wait(24h)
+  expect agenda(tab, 1)[0] == "Fri 26 Mar" and totals(tab) == ["8 sessions", "$312"]
+}
+
+test "adding twice adds once, and another start moves it" {
+  tab = open_tab("/")
+  tab.click("Pottery for Two")
+  tab.double_click("Add to our plan")
+  tab.click("Sat 1 May: can't be done")
+  expect tab.count(css("dialog .plan")) == 0
+  tab.click("Sat 8 May: 5 together")
+  tab.click("Move our plan to this start")
+  tab.click("Close")
+  tab.click("Our plan")
+  expect tab.texts(css(".booking hgroup p")) == ["From Sat 8 May · The Old Butter Factory"]
+  tab.click("Dates for Pottery for Two")
+  expect tab.is_visible("Starting Sat 8 May") and tab.is_visible("In our plan")
+}
+
+test "sessions that clash are named and not counted" {
+  tab = open_tab("/")
+  plan(tab, "Climbing Buddies")
+  plan(tab, "Stargazing Nights")
+  tab.click("Our plan")
+
+  // Both are on the Friday nights of 5 March, 26 March and 16 April, which leaves 7 May's climb.
+  expect totals(tab)[0] == "1 session" and tab.has_text(css(".clashes"), "Another 6 sessions")
+  expect agenda(tab, 4)[..2]
+    == ["Compulsory. Clashes with Stargazing Nights", "Clashes with Climbing Buddies"]
+}
+
+test "a change of roster that costs a compulsory session takes the course out of the totals" {
+  tab = open_tab("/")
+  plan(tab, "Pottery for Two")
+  tab.click("Our plan")
+  enter(tab, "Recovery days", "4")
+  expect tab.has_text(css(".booking .alert"), "the compulsory session on Sat 27 Mar")
+  expect totals(tab) == ["0 sessions", "$0"] and tab.is_visible("There are no outings to come.")
+}
+
+test "a removal can be undone, but not over a newer choice" {
+  tab = open_tab("/")
+  plan(tab, "Pottery for Two")
+  tab.click("Our plan")
+  tab.click("Remove Pottery for Two")
+  expect totals(tab) == []
+  tab.click("Undo")
+  expect totals(tab) == ["5 sessions", "$240"]
+
+  tab.click("Remove Pottery for Two")
+  other = open_tab("/")
+  other.click("Pottery for Two")
+  other.click("Sat 8 May: 5 together")
+  other.click("Add to our plan")
+  tab.click("Undo")
+  expect tab.has_text(css(".booking"), "From Sat 8 May")
+}
