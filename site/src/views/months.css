@@ -17,9 +17,11 @@ h3 { margin-bottom: 0.4rem; font-size: 1.1rem }
   color: var(--away-ink);
 }
 
-.day > :global(svg) { width: 1rem; height: 1rem }
+.marks { display: flex; max-width: 100% }
+.marks > :global(svg) { flex: 0 1 auto; width: 1rem; min-width: 0; height: 1rem }
 [data-day="home"] { background: var(--home); color: var(--foreground); font-weight: 600 }
 [data-day="recovering"] { background: var(--resting); color: var(--foreground) }
+.day.busy { background: var(--together); color: var(--card) }
 .holiday { box-shadow: inset 0 -3px var(--holidays) }
 .past { opacity: 0.45 }
 [aria-current="date"] { outline: 2px solid var(--foreground); outline-offset: -1px }

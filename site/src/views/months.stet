@@ -2,11 +2,14 @@
 import icons { Icon }
 import time { YearMonth }
 import ../rules/calendar { Day, Weekday, date_of, days_since_monday }
-import ../rules/days
+import ../rules/days { DayKind }
+import ../rules/plan { Outing }
 import ../rules/terms
 import ../state/household
+import ../state/planning
 import ../state/today
 import ../wording
+import ./activity_icon
 
 pub view Months(months: [YearMonth]) {
   <div class="months">
@@ -31,12 +34,13 @@ view Month(month: YearMonth) {
 
 view DayCell(day: Day) {
   kind = days.kind_of_day(household.family.roster, day)
-  is_holiday = not terms.is_term_time(day)
-  label = "{wording.date(day)}: {kind.label}{if is_holiday { ", school holidays" } else { "" }}"
+  outings = planning.outings.filter(outing => outing.time.day() == day)
+  label = describe(day, kind, outings)
 
   <span
     class="day"
-    class.holiday={is_holiday}
+    class.holiday={not terms.is_term_time(day)}
+    class.busy={not outings.is_empty()}
     class.past={day < today.day}
     role="img"
     aria-label={label}
@@ -45,10 +49,22 @@ view DayCell(day: Day) {
     data-day={kind}
   >
     "{date_of(day).day}"
-    match kind {
-      :flies_out => <Icon name={icons.plane_takeoff}/>
-      :flies_home => <Icon name={icons.plane_landing}/>
-      else => {}
-    }
+    <span class="marks">
+      if kind == :flies_home { <Icon name={icons.plane_landing}/> }
+      for outing in outings key (outing.id, outing.time.start) {
+        <Icon name={activity_icon.drawing(outing.id)}/>
+      }
+      if kind == :flies_out { <Icon name={icons.plane_takeoff}/> }
+    </span>
   </span>
+}
+
+fn describe(day: Day, kind: DayKind, outings: [Outing]) -> Text {
+  var words = "{wording.date(day)}: {kind.label}"
+  if not terms.is_term_time(day) { words += ", school holidays" }
+  for outing in outings {
+    words += ". {outing.name} at {wording.hour(outing.time.start)}"
+  }
+
+  words
 }

@@ -3,11 +3,13 @@ import ../rules/days
 import ../scale { Scale }
 import ../state/browsing
 import ../state/household
-import ./timeline { Legend, Timeline }
+import ../state/planning
+import ./timeline { Legend, OutingDots, Timeline }
 
 pub view Overview() {
   (roster, window) = (household.family.roster, browsing.window)
   home = days.time_at_home(roster, window.first, window.last)
+  scale = Scale.covering(window.first, window.last)
 
   <section class="overview panel">
     <h2>
@@ -18,10 +20,12 @@ pub view Overview() {
       " to spend with {household.child}."
     </h2>
     <Timeline
-      scale={Scale.covering(window.first, window.last)}
+      scale={scale}
       roster={roster}
       label="The roster for the next {browsing.horizon.label}"
-    />
+    >
+      <OutingDots scale={scale} outings={planning.outings}/>
+    </Timeline>
     <Legend/>
   </section>
 }

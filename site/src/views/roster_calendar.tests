@@ -1,4 +1,5 @@
 import test_tabs { BrowserTab, css, open_tab }
+import ./helpers { plan }
 
 with test_tabs
 
@@ -28,4 +29,17 @@ test "it turns three months at a time, and not back before this one" {
   expect tab.texts(css(".month h3")) == ["December 2027", "January 2028", "February 2028"]
   tab.click("Earlier")
   expect tab.texts(css(".month h3"))[0] == "September 2027"
+}
+
+test "the plan's outings are on the calendar and in the overview" {
+  tab = open_tab("/")
+  plan(tab, "Side-by-Side Swimming")
+  tab.click("Calendar and swaps")
+  expect tab.texts(css(".day.busy")).join(" ") == "25 27 6 8 27 29"
+  expect tab.attribute(css(".day.busy", text: "25"), "aria-label")
+    == "Thu 25 Mar: Home and rested. Side-by-Side Swimming at 4:30pm"
+
+  // The last makeup, on 19 June, is past the end of the overview.
+  expect tab.count(css(".overview .timeline [data-mark=together]")) == 3
+  expect tab.count(css(".overview .timeline [data-mark=makeup]")) == 3
 }

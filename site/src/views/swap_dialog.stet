@@ -3,13 +3,16 @@ import time
 import widgets/dialog
 import ../catalogue/catalogue
 import ../rules/calendar { date_of }
+import ../rules/enrolment { enrol }
 import ../rules/family { Family }
+import ../rules/plan { Booking }
 import ../rules/ranking
 import ../rules/roster { Stint, Swap }
 import ../rules/swaps { BadDates, Turn }
 import ../scale { Scale }
 import ../state/browsing
 import ../state/household
+import ../state/planning
 import ../wording
 import ./timeline { Timeline }
 
@@ -93,6 +96,7 @@ view Preview(turn: Turn, swap: Swap?) {
     <span>"After"</span>
     <Timeline scale={scale} roster={@after.roster} label="The roster after the swap"/>
   </div>
+  <PlanEffects after={@after}/>
   <section class="effects">
     <h3>"Sessions together, from each best start"</h3>
     if @changes.is_empty() { <p class="muted">"No activity gains or loses any."</p> }
@@ -107,6 +111,24 @@ view Preview(turn: Turn, swap: Swap?) {
       }
     </ul>
   </section>
+}
+
+// A planned activity keeps its start date, so a swap can cost it more than the directory shows.
+view PlanEffects(after: Family) {
+  for booking in planning.bookings key booking.activity.id {
+    enrolment = enrol(booking.activity, after, booking.enrolment.start)
+    (was, will_be) = (booking.shared(), Booking { ..booking, enrolment }.shared())
+    if was == will_be { continue }
+
+    <p class="plan-effect alert" class.success={will_be > was} class.danger={will_be < was}>
+      "In your plan, {booking.activity.name} "
+      if enrolment.misses_compulsory() {
+        "would miss a compulsory session."
+      } else {
+        "would go from {was.with_noun("session", "sessions")} together to {will_be}."
+      }
+    </p>
+  }
 }
 
 fn sessions(count: Size) -> Text {

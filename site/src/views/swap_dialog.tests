@@ -1,5 +1,5 @@
 import test_tabs { BrowserTab, css, open_tab }
-import ./helpers { enter, figures, is_listed }
+import ./helpers { enter, figures, is_listed, plan }
 
 with test_tabs
 
@@ -92,4 +92,18 @@ test "a swap whose stint has gone from the roster is pointed out, and comes back
   tab.click("Forget the swap from Tue 20 Apr")
   enter(tab, "Days home", "7")
   expect stints(tab) == usual_stints
+}
+
+test "the preview warns about what's already in the plan" {
+  tab = open_tab("/")
+  plan(tab, "Pottery for Two")
+  plan(tab, "Foreshore Fun Run")
+  tab.click("Calendar and swaps")
+  tab.click("Swap Tue 9 Mar – Tue 23 Mar")
+  expect tab.count(css(".plan-effect")) == 0
+  tab.type("Fly home", "2027-03-27")
+  expect tab.texts(css(".plan-effect")) == [
+    "In your plan, Foreshore Fun Run would go from 4 sessions together to 3.",
+    "In your plan, Pottery for Two would miss a compulsory session.",
+  ]
 }

@@ -1,6 +1,7 @@
 // The roster as a strip of time, with a course's sessions laid over it.
 import ../rules/calendar { Span, midnight }
 import ../rules/enrolment { Enrolment }
+import ../rules/plan { Outing }
 import ../rules/roster { Roster }
 import ../scale { Scale }
 import ../wording
@@ -76,11 +77,24 @@ view Stretch(scale: Scale, span: Span, band: Band) {
   ></span>
 }
 
-view Dot(scale: Scale, time: Span, mark: Mark) {
+// The outings that fall on the scale.
+pub view OutingDots(scale: Scale, outings: [Outing]) {
+  for outing in outings key (outing.id, outing.time.start) {
+    if not outing.time.overlaps(scale.span()) { continue }
+    <Dot
+      scale={scale}
+      time={outing.time}
+      mark={if outing.is_makeup { :makeup } else { :together }}
+      name={outing.name}
+    />
+  }
+}
+
+view Dot(scale: Scale, time: Span, mark: Mark, name: Str? = none) {
   <span
     class="dot"
     data-mark={mark}
-    data-tip="{wording.date(time.day())}: {mark.label}"
+    data-tip="{wording.date(time.day())}: {name else mark.label}"
     style.left="{scale.percent(time.start).round_to(2)}%"
   ></span>
 }
