@@ -1,6 +1,9 @@
 // The outings that are still to come.
+import browser
 import fields
+import icons { Icon }
 import extra/data_table
+import ../calendar_file
 import ../rules/plan { Outing }
 import ../state/planning
 import ../state/today
@@ -21,7 +24,12 @@ pub view Agenda() {
   live table = data_table.table(@rows, row => row.id, @columns)
 
   <section class="agenda panel">
-    <h2>"Coming up"</h2>
+    <div class="row">
+      <h2>"Coming up"</h2>
+      <button class="end" disabled={@coming.is_empty()} on.click={download(@coming)}>
+        <Icon name={icons.calendar_plus}/>"Download for your calendar"
+      </button>
+    </div>
     <data_table.Table table={@table} label="Outings" empty="There are no outings to come.">
       view cell(row, field) {
         <span class.warning={row.is_clash and field == "note"}>{@table.cell_text(row, field)}</span>
@@ -29,6 +37,10 @@ pub view Agenda() {
     </data_table.Table>
     if @table.page_count > 1 { <data_table.Footer table={@table}/> }
   </section>
+}
+
+fn download(outings: [Outing]) {
+  Files.download(File([calendar_file.write(outings, Clock.now())], "our-plan.ics"))
 }
 
 fn row_for(outing: Outing) -> Row {

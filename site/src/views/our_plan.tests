@@ -89,3 +89,29 @@ test "a removal can be undone, but not over a newer choice" {
   tab.click("Undo")
   expect tab.has_text(css(".booking"), "From Sat 8 May")
 }
+
+test "the outings can be downloaded as a calendar file" {
+  tab = open_tab("/")
+  plan(tab, "Fossil Dig")
+  tab.click("Our plan")
+  tab.click("Download for your calendar")
+  file = tab.downloads()[0]
+  expect file.name == "our-plan.ics"
+  expect file.text().split_text("\r\n").list().join("|")
+    == [
+      "BEGIN:VCALENDAR",
+      "VERSION:2.0",
+      "PRODID:-//Activities Around the Roster//EN",
+      "BEGIN:VEVENT",
+      "UID:fossils-20270327T083000@activities-around-the-roster",
+      "DTSTAMP:20270301T090000Z",
+      "DTSTART:20270327T083000",
+      "DTEND:20270327T120000",
+      "SUMMARY:Fossil Dig",
+      "LOCATION:Limestone Cliffs",
+      "DESCRIPTION:Leave home at 7:40am.",
+      "END:VEVENT",
+      "END:VCALENDAR",
+      "",
+    ].join("|")
+}
