@@ -9,6 +9,7 @@ main { display: grid; grid-template-columns: 20.5rem minmax(0, 1fr); align-items
 main > :global(.overview) { grid-column: 1 / -1 }
 .sections :global([role="tab"]) { font-size: 1rem }
 .sections :global([role="tabpanel"]) { margin-top: 0.85rem }
+.page > footer { margin-top: 2.5rem; font-size: 0.85rem; text-align: center; color: var(--muted-foreground) }
 
 @media (min-width: 60.01rem) {
   aside { position: sticky; top: 1rem; max-height: calc(100dvh - 2rem); overflow-y: auto; border-radius: 1rem }

@@ -27,6 +27,9 @@ view Page() {
       <aside aria-label="Your family"><FamilyForm/></aside>
       <Sections/>
     </main>
+    <footer>
+      "{catalogue.town}, its school terms and its activities are made up. What you enter stays in this browser."
+    </footer>
     if opened.current is some(it) { <Details activity={it.activity} start={it.start}/> }
     <toasts.ToastList/>
     <tooltips.Tooltips/>

@@ -15,6 +15,8 @@ pub fn date(day: Day) -> Text {
   "{weekday_of(day).label.first_bytes(3)} {day_and_month(day)}"
 }
 
+pub fn date_and_year(day: Day) -> Text { "{date(day)} {date_of(day).year}" }
+
 pub fn stint(stint: Stint) -> Text { "{date(stint.out)} – {date(stint.back)}" }
 
 pub fn hour(at: Minute) -> Text {

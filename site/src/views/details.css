@@ -20,3 +20,4 @@ section { display: grid; grid-template-columns: minmax(0, 1fr); gap: 0.6rem; mar
 
 dt { font-size: 0.8rem; font-weight: 400; color: var(--muted-foreground) }
 dd { margin: 0 }
+.plan[aria-disabled="true"] { opacity: 1; background: var(--selected); color: var(--primary-text) }

@@ -5,6 +5,7 @@ import ../rules/activity { Activity }
 import ../rules/calendar { Day }
 import ../rules/enrolment { Enrolment, enrol }
 import ../rules/ranking
+import ../rules/setbacks
 import ../state/browsing
 import ../state/household
 import ../state/opened
@@ -44,9 +45,20 @@ pub view Details(activity: Activity, start: Day?) {
           on.choose={opened.open(activity, value)}
         />
       }
+      if @best is none { <LaterStart activity={activity}/> }
     </section>
     if @chosen is some(enrolment) { <Course activity={activity} enrolment={enrolment}/> }
   </dialog.Dialog>
+}
+
+view LaterStart(activity: Activity) {
+  start = setbacks.later_start(activity, household.family, browsing.window) else return
+
+  <p>
+    <button on.click={opened.open(activity, start)}>
+      "See the first start that works, {wording.date_and_year(start)}"
+    </button>
+  </p>
 }
 
 view Terms(activity: Activity) {
@@ -54,7 +66,7 @@ view Terms(activity: Activity) {
   breaks = if activity.timetable.has_term_breaks {
     "Stops for school holidays"
   } else {
-    "Runs in school holidays"
+    "Only stops for Christmas"
   }
 
   <dl class="terms">

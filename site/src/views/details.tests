@@ -79,3 +79,11 @@ test "the longest course has all its sessions listed, and opens from anywhere on
   tab.click(css("[data-id=karate] .reason"))
   expect outcomes(tab).size == 16
 }
+
+test "a dropped activity leads to its first start that works, which can be planned" {
+  tab = open_tab("/")
+  tab.click("Family Karate")
+  expect not tab.is_visible("Add to our plan")
+  tab.click("See the first start that works, Mon 2 Aug 2027")
+  expect course_figures(tab)[0] == "Starting Mon 2 Aug" and tab.is_visible("Add to our plan")
+}

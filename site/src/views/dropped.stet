@@ -1,6 +1,5 @@
 // The activities that can't work, each with its reason.
 import ../rules/activity { Activity }
-import ../rules/calendar { date_of }
 import ../rules/setbacks
 import ../state/browsing
 import ../state/household
@@ -31,9 +30,7 @@ view DroppedCard(activity: Activity) {
       <p class="muted">{wording.when(activity.timetable)}</p>
       <p class="reason">
         {explanations.setback(@setback, activity)}
-        if @later is some(start) {
-          " A start on {wording.date(start)} {date_of(start).year} would work."
-        }
+        if @later is some(start) { " A start on {wording.date_and_year(start)} would work." }
       </p>
     </div>
   </li>

@@ -17,10 +17,11 @@ test "each dropped activity says what's in the way" {
     "Chess and Toasties",
   ]
 
-  expect reason(tab, "sailing") == "Every start misses a compulsory session: Dad is away."
+  expect reason(tab, "sailing")
+    == "Every start in the next 3 months misses a compulsory session: Dad is away."
   expect reason(tab, "riding") == "No session fits: Dad is away, or it cuts into Mia's school day."
   expect reason(tab, "woodwork")
-    == "Every start misses the compulsory session: Dad is away or recovering."
+    == "Every start in the next 3 months misses the compulsory session: Dad is away or recovering."
 }
 
 test "an activity that would work later says when" {
@@ -31,7 +32,7 @@ test "an activity that would work later says when" {
   expect reason(tab, "karate").ends_with("Dad is away. A start on Mon 2 Aug 2027 would work.")
   tab.type("Start within", "6 weeks")
   expect reason(tab, "robots")
-    == "It has no start date that soon. A start on Thu 6 May 2027 would work."
+    == "It has no start date in the next 6 weeks. A start on Thu 6 May 2027 would work."
 }
 
 test "sailing comes back when he's home two Sundays running" {

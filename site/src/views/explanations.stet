@@ -2,13 +2,14 @@
 import ../rules/activity { Activity }
 import ../rules/family { Obstacle }
 import ../rules/setbacks { Setback }
+import ../state/browsing
 import ../state/household
 
 pub fn obstacle(obstacle: Obstacle) -> Text { obstacles([obstacle]) }
 
 pub fn setback(setback: Setback, activity: Activity) -> Text {
   match setback {
-    :no_start => "It has no start date that soon."
+    :no_start => "It has no start date in the next {browsing.horizon.label}."
     :misses_everything(found) => "No session fits: {obstacles(found)}."
     :misses_compulsory(found) => {
       sessions = if activity.compulsory == 1 {
@@ -17,7 +18,7 @@ pub fn setback(setback: Setback, activity: Activity) -> Text {
         "a compulsory session"
       }
 
-      "Every start misses {sessions}: {obstacles(found)}."
+      "Every start in the next {browsing.horizon.label} misses {sessions}: {obstacles(found)}."
     }
   }
 }

@@ -12,6 +12,9 @@ import ./fields { Field, TimeField }
 const common_rosters = [(14, 7), (14, 14), (8, 6), (7, 7), (28, 7)]
 
 pub view FamilyForm() {
+  // A family that has been here before starts with the form folded away.
+  var is_first_visit = household.is_example
+
   (pattern, flights) = (household.family.roster.pattern, household.family.roster.flights)
   school_days = household.family.school.week.size
 
@@ -30,7 +33,7 @@ pub view FamilyForm() {
       icon={icons.hard_hat}
       title="Roster"
       summary="{pattern.days_away} away, {pattern.days_home} home, {flights.recovery_days} to recover"
-      is_open={true}
+      is_open={@is_first_visit}
     >
       <RosterFields/>
     </Part>

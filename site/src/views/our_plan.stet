@@ -19,7 +19,7 @@ pub view OurPlan() {
   } else {
     <div class="stack">
       <Totals/>
-      <ul class="cards">
+      <ul class="cards" tabindex="-1">
         for booking in planning.bookings key booking.activity.id {
           <BookingCard booking={booking}/>
         }

@@ -1,8 +1,9 @@
-.starts { display: grid; grid-template-columns: repeat(auto-fill, minmax(3.5rem, 1fr)); gap: 0.25rem }
+.starts { display: grid; grid-template-columns: repeat(auto-fill, minmax(min(3.5rem, 15%), 1fr)); gap: 0.25rem }
 
 .start {
   display: grid;
   justify-items: center;
+  align-content: end;
   gap: 0.1rem;
   padding: 0.35rem 0.1rem 0.2rem;
   border-radius: 0.5rem;
@@ -11,7 +12,7 @@
 
 .start:hover { background: var(--secondary) }
 .start[aria-pressed="true"] { background: var(--selected); box-shadow: inset 0 0 0 1.5px var(--together) }
-.column { display: flex; flex-direction: column; align-items: center; justify-content: end; height: 5.4rem }
+.column { display: flex; flex-direction: column; align-items: center }
 .bar { width: 1.6rem; border-radius: 0.3rem 0.3rem 0 0; background: color-mix(in srgb, var(--together) 40%, var(--card)) }
 .best .bar { background: var(--together) }
 .cross { color: var(--away-ink) }

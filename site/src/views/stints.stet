@@ -1,6 +1,6 @@
 // The stints on the calendar, each of which can be swapped.
 import icons { Icon }
-import ../rules/calendar { Day, date_of }
+import ../rules/calendar { Day }
 import ../rules/swaps { Turn }
 import ../state/household
 import ../wording
@@ -14,7 +14,7 @@ pub view Stints(first: Day, last: Day) {
     <p class="muted">
       "A swap changes that stint's dates alone. The rest of the roster stays where it is."
     </p>
-    <ul class="list">
+    <ul class="list" tabindex="-1">
       for turn in swaps.turns_between(household.family.roster, first, last) key turn.usual.out {
         <StintRow turn={turn} on.swap={@swapping = turn}/>
       }
@@ -60,7 +60,7 @@ pub view StraySwaps() {
   for day in swaps.stray_swaps(household.family.roster) {
     <div class="stray alert warning" role="alert">
       <p>
-        "You swapped a stint from {wording.date(day)} {date_of(day).year}, but the roster no longer has one then. That swap isn't being counted."
+        "You swapped a stint from {wording.date_and_year(day)}, but the roster no longer has one then. That swap isn't being counted."
       </p>
       <button
         class="small"

@@ -48,4 +48,7 @@
 
 @media (max-width: 36rem) {
   .timeline .dot { scale: 0.8 }
+
+  /* A makeup is often the day after a session, which would hide it at this size. */
+  .timeline .dot[data-mark="makeup"] { top: 0.2rem }
 }
