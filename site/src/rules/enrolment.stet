@@ -18,10 +18,21 @@ pub fn Enrolment.misses_compulsory(self) -> Bool {
   @sessions.any(session => session.is_compulsory and session.obstacle is not none)
 }
 
-pub fn Enrolment.is_possible(self) -> Bool { not @misses_compulsory() and @shared() > 0 }
+pub fn Enrolment.is_possible(self) -> Bool {
+  spec attends_compulsory = @sessions.all(it => not it.is_compulsory or it.obstacle is none)
+  spec attends_any = @sessions.any(it => it.obstacle is none or it.makeup is not none)
+  claim result == (attends_compulsory and attends_any)
+
+  not @misses_compulsory() and @shared() > 0
+}
 
 // It's rounded to the nearest cent, and is none if there's no session to share the cost over.
 pub fn Enrolment.cost_per_session(self) -> Int? {
+  claim (result is none) == (@shared() == 0)
+  claim if result is some(each) and @bill.total() >= 0 {
+    2 * (each * @shared() - @bill.total()).abs() <= @shared()
+  }
+
   shared = @shared()
   if shared == 0 { return none }
   (@bill.total() + shared / 2) / shared

@@ -59,6 +59,13 @@ pub fn Flights.time_busy(self, stint: Stint) -> Span {
 // The stint that's worked in place of the usual one from this day. It's none if the pattern has no
 // flight out then, or if that stint was given away.
 pub fn Roster.stint_for(self, usual_out: DayNumber) -> Stint? {
+  // A stint that hasn't been swapped itself is where the pattern puts it, whatever else has been.
+  claim if @pattern.flies_out_on(usual_out) and not @swaps.has(usual_out) {
+    result is some(stint)
+      and stint.out == usual_out
+      and stint.back == usual_out + @pattern.days_away
+  }
+
   if not @pattern.flies_out_on(usual_out) { return none }
   match @swaps.get(usual_out) {
     none => @pattern.stint_from(usual_out)
