@@ -1,4 +1,5 @@
 import test_tabs { BrowserTab, css, open_tab }
+import ./helpers { enter, unfold }
 
 with test_tabs
 
@@ -86,4 +87,13 @@ test "a dropped activity leads to its first start that works, which can be plann
   expect not tab.is_visible("Add to our plan")
   tab.click("See the first start that works, Mon 2 Aug 2027")
   expect course_figures(tab)[0] == "Starting Mon 2 Aug" and tab.is_visible("Add to our plan")
+}
+
+test "living out of town shows in the travel and in each outing" {
+  tab = open_tab("/")
+  unfold(tab, "Names and travel")
+  enter(tab, "Extra minutes on each trip", "20")
+  tab.click("Pottery for Two")
+  expect tab.is_visible("The Old Butter Factory, 35 minutes each way")
+  expect tab.texts(css("dialog tbody td"))[1] == "9:25am–12:05pm"
 }

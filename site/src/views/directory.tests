@@ -15,6 +15,7 @@ test "each card has its sessions, its cost per session and its best start" {
 
   // $90, less four refunds of $6.
   expect figures(tab, "choir") == "3 of 10, $22, Mon 26 Apr"
+  expect tab.texts(css("[data-id=choir] .badge")) == ["$24 refunded"]
   expect figures(tab, "birds") == "2 of 6, Free, Sun 14 Mar"
 }
 

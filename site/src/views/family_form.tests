@@ -43,6 +43,7 @@ test "chess on a Tuesday fits before a late flight out, to the minute" {
   enter(tab, "Flight out leaves", "20:00")
   enter(tab, "Minutes before", "160")
   expect figures(tab, "chess") == "3 of 10, $9, Tue 2 Mar"
+  expect tab.is_visible("Out at 8pm, back at 6:30pm")
   expect tab.has_text(css(".door-to-door"), "house at 5:20pm and is back in at 7:15pm.")
   enter(tab, "Minutes before", "161")
   expect not is_listed(tab, "chess")

@@ -34,6 +34,8 @@ test "the plan adds up its activities and lists their outings in order, after a 
   expect agenda(tab, 1)[0] == "Fri 5 Mar"
   wait(24h)
   expect agenda(tab, 1)[0] == "Fri 26 Mar" and totals(tab) == ["8 sessions", "$312"]
+  tab.click("Download for your calendar")
+  expect tab.downloads()[0].text().lines().count(line => line.starts_with("DTSTART")) == 7
 }
 
 test "adding twice adds once, and another start moves it" {

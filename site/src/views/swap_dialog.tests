@@ -107,3 +107,24 @@ test "the preview warns about what's already in the plan" {
     "In your plan, Pottery for Two would miss a compulsory session.",
   ]
 }
+
+test "the preview draws the swapped stint sooner, and its neighbours where they were" {
+  tab = begin_swap()
+  tab.type("Fly out", "2027-04-18")
+  stretches = tab.bounding_boxes(css(".before-and-after [data-band=away]")).map(box => box.x)
+  [first, usual, last, first_after, swapped, last_after] =
+    stretches else panic("there are three stints on each")
+  expect first == first_after and last == last_after
+
+  // The first stint begins 21 days before the usual one.
+  expect ((usual - swapped) / (usual - first) * 21.0).round() == 2.0
+}
+
+test "a swapped stint opens again at its new dates" {
+  tab = begin_swap()
+  tab.type("Fly out", "2027-04-18")
+  tab.type("Fly home", "2027-04-30")
+  tab.click("Save swap")
+  tab.click("Swap Tue 20 Apr – Tue 4 May")
+  expect (tab.value("Fly out"), tab.value("Fly home")) == ("2027-04-18", "2027-04-30")
+}
