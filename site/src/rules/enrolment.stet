@@ -79,6 +79,7 @@ pub fn enrol(activity: Activity, family: Family, start: Day) -> Enrolment {
   // Each missed session takes the first makeup that's left, which leaves the most for later ones.
   var sessions = List<Session>(), makeups_left = activity.makeup_limit(), last_makeup = start
   for i, time in activity.timetable.sessions_from(start) {
+    // Makeups are handed out in date order, so each new one differs from all those before it.
     invariant has_fair_makeups(sessions, activity, family)
     invariant makeups_left == activity.makeup_limit() - sessions.count(it => it.makeup is not none)
     invariant sessions.all(it => if it.makeup is some(made) { made.day() <= last_makeup })
