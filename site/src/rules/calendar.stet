@@ -51,4 +51,7 @@ pub fn weekday_of(day: Day) -> Weekday { Weekday.all[days_since_monday(day)] }
 
 pub fn monday_of(day: Day) -> Day { day - days_since_monday(day) }
 
+// Whether the day is in the years 0 to 9999.
+pub spec fn has_date(day: Int) -> Bool { -719_528 <= day <= 2_932_896 }
+
 pub fn date_of(day: Day) -> time.Date { time.Date.from_day_number(day) }

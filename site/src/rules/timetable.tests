@@ -32,3 +32,11 @@ test "each kind of intake has its own start dates" {
   expect autumn_starts(:week_of_month(3), true) == []
   expect autumn_starts(:holidays, false) == days("04-17 04-24")
 }
+
+test "a holiday course doesn't start in December, though school is out by the 20th" {
+  holidays = Timetable { ..saturdays(3), weekdays: [:thursday], intake: :holidays }
+  expect Timetable { ..holidays, has_term_breaks: false }.start_days(
+    day("12-01"),
+    day("2028-01-14"),
+  ) == days("2028-01-06 2028-01-13")
+}
