@@ -2,6 +2,7 @@
 import ./activity { Activity, Bill }
 import ./calendar { Day, Span, weekday_of }
 import ./family { Family, Obstacle, can_both_go }
+import ./timetable { is_held_at, is_open, keeps_to_timetable }
 
 pub data Session { time: Span, is_compulsory: Bool, obstacle: Obstacle?, makeup: Span? = none }
 
@@ -10,7 +11,11 @@ pub data Enrolment { start: Day, sessions: List<Session>, bill: Bill }
 pub fn Session.is_shared(self) -> Bool { @obstacle is none or @makeup is not none }
 
 // A makeup counts as a session shared.
-pub fn Enrolment.shared(self) -> Size { @sessions.count(session => session.is_shared()) }
+pub fn Enrolment.shared(self) -> Size {
+  claim result == @sessions.count(it => it.obstacle is none or it.makeup is not none)
+
+  @sessions.count(session => session.is_shared())
+}
 
 pub fn Enrolment.makeups(self) -> Size { @sessions.count(session => session.makeup is not none) }
 
@@ -47,12 +52,22 @@ pub spec fn is_marked_truly(sessions: [Session], activity: Activity, family: Fam
   }
 }
 
-// A makeup is for a session that was missed and needn't have been attended. It comes in the weeks
-// that the policy allows, and they can both go to it.
+// The activity really holds a makeup then: on the policy's weekday, at its time, and not in a
+// break.
+pub spec fn is_offered(makeup: Span, activity: Activity) -> Bool {
+  activity.policy is :makeups(makeups)
+    and is_open(activity.timetable, makeup.day())
+    and weekday_of(makeup.day()) == makeups.weekday
+    and is_held_at(makeup, makeups.starts, activity.timetable)
+}
+
+// A makeup is for a session that was missed and needn't have been attended. It's offered in the
+// weeks that the policy allows, and they can both go to it.
 spec fn is_fair_makeup(makeup: Span, missed: Session, activity: Activity, family: Family) -> Bool {
   activity.policy is :makeups(makeups)
     and missed.obstacle is not none
     and not missed.is_compulsory
+    and is_offered(makeup, activity)
     and missed.time.day() < makeup.day() <= missed.time.day() + 7 * makeups.within_weeks
     and can_both_go(family, makeup, activity.minutes_each_way)
 }
@@ -72,13 +87,17 @@ pub spec fn has_fair_makeups(sessions: [Session], activity: Activity, family: Fa
 
 pub fn enrol(activity: Activity, family: Family, start: Day) -> Enrolment {
   claim result.start == start and result.sessions.size == activity.timetable.sessions
+  claim keeps_to_timetable(result.sessions.map(session => session.time), activity.timetable, start)
   claim is_marked_truly(result.sessions, activity, family)
   claim has_fair_makeups(result.sessions, activity, family)
   claim result.bill == activity.bill(result.shared(), result.sessions.size - result.shared())
 
   // Each missed session takes the first makeup that's left, which leaves the most for later ones.
   var sessions = List<Session>(), makeups_left = activity.makeup_limit(), last_makeup = start
-  for i, time in activity.timetable.sessions_from(start) {
+  times = activity.timetable.sessions_from(start)
+  for i, time in times {
+    invariant sessions.map(session => session.time) == times[..i]
+
     // Makeups are handed out in date order, so each new one differs from all those before it.
     invariant has_fair_makeups(sessions, activity, family)
     invariant makeups_left == activity.makeup_limit() - sessions.count(it => it.makeup is not none)

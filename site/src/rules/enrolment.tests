@@ -1,6 +1,7 @@
 import ./activity { Makeups, Refunds }
 import ./calendar { clock }
-import ./helpers { day, days, example_family, saturday_class }
+import ./helpers { day, days, example_family, saturday_class, saturdays, span }
+import ./timetable { Timetable }
 
 // He's home on the Saturdays of 6 and 27 March, 17 April and 8 May, and on the Sundays after them.
 fn from(start: Str, activity: Activity) -> Enrolment {
@@ -65,4 +66,11 @@ test "a compulsory session can't be made up" {
 test "refunds bring the cost of a session down" {
   class = Activity { ..saturday_class(8), policy: :refunds(Refunds { limit: 3, each: 1000 }) }
   expect from("03-06", class).cost_per_session() == 3000
+}
+
+test "a makeup isn't held over Christmas, even by an activity with no term breaks" {
+  // He's home on the Sundays of 26 December and 16 January, but not on Saturday 18 December.
+  var class = with_sunday_makeups(5, 5)
+  class.timetable = Timetable { ..saturdays(1), has_term_breaks: false }
+  expect from("12-18", class).sessions[0].makeup == span("2028-01-16 10:00", "2028-01-16 11:00")
 }
