@@ -4,6 +4,8 @@ import ./calendar { Day, Span, weekday_of }
 import ./family { Family, Obstacle, can_both_go }
 import ./timetable { is_held_at, is_open, keeps_to_timetable }
 
+part proofs/makeups
+
 pub data Session { time: Span, is_compulsory: Bool, obstacle: Obstacle?, makeup: Span? = none }
 
 pub data Enrolment { start: Day, sessions: List<Session>, bill: Bill }
@@ -61,15 +63,19 @@ pub spec fn is_offered(makeup: Span, activity: Activity) -> Bool {
     and is_held_at(makeup, makeups.starts, activity.timetable)
 }
 
-// A makeup is for a session that was missed and needn't have been attended. It's offered in the
-// weeks that the policy allows, and they can both go to it.
-spec fn is_fair_makeup(makeup: Span, missed: Session, activity: Activity, family: Family) -> Bool {
+// It's offered in the weeks that the policy allows after this day, and they can both go to it.
+spec fn is_there_for(makeup: Span, missed: Int, activity: Activity, family: Family) -> Bool {
   activity.policy is :makeups(makeups)
-    and missed.obstacle is not none
-    and not missed.is_compulsory
     and is_offered(makeup, activity)
-    and missed.time.day() < makeup.day() <= missed.time.day() + 7 * makeups.within_weeks
+    and missed < makeup.day() <= missed + 7 * makeups.within_weeks
     and can_both_go(family, makeup, activity.minutes_each_way)
+}
+
+// A makeup is for a session that was missed and needn't have been attended.
+spec fn is_fair_makeup(makeup: Span, missed: Session, activity: Activity, family: Family) -> Bool {
+  missed.obstacle is not none
+    and not missed.is_compulsory
+    and is_there_for(makeup, missed.time.day(), activity, family)
 }
 
 pub spec fn has_fair_makeups(sessions: [Session], activity: Activity, family: Family) -> Bool {
@@ -85,11 +91,29 @@ pub spec fn has_fair_makeups(sessions: [Session], activity: Activity, family: Fa
     }
 }
 
+// No session does without a makeup, or waits for a later one, while there's one that it could have.
+pub spec fn wastes_no_makeup(sessions: [Session], activity: Activity, family: Family) -> Bool {
+  every i, session in sessions {
+    every makeup: Span {
+      if is_fair_makeup(makeup, session, activity, family) {
+        has_makeup_by(session, makeup.day())
+          or sessions[..i].any(earlier => earlier.makeup?.day() == makeup.day())
+          or sessions[..i].count(earlier => earlier.makeup is not none) == activity.makeup_limit()
+      }
+    }
+  }
+}
+
+spec fn has_makeup_by(session: Session, day: Int) -> Bool {
+  session.makeup is some(makeup) and makeup.day() <= day
+}
+
 pub fn enrol(activity: Activity, family: Family, start: Day) -> Enrolment {
   claim result.start == start and result.sessions.size == activity.timetable.sessions
   claim keeps_to_timetable(result.sessions.map(session => session.time), activity.timetable, start)
   claim is_marked_truly(result.sessions, activity, family)
   claim has_fair_makeups(result.sessions, activity, family)
+  claim wastes_no_makeup(result.sessions, activity, family)
   claim result.bill == activity.bill(result.shared(), result.sessions.size - result.shared())
 
   // Each missed session takes the first makeup that's left, which leaves the most for later ones.
@@ -100,8 +124,19 @@ pub fn enrol(activity: Activity, family: Family, start: Day) -> Enrolment {
 
     // Makeups are handed out in date order, so each new one differs from all those before it.
     invariant has_fair_makeups(sessions, activity, family)
+    invariant wastes_no_makeup(sessions, activity, family)
     invariant makeups_left == activity.makeup_limit() - sessions.count(it => it.makeup is not none)
     invariant sessions.all(it => if it.makeup is some(made) { made.day() <= last_makeup })
+
+    // Any makeup that's still to come, and is before the last one taken, was taken too.
+    invariant every makeup: Span {
+      from = if i == 0 { start } else { times[i - 1].day() }
+      if from < makeup.day() <= last_makeup
+          and is_offered(makeup, activity)
+          and can_both_go(family, makeup, activity.minutes_each_way) {
+        sessions.any(earlier => earlier.makeup?.day() == makeup.day())
+      }
+    }
 
     obstacle = family.obstacle(time, activity.minutes_each_way)
     var session = Session { time, is_compulsory: i < activity.compulsory, obstacle }
@@ -124,6 +159,16 @@ pub fn enrol(activity: Activity, family: Family, start: Day) -> Enrolment {
 
 // The first makeup that they can go to for a session on `missed`, leaving out any up to `taken`.
 fn first_makeup(activity: Activity, family: Family, missed: Day, taken: Day) -> Span? {
+  claim if result is some(found) {
+    is_there_for(found, missed, activity, family) and taken < found.day()
+  }
+
+  claim every makeup: Span {
+    if is_there_for(makeup, missed, activity, family) and taken < makeup.day() {
+      result is some(found) and found.day() <= makeup.day()
+    }
+  }
+
   :makeups(makeups) = activity.policy else return none
   for day in max(missed, taken) + 1..=missed + 7 * makeups.within_weeks {
     if weekday_of(day) != makeups.weekday or not activity.timetable.runs_on(day) { continue }
@@ -132,4 +177,25 @@ fn first_makeup(activity: Activity, family: Family, missed: Day, taken: Day) -> 
   }
 
   none
+}
+
+// `enrol` wastes none, so no other way of handing out makeups in date order would give them more.
+pub proof fn makes_up_the_most(
+  ours: [Session],
+  other: [Session],
+  activity: Activity,
+  family: Family,
+) {
+  require wastes_no_makeup(ours, activity, family)
+  require has_fair_makeups(other, activity, family) and differ_only_in_makeups(ours, other)
+  claim other.count(it => it.makeup is not none) <= ours.count(it => it.makeup is not none)
+
+  if ours.count(it => it.makeup is not none) < activity.makeup_limit() {
+    stays_ahead(ours, other, activity, family, ours.size, end_of_time)
+  }
+}
+
+spec fn differ_only_in_makeups(ours: [Session], other: [Session]) -> Bool {
+  ours.size == other.size
+    and every i, session in ours { other[i] == Session { ..session, makeup: other[i].makeup } }
 }
