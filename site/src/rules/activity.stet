@@ -43,13 +43,22 @@ pub data Activity {
   where not (policy is :makeups(makeups) and timetable.weekdays.has(makeups.weekday))
 
 pub fn Activity.makeup_limit(self) -> Int {
+  claim match @policy {
+    :makeups(makeups) => result == makeups.limit
+    :no_makeups | :refunds(_) => result == 0
+  }
+
   if @policy is :makeups(makeups) { makeups.limit } else { 0 }
 }
 
 // What a whole course costs the two of them, in cents.
 pub data Bill { fee: Cents, visits: u32, refund: Cents }
 
-pub fn Bill.total(self) -> Int { @fee + @visits - @refund }
+pub fn Bill.total(self) -> Int {
+  claim result + @refund == @fee + @visits
+
+  @fee + @visits - @refund
+}
 
 pub fn Activity.bill(self, attended: Tally, missed: Tally) -> Bill {
   claim result.fee == @price.fee and result.visits == attended * @price.each_visit
@@ -57,6 +66,11 @@ pub fn Activity.bill(self, attended: Tally, missed: Tally) -> Bill {
   // A refund is only for sessions that were missed, and nobody is ever paid to stay away.
   claim 0 <= result.refund <= result.fee
   claim if missed == 0 or @policy is not :refunds(_) { result.refund == 0 }
+
+  // They get all that the policy promises, up to the fee.
+  claim if @policy is :refunds(refunds) {
+    result.refund == min(min(missed * refunds.each, refunds.limit * refunds.each), @price.fee)
+  }
 
   refund = if @policy is :refunds(refunds) { min(missed, refunds.limit) * refunds.each } else { 0 }
   Bill {

@@ -108,13 +108,23 @@ spec fn has_makeup_by(session: Session, day: Int) -> Bool {
   session.makeup is some(makeup) and makeup.day() <= day
 }
 
+// This is how the activity would really go for them, from the enrolment's start.
+pub spec fn is_true_course(enrolment: Enrolment, activity: Activity, family: Family) -> Bool {
+  (sessions, shared) = (enrolment.sessions, enrolment.shared())
+  sessions.size == activity.timetable.sessions
+    and keeps_to_timetable(
+      sessions.map(session => session.time),
+      activity.timetable,
+      enrolment.start,
+    )
+    and is_marked_truly(sessions, activity, family)
+    and has_fair_makeups(sessions, activity, family)
+    and wastes_no_makeup(sessions, activity, family)
+    and enrolment.bill == activity.bill(shared, sessions.size - shared)
+}
+
 pub fn enrol(activity: Activity, family: Family, start: Day) -> Enrolment {
-  claim result.start == start and result.sessions.size == activity.timetable.sessions
-  claim keeps_to_timetable(result.sessions.map(session => session.time), activity.timetable, start)
-  claim is_marked_truly(result.sessions, activity, family)
-  claim has_fair_makeups(result.sessions, activity, family)
-  claim wastes_no_makeup(result.sessions, activity, family)
-  claim result.bill == activity.bill(result.shared(), result.sessions.size - result.shared())
+  claim result.start == start and is_true_course(result, activity, family)
 
   // Each missed session takes the first makeup that's left, which leaves the most for later ones.
   var sessions = List<Session>(), makeups_left = activity.makeup_limit(), last_makeup = start

@@ -1,8 +1,9 @@
 // Which start date is best for each activity, and which activities are best for the family.
 import ./activity { Activity }
 import ./calendar { Day }
-import ./enrolment { Enrolment, enrol, has_fair_makeups, is_marked_truly }
+import ./enrolment { Enrolment, enrol, is_true_course }
 import ./family { Family, can_both_go }
+import ./timetable { is_start_day }
 
 // Each order settles its ties by the other.
 pub table Order | label: Str {
@@ -30,20 +31,23 @@ fn score(enrolment: Enrolment, order: Order) -> (Int, Int) {
 // How the activity would go from each of its start dates, earliest first.
 pub fn enrolments(activity: Activity, family: Family, window: Window) -> List<Enrolment> {
   claim result.map(it => it.start) == activity.timetable.start_days(window.first, window.last)
-  claim every enrolment in result {
-    is_marked_truly(enrolment.sessions, activity, family)
-      and has_fair_makeups(enrolment.sessions, activity, family)
-  }
+  claim every enrolment in result { is_true_course(enrolment, activity, family) }
 
   activity.timetable.start_days(window.first, window.last).map(day => enrol(activity, family, day))
 }
 
-// Of equally good starts, it's the first.
 pub fn best_of(enrolments: [Enrolment]) -> Enrolment? {
   claim (result is none) == enrolments.all(enrolment => not enrolment.is_possible())
   claim if result is some(best) { enrolments.has(best) and best.is_possible() }
   claim every other in enrolments {
     if result is some(best) and other.is_possible() { is_as_good(best, other, :most_sessions) }
+  }
+
+  // Of equally good starts, it's the first.
+  claim every i, other in enrolments {
+    if result is some(best) and other.is_possible() and is_as_good(other, best, :most_sessions) {
+      enrolments[..i + 1].has(best)
+    }
   }
 
   possible = enrolments.filter(enrolment => enrolment.is_possible())
@@ -75,7 +79,18 @@ spec fn can_be_relied_on(found: Match, family: Family) -> Bool {
 
 pub fn directory(activities: [Activity], family: Family, window: Window) -> Directory {
   claim result.matches.size + result.dropped.size == activities.size
+
+  // Each activity is either a match or dropped, and none is lost or listed twice.
+  claim is_permutation(result.matches.map(found => found.activity) + result.dropped, activities)
+  claim every found in result.matches { not result.dropped.has(found.activity) }
+
   claim every found in result.matches { can_be_relied_on(found, family) }
+  claim every found in result.matches {
+    window.first <= found.best.start <= window.last
+      and is_start_day(found.activity.timetable, found.best.start)
+      and is_true_course(found.best, found.activity, family)
+  }
+
   claim every found in result.matches {
     best_of(enrolments(found.activity, family, window)) == found.best
   }
