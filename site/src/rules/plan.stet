@@ -1,9 +1,11 @@
 // The activities that the family has chosen, worked out afresh for the roster as it is now.
 import time { DayNumber }
 import ./activity { Activity }
-import ./calendar { Span }
-import ./enrolment { Enrolment, enrol }
-import ./family { Family }
+import ./calendar { Span, takes_any_of }
+import ./enrolment { Enrolment, Session, enrol, is_true_course }
+import ./family { Family, can_both_go }
+import ./roster { is_home }
+import ./school { is_out_of_school }
 
 // The start date that was chosen for each activity, by its id.
 pub type Picks = Map<Text, DayNumber>
@@ -23,6 +25,14 @@ pub data Outing {
 
 // Earliest first. A pick that a swap has made impossible is still here, so that they can be told.
 pub fn bookings(activities: [Activity], picks: Picks, family: Family) -> List<Booking> {
+  claim is_permutation(result.map(it => it.activity), activities.filter(it => picks.has(it.id)))
+  claim every booking in result {
+    picks.get(booking.activity.id) == booking.enrolment.start
+      and is_true_course(booking.enrolment, booking.activity, family)
+  }
+
+  claim every i in 1..result.size { result[i - 1].enrolment.start <= result[i].enrolment.start }
+
   var found = List<Booking>()
   for activity in activities {
     start = picks.get(activity.id) else continue
@@ -34,11 +44,48 @@ pub fn bookings(activities: [Activity], picks: Picks, family: Family) -> List<Bo
 
 // A course that would turn them away has no sessions to share.
 pub fn Booking.shared(self) -> Size {
+  claim result == if @enrolment.misses_compulsory() { 0 } else { @enrolment.shared() }
+
   if @enrolment.is_possible() { @enrolment.shared() } else { 0 }
+}
+
+// It's that session, or the makeup for it, with all of the travel on each side.
+spec fn is_outing_to(outing: Outing, session: Session, activity: Activity, family: Family) -> Bool {
+  travel = activity.minutes_each_way + family.extra_minutes
+  (outing.id, outing.name, outing.venue) == (activity.id, activity.name, activity.venue)
+    and outing.is_compulsory == session.is_compulsory
+    and outing.trip.start == outing.time.start - travel
+    and outing.trip.end == outing.time.end + travel
+    and match session.makeup {
+      some(makeup) => outing.is_makeup and outing.time == makeup
+      none => not outing.is_makeup and outing.time == session.time and session.obstacle is none
+    }
+}
+
+spec fn is_outing_of(outing: Outing, booking: Booking, family: Family) -> Bool {
+  booking.enrolment.is_possible() and any session in booking.enrolment.sessions {
+    is_outing_to(outing, session, booking.activity, family)
+  }
 }
 
 // Earliest first.
 pub fn outings(bookings: [Booking], family: Family) -> List<Outing> {
+  // There's one outing for each shared session of a course that they can do, and no other.
+  claim result.size == bookings.sum(booking => booking.shared())
+  claim every outing in result {
+    any booking in bookings { is_outing_of(outing, booking, family) }
+  }
+
+  claim every booking in bookings {
+    every session in booking.enrolment.sessions {
+      if booking.enrolment.is_possible() and session.is_shared() {
+        any outing in result { is_outing_to(outing, session, booking.activity, family) }
+      }
+    }
+  }
+
+  claim every i in 1..result.size { result[i - 1].time.start <= result[i].time.start }
+
   var found = List<Outing>()
   for booking in bookings {
     if not booking.enrolment.is_possible() { continue }
@@ -61,8 +108,39 @@ pub fn outings(bookings: [Booking], family: Family) -> List<Outing> {
   found.sorted_by(outing => outing.time.start)
 }
 
+// The plan never sends them out while either is busy, or to a course that would turn them away.
+pub proof fn can_be_relied_on(activities: [Activity], picks: Picks, family: Family) {
+  claim if bookings(activities, picks, family) returns booked
+      and outings(booked, family) returns planned {
+    every outing in planned {
+      is_home(family.roster, outing.trip.start, outing.trip.end)
+        and is_out_of_school(family.school, outing.trip.start, outing.trip.end)
+        and any booking in booked {
+          booking.activity.id == outing.id and attends_compulsory(booking, family)
+        }
+    }
+  }
+}
+
+spec fn attends_compulsory(booking: Booking, family: Family) -> Bool {
+  every i, session in booking.enrolment.sessions {
+    if i < booking.activity.compulsory {
+      can_both_go(family, session.time, booking.activity.minutes_each_way)
+    }
+  }
+}
+
+spec fn are_at_once(one: Outing, other: Outing) -> Bool {
+  one.id != other.id and takes_any_of(one.trip, other.trip.start, other.trip.end)
+}
+
 // Another activity's outing that they'd have to be on at the same time.
 pub fn Outing.clash(self, outings: [Outing]) -> read Outing? {
+  claim match result {
+    some(other) => outings.has(other) and are_at_once(self, other)
+    none => every other in outings { not are_at_once(self, other) }
+  }
+
   outings.first_where(other => other.id != @id and other.trip.overlaps(@trip))
 }
 
@@ -73,13 +151,19 @@ pub fn without_clashes(outings: [Outing]) -> List<Outing> {
   }
 
   claim every outing in outings {
-    if outing.clash(outings) is none { result.has(outing) }
+    result.has(outing) == every other in outings { not are_at_once(outing, other) }
   }
+
+  // Nothing is added or counted twice.
+  claim result.size == outings.count(one => not outings.any(other => are_at_once(one, other)))
 
   outings.filter(outing => outing.clash(outings) is none)
 }
 
 pub fn total_cost(bookings: [Booking]) -> Int {
+  // They pay for just the courses that have something to share, whatever clashes.
+  claim result == bookings.sum(it => if it.shared() == 0 { 0 } else { it.enrolment.bill.total() })
+
   possible = bookings.filter(booking => booking.enrolment.is_possible())
   possible.sum(booking => booking.enrolment.bill.total())
 }

@@ -1,5 +1,5 @@
 import ./calendar { ClockTime, clock }
-import ./helpers { day, days, example_family, saturday_class }
+import ./helpers { day, days, example_family, saturday_class, span }
 
 // It has two Saturdays to share from 6 March: that one and the 27th.
 fn class_at(id: Str, starts: ClockTime) -> Activity {
@@ -32,4 +32,12 @@ test "a pick that's no longer in the catalogue is passed over" {
   var picks: Picks = Map()
   picks["gone"] = day("03-06")
   expect bookings([saturday_class(4)], picks, example_family()) == []
+}
+
+test "living out of town lengthens each outing, which can make two of them clash" {
+  classes = [class_at("a", clock(10)), class_at("b", clock(11, 30))]
+  family = Family { ..example_family(), extra_minutes: 1 }
+  planned = outings(book(classes), family)
+  expect planned[0].trip == span("03-06 09:44", "03-06 11:16")
+  expect without_clashes(planned) == []
 }

@@ -1,5 +1,5 @@
 import test_tabs { BrowserTab, css, open_tab, wait }
-import ./helpers { enter, plan }
+import ./helpers { enter, plan, unfold }
 
 with test_tabs
 
@@ -116,4 +116,35 @@ test "the outings can be downloaded as a calendar file" {
       "END:VCALENDAR",
       "",
     ].join("|")
+}
+
+test "extra travel shows in the agenda and the calendar file, for a makeup too" {
+  tab = open_tab("/")
+  plan(tab, "Pottery for Two")
+  unfold(tab, "Names and travel")
+  enter(tab, "Extra minutes on each trip", "20")
+  tab.click("Our plan")
+
+  // It's 15 minutes from town, at 10 on Saturdays, with makeups at 2 on Sundays.
+  expect agenda(tab, 3)[..3] == ["9:25am–12:05pm", "9:25am–12:05pm", "1:25pm–4:05pm"]
+  tab.click("Download for your calendar")
+  lines = tab.downloads()[0].text().lines()
+  expect lines.filter(line => line.starts_with("DESCRIPTION"))[1..3]
+    == ["DESCRIPTION:Leave home at 9:25am.", "DESCRIPTION:Leave home at 1:25pm."]
+  expect lines.filter(line => line.starts_with("SUMMARY"))[1..3]
+    == ["SUMMARY:Pottery for Two", "SUMMARY:Pottery for Two (makeup)"]
+}
+
+test "a swap takes the outings that it covers out of the plan and the calendar file" {
+  tab = open_tab("/")
+  plan(tab, "Stargazing Nights")
+  tab.click("Calendar and swaps")
+  tab.click("Swap Tue 9 Mar – Tue 23 Mar")
+  tab.type("Fly home", "2027-03-27")
+  tab.click("Save swap")
+  tab.click("Our plan")
+  expect totals(tab) == ["2 sessions", "$48"]
+  tab.click("Download for your calendar")
+  expect tab.downloads()[0].text().lines().filter(line => line.starts_with("DTSTART"))
+    == ["DTSTART:20270305T193000", "DTSTART:20270416T193000"]
 }
