@@ -34,7 +34,7 @@ Where the spec is silent, the page decides as follows.
 - **A makeup** counts as a session together. It comes after the session that it replaces, and a compulsory session can't be made up.
 - **Cost per session** is all that's paid, less refunds, over the sessions together. The child going alone isn't counted.
 - **A swapped stint** keeps the usual flight times, lasts at most 90 days, and starts within six months of its usual date. If it runs into another, the worker is away for both. If the pattern is changed so that the stint no longer exists, the swap isn't counted, and the page says so.
-- **In the plan,** sessions that clash are both named and left out of the count, though not out of the cost. Each activity's own figures take no account of the others. A course whose compulsory session is lost stays on show, but is left out of the totals.
+- **In the plan,** sessions that clash are both named and left out of the count, though not out of the cost. If both are compulsory, the rest of those two courses isn't counted either, until one is moved or removed. Each activity's own figures take no account of the others. A course whose compulsory session is lost stays on show, but is left out of the totals.
 
 ## What's proved
 

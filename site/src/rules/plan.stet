@@ -154,10 +154,54 @@ pub fn without_clashes(outings: [Outing]) -> List<Outing> {
     result.has(outing) == every other in outings { not are_at_once(outing, other) }
   }
 
-  // Nothing is added or counted twice.
-  claim result.size == outings.count(one => not outings.any(other => are_at_once(one, other)))
+  // Nothing is added, repeated or reordered.
+  claim result == outings.filter(one => not outings.any(other => are_at_once(one, other)))
 
   outings.filter(outing => outing.clash(outings) is none)
+}
+
+// Two activities insist on the same time, and this is one of them.
+spec fn is_double_booked(id: Str, outings: [Outing]) -> Bool {
+  any own in outings {
+    any other in outings {
+      own.id == id and own.is_compulsory and other.is_compulsory and are_at_once(own, other)
+    }
+  }
+}
+
+// Another activity's compulsory outing that clashes with a compulsory one of this activity.
+pub fn compulsory_clash(id: Str, outings: [Outing]) -> Outing? {
+  claim (result is not none) == is_double_booked(id, outings)
+  claim if result is some(other) {
+    outings.has(other) and other.is_compulsory and other.id != id
+  }
+
+  compulsory = outings.filter(outing => outing.is_compulsory)
+  for own in outings {
+    if own.id == id and own.is_compulsory and own.clash(compulsory) is some(other) { return other }
+  }
+
+  none
+}
+
+// The outings that the plan promises. If two compulsory sessions clash, one of the courses would
+// turn them away. There's no telling which they'd give up, so neither is counted.
+pub fn counted(outings: [Outing]) -> List<Outing> {
+  claim result
+    == without_clashes(outings).filter(outing => not is_double_booked(outing.id, outings))
+
+  // They can go to all of these, and to each of their courses' compulsory sessions as well.
+  claim every one in outings {
+    every other in outings {
+      if is_needed_for(result, one) and is_needed_for(result, other) { not are_at_once(one, other) }
+    }
+  }
+
+  without_clashes(outings).filter(outing => compulsory_clash(outing.id, outings) is none)
+}
+
+spec fn is_needed_for(promised: [Outing], outing: Outing) -> Bool {
+  promised.has(outing) or (outing.is_compulsory and promised.any(it => it.id == outing.id))
 }
 
 pub fn total_cost(bookings: [Booking]) -> Int {

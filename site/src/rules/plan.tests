@@ -41,3 +41,16 @@ test "living out of town lengthens each outing, which can make two of them clash
   expect planned[0].trip == span("03-06 09:44", "03-06 11:16")
   expect without_clashes(planned) == []
 }
+
+test "courses whose compulsory sessions clash aren't counted at all, and others still are" {
+  // The two meet only on 6 March, since the second has just the one session.
+  (course, other) =
+    (Activity { ..class_at("course", clock(10)), compulsory: 1 }, class_at("other", clock(14)))
+  var once = Activity { ..saturday_class(1), id: "once" }
+  planned = outings(book([course, once, other]), example_family())
+  expect counted(planned).map(outing => outing.id) == ["other", "course", "other"]
+
+  once.compulsory = 1
+  double_booked = outings(book([course, once, other]), example_family())
+  expect counted(double_booked).map(outing => outing.id) == ["other", "other"]
+}

@@ -30,8 +30,8 @@ pub view OurPlan() {
 }
 
 view Totals() {
-  counted = plan.without_clashes(planning.outings).size
-  clashing = planning.outings.size - counted
+  counted = plan.counted(planning.outings).size
+  clashing = planning.outings.size - plan.without_clashes(planning.outings).size
 
   <h2 class="totals">
     <em>{counted.with_noun("session", "sessions")}</em>
@@ -58,6 +58,11 @@ view BookingCard(booking: Booking) {
       if enrolment.is_possible() { <Figures enrolment={enrolment}/> }
     </header>
     if wording.why_impossible(enrolment) is some(words) { <p class="alert danger">{words}</p> }
+    if plan.compulsory_clash(activity.id, planning.outings) is some(other) {
+      <p class="alert danger">
+        "This and {other.name} have compulsory sessions that clash on {wording.date(other.time.day())}, so neither course is counted. Remove one, or change its start."
+      </p>
+    }
     <CourseTimeline enrolment={enrolment} roster={household.family.roster}/>
     <div class="row">
       <button

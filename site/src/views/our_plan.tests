@@ -65,6 +65,25 @@ test "sessions that clash are named and not counted" {
     == ["Compulsory. Clashes with Stargazing Nights", "Clashes with Climbing Buddies"]
 }
 
+test "two courses with compulsory sessions at once aren't counted, until one of them moves" {
+  tab = open_tab("/")
+  plan(tab, "Pottery for Two")
+  plan(tab, "Fossil Dig")
+  tab.click("Our plan")
+  expect totals(tab) == ["0 sessions", "$288"]
+    and tab.has_text(css(".clashes"), "Another 2 sessions")
+  expect tab.texts(css(".booking .alert")).map(words => words.cut(',').0) == [
+    "This and Fossil Dig have compulsory sessions that clash on Sat 27 Mar",
+    "This and Pottery for Two have compulsory sessions that clash on Sat 27 Mar",
+  ]
+
+  tab.click("Dates for Pottery for Two")
+  tab.click("Sat 8 May: 5 together")
+  tab.click("Move our plan to this start")
+  tab.click("Close")
+  expect totals(tab) == ["6 sessions", "$288"] and tab.count(css(".booking .alert")) == 0
+}
+
 test "a change of roster that costs a compulsory session takes the course out of the totals" {
   tab = open_tab("/")
   plan(tab, "Pottery for Two")
