@@ -42,7 +42,13 @@ pub fn clock(hour: time.Hour, minute: time.MinuteOrSecond = 0) -> ClockTime { ho
 
 pub fn midnight(day: Day) -> Minute { day * minutes_in_day }
 
-pub fn day_of(minute: Minute) -> Int { minute.floor_div(minutes_in_day) }
+pub fn day_of(minute: Minute) -> Int {
+  claim result * 24 * 60 <= minute < (result + 1) * 24 * 60
+
+  minute.floor_div(minutes_in_day)
+}
+
+pub spec fn is_at(minute: Int, day: Int, time: ClockTime) -> Bool { minute == day * 24 * 60 + time }
 
 // Counts from 0 for a Monday. Day 0 was a Thursday.
 pub fn days_since_monday(day: Day) -> Int { (day + 3).floor_mod(7) }

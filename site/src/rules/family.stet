@@ -1,4 +1,5 @@
 // Whether the two of them can both be somewhere.
+import time { DayNumber }
 import ./calendar { Span }
 import ./roster { Roster, is_home }
 import ./school { School, TripMinutes, is_out_of_school }
@@ -24,6 +25,16 @@ pub fn Family.outing(self, session: Span, minutes_each_way: TripMinutes) -> Span
 // What keeps them from a session, or none if they can go. Of several, it's the hardest to change.
 pub fn Family.obstacle(self, session: Span, minutes_each_way: TripMinutes) -> Obstacle? {
   claim (result is none) == can_both_go(self, session, minutes_each_way)
+
+  // School is only blamed if it's in the way, and recovery only if nothing else is.
+  spec trip = @outing(session, minutes_each_way)
+  spec is_away = any usual_out: DayNumber {
+    @roster.stint_for(usual_out) is some(stint) and @roster.flights.time_away(stint).overlaps(trip)
+  }
+
+  claim (result is some(:away)) == is_away
+  claim (result is some(:at_school))
+    == (not is_away and not is_out_of_school(@school, trip.start, trip.end))
 
   outing = @outing(session, minutes_each_way)
   stints = @roster.stints_during(outing)

@@ -1,6 +1,6 @@
 // When the fly-in worker is away, and when they're home and rested.
 import time { DayNumber }
-import ./calendar { ClockTime, Day, Span, day_of, midnight, minutes_in_day, takes_any_of }
+import ./calendar { ClockTime, Day, Span, day_of, is_at, midnight, minutes_in_day, takes_any_of }
 
 pub const max_days = 90
 pub const max_recovery_days = 7
@@ -36,10 +36,23 @@ pub fn Pattern.flies_out_on(self, day: Day) -> Bool {
   (day - @first_flight).floor_mod(@days_away + @days_home) == 0
 }
 
+// The flights out are the one that was entered, and one each whole turn before and after it.
+pub proof fn repeats_every_turn(pattern: Pattern, day: DayNumber) {
+  spec turn = pattern.days_away + pattern.days_home
+  claim pattern.flies_out_on(pattern.first_flight)
+  claim pattern.flies_out_on(day + turn) == pattern.flies_out_on(day)
+  claim every later in day + 1..day + turn {
+    not (pattern.flies_out_on(day) and pattern.flies_out_on(later))
+  }
+}
+
 pub fn Pattern.stint_from(self, day: Day) -> Stint { Stint { out: day, back: day + @days_away } }
 
 // From leaving the house to walking back in.
 pub fn Flights.time_away(self, stint: Stint) -> Span {
+  claim is_at(result.start + @minutes_before, stint.out, @takes_off)
+  claim is_at(result.end - @minutes_after, stint.back, @lands)
+
   Span {
     start: midnight(stint.out) + @takes_off - @minutes_before,
     end: midnight(stint.back) + @lands + @minutes_after,
@@ -49,6 +62,14 @@ pub fn Flights.time_away(self, stint: Stint) -> Span {
 // From leaving the house to being home and rested.
 pub fn Flights.time_busy(self, stint: Stint) -> Span {
   claim result.start == @time_away(stint).start and result.end >= @time_away(stint).end
+
+  // Once home, the worker rests just to the end of the last recovery day, if there is one.
+  claim every minute: Int {
+    if minute >= @time_away(stint).end {
+      (minute < result.end)
+        == (@recovery_days > 0 and day_of(minute) <= stint.back + @recovery_days)
+    }
+  }
 
   away = @time_away(stint)
   if @recovery_days == 0 { return away }
@@ -65,6 +86,14 @@ pub fn Roster.stint_for(self, usual_out: DayNumber) -> Stint? {
       and stint.out == usual_out
       and stint.back == usual_out + @pattern.days_away
   }
+
+  // A moved stint is worked at its new dates, and a swap never adds a stint to the roster.
+  claim if @pattern.flies_out_on(usual_out) and @swaps.get(usual_out) is some(:moved(stint)) {
+    result == stint
+  }
+
+  claim (result is none)
+    == (not @pattern.flies_out_on(usual_out) or @swaps.get(usual_out) is some(:given_away))
 
   if not @pattern.flies_out_on(usual_out) { return none }
   match @swaps.get(usual_out) {
@@ -86,6 +115,13 @@ pub spec fn is_home(roster: Roster, from: Int, to: Int) -> Bool {
 // The stints that take up any of this time, in no particular order.
 pub fn Roster.stints_during(self, span: Span) -> List<Stint> {
   claim result.is_empty() == is_home(self, span.start, span.end)
+  claim every stint in result {
+    any usual_out: DayNumber { @stint_during(usual_out, span) == stint }
+  }
+
+  claim every usual_out: DayNumber {
+    if @stint_during(usual_out, span) is some(stint) { result.has(stint) }
+  }
 
   // A usual stint that begins outside these days can't reach the span, but a moved one might.
   first = day_of(span.start) - @pattern.days_away - @flights.recovery_days - 1
@@ -94,6 +130,9 @@ pub fn Roster.stints_during(self, span: Span) -> List<Stint> {
   var found = List<Stint>()
   for day in first..=last {
     invariant found.is_empty() == every done in first..day { @stint_during(done, span) is none }
+    invariant every done in first..day {
+      if @stint_during(done, span) is some(stint) { found.has(stint) }
+    }
 
     if @stint_during(day, span) is some(stint) { found.push(stint) }
   }
@@ -105,6 +144,12 @@ pub fn Roster.stints_during(self, span: Span) -> List<Stint> {
       }
     }
 
+    invariant every done: DayNumber {
+      if first <= done <= last or (@swaps.has(done) and not _rest.has(done)) {
+        if @stint_during(done, span) is some(stint) { found.has(stint) }
+      }
+    }
+
     if first <= day <= last { continue }
     if @stint_during(day, span) is some(stint) { found.push(stint) }
   }
@@ -113,6 +158,9 @@ pub fn Roster.stints_during(self, span: Span) -> List<Stint> {
 }
 
 fn Roster.stint_during(self, usual_out: DayNumber, span: Span) -> Stint? {
+  spec is_then = @stint_for(usual_out) is some(it) and @flights.time_busy(it).overlaps(span)
+  claim result == if is_then { @stint_for(usual_out) } else { none }
+
   stint = try @stint_for(usual_out)
   if @flights.time_busy(stint).overlaps(span) { stint } else { none }
 }
@@ -123,6 +171,11 @@ pub fn Roster.swap(edit self, usual_out: DayNumber, swap: Swap?) {
   claim @pattern == old @pattern and @flights == old @flights
   claim every other: DayNumber {
     if other != usual_out { @stint_for(other) == (old self).stint_for(other) }
+  }
+
+  // The worker isn't home on any day between a moved stint's new flights.
+  claim if swap is some(:moved(stint)) and @pattern.flies_out_on(usual_out) {
+    every day in stint.out + 1..stint.back { not is_home(self, midnight(day), midnight(day + 1)) }
   }
 
   // Nobody gains or loses a minute at home outside the stint's old and new dates.

@@ -1,6 +1,6 @@
 // When the child is at school, or on the way there or back.
 import time { DayNumber }
-import ./calendar { ClockTime, Span, Weekday, day_of, midnight, takes_any_of, weekday_of }
+import ./calendar { ClockTime, Span, Weekday, day_of, is_at, midnight, takes_any_of, weekday_of }
 import ./terms
 
 pub const max_trip_minutes = 120
@@ -13,6 +13,12 @@ pub data School { week: Map<Weekday, Hours>, minutes_each_way: TripMinutes }
 
 // From leaving the house to walking back in, or none if there's no school that day.
 pub fn School.time_busy(self, day: DayNumber) -> Span? {
+  claim (result is not none) == (@week.has(weekday_of(day)) and terms.is_term_time(day))
+  claim if result is some(busy) and @week.get(weekday_of(day)) is some(hours) {
+    is_at(busy.start + @minutes_each_way, day, hours.starts)
+      and is_at(busy.end - @minutes_each_way, day, hours.ends)
+  }
+
   hours = try @week.get(weekday_of(day))
   if not terms.is_term_time(day) { return none }
   Span {
