@@ -34,6 +34,9 @@ pub data TimeAtHome { days: Size, weekends: Size }
 
 // Counts the days from `first` to `last` that are wholly free, and the weekends with both days so.
 pub fn time_at_home(roster: Roster, first: Day, last: Day) -> TimeAtHome {
+  claim result.days
+    == range_list(first, last + 1).count(day => is_home(roster, day * 24 * 60, (day + 1) * 24 * 60))
+
   days = List.filled_by(last - first + 1, i => first + i)
   free = days.filter(day => kind_of_day(roster, day) == :home)
   weekends = free.count(day => weekday_of(day) == :saturday and free.has(day + 1))

@@ -4,6 +4,7 @@ import ./calendar { Day }
 import ./enrolment { enrol }
 import ./family { Family, Obstacle }
 import ./ranking { Window }
+import ./timetable { is_start_day }
 
 pub type Setback = no_start | misses_compulsory(List<Obstacle>) | misses_everything(List<Obstacle>)
 
@@ -21,6 +22,16 @@ pub fn setback(activity: Activity, family: Family, window: Window) -> Setback {
 
 // The first start that would work in the year after the window.
 pub fn later_start(activity: Activity, family: Family, window: Window) -> Day? {
+  claim if result is some(start) {
+    window.last < start <= window.last + 365
+      and is_start_day(activity.timetable, start)
+      and enrol(activity, family, start).is_possible()
+  }
+
+  claim every day in window.last + 1..(result else window.last + 366) {
+    if is_start_day(activity.timetable, day) { not enrol(activity, family, day).is_possible() }
+  }
+
   starts = activity.timetable.start_days(window.last + 1, window.last + 365)
   starts.first_where(start => enrol(activity, family, start).is_possible())
 }

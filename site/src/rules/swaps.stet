@@ -13,16 +13,60 @@ pub data Turn { usual: Stint, swap: Swap? }
 
 pub type BadDates = backwards | too_long | too_far
 
+// Whether a turn begins on this day, and its usual dates or its new ones touch `first` to `last`.
+spec fn has_turn_in(roster: Roster, usual_out: DayNumber, first: Day, last: Day) -> Bool {
+  roster.pattern.flies_out_on(usual_out)
+    and (touches(roster.pattern.stint_from(usual_out), first, last)
+      or (roster.stint_for(usual_out) is some(stint) and touches(stint, first, last)))
+}
+
+spec fn touches(stint: Stint, first: Day, last: Day) -> Bool {
+  not (stint.back < first or last < stint.out)
+}
+
 // The turns whose usual dates or new dates touch these days, in their usual order.
 pub fn turns_between(roster: Roster, first: Day, last: Day) -> List<Turn> {
+  claim every day: DayNumber {
+    result.any(turn => turn.usual.out == day) == has_turn_in(roster, day, first, last)
+  }
+
+  claim every turn in result {
+    turn.usual.back == turn.usual.out + roster.pattern.days_away
+      and any day: DayNumber { turn.usual.out == day and turn.swap == roster.swaps.get(day) }
+  }
+
+  claim every i in 1..result.size { result[i - 1].usual.out < result[i].usual.out }
+
   var days = Set<DayNumber>()
-  for day in first - roster.pattern.days_away..=last { days.add(day) }
+  for day in first - roster.pattern.days_away..=last {
+    invariant every seen: DayNumber {
+      days.has(seen) == (first - roster.pattern.days_away <= seen < day)
+    }
+
+    days.add(day)
+  }
+
   for day, swap in roster.swaps {
+    invariant every seen: DayNumber {
+      days.has(seen)
+        == (first - roster.pattern.days_away <= seen <= last
+          or (not _rest.has(seen)
+            and roster.swaps.get(seen) is some(:moved(stint))
+            and touches(stint, first, last)))
+    }
+
     if swap is :moved(stint) and stint.out <= last and first <= stint.back { days.add(day) }
   }
 
   var turns = List<Turn>()
   for day in days {
+    invariant every seen: DayNumber {
+      turns.any(turn => turn.usual.out == seen)
+        == (has_turn_in(roster, seen, first, last) and not _rest.has(seen))
+    }
+
+    invariant turns.all_distinct(turn => turn.usual.out)
+
     if roster.pattern.flies_out_on(day) {
       turns.push(Turn { usual: roster.pattern.stint_from(day), swap: roster.swaps.get(day) })
     }
@@ -34,11 +78,24 @@ pub fn turns_between(roster: Roster, first: Day, last: Day) -> List<Turn> {
 // Changing the pattern can leave a swap with no stint to replace. It's kept in case the pattern is
 // changed back, but meanwhile it does nothing.
 pub fn stray_swaps(roster: Roster) -> List<DayNumber> {
+  claim every day: DayNumber {
+    result.has(day) == (roster.swaps.has(day) and not roster.pattern.flies_out_on(day))
+  }
+
   roster.swaps.keys().filter(day => not roster.pattern.flies_out_on(day)).sorted()
 }
 
 // New dates that are the same as the usual ones aren't a swap at all.
 pub fn swap_to(usual: Stint, out: Day, back: Day) -> Swap? {
+  claim succeeds == (usual.out - 183 <= out <= usual.out + 183 and out < back <= out + 90)
+  claim if succeeds {
+    match result {
+      none => (out, back) == (usual.out, usual.back)
+      some(:moved(stint)) => (stint.out, stint.back) == (out, back) and stint != usual
+      some(:given_away) => false
+    }
+  }
+
   if (out - usual.out).abs() > max_shift_days { fail BadDates.too_far }
   if back <= out { fail BadDates.backwards }
   if back - out > roster.max_days { fail BadDates.too_long }

@@ -21,3 +21,14 @@ test "new dates have to make sense" {
   expect swap_to(usual(), day("2026-04-02"), day("2026-04-09")) fails BadDates.too_far
   expect swap_to(usual(), day("03-30"), day("04-13")) is none
 }
+
+test "a moved stint is listed if it's under way when the month begins or ends" {
+  for (out, back, listed) in [
+    ("03-25", "03-31", "03-30 04-20"), ("03-25", "04-01", "03-09 03-30 04-20"),
+    ("04-30", "05-03", "03-09 03-30 04-20"), ("05-01", "05-03", "03-30 04-20"),
+  ] {
+    var roster = two_and_one()
+    roster.swap(day("03-09"), some(:moved(Stint { out: day(out), back: day(back) })))
+    expect turns_in_april(roster) == days(listed)
+  }
+}
