@@ -36,7 +36,12 @@ pub fn Span.overlaps(self, other: Span) -> Bool {
   @start < @end and other.start < other.end and @start < other.end and other.start < @end
 }
 
-pub fn Span.day(self) -> Int { day_of(@start) }
+// The day on which it starts.
+pub fn Span.day(self) -> Int {
+  claim result * 24 * 60 <= @start < (result + 1) * 24 * 60
+
+  day_of(@start)
+}
 
 pub fn clock(hour: time.Hour, minute: time.MinuteOrSecond = 0) -> ClockTime { hour * 60 + minute }
 
@@ -54,6 +59,13 @@ pub spec fn is_at(minute: Int, day: Int, time: ClockTime) -> Bool { minute == da
 pub fn days_since_monday(day: Day) -> Int { (day + 3).floor_mod(7) }
 
 pub fn weekday_of(day: Day) -> Weekday { Weekday.all[days_since_monday(day)] }
+
+// Monday 1 March 2027 is day 20878, and each day's weekday follows the one before.
+pub proof fn weekdays_follow_on(day: time.DayNumber) {
+  claim weekday_of(20_878) == :monday
+  claim Int(weekday_of(day + 1)) == (Int(weekday_of(day)) + 1) % 7
+  claim days_since_monday(day) == Int(weekday_of(day))
+}
 
 pub fn monday_of(day: Day) -> Day { day - days_since_monday(day) }
 
