@@ -1,37 +1,60 @@
 // Compares the rules with a slow, plain model, over the real catalogue and generated families. The
-// model walks the roster stint by stint, looks at every minute, and tries every set of makeups.
+// model takes its dates from the almanac, walks the roster stint by stint, looks at every minute,
+// and tries every start and every set of makeups.
+import ./almanac
 import ./catalogue
 import ../rules/activity { Activity }
-import ../rules/calendar { Weekday }
-import ../rules/enrolment { enrol }
+import ../rules/calendar { Weekday, clock }
 import ../rules/family { Family }
-import ../rules/helpers { day }
+import ../rules/helpers { day, two_and_one }
+import ../rules/plan
+import ../rules/ranking { Window }
 import ../rules/roster { Flights, Pattern, Roster, Stint }
-import ../rules/school { Hours, School }
+import ../rules/school { Hours, School, TripMinutes }
 
-// These weeks hold the Easter holidays of 2027, which are the model's only ones.
-const first_holiday = 20920
-const last_holiday = 20933
+const window_days = 26 * 7
 
-expect (first_holiday, last_holiday) == (day("04-12"), day("04-25"))
+// A course that starts at the end of the window is over well before the diary ends.
+const diary_days = window_days + 200
 
 type Few = Int where 0 <= it <= 20
 
 // The stint with this number is given away if `length` is 0.
 data Trade { number: Int where 0 <= it <= 8, shift: Int where -20 <= it <= 20, length: Few }
 
+// Most generated hours are nowhere near an activity, so some are made to end around 3 or 4.
+type SchoolDay = day_off | any_hours(Hours) | ends_after_half_past_two(TripMinutes)
+
 data Sample {
+  year: Int where 0 <= it < almanac.years,
+  day_of_year: Int where 0 <= it < 365,
   offset: Few,
-  away: Int where 1 <= it <= 15,
-  home: Int where 4 <= it <= 15,
+  away: Int where 1 <= it <= 28,
+  home: Int where 1 <= it <= 28,
   flights: Flights,
   trades: [Trade; 2],
-  hours: Hours,
-  school_trip: Few,
-  extra_minutes: Few,
+  school_days: [SchoolDay; 5],
+  school_trip: TripMinutes,
+  extra_minutes: TripMinutes,
 }
 
-fn Sample.usual_out(self, number: Int) -> Int { day("01-15") + @offset + number * (@away + @home) }
+fn Sample.today(self) -> Int { almanac.first_day + 365 * @year + @day_of_year }
+
+fn Sample.window(self) -> Window { Window { first: @today() + 1, last: @today() + window_days } }
+
+fn Sample.usual_out(self, number: Int) -> Int { @today() + @offset + number * (@away + @home) }
+
+// A weekday counts from 0 for Monday.
+fn Sample.hours(self, weekday: Int) -> Hours? {
+  match try @school_days.get(weekday) {
+    :day_off => none
+    :any_hours(hours) => hours
+    :ends_after_half_past_two(minutes) => Hours {
+      starts: clock(8, 45),
+      ends: clock(14, 30) + minutes,
+    }
+  }
+}
 
 fn Sample.family(self) -> Family {
   pattern = Pattern { first_flight: @usual_out(12), days_away: @away, days_home: @home }
@@ -50,7 +73,11 @@ fn Sample.family(self) -> Family {
     )
   }
 
-  week = Map.of(Weekday.all[..5], weekday => (weekday, @hours))
+  var week = Map<Weekday, Hours>()
+  for i, weekday in Weekday.all {
+    if @hours(i) is some(hours) { week[weekday] = hours }
+  }
+
   Family {
     roster,
     school: School { week, minutes_each_way: @school_trip },
@@ -58,18 +85,17 @@ fn Sample.family(self) -> Family {
   }
 }
 
-// Whether each minute of the first half of 2027 is taken, for either of them.
-type Diary { taken: List<Bool> }
+// Whether each minute from `origin` is taken, for either of them.
+type Diary { origin: Int, taken: List<Bool>, extra_minutes: Int }
 
 fn Diary.fill(edit self, from: Int, to: Int) {
-  for minute in from - day("01-01") * 1440..to - day("01-01") * 1440 {
-    if 0 <= minute < @taken.size { @taken[minute] = true }
-  }
+  for minute in max(from - @origin, 0)..min(to - @origin, @taken.size) { @taken[minute] = true }
 }
 
 fn Sample.diary(self) -> Diary {
-  var diary = Diary { taken: List.filled(181 * 1440, false) }
-  for number in -5..40 {
+  taken = List.filled(diary_days * 1440, false)
+  var diary = Diary { origin: @today() * 1440, taken, extra_minutes: @extra_minutes }
+  for number in -20..diary_days {
     var out = @usual_out(number), back = out + @away
     if @trades.last_where(trade => trade.number == number) is some(trade) {
       if trade.length == 0 { continue }
@@ -82,23 +108,25 @@ fn Sample.diary(self) -> Diary {
     for rest in 1..=@flights.recovery_days { diary.fill(back * 1440, (back + rest + 1) * 1440) }
   }
 
-  for monday in day("02-01")..day("07-01") by 7 {
-    if first_holiday <= monday <= last_holiday { continue }
-    for date in monday..monday + 5 {
-      diary.fill(
-        date * 1440 + @hours.starts - @school_trip,
-        date * 1440 + @hours.ends + @school_trip,
-      )
+  for date in @today()..@today() + diary_days {
+    page = almanac.page(date)
+    if page.term_week > 0 and @hours(page.weekday) is some(hours) {
+      diary.fill(date * 1440 + hours.starts - @school_trip, date * 1440 + hours.ends + @school_trip)
     }
   }
 
   diary
 }
 
-fn Diary.is_free(self, start: Int, activity: Activity, extra_minutes: Int) -> Bool {
-  trip = activity.minutes_each_way + extra_minutes
-  from = start - day("01-01") * 1440
-  not @taken[from - trip..from + activity.timetable.minutes + trip].has(true)
+// The minutes at which they'd leave for a session that begins then, and get back.
+fn Diary.door_to_door(self, begins: Int, activity: Activity) -> (Int, Int) {
+  trip = activity.minutes_each_way + @extra_minutes
+  (begins - trip, begins + activity.timetable.minutes + trip)
+}
+
+fn Diary.is_free(self, begins: Int, activity: Activity) -> Bool {
+  (from, to) = @door_to_door(begins, activity)
+  not @taken[from - @origin..to - @origin].has(true)
 }
 
 // The most missed days that can each be given a makeup day of their own.
@@ -106,7 +134,7 @@ fn most_made_up(missed: [Int], offered: [Int], within_days: Int, limit: Int) -> 
   if missed.is_empty() or limit == 0 { return 0 }
   var most = most_made_up(missed[1..], offered, within_days, limit)
   for makeup in offered {
-    if missed[0] < makeup <= missed[0] + within_days {
+    if most < limit and missed[0] < makeup <= missed[0] + within_days {
       others = offered.filter(other => other != makeup)
       most = max(most, 1 + most_made_up(missed[1..], others, within_days, limit - 1))
     }
@@ -115,46 +143,121 @@ fn most_made_up(missed: [Int], offered: [Int], within_days: Int, limit: Int) -> 
   most
 }
 
-fn model_makeups(activity: Activity, missed: [Int], diary: Diary, extra_minutes: Int) -> Int {
-  :makeups(makeups) = activity.policy else return 0
-  var offered = List<Int>()
-  for date in day("02-01") + Int(makeups.weekday)..day("06-30") by 7 {
-    if activity.timetable.has_term_breaks and first_holiday <= date <= last_holiday { continue }
-    if diary.is_free(date * 1440 + makeups.starts, activity, extra_minutes) { offered.push(date) }
+// The minutes at which the makeups begin that they could go to, from one day to another.
+fn Diary.makeups(self, activity: Activity, first: Int, last: Int) -> List<Int> {
+  :makeups(makeups) = activity.policy else return []
+  var found = List<Int>()
+  for date in first..=last + 7 * makeups.within_weeks {
+    (page, begins) = (almanac.page(date), date * 1440 + makeups.starts)
+    if page.weekday != Int(makeups.weekday) { continue }
+    if almanac.is_open(activity.timetable, page) and @is_free(begins, activity) {
+      found.push(begins)
+    }
   }
 
-  most_made_up(missed, offered, 7 * makeups.within_weeks, makeups.limit)
+  found
 }
 
-test "every activity has the sessions and the cost that the model gives" (sample: Sample) {
-  set_time_limit(120s)
-  (family, diary) = (sample.family(), sample.diary())
-  for activity in catalogue.activities {
-    start = activity.timetable.start_days(day("02-10"), day("04-30"))[0]
-    enrolment = enrol(activity, family, start)
+data Course {
+  start: Int,
+  can_go: List<Bool>,
+  makeups: List<Int>,
+  shared: Int,
+  is_possible: Bool,
+  cost: Int,
+}
 
-    var attended = 0, missed = List<Int>(), is_turned_away = false
-    for i, session in enrolment.sessions {
-      can_go = diary.is_free(session.time.start, activity, sample.extra_minutes)
-      expect can_go == (session.obstacle is none)
-      if can_go {
-        attended += 1
-      } else if i < activity.compulsory {
-        is_turned_away = true
-      } else {
-        missed.push(session.time.start / 1440)
-      }
-    }
-
-    attended += model_makeups(activity, missed, diary, sample.extra_minutes)
-    expect enrolment.shared() == attended
-    expect enrolment.is_possible() == (attended > 0 and not is_turned_away)
-
-    var cost = activity.price.fee + attended * activity.price.each_visit
-    if activity.policy is :refunds(refunds) {
-      cost -= refunds.each * min(refunds.limit, activity.timetable.sessions - attended)
-    }
-
-    expect enrolment.bill.total() == cost
+fn Diary.course(self, activity: Activity, start: Int) -> Course {
+  sessions = almanac.sessions(activity.timetable, start)
+  can_go = sessions.map(begins => @is_free(begins, activity))
+  var missed = List<Int>()
+  for i in activity.compulsory..sessions.size {
+    if not can_go[i] { missed.push(sessions[i] / 1440) }
   }
+
+  makeups = @makeups(activity, start, sessions[sessions.size - 1] / 1440)
+  var shared = can_go.count(it => it)
+  if activity.policy is :makeups(policy) {
+    offered = makeups.map(begins => begins / 1440)
+    shared += most_made_up(missed, offered, 7 * policy.within_weeks, policy.limit)
+  }
+
+  var cost = activity.price.fee + shared * activity.price.each_visit
+  if activity.policy is :refunds(refunds) {
+    cost -= refunds.each * min(refunds.limit, sessions.size - shared)
+  }
+
+  is_possible = shared > 0 and not can_go[..activity.compulsory].has(false)
+  Course { start, can_go, makeups, shared, is_possible, cost }
+}
+
+// Compares every start of the activity, and returns the model's best one.
+fn compare_starts(sample: Sample, diary: Diary, activity: Activity) -> Int? {
+  window = sample.window()
+  starts = almanac.starts(activity.timetable, window.first, window.last)
+  enrolments = ranking.enrolments(activity, sample.family(), window)
+  expect enrolments.map(enrolment => enrolment.start) == starts
+
+  courses = starts.map(start => diary.course(activity, start))
+  for i, course in courses {
+    enrolment = enrolments[i]
+    expect enrolment.sessions.map(session => session.obstacle is none) == course.can_go
+    expect enrolment.sessions.filter_map(it => it.makeup?.start).all(it => course.makeups.has(it))
+    expect (enrolment.shared(), enrolment.is_possible(), enrolment.bill.total())
+      == (course.shared, course.is_possible, course.cost)
+  }
+
+  possible = courses.filter(course => course.is_possible)
+  possible.sorted_by(course => (-course.shared, course.cost, course.start)).first()?.start
+}
+
+fn compare(sample: Sample) {
+  (family, diary) = (sample.family(), sample.diary())
+  var picks: plan.Picks = Map(), dropped = List<Text>()
+  for activity in catalogue.activities {
+    match compare_starts(sample, diary, activity) {
+      some(best) => picks[activity.id] = best
+      none => dropped.push(activity.id)
+    }
+  }
+
+  directory = ranking.directory(catalogue.activities, family, sample.window())
+  expect directory.matches.map(found => found.activity.id) == picks.keys()
+  expect directory.matches.all(found => found.best.start == picks[found.activity.id])
+  expect directory.dropped.map(activity => activity.id) == dropped
+
+  // With everything in the plan, each outing that's counted still finds its time free.
+  var filled = copy diary
+  for outing in plan.counted(
+    plan.outings(plan.bookings(catalogue.activities, picks, family), family)
+  ) {
+    activity = catalogue.find(outing.id) else panic("it came from the catalogue")
+    expect filled.is_free(outing.time.start, activity)
+    expect (outing.trip.start, outing.trip.end) == diary.door_to_door(outing.time.start, activity)
+    filled.fill(outing.trip.start, outing.trip.end)
+  }
+}
+
+test "every start, the directory and the plan are as the model has them" (sample: Sample) {
+  set_time_limit(120s)
+  compare(sample)
+}
+
+test "so they are for an ordinary family, over Christmas and whichever day he flies" {
+  set_time_limit(120s)
+  compare(Sample {
+    year: 0,
+    day_of_year: day("10-01") - day("01-01"),
+    offset: each(0..21),
+    away: 14,
+    home: 7,
+    flights: two_and_one().flights,
+    trades: [Trade { number: 2, shift: -3, length: 12 }, Trade { number: 6, shift: 0, length: 0 }],
+    school_days: [
+      :ends_after_half_past_two(60), :ends_after_half_past_two(71), :day_off,
+      :ends_after_half_past_two(30), :ends_after_half_past_two(0),
+    ],
+    school_trip: 10,
+    extra_minutes: 5,
+  })
 }
