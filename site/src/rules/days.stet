@@ -1,4 +1,5 @@
 // The roster a day at a time, as a calendar shows it.
+import time { DayNumber }
 import ./calendar { Day, Span, midnight, weekday_of }
 import ./roster { Roster, is_home }
 
@@ -14,6 +15,21 @@ pub table DayKind | label: Str {
 pub fn kind_of_day(roster: Roster, day: Day) -> DayKind {
   // A day is called home exactly when every minute of it is free.
   claim (result == :home) == is_home(roster, midnight(day), midnight(day + 1))
+
+  // A flight is only shown on its own day, and a stint always shows from the day that it begins.
+  claim if result == :flies_out {
+    any usual_out: DayNumber { roster.stint_for(usual_out)?.out == day }
+  }
+
+  claim if result == :flies_home {
+    any usual_out: DayNumber { roster.stint_for(usual_out)?.back == day }
+  }
+
+  claim every usual_out: DayNumber {
+    if roster.stint_for(usual_out) is some(stint) and stint.out <= day < stint.back {
+      result == :away or (result == :flies_out and day == stint.out)
+    }
+  }
 
   whole_day = Span { start: midnight(day), end: midnight(day + 1) }
   stints = roster.stints_during(whole_day)

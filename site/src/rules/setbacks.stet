@@ -1,15 +1,33 @@
 // Why an activity was dropped, and whether waiting would help.
 import ./activity { Activity }
 import ./calendar { Day }
-import ./enrolment { enrol }
+import ./enrolment { Session, enrol }
 import ./family { Family, Obstacle }
 import ./ranking { Window }
 import ./timetable { is_start_day }
 
 pub type Setback = no_start | misses_compulsory(List<Obstacle>) | misses_everything(List<Obstacle>)
 
+spec fn names_obstacles(named: [Obstacle], sessions: [Session]) -> Bool {
+  every obstacle: Obstacle {
+    named.has(obstacle) == sessions.any(it => it.obstacle == some(obstacle))
+  }
+}
+
 // This is only for an activity that has no possible start in the window.
 pub fn setback(activity: Activity, family: Family, window: Window) -> Setback {
+  // It names just the obstacles that were met, and if any session is compulsory, just at those.
+  spec tried = ranking.enrolments(activity, family, window)
+  spec met = tried.flat_map(enrolment => enrolment.sessions)
+  claim match result {
+    :no_start => tried.is_empty()
+    :misses_compulsory(named) => not tried.is_empty()
+      and activity.compulsory > 0
+      and names_obstacles(named, met.filter(it => it.is_compulsory))
+    :misses_everything(named) =>
+      not tried.is_empty() and activity.compulsory == 0 and names_obstacles(named, met)
+  }
+
   enrolments = ranking.enrolments(activity, family, window)
   if enrolments.is_empty() { return :no_start }
 

@@ -108,6 +108,21 @@ pub data Change { activity: Activity, before: Size, after: Size }
 
 // The biggest gains come first, and the biggest losses last.
 pub fn changes(activities: [Activity], before: Directory, after: Directory) -> List<Change> {
+  claim every activity in activities {
+    result.any(change => change.activity == activity)
+      == (shared_in(before, activity) != shared_in(after, activity))
+  }
+
+  claim every change in result {
+    activities.has(change.activity)
+      and change.before == shared_in(before, change.activity)
+      and change.after == shared_in(after, change.activity)
+  }
+
+  claim every i in 1..result.size {
+    result[i - 1].after - result[i - 1].before >= result[i].after - result[i].before
+  }
+
   all = activities.map(activity => Change {
     activity,
     before: shared_in(before, activity),
@@ -120,6 +135,9 @@ pub fn changes(activities: [Activity], before: Directory, after: Directory) -> L
 }
 
 fn shared_in(directory: Directory, activity: Activity) -> Size {
+  spec own = directory.matches.filter(found => found.activity.id == activity.id)
+  claim if own.is_empty() { result == 0 } else { own.any(found => found.best.shared() == result) }
+
   found = directory.matches.first_where(found => found.activity.id == activity.id) else return 0
   found.best.shared()
 }
