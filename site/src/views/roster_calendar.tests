@@ -1,5 +1,5 @@
 import test_tabs { BrowserTab, css, open_tab }
-import ./helpers { plan }
+import ./helpers { enter, plan }
 
 with test_tabs
 
@@ -42,4 +42,20 @@ test "the plan's outings are on the calendar and in the overview" {
   // The last makeup, on 19 June, is past the end of the overview.
   expect tab.count(css(".overview .timeline [data-mark=together]")) == 3
   expect tab.count(css(".overview .timeline [data-mark=makeup]")) == 3
+}
+
+test "a compulsory outing is on the calendar like any other" {
+  tab = open_tab("/")
+  plan(tab, "Fossil Dig")
+  tab.click("Calendar and swaps")
+  expect days_in_march(tab, ".day.busy") == "27"
+}
+
+test "the stints include one that ends on the first day shown, and one that begins on the last" {
+  tab = open_tab("/")
+  enter(tab, "A day of flying out", "2027-05-31")
+  tab.click("Calendar and swaps")
+  stints = tab.texts(css(".stints strong"))
+  expect stints.size == 6
+  expect (stints[0], stints[5]) == ("Mon 15 Feb – Mon 1 Mar", "Mon 31 May – Mon 14 Jun")
 }

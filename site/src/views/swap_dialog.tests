@@ -42,9 +42,11 @@ test "the preview says what a swap would do, and the directory then agrees" {
   // June. But he'd be flying out on the second day of the bushcraft weekend.
   tab.type("Fly out", "2027-04-18")
   tab.type("Fly home", "2027-04-30")
-  effects = tab.texts(css(".effects li"))
-  expect effects.has("Learn to Sail a Dinghy dropped → 4")
-    and effects.has("Bushcraft Weekend 2 → dropped")
+  expect tab.texts(css(".effects li")) == [
+    "Family Karate dropped → 7", "Learn to Sail a Dinghy dropped → 4", "Ukulele from Scratch 3 → 4",
+    "Foreshore Fun Run 4 → 5", "Chess and Toasties dropped → 1", "All-Ages Choir 3 → 4",
+    "Archery Pairs 3 → 4", "Bushcraft Weekend 2 → dropped",
+  ]
 
   tab.click("Save swap")
   tab.click("Activities")
@@ -66,7 +68,7 @@ test "dates that make no sense can't be saved, and cancelling changes nothing" {
   // A date field takes the year 0027 to be still half typed.
   for (typed, problem) in [
     ("", "Fill in both"), ("2027-05-04", "a later day"), ("0027-04-20", "Fill in both"),
-    ("2026-04-20", "Check the year"),
+    ("2026-04-20", "Check the year"), ("2027-02-02", "longer than 90 days"),
   ] {
     tab.type("Fly out", typed)
     expect tab.has_text(css("dialog .alert"), problem) and tab.is_disabled("Save swap")
@@ -87,6 +89,10 @@ test "a swap whose stint has gone from the roster is pointed out, and comes back
   expect tab.has_text(css(".stray"), "from Tue 20 Apr 2027") and not stints(tab).has("Staying home")
   enter(tab, "Days home", "7")
   expect tab.count(css(".stray")) == 0 and stints(tab)[3] == "Staying home"
+
+  tab.click("8 away, 6 home")
+  tab.click("14 away, 7 home")
+  expect stints(tab)[3] == "Staying home"
 
   enter(tab, "Days home", "8")
   tab.click("Forget the swap from Tue 20 Apr")
@@ -127,4 +133,60 @@ test "a swapped stint opens again at its new dates" {
   tab.click("Save swap")
   tab.click("Swap Tue 20 Apr – Tue 4 May")
   expect (tab.value("Fly out"), tab.value("Fly home")) == ("2027-04-18", "2027-04-30")
+}
+
+test "a stint that was moved onto another's day can be swapped again, and the other stays" {
+  tab = begin_swap()
+  tab.type("Fly out", "2027-05-11")
+  tab.type("Fly home", "2027-05-13")
+  tab.click("Save swap")
+  tab.click("Swap Tue 20 Apr – Tue 4 May")
+  tab.type("Fly out", "2027-04-18")
+  tab.type("Fly home", "2027-04-30")
+
+  // He's away from 11 May either way, so this frees no time.
+  expect tab.count(css(".effects .success")) == 0 and tab.count(css(".effects .danger")) > 0
+  tab.click("Save swap")
+  var expected = copy usual_stints
+  expected[3] = "Sun 18 Apr – Fri 30 Apr"
+  expect stints(tab) == expected
+}
+
+test "a stint that was given away opens that way, and can be taken on again" {
+  tab = begin_swap()
+  tab.click("Give this stint away, and stay home")
+  tab.click("Save swap")
+  tab.click("Swap Tue 20 Apr – Tue 4 May")
+  expect tab.is_checked("Give this stint away, and stay home")
+  tab.click("Give this stint away, and stay home")
+  tab.click("Save swap")
+  expect stints(tab) == usual_stints and not tab.is_visible("Put back Tue 20 Apr – Tue 4 May")
+}
+
+test "swaps that are open in two tabs at once both last" {
+  (one, other) = (begin_swap(), open_tab("/"))
+  other.click("Calendar and swaps")
+  other.click("Swap Tue 9 Mar – Tue 23 Mar")
+  one.type("Fly out", "2027-04-18")
+  other.type("Fly home", "2027-03-21")
+  one.click("Save swap")
+  other.click("Save swap")
+  var expected = copy usual_stints
+  expected[1] = "Tue 9 Mar – Sun 21 Mar"
+  expected[3] = "Sun 18 Apr – Tue 4 May"
+  expect stints(one) == expected and stints(other) == expected
+}
+
+test "the preview says when a swap would give back a compulsory session" {
+  tab = open_tab("/")
+  plan(tab, "Pottery for Two")
+  tab.click("Calendar and swaps")
+  tab.click("Swap Tue 9 Mar – Tue 23 Mar")
+  tab.type("Fly home", "2027-03-27")
+  tab.click("Save swap")
+  tab.click("Swap Tue 9 Mar – Tue 23 Mar")
+  expect tab.count(css(".plan-effect")) == 0
+  tab.type("Fly home", "2027-03-25")
+  expect tab.texts(css(".plan-effect"))
+    == ["In your plan, Pottery for Two would go from 0 sessions together to 5."]
 }
