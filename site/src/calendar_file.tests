@@ -1,4 +1,6 @@
+import time
 import ./catalogue/catalogue
+import ./rules/calendar { ClockTime, Span }
 import ./rules/helpers { span }
 
 fn file_for(name: Str, venue: Str, id: Str) -> Text {
@@ -10,6 +12,36 @@ fn file_for(name: Str, venue: Str, id: Str) -> Text {
 }
 
 expect file_for("Karate", "Scout Hall, Wattle Street", "karate").contains(`Scout Hall\, Wattle`)
+
+expect file_for(`Salt; pepper \ herbs`, "Kitchen", "cooking").contains(`Salt\; pepper \\ herbs`)
+
+test "an outing's times are written as the library has them, on any day" (
+  day: time.DayNumber,
+  starts: ClockTime,
+  is_makeup: Bool,
+) {
+  // It ends with the day's last minute.
+  (start, end) = (day * 1440 + starts, day * 1440 + 1439)
+  (session, trip) = (Span { start, end }, Span { start: start - 20, end: end + 20 })
+  outing = Outing {
+    id: "chess",
+    name: "Chess",
+    venue: "Café",
+    time: session,
+    trip,
+    is_makeup,
+    is_compulsory: false,
+  }
+
+  file = write([outing], Moment.from_ms(0))
+  lines = file.lines()
+  expect lines.has("DTSTART:{digits(start)}") and lines.has("DTEND:{digits(end)}")
+  expect lines.has("UID:chess-{digits(start)}@activities-around-the-roster")
+}
+
+fn digits(minute: Int) -> Text {
+  time.format(Moment.from_ms(minute * 60_000)).first_bytes(19).replace("-", "").replace(":", "")
+}
 
 test "no activity needs a line so long that it would have to be folded" {
   for activity in catalogue.activities {

@@ -1,4 +1,4 @@
-import test_tabs { BrowserTab, css, open_tab }
+import test_tabs { BrowserTab, css, open_tab, wait }
 import ./helpers { enter, unfold }
 
 with test_tabs
@@ -96,4 +96,24 @@ test "living out of town shows in the travel and in each outing" {
   tab.click("Pottery for Two")
   expect tab.is_visible("The Old Butter Factory, 35 minutes each way")
   expect tab.texts(css("dialog tbody td"))[1] == "9:25am–12:05pm"
+}
+
+test "starts are offered up to the last day of 13 or 26 weeks, and not the day after" {
+  // Chess is on Tuesdays, and both stretches end on a Monday until tomorrow.
+  tab = open_tab("/")
+  expect last_starts(tab) == ["25 May", "24 Aug"]
+  wait(24h)
+  expect last_starts(tab) == ["1 Jun", "31 Aug"]
+}
+
+fn last_starts(tab: BrowserTab) -> List<Text> {
+  var found = List<Text>()
+  for horizon in ["3 months", "6 months"] {
+    tab.type("Start within", horizon)
+    tab.click("Chess and Toasties")
+    found.append(tab.texts(css(".start:last-child .date")))
+    tab.click("Close")
+  }
+
+  found
 }

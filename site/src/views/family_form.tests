@@ -85,6 +85,20 @@ test "school hours that are the wrong way round wait until they're mended" {
   expect tab.count(css(".day [role=alert]")) == 0 and not is_listed(tab, "robots")
 }
 
+test "a day off stays off until it's ticked again, and then has sensible hours" {
+  tab = open_tab("/")
+  unfold(tab, "School")
+  enter(tab, "Friday starts", "16:00")
+  tab.click("School on Friday")
+  enter(tab, "Monday finishes", "14:00")
+  tab.click("Use Monday's hours all week")
+  expect tab.is_visible("4 days a week in term") and is_listed(tab, "riding")
+
+  tab.click("School on Friday")
+  expect (tab.value("Friday starts"), tab.value("Friday finishes")) == ("08:45", "15:00")
+  expect tab.is_visible("5 days a week in term") and not is_listed(tab, "riding")
+}
+
 test "names can be changed or left blank, and living further out costs sessions" {
   tab = open_tab("/")
   unfold(tab, "Names and travel")

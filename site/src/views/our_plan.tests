@@ -167,3 +167,22 @@ test "a swap takes the outings that it covers out of the plan and the calendar f
   expect tab.downloads()[0].text().lines().filter(line => line.starts_with("DTSTART"))
     == ["DTSTART:20270305T193000", "DTSTART:20270416T193000"]
 }
+
+test "a long plan runs to a second page, and every outing is downloaded, clash or not" {
+  tab = open_tab("/")
+  for name in [
+    "Community Garden Plot", "Side-by-Side Swimming", "Robot Workshop", "Pottery for Two",
+    "Foreshore Fun Run", "Climbing Buddies",
+  ] {
+    plan(tab, name)
+  }
+
+  // Their cards have 8, 7, 5, 5, 4 and 4 sessions together.
+  tab.click("Our plan")
+  expect agenda(tab, 1).size == 25 and tab.count(css(".clashes")) == 1
+  tab.click(css(".agenda button", text: "2"))
+  expect agenda(tab, 1).size == 8
+  tab.click("Download for your calendar")
+  ids = tab.downloads()[0].text().lines().filter(line => line.starts_with("UID"))
+  expect ids.size == 33 and Set.of(ids).size == 33
+}
