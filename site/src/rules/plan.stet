@@ -173,7 +173,9 @@ spec fn is_double_booked(id: Str, outings: [Outing]) -> Bool {
 pub fn compulsory_clash(id: Str, outings: [Outing]) -> Outing? {
   claim (result is not none) == is_double_booked(id, outings)
   claim if result is some(other) {
-    outings.has(other) and other.is_compulsory and other.id != id
+    outings.has(other)
+      and other.is_compulsory
+      and outings.any(own => own.id == id and own.is_compulsory and are_at_once(own, other))
   }
 
   compulsory = outings.filter(outing => outing.is_compulsory)

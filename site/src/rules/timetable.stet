@@ -115,6 +115,7 @@ pub fn Timetable.sessions_from(self, start: Day) -> List<Span> {
 
   var sessions = List<Span>(), day = start
   while sessions.size < @sessions {
+    // The sessions so far are right, and it hasn't met since the last of them.
     invariant keeps_to_timetable(sessions, self, start)
     invariant start <= day_after(sessions, start) <= day
     invariant every passed in day_after(sessions, start)..day { not meets_on(self, start, passed) }

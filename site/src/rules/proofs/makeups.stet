@@ -28,6 +28,9 @@ proof fn stays_ahead(
   last = size - 1
   if other[last].makeup is some(makeup) and makeup.day() <= day {
     stays_ahead(ours, other, activity, family, last, makeup.day() - 1)
+
+    // Their other makeups are all sooner than this one. We either took this one too, or gave this
+    // session one that's no later.
     prove makeups_by(other[..last], day) <= makeups_by(other[..last], makeup.day() - 1)
     prove is_fair_makeup(makeup, ours[last], activity, family)
     prove ours[..last].count(it => it.makeup is not none) < activity.makeup_limit()
