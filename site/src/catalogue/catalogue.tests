@@ -1,4 +1,6 @@
+import ../rules/calendar { minutes_in_day }
 import ../rules/helpers { day }
+import ../rules/school
 
 test "no two activities have the same id or the same name" {
   expect Set.of(activities.map(activity => activity.id)).size == activities.size
@@ -11,6 +13,18 @@ test "every activity starts several times a year, and on its start date" {
     expect starts.size >= 4 and activity.compulsory <= activity.timetable.sessions
     for start in starts {
       expect activity.timetable.sessions_from(start)[0].day() == start
+    }
+  }
+}
+
+// The plan only looks for clashes between two activities. A makeup has a weekday of its own, so
+// it's enough that neither trip crosses midnight.
+test "no makeup can run into a session of its own activity, however far out they live" {
+  for activity in activities {
+    :makeups(makeups) = activity.policy else continue
+    trip = activity.minutes_each_way + school.max_trip_minutes
+    for starts in [activity.timetable.starts, makeups.starts] {
+      expect starts >= trip and starts + activity.timetable.minutes + trip <= minutes_in_day
     }
   }
 }

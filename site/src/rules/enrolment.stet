@@ -125,6 +125,9 @@ pub spec fn is_true_course(enrolment: Enrolment, activity: Activity, family: Fam
 
 pub fn enrol(activity: Activity, family: Family, start: Day) -> Enrolment {
   claim result.start == start and is_true_course(result, activity, family)
+  claim every session in result.sessions {
+    session.obstacle == family.obstacle(session.time, activity.minutes_each_way)
+  }
 
   // Each missed session takes the first makeup that's left, which leaves the most for later ones.
   var sessions = List<Session>(), makeups_left = activity.makeup_limit(), last_makeup = start

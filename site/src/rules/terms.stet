@@ -22,7 +22,11 @@ pub fn week_of_term(day: DayNumber) -> Int? {
   week % turn + 1
 }
 
-pub fn is_term_time(day: DayNumber) -> Bool { week_of_term(day) is not none }
+pub fn is_term_time(day: DayNumber) -> Bool {
+  claim result == any week in 1..=10 { week_of_term(day) == week }
+
+  week_of_term(day) is not none
+}
 
 // The whole town shuts from Christmas Eve to New Year's Day.
 pub fn is_christmas_break(day: DayNumber) -> Bool {
