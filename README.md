@@ -30,29 +30,59 @@ Where the spec is silent, the page decides as follows.
 
 - **Time away** runs from leaving the house for the airport to walking back in. Recovery days are whole days after the day of landing, and the rest of that day goes with them. With none, the worker is free on getting home.
 - **Every outing starts and ends at home,** so the child comes home from school first. School keeps the town's terms. Public holidays and clock changes are ignored, but nothing runs from 24 December to 1 January.
-- **Starts** are looked for from tomorrow, for 6, 13 or 26 weeks, and a course is counted to its end. The best start shares the most sessions, then costs the least, then comes first. An activity is dropped if every start misses a compulsory session or has nothing to share.
+- **Starts** are looked for from tomorrow, for 6, 13 or 26 weeks, and a course is counted to its end. A holiday course never starts in December, since Christmas would cut it in two. The best start shares the most sessions, then costs the least, then comes first. An activity is dropped if every start misses a compulsory session or has nothing to share.
 - **A makeup** counts as a session together. It comes after the session that it replaces, and a compulsory session can't be made up.
 - **Cost per session** is all that's paid, less refunds, over the sessions together. The child going alone isn't counted.
-- **A swapped stint** keeps the usual flight times, lasts at most 90 days, and starts within six months of its usual date. If it runs into another, the worker is away for both. If the pattern is changed so that the stint no longer exists, the swap isn't counted, and the page says so.
-- **In the plan,** sessions that clash are both named and left out of the count, though not out of the cost. If both are compulsory, the rest of those two courses isn't counted either, until one is moved or removed. Each activity's own figures take no account of the others. A course whose compulsory session is lost stays on show, but is left out of the totals.
+- **A swapped stint** keeps the usual flight times, lasts at most 90 days, and starts within six months (183 days) of its usual date. If it runs into another, the worker is away for both. If the pattern is changed so that the stint no longer exists, the swap isn't counted, and the page says so.
+- **In the plan,** sessions that clash are both named and left out of the count, though not out of the cost. If both are compulsory, the rest of those two courses isn't counted either, until one is moved or removed. Each activity's own figures take no account of the others. A course whose compulsory session is lost to the roster or to school stays on show, but is left out of the totals. The calendar file has every outing that's still to come, including those that clash.
 
 ## What's proved
 
-These hold for any family and any activity, whenever the calculation finishes without a panic. The claims are in site/src/rules.
+These hold for any family and any activity. The claims are in site/src/rules.
 
-- A session is marked as one that they can go to exactly when no stint, recovery time or school day takes a minute of it, or of the trips there and back.
-- No ranked activity has a compulsory session that they'd miss, or counts a session or a makeup that they can't both go to. An activity is only dropped if none of the starts that were found is possible.
-- A swap leaves every other stint's dates as they were, and nobody gains or loses a minute at home outside its old and new dates and their recovery time.
-- Makeups stay within the policy's number and weeks, none is used twice, and none stands in for a compulsory session.
-- Of the starts that were found, no possible one beats the best. The ranking is in order, and keeps just the activities that it was given with enough sessions.
-- Cost per session is the bill over the sessions shared, to the nearest cent. A refund is never more than the fee.
-- The calendar calls a day "home" exactly when all of it is free, and the plan never counts outings for two activities at once.
+**The roster and school**
+
+- The pattern flies out on the day that was entered and every whole turn from it, and on no other. Stints, recovery time and school days begin and end at the right minutes.
+- A moved stint is worked at its new dates, and one that's given away isn't worked. Every other stint's dates stay as they were, and nobody gains or loses a minute at home outside the old and new dates and their recovery time.
+- New dates are accepted exactly when they're within the limits above. The list of stints has each one whose usual or new dates touch the days shown, once, and the swaps that no longer have a stint are all found.
+- The calendar calls a day "home" exactly when all of it is free, and the overview counts just those days. A flight is only shown on its own day.
+
+**A course**
+
+- Terms are four of ten weeks, two weeks apart, from the first Monday in February.
+- The starts are just the days in the window on which the activity takes members. Its sessions are at the timetable's times, none is in a break, and none is skipped.
+- A session is marked as one that they can go to exactly when no stint, recovery time or school day takes a minute of it, or of the trips there and back. If not, the reason is the right one.
+- A makeup is on the policy's weekday, at its time, on a day when the activity runs, and they can both go. Makeups stay within the policy's number and weeks, none is used twice, and none stands in for a compulsory session. No other way of handing them out in date order would give more.
+- The bill is the fee and the visits, less the refund that the policy promises, which is never more than the fee. Cost per session is that over the sessions shared, to the nearest cent.
+
+**The directory**
+
+- Each activity is either a match or dropped, and never both. It's dropped exactly when no start in the window is possible. The obstacles that are named for it were met, and a later start that's suggested is the first that works.
+- No match has a compulsory session that they'd miss, or counts a session or a makeup that they can't both go to.
+- No possible start beats the best, and of equals it's the first. The ranking is in order, and keeps just the matches that it was given with enough sessions.
+- A swap's preview lists just the activities whose sessions together differ between the two directories that it's given.
+
+**The plan**
+
+- It has one outing for each shared session of a course that can be done, and no other. Each includes all the travel, both are free for all of it, and neither roster nor school keeps them from any of that course's compulsory sessions.
+- Both sides of a clash are left out of the count, as are courses whose compulsory sessions clash, and nothing else is. So they can go to all that's counted, and to those courses' compulsory sessions too, without being at two activities at once.
+- The total is the sum of the bills of the courses that can be done.
+
+### Where the proofs stop
+
+- They're about calculations that finish without a panic. One that reaches outside the years 0 to 9999 may panic.
+- They end at the rules' functions. No claim says that the page passes them the right family, window or stint, or shows or downloads what they return.
+- A day's month and date come from Stet's `time` library.
+- A clash is between two activities. That an activity's makeup can't overlap one of its own sessions is only tested, for this catalogue.
 
 ## What's only tested
 
-- The dates and times that those proofs start from: which days the pattern flies out, when a stint or a school day begins and ends, the terms, and each activity's start dates, sessions and makeup times.
-- That makeups are placed so as to get the most of them, and the size of a refund. A slow model checks these and the busy times, minute by minute, for generated families (site/src/catalogue/model.tests).
-- Everything on the screen: the figures, timelines and calendar, the search, the reasons for dropping, the swap preview, the plan's outings and totals, saving and the calendar file. That file hasn't been opened in a real calendar app.
+- That the claims say the right thing. An almanac, written apart from the rules, checks the terms and every start and session of the catalogue for 28 years (site/src/catalogue/almanac.tests). A slow model checks every start, the directory and the plan's counted outings minute by minute for generated families, and tries makeups in every order (model.tests, beside it).
+- The count of weekends at home, and whether a day is called "flies home", "travelling" or "recovering".
+- Everything on the screen: the form, the window of starts, the search, the figures, timelines and calendar, and which stint a swap is saved under.
+- Saving, and the calendar file: which outings go into it, and its text. That file hasn't been opened in a real calendar app.
+
+The limits on what's typed or was saved, such as 1 to 90 days away, are checked as the page runs.
 
 ## The code
 
