@@ -186,3 +186,21 @@ test "a long plan runs to a second page, and every outing is downloaded, clash o
   ids = tab.downloads()[0].text().lines().filter(line => line.starts_with("UID"))
   expect ids.size == 33 and Set.of(ids).size == 33
 }
+
+test "outings that aren't counted say why, in the agenda and in the calendar file" {
+  tab = open_tab("/")
+  plan(tab, "Pottery for Two")
+  plan(tab, "Fossil Dig")
+  tab.click("Our plan")
+  tab.click("Download for your calendar")
+  lines = tab.downloads()[0].text().replace("\r\n ", "").lines()
+  expect lines.filter(line => line.starts_with("DESCRIPTION"))[..3] == [
+    "DESCRIPTION:Leave home at 7:40am. Clashes with Pottery for Two.",
+    "DESCRIPTION:Leave home at 9:45am. Clashes with Fossil Dig.",
+    "DESCRIPTION:Leave home at 9:45am. Its compulsory session clashes with Fossil Dig.",
+  ]
+
+  expect lines.filter(line => line.starts_with("SUMMARY"))[2..4]
+    == ["SUMMARY:In doubt: Pottery for Two", "SUMMARY:In doubt: Pottery for Two (makeup)"]
+  expect agenda(tab, 4)[3] == "Makeup. Its compulsory session clashes with Fossil Dig"
+}
