@@ -1,5 +1,8 @@
 import test_tabs { css, open_blank_tab, open_tab }
-import ./views/helpers { enter, plan }
+import ./rules/helpers as rules { day, example_family }
+import ./rules/plan as plan_rules { bookings, counted, outings }
+import ./views/helpers { Choice, enter, open_with_plan, picks_of, plan }
+import ./wording
 
 with test_tabs
 
@@ -23,6 +26,36 @@ test "today is the date where the family is" {
   tab.visit("/")
   tab.click("Calendar and swaps")
   expect tab.texts(css("[aria-current=date]")) == ["28"]
+}
+
+test "wherever an outing is shown, it's in doubt just if it isn't counted" (choices: [Choice; 3]) {
+  set_time_limit(120s)
+  (picks, family) = (picks_of(choices), example_family())
+  planned = outings(bookings(catalogue.activities, picks, family), family)
+  in_doubt = planned.map(outing => not counted(planned).has(outing))
+  tab = open_with_plan(picks)
+
+  tab.click("Our plan")
+  for i, is_in_doubt in in_doubt {
+    expect tab.is_visible(css(".agenda tbody tr:nth-child({i + 1}) .warning")) == is_in_doubt
+  }
+
+  tab.click("Download for your calendar")
+  events = tab.downloads()[0].text().split_text("BEGIN:VEVENT").list()
+  expect events[1..].map(event => event.contains("SUMMARY:In doubt")) == in_doubt
+  expect events[1..].map(event => event.contains("STATUS:TENTATIVE")) == in_doubt
+
+  // The overview and the calendar both reach to the end of May.
+  tab.click("Calendar and swaps")
+  for i, outing in planned {
+    if outing.time.day() > day("05-31") { break }
+    date = wording.date(outing.time.day())
+    dot = css(".overview [data-tip^='{date}: {outing.name}']")
+    expect (tab.attribute(dot, "data-mark") == "in_doubt") == in_doubt[i]
+    label = tab.name_of(css(".day[aria-label^='{date}:']"))
+    expect label.contains("{outing.name} at {wording.hour(outing.time.start)}, in doubt")
+      == in_doubt[i]
+  }
 }
 
 test "the most extreme rosters can be drawn" {
