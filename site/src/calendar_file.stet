@@ -1,21 +1,33 @@
 // Writes outings as an iCalendar file (RFC 5545), which a phone's calendar can open.
 import ./rules/calendar { Minute, date_of, day_of, minutes_in_day }
-import ./rules/plan { Outing }
+import ./rules/plan { Entry }
 import ./wording
 
-pub fn write(outings: [Outing], now: Moment) -> Text {
+const max_line_bytes = 75
+
+pub fn write(entries: [Entry], now: Moment) -> Text {
   var lines: List<Text> = [
     "BEGIN:VCALENDAR",
     "VERSION:2.0",
     "PRODID:-//Activities Around the Roster//EN",
   ]
 
-  for outing in outings { lines.append(event(outing, now)) }
+  for entry in entries { lines.append(event(entry, now)) }
   lines.push("END:VCALENDAR")
-  lines.join("\r\n") + "\r\n"
+  lines.map(line => folded(line)).join("\r\n") + "\r\n"
 }
 
-fn event(outing: Outing, now: Moment) -> List<Text> {
+fn event(entry: Entry, now: Moment) -> List<Text> {
+  outing = entry.outing
+  var title = "{outing.name}{if outing.is_makeup { " (makeup)" } else { "" }}"
+  var description = "Leave home at {wording.hour(outing.trip.start)}."
+
+  // Not every calendar shows an event's status, so the title says it too.
+  if entry.doubt is some(doubt) {
+    title = "In doubt: {title}"
+    description += " {wording.doubt(doubt)}."
+  }
+
   [
     "BEGIN:VEVENT",
     // The same outing always has the same id, so a second import doesn't double it.
@@ -23,9 +35,10 @@ fn event(outing: Outing, now: Moment) -> List<Text> {
     "DTSTAMP:{stamp(now.ms().floor_div(60_000))}Z",
     "DTSTART:{stamp(outing.time.start)}",
     "DTEND:{stamp(outing.time.end)}",
-    "SUMMARY:{escaped(outing.name)}{if outing.is_makeup { " (makeup)" } else { "" }}",
+    "STATUS:{if entry.doubt is none { "CONFIRMED" } else { "TENTATIVE" }}",
+    "SUMMARY:{escaped(title)}",
     "LOCATION:{escaped(outing.venue)}",
-    "DESCRIPTION:Leave home at {wording.hour(outing.trip.start)}.",
+    "DESCRIPTION:{escaped(description)}",
     "END:VEVENT",
   ]
 }
@@ -39,4 +52,11 @@ fn stamp(minute: Minute) -> Text {
 
 fn escaped(text: Str) -> Text {
   text.replace(`\`, `\\`).replace(",", `\,`).replace(";", `\;`)
+}
+
+// A line that's too long goes on in the next, after a space.
+fn folded(line: Str) -> Text {
+  if line.size <= max_line_bytes { return line }
+  first = line.first_bytes(max_line_bytes)
+  "{first}\r\n{folded(" {line[first.size..]}")}"
 }

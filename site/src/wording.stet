@@ -4,6 +4,7 @@ import time
 import ./rules/activity { Activity, Bill, Price }
 import ./rules/calendar { ClockTime, Day, Minute, date_of, minutes_in_day, weekday_of }
 import ./rules/enrolment { Enrolment }
+import ./rules/plan { Doubt }
 import ./rules/roster { Stint }
 import ./rules/timetable { Timetable }
 
@@ -93,4 +94,11 @@ pub fn why_impossible(enrolment: Enrolment) -> Text? {
   missed = enrolment.sessions.first_where(it => it.is_compulsory and it.obstacle is not none)
     else return "This start can't be done: there's no session that you could both go to."
   "This start can't be done: the compulsory session on {date(missed.time.day())} would be missed."
+}
+
+pub fn doubt(doubt: Doubt) -> Text {
+  match doubt {
+    :clash(other) => "Clashes with {other.name}"
+    :compulsory_clash(other) => "Its compulsory session clashes with {other.name}"
+  }
 }

@@ -206,6 +206,26 @@ spec fn is_needed_for(promised: [Outing], outing: Outing) -> Bool {
   promised.has(outing) or (outing.is_compulsory and promised.any(it => it.id == outing.id))
 }
 
+// Why an outing isn't counted, with the other activity's outing that's to blame.
+pub type Doubt = clash(Outing) | compulsory_clash(Outing)
+
+// An outing as it's shown to them.
+pub data Entry { outing: Outing, doubt: Doubt? }
+
+pub fn entries(outings: [Outing]) -> List<Entry> {
+  claim result.map(entry => entry.outing) == outings
+
+  // Nothing looks settled that the plan doesn't promise, and nothing that it does is in doubt.
+  claim every entry in result { (entry.doubt is none) == counted(outings).has(entry.outing) }
+
+  outings.map(outing => Entry { outing, doubt: outing.doubt(outings) })
+}
+
+fn Outing.doubt(self, outings: [Outing]) -> Doubt? {
+  if @clash(outings) is some(other) { return some(:clash(other)) }
+  some(:compulsory_clash(try compulsory_clash(@id, outings)))
+}
+
 pub fn total_cost(bookings: [Booking]) -> Int {
   // They pay for just the courses that have something to share, whatever clashes.
   claim result == bookings.sum(it => if it.shared() == 0 { 0 } else { it.enrolment.bill.total() })

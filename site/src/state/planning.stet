@@ -15,6 +15,7 @@ live store = storage.slot("plan", Saved {})
 pub live picks = @store.value.picks
 pub live bookings = plan.bookings(catalogue.activities, @picks, household.family)
 pub live outings = plan.outings(@bookings, household.family)
+pub live entries = plan.entries(@outings)
 
 // An activity is in the plan once at most, so picking it again moves its start.
 pub fn pick(id: Str, start: Day) { @store.change(saved => saved.picks[id] = start) }

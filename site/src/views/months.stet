@@ -3,7 +3,7 @@ import icons { Icon }
 import time { YearMonth }
 import ../rules/calendar { Day, Weekday, date_of, days_since_monday }
 import ../rules/days { DayKind }
-import ../rules/plan { Outing }
+import ../rules/plan { Entry }
 import ../rules/terms
 import ../state/household
 import ../state/planning
@@ -34,13 +34,14 @@ view Month(month: YearMonth) {
 
 view DayCell(day: Day) {
   kind = days.kind_of_day(household.family.roster, day)
-  outings = planning.outings.filter(outing => outing.time.day() == day)
-  label = describe(day, kind, outings)
+  entries = planning.entries.filter(entry => entry.outing.time.day() == day)
+  label = describe(day, kind, entries)
 
   <span
     class="day"
     class.holiday={not terms.is_term_time(day)}
-    class.busy={not outings.is_empty()}
+    class.busy={entries.any(entry => entry.doubt is none)}
+    class.in-doubt={entries.any(entry => entry.doubt is not none)}
     class.past={day < today.day}
     role="img"
     aria-label={label}
@@ -51,19 +52,20 @@ view DayCell(day: Day) {
     "{date_of(day).day}"
     <span class="marks">
       if kind == :flies_home { <Icon name={icons.plane_landing}/> }
-      for outing in outings key (outing.id, outing.time.start) {
-        <Icon name={activity_icon.drawing(outing.id)}/>
+      for entry in entries key (entry.outing.id, entry.outing.time.start) {
+        <Icon name={activity_icon.drawing(entry.outing.id)}/>
       }
       if kind == :flies_out { <Icon name={icons.plane_takeoff}/> }
     </span>
   </span>
 }
 
-fn describe(day: Day, kind: DayKind, outings: [Outing]) -> Text {
+fn describe(day: Day, kind: DayKind, entries: [Entry]) -> Text {
   var words = "{wording.date(day)}: {kind.label}"
   if not terms.is_term_time(day) { words += ", school holidays" }
-  for outing in outings {
-    words += ". {outing.name} at {wording.hour(outing.time.start)}"
+  for entry in entries {
+    words += ". {entry.outing.name} at {wording.hour(entry.outing.time.start)}"
+    if entry.doubt is not none { words += ", in doubt" }
   }
 
   words

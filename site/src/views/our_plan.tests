@@ -128,6 +128,7 @@ test "the outings can be downloaded as a calendar file" {
       "DTSTAMP:20270301T090000Z",
       "DTSTART:20270327T083000",
       "DTEND:20270327T120000",
+      "STATUS:CONFIRMED",
       "SUMMARY:Fossil Dig",
       "LOCATION:Limestone Cliffs",
       "DESCRIPTION:Leave home at 7:40am.",

@@ -24,7 +24,7 @@ pub view Overview() {
       roster={roster}
       label="The roster for the next {browsing.horizon.label}"
     >
-      <OutingDots scale={scale} outings={planning.outings}/>
+      <OutingDots scale={scale} entries={planning.entries}/>
     </Timeline>
     <Legend/>
   </section>

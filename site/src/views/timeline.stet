@@ -1,7 +1,7 @@
 // The roster as a strip of time, with a course's sessions laid over it.
 import ../rules/calendar { Span, midnight }
 import ../rules/enrolment { Enrolment }
-import ../rules/plan { Outing }
+import ../rules/plan { Entry }
 import ../rules/roster { Roster }
 import ../scale { Scale }
 import ../wording
@@ -16,6 +16,7 @@ table Band | label: Str {
 table Mark | label: Str {
   together | "Together"
   makeup   | "Makeup"
+  in_doubt | "In doubt"
   missed   | "Missed"
 }
 
@@ -78,16 +79,17 @@ view Stretch(scale: Scale, span: Span, band: Band) {
 }
 
 // The outings that fall on the scale.
-pub view OutingDots(scale: Scale, outings: [Outing]) {
-  for outing in outings key (outing.id, outing.time.start) {
+pub view OutingDots(scale: Scale, entries: [Entry]) {
+  for entry in entries key (entry.outing.id, entry.outing.time.start) {
+    outing = entry.outing
     if not outing.time.overlaps(scale.span()) { continue }
-    <Dot
-      scale={scale}
-      time={outing.time}
-      mark={if outing.is_makeup { :makeup } else { :together }}
-      name={outing.name}
-    />
+    <Dot scale={scale} time={outing.time} mark={mark_for(entry)} name={outing.name}/>
   }
+}
+
+fn mark_for(entry: Entry) -> Mark {
+  if entry.doubt is not none { return :in_doubt }
+  if entry.outing.is_makeup { :makeup } else { :together }
 }
 
 view Dot(scale: Scale, time: Span, mark: Mark, name: Str? = none) {
