@@ -190,3 +190,19 @@ test "the preview says when a swap would give back a compulsory session" {
   expect tab.texts(css(".plan-effect"))
     == ["In your plan, Pottery for Two would go from 0 sessions together to 5."]
 }
+
+test "the preview warns when a swap would put a makeup on top of another planned activity" {
+  tab = open_tab("/")
+  plan(tab, "Fossil Dig")
+  tab.click("Side-by-Side Swimming")
+  tab.click("Thu 25 Mar: 6 together")
+  tab.click("Add to our plan")
+  tab.click("Close")
+  tab.click("Calendar and swaps")
+  tab.click("Swap Tue 9 Mar – Tue 23 Mar")
+
+  // The swim on the 25th would be made up on the 27th, while they're at the dig.
+  tab.type("Fly home", "2027-03-24")
+  expect tab.texts(css(".plan-effect, .plan-total"))
+    == ["In all, your plan would go from 7 sessions together to 5. Clashes would leave out 2 more."]
+}
