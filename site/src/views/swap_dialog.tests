@@ -1,5 +1,6 @@
 import test_tabs { BrowserTab, css, open_tab }
-import ./helpers { enter, figures, is_listed, plan }
+import ../rules/helpers as rules { day }
+import ./helpers { Choice, enter, figures, is_listed, open_with_plan, picks_of, plan }
 
 with test_tabs
 
@@ -205,4 +206,37 @@ test "the preview warns when a swap would put a makeup on top of another planned
   tab.type("Fly home", "2027-03-24")
   expect tab.texts(css(".plan-effect, .plan-total"))
     == ["In all, your plan would go from 7 sessions together to 5. Clashes would leave out 2 more."]
+}
+
+// The plan's count of sessions, and the rows of its agenda.
+fn read_plan(tab: BrowserTab) -> (Text, List<Text>) {
+  tab.click("Our plan")
+  (tab.texts(css(".totals em"))[0], tab.texts(css(".agenda tbody tr")))
+}
+
+type TurnNumber = Int where 0 <= it <= 3
+type Shift = Int where -6 <= it <= 6
+
+test "the preview speaks up just when saving would change the plan, and has its count right" (
+  choices: [Choice; 3],
+  turn: TurnNumber,
+  days_early: Shift,
+  days_late: Shift,
+) {
+  set_time_limit(120s)
+  tab = open_with_plan(picks_of(choices))
+  (was, old_agenda) = read_plan(tab)
+
+  usual_out = day("03-09") + 21 * turn
+  tab.click("Calendar and swaps")
+  tab.click("Swap {usual_stints[turn + 1]}")
+  tab.type("Fly out", "{date_of(usual_out - days_early)}")
+  tab.type("Fly home", "{date_of(usual_out + 14 + days_late)}")
+  said = tab.texts(css(".plan-effect, .plan-total"))
+  tab.click("Save swap")
+
+  (now, agenda) = read_plan(tab)
+  expect said.is_empty() == (agenda == old_agenda)
+  count = if was == now { "still have {was}" } else { "from {was} together to {now.cut(' ').0}." }
+  if said.last() is some(last_word) { expect last_word.contains(count) }
 }
