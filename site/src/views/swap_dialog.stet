@@ -97,6 +97,7 @@ view Preview(turn: Turn, swap: Swap?) {
     <Timeline scale={scale} roster={@after.roster} label="The roster after the swap"/>
   </div>
   <PlanEffects after={@after}/>
+  <PlanTotal after={@after}/>
   <section class="effects">
     <h3>"Sessions together, from each best start"</h3>
     if @changes.is_empty() { <p class="muted">"No activity gains or loses any."</p> }
@@ -129,6 +130,25 @@ view PlanEffects(after: Family) {
       }
     </p>
   }
+}
+
+// A swap can move a makeup or cause a clash, and leave each activity's own count as it was.
+view PlanTotal(after: Family) {
+  outings = plan.outings(plan.bookings(catalogue.activities, planning.picks, after), after)
+
+  if outings == planning.outings { return }
+
+  (was, will_be) = (plan.counted(planning.outings).size, plan.counted(outings).size)
+
+  <p class="plan-total alert" class.success={will_be > was} class.danger={will_be < was}>
+    "In all, your plan would "
+    if was == will_be {
+      "still have {was.with_noun("session", "sessions")} together, but its outings would change."
+    } else {
+      "go from {was.with_noun("session", "sessions")} together to {will_be}."
+    }
+    if will_be < outings.size { " Clashes would leave out {outings.size - will_be} others." }
+  </p>
 }
 
 fn sessions(count: Size) -> Text {

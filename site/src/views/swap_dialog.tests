@@ -204,8 +204,9 @@ test "the preview warns when a swap would put a makeup on top of another planned
 
   // The swim on the 25th would be made up on the 27th, while they're at the dig.
   tab.type("Fly home", "2027-03-24")
-  expect tab.texts(css(".plan-effect, .plan-total"))
-    == ["In all, your plan would go from 7 sessions together to 5. Clashes would leave out 2 more."]
+  expect tab.texts(css(".plan-effect, .plan-total")) == [
+    "In all, your plan would go from 7 sessions together to 5. Clashes would leave out 2 others.",
+  ]
 }
 
 // The plan's count of sessions, and the rows of its agenda.
