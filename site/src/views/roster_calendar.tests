@@ -1,5 +1,5 @@
 import test_tabs { BrowserTab, css, open_tab }
-import ./helpers { enter, plan }
+import ./helpers { enter, plan, unfold }
 
 with test_tabs
 
@@ -58,4 +58,19 @@ test "the stints include one that ends on the first day shown, and one that begi
   stints = tab.texts(css(".stints strong"))
   expect stints.size == 6
   expect (stints[0], stints[5]) == ("Mon 15 Feb – Mon 1 Mar", "Mon 31 May – Mon 14 Jun")
+}
+
+test "a day at home between a morning landing and an evening flight isn't shown as away" {
+  tab = open_tab("/")
+  enter(tab, "Recovery days", "0")
+  unfold(tab, "Flights")
+  enter(tab, "Flight home lands", "09:00")
+  enter(tab, "Flight out leaves", "21:00")
+  plan(tab, "Chess and Toasties")
+  tab.click("Calendar and swaps")
+  tab.click("Swap Tue 9 Mar – Tue 23 Mar")
+  tab.type("Fly home", "2027-03-30")
+  tab.click("Save swap")
+  expect tab.name_of(css(".month:first-child .day", text: "30"))
+    == "Tue 30 Mar: Flies home and out again. Chess and Toasties at 4pm"
 }
