@@ -16,6 +16,11 @@ pub fn kind_of_day(roster: Roster, day: Day) -> DayKind {
   // A day is called home exactly when every minute of it is free.
   claim (result == :home) == is_home(roster, midnight(day), midnight(day + 1))
 
+  // A day that's called away or recovering has no free minute, so no outing is ever on one.
+  claim every minute in midnight(day)..midnight(day + 1) {
+    if result is :away | :recovering { not is_home(roster, minute, minute + 1) }
+  }
+
   // A flight is only shown on its own day, and a stint always shows from the day that it begins.
   claim if result == :flies_out {
     any usual_out: DayNumber { roster.stint_for(usual_out)?.out == day }
