@@ -8,6 +8,7 @@ pub table DayKind | label: Str {
   flies_out       | "Flies out"
   away            | "Away"
   flies_home      | "Flies home"
+  turnaround      | "Flies home and out again"
   travelling      | "Travelling"
   recovering      | "Recovering"
 }
@@ -22,17 +23,17 @@ pub fn kind_of_day(roster: Roster, day: Day) -> DayKind {
   }
 
   // A flight is only shown on its own day, and a stint always shows from the day that it begins.
-  claim if result == :flies_out {
+  claim if result is :flies_out | :turnaround {
     any usual_out: DayNumber { roster.stint_for(usual_out)?.out == day }
   }
 
-  claim if result == :flies_home {
+  claim if result is :flies_home | :turnaround {
     any usual_out: DayNumber { roster.stint_for(usual_out)?.back == day }
   }
 
   claim every usual_out: DayNumber {
     if roster.stint_for(usual_out) is some(stint) and stint.out <= day < stint.back {
-      result == :away or (result == :flies_out and day == stint.out)
+      result == :away or (result is :flies_out | :turnaround and day == stint.out)
     }
   }
 
@@ -40,14 +41,19 @@ pub fn kind_of_day(roster: Roster, day: Day) -> DayKind {
   stints = roster.stints_during(whole_day)
   if stints.is_empty() { return :home }
 
-  // A swap can run one stint into the next, and then nobody flies between them.
-  is_away_before = stints.any(stint => stint.out < day <= stint.back)
-  is_away_after = stints.any(stint => stint.out <= day < stint.back)
-  if is_away_before and is_away_after { return :away }
-  if is_away_after { return :flies_out }
-  if is_away_before { return :flies_home }
+  if stints.any(stint => stint.out < day < stint.back) { return :away }
 
-  is_on_the_road = stints.any(stint => roster.flights.time_away(stint).overlaps(whole_day))
+  // A swap can end one stint on the day that the next begins. Nobody flies between them unless
+  // there's time to get home.
+  flights = roster.flights
+  gets_home = flights.lands + flights.minutes_after < flights.takes_off - flights.minutes_before
+  one_ends = stints.any(stint => stint.back == day)
+  one_begins = stints.any(stint => stint.out == day)
+  if one_ends and one_begins { return if gets_home { :turnaround } else { :away } }
+  if one_begins { return :flies_out }
+  if one_ends { return :flies_home }
+
+  is_on_the_road = stints.any(stint => flights.time_away(stint).overlaps(whole_day))
   if is_on_the_road { :travelling } else { :recovering }
 }
 

@@ -1,3 +1,4 @@
+import ./calendar { clock }
 import ./helpers { day, days, two_and_one }
 import ./roster { Stint }
 
@@ -20,6 +21,15 @@ test "stints that a swap has joined have no flights between them" {
   var roster = two_and_one()
   roster.swap(day("03-30"), some(:moved(Stint { out: day("03-23"), back: day("04-01") })))
   expect kinds(roster, "03-23 03-24 04-01") == [:away, :away, :flies_home]
+}
+
+test "he flies between two stints if that gives him a minute at home" {
+  var roster = two_and_one()
+  roster.swap(day("03-30"), some(:moved(Stint { out: day("03-23"), back: day("04-01") })))
+  roster.flights.takes_off = clock(20, 45)
+  expect kinds(roster, "03-23") == [:away]
+  roster.flights.takes_off = clock(20, 46)
+  expect kinds(roster, "03-22 03-23 03-24") == [:away, :turnaround, :away]
 }
 
 test "a weekend needs both its days" {

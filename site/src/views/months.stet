@@ -51,11 +51,11 @@ view DayCell(day: Day) {
   >
     "{date_of(day).day}"
     <span class="marks">
-      if kind == :flies_home { <Icon name={icons.plane_landing}/> }
+      if kind is :flies_home | :turnaround { <Icon name={icons.plane_landing}/> }
       for entry in entries key (entry.outing.id, entry.outing.time.start) {
         <Icon name={activity_icon.drawing(entry.outing.id)}/>
       }
-      if kind == :flies_out { <Icon name={icons.plane_takeoff}/> }
+      if kind is :flies_out | :turnaround { <Icon name={icons.plane_takeoff}/> }
     </span>
   </span>
 }
