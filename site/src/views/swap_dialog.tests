@@ -241,3 +241,15 @@ test "the preview speaks up just when saving would change the plan, and has its 
   count = if was == now { "still have {was}" } else { "from {was} together to {now.cut(' ').0}." }
   if said.last() is some(last_word) { expect last_word.contains(count) }
 }
+
+test "a stint that should have ended yesterday, in last month, can be made longer" {
+  tab = open_tab("/")
+  enter(tab, "A day of flying out", "2027-02-14")
+  tab.click("Calendar and swaps")
+  tab.click("Earlier")
+  tab.click("Swap Sun 14 Feb – Sun 28 Feb")
+  tab.type("Fly home", "2027-03-04")
+  tab.click("Save swap")
+  tab.click("Later")
+  expect tab.texts(css(".month:first-child [data-day=flies_home]")) == ["4", "21"]
+}
