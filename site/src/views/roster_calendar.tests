@@ -1,4 +1,6 @@
 import test_tabs { BrowserTab, css, open_tab }
+import ../rules/helpers as rules { day }
+import ../wording
 import ./helpers { enter, plan, unfold }
 
 with test_tabs
@@ -73,4 +75,21 @@ test "a day at home between a morning landing and an evening flight isn't shown 
   tab.click("Save swap")
   expect tab.name_of(css(".month:first-child .day", text: "30"))
     == "Tue 30 Mar: Flies home and out again. Chess and Toasties at 4pm"
+}
+
+test "every stint that a swap could move to today can be reached, whichever day he flies" {
+  flies = day("03-01") + each(0..21)
+  tab = open_tab("/")
+  enter(tab, "A day of flying out", "{date_of(flies)}")
+  tab.click("Calendar and swaps")
+  var listed = List<Text>()
+  for button in List.filled(3, "Later") + List.filled(6, "Earlier") {
+    if tab.is_enabled(button) { tab.click(button) }
+    listed.append(tab.texts(css(".stints strong")))
+  }
+
+  for out in day("03-01") - 183..=day("03-01") + 183 {
+    if (out - flies) % 21 != 0 { continue }
+    expect listed.has("{wording.date(out)} – {wording.date(out + 14)}")
+  }
 }
