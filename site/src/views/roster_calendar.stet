@@ -14,7 +14,7 @@ pub view RosterCalendar() {
 
   <div class="stack">
     <div class="row">
-      <button disabled={@months_ahead == 0} on.click={@months_ahead -= months_shown}>
+      <button on.click={@months_ahead -= months_shown}>
         <Icon name={icons.chevron_left}/>"Earlier"
       </button>
       <button class="end" on.click={@months_ahead += months_shown}>
@@ -30,5 +30,5 @@ pub view RosterCalendar() {
 }
 
 fn month_from_now(months: Int) -> YearMonth {
-  date_of(today.day).year_month().plus_months(months) else panic("that's after the year 9999")
+  date_of(today.day).year_month().plus_months(months) else panic("that's outside the calendar")
 }

@@ -23,11 +23,12 @@ test "the calendar shows the flights, the recovery days and the days at home" {
   expect tab.texts(css(".month:nth-child(2) .grid > :nth-child(11)")) == ["1"]
 }
 
-test "it turns three months at a time, and not back before this one" {
+test "it turns three months at a time, either way" {
   tab = open_tab("/")
   tab.click("Calendar and swaps")
-  expect tab.is_disabled("Earlier")
-  for _ in 0..3 { tab.click("Later") }
+  tab.click("Earlier")
+  expect tab.texts(css(".month h3")) == ["December 2026", "January 2027", "February 2027"]
+  for _ in 0..4 { tab.click("Later") }
   expect tab.texts(css(".month h3")) == ["December 2027", "January 2028", "February 2028"]
   tab.click("Earlier")
   expect tab.texts(css(".month h3"))[0] == "September 2027"
@@ -84,7 +85,7 @@ test "every stint that a swap could move to today can be reached, whichever day 
   tab.click("Calendar and swaps")
   var listed = List<Text>()
   for button in List.filled(3, "Later") + List.filled(6, "Earlier") {
-    if tab.is_enabled(button) { tab.click(button) }
+    tab.click(button)
     listed.append(tab.texts(css(".stints strong")))
   }
 
