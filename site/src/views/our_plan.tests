@@ -205,3 +205,17 @@ test "outings that aren't counted say why, in the agenda and in the calendar fil
     == ["SUMMARY:In doubt: Pottery for Two", "SUMMARY:In doubt: Pottery for Two (makeup)"]
   expect agenda(tab, 4)[3] == "Makeup. Its compulsory session clashes with Fossil Dig"
 }
+
+test "a saved plan that can't be read says so, and a new one can be made" {
+  tab = open_tab("/")
+  tab.store(:local, "plan", each(`{"picks":{"pottery":20`, `{"picks":{"pottery":2932896}}`))
+  tab.reload()
+  tab.click("Our plan")
+  expect tab.has_text(css(".sections"), "couldn't be read")
+
+  tab.click("Activities")
+  plan(tab, "Fossil Dig")
+  tab.click("Our plan")
+  expect totals(tab) == ["1 session", "$48"]
+    and not tab.has_text(css(".sections"), "couldn't be read")
+}
