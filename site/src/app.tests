@@ -75,6 +75,41 @@ test "the most extreme rosters can be drawn" {
   }
 }
 
+// Where each number in the text starts and ends.
+fn numbers_in(text: Str) -> List<(Int, Int)> {
+  starts = List
+    .filled_by(text.size - 1, i => i + 1)
+    .filter(at => text[at].is_digit() and not text[at - 1].is_digit())
+  starts.map(at => (at, text.bytes.skip(at, ascii_set("0123456789"))))
+}
+
+test "with any number in it damaged, what was saved is either shown or said to be unreadable" {
+  set_time_limit(120s)
+  tab = open_with_plan(picks_of([Choice { activity: :swimming, start: 0 }]))
+  tab.click("Calendar and swaps")
+  tab.click("Swap Tue 9 Mar – Tue 23 Mar")
+  tab.type("Fly home", "2027-03-24")
+  tab.click("Save swap")
+
+  slot = each("household", "plan")
+  saved = tab.stored(:local, slot) else panic("nothing was saved")
+  numbers = numbers_in(saved)
+  (start, end) = numbers[each(0..numbers.size)]
+  damage = each(-10_000_000, day("0000-01-01"), day("9999-12-02"), 10_000_000)
+  tab.store(:local, slot, "{saved[..start]}{damage}{saved[end..]}")
+  tab.reload()
+
+  tab.click("Calendar and swaps")
+  tab.click(css(".stints li:first-child button:last-child"))
+  tab.click("Cancel")
+  has_swap = tab.is_visible(css(".stray, .stints small"))
+  expect has_swap != tab.has_text(css(".family"), "couldn't be read")
+
+  tab.click("Our plan")
+  expect tab.has_text(css(".sections"), "Swimming")
+    != tab.has_text(css(".sections"), "couldn't be read")
+}
+
 test "nothing breaks when someone clicks and types at random" {
   set_time_limit(120s)
   tab = open_tab("/")

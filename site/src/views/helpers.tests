@@ -34,7 +34,7 @@ pub fn plan(tab: BrowserTab, name: Str) {
 }
 
 // These meet or hold makeups at much the same times, so a few of them often clash.
-type Rival = pottery | fossils | swimming | garden | climbing | cooking | stars
+pub type Rival = pottery | fossils | swimming | garden | climbing | cooking | stars
 
 pub data Choice { activity: Rival, start: Int where 0 <= it <= 2 }
 
