@@ -103,6 +103,16 @@ pub fn swap_to(usual: Stint, out: Day, back: Day) -> Swap? {
   if stint == usual { none } else { some(:moved(stint)) }
 }
 
+// Whether every swap has dates that `swap_to` would accept.
+pub fn are_within_limits(roster: Roster) -> Bool {
+  for day, swap in roster.swaps {
+    :moved(stint) = swap else continue
+    _ = swap_to(roster.pattern.stint_from(day), stint.out, stint.back) catch _ { return false }
+  }
+
+  true
+}
+
 // The sessions that an activity's best start would share, which is 0 if it's dropped.
 pub data Change { activity: Activity, before: Size, after: Size }
 

@@ -7,13 +7,14 @@ import ../rules/calendar { Weekday, clock }
 import ../rules/family { Family }
 import ../rules/roster { Flights, Pattern, Roster, Swap }
 import ../rules/school { Hours, School }
+import ../rules/swaps
 
 pub data Names { worker: Text = "Dad", child: Text = "Mia" }
 
 data Saved { names: Names, family: Family }
 Saved is Json
 
-live store = storage.slot("household", Saved { names: Names {}, family: example() })
+live store = storage.slot("household", Saved { names: Names {}, family: example() }, from_text: read_saved)
 
 pub live family = @store.value.family
 pub live names = @store.value.names
@@ -32,6 +33,11 @@ pub fn swap(usual_out: time.DayNumber, swap: Swap?) {
 
 pub fn rename(make_change: pure fn(edit Names)) {
   @store.change(saved => make_change(edit saved.names))
+}
+
+fn read_saved(text: Str) -> Saved? {
+  saved = try json.try_decode<Saved>(text)
+  if swaps.are_within_limits(saved.family.roster) { saved } else { none }
 }
 
 fn name_or(typed: Str, fallback: Str) -> Text {

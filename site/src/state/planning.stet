@@ -3,19 +3,20 @@ import json { Json }
 import storage
 import widgets/toasts
 import ../catalogue/catalogue
-import ../rules/calendar { Day }
+import ../rules/calendar { Day, date_of }
 import ../rules/plan { Picks }
 import ./household
 
 data Saved { picks: Picks = Map() }
 Saved is Json
 
-live store = storage.slot("plan", Saved {})
+live store = storage.slot("plan", Saved {}, from_text: read_saved)
 
 pub live picks = @store.value.picks
 pub live bookings = plan.bookings(catalogue.activities, @picks, household.family)
 pub live outings = plan.outings(@bookings, household.family)
 pub live entries = plan.entries(@outings)
+pub live is_unreadable = @store.is_unreadable
 
 // An activity is in the plan once at most, so picking it again moves its start.
 pub fn pick(id: Str, start: Day) { @store.change(saved => saved.picks[id] = start) }
@@ -28,4 +29,10 @@ pub action remove(id: Text, name: Text) {
 
   // If it has been picked again meanwhile, the newer choice stands.
   if wants_undo and not @picks.has(id) { pick(id, start) }
+}
+
+// A course that started in the calendar's first year or its last could run off the end.
+fn read_saved(text: Str) -> Saved? {
+  saved = try json.try_decode<Saved>(text)
+  if saved.picks.all((_, start) => 0 < date_of(start).year < 9999) { saved } else { none }
 }

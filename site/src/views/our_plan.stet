@@ -11,6 +11,9 @@ import ./match_card { Figures }
 import ./timeline { CourseTimeline }
 
 pub view OurPlan() {
+  if planning.is_unreadable {
+    <p class="alert warning" role="alert">"The plan that was saved here couldn't be read."</p>
+  }
   if planning.bookings.is_empty() {
     <div class="empty">
       <p>"Nothing is planned yet. Open an activity, pick a start date, and add it here."</p>

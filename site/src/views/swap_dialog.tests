@@ -253,3 +253,14 @@ test "a stint that should have ended yesterday, in last month, can be made longe
   tab.click("Later")
   expect tab.texts(css(".month:first-child [data-day=flies_home]")) == ["4", "21"]
 }
+
+test "the furthest and longest swap is read back, even once the pattern has changed" {
+  tab = begin_swap()
+  out = day("04-20") + each(-183, 183)
+  tab.type("Fly out", "{date_of(out)}")
+  tab.type("Fly home", "{date_of(out + 90)}")
+  tab.click("Save swap")
+  enter(tab, "Days away", "15")
+  tab.reload()
+  expect tab.has_text(css(".stray"), "from Tue 20 Apr 2027")
+}
