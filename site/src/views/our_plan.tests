@@ -1,4 +1,5 @@
 import test_tabs { BrowserTab, css, open_tab, wait }
+import ../rules/helpers as rules { day }
 import ./helpers { enter, plan, unfold }
 
 with test_tabs
@@ -218,4 +219,16 @@ test "a saved plan that can't be read says so, and a new one can be made" {
   tab.click("Our plan")
   expect totals(tab) == ["1 session", "$48"]
     and not tab.has_text(css(".sections"), "couldn't be read")
+}
+
+test "a saved start that the activity doesn't offer is pointed out, and has no outings" {
+  // The dig is on the fourth Saturday of each month, and this is the first.
+  tab = open_tab("/")
+  tab.store(:local, "plan", "\{\"picks\":\{\"fossils\":{day("03-06")}\}\}")
+  tab.reload()
+  tab.click("Our plan")
+  expect agenda(tab, 1) == []
+  expect tab.has_text(css(".stray"), "Fossil Dig no longer starts on Sat 6 Mar 2027")
+  tab.click("Remove Fossil Dig")
+  expect tab.count(css(".stray")) == 0
 }
