@@ -6,6 +6,7 @@ import ./enrolment { Enrolment, Session, enrol, is_true_course }
 import ./family { Family, can_both_go }
 import ./roster { is_home }
 import ./school { is_out_of_school }
+import ./timetable { is_start_day }
 
 // The start date that was chosen for each activity, by its id.
 pub type Picks = Map<Text, DayNumber>
@@ -28,6 +29,7 @@ pub fn bookings(activities: [Activity], picks: Picks, family: Family) -> List<Bo
   claim is_permutation(result.map(it => it.activity), activities.filter(it => picks.has(it.id)))
   claim every booking in result {
     picks.get(booking.activity.id) == booking.enrolment.start
+      and is_start_day(booking.activity.timetable, booking.enrolment.start)
       and is_true_course(booking.enrolment, booking.activity, family)
   }
 
