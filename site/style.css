@@ -47,4 +47,8 @@ body { background: var(--paper) }
 .panel.opens:hover { border-color: var(--together) }
 .panel.opens h3 button { font: inherit; color: inherit; text-align: start }
 
+/* A warning about something saved that no longer fits, with a button to be rid of it. */
+.stray { display: flex; align-items: center; gap: 0.75rem; margin-bottom: 0.75rem }
+.stray p { flex: 1 }
+
 :root:has(:modal) { overflow: hidden }

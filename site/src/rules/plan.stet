@@ -24,9 +24,13 @@ pub data Outing {
   is_compulsory: Bool,
 }
 
+spec fn is_bookable(activity: Activity, picks: Picks) -> Bool {
+  picks.get(activity.id) is some(start) and is_start_day(activity.timetable, start)
+}
+
 // Earliest first. A pick that a swap has made impossible is still here, so that they can be told.
 pub fn bookings(activities: [Activity], picks: Picks, family: Family) -> List<Booking> {
-  claim is_permutation(result.map(it => it.activity), activities.filter(it => picks.has(it.id)))
+  claim is_permutation(result.map(it => it.activity), activities.filter(it => is_bookable(it, picks)))
   claim every booking in result {
     picks.get(booking.activity.id) == booking.enrolment.start
       and is_start_day(booking.activity.timetable, booking.enrolment.start)
@@ -38,10 +42,19 @@ pub fn bookings(activities: [Activity], picks: Picks, family: Family) -> List<Bo
   var found = List<Booking>()
   for activity in activities {
     start = picks.get(activity.id) else continue
+    if not activity.timetable.starts_on(start) { continue }
     found.push(Booking { activity, enrolment: enrol(activity, family, start) })
   }
 
   found.sorted_by(booking => booking.enrolment.start)
+}
+
+// The start that was picked for it, if a change of timetable has taken that away.
+pub fn stray_start(activity: Activity, picks: Picks) -> DayNumber? {
+  claim result == if is_bookable(activity, picks) { none } else { picks.get(activity.id) }
+
+  start = try picks.get(activity.id)
+  if activity.timetable.starts_on(start) { none } else { start }
 }
 
 // A course that would turn them away has no sessions to share.

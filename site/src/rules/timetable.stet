@@ -50,6 +50,12 @@ pub spec fn is_start_day(timetable: Timetable, day: Int) -> Bool {
   }
 }
 
+pub fn Timetable.starts_on(self, day: Day) -> Bool {
+  claim result == is_start_day(self, day)
+
+  weekday_of(day) == @weekdays[0] and @runs_on(day) and @takes_members_on(day)
+}
+
 // Earliest first.
 pub fn Timetable.start_days(self, first: Day, last: Day) -> List<Day> {
   claim every day in result { first <= day <= last and is_start_day(self, day) }
@@ -63,9 +69,7 @@ pub fn Timetable.start_days(self, first: Day, last: Day) -> List<Day> {
 
   var days = List<Day>()
   for day in first..=last {
-    if weekday_of(day) == @weekdays[0] and @runs_on(day) and @takes_members_on(day) {
-      days.push(day)
-    }
+    if @starts_on(day) { days.push(day) }
   }
 
   days

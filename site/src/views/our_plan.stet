@@ -1,4 +1,5 @@
 // The activities that the family has chosen, and the outings that they add up to.
+import ../catalogue/catalogue
 import ../rules/plan { Booking }
 import ../state/household
 import ../state/navigation
@@ -14,6 +15,7 @@ pub view OurPlan() {
   if planning.is_unreadable {
     <p class="alert warning" role="alert">"The plan that was saved here couldn't be read."</p>
   }
+  <StrayPicks/>
   if planning.bookings.is_empty() {
     <div class="empty">
       <p>"Nothing is planned yet. Open an activity, pick a start date, and add it here."</p>
@@ -28,6 +30,25 @@ pub view OurPlan() {
         }
       </ul>
       <Agenda/>
+    </div>
+  }
+}
+
+view StrayPicks() {
+  for activity in catalogue.activities {
+    start = plan.stray_start(activity, planning.picks) else continue
+
+    <div class="stray alert warning" role="alert">
+      <p>
+        "{activity.name} no longer starts on {wording.date_and_year(start)}, so it isn't being counted."
+      </p>
+      <button
+        class="small"
+        aria-label="Remove {activity.name}"
+        on.click={planning.remove(activity.id, activity.name)}
+      >
+        "Remove"
+      </button>
     </div>
   }
 }

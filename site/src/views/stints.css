@@ -3,5 +3,3 @@ h2 { font-size: 1.25rem }
 .list { margin: 0.4rem 0 0 }
 .list li { flex-wrap: wrap }
 .dates { flex: 1 1 11rem }
-.stray { display: flex; align-items: center; gap: 0.75rem; margin-bottom: 0.75rem }
-.stray p { flex: 1 }
