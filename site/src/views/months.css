@@ -22,7 +22,7 @@ h3 { margin-bottom: 0.4rem; font-size: 1.1rem }
 [data-day="home"] { background: var(--home); color: var(--foreground); font-weight: 600 }
 [data-day="recovering"] { background: var(--resting); color: var(--foreground) }
 .day.busy { background: var(--together); color: var(--card) }
-.in-doubt { border: 2px dashed var(--together) }
+.in-doubt { border: 2px dashed currentColor }
 .holiday { box-shadow: inset 0 -3px var(--holidays) }
 .past { opacity: 0.45 }
 [aria-current="date"] { outline: 2px solid var(--foreground); outline-offset: -1px }
