@@ -4,6 +4,15 @@ A directory of classes, clubs and events for a parent who flies in and out of wo
 
 It's written in Stet, whose pages are experimental. This one has only been tried in Chromium.
 
+## Open questions
+
+The spec doesn't settle these.
+
+1. **Should a change of roster reach into the past?** It does now. Go to Climbing's compulsory first night, raise the recovery days to 3 a week later, and the plan says that night "would be missed" and drops the rest of the course from the agenda. Instead, a change could have a date from which it applies, or the family could tick a session as attended.
+2. **Should a course that has begun be harder to lose?** "Move our plan to this start" has no Undo, and a past start can't be picked again. Nor can next term's course be planned beside this term's. Instead, the plan could hold several starts of one activity.
+3. **Should the plan settle clashes itself?** It counts neither side and charges for both, so Climbing with Stargazing is "1 session for $173", though they could go out on four nights. A makeup may be put on top of another activity, and adding one gives no warning of a clash. Instead, a compulsory session could win, makeups could avoid the rest of the plan, and the family could choose between the others.
+4. **Should the calendar file cancel old outings?** It only lists the current ones, so after a swap the lost ones have to be deleted from the phone by hand. Cancelling them would mean remembering what was downloaded.
+
 ## Using it
 
 1. Change the example under **Your family** to your own roster, flights, recovery days and school hours.
@@ -33,8 +42,9 @@ Where the spec is silent, the page decides as follows.
 - **Starts** are looked for from tomorrow, for 6, 13 or 26 weeks, and a course is counted to its end. A holiday course never starts in December, since Christmas would cut it in two. The best start shares the most sessions, then costs the least, then comes first. An activity is dropped if every start misses a compulsory session or has nothing to share.
 - **A makeup** counts as a session together. It comes after the session that it replaces, and a compulsory session can't be made up.
 - **Cost per session** is all that's paid, less refunds, over the sessions together. The child going alone isn't counted.
-- **A swapped stint** keeps the usual flight times, lasts at most 90 days, and starts within six months (183 days) of its usual date. If it runs into another, the worker is away for both. If the pattern is changed so that the stint no longer exists, the swap isn't counted, and the page says so.
-- **In the plan,** sessions that clash are both named and left out of the count, though not out of the cost. If both are compulsory, the rest of those two courses isn't counted either, until one is moved or removed. Each activity's own figures take no account of the others. A course whose compulsory session is lost to the roster or to school stays on show, but is left out of the totals. The calendar file has every outing that's still to come, including those that clash.
+- **A swapped stint** keeps the usual flight times, lasts at most 90 days, and starts within six months (183 days) of its usual date. If it runs into another, the worker is away for both, but is home between a landing and a later flight on one day if there's time. If the pattern is changed so that the stint no longer exists, the swap isn't counted, and the page says so.
+- **In the plan,** sessions that clash are both named and left out of the count, though not out of the cost. If both are compulsory, the rest of those two courses isn't counted either, until one is moved or removed. Each activity's own figures take no account of the others. A course whose compulsory session is lost to the roster or to school stays on show, but is left out of the totals. So does one whose start is no longer in the timetable.
+- **An outing that isn't counted is "in doubt".** It's marked in the agenda, the overview, the calendar and the calendar file, which has every outing that's still to come.
 
 ## What's proved
 
@@ -45,7 +55,7 @@ These hold for any family and any activity. The claims are in site/src/rules.
 - The pattern flies out on the day that was entered and every whole turn from it, and on no other. Stints, recovery time and school days begin and end at the right minutes.
 - A moved stint is worked at its new dates, and one that's given away isn't worked. Every other stint's dates stay as they were, and nobody gains or loses a minute at home outside the old and new dates and their recovery time.
 - New dates are accepted exactly when they're within the limits above. The list of stints has each one whose usual or new dates touch the days shown, once, and the swaps that no longer have a stint are all found.
-- The calendar calls a day "home" exactly when all of it is free, and the overview counts just those days. A flight is only shown on its own day.
+- The calendar calls a day "home" exactly when all of it is free, and the overview counts just those days. A day that it calls "away" or "recovering" has no free minute. A flight is only shown on its own day.
 
 **A course**
 
@@ -64,8 +74,10 @@ These hold for any family and any activity. The claims are in site/src/rules.
 
 **The plan**
 
+- Each activity that was picked is either booked from a start that it really offers, or found to have lost that start.
 - It has one outing for each shared session of a course that can be done, and no other. Each includes all the travel, both are free for all of it, and neither roster nor school keeps them from any of that course's compulsory sessions.
 - Both sides of a clash are left out of the count, as are courses whose compulsory sessions clash, and nothing else is. So they can go to all that's counted, and to those courses' compulsory sessions too, without being at two activities at once.
+- An outing is in doubt exactly when it isn't counted.
 - The total is the sum of the bills of the courses that can be done.
 
 ### Where the proofs stop
@@ -78,11 +90,11 @@ These hold for any family and any activity. The claims are in site/src/rules.
 ## What's only tested
 
 - That the claims say the right thing. An almanac, written apart from the rules, checks the terms and every start and session of the catalogue for 28 years (site/src/catalogue/almanac.tests). A slow model checks every start, the directory and the plan's counted outings minute by minute for generated families, and tries makeups in every order (model.tests, beside it).
-- The count of weekends at home, and whether a day is called "flies home", "travelling" or "recovering".
-- Everything on the screen: the form, the window of starts, the search, the figures, timelines and calendar, and which stint a swap is saved under.
+- The count of weekends at home, that every flight is shown, and which name is given to a day that isn't "home".
+- Everything on the screen: the form, the window of starts, the search, the figures, timelines and calendar, the reason given for a doubt, what a swap's preview says of the plan, and which stint a swap is saved under.
 - Saving, and the calendar file: which outings go into it, and its text. That file hasn't been opened in a real calendar app.
 
-The limits on what's typed or was saved, such as 1 to 90 days away, are checked as the page runs.
+The limits on what's typed or was saved, such as 1 to 90 days away, are checked as the page runs. If the saved family or plan breaks one, the page says that it couldn't be read.
 
 ## The code
 
