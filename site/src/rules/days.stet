@@ -49,7 +49,10 @@ pub fn kind_of_day(roster: Roster, day: Day) -> DayKind {
   gets_home = flights.lands + flights.minutes_after < flights.takes_off - flights.minutes_before
   one_ends = stints.any(stint => stint.back == day)
   one_begins = stints.any(stint => stint.out == day)
-  if one_ends and one_begins { return if gets_home { :turnaround } else { :away } }
+  if one_ends and one_begins {
+    return if gets_home { :turnaround } else { :away }
+  }
+
   if one_begins { return :flies_out }
   if one_ends { return :flies_home }
 

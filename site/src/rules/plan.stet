@@ -30,7 +30,10 @@ spec fn is_bookable(activity: Activity, picks: Picks) -> Bool {
 
 // Earliest first. A pick that a swap has made impossible is still here, so that they can be told.
 pub fn bookings(activities: [Activity], picks: Picks, family: Family) -> List<Booking> {
-  claim is_permutation(result.map(it => it.activity), activities.filter(it => is_bookable(it, picks)))
+  claim is_permutation(
+    result.map(it => it.activity),
+    activities.filter(it => is_bookable(it, picks)),
+  )
   claim every booking in result {
     picks.get(booking.activity.id) == booking.enrolment.start
       and is_start_day(booking.activity.timetable, booking.enrolment.start)

@@ -14,7 +14,8 @@ pub data Names { worker: Text = "Dad", child: Text = "Mia" }
 data Saved { names: Names, family: Family }
 Saved is Json
 
-live store = storage.slot("household", Saved { names: Names {}, family: example() }, from_text: read_saved)
+live store =
+  storage.slot("household", Saved { names: Names {}, family: example() }, from_text: read_saved)
 
 pub live family = @store.value.family
 pub live names = @store.value.names
