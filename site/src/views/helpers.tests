@@ -2,9 +2,9 @@
 // from Thursday to Monday on 4–8 March, 25–29 March, 15–19 April, 6–10 May, 27–31 May and 17–21
 // June. The holidays are 12–25 April. The tests' answers were worked out by hand from those dates.
 import json
-import test_tabs { BrowserTab, css, open_blank_tab }
+import test_tabs { BrowserTab, css, open_blank_tab, open_tab, wait }
 import ../catalogue/catalogue
-import ../rules/helpers { day, example_family }
+import ../rules/helpers { at, day, example_family }
 import ../rules/plan as plan_rules { Picks }
 import ../rules/ranking { Window }
 
@@ -31,6 +31,43 @@ pub fn plan(tab: BrowserTab, name: Str) {
   tab.click(name)
   tab.click("Add to our plan")
   tab.click("Close")
+}
+
+// The plan's sessions together, and its cost.
+pub fn totals(tab: BrowserTab) -> List<Text> { tab.texts(css(".totals em")) }
+
+// The days on which the plan's timeline has them together.
+pub fn days_together(tab: BrowserTab) -> Text {
+  label = tab.attribute(css(".booking .timeline"), "aria-label") else panic("it has a label")
+  label.replace("Days together: ", "")
+}
+
+// Opens the plan again at a time such as "03-29 12:00". The page is closed meanwhile, since it looks
+// at the clock every minute, and weeks of that are slow.
+pub fn come_back(edit tab: BrowserTab, time: Str) {
+  tab.close()
+  wait(Duration.from_ms(at(time) * 60_000 - Clock.now().ms()))
+  tab = open_tab("/")
+  tab.click("Our plan")
+}
+
+// Types in a field of the family's form, whether or not its part is folded away.
+pub fn set(tab: BrowserTab, part: Str, label: Str, text: Str) {
+  if not tab.is_visible(label) { unfold(tab, part) }
+  enter(tab, label, text)
+}
+
+// Takes "8 away, 6 home".
+pub fn choose_roster(tab: BrowserTab, label: Str) {
+  if not tab.is_visible(label) { unfold(tab, "Roster") }
+  tab.click(label)
+}
+
+// Opens the plan, with one course in it from a day such as "03-05".
+pub fn open_course(id: Text, start: Str) -> BrowserTab {
+  tab = open_with_plan(Map.of([id], it => (copy it, day(start))))
+  tab.click("Our plan")
+  tab
 }
 
 // These meet or hold makeups at much the same times, so a few of them often clash.

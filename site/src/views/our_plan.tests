@@ -1,10 +1,8 @@
 import test_tabs { BrowserTab, css, open_tab, wait }
 import ../rules/helpers as rules { day }
-import ./helpers { enter, plan, unfold }
+import ./helpers { enter, plan, totals, unfold }
 
 with test_tabs
-
-fn totals(tab: BrowserTab) -> List<Text> { tab.texts(css(".totals em")) }
 
 fn agenda(tab: BrowserTab, column: Int) -> List<Text> {
   tab.texts(css(".agenda tbody td:nth-child({column})"))

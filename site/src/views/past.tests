@@ -1,0 +1,109 @@
+// What becomes of a course that's under way when the family's details change. On 8/6 he's home and
+// rested from Friday to Monday on 26–29 March, 9–12 April, 23–26 April, 7–10 May and 21–24 May.
+import test_tabs { BrowserTab, css, open_tab }
+import ./helpers { choose_roster, come_back, days_together, open_course, set, totals }
+
+with test_tabs
+
+fn halfway_through(id: Text, start: Str) -> BrowserTab {
+  var tab = open_course(id, start)
+  come_back(edit tab, "03-29 12:00")
+  choose_roster(tab, "8 away, 6 home")
+  tab
+}
+
+fn column(tab: BrowserTab, table: Str, number: Int) -> List<Text> {
+  tab.texts(css("{table} tbody td:nth-child({number})"))
+}
+
+test "a new roster keeps the sessions that they've been to, after a reload too" {
+  tab = halfway_through("climbing", "03-05")
+  for _ in 0..2 {
+    expect totals(tab) == ["6 sessions", "$129"]
+    expect days_together(tab) == "5 Mar, 26 Mar, 9 Apr, 23 Apr, 7 May and 21 May"
+    expect column(tab, ".agenda", 1) == ["Fri 9 Apr", "Fri 23 Apr", "Fri 7 May", "Fri 21 May"]
+    tab.click("Dates for Climbing Buddies")
+    expect column(tab, "dialog", 3)[..4]
+      == ["Together", "Missed: Dad is away", "Missed: Dad is away", "Together"]
+    tab.reload()
+    tab.click("Our plan")
+  }
+}
+
+test "each of several rosters has its own stretch of the course" {
+  var tab = halfway_through("climbing", "03-05")
+  come_back(edit tab, "04-12 12:00")
+  choose_roster(tab, "14 away, 7 home")
+  expect totals(tab) == ["5 sessions", "$115"]
+  expect days_together(tab) == "5 Mar, 26 Mar, 9 Apr, 16 Apr and 7 May"
+}
+
+test "a makeup that's owed goes by the new roster, and one that was taken counts to the limit" {
+  tab = halfway_through("swimming", "03-04")
+  expect totals(tab) == ["6 sessions", "$180"]
+  expect column(tab, ".agenda", 1) == ["Sat 10 Apr", "Sat 8 May", "Sat 22 May"]
+  tab.click("Dates for Side-by-Side Swimming")
+  expect column(tab, "dialog", 3).map(words => words.cut_text(" at ").0) == [
+    "Together", "Made up on Sat 27 Mar", "Made up on Sat 10 Apr", "Together", "Missed: Dad is away",
+    "Missed: Dad is recovering", "Made up on Sat 8 May", "Made up on Sat 22 May",
+    "Missed: Dad is away", "Missed: Dad is recovering",
+  ]
+}
+
+test "a session is kept from the minute that it starts" {
+  var tab = open_course("climbing", "03-05")
+  come_back(edit tab, each("03-05 18:30", "03-05 21:00"))
+  set(tab, "Roster", "Recovery days", "3")
+  expect totals(tab) == ["1 session", "$59"]
+}
+
+test "a compulsory session that was missed stays missed" {
+  var tab = open_course("climbing", "03-05")
+  come_back(edit tab, each("03-05 12:00", "03-05 18:29"))
+  set(tab, "Roster", "Recovery days", "3")
+  expect totals(tab) == ["0 sessions", "$0"]
+  come_back(edit tab, "03-08 12:00")
+  set(tab, "Roster", "Recovery days", "1")
+  expect totals(tab) == ["0 sessions", "$0"]
+}
+
+test "a late swap reaches back past a change of travel, and door-to-door times stay" {
+  var tab = open_course("climbing", "03-05")
+  come_back(edit tab, "03-28 12:00")
+  set(tab, "Names and travel", "Extra minutes on each trip", "5")
+  tab.click("Calendar and swaps")
+  tab.click("Swap Tue 9 Mar – Tue 23 Mar")
+  tab.type("Fly home", "2027-03-27")
+  expect tab.texts(css(".plan-effect, .plan-total")) == [
+    "In your plan, Climbing Buddies would go from 4 sessions together to 3.",
+    "In all, your plan would go from 4 sessions together to 3.",
+  ]
+
+  tab.click("Save swap")
+  tab.click("Our plan")
+  expect totals(tab) == ["3 sessions", "$87"] and days_together(tab) == "5 Mar, 16 Apr and 7 May"
+  tab.click("Dates for Climbing Buddies")
+  expect column(tab, "dialog", 2)[3..5] == ["6:10pm–8:20pm", "6:05pm–8:25pm"]
+}
+
+test "a swap still counts for the time when its stint was in the pattern, even once it's forgotten" {
+  var tab = open_tab("/")
+  tab.click("Calendar and swaps")
+  tab.click("Swap Tue 9 Mar – Tue 23 Mar")
+  tab.click("Give this stint away, and stay home")
+  tab.click("Save swap")
+  tab.click("Activities")
+  tab.click("Climbing Buddies")
+  tab.click(css(".start .date", text: "12 Mar"))
+  tab.click("Add to our plan")
+  tab.click("Close")
+  tab.click("Our plan")
+
+  come_back(edit tab, "03-29 12:00")
+  choose_roster(tab, "8 away, 6 home")
+  days = "12 Mar, 19 Mar, 26 Mar, 9 Apr, 23 Apr, 7 May and 21 May"
+  expect totals(tab) == ["7 sessions", "$143"] and days_together(tab) == days
+  tab.click("Forget the swap from Tue 9 Mar")
+  expect totals(tab) == ["7 sessions", "$143"] and days_together(tab) == days
+  expect tab.count(css(".stray")) == 0
+}
