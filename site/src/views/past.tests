@@ -1,6 +1,7 @@
 // What becomes of a course that's under way when the family's details change. On 8/6 he's home and
 // rested from Friday to Monday on 26–29 March, 9–12 April, 23–26 April, 7–10 May and 21–24 May.
 import test_tabs { BrowserTab, css, open_tab }
+import ../rules/helpers as rules { day }
 import ./helpers { choose_roster, come_back, days_together, open_course, set, totals }
 
 with test_tabs
@@ -106,4 +107,64 @@ test "a swap still counts for the time when its stint was in the pattern, even o
   tab.click("Forget the swap from Tue 9 Mar")
   expect totals(tab) == ["7 sessions", "$143"] and days_together(tab) == days
   expect tab.count(css(".stray")) == 0
+}
+
+// Each session's door-to-door times, and whether they could go or why not, whatever is made up.
+fn read_swims(tab: BrowserTab) -> List<Text> {
+  tab.click("Our plan")
+  tab.click("Dates for Side-by-Side Swimming")
+  (trips, outcomes) = (column(tab, "dialog", 2), column(tab, "dialog", 3))
+  tab.click("Close")
+  List.filled_by(trips.size, i => {
+    "{trips[i]} {outcomes[i].cut_text(", as ").1 else outcomes[i].replace("Missed: ", "")}"
+  })
+}
+
+// What the calendar says of these days in March, with their outings.
+fn read_days(tab: BrowserTab, first: Int, last: Int) -> List<Text> {
+  tab.click("Calendar and swaps")
+  List.filled_by(last - first + 1, i => {
+    tab.name_of(css(".day[aria-label*=' {first + i} Mar:']"))
+  })
+}
+
+// There's one of these for each kind of detail, and each would alter a swim or a day in March.
+const edits: List<(Text, Text, Text)> = [
+  ("Roster", "Days away", "3"),
+  ("Roster", "Days home", "20"),
+  ("Roster", "A day of flying out", "2027-03-02"),
+  ("Roster", "Recovery days", "2"),
+  ("Flights", "Flight out leaves", "00:30"),
+  ("Flights", "Minutes before", "400"),
+  ("Flights", "Flight home lands", "23:45"),
+  ("Flights", "Minutes after", "400"),
+  ("School", "Thursday finishes", "16:30"),
+  ("School", "Minutes between home and school", "90"),
+  ("Names and travel", "Extra minutes on each trip", "75"),
+]
+
+test "whatever is changed, what had started stays, and the rest is as if it had always been so" {
+  set_time_limit(120s)
+  (part, label, text) = edits[each(0..edits.size)]
+  (time, date, started) = each(("03-04 16:30", 4, 1), ("03-27 12:00", 27, 4))
+
+  // Another family, in a browser of their own, makes the same change before their course begins.
+  other = open_tab("/", browser: "phone")
+  other.store(:local, "plan", "\{\"picks\":\{\"swimming\":{day("03-04")}\}\}")
+  set(other, part, label, text)
+  always_so = read_swims(other)
+  other.close()
+
+  var tab = open_course("swimming", "03-04")
+  come_back(edit tab, time)
+  (swims, days) = (read_swims(tab), read_days(tab, 1, date))
+  set(tab, part, label, text)
+  tab.reload()
+  expect read_swims(tab) == swims[..started] + always_so[started..]
+  expect read_days(tab, 1, date - 1) == days[..date - 1]
+
+  // They've already been out today, to a swim or to a makeup.
+  today = read_days(tab, date, date)[0]
+  expect today.contains("Swimming") and not today.contains("Away")
+  expect not today.contains("Recovering")
 }
