@@ -1,0 +1,67 @@
+// The family's details as they stood at each minute, so that a change never reaches back.
+import time { DayNumber }
+import ./calendar { Minute, Span }
+import ./family { Family }
+import ./roster { Swap }
+
+// Details that have since been changed. They stood up to just before `until`.
+pub data Earlier { until: Minute, family: Family }
+
+// `family` has today's details, and `earlier` is oldest first.
+pub data History { family: Family, earlier: List<Earlier> = [] }
+
+pub fn History.at(self, minute: Minute) -> read Family {
+  if @earlier.find_where(it => minute < it.until) is some(i) { @earlier[i].family } else { @family }
+}
+
+// A session that starts in this very minute has started, and so keeps the old details.
+pub fn History.change(edit self, now: Minute, take family: Family) {
+  claim @family == old family
+  claim every minute: Minute {
+    @at(minute) == if minute <= now { (old self).at(minute) } else { @family }
+  }
+
+  // Some details may end later than now, after another change in this minute or if the clock has
+  // been put back.
+  stood = copy @at(now)
+  if @earlier.find_where(it => now < it.until) is some(i) { @earlier.truncate(i) }
+  @earlier.push(Earlier { until: now + 1, family: stood })
+  @family = family
+}
+
+// A swap names its own dates, so it's made in the past too. It does nothing while the pattern has
+// no such stint.
+pub fn History.swap(edit self, usual_out: DayNumber, swap: Swap?) {
+  claim is_swapped(old @family, @family, usual_out, swap)
+  claim every minute: Minute {
+    is_swapped((old self).at(minute), @at(minute), usual_out, swap)
+  }
+
+  for edit it in @earlier { it.family.roster.swap(usual_out, swap) }
+  @family.roster.swap(usual_out, swap)
+}
+
+spec fn is_swapped(was: Family, family: Family, usual_out: DayNumber, swap: Swap?) -> Bool {
+  (family.school, family.extra_minutes) == (was.school, was.extra_minutes)
+    and (family.roster.pattern, family.roster.flights) == (was.roster.pattern, was.roster.flights)
+    and family.roster.swaps.get(usual_out) == swap
+    and every other: DayNumber {
+      if other != usual_out {
+        family.roster.stint_for(other) == was.roster.stint_for(other)
+      }
+    }
+}
+
+// Forgets a swap whose stint is no longer in the pattern. Earlier patterns keep it.
+pub fn History.forget(edit self, usual_out: DayNumber) {
+  claim @family.roster.pattern.flies_out_on(usual_out) or not @family.roster.swaps.has(usual_out)
+
+  // No stint changes, at any time.
+  claim every minute: Minute {
+    every day: DayNumber {
+      @at(minute).roster.stint_for(day) == (old self).at(minute).roster.stint_for(day)
+    }
+  }
+
+  if not @family.roster.pattern.flies_out_on(usual_out) { @family.roster.swap(usual_out, none) }
+}
