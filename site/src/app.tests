@@ -1,5 +1,5 @@
 import test_tabs { css, open_blank_tab, open_tab }
-import ./rules/helpers as rules { day, example_family }
+import ./rules/helpers as rules { day, example_history }
 import ./rules/plan as plan_rules { bookings, counted, outings }
 import ./views/helpers { Choice, enter, open_with_plan, picks_of, plan }
 import ./wording
@@ -30,8 +30,8 @@ test "today is the date where the family is" {
 
 test "wherever an outing is shown, it's in doubt just if it isn't counted" (choices: [Choice; 3]) {
   set_time_limit(120s)
-  (picks, family) = (picks_of(choices), example_family())
-  planned = outings(bookings(catalogue.activities, picks, family), family)
+  (picks, history) = (picks_of(choices), example_history())
+  planned = outings(bookings(catalogue.activities, picks, history), history)
   in_doubt = planned.map(outing => not counted(planned).has(outing))
   tab = open_with_plan(picks)
 

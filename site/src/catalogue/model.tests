@@ -7,6 +7,7 @@ import ../rules/activity { Activity }
 import ../rules/calendar { Weekday, clock }
 import ../rules/family { Family }
 import ../rules/helpers { day, two_and_one }
+import ../rules/history { History }
 import ../rules/plan
 import ../rules/ranking { Window }
 import ../rules/roster { Flights, Pattern, Roster, Stint }
@@ -228,8 +229,9 @@ fn compare(sample: Sample) {
 
   // With everything in the plan, each outing that's counted still finds its time free.
   var filled = copy diary
+  history = History { family }
   for outing in plan.counted(
-    plan.outings(plan.bookings(catalogue.activities, picks, family), family)
+    plan.outings(plan.bookings(catalogue.activities, picks, history), history)
   ) {
     activity = catalogue.find(outing.id) else panic("it came from the catalogue")
     expect filled.is_free(outing.time.start, activity)

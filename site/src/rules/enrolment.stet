@@ -1,7 +1,9 @@
-// How one activity would go for a family, from one start date.
+// How one activity would go for a family, from one start date. Each session and makeup is judged by
+// the details that stood when it started.
 import ./activity { Activity, Bill }
 import ./calendar { Day, Span, weekday_of }
-import ./family { Family, Obstacle, can_both_go }
+import ./family { Obstacle, can_both_go }
+import ./history { History }
 import ./timetable { is_held_at, is_open, keeps_to_timetable }
 
 part proofs/makeups
@@ -47,10 +49,11 @@ pub fn Enrolment.cost_per_session(self) -> Int? {
 
 // Each session is marked as missed exactly when they can't both go, and the compulsory ones come
 // first.
-pub spec fn is_marked_truly(sessions: [Session], activity: Activity, family: Family) -> Bool {
+pub spec fn is_marked_truly(sessions: [Session], activity: Activity, history: History) -> Bool {
   every i, session in sessions {
     session.is_compulsory == (i < activity.compulsory)
-      and (session.obstacle is none) == can_both_go(family, session.time, activity.minutes_each_way)
+      and (session.obstacle is none)
+        == can_both_go(history.at(session.time.start), session.time, activity.minutes_each_way)
   }
 }
 
@@ -64,25 +67,30 @@ pub spec fn is_offered(makeup: Span, activity: Activity) -> Bool {
 }
 
 // It's offered in the weeks that the policy allows after this day, and they can both go to it.
-spec fn is_there_for(makeup: Span, missed: Int, activity: Activity, family: Family) -> Bool {
+spec fn is_there_for(makeup: Span, missed: Int, activity: Activity, history: History) -> Bool {
   activity.policy is :makeups(makeups)
     and is_offered(makeup, activity)
     and missed < makeup.day() <= missed + 7 * makeups.within_weeks
-    and can_both_go(family, makeup, activity.minutes_each_way)
+    and can_both_go(history.at(makeup.start), makeup, activity.minutes_each_way)
 }
 
 // A makeup is for a session that was missed and needn't have been attended.
-spec fn is_fair_makeup(makeup: Span, missed: Session, activity: Activity, family: Family) -> Bool {
+spec fn is_fair_makeup(
+  makeup: Span,
+  missed: Session,
+  activity: Activity,
+  history: History,
+) -> Bool {
   missed.obstacle is not none
     and not missed.is_compulsory
-    and is_there_for(makeup, missed.time.day(), activity, family)
+    and is_there_for(makeup, missed.time.day(), activity, history)
 }
 
-pub spec fn has_fair_makeups(sessions: [Session], activity: Activity, family: Family) -> Bool {
+pub spec fn has_fair_makeups(sessions: [Session], activity: Activity, history: History) -> Bool {
   sessions.count(session => session.makeup is not none) <= activity.makeup_limit()
     and every i, session in sessions {
       if session.makeup is some(makeup) {
-        is_fair_makeup(makeup, session, activity, family)
+        is_fair_makeup(makeup, session, activity, history)
           // No makeup is counted twice.
           and every j in 0..i {
             if sessions[j].makeup is some(earlier) { earlier.day() < makeup.day() }
@@ -92,10 +100,10 @@ pub spec fn has_fair_makeups(sessions: [Session], activity: Activity, family: Fa
 }
 
 // No session does without a makeup, or waits for a later one, while there's one that it could have.
-pub spec fn wastes_no_makeup(sessions: [Session], activity: Activity, family: Family) -> Bool {
+pub spec fn wastes_no_makeup(sessions: [Session], activity: Activity, history: History) -> Bool {
   every i, session in sessions {
     every makeup: Span {
-      if is_fair_makeup(makeup, session, activity, family) {
+      if is_fair_makeup(makeup, session, activity, history) {
         has_makeup_by(session, makeup.day())
           or sessions[..i].any(earlier => earlier.makeup?.day() == makeup.day())
           or sessions[..i].count(earlier => earlier.makeup is not none) == activity.makeup_limit()
@@ -109,7 +117,7 @@ spec fn has_makeup_by(session: Session, day: Int) -> Bool {
 }
 
 // This is how the activity would really go for them, from the enrolment's start.
-pub spec fn is_true_course(enrolment: Enrolment, activity: Activity, family: Family) -> Bool {
+pub spec fn is_true_course(enrolment: Enrolment, activity: Activity, history: History) -> Bool {
   (sessions, shared) = (enrolment.sessions, enrolment.shared())
   sessions.size == activity.timetable.sessions
     and keeps_to_timetable(
@@ -117,16 +125,17 @@ pub spec fn is_true_course(enrolment: Enrolment, activity: Activity, family: Fam
       activity.timetable,
       enrolment.start,
     )
-    and is_marked_truly(sessions, activity, family)
-    and has_fair_makeups(sessions, activity, family)
-    and wastes_no_makeup(sessions, activity, family)
+    and is_marked_truly(sessions, activity, history)
+    and has_fair_makeups(sessions, activity, history)
+    and wastes_no_makeup(sessions, activity, history)
     and enrolment.bill == activity.bill(shared, sessions.size - shared)
 }
 
-pub fn enrol(activity: Activity, family: Family, start: Day) -> Enrolment {
-  claim result.start == start and is_true_course(result, activity, family)
+pub fn enrol(activity: Activity, history: History, start: Day) -> Enrolment {
+  claim result.start == start and is_true_course(result, activity, history)
   claim every session in result.sessions {
-    session.obstacle == family.obstacle(session.time, activity.minutes_each_way)
+    session.obstacle
+      == history.at(session.time.start).obstacle(session.time, activity.minutes_each_way)
   }
 
   // Each missed session takes the first makeup that's left, which leaves the most for later ones.
@@ -136,8 +145,8 @@ pub fn enrol(activity: Activity, family: Family, start: Day) -> Enrolment {
     invariant sessions.map(session => session.time) == times[..i]
 
     // Makeups are handed out in date order, so each new one differs from all those before it.
-    invariant has_fair_makeups(sessions, activity, family)
-    invariant wastes_no_makeup(sessions, activity, family)
+    invariant has_fair_makeups(sessions, activity, history)
+    invariant wastes_no_makeup(sessions, activity, history)
     invariant makeups_left == activity.makeup_limit() - sessions.count(it => it.makeup is not none)
     invariant sessions.all(it => if it.makeup is some(made) { made.day() <= last_makeup })
 
@@ -146,15 +155,15 @@ pub fn enrol(activity: Activity, family: Family, start: Day) -> Enrolment {
       from = if i == 0 { start } else { times[i - 1].day() }
       if from < makeup.day() <= last_makeup
           and is_offered(makeup, activity)
-          and can_both_go(family, makeup, activity.minutes_each_way) {
+          and can_both_go(history.at(makeup.start), makeup, activity.minutes_each_way) {
         sessions.any(earlier => earlier.makeup?.day() == makeup.day())
       }
     }
 
-    obstacle = family.obstacle(time, activity.minutes_each_way)
+    obstacle = history.at(time.start).obstacle(time, activity.minutes_each_way)
     var session = Session { time, is_compulsory: i < activity.compulsory, obstacle }
     if obstacle is not none and not session.is_compulsory and makeups_left > 0 {
-      session.makeup = first_makeup(activity, family, time.day(), last_makeup)
+      session.makeup = first_makeup(activity, history, time.day(), last_makeup)
     }
 
     if session.makeup is some(makeup) {
@@ -171,13 +180,13 @@ pub fn enrol(activity: Activity, family: Family, start: Day) -> Enrolment {
 }
 
 // The first makeup that they can go to for a session on `missed`, leaving out any up to `taken`.
-fn first_makeup(activity: Activity, family: Family, missed: Day, taken: Day) -> Span? {
+fn first_makeup(activity: Activity, history: History, missed: Day, taken: Day) -> Span? {
   claim if result is some(found) {
-    is_there_for(found, missed, activity, family) and taken < found.day()
+    is_there_for(found, missed, activity, history) and taken < found.day()
   }
 
   claim every makeup: Span {
-    if is_there_for(makeup, missed, activity, family) and taken < makeup.day() {
+    if is_there_for(makeup, missed, activity, history) and taken < makeup.day() {
       result is some(found) and found.day() <= makeup.day()
     }
   }
@@ -186,7 +195,7 @@ fn first_makeup(activity: Activity, family: Family, missed: Day, taken: Day) -> 
   for day in max(missed, taken) + 1..=missed + 7 * makeups.within_weeks {
     if weekday_of(day) != makeups.weekday or not activity.timetable.runs_on(day) { continue }
     time = activity.timetable.session_at(day, makeups.starts)
-    if family.obstacle(time, activity.minutes_each_way) is none { return time }
+    if history.at(time.start).obstacle(time, activity.minutes_each_way) is none { return time }
   }
 
   none
@@ -197,14 +206,14 @@ pub proof fn makes_up_the_most(
   ours: [Session],
   other: [Session],
   activity: Activity,
-  family: Family,
+  history: History,
 ) {
-  require wastes_no_makeup(ours, activity, family)
-  require has_fair_makeups(other, activity, family) and differ_only_in_makeups(ours, other)
+  require wastes_no_makeup(ours, activity, history)
+  require has_fair_makeups(other, activity, history) and differ_only_in_makeups(ours, other)
   claim other.count(it => it.makeup is not none) <= ours.count(it => it.makeup is not none)
 
   if ours.count(it => it.makeup is not none) < activity.makeup_limit() {
-    stays_ahead(ours, other, activity, family, ours.size, end_of_time)
+    stays_ahead(ours, other, activity, history, ours.size, end_of_time)
   }
 }
 

@@ -1,11 +1,11 @@
 import ./activity { Makeups, Refunds }
 import ./calendar { clock }
-import ./helpers { day, days, example_family, saturday_class, saturdays, span }
+import ./helpers { day, days, example_history, saturday_class, saturdays, span }
 import ./timetable { Timetable }
 
 // He's home on the Saturdays of 6 and 27 March, 17 April and 8 May, and on the Sundays after them.
 fn from(start: Str, activity: Activity) -> Enrolment {
-  enrol(activity, example_family(), day(start))
+  enrol(activity, example_history(), day(start))
 }
 
 fn with_sunday_makeups(limit: Int, within_weeks: Int) -> Activity {

@@ -3,6 +3,7 @@ import time
 import ./activity { Activity, Price }
 import ./calendar { Day, Minute, Span, Weekday, clock, midnight }
 import ./family { Family }
+import ./history { History }
 import ./roster { Flights, Pattern, Roster }
 import ./school { Hours, School }
 import ./timetable { SessionCount, Timetable }
@@ -46,6 +47,9 @@ pub fn example_family() -> Family {
   week = Map.of(Weekday.all[..5], weekday => (weekday, hours))
   Family { roster: two_and_one(), school: School { week, minutes_each_way: 10 } }
 }
+
+// Their details have never been changed.
+pub fn example_history() -> History { History { family: example_family() } }
 
 // From 10 to 11, in term time.
 pub fn saturdays(sessions: SessionCount) -> Timetable {

@@ -1,9 +1,10 @@
-// The activities that the family has chosen, worked out afresh for the roster as it is now.
+// The activities that the family has chosen, worked out afresh from the history of its details.
 import time { DayNumber }
 import ./activity { Activity }
 import ./calendar { Span, takes_any_of }
 import ./enrolment { Enrolment, Session, enrol, is_true_course }
-import ./family { Family, can_both_go }
+import ./family { can_both_go }
+import ./history { History }
 import ./roster { is_home }
 import ./school { is_out_of_school }
 import ./timetable { is_start_day }
@@ -29,7 +30,7 @@ spec fn is_bookable(activity: Activity, picks: Picks) -> Bool {
 }
 
 // Earliest first. A pick that a swap has made impossible is still here, so that they can be told.
-pub fn bookings(activities: [Activity], picks: Picks, family: Family) -> List<Booking> {
+pub fn bookings(activities: [Activity], picks: Picks, history: History) -> List<Booking> {
   claim is_permutation(
     result.map(it => it.activity),
     activities.filter(it => is_bookable(it, picks)),
@@ -37,7 +38,7 @@ pub fn bookings(activities: [Activity], picks: Picks, family: Family) -> List<Bo
   claim every booking in result {
     picks.get(booking.activity.id) == booking.enrolment.start
       and is_start_day(booking.activity.timetable, booking.enrolment.start)
-      and is_true_course(booking.enrolment, booking.activity, family)
+      and is_true_course(booking.enrolment, booking.activity, history)
   }
 
   claim every i in 1..result.size { result[i - 1].enrolment.start <= result[i].enrolment.start }
@@ -46,7 +47,7 @@ pub fn bookings(activities: [Activity], picks: Picks, family: Family) -> List<Bo
   for activity in activities {
     start = picks.get(activity.id) else continue
     if not activity.timetable.starts_on(start) { continue }
-    found.push(Booking { activity, enrolment: enrol(activity, family, start) })
+    found.push(Booking { activity, enrolment: enrol(activity, history, start) })
   }
 
   found.sorted_by(booking => booking.enrolment.start)
@@ -68,8 +69,13 @@ pub fn Booking.shared(self) -> Size {
 }
 
 // It's that session, or the makeup for it, with all of the travel on each side.
-spec fn is_outing_to(outing: Outing, session: Session, activity: Activity, family: Family) -> Bool {
-  travel = activity.minutes_each_way + family.extra_minutes
+spec fn is_outing_to(
+  outing: Outing,
+  session: Session,
+  activity: Activity,
+  history: History,
+) -> Bool {
+  travel = activity.minutes_each_way + history.at(outing.time.start).extra_minutes
   (outing.id, outing.name, outing.venue) == (activity.id, activity.name, activity.venue)
     and outing.is_compulsory == session.is_compulsory
     and outing.trip.start == outing.time.start - travel
@@ -80,24 +86,24 @@ spec fn is_outing_to(outing: Outing, session: Session, activity: Activity, famil
     }
 }
 
-spec fn is_outing_of(outing: Outing, booking: Booking, family: Family) -> Bool {
+spec fn is_outing_of(outing: Outing, booking: Booking, history: History) -> Bool {
   booking.enrolment.is_possible() and any session in booking.enrolment.sessions {
-    is_outing_to(outing, session, booking.activity, family)
+    is_outing_to(outing, session, booking.activity, history)
   }
 }
 
 // Earliest first.
-pub fn outings(bookings: [Booking], family: Family) -> List<Outing> {
+pub fn outings(bookings: [Booking], history: History) -> List<Outing> {
   // There's one outing for each shared session of a course that they can do, and no other.
   claim result.size == bookings.sum(booking => booking.shared())
   claim every outing in result {
-    any booking in bookings { is_outing_of(outing, booking, family) }
+    any booking in bookings { is_outing_of(outing, booking, history) }
   }
 
   claim every booking in bookings {
     every session in booking.enrolment.sessions {
       if booking.enrolment.is_possible() and session.is_shared() {
-        any outing in result { is_outing_to(outing, session, booking.activity, family) }
+        any outing in result { is_outing_to(outing, session, booking.activity, history) }
       }
     }
   }
@@ -116,7 +122,7 @@ pub fn outings(bookings: [Booking], family: Family) -> List<Outing> {
         name: activity.name,
         venue: activity.venue,
         time,
-        trip: family.outing(time, activity.minutes_each_way),
+        trip: history.at(time.start).outing(time, activity.minutes_each_way),
         is_makeup: session.makeup is not none,
         is_compulsory: session.is_compulsory,
       })
@@ -127,23 +133,24 @@ pub fn outings(bookings: [Booking], family: Family) -> List<Outing> {
 }
 
 // The plan never sends them out while either is busy, or to a course that would turn them away.
-pub proof fn can_be_relied_on(activities: [Activity], picks: Picks, family: Family) {
-  claim if bookings(activities, picks, family) returns booked
-      and outings(booked, family) returns planned {
+pub proof fn can_be_relied_on(activities: [Activity], picks: Picks, history: History) {
+  claim if bookings(activities, picks, history) returns booked
+      and outings(booked, history) returns planned {
     every outing in planned {
+      family = history.at(outing.time.start)
       is_home(family.roster, outing.trip.start, outing.trip.end)
         and is_out_of_school(family.school, outing.trip.start, outing.trip.end)
         and any booking in booked {
-          booking.activity.id == outing.id and attends_compulsory(booking, family)
+          booking.activity.id == outing.id and attends_compulsory(booking, history)
         }
     }
   }
 }
 
-spec fn attends_compulsory(booking: Booking, family: Family) -> Bool {
+spec fn attends_compulsory(booking: Booking, history: History) -> Bool {
   every i, session in booking.enrolment.sessions {
     if i < booking.activity.compulsory {
-      can_both_go(family, session.time, booking.activity.minutes_each_way)
+      can_both_go(history.at(session.time.start), session.time, booking.activity.minutes_each_way)
     }
   }
 }

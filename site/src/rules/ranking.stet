@@ -3,6 +3,7 @@ import ./activity { Activity }
 import ./calendar { Day }
 import ./enrolment { Enrolment, enrol, is_true_course }
 import ./family { Family, can_both_go }
+import ./history { History }
 import ./timetable { is_start_day }
 
 // Each order settles its ties by the other.
@@ -31,9 +32,11 @@ fn score(enrolment: Enrolment, order: Order) -> (Int, Int) {
 // How the activity would go from each of its start dates, earliest first.
 pub fn enrolments(activity: Activity, family: Family, window: Window) -> List<Enrolment> {
   claim result.map(it => it.start) == activity.timetable.start_days(window.first, window.last)
-  claim every enrolment in result { is_true_course(enrolment, activity, family) }
+  claim every enrolment in result { is_true_course(enrolment, activity, History { family }) }
 
-  activity.timetable.start_days(window.first, window.last).map(day => enrol(activity, family, day))
+  // These are all still to come, so only today's details matter.
+  history = History { family }
+  activity.timetable.start_days(window.first, window.last).map(day => enrol(activity, history, day))
 }
 
 pub fn best_of(enrolments: [Enrolment]) -> Enrolment? {
@@ -88,7 +91,7 @@ pub fn directory(activities: [Activity], family: Family, window: Window) -> Dire
   claim every found in result.matches {
     window.first <= found.best.start <= window.last
       and is_start_day(found.activity.timetable, found.best.start)
-      and is_true_course(found.best, found.activity, family)
+      and is_true_course(found.best, found.activity, History { family })
   }
 
   claim every found in result.matches {

@@ -3,6 +3,7 @@ import ./activity { Activity }
 import ./calendar { Day }
 import ./enrolment { Session, enrol }
 import ./family { Family, Obstacle }
+import ./history { History }
 import ./ranking { Window }
 import ./timetable { is_start_day }
 
@@ -43,13 +44,16 @@ pub fn later_start(activity: Activity, family: Family, window: Window) -> Day? {
   claim if result is some(start) {
     window.last < start <= window.last + 365
       and is_start_day(activity.timetable, start)
-      and enrol(activity, family, start).is_possible()
+      and enrol(activity, History { family }, start).is_possible()
   }
 
   claim every day in window.last + 1..(result else window.last + 366) {
-    if is_start_day(activity.timetable, day) { not enrol(activity, family, day).is_possible() }
+    if is_start_day(activity.timetable, day) {
+      not enrol(activity, History { family }, day).is_possible()
+    }
   }
 
   starts = activity.timetable.start_days(window.last + 1, window.last + 365)
-  starts.first_where(start => enrol(activity, family, start).is_possible())
+  history = History { family }
+  starts.first_where(start => enrol(activity, history, start).is_possible())
 }

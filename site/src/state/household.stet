@@ -5,40 +5,61 @@ import time
 import unicode
 import ../rules/calendar { Weekday, clock }
 import ../rules/family { Family }
+import ../rules/history { Earlier, History }
 import ../rules/roster { Flights, Pattern, Roster, Swap }
 import ../rules/school { Hours, School }
 import ../rules/swaps
+import ./today
 
 pub data Names { worker: Text = "Dad", child: Text = "Mia" }
 
-data Saved { names: Names, family: Family }
+data Saved { names: Names, family: Family, earlier: List<Earlier> = [] }
 Saved is Json
 
 live store =
   storage.slot("household", Saved { names: Names {}, family: example() }, from_text: read_saved)
 
 pub live family = @store.value.family
+pub live history = @store.value.history()
 pub live names = @store.value.names
 pub live worker = name_or(@names.worker, "Parent")
 pub live child = name_or(@names.child, "Child")
 pub live is_example = @family == example()
 pub live is_unreadable = @store.is_unreadable
 
+// Earlier details are kept whatever is in the plan, since Undo may bring back a course that needs
+// them.
 pub fn change(make_change: pure fn(edit Family)) {
-  @store.change(saved => make_change(edit saved.family))
+  now = today.now()
+  revise(it => {
+    var changed = copy it.family
+    make_change(edit changed)
+    it.change(now, changed)
+  })
 }
 
-pub fn swap(usual_out: time.DayNumber, swap: Swap?) {
-  change(it => it.roster.swap(usual_out, swap))
-}
+pub fn swap(usual_out: time.DayNumber, swap: Swap?) { revise(it => it.swap(usual_out, swap)) }
+
+pub fn forget_swap(usual_out: time.DayNumber) { revise(it => it.forget(usual_out)) }
 
 pub fn rename(make_change: pure fn(edit Names)) {
   @store.change(saved => make_change(edit saved.names))
 }
 
+fn revise(make_change: pure fn(edit History)) {
+  @store.change(saved => {
+    var revised = saved.history()
+    make_change(edit revised)
+    (saved.family, saved.earlier) = (revised.family, revised.earlier)
+  })
+}
+
+fn Saved.history(self) -> History { History { family: @family, earlier: @earlier } }
+
 fn read_saved(text: Str) -> Saved? {
   saved = try json.try_decode<Saved>(text)
-  if swaps.are_within_limits(saved.family.roster) { saved } else { none }
+  families = saved.earlier.map(it => it.family) + [saved.family]
+  if families.all(it => swaps.are_within_limits(it.roster)) { saved } else { none }
 }
 
 fn name_or(typed: Str, fallback: Str) -> Text {

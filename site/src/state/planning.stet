@@ -13,8 +13,8 @@ Saved is Json
 live store = storage.slot("plan", Saved {}, from_text: read_saved)
 
 pub live picks = @store.value.picks
-pub live bookings = plan.bookings(catalogue.activities, @picks, household.family)
-pub live outings = plan.outings(@bookings, household.family)
+pub live bookings = plan.bookings(catalogue.activities, @picks, household.history)
+pub live outings = plan.outings(@bookings, household.history)
 pub live entries = plan.entries(@outings)
 pub live is_unreadable = @store.is_unreadable
 

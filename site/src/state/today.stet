@@ -1,16 +1,18 @@
-// The date where the family is. It keeps up if the page is left open overnight.
+// The date and time where the family is. The date keeps up if the page is left open overnight.
 import locale
-import ../rules/calendar { Day }
+import ../rules/calendar { Day, Minute, day_of }
 
-pub var day = read_clock()
+pub var day: Day = day_of(now())
 
 task keep_up {
   loop {
     await sleep(1m)
-    @day = read_clock()
+    @day = day_of(now())
   }
 }
 
-fn read_clock() -> Day {
-  (locale.local_date(Clock.now()) else panic("the clock is outside the calendar")).day_number()
+pub fn now() -> Minute {
+  moment = Clock.now()
+  offset = locale.utc_offset(moment) else panic("the browser knows its own time zone")
+  (moment + offset).ms().floor_div(60_000)
 }

@@ -21,7 +21,7 @@ pub view Details(activity: Activity, start: Day?) {
   live options = ranking.enrolments(activity, household.family, browsing.window)
   live best = ranking.best_of(@options)
   live chosen = (start else @best?.start else @options.first()?.start).map(
-    day => enrol(activity, household.family, day)
+    day => enrol(activity, household.history, day)
   )
 
   <dialog.Dialog class="details" aria-label={activity.name} on.close={opened.close()}>

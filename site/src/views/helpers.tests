@@ -42,8 +42,8 @@ pub fn days_together(tab: BrowserTab) -> Text {
   label.replace("Days together: ", "")
 }
 
-// Opens the plan again at a time such as "03-29 12:00". The page is closed meanwhile, since it looks
-// at the clock every minute, and weeks of that are slow.
+// Opens the plan again at a time such as "03-29 12:00". The page is closed meanwhile, since it
+// looks at the clock every minute, and weeks of that are slow.
 pub fn come_back(edit tab: BrowserTab, time: Str) {
   tab.close()
   wait(Duration.from_ms(at(time) * 60_000 - Clock.now().ms()))

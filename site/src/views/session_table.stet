@@ -29,7 +29,7 @@ pub view SessionTable(activity: Activity, enrolment: Enrolment) {
 }
 
 fn row_for(session: Session, activity: Activity) -> Row {
-  outing = household.family.outing(session.time, activity.minutes_each_way)
+  outing = household.history.at(session.time.start).outing(session.time, activity.minutes_each_way)
   note = if session.is_compulsory { " (compulsory)" } else { "" }
   Row {
     session: "{wording.date(session.time.day())}{note}",

@@ -65,7 +65,7 @@ pub view StraySwaps() {
       <button
         class="small"
         aria-label="Forget the swap from {wording.date(day)}"
-        on.click={household.swap(day, none)}
+        on.click={household.forget_swap(day)}
       >
         "Forget it"
       </button>

@@ -4,7 +4,7 @@ import widgets/dialog
 import ../catalogue/catalogue
 import ../rules/calendar { date_of }
 import ../rules/enrolment { enrol }
-import ../rules/family { Family }
+import ../rules/history { History }
 import ../rules/plan { Booking }
 import ../rules/ranking
 import ../rules/roster { Stint, Swap }
@@ -75,14 +75,14 @@ table explain(problem: BadDates) -> Str {
   :too_far   => "That's more than six months from the usual date. Check the year."
 }
 
-fn swapped(take family: Family, turn: Turn, swap: Swap?) -> Family {
-  family.roster.swap(turn.usual.out, swap)
-  family
+fn swapped(take history: History, turn: Turn, swap: Swap?) -> History {
+  history.swap(turn.usual.out, swap)
+  history
 }
 
 view Preview(turn: Turn, swap: Swap?) {
-  live after = swapped(household.family, turn, swap)
-  live directory = ranking.directory(catalogue.activities, @after, browsing.window)
+  live after = swapped(household.history, turn, swap)
+  live directory = ranking.directory(catalogue.activities, @after.family, browsing.window)
   live changes = swaps.changes(catalogue.activities, browsing.directory, @directory)
 
   // There's room on each side to see that the neighbouring stints stay where they are.
@@ -94,7 +94,7 @@ view Preview(turn: Turn, swap: Swap?) {
     <span>"Now"</span>
     <Timeline scale={scale} roster={household.family.roster} label="The roster now"/>
     <span>"After"</span>
-    <Timeline scale={scale} roster={@after.roster} label="The roster after the swap"/>
+    <Timeline scale={scale} roster={@after.family.roster} label="The roster after the swap"/>
   </div>
   <PlanEffects after={@after}/>
   <PlanTotal after={@after}/>
@@ -115,7 +115,7 @@ view Preview(turn: Turn, swap: Swap?) {
 }
 
 // A planned activity keeps its start date, so a swap can cost it more than the directory shows.
-view PlanEffects(after: Family) {
+view PlanEffects(after: History) {
   for booking in planning.bookings key booking.activity.id {
     enrolment = enrol(booking.activity, after, booking.enrolment.start)
     (was, will_be) = (booking.shared(), Booking { ..booking, enrolment }.shared())
@@ -133,7 +133,7 @@ view PlanEffects(after: Family) {
 }
 
 // A swap can move a makeup or cause a clash, and leave each activity's own count as it was.
-view PlanTotal(after: Family) {
+view PlanTotal(after: History) {
   outings = plan.outings(plan.bookings(catalogue.activities, planning.picks, after), after)
 
   if outings == planning.outings { return }
