@@ -1,7 +1,10 @@
 // The roster a day at a time, as a calendar shows it.
 import time { DayNumber }
 import ./calendar { Day, Span, midnight, weekday_of }
+import ./family { can_both_go }
+import ./history { History }
 import ./roster { Roster, is_home }
+import ./school { TripMinutes }
 
 pub table DayKind | label: Str {
   home            | "Home and rested"
@@ -11,6 +14,32 @@ pub table DayKind | label: Str {
   turnaround      | "Flies home and out again"
   travelling      | "Travelling"
   recovering      | "Recovering"
+  changed         | "Roster changed"
+}
+
+// A day goes by the details of its own time. If they were changed during it, and the old and the
+// new would call it different things, neither name is true of all of it.
+pub fn kind_at_the_time(history: History, day: Day) -> DayKind {
+  claim every kind: DayKind {
+    if kind != :changed {
+      (result == kind) == every minute in midnight(day)..midnight(day + 1) {
+        kind_of_day(history.at(minute).roster, day) == kind
+      }
+    }
+  }
+
+  // No session that they could go to is on a day that's called away or recovering.
+  claim every session: Span {
+    every travel: TripMinutes {
+      if result is :away | :recovering and session.day() == day and session.start < session.end {
+        not can_both_go(history.at(session.start), session, travel)
+      }
+    }
+  }
+
+  periods = history.periods(Span { start: midnight(day), end: midnight(day + 1) })
+  kinds = periods.map(period => kind_of_day(period.roster, day))
+  if kinds.all(kind => kind == kinds[0]) { kinds[0] } else { :changed }
 }
 
 pub fn kind_of_day(roster: Roster, day: Day) -> DayKind {

@@ -1,5 +1,5 @@
 import ./calendar { clock }
-import ./helpers { day, days, two_and_one }
+import ./helpers { at, day, days, example_family, example_history, two_and_one }
 import ./roster { Stint }
 
 fn kinds(roster: Roster, dates: Str) -> List<DayKind> {
@@ -35,4 +35,18 @@ test "he flies between two stints if that gives him a minute at home" {
 test "a weekend needs both its days" {
   expect time_at_home(two_and_one(), day("03-01"), day("03-27"))
     == TimeAtHome { days: 8, weekends: 1 }
+}
+
+test "a day on which the details changed keeps its name only if the old and the new agree on it" {
+  var rests_longer = example_family()
+  rests_longer.roster.flights.recovery_days = 3
+  for (changed, names) in [
+    ("03-04 23:59", "home recovering home"), ("03-05 00:00", "home changed home"),
+    ("03-05 23:58", "home changed home"), ("03-06 12:00", "home home home"),
+  ] {
+    var history = example_history()
+    history.change(at(changed), rests_longer)
+    expect days("03-04 03-05 03-06").map(it => kind_at_the_time(history, it).name).join(" ")
+      == names
+  }
 }

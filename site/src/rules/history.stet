@@ -2,7 +2,7 @@
 import time { DayNumber }
 import ./calendar { Minute, Span }
 import ./family { Family }
-import ./roster { Swap }
+import ./roster { Roster, Swap }
 
 // Details that have since been changed. They stood up to just before `until`.
 pub data Earlier { until: Minute, family: Family }
@@ -12,6 +12,43 @@ pub data History { family: Family, earlier: List<Earlier> = [] }
 
 pub fn History.at(self, minute: Minute) -> read Family {
   if @earlier.find_where(it => minute < it.until) is some(i) { @earlier[i].family } else { @family }
+}
+
+// The same history from this minute on, with the details of that time standing for all before it.
+pub fn History.since(self, first: Minute) -> History {
+  claim result.family == @family
+  claim every minute: Minute { result.at(minute) == @at(max(minute, first)) }
+
+  from = @earlier.find_where(it => first < it.until) else @earlier.size
+  History { family: @family, earlier: @earlier[from..] }
+}
+
+// A stretch of time in which the details didn't change.
+pub data Period { span: Span, roster: Roster }
+
+spec fn stood_for(history: History, period: Period) -> Bool {
+  every minute in period.span.start..period.span.end { history.at(minute).roster == period.roster }
+}
+
+// Cuts the span at each change, earliest first.
+pub fn History.periods(self, span: Span) -> List<Period> {
+  claim every period in result {
+    span.start <= period.span.start < period.span.end <= span.end and stood_for(self, period)
+  }
+
+  claim every minute in span.start..span.end {
+    result.any(period => period.span.start <= minute < period.span.end)
+  }
+
+  var periods = List<Period>(), start = span.start
+  while start < span.end {
+    next_change = @earlier.first_where(it => start < it.until)?.until
+    end = min(next_change else span.end, span.end)
+    periods.push(Period { span: Span { start, end }, roster: @at(start).roster })
+    start = end
+  }
+
+  periods
 }
 
 // A session that starts in this very minute has started, and so keeps the old details.

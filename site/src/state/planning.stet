@@ -4,6 +4,7 @@ import storage
 import widgets/toasts
 import ../catalogue/catalogue
 import ../rules/calendar { Day, date_of }
+import ../rules/history { History }
 import ../rules/plan { Picks }
 import ./household
 
@@ -17,6 +18,13 @@ pub live bookings = plan.bookings(catalogue.activities, @picks, household.histor
 pub live outings = plan.outings(@bookings, household.history)
 pub live entries = plan.entries(@outings)
 pub live is_unreadable = @store.is_unreadable
+
+// The history as it's drawn. A change from before any planned course began is drawn as if it had
+// always been so, which keeps the example off the calendar of a family that has replaced it.
+pub live history = match @bookings.map(it => it.enrolment.sessions[0].time.start).min() {
+  some(first_session) => household.history.since(first_session)
+  none => History { family: household.family }
+}
 
 // An activity is in the plan once at most, so picking it again moves its start.
 pub fn pick(id: Str, start: Day) { @store.change(saved => saved.picks[id] = start) }

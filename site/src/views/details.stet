@@ -94,7 +94,7 @@ view Course(activity: Activity, enrolment: Enrolment) {
       }
     </div>
     if wording.why_impossible(enrolment) is some(words) { <p class="alert danger">{words}</p> }
-    <CourseTimeline enrolment={enrolment} roster={household.family.roster}/>
+    <CourseTimeline enrolment={enrolment}/>
     <SessionTable activity={activity} enrolment={enrolment}/>
   </section>
 }

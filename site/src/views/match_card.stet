@@ -2,7 +2,6 @@
 import icons { Icon }
 import ../rules/enrolment { Enrolment }
 import ../rules/ranking { Match }
-import ../state/household
 import ../state/opened
 import ../state/planning
 import ../wording
@@ -22,7 +21,7 @@ pub view MatchCard(rank: Int, found: Match) {
       </hgroup>
       <Figures enrolment={best}/>
     </header>
-    <CourseTimeline enrolment={best} roster={household.family.roster}/>
+    <CourseTimeline enrolment={best}/>
     <footer>
       <p class="best-start">"Best start " <strong>{wording.date(best.start)}</strong></p>
       if planning.picks.get(activity.id) is some(start) {

@@ -21,6 +21,7 @@ h3 { margin-bottom: 0.4rem; font-size: 1.1rem }
 .marks > :global(svg) { flex: 0 1 auto; width: 1rem; min-width: 0; height: 1rem }
 [data-day="home"] { background: var(--home); color: var(--foreground); font-weight: 600 }
 [data-day="recovering"] { background: var(--resting); color: var(--foreground) }
+[data-day="changed"] { background: linear-gradient(135deg, var(--home) 50%, var(--away) 50%); color: var(--foreground) }
 .day.busy { background: var(--together); color: var(--card) }
 .in-doubt { border: 2px dashed currentColor }
 .holiday { box-shadow: inset 0 -3px var(--holidays) }

@@ -5,7 +5,6 @@ import ../rules/calendar { Day, Weekday, date_of, days_since_monday }
 import ../rules/days { DayKind }
 import ../rules/plan { Entry }
 import ../rules/terms
-import ../state/household
 import ../state/planning
 import ../state/today
 import ../wording
@@ -33,7 +32,7 @@ view Month(month: YearMonth) {
 }
 
 view DayCell(day: Day) {
-  kind = days.kind_of_day(household.family.roster, day)
+  kind = days.kind_at_the_time(planning.history, day)
   entries = planning.entries.filter(entry => entry.outing.time.day() == day)
   label = describe(day, kind, entries)
 

@@ -1,7 +1,6 @@
 // The activities that the family has chosen, and the outings that they add up to.
 import ../catalogue/catalogue
 import ../rules/plan { Booking }
-import ../state/household
 import ../state/navigation
 import ../state/opened
 import ../state/planning
@@ -87,7 +86,7 @@ view BookingCard(booking: Booking) {
         "This and {other.name} have compulsory sessions that clash on {wording.date(other.time.day())}, so neither course is counted. Remove one, or change its start."
       </p>
     }
-    <CourseTimeline enrolment={enrolment} roster={household.family.roster}/>
+    <CourseTimeline enrolment={enrolment}/>
     <div class="row">
       <button
         class="small"

@@ -21,7 +21,7 @@ pub view Overview() {
     </h2>
     <Timeline
       scale={scale}
-      roster={roster}
+      history={planning.history}
       label="The roster for the next {browsing.horizon.label}"
     >
       <OutingDots scale={scale} entries={planning.entries}/>

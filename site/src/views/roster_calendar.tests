@@ -1,7 +1,7 @@
 import test_tabs { BrowserTab, css, open_tab }
 import ../rules/helpers as rules { day }
 import ../wording
-import ./helpers { enter, plan, unfold }
+import ./helpers { choose_roster, come_back, enter, open_course, plan, set, unfold }
 
 with test_tabs
 
@@ -93,4 +93,37 @@ test "every stint that a swap could move to today can be reached, whichever day 
     if (out - flies) % 21 != 0 { continue }
     expect listed.has("{wording.date(out)} – {wording.date(out + 14)}")
   }
+}
+
+test "days before a change go by the roster of their time, and the rest by the new one" {
+  var tab = open_course("climbing", "03-05")
+  come_back(edit tab, "03-29 12:00")
+  choose_roster(tab, "8 away, 6 home")
+  tab.click("Calendar and swaps")
+  expect days_in_march(tab, "[data-day=home]") == "4 5 6 7 8 25 26 27 28 29"
+  expect days_in_march(tab, ".day.busy") == "5 26"
+  expect tab.texts(css("[data-day=flies_home]")).join(" ") == "2 23 7 21 5 19"
+}
+
+test "a day isn't called recovering for a change that came after its outing" {
+  var tab = open_course("climbing", "03-05")
+  come_back(edit tab, "03-05 21:00")
+  set(tab, "Roster", "Recovery days", "3")
+  tab.click("Calendar and swaps")
+  expect tab.name_of(css(".day.busy")) == "Fri 5 Mar: Roster changed. Climbing Buddies at 6:30pm"
+  expect days_in_march(tab, "[data-day=recovering]") == "3 24 25 26"
+}
+
+test "until a planned course has begun, a change redraws the whole calendar" {
+  var tab = open_course("climbing", "03-05")
+  come_back(edit tab, "03-05 12:00")
+  set(tab, "Roster", "Recovery days", "3")
+  tab.click("Calendar and swaps")
+  expect days_in_march(tab, "[data-day=recovering]") == "3 4 5 24 25 26"
+
+  // The next change leaves the day on which they missed the first night as it was.
+  come_back(edit tab, "03-08 12:00")
+  set(tab, "Roster", "Recovery days", "1")
+  tab.click("Calendar and swaps")
+  expect days_in_march(tab, "[data-day=recovering]") == "3 4 5 24"
 }

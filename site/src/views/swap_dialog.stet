@@ -81,7 +81,7 @@ fn swapped(take history: History, turn: Turn, swap: Swap?) -> History {
 }
 
 view Preview(turn: Turn, swap: Swap?) {
-  live after = swapped(household.history, turn, swap)
+  live after = swapped(planning.history, turn, swap)
   live directory = ranking.directory(catalogue.activities, @after.family, browsing.window)
   live changes = swaps.changes(catalogue.activities, browsing.directory, @directory)
 
@@ -92,9 +92,9 @@ view Preview(turn: Turn, swap: Swap?) {
 
   <div class="before-and-after">
     <span>"Now"</span>
-    <Timeline scale={scale} roster={household.family.roster} label="The roster now"/>
+    <Timeline scale={scale} history={planning.history} label="The roster now"/>
     <span>"After"</span>
-    <Timeline scale={scale} roster={@after.family.roster} label="The roster after the swap"/>
+    <Timeline scale={scale} history={@after} label="The roster after the swap"/>
   </div>
   <PlanEffects after={@after}/>
   <PlanTotal after={@after}/>

@@ -1,9 +1,10 @@
 // The roster as a strip of time, with a course's sessions laid over it.
 import ../rules/calendar { Span, midnight }
 import ../rules/enrolment { Enrolment }
+import ../rules/history { History, Period }
 import ../rules/plan { Entry }
-import ../rules/roster { Roster }
 import ../scale { Scale }
+import ../state/planning
 import ../wording
 
 table Band | label: Str {
@@ -20,7 +21,7 @@ table Mark | label: Str {
   missed   | "Missed"
 }
 
-pub view CourseTimeline(enrolment: Enrolment, roster: Roster) {
+pub view CourseTimeline(enrolment: Enrolment) {
   scale = Scale.of_course(enrolment)
   shared = enrolment.sessions.filter(session => session.is_shared())
   days = shared.map(session => (session.makeup else session.time).day()).sorted()
@@ -28,7 +29,7 @@ pub view CourseTimeline(enrolment: Enrolment, roster: Roster) {
 
   <Timeline
     scale={scale}
-    roster={roster}
+    history={planning.history}
     label={if days.is_empty() { "No days together" } else { label }}
   >
     for i, session in enrolment.sessions key i {
@@ -42,17 +43,11 @@ pub view CourseTimeline(enrolment: Enrolment, roster: Roster) {
   </Timeline>
 }
 
-pub view Timeline(scale: Scale, roster: Roster, label: Str, children: view()) {
-  stints = roster.stints_during(scale.span()).sorted_by(stint => stint.out)
-
+pub view Timeline(scale: Scale, history: History, label: Str, children: view()) {
   <div class="timeline" role="img" aria-label={label}>
     <div class="track">
-      // One stint's recovery may run into the next, so all the time away is painted over it.
-      for i, stint in stints key i {
-        <Stretch scale={scale} span={roster.flights.time_busy(stint)} band={:resting}/>
-      }
-      for i, stint in stints key i {
-        <Stretch scale={scale} span={roster.flights.time_away(stint)} band={:away}/>
+      for i, period in history.periods(scale.span()) key i {
+        <Bands scale={scale} period={period}/>
       }
       for i, span in scale.holidays() key i {
         <Stretch scale={scale} span={span} band={:holidays}/>
@@ -65,6 +60,24 @@ pub view Timeline(scale: Scale, roster: Roster, label: Str, children: view()) {
       </span>
     }
   </div>
+}
+
+view Bands(scale: Scale, period: Period) {
+  flights = period.roster.flights
+  stints = period.roster.stints_during(period.span).sorted_by(stint => stint.out)
+
+  // One stint's recovery may run into the next, so all the time away is painted over it.
+  for i, stint in stints key i {
+    <Stretch scale={scale} span={cut_to(period, flights.time_busy(stint))} band={:resting}/>
+  }
+  for i, stint in stints key i {
+    <Stretch scale={scale} span={cut_to(period, flights.time_away(stint))} band={:away}/>
+  }
+}
+
+fn cut_to(period: Period, span: Span) -> Span {
+  (start, end) = (period.span.start, period.span.end)
+  Span { start: span.start.clamp(start, end), end: span.end.clamp(start, end) }
 }
 
 view Stretch(scale: Scale, span: Span, band: Band) {

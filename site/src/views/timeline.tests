@@ -1,4 +1,5 @@
 import test_tabs { BrowserTab, css, open_tab }
+import ./helpers { choose_roster, come_back, open_course }
 
 with test_tabs
 
@@ -40,4 +41,15 @@ test "the roster and the sessions are drawn at their times" {
   expect ends(days_along(tab, "pottery", "[data-band=resting]", 10))
     == "0.0-3.0 8.2-24.0 29.2-45.0 50.2-66.0"
   expect ends(days_along(tab, "pottery", "[data-band=holidays]", 10)) == "21.0-35.0"
+}
+
+test "a planned course's timeline has each roster for its own time" {
+  var tab = open_course("climbing", "03-05")
+  come_back(edit tab, "03-19 12:00")
+  tab.resize(1400, 900)
+  choose_roster(tab, "8 away, 6 home")
+
+  // The twelve weeks run from 1 March. He left on the 9th, and on 8/6 is back on the 24th.
+  away = days_along(tab, "climbing", "[data-band=away]", 12)
+  expect ends(away[..4]) == "0.0-1.8 8.2-18.5 18.5-23.8 29.2-37.8"
 }
