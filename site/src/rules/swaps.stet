@@ -1,7 +1,8 @@
 // Choosing a stint to swap, checking its new dates, and seeing what the swap would change.
 import time { DayNumber }
 import ./activity { Activity }
-import ./calendar { Day }
+import ./calendar { Day, Span, day_of, midnight }
+import ./history { History }
 import ./ranking { Directory }
 import ./roster { Roster, Stint, Swap }
 
@@ -75,8 +76,24 @@ pub fn turns_between(roster: Roster, first: Day, last: Day) -> List<Turn> {
   turns.sorted_by(turn => turn.usual.out)
 }
 
+// The turns that an earlier pattern had on these days while it stood, and that today's doesn't
+// list.
+pub fn earlier_turns(history: History, first: Day, last: Day) -> List<Turn> {
+  var listed = turns_between(history.family.roster, first, last).map(turn => turn.usual)
+  var turns = List<Turn>()
+  for period in history.periods(Span { start: midnight(first), end: midnight(last + 1) }) {
+    for turn in turns_between(period.roster, period.span.day(), day_of(period.span.end - 1)) {
+      if listed.has(turn.usual) { continue }
+      listed.push(turn.usual)
+      turns.push(turn)
+    }
+  }
+
+  turns
+}
+
 // Changing the pattern can leave a swap with no stint to replace. It's kept in case the pattern is
-// changed back, but meanwhile it does nothing.
+// changed back, but meanwhile it only counts for the time when the pattern had its stint.
 pub fn stray_swaps(roster: Roster) -> List<DayNumber> {
   claim every day: DayNumber {
     result.has(day) == (roster.swaps.has(day) and not roster.pattern.flies_out_on(day))

@@ -1,4 +1,4 @@
-import ./helpers { day, days, two_and_one }
+import ./helpers { at, day, days, example_family, example_history, two_and_one }
 
 fn usual() -> Stint { Stint { out: day("03-30"), back: day("04-13") } }
 
@@ -31,4 +31,17 @@ test "a moved stint is listed if it's under way when the month begins or ends" {
     roster.swap(day("03-09"), some(:moved(Stint { out: day(out), back: day(back) })))
     expect turns_in_april(roster) == days(listed)
   }
+}
+
+test "an earlier pattern's turns are listed once, for its own time, unless today's has them too" {
+  var history = example_history(), family = example_family()
+  family.extra_minutes = 5
+  history.change(at("03-15 12:00"), family)
+  expect earlier_turns(history, day("03-01"), day("05-31")) == []
+
+  family.roster.pattern.days_away = 8
+  history.change(at("03-29 12:00"), family)
+  expect earlier_turns(history, day("03-01"), day("05-31")).map(turn => turn.usual.out)
+    == days("02-16 03-09")
+  expect earlier_turns(history, day("04-01"), day("05-31")) == []
 }

@@ -104,9 +104,38 @@ test "a swap still counts for the time when its stint was in the pattern, even o
   choose_roster(tab, "8 away, 6 home")
   days = "12 Mar, 19 Mar, 26 Mar, 9 Apr, 23 Apr, 7 May and 21 May"
   expect totals(tab) == ["7 sessions", "$143"] and days_together(tab) == days
+  expect tab.has_text(css(".stray"), "only counts up to the change of roster")
   tab.click("Forget the swap from Tue 9 Mar")
   expect totals(tab) == ["7 sessions", "$143"] and days_together(tab) == days
   expect tab.count(css(".stray")) == 0
+}
+
+test "a stint of an earlier roster can still be swapped, and put back" {
+  tab = halfway_through("climbing", "03-05")
+  tab.click("Calendar and swaps")
+  expect tab.texts(css(".earlier strong")) == ["Tue 16 Feb – Tue 2 Mar", "Tue 9 Mar – Tue 23 Mar"]
+  tab.click("Swap Tue 9 Mar – Tue 23 Mar")
+  tab.type("Fly home", "2027-03-27")
+  expect tab.has_text(css(".plan-total"), "from 6 sessions together to 5.")
+  tab.click("Save swap")
+  tab.click("Our plan")
+  expect days_together(tab) == "5 Mar, 9 Apr, 23 Apr, 7 May and 21 May"
+
+  tab.click("Calendar and swaps")
+  tab.click("Put back Tue 9 Mar – Tue 23 Mar")
+  tab.click("Our plan")
+  expect totals(tab) == ["6 sessions", "$129"] and tab.count(css(".stray")) == 0
+}
+
+test "a swap leaves the past alone where the pattern of the time had no such stint" {
+  tab = halfway_through("climbing", "03-05")
+  tab.click("Calendar and swaps")
+  tab.click("Swap Tue 16 Mar – Wed 24 Mar")
+  tab.type("Fly home", "2027-03-27")
+  expect tab.count(css(".plan-effect, .plan-total")) == 0
+  tab.click("Save swap")
+  tab.click("Our plan")
+  expect totals(tab) == ["6 sessions", "$129"]
 }
 
 // Each session's door-to-door times, and whether they could go or why not, whatever is made up.

@@ -3,11 +3,13 @@ import icons { Icon }
 import ../rules/calendar { Day }
 import ../rules/swaps { Turn }
 import ../state/household
+import ../state/planning
 import ../wording
 import ./swap_dialog { SwapDialog }
 
 pub view Stints(first: Day, last: Day) {
   var swapping: Turn? = none
+  live earlier = swaps.earlier_turns(planning.history, first, last)
 
   <section class="stints panel">
     <h2>"Stints"</h2>
@@ -19,6 +21,17 @@ pub view Stints(first: Day, last: Day) {
         <StintRow turn={turn} on.swap={@swapping = turn}/>
       }
     </ul>
+    if not @earlier.is_empty() {
+      <h3>"Before the roster changed"</h3>
+      <p class="muted">
+        "Up to the change, the calendar and the plan go by these stints, and not by today's pattern."
+      </p>
+      <ul class="earlier list" tabindex="-1">
+        for turn in @earlier key (turn.usual.out, turn.usual.back) {
+          <StintRow turn={turn} on.swap={@swapping = turn}/>
+        }
+      </ul>
+    }
     if @swapping is some(turn) { <SwapDialog turn={turn} on.close={@swapping = none}/> }
   </section>
 }
@@ -58,9 +71,17 @@ view StintRow(turn: Turn, on.swap) {
 // This shows on every tab, since a swap that isn't counted changes every figure.
 pub view StraySwaps() {
   for day in swaps.stray_swaps(household.family.roster) {
+    rosters = planning.history.earlier.map(it => it.family.roster)
+    counted_once = rosters.any(it => it.pattern.flies_out_on(day) and it.swaps.has(day))
+
     <div class="stray alert warning" role="alert">
       <p>
-        "You swapped a stint from {wording.date_and_year(day)}, but the roster no longer has one then. That swap isn't being counted."
+        "You swapped a stint from {wording.date_and_year(day)}, but the roster no longer has one then. "
+        if counted_once {
+          "That swap only counts up to the change of roster, and forgetting it won't alter that."
+        } else {
+          "That swap isn't being counted."
+        }
       </p>
       <button
         class="small"

@@ -88,6 +88,7 @@ test "a swap whose stint has gone from the roster is pointed out, and comes back
   tab.click("Save swap")
   enter(tab, "Days home", "8")
   expect tab.has_text(css(".stray"), "from Tue 20 Apr 2027") and not stints(tab).has("Staying home")
+  expect tab.has_text(css(".stray"), "That swap isn't being counted.")
   enter(tab, "Days home", "7")
   expect tab.count(css(".stray")) == 0 and stints(tab)[3] == "Staying home"
 
