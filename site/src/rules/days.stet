@@ -1,10 +1,8 @@
 // The roster a day at a time, as a calendar shows it.
 import time { DayNumber }
 import ./calendar { Day, Span, midnight, weekday_of }
-import ./family { can_both_go }
 import ./history { History }
 import ./roster { Roster, is_home }
-import ./school { TripMinutes }
 
 pub table DayKind | label: Str {
   home            | "Home and rested"
@@ -28,17 +26,21 @@ pub fn kind_at_the_time(history: History, day: Day) -> DayKind {
     }
   }
 
-  // No session that they could go to is on a day that's called away or recovering.
-  claim every session: Span {
-    every travel: TripMinutes {
-      if result is :away | :recovering and session.day() == day and session.start < session.end {
-        not can_both_go(history.at(session.start), session, travel)
-      }
-    }
+  // A day that's called away or recovering has no free minute, so no outing is ever on one.
+  claim every minute in midnight(day)..midnight(day + 1) {
+    if result is :away | :recovering { not is_home(history.at(minute).roster, minute, minute + 1) }
   }
 
   periods = history.periods(Span { start: midnight(day), end: midnight(day + 1) })
   kinds = periods.map(period => kind_of_day(period.roster, day))
+  prove every i, period in periods {
+    kind_of_day(history.at(period.span.start).roster, day) == kinds[i]
+  }
+
+  prove every minute in midnight(day)..midnight(day + 1) {
+    kinds.has(kind_of_day(history.at(minute).roster, day))
+  }
+
   if kinds.all(kind => kind == kinds[0]) { kinds[0] } else { :changed }
 }
 

@@ -1,9 +1,9 @@
 // How one activity would go for a family, from one start date. Each session and makeup is judged by
 // the details that stood when it started.
 import ./activity { Activity, Bill }
-import ./calendar { Day, Span, weekday_of }
+import ./calendar { Day, Minute, Span, weekday_of }
 import ./family { Obstacle, can_both_go }
-import ./history { History }
+import ./history { History, is_changed_at }
 import ./timetable { is_held_at, is_open, keeps_to_timetable }
 
 part proofs/makeups
@@ -177,6 +177,29 @@ pub fn enrol(activity: Activity, history: History, start: Day) -> Enrolment {
   shared = sessions.count(session => session.is_shared())
   bill = activity.bill(shared, sessions.size - shared)
   Enrolment { start, sessions, bill }
+}
+
+// A change of details leaves each session that had started as it was: its time, and whether they
+// could go, or why not. One that's still to come is only shared if the new details allow it.
+pub proof fn keeps_the_past(
+  activity: Activity,
+  start: Day,
+  before: History,
+  after: History,
+  now: Minute,
+) {
+  require is_changed_at(now, before, after)
+  claim if enrol(activity, before, start) returns was
+      and enrol(activity, after, start) returns course {
+    every i, session in course.sessions {
+      time = session.makeup else session.time
+      session.time == was.sessions[i].time
+        and (if session.time.start <= now { session.obstacle == was.sessions[i].obstacle })
+        and if session.is_shared() and time.start > now {
+          can_both_go(after.family, time, activity.minutes_each_way)
+        }
+    }
+  }
 }
 
 // The first makeup that they can go to for a session on `missed`, leaving out any up to `taken`.

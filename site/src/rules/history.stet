@@ -17,7 +17,7 @@ pub fn History.at(self, minute: Minute) -> read Family {
 // The same history from this minute on, with the details of that time standing for all before it.
 pub fn History.since(self, first: Minute) -> History {
   claim result.family == @family
-  claim every minute: Minute { result.at(minute) == @at(max(minute, first)) }
+  claim every minute: Minute { identical(result.at(minute), @at(max(minute, first))) }
 
   from = @earlier.find_where(it => first < it.until) else @earlier.size
   History { family: @family, earlier: @earlier[from..] }
@@ -27,7 +27,9 @@ pub fn History.since(self, first: Minute) -> History {
 pub data Period { span: Span, roster: Roster }
 
 spec fn stood_for(history: History, period: Period) -> Bool {
-  every minute in period.span.start..period.span.end { history.at(minute).roster == period.roster }
+  every minute in period.span.start..period.span.end {
+    identical(history.at(minute).roster, period.roster)
+  }
 }
 
 // Cuts the span at each change, earliest first.
@@ -52,11 +54,14 @@ pub fn History.periods(self, span: Span) -> List<Period> {
 }
 
 // A session that starts in this very minute has started, and so keeps the old details.
-pub fn History.change(edit self, now: Minute, take family: Family) {
-  claim @family == old family
-  claim every minute: Minute {
-    @at(minute) == if minute <= now { (old self).at(minute) } else { @family }
+pub spec fn is_changed_at(now: Minute, before: History, after: History) -> Bool {
+  every minute: Minute {
+    identical(after.at(minute), if minute <= now { before.at(minute) } else { after.family })
   }
+}
+
+pub fn History.change(edit self, now: Minute, take family: Family) {
+  claim identical(@family, old family) and is_changed_at(now, old self, self)
 
   // Some details may end later than now, after another change in this minute or if the clock has
   // been put back.
