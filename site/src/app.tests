@@ -1,7 +1,9 @@
 import test_tabs { css, open_blank_tab, open_tab }
 import ./rules/helpers as rules { day, example_history }
 import ./rules/plan as plan_rules { bookings, counted, outings }
-import ./views/helpers { Choice, enter, open_with_plan, picks_of, plan }
+import ./views/helpers {
+  Choice, come_back, enter, open_course, open_with_plan, picks_of, plan, set,
+}
 import ./wording
 
 with test_tabs
@@ -108,6 +110,31 @@ test "with any number in it damaged, what was saved is either shown or said to b
   tab.click("Our plan")
   expect tab.has_text(css(".sections"), "Swimming")
     != tab.has_text(css(".sections"), "couldn't be read")
+}
+
+test "with a date damaged in the earlier details, they're either shown or said to be unreadable" {
+  set_time_limit(120s)
+  var tab = open_course("swimming", "03-04")
+  tab.click("Calendar and swaps")
+  tab.click("Swap Tue 9 Mar – Tue 23 Mar")
+  tab.type("Fly home", "2027-03-24")
+  tab.click("Save swap")
+  come_back(edit tab, "03-29 12:00")
+  set(tab, "Roster", "Days away", "8")
+
+  // They're the minute of the change, the day of flying out, and the swap's three days.
+  saved = tab.stored(:local, "household") else panic("nothing was saved")
+  dates = numbers_in(saved).filter(it => it.1 - it.0 >= 5 and saved[..it.0].contains("earlier"))
+  expect dates.size == 5
+  (start, end) = dates[each(0..5)]
+  damage = each(-10_000_000, day("0000-01-01"), day("9999-12-02"), Int.max_value())
+  tab.store(:local, "household", "{saved[..start]}{damage}{saved[end..]}")
+  tab.reload()
+
+  tab.click("Calendar and swaps")
+  tab.click(css(".stints ul:last-of-type li:last-child button:last-child"))
+  tab.click("Cancel")
+  expect tab.is_visible(css(".stray")) != tab.has_text(css(".family"), "couldn't be read")
 }
 
 test "nothing breaks when someone clicks and types at random" {

@@ -5,6 +5,7 @@ import ./almanac
 import ./catalogue
 import ../rules/activity { Activity }
 import ../rules/calendar { Weekday, clock }
+import ../rules/enrolment { Enrolment }
 import ../rules/family { Family }
 import ../rules/helpers { day, two_and_one }
 import ../rules/history { History }
@@ -86,8 +87,9 @@ fn Sample.family(self) -> Family {
   }
 }
 
-// Whether each minute from `origin` is taken, for either of them.
-type Diary { origin: Int, taken: List<Bool>, extra_minutes: Int }
+// Whether each minute from `origin` is taken, for either of them. A change of details begins a new
+// diary, and `replaced` has each old one with the minute at which it was put away.
+type Diary { origin: Int, taken: List<Bool>, extra_minutes: Int, replaced: List<(Int, Diary)> = [] }
 
 fn Diary.fill(edit self, from: Int, to: Int) {
   for minute in max(from - @origin, 0)..min(to - @origin, @taken.size) { @taken[minute] = true }
@@ -119,15 +121,20 @@ fn Sample.diary(self) -> Diary {
   diary
 }
 
+// The diary that was in use when a session began.
+fn Diary.in_use(self, begins: Int) -> read Diary {
+  if @replaced.find_where(it => begins <= it.0) is some(i) { @replaced[i].1 } else { self }
+}
+
 // The minutes at which they'd leave for a session that begins then, and get back.
 fn Diary.door_to_door(self, begins: Int, activity: Activity) -> (Int, Int) {
-  trip = activity.minutes_each_way + @extra_minutes
+  trip = activity.minutes_each_way + @in_use(begins).extra_minutes
   (begins - trip, begins + activity.timetable.minutes + trip)
 }
 
 fn Diary.is_free(self, begins: Int, activity: Activity) -> Bool {
   (from, to) = @door_to_door(begins, activity)
-  not @taken[from - @origin..to - @origin].has(true)
+  not @in_use(begins).taken[from - @origin..to - @origin].has(true)
 }
 
 // The most missed days that can each be given a makeup day of their own.
@@ -192,6 +199,13 @@ fn Diary.course(self, activity: Activity, start: Int) -> Course {
   Course { start, can_go, makeups, shared, is_possible, cost }
 }
 
+fn compare_course(enrolment: Enrolment, course: Course) {
+  expect enrolment.sessions.map(session => session.obstacle is none) == course.can_go
+  expect enrolment.sessions.filter_map(it => it.makeup?.start).all(it => course.makeups.has(it))
+  expect (enrolment.shared(), enrolment.is_possible(), enrolment.bill.total())
+    == (course.shared, course.is_possible, course.cost)
+}
+
 // Compares every start of the activity, and returns the model's best one.
 fn compare_starts(sample: Sample, diary: Diary, activity: Activity) -> Int? {
   window = sample.window()
@@ -200,13 +214,7 @@ fn compare_starts(sample: Sample, diary: Diary, activity: Activity) -> Int? {
   expect enrolments.map(enrolment => enrolment.start) == starts
 
   courses = starts.map(start => diary.course(activity, start))
-  for i, course in courses {
-    enrolment = enrolments[i]
-    expect enrolment.sessions.map(session => session.obstacle is none) == course.can_go
-    expect enrolment.sessions.filter_map(it => it.makeup?.start).all(it => course.makeups.has(it))
-    expect (enrolment.shared(), enrolment.is_possible(), enrolment.bill.total())
-      == (course.shared, course.is_possible, course.cost)
-  }
+  for i, course in courses { compare_course(enrolments[i], course) }
 
   possible = courses.filter(course => course.is_possible)
   possible.sorted_by(course => (-course.shared, course.cost, course.start)).first()?.start
@@ -262,4 +270,50 @@ test "so they are for an ordinary family, over Christmas and whichever day he fl
     school_trip: 10,
     extra_minutes: 5,
   })
+}
+
+// New details, which are entered some days after the last, on the hour or the half hour.
+data Change {
+  sample: Sample,
+  days_later: Int where 1 <= it <= 40,
+  half_hours: Int where 0 <= it < 48,
+}
+
+// Each makeup that had started, beside the session that it was for.
+fn makeups_taken(bookings: [plan.Booking], now: Int) -> List<(Int, Int)> {
+  bookings.flat_map(booking => booking.enrolment.sessions).filter_map(session => {
+    makeup = try session.makeup
+    if makeup.start <= now { some((session.time.start, makeup.start)) } else { none }
+  })
+}
+
+test "as the details change, the plan is as the model has it, and keeps the makeups taken" (
+  first: Sample,
+  changes: [Change; 2],
+) {
+  set_time_limit(120s)
+  window = first.window()
+  picks: plan.Picks = Map.of(catalogue.activities, activity => {
+    (copy activity.id, almanac.starts(activity.timetable, window.first, window.last)[0])
+  })
+
+  var history = History { family: first.family() }, diary = first.diary(), date = first.today()
+  for change in changes {
+    sample = Sample { ..change.sample, year: first.year, day_of_year: first.day_of_year }
+    date += change.days_later
+    now = date * 1440 + 30 * change.half_hours
+    taken = makeups_taken(plan.bookings(catalogue.activities, picks, history), now)
+    history.change(now, sample.family())
+    diary = Diary { ..sample.diary(), replaced: diary.replaced + [(now, copy diary)] }
+
+    bookings = plan.bookings(catalogue.activities, picks, history)
+    expect bookings.size == picks.size and makeups_taken(bookings, now) == taken
+    for booking in bookings {
+      compare_course(booking.enrolment, diary.course(booking.activity, booking.enrolment.start))
+      for outing in plan.outings([booking], history) {
+        expect (outing.trip.start, outing.trip.end)
+          == diary.door_to_door(outing.time.start, booking.activity)
+      }
+    }
+  }
 }

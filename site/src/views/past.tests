@@ -1,6 +1,6 @@
 // What becomes of a course that's under way when the family's details change. On 8/6 he's home and
 // rested from Friday to Monday on 26–29 March, 9–12 April, 23–26 April, 7–10 May and 21–24 May.
-import test_tabs { BrowserTab, css, open_tab }
+import test_tabs { BrowserTab, css, open_blank_tab, open_tab, wait }
 import ../rules/helpers as rules { day }
 import ./helpers { choose_roster, come_back, days_together, open_course, set, totals }
 
@@ -136,6 +136,49 @@ test "a swap leaves the past alone where the pattern of the time had no such sti
   tab.click("Save swap")
   tab.click("Our plan")
   expect totals(tab) == ["6 sessions", "$129"]
+}
+
+test "a session starts by the clock where the family is" {
+  // It's 6:30pm in Perth, and the morning in Greenwich.
+  var tab = open_course("climbing", "03-05")
+  come_back(edit tab, "03-05 10:30")
+  in_perth = open_blank_tab()
+  in_perth.set_time_zone("Australia/Perth")
+  in_perth.visit("/")
+  set(in_perth, "Roster", "Recovery days", "3")
+  expect totals(tab) == ["1 session", "$59"]
+}
+
+test "changes that are made in two tabs both keep the past" {
+  var one = open_course("climbing", "03-05")
+  come_back(edit one, "03-29 12:00")
+  other = open_tab("/")
+  choose_roster(one, "8 away, 6 home")
+  wait(2m)
+  set(other, "Roster", "Recovery days", "3")
+  expect totals(one) == ["2 sessions", "$73"] and days_together(one) == "5 Mar and 26 Mar"
+}
+
+// The page wrote this before it kept earlier details. Her stint of 9 March ends on the 17th.
+const saved_with_no_history = [
+  `{"names":{"worker":"Mum","child":"Mia"},"family":{"roster":{`,
+  `"pattern":{"first_flight":20823,"days_away":14,"days_home":7},"flights":{"takes_off":360,`,
+  `"minutes_before":90,"lands":1110,"minutes_after":45,"recovery_days":1},`,
+  `"swaps":[[20886,{"moved":{"out":20886,"back":20894}}]]},"school":{"week":[`,
+  `["monday",{"starts":525,"ends":900}],["tuesday",{"starts":525,"ends":900}],`,
+  `["wednesday",{"starts":525,"ends":900}],["thursday",{"starts":525,"ends":900}],`,
+  `["friday",{"starts":525,"ends":900}]],"minutes_each_way":10},"extra_minutes":0}}`,
+].join("")
+
+test "a family that was saved with no earlier details opens with the same figures" {
+  var tab = open_course("climbing", "03-05")
+  come_back(edit tab, "03-29 12:00")
+  tab.store(:local, "household", saved_with_no_history)
+  tab.reload()
+  tab.click("Our plan")
+  expect totals(tab) == ["5 sessions", "$115"] and tab.is_visible("Mum and Mia")
+  choose_roster(tab, "8 away, 6 home")
+  expect days_together(tab) == "5 Mar, 19 Mar, 26 Mar, 9 Apr, 23 Apr, 7 May and 21 May"
 }
 
 // Each session's door-to-door times, and whether they could go or why not, whatever is made up.
