@@ -45,3 +45,52 @@ test "its past is kept even if the details change while it's out of the plan" {
   tab.click("Undo")
   expect totals(tab) == ["2 sessions", "$73"] and days_together(tab) == "5 Mar and 26 Mar"
 }
+
+type Step = early_april | late_april | remove
+
+fn read_plan(tab: BrowserTab) -> List<Text> { tab.texts(css(".totals, .booking hgroup p")) }
+
+// Takes every three steps in which each changes the plan, and returns the plan before each.
+fn take_steps(tab: BrowserTab) -> List<List<Text>> {
+  var plans = List<List<Text>>(), last: Step? = none
+  for _ in 0..3 {
+    choices = Step.all.filter(it => last != some(it))
+    step = choices[each(0..choices.size)]
+    plans.push(read_plan(tab))
+    match step {
+      :early_april => choose(tab, "9 Apr")
+      :late_april => choose(tab, "23 Apr")
+      :remove => tab.click("Remove Climbing Buddies")
+    }
+
+    last = step
+  }
+
+  plans
+}
+
+test "each start that was lost comes back, if the steps are undone from the last" {
+  set_time_limit(120s)
+  tab = under_way()
+  for plan in reverse take_steps(tab) {
+    // Adding loses nothing, so it has no Undo.
+    tab.click(
+      if plan.is_empty() {
+        css("[aria-label='Remove Climbing Buddies']")
+      } else {
+        css(".toast:last-of-type button", text: "Undo")
+      }
+    )
+
+    expect read_plan(tab) == plan
+    if plan.is_empty() { tab.click(css(".toast:last-of-type [aria-label=Dismiss]")) }
+  }
+}
+
+test "Undo never overrides a later choice, even of the same start" {
+  set_time_limit(120s)
+  tab = under_way()
+  (first, latest) = (take_steps(tab)[0], read_plan(tab))
+  tab.click(css(".toast:first-of-type button", text: "Undo"))
+  expect read_plan(tab) == if latest.is_empty() { first } else { latest }
+}
