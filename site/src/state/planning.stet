@@ -1,17 +1,16 @@
 // The family's plan, which is saved in the browser.
-import json { Json }
+import json
 import storage
 import widgets/toasts
 import ../catalogue/catalogue
 import ../rules/calendar { Day, date_of }
+import ../rules/choices { Choices, Lost }
 import ../rules/history { History }
-import ../rules/plan { Picks }
+import ../rules/plan
+import ../wording
 import ./household
 
-data Saved { picks: Picks = Map() }
-Saved is Json
-
-live store = storage.slot("plan", Saved {}, from_text: read_saved)
+live store = storage.slot("plan", Choices(), from_text: read_saved)
 
 pub live picks = @store.value.picks
 pub live bookings = plan.bookings(catalogue.activities, @picks, household.history)
@@ -26,21 +25,24 @@ pub live history = match @bookings.map(it => it.enrolment.sessions[0].time.start
   none => History { family: household.family }
 }
 
-// An activity is in the plan once at most, so picking it again moves its start.
-pub fn pick(id: Str, start: Day) { @store.change(saved => saved.picks[id] = start) }
+pub fn pick(id: Str, name: Str, start: Day) {
+  lost = @store.change(saved => saved.pick(id, start)) else return
+  offer_undo("Moved {name} to start on {wording.date(start)}.", lost)
+}
 
-pub action remove(id: Text, name: Text) {
+pub fn remove(id: Str, name: Str) {
+  lost = @store.change(saved => saved.remove(id)) else return
+  offer_undo("Removed {name} from the plan.", lost)
+}
+
+action offer_undo(notice: Text, lost: Lost) {
   overlap if running
 
-  start = @store.change(saved => saved.picks.swap_remove(id)) else return
-  wants_undo = await toasts.show_with_button("Removed {name} from the plan.", "Undo")
-
-  // If it has been picked again meanwhile, the newer choice stands.
-  if wants_undo and not @picks.has(id) { pick(id, start) }
+  if await toasts.show_with_button(notice, "Undo") { @store.change(saved => saved.restore(lost)) }
 }
 
 // A course that started in the calendar's first year or its last could run off the end.
-fn read_saved(text: Str) -> Saved? {
-  saved = try json.try_decode<Saved>(text)
+fn read_saved(text: Str) -> Choices? {
+  saved = try json.try_decode<Choices>(text)
   if saved.picks.all((_, start) => 0 < date_of(start).year < 9999) { saved } else { none }
 }

@@ -107,7 +107,7 @@ view PlanButton(activity: Activity, start: Day) {
     class="plan"
     class.primary={planned != start}
     aria-disabled={planned == start}
-    on.click={planning.pick(activity.id, start)}
+    on.click={planning.pick(activity.id, activity.name, start)}
   >
     if planned == start {
       <Icon name={icons.check}/>"In our plan"

@@ -1,5 +1,5 @@
 // Undoing a move or a removal, with Climbing under way and the roster changed since it began.
-import test_tabs { BrowserTab, css, open_tab, wait }
+import test_tabs { BrowserTab, css, open_tab }
 import ./helpers { choose_roster, come_back, days_together, open_course, set, totals }
 
 with test_tabs
@@ -46,6 +46,17 @@ test "its past is kept even if the details change while it's out of the plan" {
   expect totals(tab) == ["2 sessions", "$73"] and days_together(tab) == "5 Mar and 26 Mar"
 }
 
+test "choosing a start twice is one move, and a choice in another tab stands over its Undo" {
+  (tab, other) = (under_way(), open_tab("/"))
+  choose(tab, "9 Apr")
+  choose(tab, "9 Apr")
+  expect tab.count(css(".toast")) == 1
+  expect tab.has_text(css(".toast"), "Moved Climbing Buddies to start on Fri 9 Apr.")
+  choose(other, "23 Apr")
+  tab.click("Undo")
+  expect tab.has_text(css(".booking"), "From Fri 23 Apr")
+}
+
 type Step = early_april | late_april | remove
 
 fn read_plan(tab: BrowserTab) -> List<Text> { tab.texts(css(".totals, .booking hgroup p")) }
@@ -73,17 +84,17 @@ test "each start that was lost comes back, if the steps are undone from the last
   set_time_limit(120s)
   tab = under_way()
   for plan in reverse take_steps(tab) {
-    // Adding loses nothing, so it has no Undo.
+    // The newest toast comes first. Adding loses nothing, so it has none.
     tab.click(
       if plan.is_empty() {
         css("[aria-label='Remove Climbing Buddies']")
       } else {
-        css(".toast:last-of-type button", text: "Undo")
+        css(".toast:first-of-type button", text: "Undo")
       }
     )
 
     expect read_plan(tab) == plan
-    if plan.is_empty() { tab.click(css(".toast:last-of-type [aria-label=Dismiss]")) }
+    if plan.is_empty() { tab.click(css(".toast:first-of-type [aria-label=Dismiss]")) }
   }
 }
 
@@ -91,6 +102,6 @@ test "Undo never overrides a later choice, even of the same start" {
   set_time_limit(120s)
   tab = under_way()
   (first, latest) = (take_steps(tab)[0], read_plan(tab))
-  tab.click(css(".toast:first-of-type button", text: "Undo"))
+  tab.click(css(".toast:last-of-type button", text: "Undo"))
   expect read_plan(tab) == if latest.is_empty() { first } else { latest }
 }

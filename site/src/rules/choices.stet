@@ -1,0 +1,82 @@
+// Choosing a start for an activity, taking it out of the plan, and undoing either.
+import json { Json }
+import time { DayNumber }
+import ./plan { Picks }
+
+// Each choice has a number, so that Undo can tell it from a later choice of the same start. One
+// that was saved without a number counts as 0.
+pub type Choices {
+  pub readonly picks: Picks = Map(),
+  numbers: Map<Text, Size> = Map(),
+  made: Size = 0,
+}
+  claim every method { old @made <= @made }
+
+pub Choices is Json
+
+pub fn Choices.new() -> Choices { Choices {} }
+
+// A choice that a move or a removal took out of the plan, and the number of the move.
+pub type Lost { id: Text, start: DayNumber, number: Size, moved_by: Size? }
+
+// An activity is in the plan once at most, so picking it again moves its start.
+pub fn Choices.pick(edit self, id: Str, start: DayNumber) -> Lost? {
+  claim @picks.get(id) == start and keeps_others(old @picks, @picks, id)
+  claim (result is not none) == ((old @picks).has(id) and (old @picks).get(id) != start)
+  claim if result is some(lost) { can_restore(old self, self, id, lost) }
+
+  // No Undo from before a new choice can override it.
+  claim every lost: Lost {
+    if lost.id == id and (lost.moved_by else 0) <= old @made and (old @picks).get(id) != start {
+      @has_newer_choice(lost)
+    }
+  }
+
+  if @picks.get(id) == start { return none }
+  @made += 1
+  lost = @picks.get(id).map(was => Lost { id, start: was, number: @number(id), moved_by: @made })
+  @picks[id] = start
+  @numbers[id] = @made
+  lost
+}
+
+pub fn Choices.remove(edit self, id: Str) -> Lost? {
+  claim not @picks.has(id) and keeps_others(old @picks, @picks, id)
+  claim (result is not none) == (old @picks).has(id)
+  claim if result is some(lost) { can_restore(old self, self, id, lost) }
+
+  start = try @picks.swap_remove(id)
+  Lost { id, start, number: @number(id), moved_by: none }
+}
+
+pub fn Choices.restore(edit self, lost: Lost) {
+  claim keeps_others(old @picks, @picks, lost.id)
+  claim if (old self).has_newer_choice(lost) {
+    identical(self, old self)
+  } else {
+    @picks.get(lost.id) == lost.start and @number(lost.id) == lost.number
+  }
+
+  if @has_newer_choice(lost) { return }
+  @picks[lost.id] = lost.start
+  @numbers[lost.id] = lost.number
+}
+
+fn Choices.number(self, id: Str) -> Size { @numbers.get(id) else 0 }
+
+fn Choices.has_newer_choice(self, lost: Lost) -> Bool {
+  @picks.has(lost.id) and lost.moved_by != @number(lost.id)
+}
+
+spec fn keeps_others(before: Picks, after: Picks, id: Str) -> Bool {
+  every other: Text { other == id or after.get(other) == before.get(other) }
+}
+
+// It's the choice that they had, and nothing yet stands in the way of bringing it back.
+spec fn can_restore(before: Choices, after: Choices, id: Str, lost: Lost) -> Bool {
+  lost.id == id
+    and before.picks.get(id) == lost.start
+    and before.number(id) == lost.number
+    and (lost.moved_by else 0) <= after.made
+    and not after.has_newer_choice(lost)
+}
