@@ -137,6 +137,14 @@ test "the outings can be downloaded as a calendar file" {
     ].join("|")
 }
 
+test "beside the download, the plan says that old outings stay on the phone" {
+  tab = open_tab("/")
+  plan(tab, "Fossil Dig")
+  tab.click("Our plan")
+  expect tab.has_text(css(".agenda"), "doesn't remove outings imported earlier")
+  expect tab.has_text(css(".agenda"), "a calendar of its own that you replace each time")
+}
+
 test "extra travel shows in the agenda and the calendar file, for a makeup too" {
   tab = open_tab("/")
   plan(tab, "Pottery for Two")
