@@ -30,11 +30,9 @@ pub view Agenda() {
         <Icon name={icons.calendar_plus}/>"Download for your calendar"
       </button>
     </div>
-    if not @coming.is_empty() {
-      <p class="muted">
-        "The file doesn't remove outings imported earlier, so it's best kept in a calendar of its own that you replace each time."
-      </p>
-    }
+    <p class="muted">
+      "The file doesn't remove outings imported earlier, so it's best kept in a calendar of its own that you replace each time."
+    </p>
     <data_table.Table table={@table} label="Outings" empty="There are no outings to come.">
       view cell(row, field) {
         <span class.warning={row.is_in_doubt and field == "note"}>
