@@ -4,21 +4,12 @@ A directory of classes, clubs and events for a parent who flies in and out of wo
 
 It's written in Stet, whose pages are experimental. This one has only been tried in Chromium.
 
-## Open questions
-
-The spec doesn't settle these.
-
-1. **Should a change of roster reach into the past?** It does now. Go to Climbing's compulsory first night, raise the recovery days to 3 a week later, and the plan says that night "would be missed" and drops the rest of the course from the agenda. Instead, a change could have a date from which it applies, or the family could tick a session as attended.
-2. **Should a course that has begun be harder to lose?** "Move our plan to this start" has no Undo, and a past start can't be picked again. Nor can next term's course be planned beside this term's. Instead, the plan could hold several starts of one activity.
-3. **Should the plan settle clashes itself?** It counts neither side and charges for both, so Climbing with Stargazing is "1 session for $173", though they could go out on four nights. A makeup may be put on top of another activity, and adding one gives no warning of a clash. Instead, a compulsory session could win, makeups could avoid the rest of the plan, and the family could choose between the others.
-4. **Should the calendar file cancel old outings?** It only lists the current ones, so after a swap the lost ones have to be deleted from the phone by hand. Cancelling them would mean remembering what was downloaded.
-
 ## Using it
 
 1. Change the example under **Your family** to your own roster, flights, recovery days and school hours.
 2. **Activities** ranks what fits, by sessions together or by cost per session, and says why the rest was dropped. Open one to compare its start dates and see what happens at each session.
 3. **Calendar and swaps** lets you move a stint or give it away, and shows what that would change before you save it.
-4. **Our plan** keeps the activities that you've added, points out clashes, and downloads the outings for your calendar.
+4. **Our plan** keeps the activities that you've added, points out clashes, and downloads the outings for your calendar. Moving a course or removing it can be undone.
 
 To run it, you need Node 22.15 or later, and Chromium for some of the tests.
 
@@ -35,6 +26,12 @@ These three are from [SPEC.md](SPEC.md).
 - An activity is dropped if a compulsory session can't be attended.
 - Swapping one work stint changes those dates alone, and never shifts the rest of the roster.
 
+These three always hold too.
+
+- Changing the family's details never changes whether they could go to a session that had already started.
+- A session still to come counts only if both are free for all of it, travel included, by today's details.
+- Undo gives back the plan that they had.
+
 Where the spec is silent, the page decides as follows.
 
 - **Time away** runs from leaving the house for the airport to walking back in. Recovery days are whole days after the day of landing, and the rest of that day goes with them. With none, the worker is free on getting home.
@@ -42,20 +39,39 @@ Where the spec is silent, the page decides as follows.
 - **Starts** are looked for from tomorrow, for 6, 13 or 26 weeks, and a course is counted to its end. A holiday course never starts in December, since Christmas would cut it in two. The best start shares the most sessions, then costs the least, then comes first. An activity is dropped if every start misses a compulsory session or has nothing to share.
 - **A makeup** counts as a session together. It comes after the session that it replaces, and a compulsory session can't be made up.
 - **Cost per session** is all that's paid, less refunds, over the sessions together. The child going alone isn't counted.
-- **A swapped stint** keeps the usual flight times, lasts at most 90 days, and starts within six months (183 days) of its usual date. If it runs into another, the worker is away for both, but is home between a landing and a later flight on one day if there's time. If the pattern is changed so that the stint no longer exists, the swap isn't counted, and the page says so.
+- **A swapped stint** keeps the usual flight times, lasts at most 90 days, and starts within six months (183 days) of its usual date. If it runs into another, the worker is away for both, but is home between a landing and a later flight on one day if there's time. If the pattern is changed so that the stint no longer exists, the swap isn't counted from then on, and the page says so.
+- **A change under Your family** applies from the moment that it's made. In the plan, each session and makeup goes by the details that stood when it started, and one that starts in the minute of the change has started. A makeup that's still owed goes by the new details, and those already taken count towards the limit. The directory goes by today's details alone.
+- **A swap that's entered late** changes sessions that have passed, wherever the pattern of the time flew out on that stint's usual day. So does putting it back. An earlier pattern's stints are listed under today's, so that they can be swapped too. Forgetting a swap whose stint has gone changes nothing that had started.
+- **The calendar and the timelines** draw each time by its own details. A day is called "Roster changed" if a change during it would give it another name. A change from before any course in the plan began is drawn as if it had always been so.
+- **Undo** after a move or a removal brings the course back with its past, unless the plan has a start for it that was chosen since. That choice stands, even if it's the same date again.
 - **In the plan,** sessions that clash are both named and left out of the count, though not out of the cost. If both are compulsory, the rest of those two courses isn't counted either, until one is moved or removed. Each activity's own figures take no account of the others. A course whose compulsory session is lost to the roster or to school stays on show, but is left out of the totals. So does one whose start is no longer in the timetable.
 - **An outing that isn't counted is "in doubt".** It's marked in the agenda, the overview, the calendar and the calendar file, which has every outing that's still to come.
 
+## Limits
+
+- **A change never reaches back.** The page can't know whether it's new or corrects an old mistake, so a session that was judged by wrong details stays that way. Only a swap changes the past.
+- **The device's clock says what has started.** If it's put back, or taken to an earlier time zone, the old details hold until it reaches the time of the last change, or until the next change is made.
+- **An activity has one start in the plan at most,** so next term's course can't be planned beside this term's. A past start can't be picked, so a course that has begun is gone once its Undo is, after about ten seconds.
+- **The plan doesn't settle clashes.** It counts neither side and charges for both, so Climbing with Stargazing is "1 session for $173". A makeup may be put on top of another activity, and adding an activity gives no warning of a clash.
+- **The calendar file doesn't remove outings imported earlier,** so it's best kept in a calendar of its own that's replaced each time. The page says so beside the download.
+
 ## What's proved
 
-These hold for any family and any activity. The claims are in site/src/rules.
+These hold for any family and any activity, and each session goes by the details of its own time. The claims are in site/src/rules.
 
 **The roster and school**
 
 - The pattern flies out on the day that was entered and every whole turn from it, and on no other. Stints, recovery time and school days begin and end at the right minutes.
 - A moved stint is worked at its new dates, and one that's given away isn't worked. Every other stint's dates stay as they were, and nobody gains or loses a minute at home outside the old and new dates and their recovery time.
-- New dates are accepted exactly when they're within the limits above. The list of stints has each one whose usual or new dates touch the days shown, once, and the swaps that no longer have a stint are all found.
-- The calendar calls a day "home" exactly when all of it is free, and the overview counts just those days. A day that it calls "away" or "recovering" has no free minute. A flight is only shown on its own day.
+- New dates are accepted exactly when they're within the limits above. The list of today's pattern's stints has each one whose usual or new dates touch the days shown, once, and the swaps that no longer have a stint are all found.
+- The calendar calls a day "home" exactly when all of it is free, by each set of details that stood that day, and the overview counts just such days. A day that it calls "away" or "recovering" has no free minute. A flight is only shown on its own day.
+
+**Changes and Undo**
+
+- A change leaves the details of every minute so far as they were, and gives every later minute the new ones.
+- So each session of a course that had started keeps its time, and whether they could go, or why not. A session or a makeup that's still to come is only shared if the new details allow it.
+- A swap is made in the details of every time, and alters no other stint. Forgetting one alters no stint at any time.
+- A move or a removal notes the start that was lost, and Undo straight afterwards brings it back. Once another start has been chosen, Undo leaves that as it is. None of these touches another activity's start.
 
 **A course**
 
@@ -83,15 +99,16 @@ These hold for any family and any activity. The claims are in site/src/rules.
 ### Where the proofs stop
 
 - They're about calculations that finish without a panic. One that reaches outside the years 0 to 9999 may panic.
-- They end at the rules' functions. No claim says that the page passes them the right family, window or stint, or shows or downloads what they return.
+- They end at the rules' functions. No claim says that the page passes them the right family, time, window or stint, or shows or downloads what they return.
 - A day's month and date come from Stet's `time` library.
 - A clash is between two activities. That an activity's makeup can't overlap one of its own sessions is only tested, for this catalogue.
 
 ## What's only tested
 
-- That the claims say the right thing. An almanac, written apart from the rules, checks the terms and every start and session of the catalogue for 28 years (site/src/catalogue/almanac.tests). A slow model checks every start, the directory and the plan's counted outings minute by minute for generated families, and tries makeups in every order (model.tests, beside it).
+- That the claims say the right thing. An almanac, written apart from the rules, checks the terms and every start and session of the catalogue for 28 years (site/src/catalogue/almanac.tests). A slow model checks every start, the directory and the plan's counted outings minute by minute for generated families, and tries makeups in every order (model.tests, beside it). It also checks the plan as the details are changed.
+- That a makeup which was taken stays with its session after a change, and that several steps can be undone in turn.
 - The count of weekends at home, that every flight is shown, and which name is given to a day that isn't "home".
-- Everything on the screen: the form, the window of starts, the search, the figures, timelines and calendar, the reason given for a doubt, what a swap's preview says of the plan, and which stint a swap is saved under.
+- Everything on the screen: the form, the window of starts, the search, the figures, timelines and calendar, the reason given for a doubt, what a swap's preview says of the plan, which of an earlier pattern's stints are listed, and which stint a swap is saved under.
 - Saving, and the calendar file: which outings go into it, and its text. That file hasn't been opened in a real calendar app.
 
 The limits on what's typed or was saved, such as 1 to 90 days away, are checked as the page runs. If the saved family or plan breaks one, the page says that it couldn't be read.
@@ -100,4 +117,4 @@ The limits on what's typed or was saved, such as 1 to 90 days away, are checked 
 
 In site/src, rules/ has the rules as plain functions, catalogue/ has the activities, state/ has what's saved or chosen, and views/ draws it.
 
-The page uses Stet's look, icons, dialogs, tabs, toasts and tooltips, and extra/data_table for its two tables. The ranked list is cards and not a data table, since each is built round a timeline and its order has to be the proved one. The filters are the browser's own selects and slider: their lists are too short for a combobox or a menu, and the slider has only one thumb. Removing from the plan has a toast with Undo, so there's no history for extra/undo to keep.
+The page uses Stet's look, icons, dialogs, tabs, toasts and tooltips, and extra/data_table for its two tables. The ranked list is cards and not a data table, since each is built round a timeline and its order has to be the proved one. The filters are the browser's own selects and slider: their lists are too short for a combobox or a menu, and the slider has only one thumb. Each move or removal has a toast with its own Undo, so there's no history for extra/undo to keep.
