@@ -100,6 +100,8 @@ pub fn directory(activities: [Activity], family: Family, window: Window) -> Dire
 
   claim every activity in result.dropped { best_of(enrolments(activity, family, window)) is none }
 
+  prove every minute: Int { identical(History { family }.at(minute), family) }
+
   var matches = List<Match>(), dropped = List<Activity>()
   for activity in activities {
     match best_of(enrolments(activity, family, window)) {
