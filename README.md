@@ -7,9 +7,9 @@ It's written in Stet, whose pages are experimental. This one has only been tried
 ## Using it
 
 1. Change the example under **Your family** to your own roster, flights, recovery days and school hours.
-2. **Activities** ranks what fits, by sessions together or by cost per session, and says why the rest was dropped. Open one to compare its start dates and see what happens at each session.
+2. **Activities** ranks what fits, by sessions together or by cost per session, and says why the rest was dropped. Open one to compare its start dates, see what happens at each session, and see what it would do to your plan.
 3. **Calendar and swaps** lets you move a stint or give it away, and shows what that would change before you save it.
-4. **Our plan** keeps the activities that you've added, points out clashes, and downloads the outings for your calendar. Moving a course or removing it can be undone.
+4. **Our plan** keeps the activities that you've added, favourite first, settles their clashes in that order, and downloads the outings for your calendar. Moving a course or removing it can be undone.
 
 To run it, you need Node 22.15 or later, and Chromium for some of the tests.
 
@@ -26,11 +26,33 @@ These three are from [SPEC.md](SPEC.md).
 - An activity is dropped if a compulsory session can't be attended.
 - Swapping one work stint changes those dates alone, and never shifts the rest of the roster.
 
-These three always hold too.
+These always hold too.
 
+- The plan never has them at two activities at once, or counts a course without all its compulsory sessions.
+- What the page says the plan would become, before adding, moving or swapping, is what it becomes.
+- Only a swap changes what happened at a session that had started, while its course stays in the plan.
 - Changing the family's details never changes whether they could go to a session that had already started.
 - A session still to come counts only if both are free for all of it, travel included, by today's details.
 - Undo gives back the plan that they had.
+
+### Settling clashes
+
+Outings clash when their door-to-door times overlap. Time is handed out in three rounds, each in order of preference.
+
+1. Compulsory sessions. A course gets all of its own, or is left out and takes no time from any other.
+2. The other sessions, wherever the time is still free.
+3. Makeups. Each missed session, in date order, takes the earliest that its policy allows and that's still free.
+
+- **The order** is saved. A new course goes last, and a move keeps its place. A plan that was saved with no order opens earliest start first.
+- **A session that gives way** is missed like any other, and its reason names the activity that they're at instead. If the roster or school would have kept them from it anyway, that's the reason.
+- **A course that's left out,** or has nothing to share, stays on show with the reason. It costs nothing, has no outings, and comes back by itself when there's room. A course that loses a compulsory session leaves the totals even after it has begun. So does one whose start is no longer in the timetable.
+- **What has started stays settled.** A change of order, of details or of courses settles only what's still to come. An outing that's under way keeps its time while its course is in the plan. A session that passes while a clash has left its course out stays missed, even if its own time was free.
+- **A late swap never takes time from one course for another.** So a session that had given way stays missed, even if the swap clears its clash. A past session or makeup that the swap opens up gets only time that nothing else had, and today's order decides between two of those.
+- **A course whose compulsory session is lost to the roster or to school** still shows the sessions that they could go to, in the time that the others leave. They count if it comes back.
+- **"Best with our plan"** is marked once the plan holds another activity. Of the starts at which the course would have something to share, it gives the plan the most sessions, then the lowest total, then comes first. Details open on it from the directory. If there's none, or the activity is already planned, they open on its own best start.
+- **The directory's** ranking, figures and best starts take no account of the plan, and nor do the details of a start that isn't planned. A card names the other activities whose planned outings its best start would clash with.
+
+### The rest
 
 Where the spec is silent, the page decides as follows.
 
@@ -43,16 +65,13 @@ Where the spec is silent, the page decides as follows.
 - **A change under Your family** applies from the moment that it's made. In the plan, each session and makeup goes by the details that stood when it started, and one that starts in the minute of the change has started. A makeup that's still owed goes by the new details, and those already taken count towards the limit. The directory goes by today's details alone.
 - **A swap that's entered late** changes sessions that have passed, wherever the pattern of the time flew out on that stint's usual day. So does putting it back. An earlier pattern's stints are listed under today's, so that they can be swapped too. Forgetting a swap whose stint has gone changes nothing that had started.
 - **The calendar and the timelines** draw each time by its own details. A day is called "Roster changed" if a change during it would give it another name. A change from before any course in the plan began is drawn as if it had always been so.
-- **Undo** after a move or a removal brings the course back with its past, unless the plan has a start for it that was chosen since. That choice stands, even if it's the same date again.
-- **In the plan,** sessions that clash are both named and left out of the count, though not out of the cost. If both are compulsory, the rest of those two courses isn't counted either, until one is moved or removed. Each activity's own figures take no account of the others. A course whose compulsory session is lost to the roster or to school stays on show, but is left out of the totals. So does one whose start is no longer in the timetable.
-- **An outing that isn't counted is "in doubt".** It's marked in the agenda, the overview, the calendar and the calendar file, which has every outing that's still to come.
+- **Undo** after a move or a removal brings the course back with its past and its place, unless the plan has a start for it that was chosen since. That choice stands, even if it's the same date again.
 
 ## Limits
 
 - **A change never reaches back.** The page can't know whether it's new or corrects an old mistake, so a session that was judged by wrong details stays that way. Only a swap changes the past.
 - **The device's clock says what has started.** If it's put back, or taken to an earlier time zone, the old details hold until it reaches the time of the last change, or until the next change is made.
 - **An activity has one start in the plan at most,** so next term's course can't be planned beside this term's. A past start can't be picked, so a course that has begun is gone once its Undo is, after about ten seconds.
-- **The plan doesn't settle clashes.** It counts neither side and charges for both, so Climbing with Stargazing is "1 session for $173". A makeup may be put on top of another activity, and adding an activity gives no warning of a clash.
 - **The calendar file doesn't remove outings imported earlier,** so it's best kept in a calendar of its own that's replaced each time. The page says so beside the download.
 
 ## What's proved
