@@ -1,6 +1,8 @@
-// Choosing a start for an activity, taking it out of the plan, and undoing either.
+// Choosing a start for an activity, taking it out of the plan, undoing either, and putting the plan
+// in order of preference.
 import json { Json }
 import time { DayNumber }
+import ./activity { Activity }
 import ./plan { Picks }
 
 // Each choice has a number, so that Undo can tell it from a later choice of the same start. One
@@ -9,6 +11,8 @@ pub type Choices {
   pub readonly picks: Picks = Map(),
   numbers: Map<Text, Size> = Map(),
   made: Size = 0,
+  // The favourite has the lowest. A removal leaves a gap, which is where Undo puts the course back.
+  places: Map<Text, Size> = Map(),
 }
   claim every method { old @made <= @made }
 
@@ -17,7 +21,7 @@ pub Choices is Json
 pub fn Choices.new() -> Choices { Choices {} }
 
 // A choice that a move or a removal took out of the plan, and the number of the move.
-pub type Lost { id: Text, start: DayNumber, number: Size, moved_by: Size? }
+pub type Lost { id: Text, start: DayNumber, number: Size, place: Size, moved_by: Size? }
 
 // An activity is in the plan once at most, so picking it again moves its start.
 pub fn Choices.pick(edit self, id: Str, start: DayNumber) -> Lost? {
@@ -34,7 +38,8 @@ pub fn Choices.pick(edit self, id: Str, start: DayNumber) -> Lost? {
 
   if @picks.get(id) == start { return none }
   @made += 1
-  lost = @picks.get(id).map(was => Lost { id, start: was, number: @number(id), moved_by: @made })
+  lost = @picks.get(id).map(was => @lost(id, was, @made))
+  if lost is none { @places[id] = (@places.values().max() else 0) + 1 }
   @picks[id] = start
   @numbers[id] = @made
   lost
@@ -46,7 +51,11 @@ pub fn Choices.remove(edit self, id: Str) -> Lost? {
   claim if result is some(lost) { can_restore(old self, self, id, lost) }
 
   start = try @picks.swap_remove(id)
-  Lost { id, start, number: @number(id), moved_by: none }
+  @lost(id, start, none)
+}
+
+fn Choices.lost(self, id: Str, start: DayNumber, moved_by: Size?) -> Lost {
+  Lost { id, start, number: @number(id), place: @place(id), moved_by }
 }
 
 pub fn Choices.restore(edit self, lost: Lost) {
@@ -58,9 +67,37 @@ pub fn Choices.restore(edit self, lost: Lost) {
   }
 
   if @has_newer_choice(lost) { return }
+  if not @picks.has(lost.id) { @places[lost.id] = lost.place }
   @picks[lost.id] = lost.start
   @numbers[lost.id] = lost.number
 }
+
+// The activities that are in the plan, favourite first. A plan that was saved with no places goes
+// by its starts.
+pub fn Choices.in_order(self, activities: [Activity]) -> List<Activity> {
+  picked = activities.filter(it => @picks.has(it.id))
+  picked.sorted_by(it => (@place(it.id), @picks.get(it.id) else 0))
+}
+
+// Puts these courses in this order, in the places that they have between them.
+pub fn Choices.arrange(edit self, ids: [Text]) {
+  places = ids.map(id => @place(id)).sorted()
+  var place: Size = 0
+  for i, id in ids {
+    place = max(places[i], place + 1)
+    @places[id] = place
+  }
+}
+
+// Puts a course just above another, or with none, last.
+pub fn Choices.put_above(edit self, activities: [Activity], id: Str, below: Text?) {
+  var ids = @in_order(activities).map(it => copy it.id)
+  moved = ids.remove(ids.find(id) else return)
+  ids.insert(ids.find_where(it => below == it) else ids.size, moved)
+  @arrange(ids)
+}
+
+fn Choices.place(self, id: Str) -> Size { @places.get(id) else 0 }
 
 fn Choices.number(self, id: Str) -> Size { @numbers.get(id) else 0 }
 

@@ -29,19 +29,15 @@ spec fn is_bookable(activity: Activity, picks: Picks) -> Bool {
   picks.get(activity.id) is some(start) and is_start_day(activity.timetable, start)
 }
 
-// Earliest first. A pick that a swap has made impossible is still here, so that they can be told.
+// In the order given. A pick that a swap has made impossible is still here, so that they can be
+// told.
 pub fn bookings(activities: [Activity], picks: Picks, history: History) -> List<Booking> {
-  claim is_permutation(
-    result.map(it => it.activity),
-    activities.filter(it => is_bookable(it, picks)),
-  )
+  claim result.map(it => it.activity) == activities.filter(it => is_bookable(it, picks))
   claim every booking in result {
     picks.get(booking.activity.id) == booking.enrolment.start
       and is_start_day(booking.activity.timetable, booking.enrolment.start)
       and is_true_course(booking.enrolment, booking.activity, history)
   }
-
-  claim every i in 1..result.size { result[i - 1].enrolment.start <= result[i].enrolment.start }
 
   var found = List<Booking>()
   for activity in activities {
@@ -50,7 +46,7 @@ pub fn bookings(activities: [Activity], picks: Picks, history: History) -> List<
     found.push(Booking { activity, enrolment: enrol(activity, history, start) })
   }
 
-  found.sorted_by(booking => booking.enrolment.start)
+  found
 }
 
 // The start that was picked for it, if a change of timetable has taken that away.

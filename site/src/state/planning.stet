@@ -13,7 +13,10 @@ import ./household
 live store = storage.slot("plan", Choices(), from_text: read_saved)
 
 pub live picks = @store.value.picks
-pub live bookings = plan.bookings(catalogue.activities, @picks, household.history)
+
+pub live bookings =
+  plan.bookings(@store.value.in_order(catalogue.activities), @picks, household.history)
+
 pub live outings = plan.outings(@bookings, household.history)
 pub live entries = plan.entries(@outings)
 pub live is_unreadable = @store.is_unreadable
@@ -35,14 +38,23 @@ pub fn remove(id: Str, name: Str) {
   offer_undo("Removed {name} from the plan.", lost)
 }
 
+pub fn put_above(id: Str, below: Text?) {
+  @store.change(saved => saved.put_above(catalogue.activities, id, below))
+}
+
 action offer_undo(notice: Text, lost: Lost) {
   overlap if running
 
   if await toasts.show_with_button(notice, "Undo") { @store.change(saved => saved.restore(lost)) }
 }
 
-// A course that started in the calendar's first year or its last could run off the end.
 fn read_saved(text: Str) -> Choices? {
-  saved = try json.try_decode<Choices>(text)
-  if saved.picks.all((_, start) => 0 < date_of(start).year < 9999) { saved } else { none }
+  var saved = try json.try_decode<Choices>(text)
+
+  // A course that started in the calendar's first year or its last could run off the end.
+  if not saved.picks.all((_, start) => 0 < date_of(start).year < 9999) { return none }
+
+  // A plan that was saved with no places is given them now, so that a move can't alter its order.
+  saved.arrange(saved.in_order(catalogue.activities).map(it => copy it.id))
+  saved
 }

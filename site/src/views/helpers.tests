@@ -33,6 +33,30 @@ pub fn plan(tab: BrowserTab, name: Str) {
   tab.click("Close")
 }
 
+// Opens an activity from the directory, and chooses a start such as "5 Mar".
+pub fn look_at(tab: BrowserTab, name: Str, start: Str) {
+  tab.click("Activities")
+  tab.click(name)
+  tab.click(css(".start[aria-label*=' {start}:']"))
+}
+
+// Adds the start that's being looked at, or moves the plan to it, and then shows the plan.
+pub fn confirm(tab: BrowserTab) {
+  tab.click(css("dialog .plan"))
+  tab.click("Close")
+  tab.click("Our plan")
+}
+
+pub fn plan_from(tab: BrowserTab, name: Str, start: Str) {
+  look_at(tab, name, start)
+  confirm(tab)
+}
+
+// The first word of each course's name, favourite first.
+pub fn order(tab: BrowserTab) -> Text {
+  tab.texts(css(".booking h3")).map(name => "{name.cut(' ').0}").join(" ")
+}
+
 // The plan's sessions together, and its cost.
 pub fn totals(tab: BrowserTab) -> List<Text> { tab.texts(css(".totals em")) }
 

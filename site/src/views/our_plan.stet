@@ -1,4 +1,6 @@
 // The activities that the family has chosen, and the outings that they add up to.
+import icons { Icon }
+import extra/sortable { Sortable }
 import ../catalogue/catalogue
 import ../rules/plan { Booking }
 import ../state/navigation
@@ -23,11 +25,21 @@ pub view OurPlan() {
   } else {
     <div class="stack">
       <Totals/>
-      <ul class="cards" tabindex="-1">
-        for booking in planning.bookings key booking.activity.id {
-          <BookingCard booking={booking}/>
-        }
-      </ul>
+      <p class="muted">
+        "Your favourite comes first. When two activities clash, compulsory sessions get the time first, and otherwise the higher one does."
+      </p>
+      <Sortable
+        class="cards"
+        tabindex="-1"
+        items={planning.bookings}
+        id={booking => copy booking.activity.id}
+        name={booking => copy booking.activity.name}
+        label="Our courses, favourite first"
+        by_handle_only
+        on.move={planning.put_above(value.id, value.before)}
+      >
+        view row(booking) { <BookingCard booking={booking}/> }
+      </Sortable>
       <Agenda/>
     </div>
   }
@@ -72,7 +84,7 @@ view Totals() {
 view BookingCard(booking: Booking) {
   (activity, enrolment) = (booking.activity, booking.enrolment)
 
-  <li class="booking panel" data-id={activity.id}>
+  <div class="booking" data-id={activity.id}>
     <header>
       <ActivityIcon activity={activity}/>
       <hgroup>
@@ -102,6 +114,30 @@ view BookingCard(booking: Booking) {
       >
         "Remove"
       </button>
+      if planning.bookings.size > 1 { <PlaceButtons id={activity.id} name={activity.name}/> }
     </div>
-  </li>
+  </div>
+}
+
+// Neither is ever really disabled, so that it keeps the focus at the end of the list.
+view PlaceButtons(id: Str, name: Str) {
+  ids = planning.bookings.map(it => copy it.activity.id)
+  place = ids.find(id) else return
+
+  <button
+    class="small ghost end"
+    aria-label="Put {name} up"
+    aria-disabled={place == 0}
+    on.click={if place > 0 { planning.put_above(id, ids[place - 1]) }}
+  >
+    <Icon name={icons.arrow_up}/>"Up"
+  </button>
+  <button
+    class="small ghost"
+    aria-label="Put {name} down"
+    aria-disabled={place == ids.size - 1}
+    on.click={planning.put_above(id, ids.get(place + 2))}
+  >
+    <Icon name={icons.arrow_down}/>"Down"
+  </button>
 }

@@ -111,8 +111,8 @@ test "the preview warns about what's already in the plan" {
   expect tab.count(css(".plan-effect")) == 0
   tab.type("Fly home", "2027-03-27")
   expect tab.texts(css(".plan-effect")) == [
-    "In your plan, Foreshore Fun Run would go from 4 sessions together to 3.",
     "In your plan, Pottery for Two would miss a compulsory session.",
+    "In your plan, Foreshore Fun Run would go from 4 sessions together to 3.",
   ]
 }
 
