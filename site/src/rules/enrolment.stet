@@ -2,11 +2,14 @@
 // the details that stood when it started.
 import ./activity { Activity, Bill }
 import ./calendar { Day, Minute, Span, weekday_of }
-import ./family { Obstacle, can_both_go }
+import ./family { Loss, Obstacle, can_both_go }
 import ./history { History, is_changed_at }
 import ./timetable { is_held_at, is_open, keeps_to_timetable }
 
 part proofs/makeups
+
+// The sessions and makeups that the plan has no room for, by the minute at which each starts.
+pub type Losses = Map<Minute, Loss>
 
 pub data Session { time: Span, is_compulsory: Bool, obstacle: Obstacle?, makeup: Span? = none }
 
@@ -47,13 +50,30 @@ pub fn Enrolment.cost_per_session(self) -> Int? {
   (@bill.total() + shared / 2) / shared
 }
 
-// Each session is marked as missed exactly when they can't both go, and the compulsory ones come
+pub spec fn can_attend(time: Span, activity: Activity, history: History, losses: Losses) -> Bool {
+  can_both_go(history.at(time.start), time, activity.minutes_each_way)
+    and not losses.has(time.start)
+}
+
+// The plan is only blamed if they could otherwise have gone.
+pub fn obstacle_to(time: Span, activity: Activity, history: History, losses: Losses) -> Obstacle? {
+  claim (result is none) == can_attend(time, activity, history, losses)
+
+  if history.at(time.start).obstacle(time, activity.minutes_each_way) is some(own) { return own }
+  some(:lost(try losses.get(time.start)))
+}
+
+// Each session is marked as missed exactly when they can't attend it, and the compulsory ones come
 // first.
-pub spec fn is_marked_truly(sessions: [Session], activity: Activity, history: History) -> Bool {
+pub spec fn is_marked_truly(
+  sessions: [Session],
+  activity: Activity,
+  history: History,
+  losses: Losses,
+) -> Bool {
   every i, session in sessions {
     session.is_compulsory == (i < activity.compulsory)
-      and (session.obstacle is none)
-        == can_both_go(history.at(session.time.start), session.time, activity.minutes_each_way)
+      and (session.obstacle is none) == can_attend(session.time, activity, history, losses)
   }
 }
 
@@ -67,11 +87,17 @@ pub spec fn is_offered(makeup: Span, activity: Activity) -> Bool {
 }
 
 // It's offered in the weeks that the policy allows after this day, and they can both go to it.
-spec fn is_there_for(makeup: Span, missed: Int, activity: Activity, history: History) -> Bool {
+spec fn is_there_for(
+  makeup: Span,
+  missed: Int,
+  activity: Activity,
+  history: History,
+  losses: Losses,
+) -> Bool {
   activity.policy is :makeups(makeups)
     and is_offered(makeup, activity)
     and missed < makeup.day() <= missed + 7 * makeups.within_weeks
-    and can_both_go(history.at(makeup.start), makeup, activity.minutes_each_way)
+    and can_attend(makeup, activity, history, losses)
 }
 
 // A makeup is for a session that was missed and needn't have been attended.
@@ -80,17 +106,23 @@ spec fn is_fair_makeup(
   missed: Session,
   activity: Activity,
   history: History,
+  losses: Losses,
 ) -> Bool {
   missed.obstacle is not none
     and not missed.is_compulsory
-    and is_there_for(makeup, missed.time.day(), activity, history)
+    and is_there_for(makeup, missed.time.day(), activity, history, losses)
 }
 
-pub spec fn has_fair_makeups(sessions: [Session], activity: Activity, history: History) -> Bool {
+pub spec fn has_fair_makeups(
+  sessions: [Session],
+  activity: Activity,
+  history: History,
+  losses: Losses,
+) -> Bool {
   sessions.count(session => session.makeup is not none) <= activity.makeup_limit()
     and every i, session in sessions {
       if session.makeup is some(makeup) {
-        is_fair_makeup(makeup, session, activity, history)
+        is_fair_makeup(makeup, session, activity, history, losses)
           // No makeup is counted twice.
           and every j in 0..i {
             if sessions[j].makeup is some(earlier) { earlier.day() < makeup.day() }
@@ -100,10 +132,15 @@ pub spec fn has_fair_makeups(sessions: [Session], activity: Activity, history: H
 }
 
 // No session does without a makeup, or waits for a later one, while there's one that it could have.
-pub spec fn wastes_no_makeup(sessions: [Session], activity: Activity, history: History) -> Bool {
+pub spec fn wastes_no_makeup(
+  sessions: [Session],
+  activity: Activity,
+  history: History,
+  losses: Losses,
+) -> Bool {
   every i, session in sessions {
     every makeup: Span {
-      if is_fair_makeup(makeup, session, activity, history) {
+      if is_fair_makeup(makeup, session, activity, history, losses) {
         has_makeup_by(session, makeup.day())
           or sessions[..i].any(earlier => earlier.makeup?.day() == makeup.day())
           or sessions[..i].count(earlier => earlier.makeup is not none) == activity.makeup_limit()
@@ -117,7 +154,12 @@ spec fn has_makeup_by(session: Session, day: Int) -> Bool {
 }
 
 // This is how the activity would really go for them, from the enrolment's start.
-pub spec fn is_true_course(enrolment: Enrolment, activity: Activity, history: History) -> Bool {
+pub spec fn is_true_course(
+  enrolment: Enrolment,
+  activity: Activity,
+  history: History,
+  losses: Losses,
+) -> Bool {
   (sessions, shared) = (enrolment.sessions, enrolment.shared())
   sessions.size == activity.timetable.sessions
     and keeps_to_timetable(
@@ -125,17 +167,21 @@ pub spec fn is_true_course(enrolment: Enrolment, activity: Activity, history: Hi
       activity.timetable,
       enrolment.start,
     )
-    and is_marked_truly(sessions, activity, history)
-    and has_fair_makeups(sessions, activity, history)
-    and wastes_no_makeup(sessions, activity, history)
+    and is_marked_truly(sessions, activity, history, losses)
+    and has_fair_makeups(sessions, activity, history, losses)
+    and wastes_no_makeup(sessions, activity, history, losses)
     and enrolment.bill == activity.bill(shared, sessions.size - shared)
 }
 
-pub fn enrol(activity: Activity, history: History, start: Day) -> Enrolment {
-  claim result.start == start and is_true_course(result, activity, history)
+pub fn enrol(
+  activity: Activity,
+  history: History,
+  start: Day,
+  losses: Losses = Map(),
+) -> Enrolment {
+  claim result.start == start and is_true_course(result, activity, history, losses)
   claim every session in result.sessions {
-    session.obstacle
-      == history.at(session.time.start).obstacle(session.time, activity.minutes_each_way)
+    session.obstacle == obstacle_to(session.time, activity, history, losses)
   }
 
   // Each missed session takes the first makeup that's left, which leaves the most for later ones.
@@ -145,8 +191,8 @@ pub fn enrol(activity: Activity, history: History, start: Day) -> Enrolment {
     invariant sessions.map(session => session.time) == times[..i]
 
     // Makeups are handed out in date order, so each new one differs from all those before it.
-    invariant has_fair_makeups(sessions, activity, history)
-    invariant wastes_no_makeup(sessions, activity, history)
+    invariant has_fair_makeups(sessions, activity, history, losses)
+    invariant wastes_no_makeup(sessions, activity, history, losses)
     invariant makeups_left == activity.makeup_limit() - sessions.count(it => it.makeup is not none)
     invariant sessions.all(it => if it.makeup is some(made) { made.day() <= last_makeup })
 
@@ -155,15 +201,15 @@ pub fn enrol(activity: Activity, history: History, start: Day) -> Enrolment {
       from = if i == 0 { start } else { times[i - 1].day() }
       if from < makeup.day() <= last_makeup
           and is_offered(makeup, activity)
-          and can_both_go(history.at(makeup.start), makeup, activity.minutes_each_way) {
+          and can_attend(makeup, activity, history, losses) {
         sessions.any(earlier => earlier.makeup?.day() == makeup.day())
       }
     }
 
-    obstacle = history.at(time.start).obstacle(time, activity.minutes_each_way)
+    obstacle = obstacle_to(time, activity, history, losses)
     var session = Session { time, is_compulsory: i < activity.compulsory, obstacle }
     if obstacle is not none and not session.is_compulsory and makeups_left > 0 {
-      session.makeup = first_makeup(activity, history, time.day(), last_makeup)
+      session.makeup = first_makeup(activity, history, losses, time.day(), last_makeup)
     }
 
     if session.makeup is some(makeup) {
@@ -203,13 +249,19 @@ pub proof fn keeps_the_past(
 }
 
 // The first makeup that they can go to for a session on `missed`, leaving out any up to `taken`.
-fn first_makeup(activity: Activity, history: History, missed: Day, taken: Day) -> Span? {
+fn first_makeup(
+  activity: Activity,
+  history: History,
+  losses: Losses,
+  missed: Day,
+  taken: Day,
+) -> Span? {
   claim if result is some(found) {
-    is_there_for(found, missed, activity, history) and taken < found.day()
+    is_there_for(found, missed, activity, history, losses) and taken < found.day()
   }
 
   claim every makeup: Span {
-    if is_there_for(makeup, missed, activity, history) and taken < makeup.day() {
+    if is_there_for(makeup, missed, activity, history, losses) and taken < makeup.day() {
       result is some(found) and found.day() <= makeup.day()
     }
   }
@@ -218,7 +270,7 @@ fn first_makeup(activity: Activity, history: History, missed: Day, taken: Day) -
   for day in max(missed, taken) + 1..=missed + 7 * makeups.within_weeks {
     if weekday_of(day) != makeups.weekday or not activity.timetable.runs_on(day) { continue }
     time = activity.timetable.session_at(day, makeups.starts)
-    if history.at(time.start).obstacle(time, activity.minutes_each_way) is none { return time }
+    if obstacle_to(time, activity, history, losses) is none { return time }
   }
 
   none
@@ -230,13 +282,14 @@ pub proof fn makes_up_the_most(
   other: [Session],
   activity: Activity,
   history: History,
+  losses: Losses,
 ) {
-  require wastes_no_makeup(ours, activity, history)
-  require has_fair_makeups(other, activity, history) and differ_only_in_makeups(ours, other)
+  require wastes_no_makeup(ours, activity, history, losses)
+  require has_fair_makeups(other, activity, history, losses) and differ_only_in_makeups(ours, other)
   claim other.count(it => it.makeup is not none) <= ours.count(it => it.makeup is not none)
 
   if ours.count(it => it.makeup is not none) < activity.makeup_limit() {
-    stays_ahead(ours, other, activity, history, ours.size, end_of_time)
+    stays_ahead(ours, other, activity, history, losses, ours.size, end_of_time)
   }
 }
 

@@ -1,6 +1,6 @@
 import ./activity { Makeups, Refunds }
 import ./calendar { clock }
-import ./helpers { day, days, example_history, saturday_class, saturdays, span }
+import ./helpers { at, day, days, example_history, saturday_class, saturdays, span }
 import ./timetable { Timetable }
 
 // He's home on the Saturdays of 6 and 27 March, 17 April and 8 May, and on the Sundays after them.
@@ -73,4 +73,28 @@ test "a makeup isn't held over Christmas, even by an activity with no term break
   var class = with_sunday_makeups(5, 5)
   class.timetable = Timetable { ..saturdays(1), has_term_breaks: false }
   expect from("12-18", class).sessions[0].makeup == span("2028-01-16 10:00", "2028-01-16 11:00")
+}
+
+// They're at a concert at 10 on each of these days.
+fn giving_way(activity: Activity, dates: [Str]) -> Enrolment {
+  losses: Losses = Map.of(dates, date => (at("{date} 10:00"), Loss.gave_way("Concert")))
+  enrol(activity, example_history(), day("03-06"), losses: losses)
+}
+
+test "a session that gives way has no visit fee, and is refunded like any other" {
+  var class = Activity { ..saturday_class(1), policy: :refunds(Refunds { limit: 3, each: 1000 }) }
+  class.price.each_visit = 500
+  expect giving_way(class, []).bill.total() == 12500
+  expect giving_way(class, ["03-06"]).bill.total() == 11000
+}
+
+test "a session that gives way takes the first makeup that isn't lost too" {
+  class = with_sunday_makeups(1, 4)
+  expect giving_way(class, ["03-06"]).sessions[0].makeup?.day() == day("03-07")
+  expect giving_way(class, ["03-06", "03-07"]).sessions[0].makeup?.day() == day("03-28")
+}
+
+test "another activity is only blamed if they could otherwise have gone" {
+  sessions = giving_way(saturday_class(2), ["03-06", "03-13"]).sessions
+  expect sessions.map(it => it.obstacle) == [some(:lost(:gave_way("Concert"))), some(:away)]
 }

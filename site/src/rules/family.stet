@@ -7,7 +7,11 @@ import ./school { School, TripMinutes, is_out_of_school }
 // `extra_minutes` is added to each trip, for a family that lives out of town.
 pub data Family { roster: Roster, school: School, extra_minutes: TripMinutes = 0 }
 
-pub type Obstacle = away | recovering | at_school
+// Why the plan keeps them from a session: they're at the activity with this name, or a clash has
+// left the whole course out.
+pub type Loss = gave_way(Text) | left_out
+
+pub type Obstacle = away | recovering | at_school | lost(Loss)
 
 // The rule for a session: both are free for all of it, and for the trips there and back.
 pub spec fn can_both_go(family: Family, session: Span, minutes_each_way: TripMinutes) -> Bool {
@@ -25,6 +29,7 @@ pub fn Family.outing(self, session: Span, minutes_each_way: TripMinutes) -> Span
 // What keeps them from a session, or none if they can go. Of several, it's the hardest to change.
 pub fn Family.obstacle(self, session: Span, minutes_each_way: TripMinutes) -> Obstacle? {
   claim (result is none) == can_both_go(self, session, minutes_each_way)
+  claim result is not some(:lost(_))
 
   // School is only blamed if it's in the way, and recovery only if nothing else is.
   spec trip = @outing(session, minutes_each_way)

@@ -36,7 +36,7 @@ pub fn bookings(activities: [Activity], picks: Picks, history: History) -> List<
   claim every booking in result {
     picks.get(booking.activity.id) == booking.enrolment.start
       and is_start_day(booking.activity.timetable, booking.enrolment.start)
-      and is_true_course(booking.enrolment, booking.activity, history)
+      and is_true_course(booking.enrolment, booking.activity, history, Map())
   }
 
   var found = List<Booking>()

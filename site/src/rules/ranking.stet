@@ -32,7 +32,9 @@ fn score(enrolment: Enrolment, order: Order) -> (Int, Int) {
 // How the activity would go from each of its start dates, earliest first.
 pub fn enrolments(activity: Activity, family: Family, window: Window) -> List<Enrolment> {
   claim result.map(it => it.start) == activity.timetable.start_days(window.first, window.last)
-  claim every enrolment in result { is_true_course(enrolment, activity, History { family }) }
+  claim every enrolment in result {
+    is_true_course(enrolment, activity, History { family }, Map())
+  }
 
   // These are all still to come, so only today's details matter.
   history = History { family }
@@ -91,7 +93,7 @@ pub fn directory(activities: [Activity], family: Family, window: Window) -> Dire
   claim every found in result.matches {
     window.first <= found.best.start <= window.last
       and is_start_day(found.activity.timetable, found.best.start)
-      and is_true_course(found.best, found.activity, History { family })
+      and is_true_course(found.best, found.activity, History { family }, Map())
   }
 
   claim every found in result.matches {

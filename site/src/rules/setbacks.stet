@@ -35,7 +35,8 @@ pub fn setback(activity: Activity, family: Family, window: Window) -> Setback {
   has_compulsory = activity.compulsory > 0
   sessions = enrolments.flat_map(enrolment => enrolment.sessions)
   needed = sessions.filter(session => session.is_compulsory or not has_compulsory)
-  obstacles = Obstacle.all.filter(it => needed.any(session => session.obstacle == some(it)))
+  known: List<Obstacle> = [:away, :recovering, :at_school]
+  obstacles = known.filter(it => needed.any(session => session.obstacle == some(it)))
   if has_compulsory { :misses_compulsory(obstacles) } else { :misses_everything(obstacles) }
 }
 

@@ -5,7 +5,13 @@ import ../rules/setbacks { Setback }
 import ../state/browsing
 import ../state/household
 
-pub fn obstacle(obstacle: Obstacle) -> Text { obstacles([obstacle]) }
+pub fn obstacle(obstacle: Obstacle) -> Text {
+  match obstacle {
+    :lost(:gave_way(name)) => "you're at {name}"
+    :lost(:left_out) => "the course is left out"
+    :away | :recovering | :at_school => obstacles([obstacle])
+  }
+}
 
 pub fn setback(setback: Setback, activity: Activity) -> Text {
   match setback {
