@@ -1,8 +1,8 @@
 import test_tabs { css, open_blank_tab, open_tab }
 import ./rules/helpers as rules { day, example_history }
-import ./rules/plan as plan_rules { bookings, counted, outings }
+import ./rules/plan as plan_rules { bookings, outings }
 import ./views/helpers {
-  Choice, come_back, enter, open_course, open_with_plan, picks_of, plan, set,
+  Choice, come_back, enter, open_course, open_with_plan, picks_of, plan, set, totals,
 }
 import ./wording
 
@@ -30,33 +30,37 @@ test "today is the date where the family is" {
   expect tab.texts(css("[aria-current=date]")) == ["28"]
 }
 
-test "wherever an outing is shown, it's in doubt just if it isn't counted" (choices: [Choice; 3]) {
+test "wherever outings are shown, they're just those of the settled plan" (choices: [Choice; 3]) {
   set_time_limit(120s)
   (picks, history) = (picks_of(choices), example_history())
-  planned = outings(bookings(catalogue.activities, picks, history), history)
-  in_doubt = planned.map(outing => not counted(planned).has(outing))
+  in_order = catalogue.activities.sorted_by(it => picks.get(it.id) else 0)
+  planned = outings(bookings(in_order, picks, history), history)
+  dates = planned.map(outing => wording.date(outing.time.day()))
   tab = open_with_plan(picks)
 
   tab.click("Our plan")
-  for i, is_in_doubt in in_doubt {
-    expect tab.is_visible(css(".agenda tbody tr:nth-child({i + 1}) .warning")) == is_in_doubt
-  }
+  expect totals(tab)[0] == planned.size.with_noun("session", "sessions")
+  expect tab.texts(css(".agenda tbody td:nth-child(1)")) == dates
+  expect tab.texts(css(".agenda tbody td:nth-child(2)")) == planned.map(outing => outing.name)
 
   tab.click("Download for your calendar")
   events = tab.downloads()[0].text().split_text("BEGIN:VEVENT").list()
-  expect events[1..].map(event => event.contains("SUMMARY:In doubt")) == in_doubt
-  expect events[1..].map(event => event.contains("STATUS:TENTATIVE")) == in_doubt
-
-  // The overview and the calendar both reach to the end of May.
-  tab.click("Calendar and swaps")
+  expect events.size == planned.size + 1
   for i, outing in planned {
-    if outing.time.day() > day("05-31") { break }
-    date = wording.date(outing.time.day())
-    dot = css(".overview [data-tip^='{date}: {outing.name}']")
-    expect (tab.attribute(dot, "data-mark") == "in_doubt") == in_doubt[i]
-    label = tab.name_of(css(".day[aria-label^='{date}:']"))
-    expect label.contains("{outing.name} at {wording.hour(outing.time.start)}, in doubt")
-      == in_doubt[i]
+    expect events[i + 1].contains("STATUS:CONFIRMED\r\nSUMMARY:{outing.name}")
+  }
+
+  // The overview and the calendar both reach to the end of May, and the overview to its Sunday.
+  tab.click("Calendar and swaps")
+  expect tab.count(css(".overview .timeline .dot"))
+    == planned.count(outing => outing.time.day() <= day("06-06"))
+  in_months = planned.filter(outing => outing.time.day() <= day("05-31"))
+  expect tab.count(css(".day.busy")) == Set.of(in_months.map(outing => outing.time.day())).size
+  for i, outing in in_months {
+    expect tab.count(css(".overview [data-tip='{dates[i]}: {outing.name}']")) == 1
+    label = tab.name_of(css(".day[aria-label^='{dates[i]}:']"))
+    expect label.contains("{outing.name} at {wording.hour(outing.time.start)}")
+    expect label.split_text(" at ").list().size == 1 + dates.count(date => date == dates[i])
   }
 }
 

@@ -1,33 +1,25 @@
 // Writes outings as an iCalendar file (RFC 5545), which a phone's calendar can open.
 import ./rules/calendar { Minute, date_of, day_of, minutes_in_day }
-import ./rules/plan { Entry }
+import ./rules/plan { Outing }
 import ./wording
 
 const max_line_bytes = 75
 
-pub fn write(entries: [Entry], now: Moment) -> Text {
+pub fn write(outings: [Outing], now: Moment) -> Text {
   var lines: List<Text> = [
     "BEGIN:VCALENDAR",
     "VERSION:2.0",
     "PRODID:-//Activities Around the Roster//EN",
   ]
 
-  for entry in entries { lines.append(event(entry, now)) }
+  for outing in outings { lines.append(event(outing, now)) }
   lines.push("END:VCALENDAR")
   lines.map(line => folded(line)).join("\r\n") + "\r\n"
 }
 
-fn event(entry: Entry, now: Moment) -> List<Text> {
-  outing = entry.outing
-  var title = "{outing.name}{if outing.is_makeup { " (makeup)" } else { "" }}"
-  var description = "Leave home at {wording.hour(outing.trip.start)}."
-
-  // Not every calendar shows an event's status, so the title says it too.
-  if entry.doubt is some(doubt) {
-    title = "In doubt: {title}"
-    description += " {wording.doubt(doubt)}."
-  }
-
+fn event(outing: Outing, now: Moment) -> List<Text> {
+  title = "{outing.name}{if outing.is_makeup { " (makeup)" } else { "" }}"
+  description = "Leave home at {wording.hour(outing.trip.start)}."
   [
     "BEGIN:VEVENT",
     // The same outing always has the same id, so a second import doesn't double it.
@@ -35,7 +27,7 @@ fn event(entry: Entry, now: Moment) -> List<Text> {
     "DTSTAMP:{stamp(now.ms().floor_div(60_000))}Z",
     "DTSTART:{stamp(outing.time.start)}",
     "DTEND:{stamp(outing.time.end)}",
-    "STATUS:{if entry.doubt is none { "CONFIRMED" } else { "TENTATIVE" }}",
+    "STATUS:CONFIRMED",
     "SUMMARY:{escaped(title)}",
     "LOCATION:{escaped(outing.venue)}",
     "DESCRIPTION:{escaped(description)}",

@@ -2,12 +2,11 @@ import time
 import ./catalogue/catalogue
 import ./rules/calendar { ClockTime, Span }
 import ./rules/helpers { span }
-import ./rules/plan { Outing }
 
 fn file_for(name: Str, venue: Str, id: Str) -> Text {
   time = span("03-06 10:00", "03-06 11:00")
   outing = Outing { id, name, venue, time, trip: time, is_makeup: true, is_compulsory: false }
-  write([Entry { outing, doubt: some(:compulsory_clash(outing)) }], Moment.from_ms(0))
+  write([outing], Moment.from_ms(0))
 }
 
 expect file_for("Karate", "Scout Hall, Wattle Street", "karate").contains(`Scout Hall\, Wattle`)
@@ -32,7 +31,7 @@ test "an outing's times are written as the library has them, on any day" (
     is_compulsory: false,
   }
 
-  file = write([Entry { outing, doubt: none }], Moment.from_ms(0))
+  file = write([outing], Moment.from_ms(0))
   lines = file.lines()
   expect lines.has("DTSTART:{digits(start)}") and lines.has("DTEND:{digits(end)}")
   expect lines.has("UID:chess-{digits(start)}@activities-around-the-roster")
@@ -53,5 +52,5 @@ test "a long line is folded between letters, and unfolds to what it was" {
   name = "{each("", "x")}{"é".repeat(each(20..80))}"
   file = file_for(name, "Hall", "long")
   expect file.lines().all(line => line.size <= 75)
-  expect file.replace("\r\n ", "").lines().has("SUMMARY:In doubt: {name} (makeup)")
+  expect file.replace("\r\n ", "").lines().has("SUMMARY:{name} (makeup)")
 }

@@ -3,8 +3,7 @@
 import time
 import ./rules/activity { Activity, Bill, Price }
 import ./rules/calendar { ClockTime, Day, Minute, date_of, minutes_in_day, weekday_of }
-import ./rules/enrolment { Enrolment }
-import ./rules/plan { Doubt }
+import ./rules/enrolment { Enrolment, Session }
 import ./rules/roster { Stint }
 import ./rules/timetable { Timetable }
 
@@ -91,14 +90,42 @@ pub fn bill(bill: Bill) -> Text {
 
 pub fn why_impossible(enrolment: Enrolment) -> Text? {
   if enrolment.is_possible() { return none }
-  missed = enrolment.sessions.first_where(it => it.is_compulsory and it.obstacle is not none)
-    else return "This start can't be done: there's no session that you could both go to."
-  "This start can't be done: the compulsory session on {date(missed.time.day())} would be missed."
+  missed = enrolment.sessions.filter(it => it.is_compulsory and it.obstacle is not none)
+  if missed.first_where(it => it.obstacle is not some(:lost(_))) is some(session) {
+    return "This start can't be done: the compulsory session on {date(session.time.day())} would be missed."
+  }
+
+  if missed.first_where(it => rival(it) is not none) is some(session) {
+    return "Left out: its compulsory session on {date(session.time.day())} gives way to {rivals([session])}. It costs nothing."
+  }
+
+  if missed.first() is some(session) {
+    return "Left out: its compulsory session on {date(session.time.day())} went by while there was no room for the course. It costs nothing."
+  }
+
+  if enrolment.sessions.any(it => rival(it) is not none) {
+    return "Nothing to share: each session that you could both go to gives way to {rivals(enrolment.sessions)}. It costs nothing."
+  }
+
+  "This start can't be done: there's no session that you could both go to."
 }
 
-pub fn doubt(doubt: Doubt) -> Text {
-  match doubt {
-    :clash(other) => "Clashes with {other.name}"
-    :compulsory_clash(other) => "Its compulsory session clashes with {other.name}"
+// The activity that the session gave way to.
+fn rival(session: Session) -> Text? {
+  if session.obstacle is some(:lost(:gave_way(name))) { name } else { none }
+}
+
+fn rivals(sessions: [Session]) -> Text {
+  var names = List<Text>()
+  for session in sessions {
+    if rival(session) is some(name) and not names.has(name) { names.push(name) }
   }
+
+  listed(names)
+}
+
+pub fn giving_way(enrolment: Enrolment) -> Text? {
+  lost = enrolment.sessions.filter(it => rival(it) is not none)
+  if lost.is_empty() { return none }
+  "Gives way to {rivals(lost)} on {listed(lost.map(it => day_and_month(it.time.day())))}."
 }

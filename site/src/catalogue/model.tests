@@ -235,12 +235,10 @@ fn compare(sample: Sample) {
   expect directory.matches.all(found => found.best.start == picks[found.activity.id])
   expect directory.dropped.map(activity => activity.id) == dropped
 
-  // With everything in the plan, each outing that's counted still finds its time free.
+  // With everything in the plan, each outing still finds its time free.
   var filled = copy diary
   history = History { family }
-  for outing in plan.counted(
-    plan.outings(plan.bookings(catalogue.activities, picks, history), history)
-  ) {
+  for outing in plan.outings(plan.bookings(catalogue.activities, picks, history), history) {
     activity = catalogue.find(outing.id) else panic("it came from the catalogue")
     expect filled.is_free(outing.time.start, activity)
     expect (outing.trip.start, outing.trip.end) == diary.door_to_door(outing.time.start, activity)
@@ -287,6 +285,11 @@ fn makeups_taken(bookings: [plan.Booking], now: Int) -> List<(Int, Int)> {
   })
 }
 
+// Each course in a plan of its own, where it has nothing to clash with.
+fn each_alone(picks: plan.Picks, history: History) -> List<plan.Booking> {
+  catalogue.activities.flat_map(activity => plan.bookings([activity], picks, history))
+}
+
 test "as the details change, the plan is as the model has it, and keeps the makeups taken" (
   first: Sample,
   changes: [Change; 2],
@@ -302,11 +305,11 @@ test "as the details change, the plan is as the model has it, and keeps the make
     sample = Sample { ..change.sample, year: first.year, day_of_year: first.day_of_year }
     date += change.days_later
     now = date * 1440 + 30 * change.half_hours
-    taken = makeups_taken(plan.bookings(catalogue.activities, picks, history), now)
+    taken = makeups_taken(each_alone(picks, history), now)
     history.change(now, sample.family())
     diary = Diary { ..sample.diary(), replaced: diary.replaced + [(now, copy diary)] }
 
-    bookings = plan.bookings(catalogue.activities, picks, history)
+    bookings = each_alone(picks, history)
     expect bookings.size == picks.size and makeups_taken(bookings, now) == taken
     for booking in bookings {
       compare_course(booking.enrolment, diary.course(booking.activity, booking.enrolment.start))

@@ -3,7 +3,8 @@
 import json { Json }
 import time { DayNumber }
 import ./activity { Activity }
-import ./plan { Picks }
+import ./history { History }
+import ./plan { Booking, Picks }
 
 // Each choice has a number, so that Undo can tell it from a later choice of the same start. One
 // that was saved without a number counts as 0.
@@ -77,6 +78,10 @@ pub fn Choices.restore(edit self, lost: Lost) {
 pub fn Choices.in_order(self, activities: [Activity]) -> List<Activity> {
   picked = activities.filter(it => @picks.has(it.id))
   picked.sorted_by(it => (@place(it.id), @picks.get(it.id) else 0))
+}
+
+pub fn Choices.bookings(self, activities: [Activity], history: History) -> List<Booking> {
+  plan.bookings(@in_order(activities), @picks, history)
 }
 
 // Puts these courses in this order, in the places that they have between them.

@@ -30,6 +30,25 @@ pub fn Enrolment.misses_compulsory(self) -> Bool {
   @sessions.any(session => session.is_compulsory and session.obstacle is not none)
 }
 
+// The roster or school keeps them from a compulsory session, whatever else is in the plan.
+pub fn Enrolment.is_ruled_out(self) -> Bool {
+  @sessions.any(it => it.is_compulsory and it.obstacle is some(:away | :recovering | :at_school))
+}
+
+// Every time that the course could want: its sessions, and the makeups that it holds for them.
+pub fn Enrolment.times(self, activity: Activity) -> List<Span> {
+  var times = @sessions.map(session => session.time)
+  :makeups(makeups) = activity.policy else return times
+  last = times.map(time => time.day()).max() else return times
+  for day in @start + 1..=last + 7 * makeups.within_weeks {
+    if weekday_of(day) == makeups.weekday and activity.timetable.runs_on(day) {
+      times.push(activity.timetable.session_at(day, makeups.starts))
+    }
+  }
+
+  times
+}
+
 pub fn Enrolment.is_possible(self) -> Bool {
   spec attends_compulsory = @sessions.all(it => not it.is_compulsory or it.obstacle is none)
   spec attends_any = @sessions.any(it => it.obstacle is none or it.makeup is not none)

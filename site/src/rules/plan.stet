@@ -2,17 +2,18 @@
 import time { DayNumber }
 import ./activity { Activity }
 import ./calendar { Span, takes_any_of }
-import ./enrolment { Enrolment, Session, enrol, is_true_course }
+import ./enrolment { Enrolment, Losses, Session, enrol, is_true_course }
 import ./family { can_both_go }
 import ./history { History }
 import ./roster { is_home }
 import ./school { is_out_of_school }
+import ./settling { settle }
 import ./timetable { is_start_day }
 
 // The start date that was chosen for each activity, by its id.
 pub type Picks = Map<Text, DayNumber>
 
-pub data Booking { activity: Activity, enrolment: Enrolment }
+pub data Booking { activity: Activity, enrolment: Enrolment, losses: Losses = Map() }
 
 // One session that they'd go to. `trip` runs from leaving the house to walking back in.
 pub data Outing {
@@ -29,14 +30,14 @@ spec fn is_bookable(activity: Activity, picks: Picks) -> Bool {
   picks.get(activity.id) is some(start) and is_start_day(activity.timetable, start)
 }
 
-// In the order given. A pick that a swap has made impossible is still here, so that they can be
-// told.
+// The settled plan, in the order of the activities, which is favourite first. A course that can't
+// be done or is left out is still here, so that they can be told.
 pub fn bookings(activities: [Activity], picks: Picks, history: History) -> List<Booking> {
   claim result.map(it => it.activity) == activities.filter(it => is_bookable(it, picks))
   claim every booking in result {
     picks.get(booking.activity.id) == booking.enrolment.start
       and is_start_day(booking.activity.timetable, booking.enrolment.start)
-      and is_true_course(booking.enrolment, booking.activity, history, Map())
+      and is_true_course(booking.enrolment, booking.activity, history, booking.losses)
   }
 
   var found = List<Booking>()
@@ -46,7 +47,7 @@ pub fn bookings(activities: [Activity], picks: Picks, history: History) -> List<
     found.push(Booking { activity, enrolment: enrol(activity, history, start) })
   }
 
-  found
+  settle(found, history)
 }
 
 // The start that was picked for it, if a change of timetable has taken that away.
@@ -88,6 +89,26 @@ spec fn is_outing_of(outing: Outing, booking: Booking, history: History) -> Bool
   }
 }
 
+// One for each session that's shared, whether or not the course can be done.
+pub fn Booking.outings(self, history: History) -> List<Outing> {
+  var found = List<Outing>()
+  for session in @enrolment.sessions {
+    if not session.is_shared() { continue }
+    time = session.makeup else session.time
+    found.push(Outing {
+      id: @activity.id,
+      name: @activity.name,
+      venue: @activity.venue,
+      time,
+      trip: history.at(time.start).outing(time, @activity.minutes_each_way),
+      is_makeup: session.makeup is not none,
+      is_compulsory: session.is_compulsory,
+    })
+  }
+
+  found
+}
+
 // Earliest first.
 pub fn outings(bookings: [Booking], history: History) -> List<Outing> {
   // There's one outing for each shared session of a course that they can do, and no other.
@@ -108,21 +129,7 @@ pub fn outings(bookings: [Booking], history: History) -> List<Outing> {
 
   var found = List<Outing>()
   for booking in bookings {
-    if not booking.enrolment.is_possible() { continue }
-    activity = booking.activity
-    for session in booking.enrolment.sessions {
-      if not session.is_shared() { continue }
-      time = session.makeup else session.time
-      found.push(Outing {
-        id: activity.id,
-        name: activity.name,
-        venue: activity.venue,
-        time,
-        trip: history.at(time.start).outing(time, activity.minutes_each_way),
-        is_makeup: session.makeup is not none,
-        is_compulsory: session.is_compulsory,
-      })
-    }
+    if booking.enrolment.is_possible() { found.append(booking.outings(history)) }
   }
 
   found.sorted_by(outing => outing.time.start)
@@ -151,104 +158,24 @@ spec fn attends_compulsory(booking: Booking, history: History) -> Bool {
   }
 }
 
-spec fn are_at_once(one: Outing, other: Outing) -> Bool {
-  one.id != other.id and takes_any_of(one.trip, other.trip.start, other.trip.end)
+spec fn is_in_the_way(other: Outing, id: Str, trip: Span) -> Bool {
+  other.id != id and takes_any_of(trip, other.trip.start, other.trip.end)
 }
 
-// Another activity's outing that they'd have to be on at the same time.
-pub fn Outing.clash(self, outings: [Outing]) -> read Outing? {
+// Another activity's outing that they'd have to be on at the same time as this activity's trip.
+pub fn clash(id: Str, trip: Span, outings: [Outing]) -> read Outing? {
   claim match result {
-    some(other) => outings.has(other) and are_at_once(self, other)
-    none => every other in outings { not are_at_once(self, other) }
+    some(other) => outings.has(other) and is_in_the_way(other, id, trip)
+    none => every other in outings { not is_in_the_way(other, id, trip) }
   }
 
-  outings.first_where(other => other.id != @id and other.trip.overlaps(@trip))
+  outings.first_where(other => other.trip.overlaps(trip) and other.id != id)
 }
 
-// Nobody can be in two places at once, so both sides of a clash are left out.
-pub fn without_clashes(outings: [Outing]) -> List<Outing> {
-  claim every one in result {
-    every other in result { one.id == other.id or not one.trip.overlaps(other.trip) }
-  }
-
-  claim every outing in outings {
-    result.has(outing) == every other in outings { not are_at_once(outing, other) }
-  }
-
-  // Nothing is added, repeated or reordered.
-  claim result == outings.filter(one => not outings.any(other => are_at_once(one, other)))
-
-  outings.filter(outing => outing.clash(outings) is none)
-}
-
-// Two activities insist on the same time, and this is one of them.
-spec fn is_double_booked(id: Str, outings: [Outing]) -> Bool {
-  any own in outings {
-    any other in outings {
-      own.id == id and own.is_compulsory and other.is_compulsory and are_at_once(own, other)
-    }
-  }
-}
-
-// Another activity's compulsory outing that clashes with a compulsory one of this activity.
-pub fn compulsory_clash(id: Str, outings: [Outing]) -> Outing? {
-  claim (result is not none) == is_double_booked(id, outings)
-  claim if result is some(other) {
-    outings.has(other)
-      and other.is_compulsory
-      and outings.any(own => own.id == id and own.is_compulsory and are_at_once(own, other))
-  }
-
-  compulsory = outings.filter(outing => outing.is_compulsory)
-  for own in outings {
-    if own.id == id and own.is_compulsory and own.clash(compulsory) is some(other) { return other }
-  }
-
-  none
-}
-
-// The outings that the plan promises. If two compulsory sessions clash, one of the courses would
-// turn them away. There's no telling which they'd give up, so neither is counted.
-pub fn counted(outings: [Outing]) -> List<Outing> {
-  claim result
-    == without_clashes(outings).filter(outing => not is_double_booked(outing.id, outings))
-
-  // They can go to all of these, and to each of their courses' compulsory sessions as well.
-  claim every one in outings {
-    every other in outings {
-      if is_needed_for(result, one) and is_needed_for(result, other) { not are_at_once(one, other) }
-    }
-  }
-
-  without_clashes(outings).filter(outing => compulsory_clash(outing.id, outings) is none)
-}
-
-spec fn is_needed_for(promised: [Outing], outing: Outing) -> Bool {
-  promised.has(outing) or (outing.is_compulsory and promised.any(it => it.id == outing.id))
-}
-
-// Why an outing isn't counted, with the other activity's outing that's to blame.
-pub type Doubt = clash(Outing) | compulsory_clash(Outing)
-
-// An outing as it's shown to them.
-pub data Entry { outing: Outing, doubt: Doubt? }
-
-pub fn entries(outings: [Outing]) -> List<Entry> {
-  claim result.map(entry => entry.outing) == outings
-
-  // Nothing looks settled that the plan doesn't promise, and nothing that it does is in doubt.
-  claim every entry in result { (entry.doubt is none) == counted(outings).has(entry.outing) }
-
-  outings.map(outing => Entry { outing, doubt: outing.doubt(outings) })
-}
-
-fn Outing.doubt(self, outings: [Outing]) -> Doubt? {
-  if @clash(outings) is some(other) { return some(:clash(other)) }
-  some(:compulsory_clash(try compulsory_clash(@id, outings)))
-}
+pub fn total_sessions(bookings: [Booking]) -> Int { bookings.sum(booking => booking.shared()) }
 
 pub fn total_cost(bookings: [Booking]) -> Int {
-  // They pay for just the courses that have something to share, whatever clashes.
+  // They pay for just the courses that have something to share.
   claim result == bookings.sum(it => if it.shared() == 0 { 0 } else { it.enrolment.bill.total() })
 
   possible = bookings.filter(booking => booking.enrolment.is_possible())

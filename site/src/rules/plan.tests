@@ -14,11 +14,12 @@ fn book(activities: [Activity]) -> List<Booking> {
 }
 
 fn days_out(booked: [Booking]) -> List<Int> {
-  without_clashes(outings(booked, example_history())).map(outing => outing.time.day())
+  outings(booked, example_history()).map(outing => outing.time.day())
 }
 
 test "two activities clash unless there's time to get home from one and out to the other" {
-  expect days_out(book([class_at("a", clock(10)), class_at("b", clock(11, 29))])) == []
+  expect days_out(book([class_at("a", clock(10)), class_at("b", clock(11, 29))]))
+    == days("03-06 03-27")
   expect days_out(book([class_at("a", clock(10)), class_at("b", clock(11, 30))]))
     == days("03-06 03-06 03-27 03-27")
 }
@@ -38,20 +39,35 @@ test "a pick that's no longer in the catalogue is passed over" {
 test "living out of town lengthens each outing, which can make two of them clash" {
   classes = [class_at("a", clock(10)), class_at("b", clock(11, 30))]
   family = Family { ..example_family(), extra_minutes: 1 }
-  planned = outings(book(classes), History { family })
+  history = History { family }
+  picks: Picks = Map.of(classes, it => (copy it.id, day("03-06")))
+  planned = outings(bookings(classes, picks, history), history)
   expect planned[0].trip == span("03-06 09:44", "03-06 11:16")
-  expect without_clashes(planned) == []
+  expect planned.map(outing => outing.id) == ["a", "a"]
 }
 
-test "courses whose compulsory sessions clash aren't counted at all, and others still are" {
-  // The two meet only on 6 March, since the second has just the one session.
-  (course, other) =
-    (Activity { ..class_at("course", clock(10)), compulsory: 1 }, class_at("other", clock(14)))
-  var once = Activity { ..saturday_class(1), id: "once" }
-  planned = outings(book([course, once, other]), example_history())
-  expect counted(planned).map(outing => outing.id) == ["other", "course", "other"]
+fn ids_out(activities: [Activity]) -> List<Text> {
+  outings(book(activities), example_history()).map(outing => outing.id)
+}
 
-  once.compulsory = 1
-  double_booked = outings(book([course, once, other]), example_history())
-  expect counted(double_booked).map(outing => outing.id) == ["other", "other"]
+test "a compulsory session beats a favourite's other sessions, but not its compulsory ones" {
+  // They meet only on 6 March, since the second has just the one session.
+  (course, once) = (class_at("course", clock(10)), Activity { ..saturday_class(1), id: "once" })
+  expect ids_out([course, once]) == ["course", "course"]
+  expect ids_out([course, Activity { ..once, compulsory: 1 }]) == ["once", "course"]
+  expect ids_out([Activity { ..course, compulsory: 1 }, Activity { ..once, compulsory: 1 }])
+    == ["course", "course"]
+}
+
+test "a course that can't have all its compulsory sessions takes no time from any other" {
+  var weekend = Activity { ..saturday_class(2), id: "weekend", compulsory: 2 }
+  weekend.timetable.weekdays = [:saturday, :sunday]
+  var sunday = Activity { ..saturday_class(1), id: "sunday", compulsory: 1 }
+  sunday.timetable.weekdays = [:sunday]
+  activities = [sunday, weekend, Activity { ..saturday_class(1), id: "saturday", compulsory: 1 }]
+  picks: Picks = Map.of(activities, it => (copy it.id, day("03-06") + Int(it.id == "sunday")))
+  booked = bookings(activities, picks, example_history())
+  expect booked.map(booking => booking.shared()) == [1, 0, 1] and total_cost(booked) == 24000
+  expect booked[1].enrolment.sessions.map(it => it.obstacle)
+    == [some(:lost(:left_out)), some(:lost(:gave_way("Saturday class")))]
 }

@@ -1,12 +1,14 @@
 // The family's plan, which is saved in the browser.
 import json
 import storage
+import time { DayNumber }
 import widgets/toasts
 import ../catalogue/catalogue
 import ../rules/calendar { Day, date_of }
 import ../rules/choices { Choices, Lost }
 import ../rules/history { History }
-import ../rules/plan
+import ../rules/plan { Booking }
+import ../rules/roster { Swap }
 import ../wording
 import ./household
 
@@ -14,11 +16,8 @@ live store = storage.slot("plan", Choices(), from_text: read_saved)
 
 pub live picks = @store.value.picks
 
-pub live bookings =
-  plan.bookings(@store.value.in_order(catalogue.activities), @picks, household.history)
-
+pub live bookings = @store.value.bookings(catalogue.activities, household.history)
 pub live outings = plan.outings(@bookings, household.history)
-pub live entries = plan.entries(@outings)
 pub live is_unreadable = @store.is_unreadable
 
 // The history as it's drawn. A change from before any planned course began is drawn as if it had
@@ -26,6 +25,13 @@ pub live is_unreadable = @store.is_unreadable
 pub live history = match @bookings.map(it => it.enrolment.sessions[0].time.start).min() {
   some(first_session) => household.history.since(first_session)
   none => History { family: household.family }
+}
+
+// What the plan would become with this swap.
+pub fn after_swap(usual_out: DayNumber, swap: Swap?) -> List<Booking> {
+  var swapped = copy household.history
+  swapped.swap(usual_out, swap)
+  @store.value.bookings(catalogue.activities, swapped)
 }
 
 pub fn pick(id: Str, name: Str, start: Day) {

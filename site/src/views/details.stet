@@ -20,9 +20,8 @@ import ./timeline { CourseTimeline }
 pub view Details(activity: Activity, start: Day?) {
   live options = ranking.enrolments(activity, household.family, browsing.window)
   live best = ranking.best_of(@options)
-  live chosen = (start else @best?.start else @options.first()?.start).map(
-    day => enrol(activity, household.history, day)
-  )
+  live chosen =
+    (start else @best?.start else @options.first()?.start).map(day => enrolment_from(activity, day))
 
   <dialog.Dialog class="details" aria-label={activity.name} on.close={opened.close()}>
     <header>
@@ -49,6 +48,17 @@ pub view Details(activity: Activity, start: Day?) {
     </section>
     if @chosen is some(enrolment) { <Course activity={activity} enrolment={enrolment}/> }
   </dialog.Dialog>
+}
+
+// The start that's in the plan is shown as it was settled, and any other as it would go by itself.
+fn enrolment_from(activity: Activity, start: Day) -> Enrolment {
+  for booking in planning.bookings {
+    if booking.activity.id == activity.id and booking.enrolment.start == start {
+      return booking.enrolment
+    }
+  }
+
+  enrol(activity, household.history, start)
 }
 
 view LaterStart(activity: Activity) {
@@ -88,8 +98,8 @@ view Course(activity: Activity, enrolment: Enrolment) {
         <h3>"Starting {wording.date(enrolment.start)}"</h3>
         if enrolment.is_possible() { <p class="bill">{wording.bill(enrolment.bill)}</p> }
       </hgroup>
-      if enrolment.is_possible() {
-        <Figures enrolment={enrolment}/>
+      if enrolment.is_possible() { <Figures enrolment={enrolment}/> }
+      if enrol(activity, household.history, enrolment.start).is_possible() {
         <PlanButton activity={activity} start={enrolment.start}/>
       }
     </div>

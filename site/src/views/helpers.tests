@@ -60,6 +60,19 @@ pub fn order(tab: BrowserTab) -> Text {
 // The plan's sessions together, and its cost.
 pub fn totals(tab: BrowserTab) -> List<Text> { tab.texts(css(".totals em")) }
 
+// What a course's card says of its clashes, or of why it isn't counted.
+pub fn notice(tab: BrowserTab, id: Str) -> Text {
+  tab.texts(css(".booking[data-id={id}] :is(.alert, .gives-way)")).join(" ")
+}
+
+// What happens at each session of a planned course, by its details.
+pub fn outcomes(tab: BrowserTab, name: Str) -> List<Text> {
+  tab.click("Dates for {name}")
+  found = tab.texts(css("dialog tbody td:nth-child(3)"))
+  tab.click("Close")
+  found
+}
+
 // The days on which the plan's timeline has them together.
 pub fn days_together(tab: BrowserTab) -> Text {
   label = tab.attribute(css(".booking .timeline"), "aria-label") else panic("it has a label")

@@ -23,7 +23,6 @@ h3 { margin-bottom: 0.4rem; font-size: 1.1rem }
 [data-day="recovering"] { background: var(--resting); color: var(--foreground) }
 [data-day="changed"] { background: linear-gradient(135deg, var(--home) 50%, var(--away) 50%); color: var(--foreground) }
 .day.busy { background: var(--together); color: var(--card) }
-.in-doubt { border: 2px dashed currentColor }
 .holiday { box-shadow: inset 0 -3px var(--holidays) }
 .past { opacity: 0.45 }
 [aria-current="date"] { outline: 2px solid var(--foreground); outline-offset: -1px }

@@ -3,7 +3,7 @@ import icons { Icon }
 import time { YearMonth }
 import ../rules/calendar { Day, Weekday, date_of, days_since_monday }
 import ../rules/days { DayKind }
-import ../rules/plan { Entry }
+import ../rules/plan { Outing }
 import ../rules/terms
 import ../state/planning
 import ../state/today
@@ -33,14 +33,13 @@ view Month(month: YearMonth) {
 
 view DayCell(day: Day) {
   kind = days.kind_at_the_time(planning.history, day)
-  entries = planning.entries.filter(entry => entry.outing.time.day() == day)
-  label = describe(day, kind, entries)
+  outings = planning.outings.filter(outing => outing.time.day() == day)
+  label = describe(day, kind, outings)
 
   <span
     class="day"
     class.holiday={not terms.is_term_time(day)}
-    class.busy={entries.any(entry => entry.doubt is none)}
-    class.in-doubt={entries.any(entry => entry.doubt is not none)}
+    class.busy={not outings.is_empty()}
     class.past={day < today.day}
     role="img"
     aria-label={label}
@@ -51,20 +50,19 @@ view DayCell(day: Day) {
     "{date_of(day).day}"
     <span class="marks">
       if kind is :flies_home | :turnaround { <Icon name={icons.plane_landing}/> }
-      for entry in entries key (entry.outing.id, entry.outing.time.start) {
-        <Icon name={activity_icon.drawing(entry.outing.id)}/>
+      for outing in outings key (outing.id, outing.time.start) {
+        <Icon name={activity_icon.drawing(outing.id)}/>
       }
       if kind is :flies_out | :turnaround { <Icon name={icons.plane_takeoff}/> }
     </span>
   </span>
 }
 
-fn describe(day: Day, kind: DayKind, entries: [Entry]) -> Text {
+fn describe(day: Day, kind: DayKind, outings: [Outing]) -> Text {
   var words = "{wording.date(day)}: {kind.label}"
   if not terms.is_term_time(day) { words += ", school holidays" }
-  for entry in entries {
-    words += ". {entry.outing.name} at {wording.hour(entry.outing.time.start)}"
-    if entry.doubt is not none { words += ", in doubt" }
+  for outing in outings {
+    words += ". {outing.name} at {wording.hour(outing.time.start)}"
   }
 
   words

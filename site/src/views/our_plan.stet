@@ -65,20 +65,12 @@ view StrayPicks() {
 }
 
 view Totals() {
-  counted = plan.counted(planning.outings).size
-  clashing = planning.outings.size - plan.without_clashes(planning.outings).size
-
   <h2 class="totals">
-    <em>{counted.with_noun("session", "sessions")}</em>
+    <em>{plan.total_sessions(planning.bookings).with_noun("session", "sessions")}</em>
     " together, for "
     <em>{wording.dollars(plan.total_cost(planning.bookings))}</em>
     " in all"
   </h2>
-  if clashing > 0 {
-    <p class="clashes alert warning">
-      "Another {clashing} sessions clash with each other, so they aren't counted. A different start may clear that."
-    </p>
-  }
 }
 
 view BookingCard(booking: Booking) {
@@ -92,11 +84,10 @@ view BookingCard(booking: Booking) {
       </hgroup>
       if enrolment.is_possible() { <Figures enrolment={enrolment}/> }
     </header>
-    if wording.why_impossible(enrolment) is some(words) { <p class="alert danger">{words}</p> }
-    if plan.compulsory_clash(activity.id, planning.outings) is some(other) {
-      <p class="alert danger">
-        "This and {other.name} have compulsory sessions that clash on {wording.date(other.time.day())}, so neither course is counted. Remove one, or change its start."
-      </p>
+    if wording.why_impossible(enrolment) is some(words) {
+      <p class="alert danger">{words}</p>
+    } else if wording.giving_way(enrolment) is some(words) {
+      <p class="gives-way muted">{words}</p>
     }
     <CourseTimeline enrolment={enrolment}/>
     <div class="row">

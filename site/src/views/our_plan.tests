@@ -1,6 +1,6 @@
 import test_tabs { BrowserTab, css, open_tab, wait }
 import ../rules/helpers as rules { day }
-import ./helpers { enter, plan, totals, unfold }
+import ./helpers { enter, plan, plan_from, totals, unfold }
 
 with test_tabs
 
@@ -50,37 +50,6 @@ test "adding twice adds once, and another start moves it" {
   expect tab.texts(css(".booking hgroup p")) == ["From Sat 8 May · The Old Butter Factory"]
   tab.click("Dates for Pottery for Two")
   expect tab.is_visible("Starting Sat 8 May") and tab.is_visible("In our plan")
-}
-
-test "sessions that clash are named and not counted" {
-  tab = open_tab("/")
-  plan(tab, "Climbing Buddies")
-  plan(tab, "Stargazing Nights")
-  tab.click("Our plan")
-
-  // Both are on the Friday nights of 5 March, 26 March and 16 April, which leaves 7 May's climb.
-  expect totals(tab)[0] == "1 session" and tab.has_text(css(".clashes"), "Another 6 sessions")
-  expect agenda(tab, 4)[..2]
-    == ["Compulsory. Clashes with Stargazing Nights", "Clashes with Climbing Buddies"]
-}
-
-test "two courses with compulsory sessions at once aren't counted, until one of them moves" {
-  tab = open_tab("/")
-  plan(tab, "Pottery for Two")
-  plan(tab, "Fossil Dig")
-  tab.click("Our plan")
-  expect totals(tab) == ["0 sessions", "$288"]
-    and tab.has_text(css(".clashes"), "Another 2 sessions")
-  expect tab.texts(css(".booking .alert")).map(words => words.cut(',').0) == [
-    "This and Fossil Dig have compulsory sessions that clash on Sat 27 Mar",
-    "This and Pottery for Two have compulsory sessions that clash on Sat 27 Mar",
-  ]
-
-  tab.click("Dates for Pottery for Two")
-  tab.click("Sat 8 May: 5 together")
-  tab.click("Move our plan to this start")
-  tab.click("Close")
-  expect totals(tab) == ["6 sessions", "$288"] and tab.count(css(".booking .alert")) == 0
 }
 
 test "a change of roster that costs a compulsory session takes the course out of the totals" {
@@ -176,41 +145,25 @@ test "a swap takes the outings that it covers out of the plan and the calendar f
     == ["DTSTART:20270305T193000", "DTSTART:20270416T193000"]
 }
 
-test "a long plan runs to a second page, and every outing is downloaded, clash or not" {
+test "a long plan runs to a second page, and every outing is downloaded" {
   tab = open_tab("/")
-  for name in [
-    "Community Garden Plot", "Side-by-Side Swimming", "Robot Workshop", "Pottery for Two",
-    "Foreshore Fun Run", "Climbing Buddies",
+  for (name, start) in [
+    ("Community Garden Plot", "6 Mar"), ("Side-by-Side Swimming", "11 Mar"),
+    ("Robot Workshop", "6 May"), ("Pottery for Two", "27 Mar"), ("Foreshore Fun Run", "7 Mar"),
+    ("Climbing Buddies", "5 Mar"), ("Moonlight Movies", "1 May"),
   ] {
-    plan(tab, name)
+    plan_from(tab, name, start)
   }
 
-  // Their cards have 8, 7, 5, 5, 4 and 4 sessions together.
-  tab.click("Our plan")
-  expect agenda(tab, 1).size == 25 and tab.count(css(".clashes")) == 1
+  // Their cards have 8, 7, 5, 5, 4, 4 and 2 sessions together, before the clashes are settled.
+  expect tab.texts(css(".booking .shared")).map(it => it.cut(' ').0)
+    == ["7", "3", "4", "3", "4", "4", "2"]
+  expect agenda(tab, 1).size == 25
   tab.click(css(".agenda button", text: "2"))
-  expect agenda(tab, 1).size == 8
+  expect agenda(tab, 1).size == 2
   tab.click("Download for your calendar")
   ids = tab.downloads()[0].text().lines().filter(line => line.starts_with("UID"))
-  expect ids.size == 33 and Set.of(ids).size == 33
-}
-
-test "outings that aren't counted say why, in the agenda and in the calendar file" {
-  tab = open_tab("/")
-  plan(tab, "Pottery for Two")
-  plan(tab, "Fossil Dig")
-  tab.click("Our plan")
-  tab.click("Download for your calendar")
-  lines = tab.downloads()[0].text().replace("\r\n ", "").lines()
-  expect lines.filter(line => line.starts_with("DESCRIPTION"))[..3] == [
-    "DESCRIPTION:Leave home at 7:40am. Clashes with Pottery for Two.",
-    "DESCRIPTION:Leave home at 9:45am. Clashes with Fossil Dig.",
-    "DESCRIPTION:Leave home at 9:45am. Its compulsory session clashes with Fossil Dig.",
-  ]
-
-  expect lines.filter(line => line.starts_with("SUMMARY"))[2..4]
-    == ["SUMMARY:In doubt: Pottery for Two", "SUMMARY:In doubt: Pottery for Two (makeup)"]
-  expect agenda(tab, 4)[3] == "Makeup. Its compulsory session clashes with Fossil Dig"
+  expect ids.size == 27 and Set.of(ids).size == 27
 }
 
 test "a saved plan that can't be read says so, and a new one can be made" {

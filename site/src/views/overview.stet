@@ -24,7 +24,7 @@ pub view Overview() {
       history={planning.history}
       label="The roster for the next {browsing.horizon.label}"
     >
-      <OutingDots scale={scale} entries={planning.entries}/>
+      <OutingDots scale={scale} outings={planning.outings}/>
     </Timeline>
     <Legend/>
   </section>

@@ -3,7 +3,6 @@ import time
 import widgets/dialog
 import ../catalogue/catalogue
 import ../rules/calendar { date_of }
-import ../rules/enrolment { enrol }
 import ../rules/history { History }
 import ../rules/plan { Booking }
 import ../rules/ranking
@@ -82,6 +81,7 @@ fn swapped(take history: History, turn: Turn, swap: Swap?) -> History {
 
 view Preview(turn: Turn, swap: Swap?) {
   live after = swapped(planning.history, turn, swap)
+  live bookings = planning.after_swap(turn.usual.out, swap)
   live directory = ranking.directory(catalogue.activities, @after.family, browsing.window)
   live changes = swaps.changes(catalogue.activities, browsing.directory, @directory)
 
@@ -96,8 +96,8 @@ view Preview(turn: Turn, swap: Swap?) {
     <span>"After"</span>
     <Timeline scale={scale} history={@after} label="The roster after the swap"/>
   </div>
-  <PlanEffects after={@after}/>
-  <PlanTotal after={@after}/>
+  <PlanEffects after={@bookings}/>
+  <PlanTotal after={@bookings} history={@after}/>
   <section class="effects">
     <h3>"Sessions together, from each best start"</h3>
     if @changes.is_empty() { <p class="muted">"No activity gains or loses any."</p> }
@@ -115,15 +115,16 @@ view Preview(turn: Turn, swap: Swap?) {
 }
 
 // A planned activity keeps its start date, so a swap can cost it more than the directory shows.
-view PlanEffects(after: History) {
-  for booking in planning.bookings key booking.activity.id {
-    enrolment = enrol(booking.activity, after, booking.enrolment.start)
-    (was, will_be) = (booking.shared(), Booking { ..booking, enrolment }.shared())
+view PlanEffects(after: [Booking]) {
+  for booking in after key booking.activity.id {
+    before =
+      planning.bookings.first_where(it => it.activity.id == booking.activity.id) else continue
+    (was, will_be) = (before.shared(), booking.shared())
     if was == will_be { continue }
 
     <p class="plan-effect alert" class.success={will_be > was} class.danger={will_be < was}>
       "In your plan, {booking.activity.name} "
-      if enrolment.misses_compulsory() {
+      if booking.enrolment.misses_compulsory() {
         "would miss a compulsory session."
       } else {
         "would go from {was.with_noun("session", "sessions")} together to {will_be}."
@@ -132,22 +133,23 @@ view PlanEffects(after: History) {
   }
 }
 
-// A swap can move a makeup or cause a clash, and leave each activity's own count as it was.
-view PlanTotal(after: History) {
-  outings = plan.outings(plan.bookings(catalogue.activities, planning.picks, after), after)
+// A swap can move a makeup, and leave each activity's own count as it was.
+view PlanTotal(after: [Booking], history: History) {
+  if plan.outings(after, history) == planning.outings { return }
 
-  if outings == planning.outings { return }
+  (was, will_be) = (plan.total_sessions(planning.bookings), plan.total_sessions(after))
 
-  (was, will_be) = (plan.counted(planning.outings).size, plan.counted(outings).size)
-
-  <p class="plan-total alert" class.success={will_be > was} class.danger={will_be < was}>
-    "In all, your plan would "
-    if was == will_be {
-      "still have {was.with_noun("session", "sessions")} together, but its outings would change."
-    } else {
-      "go from {was.with_noun("session", "sessions")} together to {will_be}."
-    }
-    if will_be < outings.size { " Clashes would leave out {outings.size - will_be} others." }
+  <p class="alert" class.success={will_be > was} class.danger={will_be < was}>
+    <span class="plan-total">
+      "In all, your plan would "
+      if was == will_be {
+        "still have {was.with_noun("session", "sessions")} together, but its outings would change."
+      } else {
+        "go from {was.with_noun("session", "sessions")} together to {will_be}."
+      }
+    </span>
+    " "
+    <span class="plan-cost">"It would cost {wording.dollars(plan.total_cost(after))}."</span>
   </p>
 }
 

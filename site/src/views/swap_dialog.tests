@@ -1,6 +1,6 @@
 import test_tabs { BrowserTab, css, open_tab }
 import ../rules/helpers as rules { day }
-import ./helpers { Choice, enter, figures, is_listed, open_with_plan, picks_of, plan }
+import ./helpers { Choice, enter, figures, is_listed, open_with_plan, picks_of, plan, totals }
 
 with test_tabs
 
@@ -193,7 +193,7 @@ test "the preview says when a swap would give back a compulsory session" {
     == ["In your plan, Pottery for Two would go from 0 sessions together to 5."]
 }
 
-test "the preview warns when a swap would put a makeup on top of another planned activity" {
+test "the preview allows for another planned activity, which a makeup has to go round" {
   tab = open_tab("/")
   plan(tab, "Fossil Dig")
   tab.click("Side-by-Side Swimming")
@@ -203,10 +203,11 @@ test "the preview warns when a swap would put a makeup on top of another planned
   tab.click("Calendar and swaps")
   tab.click("Swap Tue 9 Mar – Tue 23 Mar")
 
-  // The swim on the 25th would be made up on the 27th, while they're at the dig.
+  // The swim on the 25th could only be made up on the 27th, while they're at the dig.
   tab.type("Fly home", "2027-03-24")
   expect tab.texts(css(".plan-effect, .plan-total")) == [
-    "In all, your plan would go from 7 sessions together to 5. Clashes would leave out 2 others.",
+    "In your plan, Side-by-Side Swimming would go from 6 sessions together to 5.",
+    "In all, your plan would go from 7 sessions together to 6.",
   ]
 }
 
@@ -234,13 +235,15 @@ test "the preview speaks up just when saving would change the plan, and has its 
   tab.click("Swap {usual_stints[turn + 1]}")
   tab.type("Fly out", "{date_of(usual_out - days_early)}")
   tab.type("Fly home", "{date_of(usual_out + 14 + days_late)}")
-  said = tab.texts(css(".plan-effect, .plan-total"))
+  (said, cost) = (tab.texts(css(".plan-effect, .plan-total")), tab.texts(css(".plan-cost")))
   tab.click("Save swap")
 
   (now, agenda) = read_plan(tab)
   expect said.is_empty() == (agenda == old_agenda)
   count = if was == now { "still have {was}" } else { "from {was} together to {now.cut(' ').0}." }
-  if said.last() is some(last_word) { expect last_word.contains(count) }
+  if said.last() is some(last_word) {
+    expect last_word.contains(count) and cost == ["It would cost {totals(tab)[1]}."]
+  }
 }
 
 test "a stint that should have ended yesterday, in last month, can be made longer" {

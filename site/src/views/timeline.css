@@ -30,7 +30,6 @@
 .timeline .dot { position: absolute; top: calc(var(--height) / 2); translate: -50% -50% }
 [data-mark="together"], [data-mark="makeup"] { z-index: 1; background: var(--together); box-shadow: 0 0 0 1.5px var(--card) }
 .dot[data-mark="makeup"] { --size: 0.75rem; border-radius: 2px; rotate: 45deg }
-.dot[data-mark="in_doubt"] { border: 2px dashed var(--together) }
 .dot[data-mark="missed"] { --size: 0.65rem; border: 1.5px solid var(--away-ink) }
 
 .legend {

@@ -2,7 +2,7 @@
 import ../rules/calendar { Span, midnight }
 import ../rules/enrolment { Enrolment }
 import ../rules/history { History, Period }
-import ../rules/plan { Entry }
+import ../rules/plan { Outing }
 import ../scale { Scale }
 import ../state/planning
 import ../wording
@@ -17,7 +17,6 @@ table Band | label: Str {
 table Mark | label: Str {
   together | "Together"
   makeup   | "Makeup"
-  in_doubt | "In doubt"
   missed   | "Missed"
 }
 
@@ -92,17 +91,15 @@ view Stretch(scale: Scale, span: Span, band: Band) {
 }
 
 // The outings that fall on the scale.
-pub view OutingDots(scale: Scale, entries: [Entry]) {
-  for entry in entries key (entry.outing.id, entry.outing.time.start) {
-    outing = entry.outing
+pub view OutingDots(scale: Scale, outings: [Outing]) {
+  for outing in outings key (outing.id, outing.time.start) {
     if not outing.time.overlaps(scale.span()) { continue }
-    <Dot scale={scale} time={outing.time} mark={mark_for(entry)} name={outing.name}/>
+    <Dot scale={scale} time={outing.time} mark={mark_for(outing)} name={outing.name}/>
   }
 }
 
-fn mark_for(entry: Entry) -> Mark {
-  if entry.doubt is not none { return :in_doubt }
-  if entry.outing.is_makeup { :makeup } else { :together }
+fn mark_for(outing: Outing) -> Mark {
+  if outing.is_makeup { :makeup } else { :together }
 }
 
 view Dot(scale: Scale, time: Span, mark: Mark, name: Str? = none) {
