@@ -3,7 +3,9 @@
 import json { Json }
 import time { DayNumber }
 import ./activity { Activity }
+import ./calendar { Minute }
 import ./history { History }
+import ./past { Past }
 import ./plan { Booking, Picks }
 
 // Each choice has a number, so that Undo can tell it from a later choice of the same start. One
@@ -14,6 +16,7 @@ pub type Choices {
   made: Size = 0,
   // The favourite has the lowest. A removal leaves a gap, which is where Undo puts the course back.
   places: Map<Text, Size> = Map(),
+  pasts: List<Past> = [],
 }
   claim every method { old @made <= @made }
 
@@ -81,7 +84,13 @@ pub fn Choices.in_order(self, activities: [Activity]) -> List<Activity> {
 }
 
 pub fn Choices.bookings(self, activities: [Activity], history: History) -> List<Booking> {
-  plan.bookings(@in_order(activities), @picks, history)
+  plan.bookings(@in_order(activities), @picks, history, pasts: @pasts)
+}
+
+// This comes before any change to the plan or to the details, and is given the details as they
+// were.
+pub fn Choices.note_past(edit self, activities: [Activity], history: History, now: Minute) {
+  @pasts = past.noted(@pasts, @bookings(activities, history), now)
 }
 
 // Puts these courses in this order, in the places that they have between them.

@@ -5,6 +5,7 @@ import ./calendar { Span, takes_any_of }
 import ./enrolment { Enrolment, Losses, Session, enrol, is_true_course }
 import ./family { can_both_go }
 import ./history { History }
+import ./past { Past, past_of }
 import ./roster { is_home }
 import ./school { is_out_of_school }
 import ./settling { settle }
@@ -32,7 +33,12 @@ spec fn is_bookable(activity: Activity, picks: Picks) -> Bool {
 
 // The settled plan, in the order of the activities, which is favourite first. A course that can't
 // be done or is left out is still here, so that they can be told.
-pub fn bookings(activities: [Activity], picks: Picks, history: History) -> List<Booking> {
+pub fn bookings(
+  activities: [Activity],
+  picks: Picks,
+  history: History,
+  pasts: [Past] = [],
+) -> List<Booking> {
   claim result.map(it => it.activity) == activities.filter(it => is_bookable(it, picks))
   claim every booking in result {
     picks.get(booking.activity.id) == booking.enrolment.start
@@ -44,10 +50,15 @@ pub fn bookings(activities: [Activity], picks: Picks, history: History) -> List<
   for activity in activities {
     start = picks.get(activity.id) else continue
     if not activity.timetable.starts_on(start) { continue }
-    found.push(Booking { activity, enrolment: enrol(activity, history, start) })
+    losses = past_of(pasts, activity.id, start).losses
+    found.push(Booking {
+      activity,
+      enrolment: enrol(activity, history, start, losses: losses),
+      losses,
+    })
   }
 
-  settle(found, history)
+  settle(found, history, pasts)
 }
 
 // The start that was picked for it, if a change of timetable has taken that away.

@@ -2,6 +2,7 @@
 import ./calendar { Span }
 import ./enrolment { enrol }
 import ./history { History }
+import ./past { Past }
 import ./plan { Booking, Outing }
 
 // Each round goes through the courses in order of preference. The last is for the courses whose
@@ -9,14 +10,22 @@ import ./plan { Booking, Outing }
 type Round = compulsory | ordinary | makeups | left_over
 
 // The bookings are given favourite first, and stay in that order.
-pub fn settle(take bookings: List<Booking>, history: History) -> List<Booking> {
+pub fn settle(take bookings: List<Booking>, history: History, pasts: [Past]) -> List<Booking> {
   var held = List<Outing>()
+
+  // An outing that has started keeps its time, even if its course is no longer counted.
+  for past in pasts {
+    at = bookings.find_where(it => past.is_of(it.activity.id, it.enrolment.start)) else continue
+    give_way(edit bookings[at], held, history)
+    held.append(bookings[at].outings(history).filter(outing => past.kept.has(outing.time.start)))
+  }
+
   for round in Round.all {
     for edit booking in bookings {
       if not takes_part(booking, round) { continue }
       give_way(edit booking, held, history)
       if round == :compulsory and booking.enrolment.misses_compulsory() {
-        leave_out(edit booking, history)
+        leave_out(edit booking, held, history)
       } else {
         held.append(booking.outings(history).filter(outing => is_handed_out(outing, round)))
       }
@@ -55,9 +64,12 @@ fn give_way(edit booking: Booking, held: [Outing], history: History) {
   if booking.losses.size > had_lost { enrol_again(edit booking, history) }
 }
 
-fn leave_out(edit booking: Booking, history: History) {
+// The course loses everything but the outings that it has already had.
+fn leave_out(edit booking: Booking, held: [Outing], history: History) {
+  had = held.filter(it => it.id == booking.activity.id).map(it => it.time.start)
   for time in booking.enrolment.times(booking.activity) {
-    if not booking.losses.has(time.start) { booking.losses[time.start] = :left_out }
+    if had.has(time.start) or booking.losses.has(time.start) { continue }
+    booking.losses[time.start] = :left_out
   }
 
   enrol_again(edit booking, history)

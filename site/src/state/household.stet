@@ -9,6 +9,7 @@ import ../rules/history { Earlier, History }
 import ../rules/roster { Flights, Pattern, Roster, Swap }
 import ../rules/school { Hours, School }
 import ../rules/swaps
+import ./planning
 import ./today
 
 pub data Names { worker: Text = "Dad", child: Text = "Mia" }
@@ -31,6 +32,7 @@ pub live is_unreadable = @store.is_unreadable
 // them.
 pub fn change(make_change: pure fn(edit Family)) {
   now = today.now()
+  planning.note_past(now)
   revise(it => {
     var changed = copy it.family
     make_change(edit changed)
@@ -38,7 +40,10 @@ pub fn change(make_change: pure fn(edit Family)) {
   })
 }
 
-pub fn swap(usual_out: time.DayNumber, swap: Swap?) { revise(it => it.swap(usual_out, swap)) }
+pub fn swap(usual_out: time.DayNumber, swap: Swap?) {
+  planning.note_past(today.now())
+  revise(it => it.swap(usual_out, swap))
+}
 
 pub fn forget_swap(usual_out: time.DayNumber) { revise(it => it.forget(usual_out)) }
 

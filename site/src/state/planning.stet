@@ -4,13 +4,14 @@ import storage
 import time { DayNumber }
 import widgets/toasts
 import ../catalogue/catalogue
-import ../rules/calendar { Day, date_of }
+import ../rules/calendar { Day, Minute, date_of }
 import ../rules/choices { Choices, Lost }
 import ../rules/history { History }
 import ../rules/plan { Booking }
 import ../rules/roster { Swap }
 import ../wording
 import ./household
+import ./today
 
 live store = storage.slot("plan", Choices(), from_text: read_saved)
 
@@ -31,27 +32,51 @@ pub live history = match @bookings.map(it => it.enrolment.sessions[0].time.start
 pub fn after_swap(usual_out: DayNumber, swap: Swap?) -> List<Booking> {
   var swapped = copy household.history
   swapped.swap(usual_out, swap)
-  @store.value.bookings(catalogue.activities, swapped)
+  as_of_now().bookings(catalogue.activities, swapped)
+}
+
+// The choices as a change that's made now would find them.
+fn as_of_now() -> Choices {
+  var choices = copy @store.value
+  choices.note_past(catalogue.activities, household.history, today.minute)
+  choices
+}
+
+// The family's details are about to change. A plan that couldn't be read isn't saved over.
+pub fn note_past(now: Minute) {
+  if not @bookings.is_empty() {
+    revise(now, _ => {})
+  }
+}
+
+fn revise<R: Owned>(now: Minute, make_change: pure fn(edit Choices) -> R) -> R {
+  details = household.history
+  @store.change(saved => {
+    saved.note_past(catalogue.activities, details, now)
+    make_change(edit saved)
+  })
 }
 
 pub fn pick(id: Str, name: Str, start: Day) {
-  lost = @store.change(saved => saved.pick(id, start)) else return
+  lost = revise(today.now(), saved => saved.pick(id, start)) else return
   offer_undo("Moved {name} to start on {wording.date(start)}.", lost)
 }
 
 pub fn remove(id: Str, name: Str) {
-  lost = @store.change(saved => saved.remove(id)) else return
+  lost = revise(today.now(), saved => saved.remove(id)) else return
   offer_undo("Removed {name} from the plan.", lost)
 }
 
 pub fn put_above(id: Str, below: Text?) {
-  @store.change(saved => saved.put_above(catalogue.activities, id, below))
+  revise(today.now(), saved => saved.put_above(catalogue.activities, id, below))
 }
 
 action offer_undo(notice: Text, lost: Lost) {
   overlap if running
 
-  if await toasts.show_with_button(notice, "Undo") { @store.change(saved => saved.restore(lost)) }
+  if await toasts.show_with_button(notice, "Undo") {
+    revise(today.now(), saved => saved.restore(lost))
+  }
 }
 
 fn read_saved(text: Str) -> Choices? {

@@ -1,13 +1,15 @@
-// The date and time where the family is. The date keeps up if the page is left open overnight.
+// The date and time where the family is. Both keep up while the page is open.
 import locale
 import ../rules/calendar { Day, Minute, day_of }
 
-pub var day: Day = day_of(now())
+pub var minute: Minute = now()
+pub live day: Day = day_of(@minute)
 
+// It wakes as each minute begins, so that a preview knows just which sessions have started.
 task keep_up {
   loop {
-    await sleep(1m)
-    @day = day_of(now())
+    await sleep(1m - Duration.from_ms(Clock.now().ms().floor_mod(60_000)))
+    @minute = now()
   }
 }
 

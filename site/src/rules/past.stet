@@ -1,0 +1,43 @@
+// How the plan stood for the sessions and makeups that have started. It's noted before each change,
+// so that the change settles only what's still to come.
+import time { DayNumber }
+import ./calendar { Minute }
+import ./enrolment { Losses }
+import ./plan { Booking }
+
+// `kept` has the minute at which each of the course's outings started. What the roster or school
+// took isn't here, since the history of the details has that, and a late swap may change it.
+pub data Past { id: Text, start: DayNumber, kept: Set<Minute> = Set(), losses: Losses = Map() }
+
+pub fn Past.is_of(self, id: Str, start: Int) -> Bool { @id == id and @start == start }
+
+pub fn past_of(pasts: [Past], id: Str, start: DayNumber) -> Past {
+  pasts.first_where(it => it.is_of(id, start)) else Past { id, start }
+}
+
+// A course that has left the plan keeps its past for Undo, but goes after those that stayed.
+pub fn noted(pasts: [Past], bookings: [Booking], now: Minute) -> List<Past> {
+  stayed = bookings.map(booking => updated(pasts, booking))
+  left = pasts.filter(past => not stayed.any(it => it.is_of(past.id, past.start)))
+  started = (stayed + left).map(past => past.up_to(now))
+  started.filter(past => past.kept.size > 0 or past.losses.size > 0)
+}
+
+// An outing that a late swap has taken is still noted as kept, for when the swap is put back.
+fn updated(pasts: [Past], booking: Booking) -> Past {
+  var past = past_of(pasts, booking.activity.id, booking.enrolment.start)
+  for session in booking.enrolment.sessions {
+    if session.is_shared() { past.kept.add((session.makeup else session.time).start) }
+  }
+
+  Past { ..past, losses: booking.losses }
+}
+
+// A session that starts in this very minute has started.
+fn Past.up_to(self, now: Minute) -> Past {
+  Past {
+    ..self,
+    kept: @kept.filter(minute => minute <= now),
+    losses: @losses.filter((minute, _) => minute <= now),
+  }
+}
