@@ -115,7 +115,7 @@ fn rival(session: Session) -> Text? {
   if session.obstacle is some(:lost(:gave_way(name))) { name } else { none }
 }
 
-fn rivals(sessions: [Session]) -> Text {
+pub fn rivals(sessions: [Session]) -> Text {
   var names = List<Text>()
   for session in sessions {
     if rival(session) is some(name) and not names.has(name) { names.push(name) }

@@ -2,7 +2,7 @@
 import ../rules/activity { Activity }
 import ../rules/calendar { Day }
 
-// Until a start is chosen, the details follow the best one.
+// Until a start is chosen, the details follow the best one, or the best with the plan.
 pub data Opened { activity: Activity, start: Day? }
 
 pub var current: Opened? = none

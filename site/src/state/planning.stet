@@ -6,6 +6,7 @@ import widgets/toasts
 import ../catalogue/catalogue
 import ../rules/calendar { Day, Minute, date_of }
 import ../rules/choices { Choices, Lost }
+import ../rules/forecast { Forecast }
 import ../rules/history { History }
 import ../rules/plan { Booking }
 import ../rules/roster { Swap }
@@ -26,6 +27,14 @@ pub live is_unreadable = @store.is_unreadable
 pub live history = match @bookings.map(it => it.enrolment.sessions[0].time.start).min() {
   some(first_session) => household.history.since(first_session)
   none => History { family: household.family }
+}
+
+// What the plan would become with the activity from each of these starts.
+pub fn forecasts(id: Str, starts: [Day]) -> List<Forecast> {
+  choices = as_of_now()
+  starts.map(
+    start => forecast.forecast(choices, catalogue.activities, household.history, id, start)
+  )
 }
 
 // What the plan would become with this swap.

@@ -4,6 +4,7 @@ import widgets/dialog
 import ../rules/activity { Activity }
 import ../rules/calendar { Day }
 import ../rules/enrolment { Enrolment, enrol }
+import ../rules/forecast
 import ../rules/ranking
 import ../rules/setbacks
 import ../state/browsing
@@ -13,6 +14,7 @@ import ../state/planning
 import ../wording
 import ./activity_icon { ActivityIcon }
 import ./match_card { Figures }
+import ./plan_preview { PlanPreview }
 import ./session_table { SessionTable }
 import ./start_chart { StartChart }
 import ./timeline { CourseTimeline }
@@ -20,8 +22,17 @@ import ./timeline { CourseTimeline }
 pub view Details(activity: Activity, start: Day?) {
   live options = ranking.enrolments(activity, household.family, browsing.window)
   live best = ranking.best_of(@options)
-  live chosen =
-    (start else @best?.start else @options.first()?.start).map(day => enrolment_from(activity, day))
+  live forecasts = if planning.bookings.any(it => it.activity.id != activity.id) {
+    planning.forecasts(activity.id, @options.map(option => option.start))
+  } else {
+    []
+  }
+
+  live best_with_plan = forecast.best_with_plan(@forecasts)
+  live suggested: Day? = if planning.picks.has(activity.id) { none } else { @best_with_plan }
+  live chosen = (start else @suggested else @best?.start else @options.first()?.start).map(
+    day => enrolment_from(activity, day)
+  )
 
   <dialog.Dialog class="details" aria-label={activity.name} on.close={opened.close()}>
     <header>
@@ -40,6 +51,8 @@ pub view Details(activity: Activity, start: Day?) {
         <StartChart
           options={@options}
           best={@best?.start}
+          forecasts={@forecasts}
+          best_with_plan={@best_with_plan}
           chosen={@chosen?.start}
           on.choose={opened.open(activity, value)}
         />
@@ -92,6 +105,9 @@ view Terms(activity: Activity) {
 }
 
 view Course(activity: Activity, enrolment: Enrolment) {
+  live alone = enrol(activity, household.history, enrolment.start)
+  live forecast = planning.forecasts(activity.id, [enrolment.start])[0]
+
   <section class="course">
     <div class="course-heading">
       <hgroup>
@@ -99,10 +115,13 @@ view Course(activity: Activity, enrolment: Enrolment) {
         if enrolment.is_possible() { <p class="bill">{wording.bill(enrolment.bill)}</p> }
       </hgroup>
       if enrolment.is_possible() { <Figures enrolment={enrolment}/> }
-      if enrol(activity, household.history, enrolment.start).is_possible() {
+      if @alone.is_possible() {
         <PlanButton activity={activity} start={enrolment.start}/>
       }
     </div>
+    if @alone.is_possible() and planning.picks.get(activity.id) != enrolment.start {
+      <PlanPreview activity={activity} alone={@alone} forecast={@forecast}/>
+    }
     if wording.why_impossible(enrolment) is some(words) { <p class="alert danger">{words}</p> }
     <CourseTimeline enrolment={enrolment}/>
     <SessionTable activity={activity} enrolment={enrolment}/>
@@ -117,7 +136,11 @@ view PlanButton(activity: Activity, start: Day) {
     class="plan"
     class.primary={planned != start}
     aria-disabled={planned == start}
-    on.click={planning.pick(activity.id, activity.name, start)}
+    on.click={
+      // The details stay on this start, though a planned activity would open on another.
+      opened.open(activity, start)
+      planning.pick(activity.id, activity.name, start)
+    }
   >
     if planned == start {
       <Icon name={icons.check}/>"In our plan"

@@ -26,7 +26,7 @@ pub fn enter(tab: BrowserTab, label: Str, text: Str) {
 // Opens a part of the family's form.
 pub fn unfold(tab: BrowserTab, title: Str) { tab.click(css("summary strong", text: title)) }
 
-// Adds an activity to the plan, from its best start.
+// Adds an activity to the plan, from the start that its details open on.
 pub fn plan(tab: BrowserTab, name: Str) {
   tab.click(name)
   tab.click("Add to our plan")

@@ -1,6 +1,8 @@
 import test_tabs { BrowserTab, css, open_tab }
 import ../rules/helpers as rules { day }
-import ./helpers { Choice, enter, figures, is_listed, open_with_plan, picks_of, plan, totals }
+import ./helpers {
+  Choice, enter, figures, is_listed, open_with_plan, picks_of, plan, plan_from, totals,
+}
 
 with test_tabs
 
@@ -196,10 +198,7 @@ test "the preview says when a swap would give back a compulsory session" {
 test "the preview allows for another planned activity, which a makeup has to go round" {
   tab = open_tab("/")
   plan(tab, "Fossil Dig")
-  tab.click("Side-by-Side Swimming")
-  tab.click("Thu 25 Mar: 6 together")
-  tab.click("Add to our plan")
-  tab.click("Close")
+  plan_from(tab, "Side-by-Side Swimming", "25 Mar")
   tab.click("Calendar and swaps")
   tab.click("Swap Tue 9 Mar – Tue 23 Mar")
 
