@@ -183,6 +183,18 @@ pub fn clash(id: Str, trip: Span, outings: [Outing]) -> read Outing? {
   outings.first_where(other => other.trip.overlaps(trip) and other.id != id)
 }
 
+// The names of the other activities whose outings clash with any of these, each once.
+pub fn clashes_with(wanted: [Outing], planned: [Outing]) -> List<Text> {
+  var names = List<Text>()
+  for other in planned {
+    if clash(other.id, other.trip, wanted) is not none and not names.has(other.name) {
+      names.push(other.name)
+    }
+  }
+
+  names
+}
+
 pub fn total_sessions(bookings: [Booking]) -> Int { bookings.sum(booking => booking.shared()) }
 
 pub fn total_cost(bookings: [Booking]) -> Int {

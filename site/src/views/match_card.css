@@ -13,6 +13,7 @@ hgroup { flex: 1; min-width: 0 }
 h3 { font-size: 1.25rem; line-height: 1.2 }
 hgroup p { margin: 0.1rem 0 0; color: var(--muted-foreground) }
 .best-start { margin-right: 0.4rem }
+.clash { height: auto; white-space: normal }
 .more { display: flex; align-items: center; margin-left: auto; color: var(--primary-text) }
 
 .figures { display: flex; gap: 1.25rem; margin: 0; text-align: right }

@@ -1,7 +1,10 @@
 // One activity in the ranked list.
 import icons { Icon }
 import ../rules/enrolment { Enrolment }
+import ../rules/history { History }
+import ../rules/plan { Booking }
 import ../rules/ranking { Match }
+import ../state/household
 import ../state/opened
 import ../state/planning
 import ../wording
@@ -9,6 +12,12 @@ import ./activity_icon { ActivityIcon }
 import ./timeline { CourseTimeline }
 
 pub view MatchCard(rank: Int, found: Match) {
+  live wanted = Booking { activity: found.activity, enrolment: found.best }.outings(History {
+    family: household.family,
+  })
+
+  live clashes = plan.clashes_with(@wanted, planning.outings)
+
   (activity, best) = (found.activity, found.best)
 
   <li class="match panel opens" data-id={activity.id} on.click={opened.open(activity)}>
@@ -26,6 +35,9 @@ pub view MatchCard(rank: Int, found: Match) {
       <p class="best-start">"Best start " <strong>{wording.date(best.start)}</strong></p>
       if planning.picks.get(activity.id) is some(start) {
         <span class="badge primary">"In our plan from {wording.day_and_month(start)}"</span>
+      }
+      if not @clashes.is_empty() {
+        <span class="clash badge warning">"Clashes with {wording.listed(@clashes)}"</span>
       }
       if wording.compulsory(activity) is some(words) { <span class="badge">{words}</span> }
       if best.makeups() > 0 {

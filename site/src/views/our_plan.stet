@@ -115,20 +115,22 @@ view PlaceButtons(id: Str, name: Str) {
   ids = planning.bookings.map(it => copy it.activity.id)
   place = ids.find(id) else return
 
-  <button
-    class="small ghost end"
-    aria-label="Put {name} up"
-    aria-disabled={place == 0}
-    on.click={if place > 0 { planning.put_above(id, ids[place - 1]) }}
-  >
-    <Icon name={icons.arrow_up}/>"Up"
-  </button>
-  <button
-    class="small ghost"
-    aria-label="Put {name} down"
-    aria-disabled={place == ids.size - 1}
-    on.click={planning.put_above(id, ids.get(place + 2))}
-  >
-    <Icon name={icons.arrow_down}/>"Down"
-  </button>
+  <div class="row end">
+    <button
+      class="small ghost"
+      aria-label="Put {name} up"
+      aria-disabled={place == 0}
+      on.click={if place > 0 { planning.put_above(id, ids[place - 1]) }}
+    >
+      <Icon name={icons.arrow_up}/>"Up"
+    </button>
+    <button
+      class="small ghost"
+      aria-label="Put {name} down"
+      aria-disabled={place == ids.size - 1}
+      on.click={planning.put_above(id, ids.get(place + 2))}
+    >
+      <Icon name={icons.arrow_down}/>"Down"
+    </button>
+  </div>
 }

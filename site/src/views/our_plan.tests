@@ -155,7 +155,7 @@ test "a long plan runs to a second page, and every outing is downloaded" {
     plan_from(tab, name, start)
   }
 
-  // Their cards have 8, 7, 5, 5, 4, 4 and 2 sessions together, before the clashes are settled.
+  // The first four clash on Thursday afternoons and Saturday mornings.
   expect tab.texts(css(".booking .shared")).map(it => it.cut(' ').0)
     == ["7", "3", "4", "3", "4", "4", "2"]
   expect agenda(tab, 1).size == 25

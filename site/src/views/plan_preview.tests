@@ -1,5 +1,5 @@
 import test_tabs { BrowserTab, css, open_tab }
-import ./helpers { come_back, confirm, look_at, plan_from, totals }
+import ./helpers { come_back, confirm, figures, look_at, plan_from, ranked_names, totals }
 
 with test_tabs
 
@@ -97,4 +97,28 @@ test "the preview of a move leaves the past as it was settled" {
   expect preview(tab) == "Our plan would have 5 sessions for $125."
   confirm(tab)
   expect totals(tab) == ["5 sessions", "$125"]
+}
+
+fn clash_on_card(tab: BrowserTab, id: Str) -> Text {
+  tab.click("Activities")
+  tab.texts(css(".match[data-id={id}] .clash")).join("")
+}
+
+test "a card keeps its rank and its figures, and says what its best start would clash with" {
+  tab = open_tab("/")
+  ranking = ranked_names(tab)
+  plan_from(tab, "Climbing Buddies", "5 Mar")
+  expect clash_on_card(tab, "stars") == "Clashes with Climbing Buddies"
+  expect figures(tab, "stars") == "3 of 3, $24, Fri 5 Mar" and ranked_names(tab) == ranking
+  expect clash_on_card(tab, "climbing") == "" and clash_on_card(tab, "pottery") == ""
+}
+
+test "a card names each activity that it would clash with, by a makeup too, but not one that's left out" {
+  tab = open_tab("/")
+  plan_from(tab, "Fossil Dig", "27 Mar")
+  plan_from(tab, "Pottery for Two", "27 Mar")
+  expect clash_on_card(tab, "swimming") == "Clashes with Fossil Dig"
+  expect clash_on_card(tab, "garden") == "Clashes with Fossil Dig"
+  plan_from(tab, "Pottery for Two", "8 May")
+  expect clash_on_card(tab, "garden") == "Clashes with Fossil Dig and Pottery for Two"
 }

@@ -19,7 +19,7 @@
 .date { font-size: 0.8rem; white-space: nowrap }
 small { height: 1rem; font-size: 0.72rem; font-weight: 700; line-height: 1rem; color: var(--together) }
 p { font-size: 0.85rem }
-.starts.with-plan { grid-template-columns: repeat(auto-fill, minmax(min(4.25rem, 22%), 1fr)) }
+.starts.with-plan { grid-template-columns: repeat(auto-fill, minmax(min(3.5rem, 20%), 1fr)) }
 
 .in-plan {
   display: grid;
@@ -28,7 +28,7 @@ p { font-size: 0.85rem }
   height: 3.1rem;
   padding-top: 0.15rem;
   border-radius: 0.35rem;
-  font-size: 0.72rem;
+  font-size: 0.68rem;
   line-height: 0.9rem;
   white-space: normal;
   color: var(--muted-foreground);
