@@ -19,7 +19,7 @@
 .date { font-size: 0.8rem; white-space: nowrap }
 small { height: 1rem; font-size: 0.72rem; font-weight: 700; line-height: 1rem; color: var(--together) }
 p { font-size: 0.85rem }
-.starts.with-plan { grid-template-columns: repeat(auto-fill, minmax(min(3.5rem, 20%), 1fr)) }
+.starts.with-plan { grid-template-columns: repeat(auto-fill, minmax(min(3.5rem, 18%), 1fr)) }
 
 .in-plan {
   display: grid;

@@ -1,0 +1,302 @@
+// Lives through a few months of changes to a plan, and after each compares it with a plain model of
+// the three rounds. The model is given what had started as fixed, and takes its dates from the
+// almanac. Whether the roster and school allow a session is checked in model.tests.
+import ./almanac
+import ./catalogue
+import ../rules/activity { Activity }
+import ../rules/choices { Choices, Lost }
+import ../rules/enrolment { enrol }
+import ../rules/forecast
+import ../rules/helpers { at, day, example_family }
+import ../rules/history { History }
+import ../rules/plan { Booking }
+import ../rules/roster { Stint }
+
+// The minutes at which a course's sessions begin, which of them they go to, and the makeups.
+data Course {
+  activity: Activity,
+  sessions: List<Int>,
+  goes: List<Bool>,
+  makeups: List<Int?>,
+  is_in: Bool = true,
+}
+
+data Model { history: History, now: Int, taken: List<(Text, Int, Int)> = [] }
+
+fn Model.trip(self, activity: Activity, begins: Int) -> (Text, Int, Int) {
+  travel = activity.minutes_each_way + @history.at(begins).extra_minutes
+  (activity.id, begins - travel, begins + activity.timetable.minutes + travel)
+}
+
+fn Model.is_free(self, activity: Activity, begins: Int) -> Bool {
+  time = activity.timetable.session_at(begins / 1440, begins % 1440)
+  (_, leave, back) = @trip(activity, begins)
+  begins > @now
+    and @history.at(begins).obstacle(time, activity.minutes_each_way) is none
+    and @taken.all(it => it.2 <= leave or back <= it.1)
+}
+
+fn Model.go(edit self, activity: Activity, begins: Int) { @taken.push(@trip(activity, begins)) }
+
+// The course with just what had started, as it was before the change.
+fn Model.begin(edit self, activity: Activity, start: Int, before: [Booking]) -> Course {
+  sessions = almanac.sessions(activity.timetable, start)
+  var course = Course {
+    activity,
+    sessions,
+    goes: sessions.map(_ => false),
+    makeups: sessions.map(_ => none),
+  }
+
+  for booking in before {
+    if booking.activity != activity or booking.enrolment.start != start { continue }
+    for i, session in booking.enrolment.sessions {
+      begins = (session.makeup else session.time).start
+      if begins > @now or not session.is_shared() { continue }
+      if session.makeup is none { course.goes[i] = true } else { course.makeups[i] = begins }
+      @go(activity, begins)
+    }
+  }
+
+  course
+}
+
+fn Model.take_sessions(edit self, edit course: Course, count: Int) {
+  for i in 0..count {
+    if course.goes[i] or not @is_free(course.activity, course.sessions[i]) { continue }
+    course.goes[i] = true
+    @go(course.activity, course.sessions[i])
+  }
+}
+
+fn Model.take_makeups(edit self, edit course: Course) {
+  activity = copy course.activity
+  :makeups(policy) = activity.policy else return
+  for i in activity.compulsory..course.sessions.size {
+    missed = course.sessions[i] / 1440
+    for date in missed + 1..=missed + 7 * policy.within_weeks {
+      if course.goes[i] or course.makeups[i] is not none { break }
+      if course.makeups.count(it => it is not none) == policy.limit { return }
+      (page, begins) = (almanac.page(date), date * 1440 + policy.starts)
+      is_held = page.weekday == Int(policy.weekday) and almanac.is_open(activity.timetable, page)
+      if not is_held or not @is_free(activity, begins) { continue }
+      course.makeups[i] = begins
+      @go(activity, begins)
+    }
+  }
+}
+
+fn Model.settle(edit self, picks: [(Text, Int)], before: [Booking]) -> List<Course> {
+  var courses = List<Course>()
+  for (id, start) in picks { courses.push(@begin(activity_of(id), start, before)) }
+  for edit course in courses {
+    for i in 0..course.activity.compulsory {
+      if not course.goes[i] and not @is_free(course.activity, course.sessions[i]) {
+        course.is_in = false
+      }
+    }
+
+    if course.is_in { @take_sessions(edit course, course.activity.compulsory) }
+  }
+
+  for edit course in courses {
+    if course.is_in { @take_sessions(edit course, course.sessions.size) }
+  }
+
+  for edit course in courses {
+    if course.is_in { @take_makeups(edit course) }
+  }
+
+  courses
+}
+
+fn Course.outings(self) -> List<Int> {
+  if not @is_in { return [] }
+  range(0, @sessions.size).filter_map(i => if @goes[i] { @sessions[i] } else { @makeups[i] })
+}
+
+fn Course.cost(self) -> Int {
+  (shared, price) = (@outings().size, @activity.price)
+  if shared == 0 { return 0 }
+  cost = price.fee + shared * price.each_visit
+  :refunds(refunds) = @activity.policy else return cost
+  cost - refunds.each * min(refunds.limit, @sessions.size - shared)
+}
+
+fn range(from: Int, to: Int) -> List<Int> { List.filled_by(to - from, i => from + i) }
+
+fn activity_of(id: Str) -> Activity { catalogue.find(id) else panic("it's in the catalogue") }
+
+// These all want Friday nights or the weekend.
+type Rival = pottery | fossils | camp | garden | swimming | sailing | archery | climbing | stars
+
+type Few = Int where 0 <= it <= 5
+type Shift = Int where -9 <= it <= 9
+
+type Change =
+  | add(Rival, start: Few)
+  | remove(Few)
+  | undo
+  | put(Few, place: Few)
+  | set_days_home(Few)
+  | set_recovery(Few)
+  | set_travel(Few)
+  | swap(turn: Few, out: Shift, back: Shift)
+
+// A change is made at about the time that one of the plan's next few sessions or makeups begins.
+type Timing = at_once | just_before(Few) | as_it_starts(Few) | hours_after(Few)
+
+data Step { timing: Timing, change: Change }
+
+// `picks` is the model's list of the courses and their starts, favourite first.
+type Life {
+  choices: Choices = Choices(),
+  history: History,
+  now: Int,
+  picks: List<(Text, Int)> = [],
+  removed: (Lost, List<(Text, Int)>)? = none,
+}
+
+fn Life.bookings(self) -> List<Booking> { @choices.bookings(catalogue.activities, @history) }
+
+fn Life.wait(edit self, timing: Timing) {
+  (skipped, minutes) = match timing {
+    :at_once => return
+    :just_before(count) => (count, -1)
+    :as_it_starts(count) => (count, 0)
+    :hours_after(count) => (count, 300)
+  }
+
+  times = @bookings().flat_map(it => it.enrolment.times(it.activity)).map(time => time.start)
+  @now = (times.filter(it => it > @now).sorted().get(skipped) else return) + minutes
+}
+
+fn Life.add(edit self, id: Str, number: Int) {
+  starts = almanac.starts(activity_of(id).timetable, @now / 1440 + 1, @now / 1440 + 200)
+  start = starts[number % min(starts.size, 3)]
+  said = forecast.forecast(@choices, catalogue.activities, @history, id, start)
+  _ = @choices.pick(id, start)
+  expect said.bookings == @bookings()
+  match @picks.find_where(it => it.0 == id) {
+    some(i) => @picks[i].1 = start
+    none => @picks.push((id, start))
+  }
+}
+
+fn Life.make(edit self, change: Change) {
+  var family = copy @history.family
+  match change {
+    :add(rival, start) => {
+      @add(rival.name, start)
+      @removed = none
+    }
+    :remove(i) => if i < @picks.size {
+      @removed = @choices.remove(@picks[i].0).map(lost => (lost, copy @picks))
+      _ = @picks.remove(i)
+    }
+    :undo => if @removed.take() is some((lost, picks)) {
+      @choices.restore(lost)
+      @picks = picks
+    }
+    :put(i, place) => if max(i, place) < @picks.size {
+      moved = @picks.remove(i)
+      @choices.put_above(catalogue.activities, moved.0, @picks.get(place).map(it => copy it.0))
+      @picks.insert(place, moved)
+      @removed = none
+    }
+    :set_days_home(weeks) => family.roster.pattern.days_home = 7 + 7 * weeks
+    :set_recovery(days) => family.roster.flights.recovery_days = days
+    :set_travel(amount) => family.extra_minutes = 24 * amount
+    :swap(turn, early, late) => {
+      pattern = family.roster.pattern
+      usual = pattern.first_flight + (turn % 3) * (pattern.days_away + pattern.days_home)
+      stint = Stint { out: usual + early, back: max(usual + 14 + late, usual + early + 1) }
+      @history.swap(usual, if early == 0 and late == 0 { none } else { some(:moved(stint)) })
+      return
+    }
+  }
+
+  if family != @history.family { @history.change(@now, family) }
+}
+
+fn Life.compare_with_model(self, before: [Booking]) {
+  var model = Model { history: @history, now: @now }
+  (courses, bookings) = (model.settle(@picks, before), @bookings())
+  for i, course in courses {
+    expect plan.outings([bookings[i]], @history).map(it => it.time.start)
+      == course.outings().sorted()
+    expect plan.total_cost([bookings[i]]) == course.cost()
+  }
+}
+
+// What the ticket says must hold, checked without the model.
+fn Life.check(self, before: [Booking], is_swap: Bool) {
+  bookings = @bookings()
+  expect bookings.map(it => (copy it.activity.id, Int(it.enrolment.start))) == @picks
+  outings = plan.outings(bookings, @history)
+  for i in 1..outings.size { expect outings[i - 1].trip.end <= outings[i].trip.start }
+
+  for booking in bookings {
+    (activity, enrolment) = (booking.activity, booking.enrolment)
+    own = outings.filter(it => it.id == activity.id)
+    expect own.is_empty() or own.count(it => it.is_compulsory) == activity.compulsory
+    if booking.losses.is_empty() {
+      expect enrolment == enrol(activity, @history, enrolment.start)
+    }
+
+    // A session that's still to come names an activity that they'd really be at.
+    for session in enrolment.sessions {
+      some(:lost(:gave_way(name))) = session.obstacle else continue
+      if session.time.start <= @now { continue }
+      trip = @history.family.outing(session.time, activity.minutes_each_way)
+      expect bookings.any(other => {
+        other.activity.name == name and other.outings(@history).any(it => it.trip.overlaps(trip))
+      })
+    }
+
+    for was in before {
+      if was.activity == activity and was.enrolment.start == enrolment.start {
+        @compare_past(was, booking, is_swap)
+      }
+    }
+  }
+}
+
+fn Life.compare_past(self, was: Booking, booking: Booking, is_swap: Bool) {
+  for i, session in booking.enrolment.sessions {
+    earlier = was.enrolment.sessions[i]
+    if session.time.start > @now { break }
+    if not is_swap {
+      expect session.obstacle == earlier.obstacle
+      is_taken = [session.makeup, earlier.makeup].any(it => it is some(time) and time.start <= @now)
+      expect not is_taken or session.makeup == earlier.makeup
+    } else if earlier.obstacle is some(:lost(_)) {
+      expect session.obstacle is not none
+    } else if earlier.obstacle is none {
+      expect session.obstacle is not some(:lost(_))
+    }
+  }
+}
+
+test "through any changes, the plan is as the model has it, and keeps its past" (
+  weeks_home: Few,
+  first: [(Rival, Few); 6],
+  steps: [Step; 12],
+) {
+  set_time_limit(120s)
+  var family = example_family()
+  family.roster.pattern.first_flight = day("03-02")
+  family.roster.pattern.days_home = 14 + 14 * weeks_home
+  var life = Life { history: History { family }, now: at("03-14 12:00") }
+  additions = first.map(((rival, start)) => Step { timing: :at_once, change: :add(rival, start) })
+  for step in additions + steps.map(it => it) {
+    life.wait(step.timing)
+    before = life.bookings()
+    life.choices.note_past(catalogue.activities, life.history, life.now)
+    life.make(step.change)
+    life.check(before, step.change is :swap(..))
+
+    // The model has no rule for what a swap reaches back to, or for the past that Undo brings back.
+    if step.change is not :swap(..) | :undo { life.compare_with_model(before) }
+  }
+}
