@@ -186,3 +186,17 @@ test "a change of details doesn't save over a plan that couldn't be read" {
   tab.click("14 away, 14 home")
   expect tab.stored(:local, "plan") == "\{"
 }
+
+test "a course that has begun leaves the totals if it loses a compulsory session, and can come back" {
+  var tab = open_tab("/")
+  set(tab, "Roster", "Days home", "60")
+  plan_from(tab, "Learn to Sail a Dinghy", "9 May")
+  plan_from(tab, "Bushcraft Weekend", "15 May")
+  come_back(edit tab, "05-10 12:00")
+  tab.click("Put Bushcraft Weekend up")
+  expect totals(tab) == ["2 sessions", "$110"]
+  expect outcomes(tab, "Learn to Sail a Dinghy")[..2]
+    == ["Together", "Missed: you're at Bushcraft Weekend"]
+  tab.click("Put Bushcraft Weekend down")
+  expect totals(tab)[1] == "$380"
+}
