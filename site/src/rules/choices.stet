@@ -33,6 +33,14 @@ pub fn Choices.pick(edit self, id: Str, start: DayNumber) -> Lost? {
   claim (result is not none) == ((old @picks).has(id) and (old @picks).get(id) != start)
   claim if result is some(lost) { can_restore(old self, self, id, lost) }
 
+  // A move keeps its place, and a new course goes after every other.
+  claim keeps_other_places(old self, self, id)
+  claim if (old @picks).has(id) {
+    @place(id) == (old self).place(id)
+  } else {
+    every other: Text { (old self).place(other) < @place(id) }
+  }
+
   // No Undo from before a new choice can override it.
   claim every lost: Lost {
     if lost.id == id and (lost.moved_by else 0) <= old @made and (old @picks).get(id) != start {
@@ -51,7 +59,7 @@ pub fn Choices.pick(edit self, id: Str, start: DayNumber) -> Lost? {
 
 pub fn Choices.remove(edit self, id: Str) -> Lost? {
   claim not @picks.has(id) and keeps_others(old @picks, @picks, id)
-  claim (result is not none) == (old @picks).has(id)
+  claim (result is not none) == (old @picks).has(id) and keeps_other_places(old self, self, id)
   claim if result is some(lost) { can_restore(old self, self, id, lost) }
 
   start = try @picks.swap_remove(id)
@@ -63,7 +71,9 @@ fn Choices.lost(self, id: Str, start: DayNumber, moved_by: Size?) -> Lost {
 }
 
 pub fn Choices.restore(edit self, lost: Lost) {
-  claim keeps_others(old @picks, @picks, lost.id)
+  claim keeps_others(old @picks, @picks, lost.id) and keeps_other_places(old self, self, lost.id)
+  claim @place(lost.id)
+    == if (old @picks).has(lost.id) { (old self).place(lost.id) } else { lost.place }
   claim if (old self).has_newer_choice(lost) {
     identical(self, old self)
   } else {
@@ -79,6 +89,9 @@ pub fn Choices.restore(edit self, lost: Lost) {
 // The activities that are in the plan, favourite first. A plan that was saved with no places goes
 // by its starts.
 pub fn Choices.in_order(self, activities: [Activity]) -> List<Activity> {
+  claim is_permutation(result, activities.filter(it => @picks.has(it.id)))
+  claim every i in 1..result.size { @place(result[i - 1].id) <= @place(result[i].id) }
+
   picked = activities.filter(it => @picks.has(it.id))
   picked.sorted_by(it => (@place(it.id), @picks.get(it.id) else 0))
 }
@@ -95,6 +108,8 @@ pub fn Choices.note_past(edit self, activities: [Activity], history: History, no
 
 // Puts these courses in this order, in the places that they have between them.
 pub fn Choices.arrange(edit self, ids: [Text]) {
+  claim identical(self, Choices { ..old self, places: @places })
+
   places = ids.map(id => @place(id)).sorted()
   var place: Size = 0
   for i, id in ids {
@@ -123,11 +138,16 @@ spec fn keeps_others(before: Picks, after: Picks, id: Str) -> Bool {
   every other: Text { other == id or after.get(other) == before.get(other) }
 }
 
+spec fn keeps_other_places(before: Choices, after: Choices, id: Str) -> Bool {
+  every other: Text { other == id or after.place(other) == before.place(other) }
+}
+
 // It's the choice that they had, and nothing yet stands in the way of bringing it back.
 spec fn can_restore(before: Choices, after: Choices, id: Str, lost: Lost) -> Bool {
   lost.id == id
     and before.picks.get(id) == lost.start
     and before.number(id) == lost.number
+    and before.place(id) == lost.place
     and (lost.moved_by else 0) <= after.made
     and not after.has_newer_choice(lost)
 }

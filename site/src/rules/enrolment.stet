@@ -37,10 +37,26 @@ pub fn Enrolment.is_ruled_out(self) -> Bool {
 
 // Every time that the course could want: its sessions, and the makeups that it holds for them.
 pub fn Enrolment.times(self, activity: Activity) -> List<Span> {
+  claim every session in @sessions { result.has(session.time) }
+  claim every session in @sessions {
+    every makeup: Span {
+      if activity.policy is :makeups(makeups)
+          and is_offered(makeup, activity)
+          and @start < makeup.day() <= session.time.day() + 7 * makeups.within_weeks {
+        result.has(makeup)
+      }
+    }
+  }
+
   var times = @sessions.map(session => session.time)
   :makeups(makeups) = activity.policy else return times
   last = times.map(time => time.day()).max() else return times
   for day in @start + 1..=last + 7 * makeups.within_weeks {
+    invariant every session in @sessions { times.has(session.time) }
+    invariant every makeup: Span {
+      if is_offered(makeup, activity) and @start < makeup.day() < day { times.has(makeup) }
+    }
+
     if weekday_of(day) == makeups.weekday and activity.timetable.runs_on(day) {
       times.push(activity.timetable.session_at(day, makeups.starts))
     }
@@ -199,6 +215,7 @@ pub fn enrol(
   losses: Losses = Map(),
 ) -> Enrolment {
   claim result.start == start and is_true_course(result, activity, history, losses)
+  claim result.sessions.map(session => session.time) == activity.timetable.sessions_from(start)
   claim every session in result.sessions {
     session.obstacle == obstacle_to(session.time, activity, history, losses)
   }

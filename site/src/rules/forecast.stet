@@ -31,7 +31,21 @@ fn shared_by(id: Str, bookings: [Booking]) -> Int {
   bookings.sum(booking => if booking.activity.id == id { booking.shared() } else { 0 })
 }
 
+spec fn is_as_good(one: Forecast, other: Forecast) -> Bool {
+  if one.sessions != other.sessions { return one.sessions > other.sessions }
+  if one.cost != other.cost { one.cost < other.cost } else { one.start <= other.start }
+}
+
 pub fn best_with_plan(forecasts: [Forecast]) -> DayNumber? {
+  claim (result is none) == forecasts.all(it => it.own <= 0)
+  claim if result is some(start) {
+    any best in forecasts {
+      best.start == start
+        and best.own > 0
+        and every other in forecasts { other.own <= 0 or is_as_good(best, other) }
+    }
+  }
+
   worthwhile = forecasts.filter(it => it.own > 0)
   worthwhile.min_by(it => (-it.sessions, it.cost, it.start))?.start
 }

@@ -17,10 +17,33 @@ pub fn past_of(pasts: [Past], id: Str, start: DayNumber) -> Past {
 
 // A course that has left the plan keeps its past for Undo, but goes after those that stayed.
 pub fn noted(pasts: [Past], bookings: [Booking], now: Minute) -> List<Past> {
-  stayed = bookings.map(booking => updated(pasts, booking))
-  left = pasts.filter(past => not stayed.any(it => it.is_of(past.id, past.start)))
-  started = (stayed + left).map(past => past.up_to(now))
-  started.filter(past => past.kept.size > 0 or past.losses.size > 0)
+  // Each course's losses so far are noted with their reasons, and none that's still to come.
+  claim result.size >= bookings.size
+  claim every i, booking in bookings { is_noted(result[i], booking, now) }
+
+  var noted = List<Past>()
+  for done, booking in bookings {
+    invariant noted.size == done and every i in 0..done { is_noted(noted[i], bookings[i], now) }
+
+    noted.push(updated(pasts, booking).up_to(now))
+  }
+
+  for past in pasts {
+    invariant noted.size >= bookings.size
+    invariant every i, booking in bookings { is_noted(noted[i], booking, now) }
+
+    if bookings.any(it => past.is_of(it.activity.id, it.enrolment.start)) { continue }
+    started = past.up_to(now)
+    if started.kept.size > 0 or started.losses.size > 0 { noted.push(started) }
+  }
+
+  noted
+}
+
+spec fn is_noted(past: Past, booking: Booking, now: Minute) -> Bool {
+  past.is_of(booking.activity.id, booking.enrolment.start) and every minute: Minute {
+    past.losses.get(minute) == if minute <= now { booking.losses.get(minute) } else { none }
+  }
 }
 
 // An outing that a late swap has taken is still noted as kept, for when the swap is put back.

@@ -8,7 +8,7 @@ import ./history { History }
 import ./past { Past, past_of }
 import ./roster { is_home }
 import ./school { is_out_of_school }
-import ./settling { settle }
+import ./settling { is_settled, settle }
 import ./timetable { is_start_day }
 
 // The start date that was chosen for each activity, by its id.
@@ -31,6 +31,19 @@ spec fn is_bookable(activity: Activity, picks: Picks) -> Bool {
   picks.get(activity.id) is some(start) and is_start_day(activity.timetable, start)
 }
 
+// The course goes just as the details and its losses have it.
+pub spec fn is_true_booking(booking: Booking, history: History) -> Bool {
+  Booking { activity, enrolment, losses } = booking
+  is_true_course(enrolment, activity, history, losses)
+    and enrolment.sessions.map(it => it.time) == activity.timetable.sessions_from(enrolment.start)
+    and every session in enrolment.sessions {
+      if losses.get(session.time.start) is some(loss)
+          and can_both_go(history.at(session.time.start), session.time, activity.minutes_each_way) {
+        session.obstacle == some(:lost(loss))
+      }
+    }
+}
+
 // The settled plan, in the order of the activities, which is favourite first. A course that can't
 // be done or is left out is still here, so that they can be told.
 pub fn bookings(
@@ -43,7 +56,16 @@ pub fn bookings(
   claim every booking in result {
     picks.get(booking.activity.id) == booking.enrolment.start
       and is_start_day(booking.activity.timetable, booking.enrolment.start)
-      and is_true_course(booking.enrolment, booking.activity, history, booking.losses)
+      and is_true_booking(booking, history)
+  }
+
+  claim is_settled(result, history)
+
+  // Whatever had been lost stays lost, for the same reason.
+  claim every booking in result {
+    every minute, loss in past_of(pasts, booking.activity.id, booking.enrolment.start).losses {
+      booking.losses.get(minute) == loss
+    }
   }
 
   var found = List<Booking>()
@@ -100,8 +122,21 @@ spec fn is_outing_of(outing: Outing, booking: Booking, history: History) -> Bool
   }
 }
 
+pub spec fn has_outings_in(outings: [Outing], booking: Booking, history: History) -> Bool {
+  every session in booking.enrolment.sessions {
+    if session.is_shared() {
+      any outing in outings { is_outing_to(outing, session, booking.activity, history) }
+    }
+  }
+}
+
 // One for each session that's shared, whether or not the course can be done.
 pub fn Booking.outings(self, history: History) -> List<Outing> {
+  claim result.size == @enrolment.shared() and has_outings_in(result, self, history)
+  claim every outing in result {
+    any session in @enrolment.sessions { is_outing_to(outing, session, @activity, history) }
+  }
+
   var found = List<Outing>()
   for session in @enrolment.sessions {
     if not session.is_shared() { continue }
@@ -147,24 +182,105 @@ pub fn outings(bookings: [Booking], history: History) -> List<Outing> {
 }
 
 // The plan never sends them out while either is busy, or to a course that would turn them away.
-pub proof fn can_be_relied_on(activities: [Activity], picks: Picks, history: History) {
-  claim if bookings(activities, picks, history) returns booked
+pub proof fn can_be_relied_on(
+  activities: [Activity],
+  picks: Picks,
+  history: History,
+  pasts: [Past],
+) {
+  claim if bookings(activities, picks, history, pasts: pasts) returns booked
       and outings(booked, history) returns planned {
     every outing in planned {
       family = history.at(outing.time.start)
       is_home(family.roster, outing.trip.start, outing.trip.end)
         and is_out_of_school(family.school, outing.trip.start, outing.trip.end)
         and any booking in booked {
-          booking.activity.id == outing.id and attends_compulsory(booking, history)
+          booking.activity.id == outing.id and attends_compulsory(booking, planned, history)
         }
     }
   }
 }
 
-spec fn attends_compulsory(booking: Booking, history: History) -> Bool {
+// They can both go to each compulsory session, and it's among the outings.
+spec fn attends_compulsory(booking: Booking, planned: [Outing], history: History) -> Bool {
   every i, session in booking.enrolment.sessions {
     if i < booking.activity.compulsory {
       can_both_go(history.at(session.time.start), session.time, booking.activity.minutes_each_way)
+        and planned.any(outing => outing.id == booking.activity.id and outing.time == session.time)
+    }
+  }
+}
+
+// Nor does it ever have them at two activities at once.
+pub proof fn can_be_kept(activities: [Activity], picks: Picks, history: History, pasts: [Past]) {
+  claim if bookings(activities, picks, history, pasts: pasts) returns booked
+      and outings(booked, history) returns planned {
+    every one in planned {
+      every other in planned { one.id == other.id or not one.trip.overlaps(other.trip) }
+    }
+  }
+
+  booked = bookings(activities, picks, history, pasts: pasts)
+  prove every one in booked {
+    every other in booked {
+      if one.enrolment.is_possible() and other.enrolment.is_possible() {
+        are_apart(one, other, history)
+      }
+    }
+  }
+
+  planned = outings(booked, history)
+  prove every one in planned {
+    every other in planned {
+      every first in booked {
+        every second in booked {
+          if is_outing_of(one, first, history) and is_outing_of(other, second, history) {
+            one.id == other.id or not one.trip.overlaps(other.trip)
+          }
+        }
+      }
+    }
+  } by {
+    keep_apart(one, other, first, second, history)
+  }
+}
+
+proof fn keep_apart(one: Outing, other: Outing, first: Booking, second: Booking, history: History) {
+  claim if are_apart(first, second, history)
+      and is_outing_of(one, first, history)
+      and is_outing_of(other, second, history) {
+    one.id == other.id or not one.trip.overlaps(other.trip)
+  }
+}
+
+// The minutes at which they'd leave for it, and get back.
+spec fn door_to_door(time: Span, activity: Activity, history: History) -> (Int, Int) {
+  travel = activity.minutes_each_way + history.at(time.start).extra_minutes
+  (time.start - travel, time.end + travel)
+}
+
+pub spec fn are_apart(one: Booking, other: Booking, history: History) -> Bool {
+  one.activity.id == other.activity.id or every own in one.enrolment.sessions {
+    every session in other.enrolment.sessions {
+      (leave, back) = door_to_door(own.makeup else own.time, one.activity, history)
+      (from, to) = door_to_door(session.makeup else session.time, other.activity, history)
+      if own.is_shared() and session.is_shared() { min(back, to) <= max(leave, from) }
+    }
+  }
+}
+
+// None of the other activities' outings takes any of the trip to it.
+pub spec fn is_free(time: Span, activity: Activity, outings: [Outing], history: History) -> Bool {
+  (leave, back) = door_to_door(time, activity, history)
+  every other in outings {
+    other.id == activity.id or not takes_any_of(other.trip, leave, back)
+  }
+}
+
+pub spec fn is_clear_of(outings: [Outing], booking: Booking, history: History) -> Bool {
+  every session in booking.enrolment.sessions {
+    if session.is_shared() {
+      is_free(session.makeup else session.time, booking.activity, outings, history)
     }
   }
 }
@@ -185,6 +301,12 @@ pub fn clash(id: Str, trip: Span, outings: [Outing]) -> read Outing? {
 
 // The names of the other activities whose outings clash with any of these, each once.
 pub fn clashes_with(wanted: [Outing], planned: [Outing]) -> List<Text> {
+  claim every name: Text {
+    result.has(name) == any other in planned {
+      other.name == name and wanted.any(own => is_in_the_way(other, own.id, own.trip))
+    }
+  }
+
   var names = List<Text>()
   for other in planned {
     if clash(other.id, other.trip, wanted) is not none and not names.has(other.name) {
@@ -195,7 +317,12 @@ pub fn clashes_with(wanted: [Outing], planned: [Outing]) -> List<Text> {
   names
 }
 
-pub fn total_sessions(bookings: [Booking]) -> Int { bookings.sum(booking => booking.shared()) }
+pub fn total_sessions(bookings: [Booking]) -> Int {
+  claim result
+    == bookings.sum(it => if it.enrolment.misses_compulsory() { 0 } else { it.enrolment.shared() })
+
+  bookings.sum(booking => booking.shared())
+}
 
 pub fn total_cost(bookings: [Booking]) -> Int {
   // They pay for just the courses that have something to share.

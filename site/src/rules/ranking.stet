@@ -36,6 +36,11 @@ pub fn enrolments(activity: Activity, family: Family, window: Window) -> List<En
     is_true_course(enrolment, activity, History { family }, Map())
   }
 
+  // The plan has no part in them.
+  claim every enrolment in result {
+    every session in enrolment.sessions { session.obstacle is not some(:lost(_)) }
+  }
+
   // These are all still to come, so only today's details matter.
   history = History { family }
   activity.timetable.start_days(window.first, window.last).map(day => enrol(activity, history, day))

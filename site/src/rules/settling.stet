@@ -1,38 +1,98 @@
 // Hands out the family's time among the plan's courses, so that no two of them have the same.
-import ./calendar { Span }
-import ./enrolment { enrol }
+import ./calendar { Minute }
+import ./enrolment { Losses, enrol }
 import ./history { History }
 import ./past { Past }
-import ./plan { Booking, Outing }
+import ./plan { Booking, Outing, are_apart, has_outings_in, is_clear_of, is_true_booking }
 
 // Each round goes through the courses in order of preference. The last is for the courses whose
 // compulsory sessions the roster or school has taken. They aren't counted, but may yet come back.
 type Round = compulsory | ordinary | makeups | left_over
 
+// It's the same course, with all that it had lost, for the same reasons.
+pub spec fn follows_from(was: Booking, booking: Booking) -> Bool {
+  booking.activity == was.activity
+    and booking.enrolment.start == was.enrolment.start
+    and every minute: Minute {
+      was.losses.get(minute) is none or booking.losses.get(minute) == was.losses.get(minute)
+    }
+}
+
+spec fn all_follow_from(before: [Booking], bookings: [Booking], history: History) -> Bool {
+  bookings.size == before.size and every i, booking in bookings {
+    follows_from(before[i], booking) and is_true_booking(booking, history)
+  }
+}
+
+// No two of the courses that have all their compulsory sessions want the same time.
+pub spec fn is_settled(bookings: [Booking], history: History) -> Bool {
+  every i, one in bookings {
+    every j in 0..i {
+      one.enrolment.misses_compulsory()
+        or bookings[j].enrolment.misses_compulsory()
+        or are_apart(one, bookings[j], history)
+    }
+  }
+}
+
 // The bookings are given favourite first, and stay in that order.
 pub fn settle(take bookings: List<Booking>, history: History, pasts: [Past]) -> List<Booking> {
-  var held = List<Outing>()
+  proved require every booking in bookings { is_true_booking(booking, history) }
+  claim all_follow_from(old bookings, result, history) and is_settled(result, history)
 
   // An outing that has started keeps its time, even if its course is no longer counted.
+  var held = List<Outing>()
   for past in pasts {
+    invariant all_follow_from(old bookings, bookings, history)
+
     at = bookings.find_where(it => past.is_of(it.activity.id, it.enrolment.start)) else continue
     give_way(edit bookings[at], held, history)
     held.append(bookings[at].outings(history).filter(outing => past.kept.has(outing.time.start)))
   }
 
-  for round in Round.all {
-    for edit booking in bookings {
-      if not takes_part(booking, round) { continue }
-      give_way(edit booking, held, history)
-      if round == :compulsory and booking.enrolment.misses_compulsory() {
-        leave_out(edit booking, held, history)
-      } else {
-        held.append(booking.outings(history).filter(outing => is_handed_out(outing, round)))
-      }
-    }
+  hand_out(:compulsory, edit bookings, edit held, history)
+  hand_out(:ordinary, edit bookings, edit held, history)
+  hand_out(:makeups, edit bookings, edit held, history)
+  hand_out(:left_over, edit bookings, edit held, history)
+  bookings
+}
+
+fn hand_out(round: Round, edit bookings: List<Booking>, edit held: List<Outing>, history: History) {
+  proved require every booking in bookings { is_true_booking(booking, history) }
+  claim all_follow_from(old bookings, bookings, history)
+  claim if round == :makeups { is_settled(bookings, history) }
+  claim every i, booking in bookings {
+    round != :left_over
+      or booking.enrolment.misses_compulsory()
+      or identical(booking, (old bookings)[i])
   }
 
-  bookings
+  for i in 0..bookings.size {
+    invariant all_follow_from(old bookings, bookings, history)
+    invariant every j, booking in bookings {
+      round != :left_over
+        or booking.enrolment.misses_compulsory()
+        or identical(booking, (old bookings)[j])
+    }
+
+    // Each course so far has its time held, so the later ones have to go round it.
+    invariant every j in 0..i {
+      if round == :makeups and not bookings[j].enrolment.misses_compulsory() {
+        has_outings_in(held, bookings[j], history) and every k in 0..j {
+          bookings[k].enrolment.misses_compulsory() or are_apart(bookings[j], bookings[k], history)
+        }
+      }
+    }
+
+    edit booking = bookings[i]
+    if not takes_part(booking, round) { continue }
+    give_way(edit booking, held, history)
+    if round == :compulsory and booking.enrolment.misses_compulsory() {
+      leave_out(edit booking, held, history)
+    } else {
+      held.append(booking.outings(history).filter(outing => is_handed_out(outing, round)))
+    }
+  }
 }
 
 fn takes_part(booking: Booking, round: Round) -> Bool {
@@ -53,29 +113,54 @@ fn is_handed_out(outing: Outing, round: Round) -> Bool {
 
 // The course loses each session and makeup that would clash with another activity's outing.
 fn give_way(edit booking: Booking, held: [Outing], history: History) {
-  had_lost = booking.losses.size
-  for time in booking.enrolment.times(booking.activity) {
-    if booking.losses.has(time.start) { continue }
-    trip = history.at(time.start).outing(time, booking.activity.minutes_each_way)
-    other = plan.clash(booking.activity.id, trip, held) else continue
-    booking.losses[time.start] = :gave_way(other.name)
+  proved require is_true_booking(booking, history)
+  claim follows_from(old booking, booking) and is_true_booking(booking, history)
+  claim is_clear_of(held, booking, history)
+  claim if (old booking).enrolment.misses_compulsory() { booking.enrolment.misses_compulsory() }
+
+  (activity, times) = (booking.activity, booking.enrolment.times(booking.activity))
+  var losses = copy booking.losses
+  for i, time in times {
+    invariant every minute, loss in booking.losses { losses.get(minute) == loss }
+    invariant losses.size > booking.losses.size or identical(losses, booking.losses)
+    invariant every done in times[..i] {
+      losses.has(done.start) or plan.is_free(done, activity, held, history)
+    }
+
+    if losses.has(time.start) { continue }
+    trip = history.at(time.start).outing(time, activity.minutes_each_way)
+    other = plan.clash(activity.id, trip, held) else continue
+    losses[time.start] = :gave_way(other.name)
   }
 
-  if booking.losses.size > had_lost { enrol_again(edit booking, history) }
+  spec was = booking.enrolment.sessions
+  if losses.size > booking.losses.size { enrol_again(edit booking, losses, history) }
+  prove every i, session in booking.enrolment.sessions {
+    session.time == was[i].time and booking.enrolment.start <= session.time.day()
+  }
+
+  prove every session in booking.enrolment.sessions {
+    time = session.makeup else session.time
+    if session.is_shared() { times.has(time) and not booking.losses.has(time.start) }
+  }
 }
 
 // The course loses everything but the outings that it has already had.
 fn leave_out(edit booking: Booking, held: [Outing], history: History) {
+  claim follows_from(old booking, booking) and is_true_booking(booking, history)
+
   had = held.filter(it => it.id == booking.activity.id).map(it => it.time.start)
+  var losses = copy booking.losses
   for time in booking.enrolment.times(booking.activity) {
-    if had.has(time.start) or booking.losses.has(time.start) { continue }
-    booking.losses[time.start] = :left_out
+    invariant every minute, loss in booking.losses { losses.get(minute) == loss }
+
+    if not had.has(time.start) and not losses.has(time.start) { losses[time.start] = :left_out }
   }
 
-  enrol_again(edit booking, history)
+  enrol_again(edit booking, losses, history)
 }
 
-fn enrol_again(edit booking: Booking, history: History) {
-  start = booking.enrolment.start
-  booking.enrolment = enrol(booking.activity, history, start, losses: booking.losses)
+fn enrol_again(edit booking: Booking, take losses: Losses, history: History) {
+  booking.enrolment = enrol(booking.activity, history, booking.enrolment.start, losses: losses)
+  booking.losses = losses
 }
