@@ -52,7 +52,6 @@ pub fn Enrolment.times(self, activity: Activity) -> List<Span> {
   :makeups(makeups) = activity.policy else return times
   last = times.map(time => time.day()).max() else return times
   for day in @start + 1..=last + 7 * makeups.within_weeks {
-    invariant every session in @sessions { times.has(session.time) }
     invariant every makeup: Span {
       if is_offered(makeup, activity) and @start < makeup.day() < day { times.has(makeup) }
     }

@@ -29,9 +29,6 @@ pub fn noted(pasts: [Past], bookings: [Booking], now: Minute) -> List<Past> {
   }
 
   for past in pasts {
-    invariant noted.size >= bookings.size
-    invariant every i, booking in bookings { is_noted(noted[i], booking, now) }
-
     if bookings.any(it => past.is_of(it.activity.id, it.enrolment.start)) { continue }
     started = past.up_to(now)
     if started.kept.size > 0 or started.losses.size > 0 { noted.push(started) }

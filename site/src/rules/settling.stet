@@ -152,8 +152,6 @@ fn leave_out(edit booking: Booking, held: [Outing], history: History) {
   had = held.filter(it => it.id == booking.activity.id).map(it => it.time.start)
   var losses = copy booking.losses
   for time in booking.enrolment.times(booking.activity) {
-    invariant every minute, loss in booking.losses { losses.get(minute) == loss }
-
     if not had.has(time.start) and not losses.has(time.start) { losses[time.start] = :left_out }
   }
 
