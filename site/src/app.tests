@@ -11,7 +11,7 @@ with test_tabs
 test "every screen fits a small phone" {
   tab = open_tab("/")
   tab.resize(360, 740)
-  plan(tab, "Pottery for Two")
+  for name in ["Pottery for Two", "Fossil Dig", "Bushcraft Weekend"] { plan(tab, name) }
   for section in ["Our plan", "Calendar and swaps", "Activities"] {
     tab.click(section)
     expect not tab.overflows_horizontally(css("html"))
