@@ -9,7 +9,7 @@ It's written in Stet, whose pages are experimental. This one has only been tried
 1. Change the example under **Your family** to your own roster, flights, recovery days and school hours.
 2. **Activities** ranks what fits, by sessions together or by cost per session, and says why the rest was dropped. Open one to compare its start dates, see what happens at each session, and see what it would do to your plan.
 3. **Calendar and swaps** lets you move a stint or give it away, and shows what that would change before you save it.
-4. **Our plan** keeps the activities that you've added, favourite first, settles their clashes in that order, and downloads the outings for your calendar. Moving a course or removing it can be undone.
+4. **Our plan** keeps the activities that you've added, favourite first, settles their clashes in that order, and downloads the outings for your calendar. Put a course up or down with its buttons, or drag it by its handle. Moving a course or removing it can be undone.
 
 To run it, you need Node 22.15 or later, and Chromium for some of the tests.
 
@@ -65,12 +65,12 @@ Where the spec is silent, the page decides as follows.
 - **A change under Your family** applies from the moment that it's made. In the plan, each session and makeup goes by the details that stood when it started, and one that starts in the minute of the change has started. A makeup that's still owed goes by the new details, and those already taken count towards the limit. The directory goes by today's details alone.
 - **A swap that's entered late** changes sessions that have passed, wherever the pattern of the time flew out on that stint's usual day. So does putting it back. An earlier pattern's stints are listed under today's, so that they can be swapped too. Forgetting a swap whose stint has gone changes nothing that had started.
 - **The calendar and the timelines** draw each time by its own details. A day is called "Roster changed" if a change during it would give it another name. A change from before any course in the plan began is drawn as if it had always been so.
-- **Undo** after a move or a removal brings the course back with its past and its place, unless the plan has a start for it that was chosen since. That choice stands, even if it's the same date again.
+- **Undo** after a move or a removal brings the course back with its past and its place, unless the plan has a start for it that was chosen since. That choice stands, even if it's the same date again. So does a place that was chosen after a move, and another course's session that started before the Undo.
 
 ## Limits
 
-- **A change never reaches back.** The page can't know whether it's new or corrects an old mistake, so a session that was judged by wrong details stays that way. Only a swap changes the past.
-- **The device's clock says what has started.** If it's put back, or taken to an earlier time zone, the old details hold until it reaches the time of the last change, or until the next change is made.
+- **A change never reaches back.** The page can't know whether it's new or corrects an old mistake, so a session that was judged by wrong details stays that way. Only a swap changes the past. Nor can it know where they really went, so a clash that has passed stays as the plan had it.
+- **The device's clock says what has started.** If it's put back, or taken to an earlier time zone, the old details and what was settled hold until it reaches the time of the last change, or until the next change is made.
 - **An activity has one start in the plan at most,** so next term's course can't be planned beside this term's. A past start can't be picked, so a course that has begun is gone once its Undo is, after about ten seconds.
 - **The calendar file doesn't remove outings imported earlier,** so it's best kept in a calendar of its own that's replaced each time. The page says so beside the download.
 
@@ -90,14 +90,15 @@ These hold for any family and any activity, and each session goes by the details
 - A change leaves the details of every minute so far as they were, and gives every later minute the new ones.
 - So each session of a course that had started keeps its time, and whether they could go, or why not. A session or a makeup that's still to come is only shared if the new details allow it.
 - A swap is made in the details of every time, and alters no other stint. Forgetting one alters no stint at any time.
-- A move or a removal notes the start that was lost, and Undo straight afterwards brings it back. Once another start has been chosen, Undo leaves that as it is. None of these touches another activity's start.
+- A move or a removal notes the start that was lost, and Undo straight afterwards brings it back. Once another start has been chosen, Undo leaves that as it is. None of these touches another activity's start or place.
+- A new course goes last, a move keeps its place, and Undo of a removal brings the place back. The plan lists its courses by their places.
 
 **A course**
 
 - Terms are four of ten weeks, two weeks apart, from the first Monday in February.
 - The starts are just the days in the window on which the activity takes members. Its sessions are at the timetable's times, none is in a break, and none is skipped.
-- A session is marked as one that they can go to exactly when no stint, recovery time or school day takes a minute of it, or of the trips there and back. If not, the reason is the right one.
-- A makeup is on the policy's weekday, at its time, on a day when the activity runs, and they can both go. Makeups stay within the policy's number and weeks, none is used twice, and none stands in for a compulsory session. No other way of handing them out in date order would give more.
+- A session is marked as one that they can go to exactly when no stint, recovery time or school day takes a minute of it, or of the trips there and back, and the plan hasn't taken it. If the roster or school is in the way, the reason is the right one.
+- A makeup is on the policy's weekday, at its time, on a day when the activity runs, and they can both go. It isn't one that the plan has taken. Makeups stay within the policy's number and weeks, none is used twice, and none stands in for a compulsory session. No other way of handing them out in date order would give more.
 - The bill is the fee and the visits, less the refund that the policy promises, which is never more than the fee. Cost per session is that over the sessions shared, to the nearest cent.
 
 **The directory**
@@ -110,30 +111,34 @@ These hold for any family and any activity, and each session goes by the details
 **The plan**
 
 - Each activity that was picked is either booked from a start that it really offers, or found to have lost that start.
-- It has one outing for each shared session of a course that can be done, and no other. Each includes all the travel, both are free for all of it, and neither roster nor school keeps them from any of that course's compulsory sessions.
-- Both sides of a clash are left out of the count, as are courses whose compulsory sessions clash, and nothing else is. So they can go to all that's counted, and to those courses' compulsory sessions too, without being at two activities at once.
-- An outing is in doubt exactly when it isn't counted.
-- The total is the sum of the bills of the courses that can be done.
+- It has one outing for each shared session of a course that can be done, and no other. Each includes all the travel, and both are free for all of it.
+- No two activities' outings overlap, door to door. A course that has any outing has one for each of its compulsory sessions.
+- Noting the past records each course's lost sessions and makeups so far, with their reasons, and none that's still to come. One that's on record stays missed for that reason, whatever the order and the other courses, unless the roster or school is in its way too.
+- The totals are the sessions and the bills of the courses that can be done, and of no others.
+- Of the forecasts that it's given, "Best with our plan" is the one that the rule above picks. A card's list of clashes has just the activities whose outings overlap those that it's given.
 
 ### Where the proofs stop
 
 - They're about calculations that finish without a panic. One that reaches outside the years 0 to 9999 may panic.
 - They end at the rules' functions. No claim says that the page passes them the right family, time, window or stint, or shows or downloads what they return.
 - A day's month and date come from Stet's `time` library.
+- They say that the settled plan can be kept, and not who gets the time. A plan that gave up every session would meet them, so the three rounds are only tested.
 - A clash is between two activities. That an activity's makeup can't overlap one of its own sessions is only tested, for this catalogue.
 
 ## What's only tested
 
-- That the claims say the right thing. An almanac, written apart from the rules, checks the terms and every start and session of the catalogue for 28 years (site/src/catalogue/almanac.tests). A slow model checks every start, the directory and the plan's counted outings minute by minute for generated families, and tries makeups in every order (model.tests, beside it). It also checks the plan as the details are changed.
+- That the claims say the right thing. An almanac, written apart from the rules, checks the terms and every start and session of the catalogue for 28 years (site/src/catalogue/almanac.tests). A slow model checks every start, the directory and the plan's outings minute by minute for generated families, and tries makeups in every order (model.tests, beside it). It also checks each course as the details are changed.
+- Who gets the time in the three rounds, and which activity a reason names. That an outing which has started stays, that a course with no clash keeps its figures, and the rule for a late swap. A second model checks these through months of generated changes (settling.tests).
+- Putting a course up or down, and the order of a plan that was saved with none. That the past is noted before every change, and that a preview is what the plan becomes.
 - That a makeup which was taken stays with its session after a change, and that several steps can be undone in turn.
 - The count of weekends at home, that every flight is shown, and which name is given to a day that isn't "home".
-- Everything on the screen: the form, the window of starts, the search, the figures, timelines and calendar, the reason given for a doubt, what a swap's preview says of the plan, which of an earlier pattern's stints are listed, and which stint a swap is saved under.
+- Everything on the screen: the form, the window of starts, the search, the figures, timelines and calendar, why a course is left out, what the previews say of the plan, which of an earlier pattern's stints are listed, and which stint a swap is saved under.
 - Saving, and the calendar file: which outings go into it, and its text. That file hasn't been opened in a real calendar app.
 
 The limits on what's typed or was saved, such as 1 to 90 days away, are checked as the page runs. If the saved family or plan breaks one, the page says that it couldn't be read.
 
 ## The code
 
-In site/src, rules/ has the rules as plain functions, catalogue/ has the activities, state/ has what's saved or chosen, and views/ draws it.
+In site/src, rules/ has the rules as plain functions, catalogue/ has the activities, state/ has what's saved or chosen, and views/ draws it. The plan is settled afresh each time by rules/settling.stet, around what rules/past.stet has noted of the sessions that had started.
 
-The page uses Stet's look, icons, dialogs, tabs, toasts and tooltips, and extra/data_table for its two tables. The ranked list is cards and not a data table, since each is built round a timeline and its order has to be the proved one. The filters are the browser's own selects and slider: their lists are too short for a combobox or a menu, and the slider has only one thumb. Each move or removal has a toast with its own Undo, so there's no history for extra/undo to keep.
+The page uses Stet's look, icons, dialogs, tabs, toasts and tooltips, extra/data_table for its two tables, and extra/sortable for the plan's order. The ranked list is cards and not a data table, since each is built round a timeline and its order has to be the proved one. The filters are the browser's own selects and slider: their lists are too short for a combobox or a menu, and the slider has only one thumb. Each move or removal has a toast with its own Undo, so there's no history for extra/undo to keep.
