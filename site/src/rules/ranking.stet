@@ -111,8 +111,14 @@ pub fn directory(activities: [Activity], family: Family, window: Window) -> Dire
 
   var matches = List<Match>(), dropped = List<Activity>()
   for activity in activities {
+    invariant every found in matches { can_be_relied_on(found, family) }
+
     match best_of(enrolments(activity, family, window)) {
-      some(best) => matches.push(Match { activity, best })
+      some(best) => {
+        prove is_true_course(best, activity, History { family }, Map())
+        prove can_be_relied_on(Match { activity, best }, family)
+        matches.push(Match { activity, best })
+      }
       none => dropped.push(activity)
     }
   }
