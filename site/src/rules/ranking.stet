@@ -110,7 +110,8 @@ pub fn directory(activities: [Activity], family: Family, window: Window) -> Dire
   prove every minute: Int { identical(History { family }.at(minute), family) }
 
   var matches = List<Match>(), dropped = List<Activity>()
-  for activity in activities {
+  for done, activity in activities {
+    invariant is_permutation(matches.map(found => found.activity) + dropped, activities[..done])
     invariant every found in matches { can_be_relied_on(found, family) }
 
     match best_of(enrolments(activity, family, window)) {
