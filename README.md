@@ -8,7 +8,7 @@ It's written in Stet, whose pages are experimental. This one has only been tried
 
 1. Change the example under **Your family** to your own roster, flights, recovery days and school hours.
 2. **Activities** ranks what fits, by sessions together or by cost per session, and says why the rest was dropped. Open one to compare its start dates, see what happens at each session, and see what it would do to your plan.
-3. **Calendar and swaps** lets you move a stint or give it away, and shows what that would change before you save it.
+3. **Calendar and swaps** lets you move a stint or give it away, and shows what that would change before you save it. You can also block out a day that's spoken for, such as a wedding.
 4. **Our plan** keeps the activities that you've added, favourite first, settles their clashes in that order, and downloads the outings for your calendar. Put a course up or down with its buttons, or drag it by its handle. Moving a course or removing it can be undone.
 
 To run it, you need Node 22.15 or later, and Chromium for some of the tests.
@@ -34,6 +34,7 @@ These always hold too.
 - Changing the family's details never changes whether they could go to a session that had already started.
 - A session still to come counts only if both are free for all of it, travel included, by today's details.
 - Undo gives back the plan that they had.
+- The plan never sends them out on a day that they've blocked. A session that had started before the day was blocked stays as it was, since only a swap changes that.
 
 ### Settling clashes
 
@@ -51,6 +52,17 @@ Outings clash when their door-to-door times overlap. Time is handed out in three
 - **A course whose compulsory session is lost to the roster or to school** still shows the sessions that they could go to, in the time that the others leave. They count if it comes back.
 - **"Best with our plan"** is marked once the plan holds another activity. Of the starts at which the course would have something to share, it gives the plan the most sessions, then the lowest total, then comes first. Details open on it from the directory. If there's none, or the activity is already planned, they open on its own best start.
 - **The directory's** ranking, figures and best starts take no account of the plan, and nor do the details of a start that isn't planned. A card names the other activities whose planned outings its best start would clash with.
+
+### Blocked days
+
+- **A date can be blocked out** from today to 365 days ahead, with an optional note of up to 40 characters. Anything else is refused with a message. Characters are counted as they're seen, so an emoji is one, and spaces at either end are dropped. Blocking a date again replaces its note.
+- **They're saved,** and outlast swaps and changes of roster. They're listed earliest first until they're cleared, even once they've passed.
+- **Both are busy from midnight to midnight,** for the directory and the plan alike. So an outing that would get home after midnight is missed if the next day is blocked.
+- **A session then is missed like any other,** so the policy may make it up or refund it, and no makeup is taken then. Its reason is "the day is blocked out", with the note, unless the roster or school would have kept them from it anyway. In settling clashes, a blocked day counts as the roster and school do.
+- **Blocking, clearing and a new note apply from the moment that they're made,** like a change under Your family. Blocking today leaves a session that has started, and clearing a day doesn't bring back one that it took, or change its reason.
+- **A dropped activity blames blocked days** exactly when it would have a start without them, even if all that they take is its makeups.
+- **The calendar marks the days that are on the list** with stripes and a sign, and its label gives the note. The overview's count of days and weekends at home takes no account of them.
+- **If blocking or clearing a day changes the plan,** a toast gives its sessions and cost, even if only a date has moved.
 
 ### The rest
 
