@@ -42,6 +42,10 @@ pub fn listed(words: [Text]) -> Text {
   "{words[..words.size - 1].join(", ")} and {words[words.size - 1]}"
 }
 
+pub fn with_note(words: Str, note: Str) -> Text {
+  if note.is_empty() { words } else { "{words} ({note})" }
+}
+
 pub fn when(timetable: Timetable) -> Text {
   repeats = timetable.sessions > timetable.weekdays.size
   days = listed(timetable.weekdays.map(day => if repeats { "{day.label}s" } else { "{day.label}" }))

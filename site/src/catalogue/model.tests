@@ -20,6 +20,7 @@ const window_days = 26 * 7
 const diary_days = window_days + 200
 
 type Few = Int where 0 <= it <= 20
+type DaysAhead = Int where 0 <= it <= 120
 
 // The stint with this number is given away if `length` is 0.
 data Trade { number: Int where 0 <= it <= 8, shift: Int where -20 <= it <= 20, length: Few }
@@ -38,6 +39,7 @@ data Sample {
   school_days: [SchoolDay; 5],
   school_trip: TripMinutes,
   extra_minutes: TripMinutes,
+  blocked: List<DaysAhead>,
 }
 
 fn Sample.today(self) -> Int { almanac.first_day + 365 * @year + @day_of_year }
@@ -84,6 +86,7 @@ fn Sample.family(self) -> Family {
     roster,
     school: School { week, minutes_each_way: @school_trip },
     extra_minutes: @extra_minutes,
+    blocks: Map.of(@blocked, days => (@today() + days, "")),
   }
 }
 
@@ -116,6 +119,10 @@ fn Sample.diary(self) -> Diary {
     if page.term_week > 0 and @hours(page.weekday) is some(hours) {
       diary.fill(date * 1440 + hours.starts - @school_trip, date * 1440 + hours.ends + @school_trip)
     }
+  }
+
+  for days in @blocked {
+    diary.fill((@today() + days) * 1440, (@today() + days + 1) * 1440)
   }
 
   diary
@@ -267,6 +274,7 @@ test "so they are for an ordinary family, over Christmas and whichever day he fl
     ],
     school_trip: 10,
     extra_minutes: 5,
+    blocked: each([], [2, 8, 9, 22, 23, 30, 43, 49, 57]),
   })
 }
 

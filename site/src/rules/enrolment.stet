@@ -30,9 +30,10 @@ pub fn Enrolment.misses_compulsory(self) -> Bool {
   @sessions.any(session => session.is_compulsory and session.obstacle is not none)
 }
 
-// The roster or school keeps them from a compulsory session, whatever else is in the plan.
+// The roster, school or a blocked day keeps them from a compulsory session, whatever else is in the
+// plan.
 pub fn Enrolment.is_ruled_out(self) -> Bool {
-  @sessions.any(it => it.is_compulsory and it.obstacle is some(:away | :recovering | :at_school))
+  @sessions.any(it => it.is_compulsory and it.obstacle is some(:away | :recovering | :at_school | :blocked(_)))
 }
 
 // Every time that the course could want: its sessions, and the makeups that it holds for them.

@@ -1,5 +1,5 @@
 import ./calendar { clock }
-import ./helpers { day, example_family, span }
+import ./helpers { day, days, example_family, span }
 
 // The session is an hour long, and a quarter of an hour from home.
 fn obstacle_at(family: Family, start: Str) -> Obstacle? {
@@ -46,4 +46,22 @@ test "recovery is only blamed when nothing else is in the way" {
   expect obstacle_at(example_family(), "03-23 19:30") == some(:recovering)
   expect obstacle_at(example_family(), "03-24 10:00") == some(:at_school)
   expect obstacle_at(example_family(), "03-24 17:00") == some(:recovering)
+}
+
+test "a blocked day runs from midnight to midnight, and takes the travel too" {
+  var family = example_family()
+  family.blocks[day("03-06")] = "Wedding"
+  expect obstacle_at(family, "03-05 22:45") is none
+  expect obstacle_at(family, "03-05 22:46") == some(:blocked("Wedding"))
+  expect obstacle_at(family, "03-07 00:14") == some(:blocked("Wedding"))
+  expect obstacle_at(family, "03-07 00:15") is none
+}
+
+test "a blocked day is only blamed when the roster and school would have let them go" {
+  var family = example_family()
+  for blocked in days("03-04 03-12 03-24") { family.blocks[blocked] = "" }
+  expect obstacle_at(family, "03-04 10:00") == some(:at_school)
+  expect obstacle_at(family, "03-04 17:00") == some(:blocked(""))
+  expect obstacle_at(family, "03-12 17:00") == some(:away)
+  expect obstacle_at(family, "03-24 17:00") == some(:recovering)
 }

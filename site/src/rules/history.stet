@@ -84,7 +84,7 @@ pub fn History.swap(edit self, usual_out: DayNumber, swap: Swap?) {
 }
 
 spec fn is_swapped(was: Family, family: Family, usual_out: DayNumber, swap: Swap?) -> Bool {
-  (family.school, family.extra_minutes) == (was.school, was.extra_minutes)
+  (family.school, family.extra_minutes, family.blocks) == (was.school, was.extra_minutes, was.blocks)
     and (family.roster.pattern, family.roster.flights) == (was.roster.pattern, was.roster.flights)
     and family.roster.swaps.get(usual_out) == swap
     and every other: DayNumber {

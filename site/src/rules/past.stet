@@ -5,8 +5,9 @@ import ./calendar { Minute }
 import ./enrolment { Losses }
 import ./plan { Booking }
 
-// `kept` has the minute at which each of the course's outings started. What the roster or school
-// took isn't here, since the history of the details has that, and a late swap may change it.
+// `kept` has the minute at which each of the course's outings started. What the roster, school or
+// a blocked day took isn't here, since the history of the details has that, and a late swap may
+// change it.
 pub data Past { id: Text, start: DayNumber, kept: Set<Minute> = Set(), losses: Losses = Map() }
 
 pub fn Past.is_of(self, id: Str, start: Int) -> Bool { @id == id and @start == start }

@@ -6,7 +6,8 @@ import ./past { Past }
 import ./plan { Booking, Outing, are_apart, has_outings_in, is_clear_of, is_true_booking }
 
 // Each round goes through the courses in order of preference. The last is for the courses whose
-// compulsory sessions the roster or school has taken. They aren't counted, but may yet come back.
+// compulsory sessions the roster, school or a blocked day has taken. They aren't counted, but may
+// yet come back.
 type Round = compulsory | ordinary | makeups | left_over
 
 // It's the same course, with all that it had lost, for the same reasons.

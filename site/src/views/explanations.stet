@@ -4,11 +4,15 @@ import ../rules/family { Obstacle }
 import ../rules/setbacks { Setback }
 import ../state/browsing
 import ../state/household
+import ../wording
+
+const blocked_out = "the day is blocked out"
 
 pub fn obstacle(obstacle: Obstacle) -> Text {
   match obstacle {
     :lost(:gave_way(name)) => "you're at {name}"
     :lost(:left_out) => "the course is left out"
+    :blocked(note) => wording.with_note(blocked_out, note)
     :away | :recovering | :at_school => obstacles([obstacle])
   }
 }
