@@ -11,13 +11,15 @@ pub type Setback = no_start | misses_compulsory(List<Obstacle>) | misses_everyth
 
 spec fn names_obstacles(named: [Obstacle], sessions: [Session]) -> Bool {
   every obstacle: Obstacle {
-    named.has(obstacle) == sessions.any(it => it.obstacle == some(obstacle))
+    obstacle is :blocked(_)
+      or named.has(obstacle) == sessions.any(it => it.obstacle == some(obstacle))
   }
 }
 
 // This is only for an activity that has no possible start in the window.
 pub fn setback(activity: Activity, family: Family, window: Window) -> Setback {
-  // It names just the obstacles that were met, and if any session is compulsory, just at those.
+  // Of the roster and school, it names just the obstacles that were met, and if any session is
+  // compulsory, just at those.
   spec tried = ranking.enrolments(activity, family, window)
   spec met = tried.flat_map(enrolment => enrolment.sessions)
   claim match result {
@@ -29,6 +31,13 @@ pub fn setback(activity: Activity, family: Family, window: Window) -> Setback {
       not tried.is_empty() and activity.compulsory == 0 and names_obstacles(named, met)
   }
 
+  // It blames blocked days exactly when there would be a possible start without them.
+  spec unblocked = ranking.enrolments(activity, Family { ..family, blocks: Map() }, window)
+  claim if result is :misses_compulsory(named) | :misses_everything(named) {
+    named.any(it => it is :blocked(_))
+      == (not family.blocks.is_empty() and unblocked.any(it => it.is_possible()))
+  }
+
   enrolments = ranking.enrolments(activity, family, window)
   if enrolments.is_empty() { return :no_start }
 
@@ -36,8 +45,16 @@ pub fn setback(activity: Activity, family: Family, window: Window) -> Setback {
   sessions = enrolments.flat_map(enrolment => enrolment.sessions)
   needed = sessions.filter(session => session.is_compulsory or not has_compulsory)
   known: List<Obstacle> = [:away, :recovering, :at_school]
-  obstacles = known.filter(it => needed.any(session => session.obstacle == some(it)))
+  var obstacles = known.filter(it => needed.any(session => session.obstacle == some(it)))
+  if needs_blocked_days(activity, family, window) { obstacles.push(:blocked("")) }
   if has_compulsory { :misses_compulsory(obstacles) } else { :misses_everything(obstacles) }
+}
+
+// The sessions' own obstacles can't tell, since the blocked days may have taken only makeups.
+fn needs_blocked_days(activity: Activity, family: Family, window: Window) -> Bool {
+  if family.blocks.is_empty() { return false }
+  unblocked = Family { ..family, blocks: Map() }
+  ranking.enrolments(activity, unblocked, window).any(enrolment => enrolment.is_possible())
 }
 
 // The first start that would work in the year after the window.

@@ -39,5 +39,6 @@ fn obstacles(found: [Obstacle]) -> Text {
   if found.has(:recovering) { states.push("recovering") }
   if not states.is_empty() { clauses.push("{household.worker} is {states.join(" or ")}") }
   if found.has(:at_school) { clauses.push("it cuts into {household.child}'s school day") }
+  if found.any(it => it is :blocked(_)) { clauses.push(blocked_out) }
   clauses.join(", or ")
 }
