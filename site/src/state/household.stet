@@ -25,7 +25,7 @@ pub live history = @store.value.history()
 pub live names = @store.value.names
 pub live worker = name_or(@names.worker, "Parent")
 pub live child = name_or(@names.child, "Child")
-pub live is_example = @family == example()
+pub live is_example = Family { ..@family, blocks: Map() } == example()
 pub live is_unreadable = @store.is_unreadable
 
 // Earlier details are kept whatever is in the plan, since Undo may bring back a course that needs

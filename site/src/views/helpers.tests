@@ -7,6 +7,7 @@ import ../catalogue/catalogue
 import ../rules/helpers { at, day, example_family }
 import ../rules/plan as plan_rules { Picks }
 import ../rules/ranking { Window }
+import ../wording
 
 // An activity's sessions, cost per session and best start, as its card shows them.
 pub fn figures(tab: BrowserTab, id: Str) -> Text {
@@ -98,6 +99,19 @@ pub fn set(tab: BrowserTab, part: Str, label: Str, text: Str) {
 pub fn choose_roster(tab: BrowserTab, label: Str) {
   if not tab.is_visible(label) { unfold(tab, "Roster") }
   tab.click(label)
+}
+
+// Tries to block out a day such as "03-26" or "2028-02-29".
+pub fn block(tab: BrowserTab, date: Str, note: Str = "") {
+  tab.click("Calendar and swaps")
+  tab.type("Day to block out", if date.size == 5 { "2027-{date}" } else { "{date}" })
+  tab.type("Note (optional)", note)
+  tab.click("Block out")
+}
+
+pub fn clear(tab: BrowserTab, date: Str) {
+  tab.click("Calendar and swaps")
+  tab.click("Clear {wording.date_and_year(day(date))}")
 }
 
 // Opens the plan, with one course in it from a day such as "03-05".

@@ -3,6 +3,7 @@ import icons { Icon }
 import time { YearMonth }
 import ../rules/calendar { date_of }
 import ../state/today
+import ./blocked_days { BlockedDays }
 import ./months { Months }
 import ./stints { Stints }
 
@@ -22,6 +23,7 @@ pub view RosterCalendar() {
       </button>
     </div>
     <Months months={@months}/>
+    <BlockedDays/>
     <Stints
       first={@months[0].first_day().day_number()}
       last={@months[months_shown - 1].last_day().day_number()}
