@@ -5,6 +5,7 @@ h3 { margin-bottom: 0.4rem; font-size: 1.1rem }
 .weekday { font-size: 0.75rem; text-align: center; color: var(--muted-foreground) }
 
 .day {
+  position: relative;
   display: flex;
   flex-direction: column;
   align-items: center;
@@ -23,6 +24,15 @@ h3 { margin-bottom: 0.4rem; font-size: 1.1rem }
 [data-day="recovering"] { background: var(--resting); color: var(--foreground) }
 [data-day="changed"] { background: linear-gradient(135deg, var(--home) 50%, var(--away) 50%); color: var(--foreground) }
 .day.busy { background: var(--together); color: var(--card) }
+.day.blocked::before {
+  content: "";
+  position: absolute;
+  inset: 0;
+  border-radius: inherit;
+  background: repeating-linear-gradient(135deg, currentColor 0 1px, transparent 1px 6px);
+  opacity: 0.3;
+}
+
 .holiday { box-shadow: inset 0 -3px var(--holidays) }
 .past { opacity: 0.45 }
 [aria-current="date"] { outline: 2px solid var(--foreground); outline-offset: -1px }

@@ -1,10 +1,12 @@
 // The roster as a wall calendar.
 import icons { Icon }
 import time { YearMonth }
+import ../rules/blocks { Note }
 import ../rules/calendar { Day, Weekday, date_of, days_since_monday }
 import ../rules/days { DayKind }
 import ../rules/plan { Outing }
 import ../rules/terms
+import ../state/household
 import ../state/planning
 import ../state/today
 import ../wording
@@ -34,11 +36,13 @@ view Month(month: YearMonth) {
 view DayCell(day: Day) {
   kind = days.kind_at_the_time(planning.history, day)
   outings = planning.outings.filter(outing => outing.time.day() == day)
-  label = describe(day, kind, outings)
+  blocked = household.family.blocks.get(day)
+  label = describe(day, kind, blocked, outings)
 
   <span
     class="day"
     class.holiday={not terms.is_term_time(day)}
+    class.blocked={blocked is not none}
     class.busy={not outings.is_empty()}
     class.past={day < today.day}
     role="img"
@@ -50,6 +54,7 @@ view DayCell(day: Day) {
     "{date_of(day).day}"
     <span class="marks">
       if kind is :flies_home | :turnaround { <Icon name={icons.plane_landing}/> }
+      if blocked is not none { <Icon name={icons.ban}/> }
       for outing in outings key (outing.id, outing.time.start) {
         <Icon name={activity_icon.drawing(outing.id)}/>
       }
@@ -58,9 +63,10 @@ view DayCell(day: Day) {
   </span>
 }
 
-fn describe(day: Day, kind: DayKind, outings: [Outing]) -> Text {
+fn describe(day: Day, kind: DayKind, blocked: Note?, outings: [Outing]) -> Text {
   var words = "{wording.date(day)}: {kind.label}"
   if not terms.is_term_time(day) { words += ", school holidays" }
+  if blocked is some(note) { words += wording.with_note(", blocked out", note) }
   for outing in outings {
     words += ". {outing.name} at {wording.hour(outing.time.start)}"
   }

@@ -1,7 +1,7 @@
 import test_tabs { BrowserTab, css, open_tab }
 import ../rules/helpers as rules { day }
 import ../wording
-import ./helpers { choose_roster, come_back, enter, open_course, plan, set, unfold }
+import ./helpers { block, choose_roster, clear, come_back, enter, open_course, plan, set, unfold }
 
 with test_tabs
 
@@ -126,4 +126,22 @@ test "until a planned course has begun, a change redraws the whole calendar" {
   set(tab, "Roster", "Recovery days", "1")
   tab.click("Calendar and swaps")
   expect days_in_march(tab, "[data-day=recovering]") == "3 4 5 24"
+}
+
+test "a blocked day has a sign and its note, until it's cleared" {
+  tab = open_tab("/")
+  block(tab, "03-12")
+  block(tab, "03-26", note: "Nan's 70th")
+  block(tab, "04-17", note: "Wedding")
+  expect tab.texts(css(".day.blocked")) == ["12", "26", "17"]
+  expect tab.count(css(".day.blocked svg")) == 3
+  expect ["12", "26", "17"].map(date => tab.name_of(css(".day.blocked", text: date))) == [
+    "Fri 12 Mar: Away, blocked out",
+    "Fri 26 Mar: Home and rested, blocked out (Nan's 70th)",
+    "Sat 17 Apr: Home and rested, school holidays, blocked out (Wedding)",
+  ]
+
+  clear(tab, "03-26")
+  expect tab.texts(css(".day.blocked")) == ["12", "17"]
+  expect tab.name_of(css(".day[aria-label^='Fri 26 Mar:']")) == "Fri 26 Mar: Home and rested"
 }
