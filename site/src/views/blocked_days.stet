@@ -1,9 +1,12 @@
 // The days that are spoken for, and a form to block out another.
 import icons { Icon }
 import time
-import ../rules/blocks { BadBlock, Block }
+import widgets/toasts
+import ../rules/blocks { BadBlock, Block, Blocks }
 import ../rules/calendar { date_of, day_of }
+import ../rules/plan
 import ../state/household
+import ../state/planning
 import ../state/today
 import ../wording
 
@@ -34,7 +37,7 @@ view BlockForm() {
       return
     }
 
-    household.change(it => it.blocks[block.day] = copy block.note)
+    change_blocks("Blocked out {wording.date(block.day)}.", it => it[block.day] = copy block.note)
     (@date, @note, @problem) = (none, "", none)
   }
 
@@ -74,9 +77,28 @@ view BlockRow(block: Block) {
     </div>
     <button
       aria-label="Clear {date}"
-      on.click={household.change(it => _ = it.blocks.swap_remove(block.day))}
+      on.click={change_blocks(
+        "Cleared {wording.date(block.day)}.",
+        it => _ = it.swap_remove(block.day),
+      )}
     >
       "Clear"
     </button>
   </li>
+}
+
+// The plan is on another tab, so they're told if the change alters it.
+fn change_blocks(done: Str, make_change: pure fn(edit Blocks)) {
+  (outings, figures) = (copy planning.outings, plan_figures())
+  household.change(it => make_change(edit it.blocks))
+  if plan_figures() != figures {
+    toasts.show("{done} Our plan now has {plan_figures()}.", duration: 10s)
+  } else if planning.outings != outings {
+    toasts.show("{done} Our plan still has {figures}, but its outings have changed.", duration: 10s)
+  }
+}
+
+fn plan_figures() -> Text {
+  sessions = plan.total_sessions(planning.bookings).with_noun("session", "sessions")
+  "{sessions} for {wording.dollars(plan.total_cost(planning.bookings))}"
 }
