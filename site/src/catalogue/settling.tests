@@ -142,6 +142,8 @@ type Change =
   | set_recovery(Few)
   | set_travel(Few)
   | swap(turn: Few, out: Shift, back: Shift)
+  | block(skipped: Few, has_note: Bool)
+  | clear(Few)
 
 // A change is made at about the time that one of the plan's next few sessions or makeups begins.
 type Timing = at_once | just_before(Few) | as_it_starts(Few) | hours_after(Few)
@@ -159,6 +161,11 @@ type Life {
 
 fn Life.bookings(self) -> List<Booking> { @choices.bookings(catalogue.activities, @history) }
 
+// The minutes at which the plan's sessions and makeups begin, earliest first.
+fn Life.times(self) -> List<Int> {
+  @bookings().flat_map(it => it.enrolment.times(it.activity)).map(time => time.start).sorted()
+}
+
 fn Life.wait(edit self, timing: Timing) {
   (skipped, minutes) = match timing {
     :at_once => return
@@ -167,8 +174,7 @@ fn Life.wait(edit self, timing: Timing) {
     :hours_after(count) => (count, 300)
   }
 
-  times = @bookings().flat_map(it => it.enrolment.times(it.activity)).map(time => time.start)
-  @now = (times.filter(it => it > @now).sorted().get(skipped) else return) + minutes
+  @now = (@times().filter(it => it > @now).get(skipped) else return) + minutes
 }
 
 fn Life.add(edit self, id: Str, number: Int) {
@@ -207,6 +213,14 @@ fn Life.make(edit self, change: Change) {
     :set_days_home(weeks) => family.roster.pattern.days_home = 7 + 7 * weeks
     :set_recovery(days) => family.roster.flights.recovery_days = days
     :set_travel(amount) => family.extra_minutes = 24 * amount
+    // It's the day of a session or a makeup, which may be today and have started.
+    :block(skipped, has_note) => {
+      days = @times().map(begins => begins / 1440).filter(it => it >= @now / 1440)
+      family.blocks[days.get(skipped) else @now / 1440] = if has_note { "Wedding" } else { "" }
+    }
+    :clear(i) => if family.blocks.keys().get(i / 2) is some(day) {
+      _ = family.blocks.swap_remove(day)
+    }
     :swap(turn, early, late) => {
       pattern = family.roster.pattern
       usual = pattern.first_flight + (turn % 3) * (pattern.days_away + pattern.days_home)
@@ -235,6 +249,11 @@ fn Life.check(self, before: [Booking], is_swap: Bool) {
   expect bookings.map(it => (copy it.activity.id, Int(it.enrolment.start))) == @picks
   outings = plan.outings(bookings, @history)
   for i in 1..outings.size { expect outings[i - 1].trip.end <= outings[i].trip.start }
+  for outing in outings.filter(it => it.time.start > @now) {
+    for minute in [outing.trip.start, outing.trip.end - 1] {
+      expect not @history.family.blocks.has(minute / 1440)
+    }
+  }
 
   for booking in bookings {
     (activity, enrolment) = (booking.activity, booking.enrolment)

@@ -1,0 +1,91 @@
+// Blocking a day, clearing it or changing its note leaves each session that has started as it was.
+import test_tabs { BrowserTab, css, open_tab }
+import ./helpers { block, clear, come_back, open_course, outcomes, plan_from, totals }
+
+with test_tabs
+
+// Climbing is on Fridays at 6:30pm, and this counts from 0 for 5 March.
+fn climb(tab: BrowserTab, week: Int) -> Text {
+  tab.reload()
+  tab.click("Our plan")
+  outcomes(tab, "Climbing Buddies")[week]
+}
+
+fn give_away_9_march(tab: BrowserTab) {
+  tab.click("Calendar and swaps")
+  tab.click("Swap Tue 9 Mar – Tue 23 Mar")
+  tab.click("Give this stint away, and stay home")
+  tab.click("Save swap")
+}
+
+test "blocking today takes a session only until the minute that it starts" {
+  (time, outcome) = each(
+    ("03-26 18:29", "Missed: the day is blocked out"),
+    ("03-26 18:30", "Together"),
+    ("03-26 23:59", "Together"),
+  )
+
+  var tab = open_course("climbing", "03-05")
+  come_back(edit tab, time)
+  block(tab, "03-26")
+  expect tab.texts(css(".day.blocked")) == ["26"] and climb(tab, 3) == outcome
+}
+
+test "clearing a day gives back a session only until the minute that it starts" {
+  (time, outcome) = each(
+    ("03-26 18:29", "Together"),
+    ("03-26 18:30", "Missed: the day is blocked out (Party)"),
+    ("04-20 12:00", "Missed: the day is blocked out (Party)"),
+  )
+
+  var tab = open_course("climbing", "03-05")
+  block(tab, "03-26", note: "Party")
+  come_back(edit tab, time)
+  clear(tab, "03-26")
+  expect tab.count(css(".day.blocked, .blocked-days li")) == 0 and climb(tab, 3) == outcome
+}
+
+test "a new note is only for the sessions that haven't started" {
+  var tab = open_tab("/")
+  plan_from(tab, "Climbing Buddies", "5 Mar")
+  plan_from(tab, "Stargazing Nights", "5 Mar")
+  block(tab, "03-26", note: "Party")
+  come_back(edit tab, "03-26 19:00")
+  block(tab, "03-26", note: "Wedding")
+  expect climb(tab, 3) == "Missed: the day is blocked out (Party)"
+  expect outcomes(tab, "Stargazing Nights")[1] == "Missed: the day is blocked out (Wedding)"
+
+  // The rest of the evening is free once the day is cleared.
+  clear(tab, "03-26")
+  expect climb(tab, 3) == "Missed: the day is blocked out (Party)"
+  expect outcomes(tab, "Stargazing Nights")[1] == "Together"
+}
+
+test "a course whose compulsory session went by on a blocked day doesn't come back" {
+  var tab = open_tab("/")
+  plan_from(tab, "Climbing Buddies", "5 Mar")
+  plan_from(tab, "Stargazing Nights", "5 Mar")
+  block(tab, "03-05")
+  come_back(edit tab, "03-06 12:00")
+  clear(tab, "03-05")
+  tab.click("Our plan")
+  expect totals(tab) == ["2 sessions", "$48"] and tab.count(css(".toast")) == 0
+}
+
+test "a late swap opens up no session that was blocked when it started, even once it's cleared" {
+  var tab = open_course("climbing", "03-05")
+  block(tab, "03-12", note: "Party")
+  come_back(edit tab, "03-29 12:00")
+  if each(true, false) { clear(tab, "03-12") }
+  give_away_9_march(tab)
+  expect climb(tab, 1) == "Missed: the day is blocked out (Party)"
+  expect totals(tab) == ["5 sessions", "$115"]
+}
+
+test "Undo brings a course back under the days that have been blocked since" {
+  tab = open_course("climbing", "03-05")
+  tab.click("Remove Climbing Buddies")
+  block(tab, "03-26")
+  tab.click("Undo")
+  expect climb(tab, 3) == "Missed: the day is blocked out" and totals(tab) == ["3 sessions", "$87"]
+}
