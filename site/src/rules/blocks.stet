@@ -54,6 +54,8 @@ pub fn note_during(blocks: Blocks, span: Span) -> Note? {
 
   if span.end <= span.start { return none }
   for day in span.day()..=day_of(span.end - 1) {
+    invariant every blocked, _ in blocks { not (span.day() <= blocked < day) }
+
     if blocks.get(day) is some(note) { return note }
   }
 
