@@ -315,6 +315,7 @@ test "as the details change, the plan is as the model has it, and keeps the make
     now = date * 1440 + 30 * change.half_hours
     taken = makeups_taken(each_alone(picks, history), now)
     history.change(now, sample.family())
+    history.trim_blocks()
     diary = Diary { ..sample.diary(), replaced: diary.replaced + [(now, copy diary)] }
 
     bookings = each_alone(picks, history)

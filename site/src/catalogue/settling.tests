@@ -231,6 +231,7 @@ fn Life.make(edit self, change: Change) {
   }
 
   if family != @history.family { @history.change(@now, family) }
+  @history.trim_blocks()
 }
 
 fn Life.compare_with_model(self, before: [Booking]) {

@@ -17,7 +17,9 @@ pub type BadBlock = no_date | passed | too_far | long_note
 // Checks what was typed.
 pub fn block_of(date: DayNumber?, typed: Str, today: Day) -> Block {
   claim succeeds
-    == (date is some(day) and today <= day <= today + 365 and unicode.grapheme_count(unicode.trim(typed)) <= 40)
+    == (date is some(day)
+      and today <= day <= today + 365
+      and unicode.grapheme_count(unicode.trim(typed)) <= 40)
   claim if succeeds { date == result.day and result.note == unicode.trim(typed) }
 
   day = date else fail BadBlock.no_date
@@ -49,7 +51,11 @@ pub spec fn is_unblocked(blocks: Blocks, from: Int, to: Int) -> Bool {
 pub fn note_during(blocks: Blocks, span: Span) -> Note? {
   claim (result is none) == is_unblocked(blocks, span.start, span.end)
   claim if result is some(found) {
-    any day, note in blocks { note == found and is_partly_on(day, span.start, span.end) }
+    any day, note in blocks {
+      note == found
+        and is_partly_on(day, span.start, span.end)
+        and is_unblocked(blocks, span.start, day * 24 * 60)
+    }
   }
 
   if span.end <= span.start { return none }

@@ -33,7 +33,9 @@ pub fn Enrolment.misses_compulsory(self) -> Bool {
 // The roster, school or a blocked day keeps them from a compulsory session, whatever else is in the
 // plan.
 pub fn Enrolment.is_ruled_out(self) -> Bool {
-  @sessions.any(it => it.is_compulsory and it.obstacle is some(:away | :recovering | :at_school | :blocked(_)))
+  @sessions.any(
+    it => it.is_compulsory and it.obstacle is some(:away | :recovering | :at_school | :blocked(_))
+  )
 }
 
 // Every time that the course could want: its sessions, and the makeups that it holds for them.

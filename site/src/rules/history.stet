@@ -1,6 +1,8 @@
 // The family's details as they stood at each minute, so that a change never reaches back.
 import time { DayNumber }
-import ./calendar { Minute, Span }
+import ./activity { Activity }
+import ./blocks
+import ./calendar { Minute, Span, day_of }
 import ./family { Family }
 import ./roster { Roster, Swap }
 
@@ -71,6 +73,49 @@ pub fn History.change(edit self, now: Minute, take family: Family) {
   @family = family
 }
 
+// Each change keeps a copy of the old details, and a year of blocked days in every copy would fill
+// the browser's storage. So the latest copy keeps just those that an outing of its time could
+// touch.
+pub fn History.trim_blocks(edit self) {
+  claim identical(@family, old @family)
+  claim every minute: Minute { agree_around(minute, (old self).at(minute), @at(minute)) }
+
+  if @earlier.is_empty() { return }
+  last = @earlier.size - 1
+  began = if last > 0 { some(day_of(@earlier[last - 1].until)) } else { none }
+  ended = day_of(@earlier[last].until)
+  @earlier[last].family.blocks.retain((day, _) => (began else day) - 1 <= day <= ended + 1)
+}
+
+// They differ at most in the blocked days that are more than a day from this minute's.
+spec fn agree_around(minute: Minute, one: Family, other: Family) -> Bool {
+  identical(Family { ..one, blocks: other.blocks }, other) and every day: DayNumber {
+    if day_of(minute) - 1 <= day <= day_of(minute) + 1 {
+      one.blocks.get(day) == other.blocks.get(day)
+    }
+  }
+}
+
+// No session can tell such details apart, so trimming changes no outcome and no reason.
+pub proof fn trimming_changes_nothing(
+  one: Family,
+  other: Family,
+  activity: Activity,
+  session: Span,
+) {
+  require agree_around(session.start, one, other)
+  require session.end - session.start == activity.timetable.minutes
+  claim one.obstacle(session, activity.minutes_each_way)
+    == other.obstacle(session, activity.minutes_each_way)
+
+  travel = activity.minutes_each_way + one.extra_minutes
+  prove every day: DayNumber {
+    if blocks.is_partly_on(day, session.start - travel, session.end + travel) {
+      one.blocks.get(day) == other.blocks.get(day)
+    }
+  }
+}
+
 // A swap names its own dates, so it's made in the past too. It does nothing while the pattern has
 // no such stint.
 pub fn History.swap(edit self, usual_out: DayNumber, swap: Swap?) {
@@ -84,7 +129,8 @@ pub fn History.swap(edit self, usual_out: DayNumber, swap: Swap?) {
 }
 
 spec fn is_swapped(was: Family, family: Family, usual_out: DayNumber, swap: Swap?) -> Bool {
-  (family.school, family.extra_minutes, family.blocks) == (was.school, was.extra_minutes, was.blocks)
+  (family.school, family.extra_minutes, family.blocks)
+      == (was.school, was.extra_minutes, was.blocks)
     and (family.roster.pattern, family.roster.flights) == (was.roster.pattern, was.roster.flights)
     and family.roster.swaps.get(usual_out) == swap
     and every other: DayNumber {

@@ -1,4 +1,4 @@
-import ./helpers { at, day, example_family }
+import ./helpers { at, day, days, example_family }
 
 // The extra minutes tell one set of details from another.
 fn with_extra(minutes: Int) -> Family { Family { ..example_family(), extra_minutes: minutes } }
@@ -38,4 +38,17 @@ test "a swap reaches the patterns that had its stint, and forgetting it leaves t
   history.forget(day("03-09"))
   expect history.at(at("03-12 18:30")).roster.stint_for(day("03-09")) is none
   expect history.family == changed
+}
+
+test "earlier details keep just the blocked days within a day of their time" {
+  blocked = days("03-03 03-04 03-05 03-08 03-09 03-10")
+  family = Family { ..example_family(), blocks: Map.of(blocked, it => (it, "")) }
+  var history = History { family: example_family() }
+  for time in ["03-05 12:00", "03-08 09:00"] {
+    history.change(at(time), family)
+    history.trim_blocks()
+  }
+
+  expect history.at(at("03-06 12:00")).blocks.keys() == days("03-04 03-05 03-08 03-09")
+  expect history.family == family
 }

@@ -37,6 +37,7 @@ pub fn change(make_change: pure fn(edit Family)) {
     var changed = copy it.family
     make_change(edit changed)
     it.change(now, changed)
+    it.trim_blocks()
   })
 }
 

@@ -1,4 +1,6 @@
-import test_tabs { BrowserTab, css, open_blank_tab, open_tab }
+import test_tabs { BrowserTab, css, open_blank_tab, open_tab, wait }
+import ../rules/calendar { date_of }
+import ../rules/helpers as rules { day }
 import ./helpers { block, clear }
 
 with test_tabs
@@ -78,4 +80,16 @@ test "days that are blocked and cleared in two tabs are all kept" {
   block(one, "03-28")
   clear(other, "03-26")
   expect listed(one) == ["Sat 27 Mar 2027", "Sun 28 Mar 2027"] and listed(other) == listed(one)
+}
+
+test "what's saved grows no faster than the list, when days are blocked one by one" {
+  tab = open_tab("/")
+  var sizes = List<Int>()
+  for days_ahead in 10..16 {
+    block(tab, "{date_of(day("03-01") + days_ahead)}", note: "x".repeat(40))
+    sizes.push(tab.stored(:local, "household")?.size else panic("it was saved"))
+    wait(1m)
+  }
+
+  expect sizes[5] - sizes[4] == sizes[2] - sizes[1]
 }
