@@ -7,6 +7,7 @@ import ./history { History, is_changed_at }
 import ./timetable { is_held_at, is_open, keeps_to_timetable }
 
 part proofs/makeups
+part proofs/losses
 
 // The sessions and makeups that the plan has no room for, by the minute at which each starts.
 pub type Losses = Map<Minute, Loss>
@@ -41,6 +42,10 @@ pub fn Enrolment.is_ruled_out(self) -> Bool {
 // Every time that the course could want: its sessions, and the makeups that it holds for them.
 pub fn Enrolment.times(self, activity: Activity) -> List<Span> {
   claim every session in @sessions { result.has(session.time) }
+  claim every time in result {
+    time.end - time.start == activity.timetable.minutes or @sessions.any(it => it.time == time)
+  }
+
   claim every session in @sessions {
     every makeup: Span {
       if activity.policy is :makeups(makeups)
@@ -210,17 +215,27 @@ pub spec fn is_true_course(
     and enrolment.bill == activity.bill(shared, sessions.size - shared)
 }
 
+// It's all that `enrol` promises, which leaves just one way for the course to go.
+pub spec fn is_enrolled(
+  enrolment: Enrolment,
+  activity: Activity,
+  history: History,
+  losses: Losses,
+) -> Bool {
+  is_true_course(enrolment, activity, history, losses)
+    and enrolment.sessions.map(it => it.time) == activity.timetable.sessions_from(enrolment.start)
+    and every session in enrolment.sessions {
+      session.obstacle == obstacle_to(session.time, activity, history, losses)
+    }
+}
+
 pub fn enrol(
   activity: Activity,
   history: History,
   start: Day,
   losses: Losses = Map(),
 ) -> Enrolment {
-  claim result.start == start and is_true_course(result, activity, history, losses)
-  claim result.sessions.map(session => session.time) == activity.timetable.sessions_from(start)
-  claim every session in result.sessions {
-    session.obstacle == obstacle_to(session.time, activity, history, losses)
-  }
+  claim result.start == start and is_enrolled(result, activity, history, losses)
 
   // Each missed session takes the first makeup that's left, which leaves the most for later ones.
   var sessions = List<Session>(), makeups_left = activity.makeup_limit(), last_makeup = start
@@ -284,6 +299,62 @@ pub proof fn keeps_the_past(
         }
     }
   }
+}
+
+// What the plan takes has no bearing on whether a course is ruled out.
+pub proof fn is_ruled_out_alike(
+  one: Enrolment,
+  other: Enrolment,
+  activity: Activity,
+  history: History,
+  losses: Losses,
+  other_losses: Losses,
+) {
+  require is_enrolled(one, activity, history, losses) and one.start == other.start
+  require is_enrolled(other, activity, history, other_losses)
+  claim one.is_ruled_out() == other.is_ruled_out()
+
+  prove every i, session in one.sessions {
+    other.sessions[i].time == session.time
+      and other.sessions[i].is_compulsory == session.is_compulsory
+  }
+
+  prove every i, session in one.sessions {
+    (other.sessions[i].obstacle is none | some(:lost(_)))
+      == (session.obstacle is none | some(:lost(_)))
+  }
+}
+
+// None of the losses is of a session or a makeup that they would go to.
+pub spec fn spares(losses: Losses, enrolment: Enrolment) -> Bool {
+  every session in enrolment.sessions {
+    if session.is_shared() { not losses.has((session.makeup else session.time).start) }
+  }
+}
+
+// Losing times that it had no use for leaves a course just as it was.
+pub proof fn ignores_idle_losses(
+  was: Enrolment,
+  course: Enrolment,
+  activity: Activity,
+  history: History,
+  fewer: Losses,
+  more: Losses,
+) {
+  require is_enrolled(was, activity, history, fewer)
+    and is_enrolled(course, activity, history, more)
+  require course.start == was.start and spares(more, was)
+  require every minute, loss in fewer { more.get(minute) == loss }
+  claim course == was
+
+  prove every i, session in was.sessions { course.sessions[i].time == session.time }
+  prove every i, session in was.sessions { course.sessions[i].obstacle == session.obstacle }
+  prove differ_only_in_makeups(was.sessions, course.sessions)
+
+  have_the_same_makeups(
+    was.sessions, course.sessions, activity, history, fewer, more, was.sessions.size,
+  )
+  prove course.sessions == was.sessions
 }
 
 // The first makeup that they can go to for a session on `missed`, leaving out any up to `taken`.

@@ -2,7 +2,7 @@
 import time { DayNumber }
 import ./activity { Activity }
 import ./calendar { Span, takes_any_of }
-import ./enrolment { Enrolment, Losses, Session, enrol, is_true_course }
+import ./enrolment { Enrolment, Losses, Session, enrol, is_enrolled }
 import ./family { can_both_go }
 import ./history { History }
 import ./past { Past, past_of }
@@ -34,14 +34,12 @@ spec fn is_bookable(activity: Activity, picks: Picks) -> Bool {
 // The course goes just as the details and its losses have it.
 pub spec fn is_true_booking(booking: Booking, history: History) -> Bool {
   Booking { activity, enrolment, losses } = booking
-  is_true_course(enrolment, activity, history, losses)
-    and enrolment.sessions.map(it => it.time) == activity.timetable.sessions_from(enrolment.start)
-    and every session in enrolment.sessions {
-      if losses.get(session.time.start) is some(loss)
-          and can_both_go(history.at(session.time.start), session.time, activity.minutes_each_way) {
-        session.obstacle == some(:lost(loss))
-      }
+  is_enrolled(enrolment, activity, history, losses) and every session in enrolment.sessions {
+    if losses.get(session.time.start) is some(loss)
+        and can_both_go(history.at(session.time.start), session.time, activity.minutes_each_way) {
+      session.obstacle == some(:lost(loss))
     }
+  }
 }
 
 // The settled plan, in the order of the activities, which is favourite first. A course that can't

@@ -1,6 +1,6 @@
 // Hands out the family's time among the plan's courses, so that no two of them have the same.
 import ./calendar { Minute }
-import ./enrolment { Losses, enrol }
+import ./enrolment { Losses, enrol, ignores_idle_losses, is_ruled_out_alike, spares }
 import ./history { History }
 import ./past { Past }
 import ./plan { Booking, Outing, are_apart, has_outings_in, is_clear_of, is_true_booking }
@@ -14,6 +14,7 @@ type Round = compulsory | ordinary | makeups | left_over
 pub spec fn follows_from(was: Booking, booking: Booking) -> Bool {
   booking.activity == was.activity
     and booking.enrolment.start == was.enrolment.start
+    and booking.enrolment.is_ruled_out() == was.enrolment.is_ruled_out()
     and every minute: Minute {
       was.losses.get(minute) is none or booking.losses.get(minute) == was.losses.get(minute)
     }
@@ -118,12 +119,14 @@ fn give_way(edit booking: Booking, held: [Outing], history: History) {
   claim follows_from(old booking, booking) and is_true_booking(booking, history)
   claim is_clear_of(held, booking, history)
   claim if (old booking).enrolment.misses_compulsory() { booking.enrolment.misses_compulsory() }
+  claim if is_clear_of(held, old booking, history) { booking.enrolment == (old booking).enrolment }
 
   (activity, times) = (booking.activity, booking.enrolment.times(booking.activity))
   var losses = copy booking.losses
   for i, time in times {
     invariant every minute, loss in booking.losses { losses.get(minute) == loss }
     invariant losses.size > booking.losses.size or identical(losses, booking.losses)
+    invariant if is_clear_of(held, booking, history) { spares(losses, booking.enrolment) }
     invariant every done in times[..i] {
       losses.has(done.start) or plan.is_free(done, activity, held, history)
     }
@@ -148,6 +151,7 @@ fn give_way(edit booking: Booking, held: [Outing], history: History) {
 
 // The course loses everything but the outings that it has already had.
 fn leave_out(edit booking: Booking, held: [Outing], history: History) {
+  proved require is_true_booking(booking, history)
   claim follows_from(old booking, booking) and is_true_booking(booking, history)
 
   had = held.filter(it => it.id == booking.activity.id).map(it => it.time.start)
@@ -160,6 +164,23 @@ fn leave_out(edit booking: Booking, held: [Outing], history: History) {
 }
 
 fn enrol_again(edit booking: Booking, take losses: Losses, history: History) {
+  proved require is_true_booking(booking, history)
+  proved require every minute, loss in booking.losses { losses.get(minute) == loss }
+  claim follows_from(old booking, booking) and is_true_booking(booking, history)
+  claim identical(booking.losses, old losses)
+  claim if spares(old losses, (old booking).enrolment) {
+    booking.enrolment == (old booking).enrolment
+  }
+
+  spec was = booking
   booking.enrolment = enrol(booking.activity, history, booking.enrolment.start, losses: losses)
   booking.losses = losses
+  proof is_ruled_out_alike(
+    was.enrolment, booking.enrolment, was.activity, history, was.losses, booking.losses,
+  )
+  prove if spares(booking.losses, was.enrolment) { booking.enrolment == was.enrolment } by {
+    ignores_idle_losses(
+      was.enrolment, booking.enrolment, was.activity, history, was.losses, booking.losses,
+    )
+  }
 }
