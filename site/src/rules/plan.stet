@@ -1,10 +1,11 @@
 // The activities that the family has chosen, worked out afresh from the history of its details.
 import time { DayNumber }
 import ./activity { Activity }
-import ./calendar { Span, takes_any_of }
+import ./blocks { is_unblocked }
+import ./calendar { Minute, Span, day_of, takes_any_of }
 import ./enrolment { Enrolment, Losses, Session, enrol, is_enrolled }
 import ./family { can_both_go }
-import ./history { History }
+import ./history { History, is_changed_at }
 import ./past { Past, past_of }
 import ./roster { is_home }
 import ./school { is_out_of_school }
@@ -66,6 +67,26 @@ pub fn bookings(
     }
   }
 
+  settle(unsettled(activities, picks, history, pasts), history, pasts)
+}
+
+// Each course as it would go by itself, less what it's on record as having lost.
+pub fn unsettled(
+  activities: [Activity],
+  picks: Picks,
+  history: History,
+  pasts: [Past],
+) -> List<Booking> {
+  claim result.map(it => it.activity) == activities.filter(it => is_bookable(it, picks))
+  claim every booking in result {
+    Booking { activity, enrolment, losses } = booking
+    picks.get(activity.id) == enrolment.start
+      and is_start_day(activity.timetable, enrolment.start)
+      and identical(losses, past_of(pasts, activity.id, enrolment.start).losses)
+      and enrolment == enrol(activity, history, enrolment.start, losses: losses)
+      and is_true_booking(booking, history)
+  }
+
   var found = List<Booking>()
   for activity in activities {
     start = picks.get(activity.id) else continue
@@ -78,7 +99,7 @@ pub fn bookings(
     })
   }
 
-  settle(found, history, pasts)
+  found
 }
 
 // The start that was picked for it, if a change of timetable has taken that away.
@@ -97,7 +118,7 @@ pub fn Booking.shared(self) -> Size {
 }
 
 // It's that session, or the makeup for it, with all of the travel on each side.
-spec fn is_outing_to(
+pub spec fn is_outing_to(
   outing: Outing,
   session: Session,
   activity: Activity,
@@ -192,11 +213,35 @@ pub proof fn can_be_relied_on(
       family = history.at(outing.time.start)
       is_home(family.roster, outing.trip.start, outing.trip.end)
         and is_out_of_school(family.school, outing.trip.start, outing.trip.end)
+        and is_unblocked(family.blocks, outing.trip.start, outing.trip.end)
         and any booking in booked {
           booking.activity.id == outing.id and attends_compulsory(booking, planned, history)
         }
     }
   }
+}
+
+// Once a day is blocked, no outing that's still to start has a minute on it, whatever had been
+// settled before.
+pub proof fn keeps_a_blocked_day_free(
+  activities: [Activity],
+  picks: Picks,
+  pasts: [Past],
+  before: History,
+  history: History,
+  now: Minute,
+) {
+  require is_changed_at(now, before, history)
+  claim if bookings(activities, picks, history, pasts: pasts) returns booked
+      and outings(booked, history) returns planned {
+    every outing in planned {
+      every minute in outing.trip.start..outing.trip.end {
+        every day, _ in history.family.blocks { outing.time.start <= now or day_of(minute) != day }
+      }
+    }
+  }
+
+  can_be_relied_on(activities, picks, history, pasts)
 }
 
 // They can both go to each compulsory session, and it's among the outings.
@@ -252,7 +297,7 @@ proof fn keep_apart(one: Outing, other: Outing, first: Booking, second: Booking,
 }
 
 // The minutes at which they'd leave for it, and get back.
-spec fn door_to_door(time: Span, activity: Activity, history: History) -> (Int, Int) {
+pub spec fn door_to_door(time: Span, activity: Activity, history: History) -> (Int, Int) {
   travel = activity.minutes_each_way + history.at(time.start).extra_minutes
   (time.start - travel, time.end + travel)
 }

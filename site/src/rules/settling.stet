@@ -2,8 +2,16 @@
 import ./calendar { Minute }
 import ./enrolment { Losses, enrol, ignores_idle_losses, is_ruled_out_alike, spares }
 import ./history { History }
+import ./no_clash {
+  Scope, are_unchanged, goes_round, is_calm, is_in, leaves_room, nothing_clashes,
+  nothing_kept_clashes,
+}
 import ./past { Past }
-import ./plan { Booking, Outing, are_apart, has_outings_in, is_clear_of, is_true_booking }
+import ./plan {
+  Booking, Outing, are_apart, has_outings_in, is_clear_of, is_outing_to, is_true_booking,
+}
+
+part proofs/calm
 
 // Each round goes through the courses in order of preference. The last is for the courses whose
 // compulsory sessions the roster, school or a blocked day has taken. They aren't counted, but may
@@ -41,17 +49,34 @@ pub spec fn is_settled(bookings: [Booking], history: History) -> Bool {
 pub fn settle(take bookings: List<Booking>, history: History, pasts: [Past]) -> List<Booking> {
   proved require every booking in bookings { is_true_booking(booking, history) }
   claim all_follow_from(old bookings, result, history) and is_settled(result, history)
+  claim every scope: Scope {
+    if is_calm(old bookings, history, scope)
+        and nothing_kept_clashes(old bookings, pasts, history, scope) {
+      are_unchanged(old bookings, result, scope)
+    }
+  }
 
   // An outing that has started keeps its time, even if its course is no longer counted.
   var held = List<Outing>()
   for past in pasts {
     invariant all_follow_from(old bookings, bookings, history)
+    invariant every scope: Scope {
+      if is_calm(old bookings, history, scope)
+          and nothing_kept_clashes(old bookings, pasts, history, scope) {
+        are_unchanged(old bookings, bookings, scope)
+          and leaves_room(held, old bookings, history, scope)
+      }
+    }
 
     at = bookings.find_where(it => past.is_of(it.activity.id, it.enrolment.start)) else continue
     give_way(edit bookings[at], held, history)
+    spec was_held = held
     held.append(bookings[at].outings(history).filter(outing => past.kept.has(outing.time.start)))
+    proof holds_only_its_own(old bookings, at, bookings[at], was_held, held, history)
+    proof holds_only_what_it_kept(old bookings, bookings[at], past, was_held, held, history)
   }
 
+  proof stays_calm(old bookings, bookings, held, history)
   hand_out(:compulsory, edit bookings, edit held, history)
   hand_out(:ordinary, edit bookings, edit held, history)
   hand_out(:makeups, edit bookings, edit held, history)
@@ -69,7 +94,25 @@ fn hand_out(round: Round, edit bookings: List<Booking>, edit held: List<Outing>,
       or identical(booking, (old bookings)[i])
   }
 
+  claim every scope: Scope {
+    if is_calm(old bookings, history, scope)
+        and leaves_room(old held, old bookings, history, scope) {
+      are_unchanged(old bookings, bookings, scope)
+        and (round == :left_over
+          or (is_calm(bookings, history, scope) and leaves_room(held, bookings, history, scope)))
+    }
+  }
+
   for i in 0..bookings.size {
+    invariant every scope: Scope {
+      if is_calm(old bookings, history, scope)
+          and leaves_room(old held, old bookings, history, scope) {
+        are_unchanged(old bookings, bookings, scope)
+          and ((round == :left_over and scope == :not_ruled_out)
+            or leaves_room(held, old bookings, history, scope))
+      }
+    }
+
     invariant all_follow_from(old bookings, bookings, history)
     invariant every j, booking in bookings {
       round != :left_over
@@ -92,9 +135,13 @@ fn hand_out(round: Round, edit bookings: List<Booking>, edit held: List<Outing>,
     if round == :compulsory and booking.enrolment.misses_compulsory() {
       leave_out(edit booking, held, history)
     } else {
+      spec was_held = held
       held.append(booking.outings(history).filter(outing => is_handed_out(outing, round)))
+      proof holds_only_its_own(old bookings, i, booking, was_held, held, history)
     }
   }
+
+  proof stays_calm(old bookings, bookings, held, history)
 }
 
 fn takes_part(booking: Booking, round: Round) -> Bool {
