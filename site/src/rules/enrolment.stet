@@ -318,11 +318,6 @@ pub proof fn is_ruled_out_alike(
     other.sessions[i].time == session.time
       and other.sessions[i].is_compulsory == session.is_compulsory
   }
-
-  prove every i, session in one.sessions {
-    (other.sessions[i].obstacle is none | some(:lost(_)))
-      == (session.obstacle is none | some(:lost(_)))
-  }
 }
 
 // None of the losses is of a session or a makeup that they would go to.
@@ -349,12 +344,10 @@ pub proof fn ignores_idle_losses(
 
   prove every i, session in was.sessions { course.sessions[i].time == session.time }
   prove every i, session in was.sessions { course.sessions[i].obstacle == session.obstacle }
-  prove differ_only_in_makeups(was.sessions, course.sessions)
 
   have_the_same_makeups(
     was.sessions, course.sessions, activity, history, fewer, more, was.sessions.size,
   )
-  prove course.sessions == was.sessions
 }
 
 // The first makeup that they can go to for a session on `missed`, leaving out any up to `taken`.

@@ -34,26 +34,6 @@ proof fn holds_only_its_own(
       leaves_room(held, before, history, scope)
     }
   }
-
-  prove every one in before {
-    if are_apart(one, booking, history) and is_clear_of(was_held, one, history) {
-      is_clear_of(held, one, history)
-    }
-  } by {
-    stays_clear(one, booking, was_held, held, history)
-  }
-}
-
-proof fn stays_clear(
-  one: Booking,
-  other: Booking,
-  was_held: [Outing],
-  held: [Outing],
-  history: History,
-) {
-  require adds_outings_of(other, was_held, held, history)
-  require are_apart(one, other, history) and is_clear_of(was_held, one, history)
-  claim is_clear_of(held, one, history)
 }
 
 // A course that's ruled out holds only the outings that have started.

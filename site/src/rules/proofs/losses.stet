@@ -29,8 +29,6 @@ proof fn have_the_same_makeups(
   have_the_same_makeups(ours, other, activity, history, fewer, more, last)
   is_no_later(ours, other, activity, history, more, fewer, last)
   is_no_later(other, ours, activity, history, fewer, more, last)
-  prove other[last].makeup == ours[last].makeup
-  prove other[last] == ours[last]
 }
 
 // After the same sessions, one that wastes no makeup has one as soon as the other, if it could go.
@@ -51,8 +49,6 @@ proof fn is_no_later(
   }
 
   if one[at].makeup is some(makeup) and not losses.has(makeup.start) {
-    prove is_fair_makeup(makeup, thrifty[at], activity, history, losses)
     prove one[..at].count(it => it.makeup is not none) < activity.makeup_limit()
-    prove not one[..at].any(earlier => earlier.makeup?.day() == makeup.day())
   }
 }
