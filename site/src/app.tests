@@ -2,7 +2,7 @@ import test_tabs { css, open_blank_tab, open_tab }
 import ./rules/helpers as rules { day, example_history }
 import ./rules/plan as plan_rules { bookings, outings }
 import ./views/helpers {
-  Choice, come_back, enter, open_course, open_with_plan, picks_of, plan, set, totals,
+  Choice, block, come_back, enter, open_course, open_with_plan, picks_of, plan, set, totals,
 }
 import ./wording
 
@@ -12,6 +12,7 @@ test "every screen fits a small phone" {
   tab = open_tab("/")
   tab.resize(360, 740)
   for name in ["Pottery for Two", "Fossil Dig", "Bushcraft Weekend"] { plan(tab, name) }
+  block(tab, "03-28", note: "W".repeat(40))
   for section in ["Our plan", "Calendar and swaps", "Activities"] {
     tab.click(section)
     expect not tab.overflows_horizontally(css("html"))

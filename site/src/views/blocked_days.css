@@ -4,6 +4,8 @@ form { display: flex; flex-flow: row wrap; align-items: end; gap: 0.75rem; max-w
 label { flex: 1 1 10rem; margin: 0 }
 .note { flex-grow: 3 }
 input { width: 100%; min-width: 0 }
+form button { align-self: end }
 .alert, .none { margin-bottom: 0.7rem }
 .list { margin: 0 }
 .words { flex: 1; min-width: 0; overflow-wrap: anywhere }
+.words small { white-space: normal }

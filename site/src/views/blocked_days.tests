@@ -93,3 +93,21 @@ test "what's saved grows no faster than the list, when days are blocked one by o
 
   expect sizes[5] - sizes[4] == sizes[2] - sizes[1]
 }
+
+test "with its day or its note damaged, a blocked day is either shown or said to be unreadable" {
+  tab = open_tab("/")
+  block(tab, "03-26", note: "Party")
+  saved = tab.stored(:local, "household") else panic("nothing was saved")
+  (was, damage, is_readable) = each(
+    ("{day("03-26")}", "{day("0000-01-01")}", true),
+    ("{day("03-26")}", "{day("9999-12-31")}", true),
+    ("{day("03-26")}", "10000000", false),
+    ("Party", "x".repeat(41), false),
+  )
+
+  tab.store(:local, "household", saved.replace(was, damage))
+  tab.reload()
+  tab.click("Calendar and swaps")
+  expect tab.count(css(".blocked-days li")) == Int(is_readable)
+  expect tab.has_text(css(".family"), "couldn't be read") != is_readable
+}
