@@ -59,7 +59,7 @@ Outings clash when their door-to-door times overlap. Time is handed out in three
 - **They're saved,** and outlast swaps and changes of roster. They're listed earliest first until they're cleared, even once they've passed.
 - **Both are busy from midnight to midnight,** for the directory and the plan alike. So an outing that would get home after midnight is missed if the next day is blocked.
 - **A session then is missed like any other,** so the policy may make it up or refund it, and no makeup is taken then. Its reason is "the day is blocked out", with the note, unless the roster or school would have kept them from it anyway. In settling clashes, a blocked day counts as the roster and school do.
-- **Blocking, clearing and a new note apply from the moment that they're made,** like a change under Your family. Blocking today leaves a session that has started, and clearing a day doesn't bring back one that it took, or change its reason.
+- **Blocking, clearing and a new note apply from the moment that they're made,** like a change under Your family. Blocking today leaves a session that has started, and clearing a day doesn't bring back one that it took, or change its reason. A late swap goes by the days that were blocked when each session started.
 - **A dropped activity blames blocked days** exactly when it would have a start without them, even if all that they take is its makeups.
 - **The calendar marks the days that are on the list** with stripes and a sign, and its label gives the note. The overview's count of days and weekends at home takes no account of them.
 - **If blocking or clearing a day changes the plan,** a toast gives its sessions and cost, even if only a date has moved.
@@ -81,7 +81,7 @@ Where the spec is silent, the page decides as follows.
 
 ## Limits
 
-- **A change never reaches back.** The page can't know whether it's new or corrects an old mistake, so a session that was judged by wrong details stays that way. Only a swap changes the past. Nor can it know where they really went, so a clash that has passed stays as the plan had it.
+- **A change never reaches back.** The page can't know whether it's new or corrects an old mistake, so a session that was judged by wrong details stays that way. Only a swap changes the past, so a day has to be blocked before its sessions start. Nor can it know where they really went, so a clash that has passed stays as the plan had it.
 - **The device's clock says what has started.** If it's put back, or taken to an earlier time zone, the old details and what was settled hold until it reaches the time of the last change, or until the next change is made.
 - **An activity has one start in the plan at most,** so next term's course can't be planned beside this term's. A past start can't be picked, so a course that has begun is gone once its Undo is, after about ten seconds.
 - **The calendar file doesn't remove outings imported earlier,** so it's best kept in a calendar of its own that's replaced each time. The page says so beside the download.
@@ -97,11 +97,18 @@ These hold for any family and any activity, and each session goes by the details
 - New dates are accepted exactly when they're within the limits above. The list of today's pattern's stints has each one whose usual or new dates touch the days shown, once, and the swaps that no longer have a stint are all found.
 - The calendar calls a day "home" exactly when all of it is free, by each set of details that stood that day, and the overview counts just such days. A day that it calls "away" or "recovering" has no free minute. A flight is only shown on its own day.
 
+**Blocked days**
+
+- A date and a note are accepted exactly when they're within the limits above. The list has each blocked day once, with its note, earliest first.
+- Once a day is among the blocked ones, no outing that's still to start has a minute on it, travel included.
+- A blocked day is a session's reason exactly when it takes a minute of the outing, and the roster and school would have let them go. The note is that day's, or the first one's if the outing touches two.
+- The earlier details keep only the blocked days near their own time, and dropping the rest changes no session's outcome or reason.
+
 **Changes and Undo**
 
-- A change leaves the details of every minute so far as they were, and gives every later minute the new ones.
+- A change leaves the details of every minute so far as they were, and gives every later minute the new ones. The blocked days are among those details.
 - So each session of a course that had started keeps its time, and whether they could go, or why not. A session or a makeup that's still to come is only shared if the new details allow it.
-- A swap is made in the details of every time, and alters no other stint. Forgetting one alters no stint at any time.
+- A swap is made in the details of every time, and alters no other stint and no blocked day. Forgetting one alters no stint at any time.
 - A move or a removal notes the start that was lost, and Undo straight afterwards brings it back. Once another start has been chosen, Undo leaves that as it is. None of these touches another activity's start or place.
 - A new course goes last, a move keeps its place, and Undo of a removal brings the place back. The plan lists its courses by their places.
 
@@ -109,13 +116,13 @@ These hold for any family and any activity, and each session goes by the details
 
 - Terms are four of ten weeks, two weeks apart, from the first Monday in February.
 - The starts are just the days in the window on which the activity takes members. Its sessions are at the timetable's times, none is in a break, and none is skipped.
-- A session is marked as one that they can go to exactly when no stint, recovery time or school day takes a minute of it, or of the trips there and back, and the plan hasn't taken it. If the roster or school is in the way, the reason is the right one.
+- A session is marked as one that they can go to exactly when no stint, recovery time, school day or blocked day takes a minute of it, or of the trips there and back, and the plan hasn't taken it. If the roster or school is in the way, the reason is the right one.
 - A makeup is on the policy's weekday, at its time, on a day when the activity runs, and they can both go. It isn't one that the plan has taken. Makeups stay within the policy's number and weeks, none is used twice, and none stands in for a compulsory session. No other way of handing them out in date order would give more.
 - The bill is the fee and the visits, less the refund that the policy promises, which is never more than the fee. Cost per session is that over the sessions shared, to the nearest cent.
 
 **The directory**
 
-- Each activity is either a match or dropped, and never both. It's dropped exactly when no start in the window is possible. The obstacles that are named for it were met, and a later start that's suggested is the first that works.
+- Each activity is either a match or dropped, and never both. It's dropped exactly when no start in the window is possible. What's named for it of the roster and school was met, and blocked days are blamed exactly when it would have a start without them. A later start that's suggested is the first that works.
 - No match has a compulsory session that they'd miss, or counts a session or a makeup that they can't both go to.
 - No possible start beats the best, and of equals it's the first. The ranking is in order, and keeps just the matches that it was given with enough sessions.
 - A swap's preview lists just the activities whose sessions together differ between the two directories that it's given.
@@ -125,7 +132,9 @@ These hold for any family and any activity, and each session goes by the details
 - Each activity that was picked is either booked from a start that it really offers, or found to have lost that start.
 - It has one outing for each shared session of a course that can be done, and no other. Each includes all the travel, and both are free for all of it.
 - No two activities' outings overlap, door to door. A course that has any outing has one for each of its compulsory sessions.
-- Noting the past records each course's lost sessions and makeups so far, with their reasons, and none that's still to come. One that's on record stays missed for that reason, whatever the order and the other courses, unless the roster or school is in its way too.
+- When nothing clashes or has clashed, each course has just what it would have alone: the same sessions, makeups, reasons and bill. That's when no two courses would overlap if each went as it would alone, and nothing that one would have alone is on record as lost.
+- The same holds for the other courses if one has lost a compulsory session to the roster, school or a blocked day, whatever it would clash with, unless that's an outing of its own that has started.
+- Noting the past records each course's lost sessions and makeups so far, with their reasons, and none that's still to come. One that's on record stays missed for that reason, whatever the order and the other courses, unless the roster, school or a blocked day is in its way too.
 - The totals are the sessions and the bills of the courses that can be done, and of no others.
 - Of the forecasts that it's given, "Best with our plan" is the one that the rule above picks. A card's list of clashes has just the activities whose outings overlap those that it's given.
 
@@ -134,23 +143,23 @@ These hold for any family and any activity, and each session goes by the details
 - They're about calculations that finish without a panic. One that reaches outside the years 0 to 9999 may panic.
 - They end at the rules' functions. No claim says that the page passes them the right family, time, window or stint, or shows or downloads what they return.
 - A day's month and date come from Stet's `time` library.
-- They say that the settled plan can be kept, and not who gets the time. A plan that gave up every session would meet them, so the three rounds are only tested.
+- Once anything clashes or has clashed, they say that the settled plan can be kept, and not who gets the time. A plan that gave up every session at its first clash would meet them, so the three rounds are only tested.
 - A clash is between two activities. That an activity's makeup can't overlap one of its own sessions is only tested, for this catalogue.
 
 ## What's only tested
 
-- That the claims say the right thing. An almanac, written apart from the rules, checks the terms and every start and session of the catalogue for 28 years (site/src/catalogue/almanac.tests). A slow model checks every start, the directory and the plan's outings minute by minute for generated families, and tries makeups in every order (model.tests, beside it). It also checks each course as the details are changed.
-- Who gets the time in the three rounds, and which activity a reason names. That an outing which has started stays, that a course with no clash keeps its figures, and the rule for a late swap. A second model checks these through months of generated changes (settling.tests).
+- That the claims say the right thing. An almanac, written apart from the rules, checks the terms and every start and session of the catalogue for 28 years (site/src/catalogue/almanac.tests). A slow model checks every start, the directory and the plan's outings minute by minute for generated families and blocked days, and tries makeups in every order (model.tests, beside it). It also checks each course as the details are changed.
+- Who gets the time in the three rounds, and which activity a reason names. That an outing which has started stays, that a course with no clash keeps its figures while others clash, and the rule for a late swap. A second model checks these through months of generated changes, with days blocked and cleared (settling.tests).
 - Putting a course up or down, and the order of a plan that was saved with none. That the past is noted before every change, and that a preview is what the plan becomes.
 - That a makeup which was taken stays with its session after a change, and that several steps can be undone in turn.
 - The count of weekends at home, that every flight is shown, and which name is given to a day that isn't "home".
-- Everything on the screen: the form, the window of starts, the search, the figures, timelines and calendar, why a course is left out, what the previews say of the plan, which of an earlier pattern's stints are listed, and which stint a swap is saved under.
+- Everything on the screen: the form, the window of starts, the search, the figures, timelines and calendar, why a course is left out, what the previews and the toasts say of the plan, which day a form or a button blocks or clears, which of an earlier pattern's stints are listed, and which stint a swap is saved under.
 - Saving, and the calendar file: which outings go into it, and its text. That file hasn't been opened in a real calendar app.
 
 The limits on what's typed or was saved, such as 1 to 90 days away, are checked as the page runs. If the saved family or plan breaks one, the page says that it couldn't be read.
 
 ## The code
 
-In site/src, rules/ has the rules as plain functions, catalogue/ has the activities, state/ has what's saved or chosen, and views/ draws it. The plan is settled afresh each time by rules/settling.stet, around what rules/past.stet has noted of the sessions that had started.
+In site/src, rules/ has the rules as plain functions, catalogue/ has the activities, state/ has what's saved or chosen, and views/ draws it. The plan is settled afresh each time by rules/settling.stet, around what rules/past.stet has noted of the sessions that had started. rules/no_clash.stet has only the proof that settling changes nothing when nothing clashes.
 
-The page uses Stet's look, icons, dialogs, tabs, toasts and tooltips, extra/data_table for its two tables, and extra/sortable for the plan's order. The ranked list is cards and not a data table, since each is built round a timeline and its order has to be the proved one. The filters are the browser's own selects and slider: their lists are too short for a combobox or a menu, and the slider has only one thumb. Each move or removal has a toast with its own Undo, so there's no history for extra/undo to keep.
+The page uses Stet's look, icons, dialogs, tabs, toasts and tooltips, extra/data_table for its two tables, and extra/sortable for the plan's order. The ranked list is cards and not a data table, since each is built round a timeline and its order has to be the proved one. The blocked days are a plain list, like the stints beside them, since they have one order and no columns. The filters are the browser's own selects and slider: their lists are too short for a combobox or a menu, and the slider has only one thumb. Each move or removal has a toast with its own Undo, so there's no history for extra/undo to keep.
