@@ -298,25 +298,47 @@ fn Life.compare_past(self, was: Booking, booking: Booking, is_swap: Bool) {
   }
 }
 
+fn Life.new(weeks_home: Few) -> Life {
+  var family = example_family()
+  family.roster.pattern.first_flight = day("03-02")
+  family.roster.pattern.days_home = 14 + 14 * weeks_home
+  Life { history: History { family }, now: at("03-14 12:00") }
+}
+
+fn Life.make_and_check(edit self, change: Change) {
+  before = @bookings()
+  @choices.note_past(catalogue.activities, @history, @now)
+  @make(change)
+  @check(before, change is :swap(..))
+
+  // The model has no rule for what a swap reaches back to, or for the past that Undo brings back.
+  if change is not :swap(..) | :undo { @compare_with_model(before) }
+}
+
 test "through any changes, the plan is as the model has it, and keeps its past" (
   weeks_home: Few,
   first: [(Rival, Few); 6],
   steps: [Step; 12],
 ) {
   set_time_limit(120s)
-  var family = example_family()
-  family.roster.pattern.first_flight = day("03-02")
-  family.roster.pattern.days_home = 14 + 14 * weeks_home
-  var life = Life { history: History { family }, now: at("03-14 12:00") }
+  var life = Life(weeks_home)
   additions = first.map(((rival, start)) => Step { timing: :at_once, change: :add(rival, start) })
   for step in additions + steps.map(it => it) {
     life.wait(step.timing)
-    before = life.bookings()
-    life.choices.note_past(catalogue.activities, life.history, life.now)
-    life.make(step.change)
-    life.check(before, step.change is :swap(..))
-
-    // The model has no rule for what a swap reaches back to, or for the past that Undo brings back.
-    if step.change is not :swap(..) | :undo { life.compare_with_model(before) }
+    life.make_and_check(step.change)
   }
+}
+
+test "putting a swap back doesn't bring an outing back over one that has started since" {
+  var life = Life(2)
+  changes: List<Change> = [:add(:swimming, 0), :add(:pottery, 0), :set_recovery(4), :set_travel(2)]
+  for change in changes { life.make_and_check(change) }
+
+  // The swap does away with the makeup that Swimming has just begun, so Pottery has the morning.
+  life.now = at("05-22 08:00")
+  life.make_and_check(:swap(1, 3, -3))
+  life.now = at("05-22 10:00")
+  life.make_and_check(:swap(1, 0, 0))
+  pottery = life.bookings()[1].outings(life.history)
+  expect pottery.any(outing => outing.time.start == life.now)
 }

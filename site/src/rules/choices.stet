@@ -103,7 +103,7 @@ pub fn Choices.bookings(self, activities: [Activity], history: History) -> List<
 // This comes before any change to the plan or to the details, and is given the details as they
 // were.
 pub fn Choices.note_past(edit self, activities: [Activity], history: History, now: Minute) {
-  @pasts = past.noted(@pasts, @bookings(activities, history), now)
+  @pasts = past.noted(@pasts, @bookings(activities, history), history, now)
 }
 
 // Puts these courses in this order, in the places that they have between them.

@@ -3,7 +3,8 @@
 import time { DayNumber }
 import ./calendar { Minute }
 import ./enrolment { Losses }
-import ./plan { Booking }
+import ./history { History }
+import ./plan { Booking, Outing }
 
 // `kept` has the minute at which each of the course's outings started. What the roster, school or
 // a blocked day took isn't here, since the history of the details has that, and a late swap may
@@ -17,16 +18,17 @@ pub fn past_of(pasts: [Past], id: Str, start: DayNumber) -> Past {
 }
 
 // A course that has left the plan keeps its past for Undo, but goes after those that stayed.
-pub fn noted(pasts: [Past], bookings: [Booking], now: Minute) -> List<Past> {
+pub fn noted(pasts: [Past], bookings: [Booking], history: History, now: Minute) -> List<Past> {
   // Each course's losses so far are noted with their reasons, and none that's still to come.
   claim result.size >= bookings.size
   claim every i, booking in bookings { is_noted(result[i], booking, now) }
 
+  begun = bookings.flat_map(it => it.outings(history)).filter(outing => outing.time.start <= now)
   var noted = List<Past>()
   for done, booking in bookings {
     invariant noted.size == done and every i in 0..done { is_noted(noted[i], bookings[i], now) }
 
-    noted.push(updated(pasts, booking).up_to(now))
+    noted.push(updated(pasts, booking, begun, history).up_to(now))
   }
 
   for past in pasts {
@@ -44,9 +46,19 @@ spec fn is_noted(past: Past, booking: Booking, now: Minute) -> Bool {
   }
 }
 
-// An outing that a late swap has taken is still noted as kept, for when the swap is put back.
-fn updated(pasts: [Past], booking: Booking) -> Past {
-  var past = past_of(pasts, booking.activity.id, booking.enrolment.start)
+// An outing that a late swap has taken is still noted as kept, for when the swap is put back,
+// unless another course has since begun an outing in its time.
+fn updated(pasts: [Past], booking: Booking, begun: [Outing], history: History) -> Past {
+  activity = booking.activity
+  var past = past_of(pasts, activity.id, booking.enrolment.start)
+  for time in booking.enrolment.times(activity) {
+    invariant past.is_of(activity.id, booking.enrolment.start)
+
+    if not past.kept.has(time.start) { continue }
+    trip = history.at(time.start).outing(time, activity.minutes_each_way)
+    if plan.clash(activity.id, trip, begun) is not none { _ = past.kept.swap_remove(time.start) }
+  }
+
   for session in booking.enrolment.sessions {
     if session.is_shared() { past.kept.add((session.makeup else session.time).start) }
   }
