@@ -95,63 +95,64 @@ These hold for any family and any activity, and each session goes by the details
 - The pattern flies out on the day that was entered and every whole turn from it, and on no other. Stints, recovery time and school days begin and end at the right minutes.
 - A moved stint is worked at its new dates, and one that's given away isn't worked. Every other stint's dates stay as they were, and nobody gains or loses a minute at home outside the old and new dates and their recovery time.
 - New dates are accepted exactly when they're within the limits above. The list of today's pattern's stints has each one whose usual or new dates touch the days shown, once, and the swaps that no longer have a stint are all found.
-- The calendar calls a day "home" exactly when all of it is free, by each set of details that stood that day, and the overview counts just such days. A day that it calls "away" or "recovering" has no free minute. A flight is only shown on its own day.
+- The calendar calls a day "home" exactly when the worker is home and rested for all of it, whether or not it's blocked. The overview counts just such days, by today's details. A day that's called "away" or "recovering" has no free minute. A flight is only shown on its own day.
 
 **Blocked days**
 
 - A date and a note are accepted exactly when they're within the limits above. The list has each blocked day once, with its note, earliest first.
-- Once a day is among the blocked ones, no outing that's still to start has a minute on it, travel included.
-- A blocked day is a session's reason exactly when it takes a minute of the outing, and the roster and school would have let them go. The note is that day's, or the first one's if the outing touches two.
-- The earlier details keep only the blocked days near their own time, and dropping the rest changes no session's outcome or reason.
+- No outing that's still to start has a minute on a blocked day, travel included, unless the device's clock has been put back to before the last change.
+- To save space, the page drops far-off blocked days from its copies of earlier details. That changes no session's outcome or reason.
 
 **Changes and Undo**
 
 - A change leaves the details of every minute so far as they were, and gives every later minute the new ones. The blocked days are among those details.
-- So each session of a course that had started keeps its time, and whether they could go, or why not. A session or a makeup that's still to come is only shared if the new details allow it.
-- A swap is made in the details of every time, and alters no other stint and no blocked day. Forgetting one alters no stint at any time.
-- A move or a removal notes the start that was lost, and Undo straight afterwards brings it back. Once another start has been chosen, Undo leaves that as it is. None of these touches another activity's start or place.
+- So, clashes aside, a session that had started keeps its time, and whether they could go, or why not. A session or a makeup that's still to come is only shared if the new details allow it.
+- A swap applies to the past too, wherever the pattern of the time had its stint. It alters no other stint and no blocked day. Forgetting a swap whose stint has gone alters no stint at any time.
+- Undo straight after a move or a removal brings back the course's start date. Once another start has been chosen, Undo leaves that as it is. No move, removal or Undo touches another activity's start or place.
 - A new course goes last, a move keeps its place, and Undo of a removal brings the place back. The plan lists its courses by their places.
 
 **A course**
 
 - Terms are four of ten weeks, two weeks apart, from the first Monday in February.
 - The starts are just the days in the window on which the activity takes members. Its sessions are at the timetable's times, none is in a break, and none is skipped.
-- A session is marked as one that they can go to exactly when no stint, recovery time, school day or blocked day takes a minute of it, or of the trips there and back, and the plan hasn't taken it. If the roster or school is in the way, the reason is the right one.
-- A makeup is on the policy's weekday, at its time, on a day when the activity runs, and they can both go. It isn't one that the plan has taken. Makeups stay within the policy's number and weeks, none is used twice, and none stands in for a compulsory session. No other way of handing them out in date order would give more.
+- A session is marked as one that they can go to exactly when no stint, recovery time, school day or blocked day takes a minute of it, or of the trips there and back, and it wasn't lost in a clash.
+- The check on whether they're free names what's in the way: first time away, then school, then recovery, and last a blocked day, with its note. That each session is then given that reason is only tested.
+- A makeup is on the policy's weekday, at its time, on a day when the activity runs, and they can both go. It isn't one that was lost in a clash. Makeups stay within the policy's number and weeks, none is used twice, and none stands in for a compulsory session. No other way of handing them out in date order would give more.
 - The bill is the fee and the visits, less the refund that the policy promises, which is never more than the fee. Cost per session is that over the sessions shared, to the nearest cent.
 
 **The directory**
 
-- Each activity is either a match or dropped, and never both. It's dropped exactly when no start in the window is possible. What's named for it of the roster and school was met, and blocked days are blamed exactly when it would have a start without them. A later start that's suggested is the first that works.
+- Each activity is either a match or dropped, and never both. It's dropped exactly when no start in the window is possible. Time away, recovery or school is blamed only if that's the reason for one of its missed sessions. Blocked days are blamed exactly when it would have a start without them. A later start that's suggested is the first that works.
 - No match has a compulsory session that they'd miss, or counts a session or a makeup that they can't both go to.
-- No possible start beats the best, and of equals it's the first. The ranking is in order, and keeps just the matches that it was given with enough sessions.
-- A swap's preview lists just the activities whose sessions together differ between the two directories that it's given.
+- No possible start beats the best, and of equals it's the first. The ranking is in order, and leaves out just the matches with too few sessions.
+- A swap's preview lists just the activities whose sessions together differ between the directory before and the directory after.
 
 **The plan**
 
 - Each activity that was picked is either booked from a start that it really offers, or found to have lost that start.
 - It has one outing for each shared session of a course that can be done, and no other. Each includes all the travel, and both are free for all of it.
 - No two activities' outings overlap, door to door. A course that has any outing has one for each of its compulsory sessions.
-- When nothing clashes or has clashed, each course has just what it would have alone: the same sessions, makeups, reasons and bill. That's when no two courses would overlap if each went as it would alone, and nothing that one would have alone is on record as lost.
-- The same holds for the other courses if one has lost a compulsory session to the roster, school or a blocked day, whatever it would clash with, unless that's an outing of its own that has started.
-- Noting the past records each course's lost sessions and makeups so far, with their reasons, and none that's still to come. One that's on record stays missed for that reason, whatever the order and the other courses, unless the roster, school or a blocked day is in its way too.
+- When nothing clashes or has clashed, each course has just what it would have alone: the same sessions, makeups, reasons and bill. Two courses clash if they'd overlap with each going as it would alone. A past clash counts even if it came from a swap that has since been put back.
+- If the roster, school or a blocked day has taken one course's compulsory session, and the rest have never clashed, each of the rest still has what it would alone. The exception is that course's sessions and makeups that have started. Those can keep their time from another course, even if the plan never sent them there.
+- The page's record of the past has every session and makeup that has been lost in a clash so far, and none that's still to come. Each stays missed, whatever then happens to the order or to the other courses.
 - The totals are the sessions and the bills of the courses that can be done, and of no others.
-- Of the forecasts that it's given, "Best with our plan" is the one that the rule above picks. A card's list of clashes has just the activities whose outings overlap those that it's given.
+- "Best with our plan" follows the rule above, going by the figures for each start. A card's list of clashes has just the other activities whose outings overlap its own.
 
 ### Where the proofs stop
 
 - They're about calculations that finish without a panic. One that reaches outside the years 0 to 9999 may panic.
 - They end at the rules' functions. No claim says that the page passes them the right family, time, window or stint, or shows or downloads what they return.
 - A day's month and date come from Stet's `time` library.
-- Once anything clashes or has clashed, they say that the settled plan can be kept, and not who gets the time. A plan that gave up every session at its first clash would meet them, so the three rounds are only tested.
+- Once anything in the plan clashes or has clashed, they say that the settled plan can be kept, and not who gets the time. A plan that gave up every session at its first clash would meet them, so the three rounds are only tested.
 - A clash is between two activities. That an activity's makeup can't overlap one of its own sessions is only tested, for this catalogue.
 
 ## What's only tested
 
 - That the claims say the right thing. An almanac, written apart from the rules, checks the terms and every start and session of the catalogue for 28 years (site/src/catalogue/almanac.tests). A slow model checks every start, the directory and the plan's outings minute by minute for generated families and blocked days, and tries makeups in every order (model.tests, beside it). It also checks each course as the details are changed.
-- Who gets the time in the three rounds, and which activity a reason names. That an outing which has started stays, that a course with no clash keeps its figures while others clash, and the rule for a late swap. A second model checks these through months of generated changes, with days blocked and cleared (settling.tests).
+- Who gets the time in the three rounds, and which activity a reason names. That an outing which has started stays, and that a course with no clash keeps its figures while others clash. A second model checks these through months of generated changes, with days blocked and cleared (settling.tests).
+- The rule for a late swap. The second model's test checks it for sessions, but not for makeups, where it can fail (see [REVIEWS.md](REVIEWS.md)).
 - Putting a course up or down, and the order of a plan that was saved with none. That the past is noted before every change, and that a preview is what the plan becomes.
-- That a makeup which was taken stays with its session after a change, and that several steps can be undone in turn.
+- That a makeup which was taken stays with its session after a change, that Undo brings back a course's past, and that several steps can be undone in turn.
 - The count of weekends at home, that every flight is shown, and which name is given to a day that isn't "home".
 - Everything on the screen: the form, the window of starts, the search, the figures, timelines and calendar, why a course is left out, what the previews and the toasts say of the plan, which day a form or a button blocks or clears, which of an earlier pattern's stints are listed, and which stint a swap is saved under.
 - Saving, and the calendar file: which outings go into it, and its text. That file hasn't been opened in a real calendar app.
