@@ -46,3 +46,38 @@ README.md names each of these, so none is counted as a bug. Each could hurt a fa
 - **A blocked day can still have an outing,** against the ticket's "never". Block 26 March at 6:45pm that day, and Climbing at 6:30pm stays counted and under Coming up, with no toast. It also stays if the clock then goes back to 5pm, as after a flight west, when it's still to start.
 - **A finished course stays in the totals,** and the only way to plan it again is to move or remove it, which drops its past.
 - **An outing that was imported into a phone's calendar stays there** when its day is blocked. The warning is beside the download, and not where days are blocked.
+
+## 9 January 2027, a second review, at eedae05
+
+### What was tried
+
+This one looked where the first didn't. The code hasn't changed since, so the first review's bugs are still open.
+
+- The released page in Chromium: two tabs, double clicks, reordering by mouse, touch and keyboard, seven removals undone in turn, four time zones, broken characters in a name and a note, and dark and high-contrast modes.
+- A plan of 20 courses and 155 outings, with 500 earlier changes. Its details and tabs each opened in under 0.2 seconds. The agenda's pages held up when the plan shrank, and the calendar file had an event for every outing.
+- Swaps that meet a change of roster, and then a change back. That found bug 1.
+- 80,000 random plans from the whole catalogue through the rules, each with 14 changes over the following weeks. Undo always gave back the same sessions and makeups, and only a swap changed one that had started. Checking each reason against the agenda found bug 2.
+
+### Bugs, worst first
+
+Each was seen in Chromium, and begins with the example family at noon on 1 March 2027. Neither makes a total wrong.
+
+**1. A forgotten swap still counts, but is hidden once the old roster is back.**
+
+- Input: give away the stint of 9 March, and add Climbing Buddies from 12 March. Come back at noon on 29 March. Press 8/6, press Forget it in the warning, and then press 14/7. Open Calendar and swaps.
+- Right answer: the stint of 9 March is listed as given away, with Put back, as it was under "Before the roster changed" until 14/7 was pressed. The calendar and the plan still go by that swap, and README.md says that an earlier pattern's stints are listed.
+- What it did: even after a reload, the list has "Tue 9 Mar – Tue 23 Mar" as an ordinary stint that he worked, with no Put back. The calendar above it calls 12 March "Home and rested", with Climbing at 6:30pm. That stint's Swap opens on the usual dates, with "Give this stint away" unticked. Saving it with nothing changed erases the hidden swap, and the plan goes from 6 sessions for $129 to none. The preview does warn of that loss.
+
+**2. A session's reason puts them at an activity that isn't happening.**
+
+- Input: add Cook the Friday Dinner and then Climbing Buddies, both from 5 March. Block 5 March, so that neither can be done. In Our plan, open Climbing's dates.
+- Right answer: 26 March doesn't say that they're at Cooking. README.md says that a reason "names the activity that they're at instead", and they're at nothing that evening. Cooking's own card says "This start can't be done", the agenda is empty, and the calendar has no outing that day.
+- What it did: 26 March says "Missed: you're at Cook the Friday Dinner".
+
+### For the owner to decide
+
+README.md allows the first two, and says nothing of the third, so none is counted as a bug. All three were tried.
+
+- **A late swap counts a makeup that they were never sent to.** Add Side-by-Side Swimming from 25 March. On 29 March, swap the stint of 9 March so that it ends on 25 March. The missed session becomes "Made up on Sat 27 Mar at 8am", which had passed and was never on the agenda. The plan keeps 6 sessions where they'll have had 5, and nothing lets them say that they didn't go.
+- **A course that comes back counts a compulsory session that they were never sent to.** Press 14/14, add Learn to Sail a Dinghy from 16 May, and block 23 May, which empties the agenda. Clear that day on 17 May. The plan has 4 sessions for $380, with 16 May as "Together", and sends them on 23 May to a course whose first capsize drill they missed.
+- **In high-contrast mode, the overview's timeline is blank.** With forced colours on, its bands and its dots vanish, as does all of its key but "Missed". The calendar's days away and days of recovery look alike.
