@@ -1,0 +1,70 @@
+// Swaps that are entered after their sessions have gone by. On Mondays, the Garden's makeups are at
+// 4pm and Robot Workshop's at 5:30, so they can't go to both.
+import test_tabs { BrowserTab, css, open_tab }
+import ./helpers { choose_roster, come_back, notice, plan_from, set, totals }
+
+with test_tabs
+
+fn garden_and_robots(roster: Str, flying_out: Str, robots_from: Str) -> BrowserTab {
+  tab = open_tab("/")
+  choose_roster(tab, roster)
+  set(tab, "Roster", "A day of flying out", "2027-{flying_out}")
+  plan_from(tab, "Community Garden Plot", "3 Apr")
+  plan_from(tab, "Robot Workshop", robots_from)
+  tab
+}
+
+// Returns what the preview said of the whole plan.
+fn swap(tab: BrowserTab, stint: Str, out: Str, back: Str) -> List<Text> {
+  tab.click("Calendar and swaps")
+  tab.click("Swap {stint}")
+  tab.type("Fly out", "2027-{out}")
+  tab.type("Fly home", "2027-{back}")
+  said = tab.texts(css(".plan-total, .plan-cost"))
+  tab.click("Save swap")
+  tab.click("Our plan")
+  said
+}
+
+fn put_back(tab: BrowserTab, stint: Str) {
+  tab.click("Calendar and swaps")
+  tab.click("Put back {stint}")
+  tab.click("Our plan")
+}
+
+fn reload(tab: BrowserTab) {
+  tab.reload()
+  tab.click("Our plan")
+}
+
+// What the calendar says of a day such as "Mon 17 May", after its name for the day.
+fn outings_on(tab: BrowserTab, date: Str) -> Text {
+  tab.click("Calendar and swaps")
+  label = tab.name_of(css(".day[aria-label^='{date}:']"))
+  tab.click("Our plan")
+  label.cut_text(". ").1 else ""
+}
+
+test "a late swap gives no course the time of a makeup that they went to, and Put back restores it" {
+  var tab = garden_and_robots("7 away, 7 home", "03-12", "6 May")
+  come_back(edit tab, "05-27 12:00")
+  expect totals(tab) == ["9 sessions", "$220"]
+
+  expect swap(tab, "Fri 7 May – Fri 14 May", "05-03", "05-10")
+    == ["In all, your plan would go from 9 sessions together to 4.", "It would cost $60."]
+  if each(true, false) { reload(tab) }
+  expect totals(tab) == ["4 sessions", "$60"]
+  expect notice(tab, "robots").starts_with("This start can't be done")
+  expect tab.name_of(css(".booking[data-id=garden] .timeline"))
+    == "Days together: 5 Apr, 19 Apr, 15 May and 31 May"
+  expect outings_on(tab, "Mon 17 May") == ""
+
+  put_back(tab, "Fri 7 May – Fri 14 May")
+  for _ in 0..2 {
+    expect totals(tab) == ["9 sessions", "$220"]
+    expect outings_on(tab, "Mon 17 May") == "Robot Workshop at 5:30pm"
+    expect tab.texts(css(".agenda tbody td:nth-child(1)"))
+      == ["Mon 31 May", "Thu 3 Jun", "Thu 17 Jun"]
+    reload(tab)
+  }
+}
