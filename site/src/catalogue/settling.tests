@@ -9,8 +9,8 @@ import ../rules/enrolment { enrol }
 import ../rules/forecast
 import ../rules/helpers { at, day, example_family }
 import ../rules/history { History }
-import ../rules/plan { Booking }
-import ../rules/roster { Stint }
+import ../rules/plan { Booking, Outing }
+import ../rules/roster { Stint, Swap }
 
 // The minutes at which a course's sessions begin, which of them they go to, and the makeups.
 data Course {
@@ -127,8 +127,18 @@ fn range(from: Int, to: Int) -> List<Int> { List.filled_by(to - from, i => from 
 
 fn activity_of(id: Str) -> Activity { catalogue.find(id) else panic("it's in the catalogue") }
 
-// These all want Friday nights or the weekend.
-type Rival = pottery | fossils | camp | garden | swimming | sailing | archery | climbing | stars
+// These want Friday nights or the weekend, or hold makeups on Mondays.
+type Rival =
+  | pottery
+  | fossils
+  | camp
+  | garden
+  | swimming
+  | sailing
+  | archery
+  | climbing
+  | stars
+  | robots
 
 type Few = Int where 0 <= it <= 5
 type Shift = Int where -9 <= it <= 9
@@ -160,6 +170,8 @@ type Life {
 }
 
 fn Life.bookings(self) -> List<Booking> { @choices.bookings(catalogue.activities, @history) }
+
+fn Life.outings(self) -> List<Outing> { plan.outings(@bookings(), @history) }
 
 // The minutes at which the plan's sessions and makeups begin, earliest first.
 fn Life.times(self) -> List<Int> {
@@ -326,6 +338,70 @@ test "through any changes, the plan is as the model has it, and keeps its past" 
   for step in additions + steps.map(it => it) {
     life.wait(step.timing)
     life.make_and_check(step.change)
+  }
+}
+
+fn Life.swap(edit self, usual: Int, swap: Swap?) {
+  @choices.note_past(catalogue.activities, @history, @now)
+  @history.swap(usual, swap)
+}
+
+// Makes the swap, and then puts the stint straight back as it was.
+fn Life.try_swap(take self, usual: Int, swap: Swap?) {
+  (had, cost) = (@outings(), plan.total_cost(@bookings()))
+  was = copy @history.family.roster.swaps.get(usual)
+  @swap(usual, swap)
+  gone_to = had.filter(it => it.time.start <= @now)
+  for outing in @outings() {
+    expect gone_to.all(it => it.id == outing.id or not it.trip.overlaps(outing.trip))
+      or outing.time.start > @now
+  }
+
+  @swap(usual, was)
+  expect @outings() == had and plan.total_cost(@bookings()) == cost
+}
+
+// Tries giving away each stint so far and the next, and moving it by these many days at each end.
+fn Life.try_swaps(self, shifts: [(Shift, Shift)]) {
+  pattern = @history.family.roster.pattern
+  for usual in day("03-14")..@now / 1440 + 14 {
+    if not pattern.flies_out_on(usual) { continue }
+    @try_swap(usual, some(:given_away))
+    for (early, late) in shifts {
+      out = usual + early
+      @try_swap(usual, some(:moved(Stint {
+        out,
+        back: max(usual + pattern.days_away + late, out + 1),
+      })))
+    }
+  }
+}
+
+data Rotation { first_flight: Int where 0 <= it < 28, is_long_away: Bool, is_long_home: Bool }
+
+// The Garden and Robot Workshop are always among the courses, as only their makeups clash.
+test "a late swap takes no past outing's time, and put straight back, leaves the plan as it was" (
+  rotation: Rotation,
+  starts: (Few, Few),
+  others: [(Rival, Few); 2],
+  waits: [Timing; 12],
+  steps: [Step; 2],
+  shifts: [(Shift, Shift); 6],
+) {
+  set_time_limit(120s)
+  var life = Life(0)
+  edit pattern = life.history.family.roster.pattern
+  pattern.first_flight += rotation.first_flight
+  pattern.days_away = if rotation.is_long_away { 14 } else { 7 }
+  pattern.days_home = if rotation.is_long_home { 14 } else { 7 }
+  life.add("garden", starts.0)
+  life.add("robots", starts.1)
+  for (rival, start) in others { life.add(rival.name, start) }
+  for timing in waits { life.wait(timing) }
+  for step in steps {
+    life.try_swaps(shifts)
+    life.make_and_check(step.change)
+    life.wait(step.timing)
   }
 }
 
