@@ -34,6 +34,7 @@ These always hold too.
 - Changing the family's details never changes whether they could go to a session that had already started.
 - A session still to come counts only if both are free for all of it, travel included, by today's details.
 - Undo gives back the plan that they had.
+- A swap that's put straight back leaves the plan with the outings and the totals that it had.
 - The plan never sends them out on a day that they've blocked. A session that had started before the day was blocked stays as it was, since only a swap changes that.
 
 ### Settling clashes
@@ -48,7 +49,7 @@ Outings clash when their door-to-door times overlap. Time is handed out in three
 - **A session that gives way** is missed like any other, and its reason names the activity that they're at instead. If the roster or school would have kept them from it anyway, that's the reason.
 - **A course that's left out,** or has nothing to share, stays on show with the reason. It costs nothing, has no outings, and comes back by itself when there's room. A course that loses a compulsory session leaves the totals even after it has begun. So does one whose start is no longer in the timetable.
 - **What has started stays settled.** A change of order, of details or of courses settles only what's still to come. An outing that's under way keeps its time while its course is in the plan. A session that passes while a clash has left its course out stays missed, even if its own time was free.
-- **A late swap never takes time from one course for another.** So a session that had given way stays missed, even if the swap clears its clash. A past session or makeup that the swap opens up gets only time that nothing else had, and today's order decides between two of those.
+- **A late swap never takes time from one course for another.** So a session that had given way stays missed, even if the swap clears its clash. A past session or makeup that the swap opens up gets only time that nothing else had, even if the same swap does away with the outing that had it. Today's order decides between two of those.
 - **A course whose compulsory session is lost to the roster or to school** still shows the sessions that they could go to, in the time that the others leave. They count if it comes back.
 - **"Best with our plan"** is marked once the plan holds another activity. Of the starts at which the course would have something to share, it gives the plan the most sessions, then the lowest total, then comes first. Details open on it from the directory. If there's none, or the activity is already planned, they open on its own best start.
 - **The directory's** ranking, figures and best starts take no account of the plan, and nor do the details of a start that isn't planned. A card names the other activities whose planned outings its best start would clash with.
@@ -150,7 +151,7 @@ These hold for any family and any activity, and each session goes by the details
 
 - That the claims say the right thing. An almanac, written apart from the rules, checks the terms and every start and session of the catalogue for 28 years (site/src/catalogue/almanac.tests). A slow model checks every start, the directory and the plan's outings minute by minute for generated families and blocked days, and tries makeups in every order (model.tests, beside it). It also checks each course as the details are changed.
 - Who gets the time in the three rounds, and which activity a reason names. That an outing which has started stays, and that a course with no clash keeps its figures while others clash. A second model checks these through months of generated changes, with days blocked and cleared (settling.tests).
-- The rule for a late swap. The second model's test checks it for sessions, but not for makeups, where it can fail (see [REVIEWS.md](REVIEWS.md)).
+- The rule for a late swap, and that a swap which is put straight back leaves the plan as it was. Both are tried on every stint so far, in generated plans.
 - Putting a course up or down, and the order of a plan that was saved with none. That the past is noted before every change, and that a preview is what the plan becomes.
 - That a makeup which was taken stays with its session after a change, that Undo brings back a course's past, and that several steps can be undone in turn.
 - The count of weekends at home, that every flight is shown, and which name is given to a day that isn't "home".

@@ -23,12 +23,12 @@ pub fn noted(pasts: [Past], bookings: [Booking], history: History, now: Minute) 
   claim result.size >= bookings.size
   claim every i, booking in bookings { is_noted(result[i], booking, now) }
 
-  begun = bookings.flat_map(it => it.outings(history)).filter(outing => outing.time.start <= now)
+  had = bookings.flat_map(it => it.outings(history))
   var noted = List<Past>()
   for done, booking in bookings {
     invariant noted.size == done and every i in 0..done { is_noted(noted[i], bookings[i], now) }
 
-    noted.push(updated(pasts, booking, begun, history).up_to(now))
+    noted.push(updated(pasts, booking, had, history, now).up_to(now))
   }
 
   for past in pasts {
@@ -46,16 +46,18 @@ spec fn is_noted(past: Past, booking: Booking, now: Minute) -> Bool {
   }
 }
 
-// An outing that a late swap has taken is still noted as kept, for when the swap is put back,
-// unless another course has since begun an outing in its time.
-fn updated(pasts: [Past], booking: Booking, begun: [Outing], history: History) -> Past {
+fn updated(pasts: [Past], booking: Booking, had: [Outing], history: History, now: Minute) -> Past {
   activity = booking.activity
+  begun = had.filter(outing => outing.time.start <= now)
   var past = past_of(pasts, activity.id, booking.enrolment.start)
+  var losses = copy booking.losses
   for time in booking.enrolment.times(activity) {
     invariant past.is_of(activity.id, booking.enrolment.start)
 
-    if not past.kept.has(time.start) { continue }
+    // Even a time that it has no use for is lost, or a late swap could give it one.
     trip = history.at(time.start).outing(time, activity.minutes_each_way)
+    other = plan.clash(activity.id, trip, had) else continue
+    if not losses.has(time.start) { losses[time.start] = :gave_way(other.name) }
     if plan.clash(activity.id, trip, begun) is not none { _ = past.kept.swap_remove(time.start) }
   }
 
@@ -63,7 +65,13 @@ fn updated(pasts: [Past], booking: Booking, begun: [Outing], history: History) -
     if session.is_shared() { past.kept.add((session.makeup else session.time).start) }
   }
 
-  Past { ..past, losses: booking.losses }
+  // An outing that a late swap has taken stays kept, for when the swap is put back, until another
+  // course begins an outing in its time.
+  for minute, loss in losses {
+    if not past.kept.has(minute) { past.losses[minute] = loss }
+  }
+
+  past
 }
 
 // A session that starts in this very minute has started.
