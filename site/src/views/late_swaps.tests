@@ -1,7 +1,7 @@
 // Swaps that are entered after their sessions have gone by. On Mondays, the Garden's makeups are at
 // 4pm and Robot Workshop's at 5:30, so they can't go to both.
 import test_tabs { BrowserTab, css, open_tab }
-import ./helpers { choose_roster, come_back, notice, plan_from, set, totals }
+import ./helpers { block, choose_roster, come_back, notice, plan_from, set, totals }
 
 with test_tabs
 
@@ -14,9 +14,14 @@ fn garden_and_robots(roster: Str, flying_out: Str, robots_from: Str) -> BrowserT
   tab
 }
 
+fn show_may(tab: BrowserTab) {
+  tab.click("Calendar and swaps")
+  if not tab.is_visible("May 2027") { tab.click("Earlier") }
+}
+
 // Returns what the preview said of the whole plan.
 fn swap(tab: BrowserTab, stint: Str, out: Str, back: Str) -> List<Text> {
-  tab.click("Calendar and swaps")
+  show_may(tab)
   tab.click("Swap {stint}")
   tab.type("Fly out", "2027-{out}")
   tab.type("Fly home", "2027-{back}")
@@ -27,7 +32,7 @@ fn swap(tab: BrowserTab, stint: Str, out: Str, back: Str) -> List<Text> {
 }
 
 fn put_back(tab: BrowserTab, stint: Str) {
-  tab.click("Calendar and swaps")
+  show_may(tab)
   tab.click("Put back {stint}")
   tab.click("Our plan")
 }
@@ -39,10 +44,17 @@ fn reload(tab: BrowserTab) {
 
 // What the calendar says of a day such as "Mon 17 May", after its name for the day.
 fn outings_on(tab: BrowserTab, date: Str) -> Text {
-  tab.click("Calendar and swaps")
+  show_may(tab)
   label = tab.name_of(css(".day[aria-label^='{date}:']"))
   tab.click("Our plan")
   label.cut_text(". ").1 else ""
+}
+
+fn garden_on(tab: BrowserTab, date: Str) -> Text {
+  tab.click("Dates for Community Garden Plot")
+  cells = tab.texts(css("dialog tbody td"))
+  tab.click("Close")
+  cells[(cells.find(date) else panic("it has a session then")) + 2]
 }
 
 test "a late swap gives no course the time of a makeup that they went to, and Put back restores it" {
@@ -67,4 +79,24 @@ test "a late swap gives no course the time of a makeup that they went to, and Pu
       == ["Mon 31 May", "Thu 3 Jun", "Thu 17 Jun"]
     reload(tab)
   }
+}
+
+test "a course that never had an outing takes no time from a makeup that a late swap opens up" {
+  var tab = garden_and_robots("14 away, 14 home", "03-09", "29 Apr")
+  block(tab, "04-29")
+  come_back(edit tab, "06-15 12:00")
+  expect notice(tab, "robots").starts_with("This start can't be done")
+
+  expect swap(tab, "Tue 4 May – Tue 18 May", "05-09", "05-23") == [
+    "In all, your plan would still have 10 sessions together, but its outings would change.",
+    "It would cost $60.",
+  ]
+
+  expect totals(tab) == ["10 sessions", "$60"]
+  expect garden_on(tab, "Sat 22 May").starts_with("Made up on Mon 31 May at 4pm")
+
+  put_back(tab, "Tue 4 May – Tue 18 May")
+  expect totals(tab) == ["10 sessions", "$60"] and garden_on(tab, "Sat 22 May") == "Together"
+  expect garden_on(tab, "Sat 15 May").starts_with("Made up on Mon 24 May")
+  expect outings_on(tab, "Mon 31 May") == ""
 }
