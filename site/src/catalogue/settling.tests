@@ -160,13 +160,15 @@ type Timing = at_once | just_before(Few) | as_it_starts(Few) | hours_after(Few)
 
 data Step { timing: Timing, change: Change }
 
-// `picks` is the model's list of the courses and their starts, favourite first.
+// `picks` is the model's list of the courses and their starts, favourite first. `ever` has each
+// outing that the plan has had after any change.
 type Life {
   choices: Choices = Choices(),
   history: History,
   now: Int,
   picks: List<(Text, Int)> = [],
   removed: (Lost, List<(Text, Int)>)? = none,
+  ever: List<Outing> = [],
 }
 
 fn Life.bookings(self) -> List<Booking> { @choices.bookings(catalogue.activities, @history) }
@@ -294,6 +296,18 @@ fn Life.check(self, before: [Booking], is_swap: Bool) {
   }
 }
 
+// A session or a makeup only ever gives way to an outing that the plan has had.
+fn Life.check_rivals(edit self) {
+  @ever.append(@outings().filter(outing => not @ever.has(outing)))
+  for booking in @bookings() {
+    for time in booking.enrolment.times(booking.activity) {
+      some(:gave_way(name)) = booking.losses.get(time.start) else continue
+      trip = @history.at(time.start).outing(time, booking.activity.minutes_each_way)
+      expect @ever.any(outing => outing.name == name and outing.trip.overlaps(trip))
+    }
+  }
+}
+
 fn Life.compare_past(self, was: Booking, booking: Booking, is_swap: Bool) {
   for i, session in booking.enrolment.sessions {
     earlier = was.enrolment.sessions[i]
@@ -322,6 +336,7 @@ fn Life.make_and_check(edit self, change: Change) {
   @choices.note_past(catalogue.activities, @history, @now)
   @make(change)
   @check(before, change is :swap(..))
+  @check_rivals()
 
   // The model has no rule for what a swap reaches back to, or for the past that Undo brings back.
   if change is not :swap(..) | :undo { @compare_with_model(before) }
@@ -344,6 +359,7 @@ test "through any changes, the plan is as the model has it, and keeps its past" 
 fn Life.swap(edit self, usual: Int, swap: Swap?) {
   @choices.note_past(catalogue.activities, @history, @now)
   @history.swap(usual, swap)
+  @check_rivals()
 }
 
 // Makes the swap, and then puts the stint straight back as it was.
@@ -394,9 +410,9 @@ test "a late swap takes no past outing's time, and put straight back, leaves the
   pattern.first_flight += rotation.first_flight
   pattern.days_away = if rotation.is_long_away { 14 } else { 7 }
   pattern.days_home = if rotation.is_long_home { 14 } else { 7 }
-  life.add("garden", starts.0)
-  life.add("robots", starts.1)
-  for (rival, start) in others { life.add(rival.name, start) }
+  life.make_and_check(:add(:garden, starts.0))
+  life.make_and_check(:add(:robots, starts.1))
+  for (rival, start) in others { life.make_and_check(:add(rival, start)) }
   for timing in waits { life.wait(timing) }
   for step in steps {
     life.try_swaps(shifts)
