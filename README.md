@@ -35,6 +35,7 @@ These always hold too.
 - A session still to come counts only if both are free for all of it, travel included, by today's details.
 - Undo gives back the plan that they had.
 - A swap that's put straight back leaves the plan with the outings and the totals that it had.
+- A course never takes time from another for an outing that the plan never had.
 - The plan never sends them out on a day that they've blocked. A session that had started before the day was blocked stays as it was, since only a swap changes that.
 
 ### Settling clashes
@@ -50,7 +51,7 @@ Outings clash when their door-to-door times overlap. Time is handed out in three
 - **A course that's left out,** or has nothing to share, stays on show with the reason. It costs nothing, has no outings, and comes back by itself when there's room. A course that loses a compulsory session leaves the totals even after it has begun. So does one whose start is no longer in the timetable.
 - **What has started stays settled.** A change of order, of details or of courses settles only what's still to come. An outing that's under way keeps its time while its course is in the plan. A session that passes while a clash has left its course out stays missed, even if its own time was free.
 - **A late swap never takes time from one course for another.** So a session that had given way stays missed, even if the swap clears its clash. A past session or makeup that the swap opens up gets only time that nothing else had, even if the same swap does away with the outing that had it. Today's order decides between two of those.
-- **A course whose compulsory session is lost to the roster or to school** still shows the sessions that they could go to, in the time that the others leave. They count if it comes back.
+- **A course whose compulsory session is lost to the roster or to school** still shows the sessions that they could go to, in the time that the plan's outings leave. They take no time from any course, even one that can't be done either, and once started they're shown as they were. They count if it comes back, except for one whose time an outing has had since.
 - **"Best with our plan"** is marked once the plan holds another activity. Of the starts at which the course would have something to share, it gives the plan the most sessions, then the lowest total, then comes first. Details open on it from the directory. If there's none, or the activity is already planned, they open on its own best start.
 - **The directory's** ranking, figures and best starts take no account of the plan, and nor do the details of a start that isn't planned. A card names the other activities whose planned outings its best start would clash with.
 

@@ -21,7 +21,15 @@ data Course {
   is_in: Bool = true,
 }
 
-data Model { history: History, now: Int, taken: List<(Text, Int, Int)> = [] }
+// `had` has each outing that the plan had once it had started, or had up to this change. `open` has
+// the other sessions that they could have gone to as they started, for a course that comes back.
+data Model {
+  history: History,
+  now: Int,
+  had: List<Outing>,
+  open: List<(Text, Int)> = [],
+  taken: List<(Text, Int, Int)> = [],
+}
 
 fn Model.trip(self, activity: Activity, begins: Int) -> (Text, Int, Int) {
   travel = activity.minutes_each_way + @history.at(begins).extra_minutes
@@ -31,7 +39,9 @@ fn Model.trip(self, activity: Activity, begins: Int) -> (Text, Int, Int) {
 fn Model.is_free(self, activity: Activity, begins: Int) -> Bool {
   time = activity.timetable.session_at(begins / 1440, begins % 1440)
   (_, leave, back) = @trip(activity, begins)
-  begins > @now
+  is_open = @open.has((activity.id, begins))
+    and @had.all(it => it.trip.end <= leave or back <= it.trip.start)
+  (begins > @now or is_open)
     and @history.at(begins).obstacle(time, activity.minutes_each_way) is none
     and @taken.all(it => it.2 <= leave or back <= it.1)
 }
@@ -53,6 +63,11 @@ fn Model.begin(edit self, activity: Activity, start: Int, before: [Booking]) -> 
     for i, session in booking.enrolment.sessions {
       begins = (session.makeup else session.time).start
       if begins > @now or not session.is_shared() { continue }
+      if not is_among(@had, activity.id, begins) {
+        @open.push((activity.id, begins))
+        continue
+      }
+
       if session.makeup is none { course.goes[i] = true } else { course.makeups[i] = begins }
       @go(activity, begins)
     }
@@ -123,6 +138,10 @@ fn Course.cost(self) -> Int {
   cost - refunds.each * min(refunds.limit, @sessions.size - shared)
 }
 
+fn is_among(outings: [Outing], id: Str, begins: Int) -> Bool {
+  outings.any(outing => outing.id == id and outing.time.start == begins)
+}
+
 fn range(from: Int, to: Int) -> List<Int> { List.filled_by(to - from, i => from + i) }
 
 fn activity_of(id: Str) -> Activity { catalogue.find(id) else panic("it's in the catalogue") }
@@ -161,7 +180,7 @@ type Timing = at_once | just_before(Few) | as_it_starts(Few) | hours_after(Few)
 data Step { timing: Timing, change: Change }
 
 // `picks` is the model's list of the courses and their starts, favourite first. `ever` has each
-// outing that the plan has had after any change.
+// outing that the plan has had after any change, and `gone_to` those that it had once they started.
 type Life {
   choices: Choices = Choices(),
   history: History,
@@ -169,6 +188,7 @@ type Life {
   picks: List<(Text, Int)> = [],
   removed: (Lost, List<(Text, Int)>)? = none,
   ever: List<Outing> = [],
+  gone_to: List<Outing> = [],
 }
 
 fn Life.bookings(self) -> List<Booking> { @choices.bookings(catalogue.activities, @history) }
@@ -248,8 +268,8 @@ fn Life.make(edit self, change: Change) {
   @history.trim_blocks()
 }
 
-fn Life.compare_with_model(self, before: [Booking]) {
-  var model = Model { history: @history, now: @now }
+fn Life.compare_with_model(self, before: [Booking], had: [Outing]) {
+  var model = Model { history: @history, now: @now, had }
   (courses, bookings) = (model.settle(@picks, before), @bookings())
   for i, course in courses {
     expect plan.outings([bookings[i]], @history).map(it => it.time.start)
@@ -312,14 +332,20 @@ fn Life.compare_past(self, was: Booking, booking: Booking, is_swap: Bool) {
   for i, session in booking.enrolment.sessions {
     earlier = was.enrolment.sessions[i]
     if session.time.start > @now { break }
+
+    // They never went, and the course has come back to find that another has had the time.
+    has_no_room = earlier.obstacle is none
+      and not is_among(@gone_to, booking.activity.id, session.time.start)
+      and not booking.enrolment.is_ruled_out()
+      and session.obstacle is some(:lost(:gave_way(_)))
     if not is_swap {
-      expect session.obstacle == earlier.obstacle
+      expect session.obstacle == earlier.obstacle or has_no_room
       is_taken = [session.makeup, earlier.makeup].any(it => it is some(time) and time.start <= @now)
       expect not is_taken or session.makeup == earlier.makeup
     } else if earlier.obstacle is some(:lost(_)) {
       expect session.obstacle is not none
     } else if earlier.obstacle is none {
-      expect session.obstacle is not some(:lost(_))
+      expect session.obstacle is not some(:lost(_)) or has_no_room
     }
   }
 }
@@ -332,14 +358,15 @@ fn Life.new(weeks_home: Few) -> Life {
 }
 
 fn Life.make_and_check(edit self, change: Change) {
-  before = @bookings()
+  (before, planned) = (@bookings(), @outings())
+  @gone_to.append(planned.filter(it => it.time.start <= @now and not @gone_to.has(it)))
   @choices.note_past(catalogue.activities, @history, @now)
   @make(change)
   @check(before, change is :swap(..))
   @check_rivals()
 
   // The model has no rule for what a swap reaches back to, or for the past that Undo brings back.
-  if change is not :swap(..) | :undo { @compare_with_model(before) }
+  if change is not :swap(..) | :undo { @compare_with_model(before, @gone_to + planned) }
 }
 
 test "through any changes, the plan is as the model has it, and keeps its past" (
@@ -421,16 +448,37 @@ test "a late swap takes no past outing's time, and put straight back, leaves the
   }
 }
 
-test "putting a swap back doesn't bring an outing back over one that has started since" {
-  var life = Life(2)
-  changes: List<Change> = [:add(:swimming, 0), :add(:pottery, 0), :set_recovery(4), :set_travel(2)]
-  for change in changes { life.make_and_check(change) }
+fn Life.goes_to(self, id: Str, time: Str) -> Bool { is_among(@outings(), id, at(time)) }
 
-  // The swap does away with the makeup that Swimming has just begun, so Pottery has the morning.
+// Swimming has just begun a makeup on 22 May, and longer trips then put Pottery in its time. The
+// swap does away with that makeup.
+fn after_losing_a_swim(pottery_start: Few) -> Life {
+  var life = Life(2)
+  changes: List<Change> = [:add(:swimming, 0), :add(:pottery, pottery_start), :set_recovery(4)]
+  for change in changes { life.make_and_check(change) }
   life.now = at("05-22 08:00")
+  life.make_and_check(:set_travel(4))
+  expect life.goes_to("swimming", "05-22 08:00") and not life.goes_to("pottery", "05-22 10:00")
   life.make_and_check(:swap(1, 3, -3))
+  expect not life.goes_to("swimming", "05-22 08:00")
+  life
+}
+
+test "putting a swap back brings an outing back, but not over one that has started since" {
+  var life = after_losing_a_swim(1)
+  expect life.goes_to("pottery", "05-22 10:00")
+  (time, has_started) = each(("05-22 08:00", false), ("05-22 09:59", false), ("05-22 10:00", true))
+  life.now = at(time)
+  life.make_and_check(:swap(1, 0, 0))
+  expect life.goes_to("pottery", "05-22 10:00") == has_started
+  expect life.goes_to("swimming", "05-22 08:00") != has_started
+}
+
+test "it does come back over a session of a course that can't be done, which still shows" {
+  var life = after_losing_a_swim(0)
   life.now = at("05-22 10:00")
   life.make_and_check(:swap(1, 0, 0))
-  pottery = life.bookings()[1].outings(life.history)
-  expect pottery.any(outing => outing.time.start == life.now)
+  pottery = life.bookings()[1]
+  expect life.goes_to("swimming", "05-22 08:00") and pottery.enrolment.is_ruled_out()
+  expect pottery.outings(life.history).any(outing => outing.time.start == life.now)
 }

@@ -82,7 +82,7 @@ pub fn unsettled(
     Booking { activity, enrolment, losses } = booking
     picks.get(activity.id) == enrolment.start
       and is_start_day(activity.timetable, enrolment.start)
-      and identical(losses, past_of(pasts, activity.id, enrolment.start).losses)
+      and identical(losses, past_of(pasts, activity.id, enrolment.start).standing_losses(activity, history))
       and enrolment == enrol(activity, history, enrolment.start, losses: losses)
       and is_true_booking(booking, history)
   }
@@ -91,7 +91,7 @@ pub fn unsettled(
   for activity in activities {
     start = picks.get(activity.id) else continue
     if not activity.timetable.starts_on(start) { continue }
-    losses = past_of(pasts, activity.id, start).losses
+    losses = past_of(pasts, activity.id, start).standing_losses(activity, history)
     found.push(Booking {
       activity,
       enrolment: enrol(activity, history, start, losses: losses),

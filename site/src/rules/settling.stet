@@ -6,16 +6,15 @@ import ./no_clash {
   Scope, are_unchanged, goes_round, is_calm, is_in, leaves_room, nothing_clashes,
   nothing_kept_clashes,
 }
-import ./past { Past }
+import ./past { Past, past_of }
 import ./plan {
   Booking, Outing, are_apart, has_outings_in, is_clear_of, is_outing_to, is_true_booking,
 }
 
 part proofs/calm
 
-// Each round goes through the courses in order of preference. The last is for the courses whose
-// compulsory sessions the roster, school or a blocked day has taken. They aren't counted, but may
-// yet come back.
+// Each round goes through the courses in order of preference. The last is for the courses that
+// miss a compulsory session. They aren't counted and are given no time, but may yet come back.
 type Round = compulsory | ordinary | makeups | left_over
 
 // It's the same course, with all that it had lost, for the same reasons.
@@ -69,7 +68,7 @@ pub fn settle(take bookings: List<Booking>, history: History, pasts: [Past]) -> 
     }
 
     at = bookings.find_where(it => past.is_of(it.activity.id, it.enrolment.start)) else continue
-    give_way(edit bookings[at], held, history)
+    give_way(edit bookings[at], past, held, history)
     spec was_held = held
     held.append(bookings[at].outings(history).filter(outing => past.kept.has(outing.time.start)))
     proof holds_only_its_own(old bookings, at, bookings[at], was_held, held, history)
@@ -77,14 +76,14 @@ pub fn settle(take bookings: List<Booking>, history: History, pasts: [Past]) -> 
   }
 
   proof stays_calm(old bookings, bookings, held, history)
-  hand_out(:compulsory, edit bookings, edit held, history)
-  hand_out(:ordinary, edit bookings, edit held, history)
-  hand_out(:makeups, edit bookings, edit held, history)
-  hand_out(:left_over, edit bookings, edit held, history)
+  hand_out(:compulsory, edit bookings, edit held, history, pasts)
+  hand_out(:ordinary, edit bookings, edit held, history, pasts)
+  hand_out(:makeups, edit bookings, edit held, history, pasts)
+  hand_out(:left_over, edit bookings, edit held, history, pasts)
   bookings
 }
 
-fn hand_out(round: Round, edit bookings: List<Booking>, edit held: List<Outing>, history: History) {
+fn hand_out(round: Round, edit bookings: List<Booking>, edit held: List<Outing>, history: History, pasts: [Past]) {
   proved require every booking in bookings { is_true_booking(booking, history) }
   claim all_follow_from(old bookings, bookings, history)
   claim if round == :makeups { is_settled(bookings, history) }
@@ -131,9 +130,10 @@ fn hand_out(round: Round, edit bookings: List<Booking>, edit held: List<Outing>,
 
     edit booking = bookings[i]
     if not takes_part(booking, round) { continue }
-    give_way(edit booking, held, history)
+    past = past_of(pasts, booking.activity.id, booking.enrolment.start)
+    give_way(edit booking, past, held, history)
     if round == :compulsory and booking.enrolment.misses_compulsory() {
-      leave_out(edit booking, held, history)
+      leave_out(edit booking, past, history)
     } else {
       spec was_held = held
       held.append(booking.outings(history).filter(outing => is_handed_out(outing, round)))
@@ -148,7 +148,7 @@ fn takes_part(booking: Booking, round: Round) -> Bool {
   match round {
     :compulsory => not booking.enrolment.is_ruled_out()
     :ordinary | :makeups => not booking.enrolment.misses_compulsory()
-    :left_over => booking.enrolment.is_ruled_out()
+    :left_over => booking.enrolment.misses_compulsory()
   }
 }
 
@@ -156,29 +156,32 @@ fn is_handed_out(outing: Outing, round: Round) -> Bool {
   match round {
     :compulsory => outing.is_compulsory
     :ordinary => not outing.is_makeup
-    :makeups | :left_over => true
+    :makeups => true
+    :left_over => false
   }
 }
 
-// The course loses each session and makeup that would clash with another activity's outing.
-fn give_way(edit booking: Booking, held: [Outing], history: History) {
+// The course loses each session and makeup that would clash with another activity's outing. One
+// that's ruled out is spared those that it showed as they started.
+fn give_way(edit booking: Booking, past: Past, held: [Outing], history: History) {
   proved require is_true_booking(booking, history)
   claim follows_from(old booking, booking) and is_true_booking(booking, history)
-  claim is_clear_of(held, booking, history)
+  claim booking.enrolment.is_ruled_out() or is_clear_of(held, booking, history)
   claim if (old booking).enrolment.misses_compulsory() { booking.enrolment.misses_compulsory() }
   claim if is_clear_of(held, old booking, history) { booking.enrolment == (old booking).enrolment }
 
   (activity, times) = (booking.activity, booking.enrolment.times(booking.activity))
+  is_ruled_out = booking.enrolment.is_ruled_out()
   var losses = copy booking.losses
   for i, time in times {
     invariant every minute, loss in booking.losses { losses.get(minute) == loss }
     invariant losses.size > booking.losses.size or identical(losses, booking.losses)
     invariant if is_clear_of(held, booking, history) { spares(losses, booking.enrolment) }
     invariant every done in times[..i] {
-      losses.has(done.start) or plan.is_free(done, activity, held, history)
+      is_ruled_out or losses.has(done.start) or plan.is_free(done, activity, held, history)
     }
 
-    if losses.has(time.start) { continue }
+    if losses.has(time.start) or (is_ruled_out and past.shown.has(time.start)) { continue }
     trip = history.at(time.start).outing(time, activity.minutes_each_way)
     other = plan.clash(activity.id, trip, held) else continue
     losses[time.start] = :gave_way(other.name)
@@ -196,15 +199,15 @@ fn give_way(edit booking: Booking, held: [Outing], history: History) {
   }
 }
 
-// The course loses everything but the outings that it has already had.
-fn leave_out(edit booking: Booking, held: [Outing], history: History) {
+// The course loses everything but what it had or showed as it started.
+fn leave_out(edit booking: Booking, past: Past, history: History) {
   proved require is_true_booking(booking, history)
   claim follows_from(old booking, booking) and is_true_booking(booking, history)
 
-  had = held.filter(it => it.id == booking.activity.id).map(it => it.time.start)
   var losses = copy booking.losses
   for time in booking.enrolment.times(booking.activity) {
-    if not had.has(time.start) and not losses.has(time.start) { losses[time.start] = :left_out }
+    if past.kept.has(time.start) or past.shown.has(time.start) { continue }
+    if not losses.has(time.start) { losses[time.start] = :left_out }
   }
 
   enrol_again(edit booking, losses, history)

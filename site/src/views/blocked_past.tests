@@ -1,6 +1,6 @@
 // Blocking a day, clearing it or changing its note leaves each session that has started as it was.
 import test_tabs { BrowserTab, css, open_tab }
-import ./helpers { block, clear, come_back, open_course, outcomes, plan_from, totals }
+import ./helpers { block, clear, come_back, open_course, outcomes, plan_from, set, totals }
 
 with test_tabs
 
@@ -88,4 +88,37 @@ test "Undo brings a course back under the days that have been blocked since" {
   block(tab, "03-26")
   tab.click("Undo")
   expect climb(tab, 3) == "Missed: the day is blocked out" and totals(tab) == ["3 sessions", "$87"]
+}
+
+test "of two courses that can't be done, neither takes the other's time, and one can come back" {
+  // Sailing's compulsory Sundays are 16 and 23 May, and the weekend begins on the 15th.
+  var tab = open_tab("/")
+  set(tab, "Roster", "Days home", "60")
+  plan_from(tab, "Bushcraft Weekend", "15 May")
+  plan_from(tab, "Learn to Sail a Dinghy", "16 May")
+  block(tab, "05-15")
+  block(tab, "05-23")
+  come_back(edit tab, "05-17 12:00")
+  expect outcomes(tab, "Learn to Sail a Dinghy")[0] == "Together"
+  clear(tab, "05-23")
+  for _ in 0..2 {
+    tab.click("Our plan")
+    expect totals(tab)[1] == "$380" and outcomes(tab, "Bushcraft Weekend")[1] == "Together"
+    block(tab, "12-25")
+  }
+}
+
+test "a course that comes back with no room keeps what it showed, and counts it once there's room" {
+  // Sailing's compulsory Sundays are 9 and 16 May, and the weekend wants the second.
+  var tab = open_tab("/")
+  set(tab, "Roster", "Days home", "60")
+  plan_from(tab, "Bushcraft Weekend", "15 May")
+  plan_from(tab, "Learn to Sail a Dinghy", "9 May")
+  block(tab, "05-16")
+  come_back(edit tab, "05-10 12:00")
+  clear(tab, "05-16")
+  tab.click("Our plan")
+  expect totals(tab)[1] == "$110" and outcomes(tab, "Learn to Sail a Dinghy")[0] == "Together"
+  tab.click("Remove Bushcraft Weekend")
+  expect totals(tab)[1] == "$380"
 }

@@ -100,3 +100,17 @@ test "a course that never had an outing takes no time from a makeup that a late 
   expect garden_on(tab, "Sat 15 May").starts_with("Made up on Mon 24 May")
   expect outings_on(tab, "Mon 31 May") == ""
 }
+
+test "a course that comes back doesn't get a time that the plan has since given to another" {
+  // Robot Workshop's makeups would be on 24 and 31 May, but he's late home for its first session.
+  var tab = garden_and_robots("14 away, 14 home", "03-09", "29 Apr")
+  tab.click("Put Robot Workshop up")
+  _ = swap(tab, "Tue 6 Apr – Tue 20 Apr", "04-06", "04-29")
+  come_back(edit tab, "06-15 12:00")
+  _ = swap(tab, "Tue 4 May – Tue 18 May", "05-09", "05-23")
+  expect outings_on(tab, "Mon 31 May") == "Community Garden Plot at 4pm"
+
+  put_back(tab, "Tue 6 Apr – Tue 20 Apr")
+  expect not notice(tab, "robots").starts_with("This start can't be done")
+  expect outings_on(tab, "Mon 31 May") == "Community Garden Plot at 4pm"
+}
