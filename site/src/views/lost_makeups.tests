@@ -1,0 +1,49 @@
+// What's said when a course's makeups give way. Swimming's are on Saturdays at 8am, when the Garden
+// meets.
+import test_tabs { BrowserTab, css, open_tab }
+import ./helpers { confirm, look_at, notice, plan_from, set, totals }
+
+with test_tabs
+
+fn preview(tab: BrowserTab) -> Text { tab.texts(css(".preview")).join("") }
+
+test "a course whose only sessions are makeups that give way has nothing to share" {
+  tab = open_tab("/")
+  set(tab, "Roster", "Recovery days", "2")
+  plan_from(tab, "Community Garden Plot", "6 Mar")
+  look_at(tab, "Side-by-Side Swimming", "4 Mar")
+  expect preview(tab)
+    == "Our plan would have 8 sessions for $60. This course would have nothing to share, as it gives way to Community Garden Plot."
+
+  confirm(tab)
+  reason = "Nothing to share: each session that you could both go to gives way to Community Garden Plot. It costs nothing."
+  expect notice(tab, "swimming") == reason
+  tab.click("Dates for Side-by-Side Swimming")
+  expect tab.texts(css(".course .alert")) == [reason]
+  tab.click("Close")
+
+  tab.click("Remove Community Garden Plot")
+  expect totals(tab) == ["4 sessions", "$180"] and notice(tab, "swimming") == ""
+}
+
+test "the preview and the card name the activity that takes a course's makeups" {
+  tab = open_tab("/")
+  plan_from(tab, "Community Garden Plot", "6 Mar")
+  look_at(tab, "Side-by-Side Swimming", "18 Mar")
+  expect preview(tab)
+    == "Our plan would have 12 sessions for $240. This course would keep 4 of its 7 sessions together, as it gives way to Community Garden Plot."
+
+  confirm(tab)
+  expect tab.texts(css(".booking[data-id=swimming] .shared")) == ["4 of 10"]
+  expect notice(tab, "swimming")
+    == "Its makeups give way to Community Garden Plot on 27 Mar, 8 May and 29 May."
+  expect notice(tab, "garden") == ""
+}
+
+test "the preview says so too when it's a planned course whose makeups would give way" {
+  tab = open_tab("/")
+  plan_from(tab, "Side-by-Side Swimming", "18 Mar")
+  look_at(tab, "Community Garden Plot", "6 Mar")
+  expect preview(tab)
+    == "Our plan would have 12 sessions for $240. Side-by-Side Swimming would lose 3 sessions. Its makeups would give way to Community Garden Plot."
+}
