@@ -1,7 +1,14 @@
 // What's said when a course's makeups give way. Swimming's are on Saturdays at 8am, when the Garden
 // meets.
 import test_tabs { BrowserTab, css, open_tab }
-import ./helpers { confirm, look_at, notice, plan_from, set, totals }
+import ../catalogue/catalogue
+import ../rules/enrolment { enrol }
+import ../rules/helpers as rules { example_history }
+import ../rules/plan
+import ../wording
+import ./helpers {
+  Choice, confirm, look_at, notice, open_with_plan, picks_of, plan_from, set, totals,
+}
 
 with test_tabs
 
@@ -46,4 +53,32 @@ test "the preview says so too when it's a planned course whose makeups would giv
   look_at(tab, "Community Garden Plot", "6 Mar")
   expect preview(tab)
     == "Our plan would have 12 sessions for $240. Side-by-Side Swimming would lose 3 sessions. Its makeups would give way to Community Garden Plot."
+}
+
+// These all meet, or hold makeups, on Saturday mornings.
+const saturdays: List<helpers.Rival> = [:swimming, :garden, :fossils]
+
+test "whenever a course has fewer sessions than it would alone, the page names the other" {
+  set_time_limit(120s)
+  first = Choice { activity: saturdays[each(0..3)], start: 0 }
+  others = saturdays.filter(it => it != first.activity)
+  second = Choice { activity: others[each(0..2)], start: each(0, 1, 2) }
+  activities = [first, second].map(
+    it => copy (catalogue.find(it.activity.name) else panic("it's in the catalogue"))
+  )
+  bookings = plan.bookings(activities, picks_of([first, second]), example_history())
+
+  tab = open_with_plan(picks_of([first]))
+  look_at(tab, activities[1].name, wording.day_and_month(bookings[1].enrolment.start))
+  said = preview(tab)
+  confirm(tab)
+  for i, booking in bookings {
+    alone = enrol(booking.activity, example_history(), booking.enrolment.start)
+    card = notice(tab, booking.activity.id)
+    if booking.enrolment == alone { expect card == "" }
+    if booking.shared() == alone.shared() { continue }
+    rival = activities[1 - i].name
+    expect card.contains(rival) and not card.contains("can't be done")
+    if booking.enrolment.makeups() < alone.makeups() { expect said.contains(rival) }
+  }
 }
