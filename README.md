@@ -48,6 +48,7 @@ Outings clash when their door-to-door times overlap. Time is handed out in three
 
 - **The order** is saved. A new course goes last, and a move keeps its place. A plan that was saved with no order opens earliest start first.
 - **A session that gives way** is missed like any other, and its reason names the activity that they're at instead. If the roster or school would have kept them from it anyway, that's the reason.
+- **Makeups that give way** are spoken of when the course has fewer sessions for it. Its card gives each one that would have been another session, and the activity that has the time. A preview names that activity for a course that would lose sessions. If none is left, the course has nothing to share.
 - **A course that's left out,** or has nothing to share, stays on show with the reason. It costs nothing, has no outings, and comes back by itself when there's room. A course that loses a compulsory session leaves the totals even after it has begun. So does one whose start is no longer in the timetable.
 - **What has started stays settled.** A change of order, of details or of courses settles only what's still to come. An outing that's under way keeps its time while its course is in the plan. A session that passes while a clash has left its course out stays missed, even if its own time was free.
 - **A late swap never takes time from one course for another.** So a session that had given way stays missed, even if the swap clears its clash. A past session or makeup that the swap opens up gets only time that nothing else had, even if the same swap does away with the outing that had it. Today's order decides between two of those.

@@ -2,8 +2,9 @@
 // they're written as they would be there.
 import time
 import ./rules/activity { Activity, Bill, Price }
-import ./rules/calendar { ClockTime, Day, Minute, date_of, minutes_in_day, weekday_of }
+import ./rules/calendar { ClockTime, Day, Minute, Span, date_of, minutes_in_day, weekday_of }
 import ./rules/enrolment { Enrolment, Session }
+import ./rules/lost_makeups { LostMakeup }
 import ./rules/roster { Stint }
 import ./rules/timetable { Timetable }
 
@@ -92,7 +93,7 @@ pub fn bill(bill: Bill) -> Text {
   "{dollars(bill.total())} in all: {listed(parts)}{refund}"
 }
 
-pub fn why_impossible(enrolment: Enrolment) -> Text? {
+pub fn why_impossible(enrolment: Enrolment, makeups: [LostMakeup]) -> Text? {
   if enrolment.is_possible() { return none }
   missed = enrolment.sessions.filter(it => it.is_compulsory and it.obstacle is not none)
   if missed.first_where(it => it.obstacle is not some(:lost(_))) is some(session) {
@@ -100,15 +101,15 @@ pub fn why_impossible(enrolment: Enrolment) -> Text? {
   }
 
   if missed.first_where(it => rival(it) is not none) is some(session) {
-    return "Left out: its compulsory session on {date(session.time.day())} gives way to {rivals([session])}. It costs nothing."
+    return "Left out: its compulsory session on {date(session.time.day())} gives way to {rivals([session], [])}. It costs nothing."
   }
 
   if missed.first() is some(session) {
     return "Left out: its compulsory session on {date(session.time.day())} went by while there was no room for the course. It costs nothing."
   }
 
-  if enrolment.sessions.any(it => rival(it) is not none) {
-    return "Nothing to share: each session that you could both go to gives way to {rivals(enrolment.sessions)}. It costs nothing."
+  if enrolment.sessions.any(it => rival(it) is not none) or not makeups.is_empty() {
+    return "Nothing to share: each session that you could both go to gives way to {rivals(enrolment.sessions, makeups)}. It costs nothing."
   }
 
   "This start can't be done: there's no session that you could both go to."
@@ -119,17 +120,34 @@ fn rival(session: Session) -> Text? {
   if session.obstacle is some(:lost(:gave_way(name))) { name } else { none }
 }
 
-pub fn rivals(sessions: [Session]) -> Text {
+pub fn rivals(sessions: [Session], makeups: [LostMakeup]) -> Text {
   var names = List<Text>()
-  for session in sessions {
-    if rival(session) is some(name) and not names.has(name) { names.push(name) }
+  for name in sessions.filter_map(rival) + makeups.map(it => copy it.rival) {
+    if not names.has(name) { names.push(name) }
   }
 
   listed(names)
 }
 
-pub fn giving_way(enrolment: Enrolment) -> Text? {
+pub fn giving_way(enrolment: Enrolment, makeups: [LostMakeup]) -> Text? {
   lost = enrolment.sessions.filter(it => rival(it) is not none)
-  if lost.is_empty() { return none }
-  "Gives way to {rivals(lost)} on {listed(lost.map(it => day_and_month(it.time.day())))}."
+  var sentences = List<Text>()
+  if not lost.is_empty() {
+    sentences.push("Gives way to {rivals(lost, [])} on {dates(lost.map(it => it.time))}.")
+  }
+
+  if not makeups.is_empty() {
+    days = dates(makeups.map(it => it.time))
+    sentences.push("Its makeups give way to {rivals([], makeups)} on {days}.")
+  }
+
+  if sentences.is_empty() { none } else { sentences.join(" ") }
 }
+
+// For a preview, after the sentence that says what the course would lose.
+pub fn makeups_at_stake(makeups: [LostMakeup]) -> Text? {
+  if makeups.is_empty() { return none }
+  "Its makeups would give way to {rivals([], makeups)}."
+}
+
+fn dates(times: [Span]) -> Text { listed(times.map(time => day_and_month(time.day()))) }

@@ -9,6 +9,7 @@ import ../rules/enrolment { enrol }
 import ../rules/forecast
 import ../rules/helpers { at, day, example_family }
 import ../rules/history { History }
+import ../rules/lost_makeups { lost_makeups }
 import ../rules/plan { Booking, Outing }
 import ../rules/roster { Stint, Swap }
 
@@ -296,6 +297,14 @@ fn Life.check(self, before: [Booking], is_swap: Bool) {
     expect own.is_empty() or own.count(it => it.is_compulsory) == activity.compulsory
     if booking.losses.is_empty() {
       expect enrolment == enrol(activity, @history, enrolment.start)
+    }
+
+    // With no session lost, a course has fewer than it would alone just when makeups are named.
+    is_never_left_out = booking.losses.all((_, loss) => loss != :left_out)
+    if is_never_left_out and enrolment.sessions.all(it => it.obstacle is not some(:lost(_))) {
+      has_fewer = enrolment.shared() < enrol(activity, @history, enrolment.start).shared()
+      expect lost_makeups(booking, @history).is_empty()
+        == (enrolment.is_ruled_out() or not has_fewer)
     }
 
     // A session that's still to come names an activity that they'd really be at.

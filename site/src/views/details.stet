@@ -3,8 +3,10 @@ import icons { Icon }
 import widgets/dialog
 import ../rules/activity { Activity }
 import ../rules/calendar { Day }
-import ../rules/enrolment { Enrolment, enrol }
+import ../rules/enrolment { enrol }
 import ../rules/forecast
+import ../rules/lost_makeups { lost_makeups }
+import ../rules/plan { Booking }
 import ../rules/ranking
 import ../rules/setbacks
 import ../state/browsing
@@ -31,7 +33,7 @@ pub view Details(activity: Activity, start: Day?) {
   live best_with_plan = forecast.best_with_plan(@forecasts)
   live suggested: Day? = if planning.picks.has(activity.id) { none } else { @best_with_plan }
   live chosen = (start else @suggested else @best?.start else @options.first()?.start).map(
-    day => enrolment_from(activity, day)
+    day => booking_from(activity, day)
   )
 
   <dialog.Dialog class="details" aria-label={activity.name} on.close={opened.close()}>
@@ -53,25 +55,25 @@ pub view Details(activity: Activity, start: Day?) {
           best={@best?.start}
           forecasts={@forecasts}
           best_with_plan={@best_with_plan}
-          chosen={@chosen?.start}
+          chosen={@chosen?.enrolment.start}
           on.choose={opened.open(activity, value)}
         />
       }
       if @best is none { <LaterStart activity={activity}/> }
     </section>
-    if @chosen is some(enrolment) { <Course activity={activity} enrolment={enrolment}/> }
+    if @chosen is some(booking) { <Course booking={booking}/> }
   </dialog.Dialog>
 }
 
 // The start that's in the plan is shown as it was settled, and any other as it would go by itself.
-fn enrolment_from(activity: Activity, start: Day) -> Enrolment {
+fn booking_from(activity: Activity, start: Day) -> Booking {
   for booking in planning.bookings {
     if booking.activity.id == activity.id and booking.enrolment.start == start {
-      return booking.enrolment
+      return booking
     }
   }
 
-  enrol(activity, household.history, start)
+  Booking { activity, enrolment: enrol(activity, household.history, start) }
 }
 
 view LaterStart(activity: Activity) {
@@ -104,9 +106,12 @@ view Terms(activity: Activity) {
   </dl>
 }
 
-view Course(activity: Activity, enrolment: Enrolment) {
-  live alone = enrol(activity, household.history, enrolment.start)
-  live forecast = planning.forecasts(activity.id, [enrolment.start])[0]
+view Course(booking: Booking) {
+  live alone = enrol(booking.activity, household.history, booking.enrolment.start)
+  live forecast = planning.forecasts(booking.activity.id, [booking.enrolment.start])[0]
+  live makeups = lost_makeups(booking, household.history)
+
+  (activity, enrolment) = (booking.activity, booking.enrolment)
 
   <section class="course">
     <div class="course-heading">
@@ -122,7 +127,7 @@ view Course(activity: Activity, enrolment: Enrolment) {
     if @alone.is_possible() and planning.picks.get(activity.id) != enrolment.start {
       <PlanPreview activity={activity} alone={@alone} forecast={@forecast}/>
     }
-    if wording.why_impossible(enrolment) is some(words) { <p class="alert danger">{words}</p> }
+    if wording.why_impossible(enrolment, @makeups) is some(words) { <p class="alert danger">{words}</p> }
     <CourseTimeline enrolment={enrolment}/>
     <SessionTable activity={activity} enrolment={enrolment}/>
   </section>

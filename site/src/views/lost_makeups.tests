@@ -82,3 +82,13 @@ test "whenever a course has fewer sessions than it would alone, the page names t
     if booking.enrolment.makeups() < alone.makeups() { expect said.contains(rival) }
   }
 }
+
+test "a makeup that only moves to another day isn't spoken of" {
+  tab = open_tab("/")
+  tab.click("14 away, 14 home")
+  plan_from(tab, "Side-by-Side Swimming", "11 Mar")
+  look_at(tab, "Bushcraft Weekend", "20 Mar")
+  expect preview(tab) == "Our plan would have 10 sessions for $290."
+  confirm(tab)
+  expect notice(tab, "swimming") == ""
+}

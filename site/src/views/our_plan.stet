@@ -2,7 +2,9 @@
 import icons { Icon }
 import extra/sortable { Sortable }
 import ../catalogue/catalogue
+import ../rules/lost_makeups { lost_makeups }
 import ../rules/plan { Booking }
+import ../state/household
 import ../state/navigation
 import ../state/opened
 import ../state/planning
@@ -74,6 +76,8 @@ view Totals() {
 }
 
 view BookingCard(booking: Booking) {
+  live makeups = lost_makeups(booking, household.history)
+
   (activity, enrolment) = (booking.activity, booking.enrolment)
 
   <div class="booking" data-id={activity.id}>
@@ -84,9 +88,9 @@ view BookingCard(booking: Booking) {
       </hgroup>
       if enrolment.is_possible() { <Figures enrolment={enrolment}/> }
     </header>
-    if wording.why_impossible(enrolment) is some(words) {
+    if wording.why_impossible(enrolment, @makeups) is some(words) {
       <p class="alert danger">{words}</p>
-    } else if wording.giving_way(enrolment) is some(words) {
+    } else if wording.giving_way(enrolment, @makeups) is some(words) {
       <p class="gives-way muted">{words}</p>
     }
     <CourseTimeline enrolment={enrolment}/>

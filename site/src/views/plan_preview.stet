@@ -2,6 +2,9 @@
 import ../rules/activity { Activity }
 import ../rules/enrolment { Enrolment }
 import ../rules/forecast { Forecast, Loser }
+import ../rules/lost_makeups { lost_makeups }
+import ../rules/plan { Booking }
+import ../state/household
 import ../state/planning
 import ../wording
 
@@ -13,10 +16,14 @@ pub view PlanPreview(activity: Activity, alone: Enrolment, forecast: Forecast) {
   <p class="preview alert" class.warning={forecast.own < alone.shared() or not losers.is_empty()}>
     <span>
       "Our plan would have " <strong>"{sessions} for {wording.dollars(forecast.cost)}"</strong> "."
-      for loser in losers key loser.booking.activity.id { " {describe(loser)}" }
+      for loser in losers key loser.booking.activity.id {
+        " {describe(loser)}"
+        makeups = lost_makeups(loser.booking, household.history)
+        if wording.makeups_at_stake(makeups) is some(words) { " {words}" }
+      }
       for booking in forecast.bookings key booking.activity.id {
         if booking.activity.id == activity.id and forecast.own < alone.shared() {
-          " {describe_own(booking.enrolment, alone)}"
+          " {describe_own(booking, alone)}"
         }
       }
     </span>
@@ -30,7 +37,8 @@ fn describe(loser: Loser) -> Text {
   "{name} would lose {lost}{if enrolment.shared() == 0 { ", and have nothing to share" } else { "" }}."
 }
 
-fn describe_own(settled: Enrolment, alone: Enrolment) -> Text {
+fn describe_own(booking: Booking, alone: Enrolment) -> Text {
+  settled = booking.enrolment
   fate = if settled.misses_compulsory() {
     "be left out"
   } else if settled.shared() == 0 {
@@ -39,6 +47,6 @@ fn describe_own(settled: Enrolment, alone: Enrolment) -> Text {
     "keep {settled.shared()} of its {alone.shared()} sessions together"
   }
 
-  rivals = wording.rivals(settled.sessions)
+  rivals = wording.rivals(settled.sessions, lost_makeups(booking, household.history))
   "This course would {fate}{if rivals.is_empty() { "" } else { ", as it gives way to {rivals}" }}."
 }

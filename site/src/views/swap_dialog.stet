@@ -4,6 +4,7 @@ import widgets/dialog
 import ../catalogue/catalogue
 import ../rules/calendar { date_of }
 import ../rules/history { History }
+import ../rules/lost_makeups { lost_makeups }
 import ../rules/plan { Booking }
 import ../rules/ranking
 import ../rules/roster { Stint, Swap }
@@ -96,7 +97,7 @@ view Preview(turn: Turn, swap: Swap?) {
     <span>"After"</span>
     <Timeline scale={scale} history={@after} label="The roster after the swap"/>
   </div>
-  <PlanEffects after={@bookings}/>
+  <PlanEffects after={@bookings} history={@after}/>
   <PlanTotal after={@bookings} history={@after}/>
   <section class="effects">
     <h3>"Sessions together, from each best start"</h3>
@@ -115,19 +116,24 @@ view Preview(turn: Turn, swap: Swap?) {
 }
 
 // A planned activity keeps its start date, so a swap can cost it more than the directory shows.
-view PlanEffects(after: [Booking]) {
+view PlanEffects(after: [Booking], history: History) {
   for booking in after key booking.activity.id {
     before =
       planning.bookings.first_where(it => it.activity.id == booking.activity.id) else continue
     (was, will_be) = (before.shared(), booking.shared())
     if was == will_be { continue }
 
-    <p class="plan-effect alert" class.success={will_be > was} class.danger={will_be < was}>
-      "In your plan, {booking.activity.name} "
-      if booking.enrolment.misses_compulsory() {
-        "would miss a compulsory session."
-      } else {
-        "would go from {was.with_noun("session", "sessions")} together to {will_be}."
+    <p class="alert" class.success={will_be > was} class.danger={will_be < was}>
+      <span class="plan-effect">
+        "In your plan, {booking.activity.name} "
+        if booking.enrolment.misses_compulsory() {
+          "would miss a compulsory session."
+        } else {
+          "would go from {was.with_noun("session", "sessions")} together to {will_be}."
+        }
+      </span>
+      if will_be < was and wording.makeups_at_stake(lost_makeups(booking, history)) is some(words) {
+        " " <span class="plan-makeups">{words}</span>
       }
     </p>
   }

@@ -208,6 +208,8 @@ test "the preview allows for another planned activity, which a makeup has to go 
     "In your plan, Side-by-Side Swimming would go from 6 sessions together to 5.",
     "In all, your plan would go from 7 sessions together to 6.",
   ]
+
+  expect tab.texts(css(".plan-makeups")) == ["Its makeups would give way to Fossil Dig."]
 }
 
 // The plan's count of sessions, and the rows of its agenda.
