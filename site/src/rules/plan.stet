@@ -82,7 +82,10 @@ pub fn unsettled(
     Booking { activity, enrolment, losses } = booking
     picks.get(activity.id) == enrolment.start
       and is_start_day(activity.timetable, enrolment.start)
-      and identical(losses, past_of(pasts, activity.id, enrolment.start).standing_losses(activity, history))
+      and identical(
+        losses,
+        past_of(pasts, activity.id, enrolment.start).standing_losses(activity, history),
+      )
       and enrolment == enrol(activity, history, enrolment.start, losses: losses)
       and is_true_booking(booking, history)
   }

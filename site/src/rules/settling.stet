@@ -83,7 +83,13 @@ pub fn settle(take bookings: List<Booking>, history: History, pasts: [Past]) -> 
   bookings
 }
 
-fn hand_out(round: Round, edit bookings: List<Booking>, edit held: List<Outing>, history: History, pasts: [Past]) {
+fn hand_out(
+  round: Round,
+  edit bookings: List<Booking>,
+  edit held: List<Outing>,
+  history: History,
+  pasts: [Past],
+) {
   proved require every booking in bookings { is_true_booking(booking, history) }
   claim all_follow_from(old bookings, bookings, history)
   claim if round == :makeups { is_settled(bookings, history) }

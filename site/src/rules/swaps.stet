@@ -4,7 +4,7 @@ import ./activity { Activity }
 import ./calendar { Day, Span, day_of, midnight }
 import ./history { History }
 import ./ranking { Directory }
-import ./roster { Roster, Stint, Swap }
+import ./roster { Flights, Roster, Stint, Swap }
 
 // A date that's further than this from the usual one is taken for a slip in the year.
 const max_shift_days = 183
@@ -90,6 +90,60 @@ pub fn earlier_turns(history: History, first: Day, last: Day) -> List<Turn> {
   }
 
   turns
+}
+
+// `current` has the turns that today's roster has too, and `earlier` has the rest.
+pub data Listing { current: List<Turn>, earlier: List<Turn> }
+
+spec fn is_turn_of(roster: Roster, turn: Turn) -> Bool {
+  roster.pattern.flies_out_on(turn.usual.out)
+    and turn.usual.back == turn.usual.out + roster.pattern.days_away
+    and any day: DayNumber { turn.usual.out == day and turn.swap == roster.swaps.get(day) }
+}
+
+// The whole days on which a calendar shows the stint, with its travel and its recovery.
+fn days_drawn(stint: Stint, flights: Flights) -> Span {
+  busy = flights.time_busy(stint)
+  Span { start: midnight(busy.day()), end: midnight(max(stint.back, day_of(busy.end - 1)) + 1) }
+}
+
+// Whether its usual dates or its new ones have a day in this time.
+fn Turn.reaches(self, span: Span, flights: Flights) -> Bool {
+  days_drawn(@usual, flights).overlaps(span)
+    or (@swap is some(:moved(stint)) and days_drawn(stint, flights).overlaps(span))
+}
+
+spec fn goes_by(roster: Roster, turn: Turn, minute: Int) -> Bool {
+  is_turn_of(roster, turn) and turn.reaches(Span { start: minute, end: minute + 1 }, roster.flights)
+}
+
+// The turns that the calendar goes by on these days.
+pub fn listing(history: History, first: Day, last: Day) -> Listing {
+  require first <= last
+
+  // Each turn that touches a day is listed, with the swap that the details of that time have.
+  claim every minute in midnight(first)..midnight(last + 1) {
+    roster = history.at(minute).roster
+    every day: DayNumber {
+      if has_turn_in(roster, day, day_of(minute), day_of(minute)) {
+        any turn in result.current + result.earlier {
+          turn.usual.out == day and is_turn_of(roster, turn)
+        }
+      }
+    }
+  }
+
+  // No other is.
+  claim every turn in result.current + result.earlier {
+    any minute in midnight(first)..midnight(last + 1) {
+      goes_by(history.at(minute).roster, turn, minute)
+    }
+  }
+
+  Listing {
+    current: turns_between(history.family.roster, first, last),
+    earlier: earlier_turns(history, first, last),
+  }
 }
 
 // Changing the pattern can leave a swap with no stint to replace. It's kept in case the pattern is

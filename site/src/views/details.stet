@@ -68,9 +68,7 @@ pub view Details(activity: Activity, start: Day?) {
 // The start that's in the plan is shown as it was settled, and any other as it would go by itself.
 fn booking_from(activity: Activity, start: Day) -> Booking {
   for booking in planning.bookings {
-    if booking.activity.id == activity.id and booking.enrolment.start == start {
-      return booking
-    }
+    if booking.activity.id == activity.id and booking.enrolment.start == start { return booking }
   }
 
   Booking { activity, enrolment: enrol(activity, household.history, start) }
@@ -127,7 +125,9 @@ view Course(booking: Booking) {
     if @alone.is_possible() and planning.picks.get(activity.id) != enrolment.start {
       <PlanPreview activity={activity} alone={@alone} forecast={@forecast}/>
     }
-    if wording.why_impossible(enrolment, @makeups) is some(words) { <p class="alert danger">{words}</p> }
+    if wording.why_impossible(enrolment, @makeups) is some(words) {
+      <p class="alert danger">{words}</p>
+    }
     <CourseTimeline enrolment={enrolment}/>
     <SessionTable activity={activity} enrolment={enrolment}/>
   </section>

@@ -9,7 +9,7 @@ import ./swap_dialog { SwapDialog }
 
 pub view Stints(first: Day, last: Day) {
   var swapping: Turn? = none
-  live earlier = swaps.earlier_turns(planning.history, first, last)
+  live listed = swaps.listing(planning.history, first, last)
 
   <section class="stints panel">
     <h2>"Stints"</h2>
@@ -17,17 +17,17 @@ pub view Stints(first: Day, last: Day) {
       "A swap changes that stint's dates alone. The rest of the roster stays where it is."
     </p>
     <ul class="list" tabindex="-1">
-      for turn in swaps.turns_between(household.family.roster, first, last) key turn.usual.out {
+      for turn in @listed.current key turn.usual.out {
         <StintRow turn={turn} on.swap={@swapping = turn}/>
       }
     </ul>
-    if not @earlier.is_empty() {
+    if not @listed.earlier.is_empty() {
       <h3>"Before the roster changed"</h3>
       <p class="muted">
         "Up to the change, the calendar and the plan go by these stints, and not by today's pattern."
       </p>
       <ul class="earlier list" tabindex="-1">
-        for turn in @earlier key (turn.usual.out, turn.usual.back) {
+        for turn in @listed.earlier key (turn.usual.out, turn.usual.back) {
           <StintRow turn={turn} on.swap={@swapping = turn}/>
         }
       </ul>
