@@ -78,7 +78,8 @@ Where the spec is silent, the page decides as follows.
 - **Cost per session** is all that's paid, less refunds, over the sessions together. The child going alone isn't counted.
 - **A swapped stint** keeps the usual flight times, lasts at most 90 days, and starts within six months (183 days) of its usual date. If it runs into another, the worker is away for both, but is home between a landing and a later flight on one day if there's time. If the pattern is changed so that the stint no longer exists, the swap isn't counted from then on, and the page says so.
 - **A change under Your family** applies from the moment that it's made. In the plan, each session and makeup goes by the details that stood when it started, and one that starts in the minute of the change has started. A makeup that's still owed goes by the new details, and those already taken count towards the limit. The directory goes by today's details alone.
-- **A swap that's entered late** changes sessions that have passed, wherever the pattern of the time flew out on that stint's usual day. So does putting it back. An earlier pattern's stints are listed under today's, so that they can be swapped too. Forgetting a swap whose stint has gone changes nothing that had started.
+- **A swap that's entered late** changes sessions that have passed, wherever the pattern of the time flew out on that stint's usual day. So does putting it back. Forgetting a swap whose stint has gone changes nothing that had started.
+- **The list of stints** has each one that the calendar goes by in the months shown, with the swap that counts for it, and no other. That includes one that was under way on the day of a change, with its travel and recovery. Those that today's roster doesn't have, or has with another swap, come under "Before the roster changed".
 - **The calendar and the timelines** draw each time by its own details. A day is called "Roster changed" if a change during it would give it another name. A change from before any course in the plan began is drawn as if it had always been so.
 - **Undo** after a move or a removal brings the course back with its past and its place, unless the plan has a start for it that was chosen since. That choice stands, even if it's the same date again. So does a place that was chosen after a move, and another course's session that started before the Undo.
 

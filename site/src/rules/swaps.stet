@@ -76,22 +76,6 @@ pub fn turns_between(roster: Roster, first: Day, last: Day) -> List<Turn> {
   turns.sorted_by(turn => turn.usual.out)
 }
 
-// The turns that an earlier pattern had on these days while it stood, and that today's doesn't
-// list.
-pub fn earlier_turns(history: History, first: Day, last: Day) -> List<Turn> {
-  var listed = turns_between(history.family.roster, first, last).map(turn => turn.usual)
-  var turns = List<Turn>()
-  for period in history.periods(Span { start: midnight(first), end: midnight(last + 1) }) {
-    for turn in turns_between(period.roster, period.span.day(), day_of(period.span.end - 1)) {
-      if listed.has(turn.usual) { continue }
-      listed.push(turn.usual)
-      turns.push(turn)
-    }
-  }
-
-  turns
-}
-
 // `current` has the turns that today's roster has too, and `earlier` has the rest.
 pub data Listing { current: List<Turn>, earlier: List<Turn> }
 
@@ -140,10 +124,17 @@ pub fn listing(history: History, first: Day, last: Day) -> Listing {
     }
   }
 
-  Listing {
-    current: turns_between(history.family.roster, first, last),
-    earlier: earlier_turns(history, first, last),
+  var drawn = List<Turn>()
+  for period in history.periods(Span { start: midnight(first), end: midnight(last + 1) }) {
+    for turn in turns_between(period.roster, first, last) {
+      if turn.reaches(period.span, period.roster.flights) and not drawn.has(turn) {
+        drawn.push(turn)
+      }
+    }
   }
+
+  current = turns_between(history.family.roster, first, last).filter(turn => drawn.has(turn))
+  Listing { current, earlier: drawn.filter(turn => not current.has(turn)) }
 }
 
 // Changing the pattern can leave a swap with no stint to replace. It's kept in case the pattern is

@@ -37,11 +37,11 @@ test "an earlier pattern's turns are listed once, for its own time, unless today
   var history = example_history(), family = example_family()
   family.extra_minutes = 5
   history.change(at("03-15 12:00"), family)
-  expect earlier_turns(history, day("03-01"), day("05-31")) == []
+  expect listing(history, day("03-01"), day("05-31")).earlier == []
 
   family.roster.pattern.days_away = 8
   history.change(at("03-29 12:00"), family)
-  expect earlier_turns(history, day("03-01"), day("05-31")).map(turn => turn.usual.out)
+  expect listing(history, day("03-01"), day("05-31")).earlier.map(turn => turn.usual.out)
     == days("02-16 03-09")
-  expect earlier_turns(history, day("04-01"), day("05-31")) == []
+  expect listing(history, day("04-01"), day("05-31")).earlier == []
 }

@@ -128,10 +128,12 @@ test "a stint of an earlier roster can still be swapped, and put back" {
 }
 
 test "a swap leaves the past alone where the pattern of the time had no such stint" {
-  tab = halfway_through("climbing", "03-05")
+  var tab = open_course("climbing", "03-05")
+  come_back(edit tab, "03-20 12:00")
+  choose_roster(tab, "8 away, 6 home")
   tab.click("Calendar and swaps")
   tab.click("Swap Tue 16 Mar – Wed 24 Mar")
-  tab.type("Fly home", "2027-03-27")
+  tab.type("Fly out", "2027-03-04")
   expect tab.count(css(".plan-effect, .plan-total")) == 0
   tab.click("Save swap")
   tab.click("Our plan")

@@ -27,7 +27,7 @@ pub view Stints(first: Day, last: Day) {
         "Up to the change, the calendar and the plan go by these stints, and not by today's pattern."
       </p>
       <ul class="earlier list" tabindex="-1">
-        for turn in @listed.earlier key (turn.usual.out, turn.usual.back) {
+        for turn in @listed.earlier key turn {
           <StintRow turn={turn} on.swap={@swapping = turn}/>
         }
       </ul>

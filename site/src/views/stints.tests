@@ -74,3 +74,12 @@ test "with nothing planned, just the new pattern's stints are listed" {
   in_march: List<Text> = ["Tue 2 Mar – Wed 10 Mar", "Tue 16 Mar – Wed 24 Mar"]
   expect stints(tab) == in_march + from_30_march
 }
+
+test "a stint is listed both ways if a forgotten swap counts for only part of it" {
+  tab = forgotten_at("03-15 12:00")
+  expect stints(tab).count(it => it == "Tue 9 Mar – Tue 23 Mar") == 1
+  expect tab.texts(css(".earlier small")) == ["Gave away Tue 9 Mar – Tue 23 Mar"]
+  expect ["Fri 12 Mar", "Fri 19 Mar"].map(
+    date => tab.attribute(css(".day[aria-label^='{date}:']"), "data-day") else ""
+  ) == ["home", "away"]
+}
