@@ -1,5 +1,6 @@
 import test_tabs { BrowserTab, css, open_tab, wait }
-import ./helpers { enter, unfold }
+import ../rules/helpers as rules { at }
+import ./helpers { come_back, confirm, enter, look_at, open_course, totals, unfold }
 
 with test_tabs
 
@@ -116,4 +117,44 @@ fn last_starts(tab: BrowserTab) -> List<Text> {
   }
 
   found
+}
+
+// Leaves the page open until a time such as "03-07 12:00".
+fn wait_until(time: Str) { wait(Duration.from_ms(at(time) * 60_000 - Clock.now().ms())) }
+
+fn heading(tab: BrowserTab) -> Text { tab.texts(css(".course h3")).join("") }
+
+test "details that were left open move on from a start that has passed" {
+  set_time_limit(120s)
+  var tab = open_tab("/")
+  come_back(edit tab, "03-04 23:00")
+  look_at(tab, "Climbing Buddies", "5 Mar")
+  wait_until("03-04 23:59")
+  expect heading(tab) == "Starting Fri 5 Mar"
+  wait_until(each("03-05 00:00", "03-07 12:00"))
+  expect heading(tab) == "Starting Fri 26 Mar"
+  confirm(tab)
+  expect totals(tab) == ["4 sessions", "$101"] and tab.has_text(css(".booking"), "From Fri 26 Mar")
+}
+
+test "a planned start that has passed is still shown, and Undo brings it back" {
+  var tab = open_course("climbing", "03-05")
+  come_back(edit tab, "03-07 12:00")
+  tab.click("Dates for Climbing Buddies")
+  expect heading(tab) == "Starting Fri 5 Mar" and tab.is_visible("In our plan")
+  tab.click(css(".start[aria-label*=' 26 Mar:']"))
+  tab.click("Move our plan to this start")
+  tab.click("Undo")
+  tab.click("Close")
+  expect totals(tab) == ["4 sessions", "$101"] and tab.has_text(css(".booking"), "From Fri 5 Mar")
+}
+
+test "details move on from a start that has passed once another tab takes it out of the plan" {
+  var tab = open_course("climbing", "03-05")
+  come_back(edit tab, "03-07 12:00")
+  tab.click("Dates for Climbing Buddies")
+  other = open_tab("/")
+  other.click("Our plan")
+  other.click("Remove Climbing Buddies")
+  expect heading(tab) == "Starting Fri 26 Mar"
 }
