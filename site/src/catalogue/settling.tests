@@ -215,8 +215,8 @@ fn Life.wait(edit self, timing: Timing) {
 fn Life.add(edit self, id: Str, number: Int) {
   starts = almanac.starts(activity_of(id).timetable, @now / 1440 + 1, @now / 1440 + 200)
   start = starts[number % min(starts.size, 3)]
-  said = forecast.forecast(@choices, catalogue.activities, @history, id, start)
-  _ = @choices.pick(id, start)
+  said = forecast.forecast(@choices, catalogue.activities, @history, id, start, @now / 1440)
+  _ = @choices.pick(id, start, @now / 1440)
   expect said.bookings == @bookings()
   match @picks.find_where(it => it.0 == id) {
     some(i) => @picks[i].1 = start

@@ -3,7 +3,7 @@
 import json { Json }
 import time { DayNumber }
 import ./activity { Activity }
-import ./calendar { Minute }
+import ./calendar { Day, Minute }
 import ./history { History }
 import ./past { Past }
 import ./plan { Booking, Picks }
@@ -28,9 +28,11 @@ pub fn Choices.new() -> Choices { Choices {} }
 pub type Lost { id: Text, start: DayNumber, number: Size, place: Size, moved_by: Size? }
 
 // An activity is in the plan once at most, so picking it again moves its start.
-pub fn Choices.pick(edit self, id: Str, start: DayNumber) -> Lost? {
-  claim @picks.get(id) == start and keeps_others(old @picks, @picks, id)
-  claim (result is not none) == ((old @picks).has(id) and (old @picks).get(id) != start)
+pub fn Choices.pick(edit self, id: Str, start: DayNumber, today: Day) -> Lost? {
+  // A start that's today or earlier changes nothing, and any later one is taken.
+  claim if start <= today { identical(self, old self) } else { @picks.get(id) == start }
+  claim keeps_others(old @picks, @picks, id)
+  claim (result is not none) == ((old @picks).has(id) and (old @picks).get(id) != @picks.get(id))
   claim if result is some(lost) { can_restore(old self, self, id, lost) }
 
   // A move keeps its place, and a new course goes after every other.
@@ -38,12 +40,14 @@ pub fn Choices.pick(edit self, id: Str, start: DayNumber) -> Lost? {
   claim if (old @picks).has(id) {
     @place(id) == (old self).place(id)
   } else {
-    every other: Text { (old self).place(other) < @place(id) }
+    start <= today or every other: Text { (old self).place(other) < @place(id) }
   }
 
   // No Undo from before a new choice can override it.
   claim every lost: Lost {
-    if lost.id == id and (lost.moved_by else 0) <= old @made and (old @picks).get(id) != start {
+    if lost.id == id
+        and (lost.moved_by else 0) <= old @made
+        and (old @picks).get(id) != @picks.get(id) {
       @has_newer_choice(lost)
     }
   }

@@ -1,6 +1,7 @@
 // What the plan would become if an activity were added from a start, or moved to it.
 import time { DayNumber }
 import ./activity { Activity }
+import ./calendar { Day }
 import ./choices { Choices }
 import ./history { History }
 import ./plan { Booking }
@@ -15,8 +16,9 @@ pub fn forecast(
   history: History,
   id: Str,
   start: DayNumber,
+  today: Day,
 ) -> Forecast {
-  _ = choices.pick(id, start)
+  _ = choices.pick(id, start, today)
   bookings = choices.bookings(activities, history)
   Forecast {
     start,

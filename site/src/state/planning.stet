@@ -4,7 +4,7 @@ import storage
 import time { DayNumber }
 import widgets/toasts
 import ../catalogue/catalogue
-import ../rules/calendar { Day, Minute, date_of }
+import ../rules/calendar { Day, Minute, date_of, day_of }
 import ../rules/choices { Choices, Lost }
 import ../rules/forecast { Forecast }
 import ../rules/history { History }
@@ -33,7 +33,9 @@ pub live history = match @bookings.map(it => it.enrolment.sessions[0].time.start
 pub fn forecasts(id: Str, starts: [Day]) -> List<Forecast> {
   choices = as_of_now()
   starts.map(
-    start => forecast.forecast(choices, catalogue.activities, household.history, id, start)
+    start => forecast.forecast(
+      choices, catalogue.activities, household.history, id, start, today.day,
+    )
   )
 }
 
@@ -67,7 +69,8 @@ fn revise<R: Owned>(now: Minute, make_change: pure fn(edit Choices) -> R) -> R {
 }
 
 pub fn pick(id: Str, name: Str, start: Day) {
-  lost = revise(today.now(), saved => saved.pick(id, start)) else return
+  now = today.now()
+  lost = revise(now, saved => saved.pick(id, start, day_of(now))) else return
   offer_undo("Moved {name} to start on {wording.date(start)}.", lost)
 }
 
