@@ -74,6 +74,7 @@ Where the spec is silent, the page decides as follows.
 - **Time away** runs from leaving the house for the airport to walking back in. Recovery days are whole days after the day of landing, and the rest of that day goes with them. With none, the worker is free on getting home.
 - **Every outing starts and ends at home,** so the child comes home from school first. School keeps the town's terms. Public holidays and clock changes are ignored, but nothing runs from 24 December to 1 January.
 - **Starts** are looked for from tomorrow, for 6, 13 or 26 weeks, and a course is counted to its end. A holiday course never starts in December, since Christmas would cut it in two. The best start shares the most sessions, then costs the least, then comes first. An activity is dropped if every start misses a compulsory session or has nothing to share.
+- **A start that's today or earlier** can't be added or moved to, though Undo can bring one back. If it was chosen in details that are still open, and isn't the planned one, they go to the start that they'd now open on from the directory.
 - **A makeup** counts as a session together. It comes after the session that it replaces, and a compulsory session can't be made up.
 - **Cost per session** is all that's paid, less refunds, over the sessions together. The child going alone isn't counted.
 - **A swapped stint** keeps the usual flight times, lasts at most 90 days, and starts within six months (183 days) of its usual date. If it runs into another, the worker is away for both, but is home between a landing and a later flight on one day if there's time. If the pattern is changed so that the stint no longer exists, the swap isn't counted from then on, and the page says so.

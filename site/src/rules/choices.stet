@@ -52,7 +52,7 @@ pub fn Choices.pick(edit self, id: Str, start: DayNumber, today: Day) -> Lost? {
     }
   }
 
-  if @picks.get(id) == start { return none }
+  if start <= today or @picks.get(id) == start { return none }
   @made += 1
   lost = @picks.get(id).map(was => @lost(id, was, @made))
   if lost is none { @places[id] = (@places.values().max() else 0) + 1 }

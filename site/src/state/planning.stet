@@ -4,7 +4,7 @@ import storage
 import time { DayNumber }
 import widgets/toasts
 import ../catalogue/catalogue
-import ../rules/calendar { Day, Minute, date_of, day_of }
+import ../rules/calendar { Day, Minute, date_of }
 import ../rules/choices { Choices, Lost }
 import ../rules/forecast { Forecast }
 import ../rules/history { History }
@@ -69,8 +69,10 @@ fn revise<R: Owned>(now: Minute, make_change: pure fn(edit Choices) -> R) -> R {
 }
 
 pub fn pick(id: Str, name: Str, start: Day) {
-  now = today.now()
-  lost = revise(now, saved => saved.pick(id, start, day_of(now))) else return
+  // The page may be behind if the device has slept, and still be offering a start that has passed.
+  today.catch_up()
+  day = today.day
+  lost = revise(today.minute, saved => saved.pick(id, start, day)) else return
   offer_undo("Moved {name} to start on {wording.date(start)}.", lost)
 }
 

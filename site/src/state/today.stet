@@ -9,9 +9,11 @@ pub live day: Day = day_of(@minute)
 task keep_up {
   loop {
     await sleep(1m - Duration.from_ms(Clock.now().ms().floor_mod(60_000)))
-    @minute = now()
+    catch_up()
   }
 }
+
+pub fn catch_up() { @minute = now() }
 
 pub fn now() -> Minute {
   moment = Clock.now()

@@ -13,6 +13,7 @@ import ../state/browsing
 import ../state/household
 import ../state/opened
 import ../state/planning
+import ../state/today
 import ../wording
 import ./activity_icon { ActivityIcon }
 import ./match_card { Figures }
@@ -32,7 +33,16 @@ pub view Details(activity: Activity, start: Day?) {
 
   live best_with_plan = forecast.best_with_plan(@forecasts)
   live suggested: Day? = if planning.picks.has(activity.id) { none } else { @best_with_plan }
-  live chosen = (start else @suggested else @best?.start else @options.first()?.start).map(
+
+  // A start that has passed is let go, unless it's the planned one.
+  live asked_for: Day? = if start is some(day)
+      and (day > today.day or planning.picks.get(activity.id) == day) {
+    day
+  } else {
+    none
+  }
+
+  live chosen = (@asked_for else @suggested else @best?.start else @options.first()?.start).map(
     day => booking_from(activity, day)
   )
 
