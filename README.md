@@ -87,9 +87,13 @@ Where the spec is silent, the page decides as follows.
 ## Limits
 
 - **A change never reaches back.** The page can't know whether it's new or corrects an old mistake, so a session that was judged by wrong details stays that way. Only a swap changes the past, so a day has to be blocked before its sessions start. Nor can it know where they really went, so a clash that has passed stays as the plan had it.
+- **The plan can count a session that it never sent them to.** A late swap counts a past makeup that it opens up, and a course that comes back counts the sessions that went by while it couldn't be done, even a compulsory one. There's no way to say that they didn't go.
+- **The totals aren't a record of what's been paid.** A course that has begun leaves them, fee and all, if it loses a compulsory session. A finished course stays in them until it's moved or removed, which drops its past.
+- **A forgotten swap can count for just part of a stint,** if the roster was changed and changed back while that stint was under way, or between its usual dates and its new ones. The stint is then listed both ways. Swapping either row, or putting it back, replaces both, so the forgotten swap is lost.
 - **The device's clock says what has started.** If it's put back, or taken to an earlier time zone, the old details and what was settled hold until it reaches the time of the last change, or until the next change is made.
 - **An activity has one start in the plan at most,** so next term's course can't be planned beside this term's. A past start can't be picked, so a course that has begun is gone once its Undo is, after about ten seconds.
 - **The calendar file doesn't remove outings imported earlier,** so it's best kept in a calendar of its own that's replaced each time. The page says so beside the download.
+- **In high-contrast mode the overview's timeline is blank,** and the calendar's days away look like its days of recovery.
 
 ## What's proved
 
@@ -99,7 +103,8 @@ These hold for any family and any activity, and each session goes by the details
 
 - The pattern flies out on the day that was entered and every whole turn from it, and on no other. Stints, recovery time and school days begin and end at the right minutes.
 - A moved stint is worked at its new dates, and one that's given away isn't worked. Every other stint's dates stay as they were, and nobody gains or loses a minute at home outside the old and new dates and their recovery time.
-- New dates are accepted exactly when they're within the limits above. The list of today's pattern's stints has each one whose usual or new dates touch the days shown, once, and the swaps that no longer have a stint are all found.
+- New dates are accepted exactly when they're within the limits above. The swaps that no longer have a stint are all found.
+- The list of stints has each one whose usual or new dates touch a day shown, by the details of that day, with the swap that they had for it. It has no other, apart from one whose travel or recovery falls on such a day.
 - The calendar calls a day "home" exactly when the worker is home and rested for all of it, whether or not it's blocked. The overview counts just such days, by today's details. A day that's called "away" or "recovering" has no free minute. A flight is only shown on its own day.
 
 **Blocked days**
@@ -114,6 +119,7 @@ These hold for any family and any activity, and each session goes by the details
 - So, clashes aside, a session that had started keeps its time, and whether they could go, or why not. A session or a makeup that's still to come is only shared if the new details allow it.
 - A swap applies to the past too, wherever the pattern of the time had its stint. It alters no other stint and no blocked day. Forgetting a swap whose stint has gone alters no stint at any time.
 - Undo straight after a move or a removal brings back the course's start date. Once another start has been chosen, Undo leaves that as it is. No move, removal or Undo touches another activity's start or place.
+- Picking a start that's today or earlier changes nothing, and any later start is taken.
 - A new course goes last, a move keeps its place, and Undo of a removal brings the place back. The plan lists its courses by their places.
 
 **A course**
@@ -138,8 +144,9 @@ These hold for any family and any activity, and each session goes by the details
 - It has one outing for each shared session of a course that can be done, and no other. Each includes all the travel, and both are free for all of it.
 - No two activities' outings overlap, door to door. A course that has any outing has one for each of its compulsory sessions.
 - When nothing clashes or has clashed, each course has just what it would have alone: the same sessions, makeups, reasons and bill. Two courses clash if they'd overlap with each going as it would alone. A past clash counts even if it came from a swap that has since been put back.
-- If the roster, school or a blocked day has taken one course's compulsory session, and the rest have never clashed, each of the rest still has what it would alone. The exception is that course's sessions and makeups that have started. Those can keep their time from another course, even if the plan never sent them there.
-- The page's record of the past has every session and makeup that has been lost in a clash so far, and none that's still to come. Each stays missed, whatever then happens to the order or to the other courses.
+- If the roster, school or a blocked day has taken one course's compulsory session, and the rest have never clashed, each of the rest still has what it would alone. The exception is that course's outings that the record of the past has kept, which hold their time.
+- The record of the past keeps each outing of a counted course that has started, and starts keeping nothing else. It has nothing that's still to come.
+- It has as lost every other session and makeup so far that was lost in a clash, or that another course's outing was in the way of, whether or not it was wanted. Each stays missed, whatever then happens to the roster, the order or the other courses. A course that can't be done may still show one, but never counts it.
 - The totals are the sessions and the bills of the courses that can be done, and of no others.
 - "Best with our plan" follows the rule above, going by the figures for each start. A card's list of clashes has just the other activities whose outings overlap its own.
 
@@ -154,12 +161,12 @@ These hold for any family and any activity, and each session goes by the details
 ## What's only tested
 
 - That the claims say the right thing. An almanac, written apart from the rules, checks the terms and every start and session of the catalogue for 28 years (site/src/catalogue/almanac.tests). A slow model checks every start, the directory and the plan's outings minute by minute for generated families and blocked days, and tries makeups in every order (model.tests, beside it). It also checks each course as the details are changed.
-- Who gets the time in the three rounds, and which activity a reason names. That an outing which has started stays, and that a course with no clash keeps its figures while others clash. A second model checks these through months of generated changes, with days blocked and cleared (settling.tests).
+- Who gets the time in the three rounds, which activity a reason names, and which lost makeups are spoken of. That nothing gives way to an outing which the plan never had. That an outing which has started stays, and that a course with no clash keeps its figures while others clash. A second model checks these through months of generated changes, with days blocked and cleared (settling.tests).
 - The rule for a late swap, and that a swap which is put straight back leaves the plan as it was. Both are tried on every stint so far, in generated plans.
 - Putting a course up or down, and the order of a plan that was saved with none. That the past is noted before every change, and that a preview is what the plan becomes.
 - That a makeup which was taken stays with its session after a change, that Undo brings back a course's past, and that several steps can be undone in turn.
 - The count of weekends at home, that every flight is shown, and which name is given to a day that isn't "home".
-- Everything on the screen: the form, the window of starts, the search, the figures, timelines and calendar, why a course is left out, what the previews and the toasts say of the plan, which day a form or a button blocks or clears, which of an earlier pattern's stints are listed, and which stint a swap is saved under.
+- Everything on the screen: the form, the window of starts, the search, the figures, timelines and calendar, why a course is left out, what the previews and the toasts say of the plan, which day a form or a button blocks or clears, which start the details show, which heading a stint is listed under and that it's there only once, and which stint a swap is saved under.
 - Saving, and the calendar file: which outings go into it, and its text. That file hasn't been opened in a real calendar app.
 
 The limits on what's typed or was saved, such as 1 to 90 days away, are checked as the page runs. If the saved family or plan breaks one, the page says that it couldn't be read.

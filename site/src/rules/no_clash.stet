@@ -31,7 +31,7 @@ pub proof fn each_has_what_it_would_alone(
     are_unchanged(alone, booked, scope) and every i, one in alone {
       one.enrolment == enrol(one.activity, history, one.enrolment.start)
         and booked[i].shared() == one.shared()
-        // So noting the past now would put no clash on record.
+        // So it has no clash of its own for the past to note.
         and if is_in(scope, one) { spares(booked[i].losses, one.enrolment) }
     }
   }

@@ -1,9 +1,8 @@
 // How the plan stood for the sessions and makeups that have started. It's noted before each change,
 // so that the change settles only what's still to come.
 import time { DayNumber }
-import ./activity { Activity }
 import ./calendar { Minute }
-import ./enrolment { Losses, enrol }
+import ./enrolment { Losses }
 import ./history { History }
 import ./plan { Booking, Outing }
 
@@ -21,29 +20,29 @@ pub data Past {
 
 pub fn Past.is_of(self, id: Str, start: Int) -> Bool { @id == id and @start == start }
 
-// A course that's ruled out goes on showing what it showed, even if another has had that time
-// since. It only loses it when it comes back.
-pub fn Past.standing_losses(self, activity: Activity, history: History) -> Losses {
-  is_spared = not @shown.is_empty() and enrol(activity, history, @start).is_ruled_out()
-  @losses.filter((minute, _) => not (is_spared and @shown.has(minute)))
-}
-
 pub fn past_of(pasts: [Past], id: Str, start: DayNumber) -> Past {
   pasts.first_where(it => it.is_of(id, start)) else Past { id, start }
 }
 
 // A course that has left the plan keeps its past for Undo, but goes after those that stayed.
 pub fn noted(pasts: [Past], bookings: [Booking], history: History, now: Minute) -> List<Past> {
-  // Each course's losses so far are noted with their reasons, and none that's still to come.
   claim result.size >= bookings.size
-  claim every i, booking in bookings { is_noted(result[i], booking, now) }
+  claim every i, booking in bookings { is_noted(result[i], pasts, booking, now) }
 
-  had = bookings.flat_map(it => outings_had(pasts, it, history))
+  // Any time so far that another course's outing was in the way of is lost, unless it's kept.
+  claim every i, booking in bookings {
+    has_clashes(result[i], booking, outings_had(pasts, bookings, history), pasts, history, now)
+  }
+
+  had = outings_had(pasts, bookings, history)
   var noted = List<Past>()
   for done, booking in bookings {
-    invariant noted.size == done and every i in 0..done { is_noted(noted[i], bookings[i], now) }
+    invariant noted.size == done and every i in 0..done {
+      is_noted(noted[i], pasts, bookings[i], now)
+        and has_clashes(noted[i], bookings[i], had, pasts, history, now)
+    }
 
-    noted.push(updated(pasts, booking, had, history, now).up_to(now))
+    noted.push(updated(pasts, booking, had, history, now))
   }
 
   for past in pasts {
@@ -55,49 +54,147 @@ pub fn noted(pasts: [Past], bookings: [Booking], history: History, now: Minute) 
   noted
 }
 
-spec fn is_noted(past: Past, booking: Booking, now: Minute) -> Bool {
+spec fn is_noted(past: Past, pasts: [Past], booking: Booking, now: Minute) -> Bool {
+  was = past_of(pasts, booking.activity.id, booking.enrolment.start)
   past.is_of(booking.activity.id, booking.enrolment.start) and every minute: Minute {
-    past.losses.get(minute) == if minute <= now { booking.losses.get(minute) } else { none }
+    is_outing = booking.enrolment.is_possible() and is_shared_at(minute, booking)
+
+    // Nothing that's still to come is noted, and nothing is kept but the plan's own outings.
+    if minute > now {
+      not past.kept.has(minute) and not past.shown.has(minute) and not past.losses.has(minute)
+    } else if past.kept.has(minute) {
+      (is_outing or was.kept.has(minute))
+        and not past.shown.has(minute)
+        and past.losses.get(minute) == was.losses.get(minute)
+    } else {
+      not is_outing
+        and past.shown.has(minute) == is_shared_at(minute, booking)
+        and (if was.losses.has(minute) { past.losses.has(minute) })
+        and if booking.losses.get(minute) is some(loss) { past.losses.get(minute) == loss }
+    }
+  }
+}
+
+spec fn is_shared_at(minute: Minute, booking: Booking) -> Bool {
+  any session in booking.enrolment.sessions {
+    session.is_shared() and (session.makeup else session.time).start == minute
+  }
+}
+
+// It has lost the started times that these outings are in the way of, and no others that it hadn't.
+spec fn has_clashes(
+  past: Past,
+  booking: Booking,
+  had: [Outing],
+  pasts: [Past],
+  history: History,
+  now: Minute,
+) -> Bool {
+  was = past_of(pasts, booking.activity.id, booking.enrolment.start)
+  every minute: Minute {
+    if minute <= now and not past.kept.has(minute) {
+      past.losses.has(minute)
+        == (was.losses.has(minute)
+          or booking.losses.has(minute)
+          or is_taken_at(minute, booking, had, history))
+    }
+  }
+}
+
+spec fn is_taken_at(minute: Minute, booking: Booking, outings: [Outing], history: History) -> Bool {
+  any time in booking.enrolment.times(booking.activity) {
+    time.start == minute and not plan.is_free(time, booking.activity, outings, history)
   }
 }
 
 // A course that's no longer counted still had the outings that started while it was.
-fn outings_had(pasts: [Past], booking: Booking, history: History) -> List<Outing> {
-  past = past_of(pasts, booking.activity.id, booking.enrolment.start)
-  is_counted = booking.enrolment.is_possible()
-  booking.outings(history).filter(outing => is_counted or past.kept.has(outing.time.start))
+fn outings_had(pasts: [Past], bookings: [Booking], history: History) -> List<Outing> {
+  claim every booking in bookings {
+    if booking.enrolment.is_possible() { plan.has_outings_in(result, booking, history) }
+  }
+
+  claim every outing in result {
+    any booking in bookings {
+      past = past_of(pasts, booking.activity.id, booking.enrolment.start)
+      (booking.enrolment.is_possible() or past.kept.has(outing.time.start))
+        and any session in booking.enrolment.sessions {
+          plan.is_outing_to(outing, session, booking.activity, history)
+        }
+    }
+  }
+
+  var had = List<Outing>()
+  for booking in bookings {
+    past = past_of(pasts, booking.activity.id, booking.enrolment.start)
+    is_counted = booking.enrolment.is_possible()
+    had.append(booking.outings(history).filter(it => is_counted or past.kept.has(it.time.start)))
+  }
+
+  had
 }
 
 fn updated(pasts: [Past], booking: Booking, had: [Outing], history: History, now: Minute) -> Past {
-  activity = booking.activity
-  begun = had.filter(outing => outing.time.start <= now)
-  var past = past_of(pasts, activity.id, booking.enrolment.start)
-  var losses = copy booking.losses
-  for time in booking.enrolment.times(activity) {
-    invariant past.is_of(activity.id, booking.enrolment.start)
+  claim is_noted(result, pasts, booking, now)
+  claim has_clashes(result, booking, had, pasts, history, now)
 
-    // Even a time that it has no use for is lost, or a late swap could give it one.
-    trip = history.at(time.start).outing(time, activity.minutes_each_way)
-    other = plan.clash(activity.id, trip, had) else continue
-    if not losses.has(time.start) { losses[time.start] = :gave_way(other.name) }
-    if plan.clash(activity.id, trip, begun) is not none { _ = past.kept.swap_remove(time.start) }
-  }
-
-  shared = Set.of(booking.outings(history).map(outing => outing.time.start))
-  if booking.enrolment.is_possible() { past.kept.add_all(shared) }
-  past.shown = shared.difference(past.kept)
+  var past = past_of(pasts, booking.activity.id, booking.enrolment.start)
 
   // An outing that a late swap has taken stays kept, for when the swap is put back, until another
   // course begins an outing in its time.
-  for minute, loss in losses {
-    if not past.kept.has(minute) { past.losses[minute] = loss }
+  taken = clashes(booking, had.filter(outing => outing.time.start <= now), history)
+  past.kept.retain(minute => not taken.has(minute))
+  shared = shared_starts(booking)
+  if booking.enrolment.is_possible() { past.kept.add_all(shared) }
+  past.shown = shared.difference(past.kept)
+
+  // Even a time that it has no use for is lost, or a late swap could give it one.
+  losses = joined(clashes(booking, had, history), booking.losses)
+  past.losses = joined(past.losses, losses.filter((minute, _) => not past.kept.has(minute)))
+  past.up_to(now)
+}
+
+fn shared_starts(booking: Booking) -> Set<Minute> {
+  claim every minute: Minute { result.has(minute) == is_shared_at(minute, booking) }
+
+  shared = booking.enrolment.sessions.filter(session => session.is_shared())
+  Set.of(shared.map(session => (session.makeup else session.time).start))
+}
+
+// Each session and makeup that another activity's outing is in the way of.
+fn clashes(booking: Booking, outings: [Outing], history: History) -> Losses {
+  claim every minute: Minute {
+    result.has(minute) == is_taken_at(minute, booking, outings, history)
   }
 
-  past
+  activity = booking.activity
+  var found: Losses = Map()
+  for time in booking.enrolment.times(activity) {
+    trip = history.at(time.start).outing(time, activity.minutes_each_way)
+    other = plan.clash(activity.id, trip, outings) else continue
+    found[time.start] = :gave_way(other.name)
+  }
+
+  found
+}
+
+fn joined(take losses: Losses, later: Losses) -> Losses {
+  claim every minute: Minute {
+    result.get(minute)
+      == if later.has(minute) { later.get(minute) } else { (old losses).get(minute) }
+  }
+
+  for minute, loss in later { losses[minute] = loss }
+  losses
 }
 
 // A session that starts in this very minute has started.
 fn Past.up_to(self, now: Minute) -> Past {
+  claim result.is_of(@id, @start) and every minute: Minute {
+    result.kept.has(minute) == (minute <= now and @kept.has(minute))
+      and result.shown.has(minute) == (minute <= now and @shown.has(minute))
+      and result.losses.get(minute) == if minute <= now { @losses.get(minute) } else { none }
+  }
+
   Past {
     ..self,
     kept: @kept.filter(minute => minute <= now),

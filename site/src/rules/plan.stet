@@ -3,7 +3,7 @@ import time { DayNumber }
 import ./activity { Activity }
 import ./blocks { is_unblocked }
 import ./calendar { Minute, Span, day_of, takes_any_of }
-import ./enrolment { Enrolment, Losses, Session, enrol, is_enrolled }
+import ./enrolment { Enrolment, Losses, Session, enrol, is_enrolled, is_ruled_out_alike }
 import ./family { can_both_go }
 import ./history { History, is_changed_at }
 import ./past { Past, past_of }
@@ -60,10 +60,13 @@ pub fn bookings(
 
   claim is_settled(result, history)
 
-  // Whatever had been lost stays lost, for the same reason.
+  // Whatever had been lost stays lost, for the same reason, though a course that's ruled out may
+  // still show it.
   claim every booking in result {
-    every minute, loss in past_of(pasts, booking.activity.id, booking.enrolment.start).losses {
+    past = past_of(pasts, booking.activity.id, booking.enrolment.start)
+    every minute, loss in past.losses {
       booking.losses.get(minute) == loss
+        or (booking.enrolment.is_ruled_out() and past.shown.has(minute))
     }
   }
 
@@ -82,10 +85,7 @@ pub fn unsettled(
     Booking { activity, enrolment, losses } = booking
     picks.get(activity.id) == enrolment.start
       and is_start_day(activity.timetable, enrolment.start)
-      and identical(
-        losses,
-        past_of(pasts, activity.id, enrolment.start).standing_losses(activity, history),
-      )
+      and has_losses_of(past_of(pasts, activity.id, enrolment.start), booking)
       and enrolment == enrol(activity, history, enrolment.start, losses: losses)
       and is_true_booking(booking, history)
   }
@@ -94,15 +94,35 @@ pub fn unsettled(
   for activity in activities {
     start = picks.get(activity.id) else continue
     if not activity.timetable.starts_on(start) { continue }
-    losses = past_of(pasts, activity.id, start).standing_losses(activity, history)
-    found.push(Booking {
-      activity,
-      enrolment: enrol(activity, history, start, losses: losses),
-      losses,
-    })
+    found.push(resumed(activity, history, past_of(pasts, activity.id, start)))
   }
 
   found
+}
+
+// A course that's ruled out goes on showing what it showed, even if another has had that time
+// since. It only loses it when it comes back.
+spec fn has_losses_of(past: Past, booking: Booking) -> Bool {
+  (if past.shown.is_empty() { identical(booking.losses, past.losses) }) and every minute: Minute {
+    is_spared = booking.enrolment.is_ruled_out() and past.shown.has(minute)
+    booking.losses.get(minute) == if is_spared { none } else { past.losses.get(minute) }
+  }
+}
+
+fn resumed(activity: Activity, history: History, past: Past) -> Booking {
+  claim result.activity == activity and result.enrolment.start == past.start
+  claim result.enrolment == enrol(activity, history, past.start, losses: result.losses)
+  claim has_losses_of(past, result) and is_true_booking(result, history)
+
+  enrolment = enrol(activity, history, past.start, losses: past.losses)
+  if past.shown.is_empty() or not enrolment.is_ruled_out() {
+    return Booking { activity, enrolment, losses: past.losses }
+  }
+
+  losses = past.losses.filter((minute, _) => not past.shown.has(minute))
+  spared = enrol(activity, history, past.start, losses: losses)
+  proof is_ruled_out_alike(enrolment, spared, activity, history, past.losses, losses)
+  Booking { activity, enrolment: spared, losses }
 }
 
 // The start that was picked for it, if a change of timetable has taken that away.

@@ -199,6 +199,10 @@ fn give_way(edit booking: Booking, past: Past, held: [Outing], history: History)
     session.time == was[i].time and booking.enrolment.start <= session.time.day()
   }
 
+  prove every i, session in booking.enrolment.sessions {
+    if session.makeup is some(makeup) { times.has(makeup) } else { times.has(was[i].time) }
+  }
+
   prove every session in booking.enrolment.sessions {
     time = session.makeup else session.time
     if session.is_shared() { times.has(time) and not booking.losses.has(time.start) }

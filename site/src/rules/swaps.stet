@@ -1,8 +1,8 @@
 // Choosing a stint to swap, checking its new dates, and seeing what the swap would change.
 import time { DayNumber }
 import ./activity { Activity }
-import ./calendar { Day, Span, day_of, midnight }
-import ./history { History }
+import ./calendar { Day, Span, day_of, midnight, takes_any_of }
+import ./history { History, Period }
 import ./ranking { Directory }
 import ./roster { Flights, Roster, Stint, Swap }
 
@@ -93,12 +93,52 @@ fn days_drawn(stint: Stint, flights: Flights) -> Span {
 
 // Whether its usual dates or its new ones have a day in this time.
 fn Turn.reaches(self, span: Span, flights: Flights) -> Bool {
+  claim if result {
+    any minute in span.start..span.end { is_drawn_at(self, minute, flights) }
+  }
+
+  claim every minute in span.start..span.end { result or not is_drawn_at(self, minute, flights) }
+
+  prove if days_drawn(@usual, flights).overlaps(span) {
+    is_drawn_at(self, max(span.start, days_drawn(@usual, flights).start), flights)
+  }
+
+  prove if @swap is some(:moved(stint)) and days_drawn(stint, flights).overlaps(span) {
+    is_drawn_at(self, max(span.start, days_drawn(stint, flights).start), flights)
+  }
+
   days_drawn(@usual, flights).overlaps(span)
     or (@swap is some(:moved(stint)) and days_drawn(stint, flights).overlaps(span))
 }
 
+spec fn is_drawn_at(turn: Turn, minute: Int, flights: Flights) -> Bool {
+  takes_any_of(days_drawn(turn.usual, flights), minute, minute + 1)
+    or (turn.swap is some(:moved(stint))
+      and takes_any_of(days_drawn(stint, flights), minute, minute + 1))
+}
+
 spec fn goes_by(roster: Roster, turn: Turn, minute: Int) -> Bool {
-  is_turn_of(roster, turn) and turn.reaches(Span { start: minute, end: minute + 1 }, roster.flights)
+  is_turn_of(roster, turn) and is_drawn_at(turn, minute, roster.flights)
+}
+
+// Of the turns that touch these days, those that reach the period, by the roster of that time.
+fn turns_during(period: Period, first: Day, last: Day) -> List<Turn> {
+  require midnight(first) <= period.span.start and period.span.end <= midnight(last + 1)
+  claim every minute in period.span.start..period.span.end {
+    every day: DayNumber {
+      if has_turn_in(period.roster, day, day_of(minute), day_of(minute)) {
+        any turn in result { turn.usual.out == day and is_turn_of(period.roster, turn) }
+      }
+    }
+  }
+
+  claim every turn in result {
+    any minute in period.span.start..period.span.end { goes_by(period.roster, turn, minute) }
+  }
+
+  turns = turns_between(period.roster, first, last)
+  prove every turn in turns { is_turn_of(period.roster, turn) }
+  turns.filter(turn => turn.reaches(period.span, period.roster.flights))
 }
 
 // The turns that the calendar goes by on these days.
@@ -125,16 +165,49 @@ pub fn listing(history: History, first: Day, last: Day) -> Listing {
   }
 
   var drawn = List<Turn>()
-  for period in history.periods(Span { start: midnight(first), end: midnight(last + 1) }) {
-    for turn in turns_between(period.roster, first, last) {
-      if turn.reaches(period.span, period.roster.flights) and not drawn.has(turn) {
-        drawn.push(turn)
+  periods = history.periods(Span { start: midnight(first), end: midnight(last + 1) })
+  for done, period in periods {
+    invariant every turn: Turn {
+      drawn.has(turn) == periods[..done].any(it => turns_during(it, first, last).has(turn))
+    }
+
+    drawn.append(turns_during(period, first, last).filter(turn => not drawn.has(turn)))
+  }
+
+  current = turns_between(history.family.roster, first, last).filter(turn => drawn.has(turn))
+  earlier = drawn.filter(turn => not current.has(turn))
+  prove every turn: Turn { (current + earlier).has(turn) == drawn.has(turn) }
+  prove every period in periods {
+    every minute in period.span.start..period.span.end {
+      every day: DayNumber {
+        if has_turn_in(period.roster, day, day_of(minute), day_of(minute)) {
+          any turn in drawn { turn.usual.out == day and is_turn_of(period.roster, turn) }
+        }
       }
     }
   }
 
-  current = turns_between(history.family.roster, first, last).filter(turn => drawn.has(turn))
-  Listing { current, earlier: drawn.filter(turn => not current.has(turn)) }
+  prove every turn in drawn {
+    any period in periods {
+      any minute in period.span.start..period.span.end { goes_by(period.roster, turn, minute) }
+    }
+  }
+
+  prove every period in periods {
+    every minute in period.span.start..period.span.end {
+      every turn in drawn {
+        if goes_by(period.roster, turn, minute) { goes_by(history.at(minute).roster, turn, minute) }
+      }
+    }
+  }
+
+  prove every turn in drawn {
+    any minute in midnight(first)..midnight(last + 1) {
+      goes_by(history.at(minute).roster, turn, minute)
+    }
+  }
+
+  Listing { current, earlier }
 }
 
 // Changing the pattern can leave a swap with no stint to replace. It's kept in case the pattern is
