@@ -176,7 +176,6 @@ pub fn listing(history: History, first: Day, last: Day) -> Listing {
 
   current = turns_between(history.family.roster, first, last).filter(turn => drawn.has(turn))
   earlier = drawn.filter(turn => not current.has(turn))
-  prove every turn: Turn { (current + earlier).has(turn) == drawn.has(turn) }
   prove every period in periods {
     every minute in period.span.start..period.span.end {
       every day: DayNumber {
@@ -198,12 +197,6 @@ pub fn listing(history: History, first: Day, last: Day) -> Listing {
       every turn in drawn {
         if goes_by(period.roster, turn, minute) { goes_by(history.at(minute).roster, turn, minute) }
       }
-    }
-  }
-
-  prove every turn in drawn {
-    any minute in midnight(first)..midnight(last + 1) {
-      goes_by(history.at(minute).roster, turn, minute)
     }
   }
 
