@@ -200,3 +200,19 @@ test "a course that has begun leaves the totals if it loses a compulsory session
   tab.click("Put Bushcraft Weekend down")
   expect totals(tab)[1] == "$380"
 }
+
+// The page wrote this before it noted what a course only showed. Stargazing was put up on 29 March.
+const saved_with_nothing_shown = [
+  `{"picks":{"climbing":20882,"stars":20882},"numbers":{"climbing":1,"stars":2},"made":2,`,
+  `"places":{"climbing":2,"stars":1},"pasts":[{"id":"climbing","start":20882,`,
+  `"kept":[30071190,30101430],"losses":[]},{"id":"stars","start":20882,"kept":[],"losses":[`,
+  `[30071250,{"gave_way":"Climbing Buddies"}],[30101490,{"gave_way":"Climbing Buddies"}]]}]}`,
+].join("")
+
+test "a past that was saved by an earlier page opens as it was settled" {
+  var tab = open_tab("/")
+  tab.store(:local, "plan", saved_with_nothing_shown)
+  come_back(edit tab, "03-29 12:05")
+  expect totals(tab) == ["4 sessions", "$111"]
+  expect stargazing(tab) == [at_climbing, at_climbing, "Together"]
+}
