@@ -34,7 +34,7 @@ These always hold too.
 - Changing the family's details never changes whether they could go to a session that had already started.
 - A session still to come counts only if both are free for all of it, travel included, by today's details.
 - Undo gives back the plan that they had.
-- A swap that's put straight back leaves the plan with the outings and the totals that it had.
+- A swap that's put straight back leaves the plan with the outings and the totals that it had, unless it replaced a forgotten swap (see Limits).
 - A course never takes time from another for an outing that the plan never had.
 - The plan never sends them out on a day that they've blocked. A session that had started before the day was blocked stays as it was, since only a swap changes that.
 
