@@ -30,7 +30,7 @@ These always hold too.
 
 - The plan never has them at two activities at once, or counts a course without all its compulsory sessions.
 - What the page says the plan would become, before adding, moving or swapping, is what it becomes.
-- Only a swap changes what happened at a session that had started, while its course stays in the plan.
+- Only a swap changes what happened at a session that had started, while its course stays in the plan. There's one exception. A past session that they never went to, because its course couldn't be done, may become missed when that course comes back, if an outing has had its time.
 - Changing the family's details never changes whether they could go to a session that had already started.
 - A session still to come counts only if both are free for all of it, travel included, by today's details.
 - Undo gives back the plan that they had.
