@@ -2,7 +2,8 @@ import test_tabs { css, open_blank_tab, open_tab }
 import ./rules/helpers as rules { day, example_history }
 import ./rules/plan as plan_rules { bookings, outings }
 import ./views/helpers {
-  Choice, block, come_back, enter, open_course, open_with_plan, picks_of, plan, set, totals,
+  Choice, agenda, block, come_back, day_label, enter, open_course, open_with_plan, picks_of, plan,
+  set, totals,
 }
 import ./wording
 
@@ -41,8 +42,8 @@ test "wherever outings are shown, they're just those of the settled plan" (choic
 
   tab.click("Our plan")
   expect totals(tab)[0] == planned.size.with_noun("session", "sessions")
-  expect tab.texts(css(".agenda tbody td:nth-child(1)")) == dates
-  expect tab.texts(css(".agenda tbody td:nth-child(2)")) == planned.map(outing => outing.name)
+  expect agenda(tab, :date) == dates
+  expect agenda(tab, :activity) == planned.map(outing => outing.name)
 
   tab.click("Download for your calendar")
   events = tab.downloads()[0].text().split_text("BEGIN:VEVENT").list()
@@ -59,7 +60,7 @@ test "wherever outings are shown, they're just those of the settled plan" (choic
   expect tab.count(css(".day.busy")) == Set.of(in_months.map(outing => outing.time.day())).size
   for i, outing in in_months {
     expect tab.count(css(".overview [data-tip='{dates[i]}: {outing.name}']")) == 1
-    label = tab.name_of(css(".day[aria-label^='{dates[i]}:']"))
+    label = day_label(tab, dates[i])
     expect label.contains("{outing.name} at {wording.hour(outing.time.start)}")
     expect label.split_text(" at ").list().size == 1 + dates.count(date => date == dates[i])
   }

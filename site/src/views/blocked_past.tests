@@ -1,13 +1,14 @@
 // Blocking a day, clearing it or changing its note leaves each session that has started as it was.
 import test_tabs { BrowserTab, css, open_tab }
-import ./helpers { block, clear, come_back, open_course, outcomes, plan_from, set, totals }
+import ./helpers {
+  block, clear, come_back, open_course, outcomes, plan_from, reload_plan, set, totals,
+}
 
 with test_tabs
 
 // Climbing is on Fridays at 6:30pm, and this counts from 0 for 5 March.
 fn climb(tab: BrowserTab, week: Int) -> Text {
-  tab.reload()
-  tab.click("Our plan")
+  reload_plan(tab)
   outcomes(tab, "Climbing Buddies")[week]
 }
 

@@ -1,6 +1,8 @@
 // What blocked days do to the directory and the plan.
 import test_tabs { BrowserTab, css, open_tab }
-import ./helpers { block, clear, figures, notice, outcomes, plan_from, set, totals }
+import ./helpers {
+  agenda, block, clear, downloaded, figures, notice, outcomes, plan_from, set, totals, why_dropped,
+}
 
 with test_tabs
 
@@ -12,13 +14,6 @@ fn plan_totals(tab: BrowserTab) -> List<Text> {
   totals(tab)
 }
 
-fn agenda(tab: BrowserTab) -> List<Text> { tab.texts(css(".agenda tbody td:nth-child(1)")) }
-
-fn why_dropped(tab: BrowserTab, id: Str) -> Text {
-  tab.click("Activities")
-  tab.texts(css(".dropped [data-id={id}] .reason")).join("")
-}
-
 test "a session on a blocked day is missed, with the note, until the day is cleared" {
   tab = open_tab("/")
   plan_from(tab, "Climbing Buddies", "5 Mar")
@@ -28,10 +23,8 @@ test "a session on a blocked day is missed, with the note, until the day is clea
   for _ in 0..2 {
     expect plan_totals(tab) == ["3 sessions", "$87"]
     expect outcomes(tab, "Climbing Buddies")[3] == "Missed: the day is blocked out (Nan's 70th)"
-    expect agenda(tab) == ["Fri 5 Mar", "Fri 16 Apr", "Fri 7 May"]
-    tab.click("Download for your calendar")
-    file = tab.downloads().last() else panic("it was downloaded")
-    expect file.text().lines().filter(line => line.starts_with("DTSTART"))
+    expect agenda(tab, :date) == ["Fri 5 Mar", "Fri 16 Apr", "Fri 7 May"]
+    expect downloaded(tab, "DTSTART")
       == ["DTSTART:20270305T183000", "DTSTART:20270416T183000", "DTSTART:20270507T183000"]
     tab.click("Calendar and swaps")
     expect tab.name_of(css(".day.blocked"))
@@ -95,7 +88,8 @@ test "a course whose compulsory session is blocked takes no time, until the day 
   plan_from(tab, "Climbing Buddies", "5 Mar")
   plan_from(tab, "Stargazing Nights", "5 Mar")
   block(tab, "03-05")
-  expect plan_totals(tab) == ["2 sessions", "$48"] and agenda(tab) == ["Fri 26 Mar", "Fri 16 Apr"]
+  expect plan_totals(tab) == ["2 sessions", "$48"]
+    and agenda(tab, :date) == ["Fri 26 Mar", "Fri 16 Apr"]
   expect notice(tab, "climbing")
     == "This start can't be done: the compulsory session on Fri 5 Mar would be missed."
 

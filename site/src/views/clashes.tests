@@ -2,11 +2,11 @@
 // 26 April and from 13 to 24 May.
 import test_tabs { BrowserTab, css, open_tab }
 import ../rules/helpers as rules { day }
-import ./helpers { notice, open_with_plan, order, outcomes, plan_from, totals }
+import ./helpers {
+  agenda, downloaded, notice, open_with_plan, order, outcomes, plan_from, reload_plan, totals,
+}
 
 with test_tabs
-
-fn agenda(tab: BrowserTab) -> List<Text> { tab.texts(css(".agenda tbody td:nth-child(-n+2)")) }
 
 fn bill(tab: BrowserTab, name: Str) -> List<Text> {
   tab.click("Dates for {name}")
@@ -35,19 +35,14 @@ test "a course with nothing to share says why and costs nothing, until it's put 
     expect outcomes(tab, "Stargazing Nights")
       == ["Missed: you're at Climbing Buddies", "Together", "Together"]
     expect tab.name_of(css("[data-id=climbing] .timeline")) == "Days together: 5 Mar and 7 May"
-    expect agenda(tab) == [
-      "Fri 5 Mar", "Climbing Buddies", "Fri 26 Mar", "Stargazing Nights", "Fri 16 Apr",
-      "Stargazing Nights", "Fri 7 May", "Climbing Buddies",
-    ]
-
-    tab.click("Download for your calendar")
-    file = tab.downloads().last() else panic("it was downloaded")
-    expect file.text().lines().filter(line => line.starts_with("UID")).map(it => it.cut('T').0) == [
+    expect agenda(tab, :date) == ["Fri 5 Mar", "Fri 26 Mar", "Fri 16 Apr", "Fri 7 May"]
+    expect agenda(tab, :activity)
+      == ["Climbing Buddies", "Stargazing Nights", "Stargazing Nights", "Climbing Buddies"]
+    expect downloaded(tab, "UID").map(it => it.cut('T').0) == [
       "UID:climbing-20270305", "UID:stars-20270326", "UID:stars-20270416", "UID:climbing-20270507",
     ]
 
-    tab.reload()
-    tab.click("Our plan")
+    reload_plan(tab)
   }
 }
 
@@ -60,7 +55,8 @@ test "of two courses with compulsory sessions at once, the lower is left out unt
     == "Left out: its compulsory session on Sat 27 Mar gives way to Pottery for Two. It costs nothing."
 
   tab.click("Put Fossil Dig up")
-  expect totals(tab) == ["1 session", "$48"] and agenda(tab) == ["Sat 27 Mar", "Fossil Dig"]
+  expect totals(tab) == ["1 session", "$48"]
+  expect agenda(tab, :date) == ["Sat 27 Mar"] and agenda(tab, :activity) == ["Fossil Dig"]
   expect notice(tab, "pottery").starts_with("Left out") and notice(tab, "fossils") == ""
   expect outcomes(tab, "Pottery for Two")[..5] == [
     "Missed: you're at Fossil Dig", "Missed: Dad is away", "Missed: Dad is away",

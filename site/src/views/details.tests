@@ -1,10 +1,9 @@
 import test_tabs { BrowserTab, css, open_tab, wait }
-import ../rules/helpers as rules { at }
-import ./helpers { come_back, confirm, enter, look_at, open_course, totals, unfold }
+import ./helpers {
+  come_back, confirm, enter, heading, look_at, open_course, sessions, totals, unfold, wait_until,
+}
 
 with test_tabs
-
-fn outcomes(tab: BrowserTab) -> List<Text> { tab.texts(css("dialog tbody td:nth-child(3)")) }
 
 fn course_figures(tab: BrowserTab) -> List<Text> { tab.texts(css(".course :is(h3, .bill, dd)")) }
 
@@ -14,7 +13,7 @@ test "the details open at the best start, with what happens at each session" {
   expect course_figures(tab) == ["Starting Sat 27 Mar", "$240 in all", "5 of 8", "$48"]
   expect tab.texts(css("dialog tbody tr:first-child td"))
     == ["Sat 27 Mar (compulsory)", "9:45am–11:45am", "Together"]
-  expect outcomes(tab) == [
+  expect sessions(tab, :outcome) == [
     "Together",
     "Missed: Dad is away",
     "Missed: Dad is away",
@@ -69,17 +68,19 @@ test "an activity's terms and its refunds are spelled out" {
 test "a dropped activity opens too, even with no start to show" {
   tab = open_tab("/")
   tab.click("Trail Riding")
-  expect outcomes(tab)[..2] == ["Missed: it cuts into Mia's school day", "Missed: Dad is away"]
+  expect sessions(tab, :outcome)[..2]
+    == ["Missed: it cuts into Mia's school day", "Missed: Dad is away"]
   tab.click("Close")
   tab.type("Start within", "6 weeks")
   tab.click("Robot Workshop")
-  expect tab.is_visible("It has no start date in the next 6 weeks.") and outcomes(tab) == []
+  expect tab.is_visible("It has no start date in the next 6 weeks.")
+    and sessions(tab, :outcome) == []
 }
 
 test "the longest course has all its sessions listed, and opens from anywhere on its card" {
   tab = open_tab("/")
   tab.click(css("[data-id=karate] .reason"))
-  expect outcomes(tab).size == 16
+  expect sessions(tab, :outcome).size == 16
 }
 
 test "a dropped activity leads to its first start that works, which can be planned" {
@@ -96,7 +97,7 @@ test "living out of town shows in the travel and in each outing" {
   enter(tab, "Extra minutes on each trip", "20")
   tab.click("Pottery for Two")
   expect tab.is_visible("The Old Butter Factory, 35 minutes each way")
-  expect tab.texts(css("dialog tbody td"))[1] == "9:25am–12:05pm"
+  expect sessions(tab, :trip)[0] == "9:25am–12:05pm"
 }
 
 test "starts are offered up to the last day of 13 or 26 weeks, and not the day after" {
@@ -118,11 +119,6 @@ fn last_starts(tab: BrowserTab) -> List<Text> {
 
   found
 }
-
-// Leaves the page open until a time such as "03-07 12:00".
-fn wait_until(time: Str) { wait(Duration.from_ms(at(time) * 60_000 - Clock.now().ms())) }
-
-fn heading(tab: BrowserTab) -> Text { tab.texts(css(".course h3")).join("") }
 
 test "details that were left open move on from a start that has passed" {
   set_time_limit(120s)

@@ -27,6 +27,11 @@ pub fn enter(tab: BrowserTab, label: Str, text: Str) {
 // Opens a part of the family's form.
 pub fn unfold(tab: BrowserTab, title: Str) { tab.click(css("summary strong", text: title)) }
 
+pub fn why_dropped(tab: BrowserTab, id: Str) -> Text {
+  tab.click("Activities")
+  tab.texts(css(".dropped [data-id={id}] .reason")).join("")
+}
+
 // Adds an activity to the plan, from the start that its details open on.
 pub fn plan(tab: BrowserTab, name: Str) {
   tab.click(name)
@@ -66,12 +71,47 @@ pub fn notice(tab: BrowserTab, id: Str) -> Text {
   tab.texts(css(".booking[data-id={id}] :is(.alert, .gives-way)")).join(" ")
 }
 
+// The line that names the start which the details are showing.
+pub fn heading(tab: BrowserTab) -> Text { tab.texts(css(".course h3")).join("") }
+
+// What the details say that the plan would become.
+pub fn preview(tab: BrowserTab) -> Text { tab.texts(css(".preview")).join("") }
+
+pub type SessionColumn = date | trip | outcome
+
+// A column of the table of sessions, in the details that are open.
+pub fn sessions(tab: BrowserTab, column: SessionColumn) -> List<Text> {
+  tab.texts(css("dialog tbody td:nth-child({Int(column) + 1})"))
+}
+
 // What happens at each session of a planned course, by its details.
 pub fn outcomes(tab: BrowserTab, name: Str) -> List<Text> {
   tab.click("Dates for {name}")
-  found = tab.texts(css("dialog tbody td:nth-child(3)"))
+  found = sessions(tab, :outcome)
   tab.click("Close")
   found
+}
+
+pub type AgendaColumn = date | activity | trip
+
+// A column of the plan's outings that are coming up.
+pub fn agenda(tab: BrowserTab, column: AgendaColumn) -> List<Text> {
+  tab.texts(css(".agenda tbody td:nth-child({Int(column) + 1})"))
+}
+
+// Downloads the plan's calendar file, and returns the lines that have a field such as "DTSTART".
+pub fn downloaded(tab: BrowserTab, field: Str) -> List<Text> {
+  tab.click("Download for your calendar")
+  file = tab.downloads().last() else panic("it was downloaded")
+  file.text().lines().filter(line => line.starts_with(field)).map(line => copy line)
+}
+
+// The dates of each stint on the calendar, or "Staying home".
+pub fn stints(tab: BrowserTab) -> List<Text> { tab.texts(css(".stints strong")) }
+
+// What the calendar says of a day such as "Fri 12 Mar".
+pub fn day_label(tab: BrowserTab, date: Str) -> Text {
+  tab.name_of(css(".day[aria-label^='{date}:']"))
 }
 
 // The days on which the plan's timeline has them together.
@@ -80,11 +120,19 @@ pub fn days_together(tab: BrowserTab) -> Text {
   label.replace("Days together: ", "")
 }
 
+// Lets the clock run to a time such as "03-07 12:00".
+pub fn wait_until(time: Str) { wait(Duration.from_ms(at(time) * 60_000 - Clock.now().ms())) }
+
+pub fn reload_plan(tab: BrowserTab) {
+  tab.reload()
+  tab.click("Our plan")
+}
+
 // Opens the plan again at a time such as "03-29 12:00". The page is closed meanwhile, since it
 // looks at the clock every minute, and weeks of that are slow.
 pub fn come_back(edit tab: BrowserTab, time: Str) {
   tab.close()
-  wait(Duration.from_ms(at(time) * 60_000 - Clock.now().ms()))
+  wait_until(time)
   tab = open_tab("/")
   tab.click("Our plan")
 }

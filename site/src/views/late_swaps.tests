@@ -1,7 +1,10 @@
 // Swaps that are entered after their sessions have gone by. On Mondays, the Garden's makeups are at
 // 4pm and Robot Workshop's at 5:30, so they can't go to both.
 import test_tabs { BrowserTab, css, open_tab }
-import ./helpers { block, choose_roster, come_back, notice, plan_from, set, totals }
+import ./helpers {
+  agenda, block, choose_roster, come_back, day_label, notice, plan_from, reload_plan, sessions, set,
+  totals,
+}
 
 with test_tabs
 
@@ -37,24 +40,19 @@ fn put_back(tab: BrowserTab, stint: Str) {
   tab.click("Our plan")
 }
 
-fn reload(tab: BrowserTab) {
-  tab.reload()
-  tab.click("Our plan")
-}
-
 // What the calendar says of a day such as "Mon 17 May", after its name for the day.
 fn outings_on(tab: BrowserTab, date: Str) -> Text {
   show_may(tab)
-  label = tab.name_of(css(".day[aria-label^='{date}:']"))
+  label = day_label(tab, date)
   tab.click("Our plan")
   label.cut_text(". ").1 else ""
 }
 
 fn garden_on(tab: BrowserTab, date: Str) -> Text {
   tab.click("Dates for Community Garden Plot")
-  cells = tab.texts(css("dialog tbody td"))
+  (dates, outcomes) = (sessions(tab, :date), sessions(tab, :outcome))
   tab.click("Close")
-  cells[(cells.find(date) else panic("it has a session then")) + 2]
+  outcomes[dates.find(date) else panic("it has a session then")]
 }
 
 test "a late swap gives no course the time of a makeup that they went to, and Put back restores it" {
@@ -64,7 +62,7 @@ test "a late swap gives no course the time of a makeup that they went to, and Pu
 
   expect swap(tab, "Fri 7 May – Fri 14 May", "05-03", "05-10")
     == ["In all, your plan would go from 9 sessions together to 4.", "It would cost $60."]
-  if each(true, false) { reload(tab) }
+  if each(true, false) { reload_plan(tab) }
   expect totals(tab) == ["4 sessions", "$60"]
   expect notice(tab, "robots").starts_with("This start can't be done")
   expect tab.name_of(css(".booking[data-id=garden] .timeline"))
@@ -75,9 +73,8 @@ test "a late swap gives no course the time of a makeup that they went to, and Pu
   for _ in 0..2 {
     expect totals(tab) == ["9 sessions", "$220"]
     expect outings_on(tab, "Mon 17 May") == "Robot Workshop at 5:30pm"
-    expect tab.texts(css(".agenda tbody td:nth-child(1)"))
-      == ["Mon 31 May", "Thu 3 Jun", "Thu 17 Jun"]
-    reload(tab)
+    expect agenda(tab, :date) == ["Mon 31 May", "Thu 3 Jun", "Thu 17 Jun"]
+    reload_plan(tab)
   }
 }
 

@@ -7,12 +7,10 @@ import ../rules/helpers as rules { example_history }
 import ../rules/plan
 import ../wording
 import ./helpers {
-  Choice, confirm, look_at, notice, open_with_plan, picks_of, plan_from, set, totals,
+  Choice, confirm, look_at, notice, open_with_plan, picks_of, plan_from, preview, set, totals,
 }
 
 with test_tabs
-
-fn preview(tab: BrowserTab) -> Text { tab.texts(css(".preview")).join("") }
 
 test "a course whose only sessions are makeups that give way has nothing to share" {
   tab = open_tab("/")

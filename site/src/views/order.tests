@@ -1,7 +1,7 @@
 // The plan's order of preference.
 import test_tabs { BrowserTab, css, open_blank_tab, open_tab }
 import ../rules/helpers as rules { day }
-import ./helpers { order, plan_from }
+import ./helpers { order, plan_from, reload_plan }
 
 with test_tabs
 
@@ -20,8 +20,7 @@ test "a new course goes last, and each can be put up or down a place, which is s
   tab.click("Put Climbing Buddies up")
   expect order(tab) == "Pottery Climbing Stargazing"
   tab.click("Put Pottery for Two down")
-  tab.reload()
-  tab.click("Our plan")
+  reload_plan(tab)
   expect order(tab) == "Climbing Pottery Stargazing"
 }
 

@@ -1,12 +1,8 @@
 import test_tabs { BrowserTab, css, open_tab, wait }
 import ../rules/helpers as rules { day }
-import ./helpers { enter, plan, plan_from, totals, unfold }
+import ./helpers { agenda, downloaded, enter, plan, plan_from, reload_plan, totals, unfold }
 
 with test_tabs
-
-fn agenda(tab: BrowserTab, column: Int) -> List<Text> {
-  tab.texts(css(".agenda tbody td:nth-child({column})"))
-}
 
 test "an empty plan leads back to the activities" {
   tab = open_tab("/")
@@ -23,18 +19,17 @@ test "the plan adds up its activities and lists their outings in order, after a 
   expect tab.is_visible("In our plan from 27 Mar")
   tab.click("Our plan")
   expect totals(tab) == ["8 sessions", "$312"]
-  expect agenda(tab, 1).join(", ")
+  expect agenda(tab, :date).join(", ")
     == "Fri 5 Mar, Fri 26 Mar, Sat 27 Mar, Fri 16 Apr, Sat 8 May, Sun 9 May, Sat 29 May, Sun 30 May"
   expect tab.texts(css(".agenda tbody tr:nth-child(6) td"))
     == ["Sun 9 May", "Pottery for Two", "1:45pm–3:45pm", "Makeup"]
 
   // An outing stays on the list for the whole of its day, and in the totals for good.
   wait(96h)
-  expect agenda(tab, 1)[0] == "Fri 5 Mar"
+  expect agenda(tab, :date)[0] == "Fri 5 Mar"
   wait(24h)
-  expect agenda(tab, 1)[0] == "Fri 26 Mar" and totals(tab) == ["8 sessions", "$312"]
-  tab.click("Download for your calendar")
-  expect tab.downloads()[0].text().lines().count(line => line.starts_with("DTSTART")) == 7
+  expect agenda(tab, :date)[0] == "Fri 26 Mar" and totals(tab) == ["8 sessions", "$312"]
+  expect downloaded(tab, "DTSTART").size == 7
 }
 
 test "adding twice adds once, and another start moves it" {
@@ -122,12 +117,10 @@ test "extra travel shows in the agenda and the calendar file, for a makeup too" 
   tab.click("Our plan")
 
   // It's 15 minutes from town, at 10 on Saturdays, with makeups at 2 on Sundays.
-  expect agenda(tab, 3)[..3] == ["9:25am–12:05pm", "9:25am–12:05pm", "1:25pm–4:05pm"]
-  tab.click("Download for your calendar")
-  lines = tab.downloads()[0].text().lines()
-  expect lines.filter(line => line.starts_with("DESCRIPTION"))[1..3]
+  expect agenda(tab, :trip)[..3] == ["9:25am–12:05pm", "9:25am–12:05pm", "1:25pm–4:05pm"]
+  expect downloaded(tab, "DESCRIPTION")[1..3]
     == ["DESCRIPTION:Leave home at 9:25am.", "DESCRIPTION:Leave home at 1:25pm."]
-  expect lines.filter(line => line.starts_with("SUMMARY"))[1..3]
+  expect downloaded(tab, "SUMMARY")[1..3]
     == ["SUMMARY:Pottery for Two", "SUMMARY:Pottery for Two (makeup)"]
 }
 
@@ -140,9 +133,7 @@ test "a swap takes the outings that it covers out of the plan and the calendar f
   tab.click("Save swap")
   tab.click("Our plan")
   expect totals(tab) == ["2 sessions", "$48"]
-  tab.click("Download for your calendar")
-  expect tab.downloads()[0].text().lines().filter(line => line.starts_with("DTSTART"))
-    == ["DTSTART:20270305T193000", "DTSTART:20270416T193000"]
+  expect downloaded(tab, "DTSTART") == ["DTSTART:20270305T193000", "DTSTART:20270416T193000"]
 }
 
 test "a long plan runs to a second page, and every outing is downloaded" {
@@ -158,19 +149,17 @@ test "a long plan runs to a second page, and every outing is downloaded" {
   // The first four clash on Thursday afternoons and Saturday mornings.
   expect tab.texts(css(".booking .shared")).map(it => it.cut(' ').0)
     == ["7", "3", "4", "3", "4", "4", "2"]
-  expect agenda(tab, 1).size == 25
+  expect agenda(tab, :date).size == 25
   tab.click(css(".agenda button", text: "2"))
-  expect agenda(tab, 1).size == 2
-  tab.click("Download for your calendar")
-  ids = tab.downloads()[0].text().lines().filter(line => line.starts_with("UID"))
+  expect agenda(tab, :date).size == 2
+  ids = downloaded(tab, "UID")
   expect ids.size == 27 and Set.of(ids).size == 27
 }
 
 test "a saved plan that can't be read says so, and a new one can be made" {
   tab = open_tab("/")
   tab.store(:local, "plan", each(`{"picks":{"pottery":20`, `{"picks":{"pottery":2932896}}`))
-  tab.reload()
-  tab.click("Our plan")
+  reload_plan(tab)
   expect tab.has_text(css(".sections"), "couldn't be read")
 
   tab.click("Activities")
@@ -184,9 +173,8 @@ test "a saved start that the activity doesn't offer is pointed out, and has no o
   // The dig is on the fourth Saturday of each month, and this is the first.
   tab = open_tab("/")
   tab.store(:local, "plan", "\{\"picks\":\{\"fossils\":{day("03-06")}\}\}")
-  tab.reload()
-  tab.click("Our plan")
-  expect agenda(tab, 1) == []
+  reload_plan(tab)
+  expect agenda(tab, :date) == []
   expect tab.has_text(css(".stray"), "Fossil Dig no longer starts on Sat 6 Mar 2027")
   tab.click("Remove Fossil Dig")
   expect tab.count(css(".stray")) == 0

@@ -2,7 +2,10 @@
 // rested from Friday to Monday on 26–29 March, 9–12 April, 23–26 April, 7–10 May and 21–24 May.
 import test_tabs { BrowserTab, css, open_blank_tab, open_tab, wait }
 import ../rules/helpers as rules { day }
-import ./helpers { choose_roster, come_back, days_together, open_course, set, totals }
+import ./helpers {
+  agenda, choose_roster, come_back, days_together, open_course, plan_from, reload_plan, sessions,
+  set, totals,
+}
 
 with test_tabs
 
@@ -13,21 +16,16 @@ fn halfway_through(id: Text, start: Str) -> BrowserTab {
   tab
 }
 
-fn column(tab: BrowserTab, table: Str, number: Int) -> List<Text> {
-  tab.texts(css("{table} tbody td:nth-child({number})"))
-}
-
 test "a new roster keeps the sessions that they've been to, after a reload too" {
   tab = halfway_through("climbing", "03-05")
   for _ in 0..2 {
     expect totals(tab) == ["6 sessions", "$129"]
     expect days_together(tab) == "5 Mar, 26 Mar, 9 Apr, 23 Apr, 7 May and 21 May"
-    expect column(tab, ".agenda", 1) == ["Fri 9 Apr", "Fri 23 Apr", "Fri 7 May", "Fri 21 May"]
+    expect agenda(tab, :date) == ["Fri 9 Apr", "Fri 23 Apr", "Fri 7 May", "Fri 21 May"]
     tab.click("Dates for Climbing Buddies")
-    expect column(tab, "dialog", 3)[..4]
+    expect sessions(tab, :outcome)[..4]
       == ["Together", "Missed: Dad is away", "Missed: Dad is away", "Together"]
-    tab.reload()
-    tab.click("Our plan")
+    reload_plan(tab)
   }
 }
 
@@ -42,9 +40,9 @@ test "each of several rosters has its own stretch of the course" {
 test "a makeup that's owed goes by the new roster, and one that was taken counts to the limit" {
   tab = halfway_through("swimming", "03-04")
   expect totals(tab) == ["6 sessions", "$180"]
-  expect column(tab, ".agenda", 1) == ["Sat 10 Apr", "Sat 8 May", "Sat 22 May"]
+  expect agenda(tab, :date) == ["Sat 10 Apr", "Sat 8 May", "Sat 22 May"]
   tab.click("Dates for Side-by-Side Swimming")
-  expect column(tab, "dialog", 3).map(words => words.cut_text(" at ").0) == [
+  expect sessions(tab, :outcome).map(words => words.cut_text(" at ").0) == [
     "Together", "Made up on Sat 27 Mar", "Made up on Sat 10 Apr", "Together", "Missed: Dad is away",
     "Missed: Dad is recovering", "Made up on Sat 8 May", "Made up on Sat 22 May",
     "Missed: Dad is away", "Missed: Dad is recovering",
@@ -84,7 +82,7 @@ test "a late swap reaches back past a change of travel, and door-to-door times s
   tab.click("Our plan")
   expect totals(tab) == ["3 sessions", "$87"] and days_together(tab) == "5 Mar, 16 Apr and 7 May"
   tab.click("Dates for Climbing Buddies")
-  expect column(tab, "dialog", 2)[3..5] == ["6:10pm–8:20pm", "6:05pm–8:25pm"]
+  expect sessions(tab, :trip)[3..5] == ["6:10pm–8:20pm", "6:05pm–8:25pm"]
 }
 
 test "a swap still counts for the time when its stint was in the pattern, even once it's forgotten" {
@@ -93,12 +91,7 @@ test "a swap still counts for the time when its stint was in the pattern, even o
   tab.click("Swap Tue 9 Mar – Tue 23 Mar")
   tab.click("Give this stint away, and stay home")
   tab.click("Save swap")
-  tab.click("Activities")
-  tab.click("Climbing Buddies")
-  tab.click(css(".start .date", text: "12 Mar"))
-  tab.click("Add to our plan")
-  tab.click("Close")
-  tab.click("Our plan")
+  plan_from(tab, "Climbing Buddies", "12 Mar")
 
   come_back(edit tab, "03-29 12:00")
   choose_roster(tab, "8 away, 6 home")
@@ -176,8 +169,7 @@ test "a family that was saved with no earlier details opens with the same figure
   var tab = open_course("climbing", "03-05")
   come_back(edit tab, "03-29 12:00")
   tab.store(:local, "household", saved_with_no_history)
-  tab.reload()
-  tab.click("Our plan")
+  reload_plan(tab)
   expect totals(tab) == ["5 sessions", "$115"] and tab.is_visible("Mum and Mia")
   choose_roster(tab, "8 away, 6 home")
   expect days_together(tab) == "5 Mar, 19 Mar, 26 Mar, 9 Apr, 23 Apr, 7 May and 21 May"
@@ -187,7 +179,7 @@ test "a family that was saved with no earlier details opens with the same figure
 fn read_swims(tab: BrowserTab) -> List<Text> {
   tab.click("Our plan")
   tab.click("Dates for Side-by-Side Swimming")
-  (trips, outcomes) = (column(tab, "dialog", 2), column(tab, "dialog", 3))
+  (trips, outcomes) = (sessions(tab, :trip), sessions(tab, :outcome))
   tab.click("Close")
   List.filled_by(trips.size, i => {
     "{trips[i]} {outcomes[i].cut_text(", as ").1 else outcomes[i].replace("Missed: ", "")}"

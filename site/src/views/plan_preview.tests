@@ -1,11 +1,9 @@
 import test_tabs { BrowserTab, css, open_tab }
-import ./helpers { come_back, confirm, figures, look_at, plan_from, ranked_names, totals }
+import ./helpers {
+  come_back, confirm, figures, heading, look_at, plan_from, preview, ranked_names, totals,
+}
 
 with test_tabs
-
-fn preview(tab: BrowserTab) -> Text { tab.texts(css(".preview")).join("") }
-
-fn heading(tab: BrowserTab) -> Text { tab.texts(css(".course h3")).join("") }
 
 fn open_from_directory(tab: BrowserTab, name: Str) {
   tab.click("Activities")

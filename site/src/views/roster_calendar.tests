@@ -1,7 +1,9 @@
 import test_tabs { BrowserTab, css, open_tab }
 import ../rules/helpers as rules { day }
 import ../wording
-import ./helpers { block, choose_roster, clear, come_back, enter, open_course, plan, set, unfold }
+import ./helpers {
+  block, choose_roster, clear, come_back, day_label, enter, open_course, plan, set, stints, unfold,
+}
 
 with test_tabs
 
@@ -58,9 +60,9 @@ test "the stints include one that ends on the first day shown, and one that begi
   tab = open_tab("/")
   enter(tab, "A day of flying out", "2027-05-31")
   tab.click("Calendar and swaps")
-  stints = tab.texts(css(".stints strong"))
-  expect stints.size == 6
-  expect (stints[0], stints[5]) == ("Mon 15 Feb – Mon 1 Mar", "Mon 31 May – Mon 14 Jun")
+  listed = stints(tab)
+  expect listed.size == 6
+  expect (listed[0], listed[5]) == ("Mon 15 Feb – Mon 1 Mar", "Mon 31 May – Mon 14 Jun")
 }
 
 test "a day at home between a morning landing and an evening flight isn't shown as away" {
@@ -86,7 +88,7 @@ test "every stint that a swap could move to today can be reached, whichever day 
   var listed = List<Text>()
   for button in List.filled(3, "Later") + List.filled(6, "Earlier") {
     tab.click(button)
-    listed.append(tab.texts(css(".stints strong")))
+    listed.append(stints(tab))
   }
 
   for out in day("03-01") - 183..=day("03-01") + 183 {
@@ -143,5 +145,5 @@ test "a blocked day has a sign and its note, until it's cleared" {
 
   clear(tab, "03-26")
   expect tab.texts(css(".day.blocked")) == ["12", "17"]
-  expect tab.name_of(css(".day[aria-label^='Fri 26 Mar:']")) == "Fri 26 Mar: Home and rested"
+  expect day_label(tab, "Fri 26 Mar") == "Fri 26 Mar: Home and rested"
 }

@@ -1,6 +1,8 @@
 // Which stints are listed once the roster has changed. On 8/6 he flies out on 2, 16 and 30 March.
 import test_tabs { BrowserTab, css, open_tab }
-import ./helpers { choose_roster, come_back, notice, open_course, plan_from, totals }
+import ./helpers {
+  choose_roster, come_back, day_label, notice, open_course, plan_from, stints, totals,
+}
 
 with test_tabs
 
@@ -10,11 +12,6 @@ const from_30_march: List<Text> = [
 ]
 
 const on_14_and_7: List<Text> = ["Tue 16 Feb – Tue 2 Mar", "Tue 9 Mar – Tue 23 Mar"]
-
-fn stints(tab: BrowserTab) -> List<Text> {
-  tab.click("Calendar and swaps")
-  tab.texts(css(".stints strong"))
-}
 
 // The stint of 9 March is given away, and that's forgotten while the roster is 8/6.
 fn forgotten_at(time: Str) -> BrowserTab {
@@ -34,6 +31,7 @@ fn forgotten_at(time: Str) -> BrowserTab {
 
 test "a forgotten swap that still counts is listed with its stint, and can be put back" {
   tab = forgotten_at("03-29 12:00")
+  tab.click("Calendar and swaps")
   expect not stints(tab).has("Tue 9 Mar – Tue 23 Mar")
   expect tab.texts(css(".stints small")) == ["Gave away Tue 9 Mar – Tue 23 Mar"]
   if each(true, false) {
@@ -46,7 +44,7 @@ test "a forgotten swap that still counts is listed with its stint, and can be pu
   expect totals(tab) == ["6 sessions", "$129"]
   tab.click("Calendar and swaps")
   tab.click("Put back Tue 9 Mar – Tue 23 Mar")
-  expect tab.name_of(css(".day[aria-label^='Fri 12 Mar:']")) == "Fri 12 Mar: Away"
+  expect day_label(tab, "Fri 12 Mar") == "Fri 12 Mar: Away"
   tab.click("Our plan")
   expect notice(tab, "climbing").starts_with("This start can't be done")
 }
@@ -64,6 +62,7 @@ test "a new pattern's stints are listed from the one that's under way at the cha
   come_back(edit tab, time)
   choose_roster(tab, "8 away, 6 home")
   under_way: List<Text> = if is_under_way { ["Tue 16 Mar – Wed 24 Mar"] } else { [] }
+  tab.click("Calendar and swaps")
   expect stints(tab) == under_way + from_30_march + on_14_and_7
 }
 
@@ -72,11 +71,13 @@ test "with nothing planned, just the new pattern's stints are listed" {
   come_back(edit tab, "03-29 12:00")
   choose_roster(tab, "8 away, 6 home")
   in_march: List<Text> = ["Tue 2 Mar – Wed 10 Mar", "Tue 16 Mar – Wed 24 Mar"]
+  tab.click("Calendar and swaps")
   expect stints(tab) == in_march + from_30_march
 }
 
 test "a stint is listed both ways if a forgotten swap counts for only part of it" {
   tab = forgotten_at("03-15 12:00")
+  tab.click("Calendar and swaps")
   expect stints(tab).count(it => it == "Tue 9 Mar – Tue 23 Mar") == 1
   expect tab.texts(css(".earlier small")) == ["Gave away Tue 9 Mar – Tue 23 Mar"]
   expect ["Fri 12 Mar", "Fri 19 Mar"].map(

@@ -1,7 +1,7 @@
 import test_tabs { BrowserTab, css, open_tab }
 import ../rules/helpers as rules { day }
 import ./helpers {
-  Choice, enter, figures, is_listed, open_with_plan, picks_of, plan, plan_from, totals,
+  Choice, enter, figures, is_listed, open_with_plan, picks_of, plan, plan_from, stints, totals,
 }
 
 with test_tabs
@@ -10,8 +10,6 @@ const usual_stints: List<Text> = [
   "Tue 16 Feb – Tue 2 Mar", "Tue 9 Mar – Tue 23 Mar", "Tue 30 Mar – Tue 13 Apr",
   "Tue 20 Apr – Tue 4 May", "Tue 11 May – Tue 25 May",
 ]
-
-fn stints(tab: BrowserTab) -> List<Text> { tab.texts(css(".stints strong")) }
 
 fn begin_swap() -> BrowserTab {
   tab = open_tab("/")
@@ -215,7 +213,7 @@ test "the preview allows for another planned activity, which a makeup has to go 
 // The plan's count of sessions, and the rows of its agenda.
 fn read_plan(tab: BrowserTab) -> (Text, List<Text>) {
   tab.click("Our plan")
-  (tab.texts(css(".totals em"))[0], tab.texts(css(".agenda tbody tr")))
+  (totals(tab)[0], tab.texts(css(".agenda tbody tr")))
 }
 
 type TurnNumber = Int where 0 <= it <= 3

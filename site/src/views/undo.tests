@@ -1,6 +1,6 @@
 // Undoing a move or a removal, with Climbing under way and the roster changed since it began.
 import test_tabs { BrowserTab, css, open_tab }
-import ./helpers { choose_roster, come_back, days_together, open_course, set, totals }
+import ./helpers { choose_roster, come_back, days_together, open_course, plan_from, set, totals }
 
 with test_tabs
 
@@ -14,14 +14,7 @@ fn under_way() -> BrowserTab {
 }
 
 // Adds it from a start such as "9 Apr", or moves it there.
-fn choose(tab: BrowserTab, start: Str) {
-  tab.click("Activities")
-  tab.click("Climbing Buddies")
-  tab.click(css(".start[aria-label^='Fri {start}:']"))
-  tab.click(css("dialog .plan"))
-  tab.click("Close")
-  tab.click("Our plan")
-}
+fn choose(tab: BrowserTab, start: Str) { plan_from(tab, "Climbing Buddies", start) }
 
 test "a move can be undone, as a removal can, and the course comes back with its past" {
   tab = under_way()
