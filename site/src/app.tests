@@ -3,7 +3,7 @@ import ./rules/helpers as rules { day, example_history }
 import ./rules/plan as plan_rules { bookings, outings }
 import ./views/helpers {
   Choice, agenda, block, come_back, day_label, enter, open_course, open_with_plan, picks_of, plan,
-  set, totals,
+  set, swap, totals,
 }
 import ./wording
 
@@ -94,10 +94,7 @@ fn numbers_in(text: Str) -> List<(Int, Int)> {
 test "with any number in it damaged, what was saved is either shown or said to be unreadable" {
   set_time_limit(120s)
   tab = open_with_plan(picks_of([Choice { activity: :swimming, start: 0 }]))
-  tab.click("Calendar and swaps")
-  tab.click("Swap Tue 9 Mar – Tue 23 Mar")
-  tab.type("Fly home", "2027-03-24")
-  tab.click("Save swap")
+  swap(tab, "Tue 9 Mar – Tue 23 Mar", back: "03-24")
 
   slot = each("household", "plan")
   saved = tab.stored(:local, slot) else panic("nothing was saved")
@@ -121,10 +118,7 @@ test "with any number in it damaged, what was saved is either shown or said to b
 test "with a date damaged in the earlier details, they're either shown or said to be unreadable" {
   set_time_limit(120s)
   var tab = open_course("swimming", "03-04")
-  tab.click("Calendar and swaps")
-  tab.click("Swap Tue 9 Mar – Tue 23 Mar")
-  tab.type("Fly home", "2027-03-24")
-  tab.click("Save swap")
+  swap(tab, "Tue 9 Mar – Tue 23 Mar", back: "03-24")
   come_back(edit tab, "03-29 12:00")
   set(tab, "Roster", "Days away", "8")
 

@@ -1,7 +1,7 @@
 import test_tabs { BrowserTab, css, open_blank_tab, open_tab, wait }
 import ../rules/calendar { date_of }
 import ../rules/helpers as rules { day }
-import ./helpers { block, clear }
+import ./helpers { block, clear, give_away }
 
 with test_tabs
 
@@ -48,9 +48,7 @@ test "the days are listed earliest first with their latest notes, until they're 
 
   tab.click("8 away, 6 home")
   expect listed(tab) == both
-  tab.click("Swap Tue 16 Mar – Wed 24 Mar")
-  tab.click("Give this stint away, and stay home")
-  tab.click("Save swap")
+  give_away(tab, "Tue 16 Mar – Wed 24 Mar")
   tab.reload()
   tab.click("Calendar and swaps")
   expect listed(tab) == both

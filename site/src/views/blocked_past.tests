@@ -1,7 +1,7 @@
 // Blocking a day, clearing it or changing its note leaves each session that has started as it was.
 import test_tabs { BrowserTab, css, open_tab }
 import ./helpers {
-  block, clear, come_back, open_course, outcomes, plan_from, reload_plan, set, totals,
+  block, clear, come_back, give_away, open_course, outcomes, plan_from, reload_plan, set, totals,
 }
 
 with test_tabs
@@ -10,13 +10,6 @@ with test_tabs
 fn climb(tab: BrowserTab, week: Int) -> Text {
   reload_plan(tab)
   outcomes(tab, "Climbing Buddies")[week]
-}
-
-fn give_away_9_march(tab: BrowserTab) {
-  tab.click("Calendar and swaps")
-  tab.click("Swap Tue 9 Mar – Tue 23 Mar")
-  tab.click("Give this stint away, and stay home")
-  tab.click("Save swap")
 }
 
 test "blocking today takes a session only until the minute that it starts" {
@@ -78,7 +71,7 @@ test "a late swap opens up no session that was blocked when it started, even onc
   block(tab, "03-12", note: "Party")
   come_back(edit tab, "03-29 12:00")
   if each(true, false) { clear(tab, "03-12") }
-  give_away_9_march(tab)
+  give_away(tab, "Tue 9 Mar – Tue 23 Mar")
   expect climb(tab, 1) == "Missed: the day is blocked out (Party)"
   expect totals(tab) == ["5 sessions", "$115"]
 }

@@ -1,7 +1,8 @@
 // What blocked days do to the directory and the plan.
 import test_tabs { BrowserTab, css, open_tab }
 import ./helpers {
-  agenda, block, clear, downloaded, figures, notice, outcomes, plan_from, set, totals, why_dropped,
+  agenda, begin_swap, block, clear, downloaded, figures, notice, outcomes, plan_from, set,
+  swap_preview, totals, why_dropped,
 }
 
 with test_tabs
@@ -110,10 +111,9 @@ test "the roster stays the reason until a swap frees the day" {
   expect said(tab) == [] and plan_totals(tab) == ["4 sessions", "$101"]
   expect outcomes(tab, "Climbing Buddies")[1] == "Missed: Dad is away"
 
-  tab.click("Calendar and swaps")
-  tab.click("Swap Tue 9 Mar – Tue 23 Mar")
+  begin_swap(tab, "Tue 9 Mar – Tue 23 Mar")
   tab.click("Give this stint away, and stay home")
-  expect tab.texts(css(".plan-total, .plan-cost"))
+  expect swap_preview(tab)
     == ["In all, your plan would go from 4 sessions together to 5.", "It would cost $115."]
   tab.click("Save swap")
   expect plan_totals(tab) == ["5 sessions", "$115"]

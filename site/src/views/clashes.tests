@@ -3,7 +3,8 @@
 import test_tabs { BrowserTab, css, open_tab }
 import ../rules/helpers as rules { day }
 import ./helpers {
-  agenda, downloaded, notice, open_with_plan, order, outcomes, plan_from, reload_plan, totals,
+  agenda, begin_swap, confirm_swap, downloaded, notice, open_with_plan, order, outcomes, plan_from,
+  reload_plan, totals,
 }
 
 with test_tabs
@@ -96,17 +97,14 @@ test "a swap that loses one course gives its time back to another, as the previe
   plan_from(tab, "Holiday Circus School", "15 Apr")
   plan_from(tab, "Bushcraft Weekend", "17 Apr")
   expect totals(tab) == ["4 sessions", "$242"]
-  tab.click("Calendar and swaps")
-  tab.click("Swap Tue 20 Apr – Tue 4 May")
-  tab.type("Fly out", "2027-04-18")
+  begin_swap(tab, "Tue 20 Apr – Tue 4 May", out: "04-18")
   expect tab.texts(css("dialog .alert")) == [
     "In your plan, Holiday Circus School would go from 2 sessions together to 3.",
     "In your plan, Bushcraft Weekend would miss a compulsory session.",
     "In all, your plan would go from 4 sessions together to 3. It would cost $132.",
   ]
 
-  tab.click("Save swap")
-  tab.click("Our plan")
+  confirm_swap(tab)
   expect totals(tab) == ["3 sessions", "$132"]
   expect outcomes(tab, "Holiday Circus School") == ["Together", "Together", "Together"]
   expect outcomes(tab, "Bushcraft Weekend")

@@ -149,10 +149,50 @@ pub fn choose_roster(tab: BrowserTab, label: Str) {
   tab.click(label)
 }
 
+// A date field's text for a day such as "03-26" or "2028-02-29".
+fn typed_date(date: Str) -> Text {
+  if date.size == 5 { "2027-{date}" } else { "{date}" }
+}
+
+// Opens the dialog for a stint such as "Tue 9 Mar – Tue 23 Mar", and types any dates that are
+// given.
+pub fn begin_swap(tab: BrowserTab, stint: Str, out: Str? = none, back: Str? = none) {
+  tab.click("Calendar and swaps")
+  tab.click("Swap {stint}")
+  if out is some(date) { tab.type("Fly out", typed_date(date)) }
+  if back is some(date) { tab.type("Fly home", typed_date(date)) }
+}
+
+// What the swap's dialog says that the whole plan would become.
+pub fn swap_preview(tab: BrowserTab) -> List<Text> { tab.texts(css(".plan-total, .plan-cost")) }
+
+// Saves the swap that has been begun, and then shows the plan.
+pub fn confirm_swap(tab: BrowserTab) {
+  tab.click("Save swap")
+  tab.click("Our plan")
+}
+
+// This and the helpers below, down to `clear`, leave the calendar showing.
+pub fn swap(tab: BrowserTab, stint: Str, out: Str? = none, back: Str? = none) {
+  begin_swap(tab, stint, out: out, back: back)
+  tab.click("Save swap")
+}
+
+pub fn give_away(tab: BrowserTab, stint: Str) {
+  begin_swap(tab, stint)
+  tab.click("Give this stint away, and stay home")
+  tab.click("Save swap")
+}
+
+pub fn put_back(tab: BrowserTab, stint: Str) {
+  tab.click("Calendar and swaps")
+  tab.click("Put back {stint}")
+}
+
 // Tries to block out a day such as "03-26" or "2028-02-29".
 pub fn block(tab: BrowserTab, date: Str, note: Str = "") {
   tab.click("Calendar and swaps")
-  tab.type("Day to block out", if date.size == 5 { "2027-{date}" } else { "{date}" })
+  tab.type("Day to block out", typed_date(date))
   tab.type("Note (optional)", note)
   tab.click("Block out")
 }

@@ -2,8 +2,8 @@
 // 4pm and Robot Workshop's at 5:30, so they can't go to both.
 import test_tabs { BrowserTab, css, open_tab }
 import ./helpers {
-  agenda, block, choose_roster, come_back, day_label, notice, plan_from, reload_plan, sessions, set,
-  totals,
+  agenda, begin_swap, block, choose_roster, come_back, confirm_swap, day_label, notice, plan_from,
+  put_back, reload_plan, sessions, set, swap, swap_preview, totals,
 }
 
 with test_tabs
@@ -20,24 +20,6 @@ fn garden_and_robots(roster: Str, flying_out: Str, robots_from: Str) -> BrowserT
 fn show_may(tab: BrowserTab) {
   tab.click("Calendar and swaps")
   if not tab.is_visible("May 2027") { tab.click("Earlier") }
-}
-
-// Returns what the preview said of the whole plan.
-fn swap(tab: BrowserTab, stint: Str, out: Str, back: Str) -> List<Text> {
-  show_may(tab)
-  tab.click("Swap {stint}")
-  tab.type("Fly out", "2027-{out}")
-  tab.type("Fly home", "2027-{back}")
-  said = tab.texts(css(".plan-total, .plan-cost"))
-  tab.click("Save swap")
-  tab.click("Our plan")
-  said
-}
-
-fn put_back(tab: BrowserTab, stint: Str) {
-  show_may(tab)
-  tab.click("Put back {stint}")
-  tab.click("Our plan")
 }
 
 // What the calendar says of a day such as "Mon 17 May", after its name for the day.
@@ -60,8 +42,10 @@ test "a late swap gives no course the time of a makeup that they went to, and Pu
   come_back(edit tab, "05-27 12:00")
   expect totals(tab) == ["9 sessions", "$220"]
 
-  expect swap(tab, "Fri 7 May – Fri 14 May", "05-03", "05-10")
+  begin_swap(tab, "Fri 7 May – Fri 14 May", out: "05-03", back: "05-10")
+  expect swap_preview(tab)
     == ["In all, your plan would go from 9 sessions together to 4.", "It would cost $60."]
+  confirm_swap(tab)
   if each(true, false) { reload_plan(tab) }
   expect totals(tab) == ["4 sessions", "$60"]
   expect notice(tab, "robots").starts_with("This start can't be done")
@@ -70,6 +54,7 @@ test "a late swap gives no course the time of a makeup that they went to, and Pu
   expect outings_on(tab, "Mon 17 May") == ""
 
   put_back(tab, "Fri 7 May – Fri 14 May")
+  tab.click("Our plan")
   for _ in 0..2 {
     expect totals(tab) == ["9 sessions", "$220"]
     expect outings_on(tab, "Mon 17 May") == "Robot Workshop at 5:30pm"
@@ -84,15 +69,19 @@ test "a course that never had an outing takes no time from a makeup that a late 
   come_back(edit tab, "06-15 12:00")
   expect notice(tab, "robots").starts_with("This start can't be done")
 
-  expect swap(tab, "Tue 4 May – Tue 18 May", "05-09", "05-23") == [
+  show_may(tab)
+  begin_swap(tab, "Tue 4 May – Tue 18 May", out: "05-09", back: "05-23")
+  expect swap_preview(tab) == [
     "In all, your plan would still have 10 sessions together, but its outings would change.",
     "It would cost $60.",
   ]
-
+  confirm_swap(tab)
   expect totals(tab) == ["10 sessions", "$60"]
   expect garden_on(tab, "Sat 22 May").starts_with("Made up on Mon 31 May at 4pm")
 
+  show_may(tab)
   put_back(tab, "Tue 4 May – Tue 18 May")
+  tab.click("Our plan")
   expect totals(tab) == ["10 sessions", "$60"] and garden_on(tab, "Sat 22 May") == "Together"
   expect garden_on(tab, "Sat 15 May").starts_with("Made up on Mon 24 May")
   expect outings_on(tab, "Mon 31 May") == ""
@@ -102,12 +91,15 @@ test "a course that comes back doesn't get a time that the plan has since given 
   // Robot Workshop's makeups would be on 24 and 31 May, but he's late home for its first session.
   var tab = garden_and_robots("14 away, 14 home", "03-09", "29 Apr")
   tab.click("Put Robot Workshop up")
-  _ = swap(tab, "Tue 6 Apr – Tue 20 Apr", "04-06", "04-29")
+  swap(tab, "Tue 6 Apr – Tue 20 Apr", out: "04-06", back: "04-29")
   come_back(edit tab, "06-15 12:00")
-  _ = swap(tab, "Tue 4 May – Tue 18 May", "05-09", "05-23")
+  show_may(tab)
+  swap(tab, "Tue 4 May – Tue 18 May", out: "05-09", back: "05-23")
   expect outings_on(tab, "Mon 31 May") == "Community Garden Plot at 4pm"
 
+  show_may(tab)
   put_back(tab, "Tue 6 Apr – Tue 20 Apr")
+  tab.click("Our plan")
   expect not notice(tab, "robots").starts_with("This start can't be done")
   expect outings_on(tab, "Mon 31 May") == "Community Garden Plot at 4pm"
 }

@@ -1,6 +1,6 @@
 import test_tabs { BrowserTab, css, open_tab, wait }
 import ../rules/helpers as rules { day }
-import ./helpers { agenda, downloaded, enter, plan, plan_from, reload_plan, totals, unfold }
+import ./helpers { agenda, downloaded, enter, plan, plan_from, reload_plan, swap, totals, unfold }
 
 with test_tabs
 
@@ -127,10 +127,7 @@ test "extra travel shows in the agenda and the calendar file, for a makeup too" 
 test "a swap takes the outings that it covers out of the plan and the calendar file" {
   tab = open_tab("/")
   plan(tab, "Stargazing Nights")
-  tab.click("Calendar and swaps")
-  tab.click("Swap Tue 9 Mar – Tue 23 Mar")
-  tab.type("Fly home", "2027-03-27")
-  tab.click("Save swap")
+  swap(tab, "Tue 9 Mar – Tue 23 Mar", back: "03-27")
   tab.click("Our plan")
   expect totals(tab) == ["2 sessions", "$48"]
   expect downloaded(tab, "DTSTART") == ["DTSTART:20270305T193000", "DTSTART:20270416T193000"]

@@ -3,8 +3,8 @@
 import test_tabs { BrowserTab, css, open_blank_tab, open_tab, wait }
 import ../rules/helpers as rules { day }
 import ./helpers {
-  agenda, choose_roster, come_back, days_together, open_course, plan_from, reload_plan, sessions,
-  set, totals,
+  agenda, begin_swap, choose_roster, come_back, confirm_swap, days_together, give_away, open_course,
+  plan_from, put_back, reload_plan, sessions, set, totals,
 }
 
 with test_tabs
@@ -70,16 +70,13 @@ test "a late swap reaches back past a change of travel, and door-to-door times s
   var tab = open_course("climbing", "03-05")
   come_back(edit tab, "03-28 12:00")
   set(tab, "Names and travel", "Extra minutes on each trip", "5")
-  tab.click("Calendar and swaps")
-  tab.click("Swap Tue 9 Mar – Tue 23 Mar")
-  tab.type("Fly home", "2027-03-27")
+  begin_swap(tab, "Tue 9 Mar – Tue 23 Mar", back: "03-27")
   expect tab.texts(css(".plan-effect, .plan-total")) == [
     "In your plan, Climbing Buddies would go from 4 sessions together to 3.",
     "In all, your plan would go from 4 sessions together to 3.",
   ]
 
-  tab.click("Save swap")
-  tab.click("Our plan")
+  confirm_swap(tab)
   expect totals(tab) == ["3 sessions", "$87"] and days_together(tab) == "5 Mar, 16 Apr and 7 May"
   tab.click("Dates for Climbing Buddies")
   expect sessions(tab, :trip)[3..5] == ["6:10pm–8:20pm", "6:05pm–8:25pm"]
@@ -87,10 +84,7 @@ test "a late swap reaches back past a change of travel, and door-to-door times s
 
 test "a swap still counts for the time when its stint was in the pattern, even once it's forgotten" {
   var tab = open_tab("/")
-  tab.click("Calendar and swaps")
-  tab.click("Swap Tue 9 Mar – Tue 23 Mar")
-  tab.click("Give this stint away, and stay home")
-  tab.click("Save swap")
+  give_away(tab, "Tue 9 Mar – Tue 23 Mar")
   plan_from(tab, "Climbing Buddies", "12 Mar")
 
   come_back(edit tab, "03-29 12:00")
@@ -107,15 +101,12 @@ test "a stint of an earlier roster can still be swapped, and put back" {
   tab = halfway_through("climbing", "03-05")
   tab.click("Calendar and swaps")
   expect tab.texts(css(".earlier strong")) == ["Tue 16 Feb – Tue 2 Mar", "Tue 9 Mar – Tue 23 Mar"]
-  tab.click("Swap Tue 9 Mar – Tue 23 Mar")
-  tab.type("Fly home", "2027-03-27")
+  begin_swap(tab, "Tue 9 Mar – Tue 23 Mar", back: "03-27")
   expect tab.has_text(css(".plan-total"), "from 6 sessions together to 5.")
-  tab.click("Save swap")
-  tab.click("Our plan")
+  confirm_swap(tab)
   expect days_together(tab) == "5 Mar, 9 Apr, 23 Apr, 7 May and 21 May"
 
-  tab.click("Calendar and swaps")
-  tab.click("Put back Tue 9 Mar – Tue 23 Mar")
+  put_back(tab, "Tue 9 Mar – Tue 23 Mar")
   tab.click("Our plan")
   expect totals(tab) == ["6 sessions", "$129"] and tab.count(css(".stray")) == 0
 }
@@ -124,12 +115,9 @@ test "a swap leaves the past alone where the pattern of the time had no such sti
   var tab = open_course("climbing", "03-05")
   come_back(edit tab, "03-20 12:00")
   choose_roster(tab, "8 away, 6 home")
-  tab.click("Calendar and swaps")
-  tab.click("Swap Tue 16 Mar – Wed 24 Mar")
-  tab.type("Fly out", "2027-03-04")
+  begin_swap(tab, "Tue 16 Mar – Wed 24 Mar", out: "03-04")
   expect tab.count(css(".plan-effect, .plan-total")) == 0
-  tab.click("Save swap")
-  tab.click("Our plan")
+  confirm_swap(tab)
   expect totals(tab) == ["6 sessions", "$129"]
 }
 

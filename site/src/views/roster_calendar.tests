@@ -2,7 +2,8 @@ import test_tabs { BrowserTab, css, open_tab }
 import ../rules/helpers as rules { day }
 import ../wording
 import ./helpers {
-  block, choose_roster, clear, come_back, day_label, enter, open_course, plan, set, stints, unfold,
+  block, choose_roster, clear, come_back, day_label, enter, open_course, plan, set, stints, swap,
+  unfold,
 }
 
 with test_tabs
@@ -72,10 +73,7 @@ test "a day at home between a morning landing and an evening flight isn't shown 
   enter(tab, "Flight home lands", "09:00")
   enter(tab, "Flight out leaves", "21:00")
   plan(tab, "Chess and Toasties")
-  tab.click("Calendar and swaps")
-  tab.click("Swap Tue 9 Mar – Tue 23 Mar")
-  tab.type("Fly home", "2027-03-30")
-  tab.click("Save swap")
+  swap(tab, "Tue 9 Mar – Tue 23 Mar", back: "03-30")
   expect tab.name_of(css(".month:first-child .day", text: "30"))
     == "Tue 30 Mar: Flies home and out again. Chess and Toasties at 4pm"
 }

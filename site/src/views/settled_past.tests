@@ -1,6 +1,9 @@
 // Clashes that were settled before their sessions started stay settled.
 import test_tabs { BrowserTab, css, open_tab, wait }
-import ./helpers { come_back, notice, order, outcomes, plan_from, set, totals }
+import ./helpers {
+  begin_swap, come_back, confirm_swap, notice, order, outcomes, plan_from, put_back, set, swap,
+  swap_preview, totals,
+}
 
 with test_tabs
 
@@ -16,17 +19,6 @@ fn fridays_at(time: Str) -> BrowserTab {
 }
 
 fn stargazing(tab: BrowserTab) -> List<Text> { outcomes(tab, "Stargazing Nights") }
-
-// Returns what the preview said of the whole plan.
-fn swap(tab: BrowserTab, stint: Str, field: Str, date: Str) -> List<Text> {
-  tab.click("Calendar and swaps")
-  tab.click("Swap {stint}")
-  tab.type(field, "2027-{date}")
-  said = tab.texts(css(".plan-total, .plan-cost"))
-  tab.click("Save swap")
-  tab.click("Our plan")
-  said
-}
 
 test "a new order or a removal settles only what's still to come, after a reload too" {
   var tab = fridays_at("03-29 12:00")
@@ -126,14 +118,16 @@ test "a late swap leaves other clashes as they were settled, and so does putting
   tab.click("Put Stargazing Nights up")
 
   // He's home for Climbing on 19 March after all.
-  expect swap(tab, "Tue 9 Mar – Tue 23 Mar", "Fly home", "03-17")
+  begin_swap(tab, "Tue 9 Mar – Tue 23 Mar", back: "03-17")
+  expect swap_preview(tab)
     == ["In all, your plan would go from 4 sessions together to 5.", "It would cost $125."]
+  confirm_swap(tab)
   expect totals(tab) == ["5 sessions", "$125"] and stargazing(tab)[1] == at_climbing
 
-  _ = swap(tab, "Tue 9 Mar – Tue 23 Mar", "Fly home", "03-27")
+  swap(tab, "Tue 9 Mar – Tue 23 Mar", back: "03-27")
+  tab.click("Our plan")
   expect totals(tab) == ["3 sessions", "$97"] and stargazing(tab)[1] == "Missed: Dad is away"
-  tab.click("Calendar and swaps")
-  tab.click("Put back Tue 9 Mar – Tue 23 Mar")
+  put_back(tab, "Tue 9 Mar – Tue 23 Mar")
   tab.click("Our plan")
   expect totals(tab) == ["4 sessions", "$111"] and stargazing(tab)[1] == at_climbing
 }
@@ -147,7 +141,8 @@ test "a past clash that a late swap makes goes by today's order" {
   come_back(edit tab, "03-29 12:00")
   is_first = each(true, false)
   if is_first { tab.click("Put Stargazing Nights up") }
-  _ = swap(tab, "Tue 9 Mar – Tue 23 Mar", "Fly home", "03-17")
+  swap(tab, "Tue 9 Mar – Tue 23 Mar", back: "03-17")
+  tab.click("Our plan")
   expect stargazing(tab)[0] == if is_first { "Together" } else { at_climbing }
 }
 
@@ -160,14 +155,11 @@ test "a session stays missed if a swap clears its clash too late, and an open pr
   come_back(edit tab, "04-17 08:59")
   wait(30s)
   tab.reload()
-  tab.click("Calendar and swaps")
-  tab.click("Swap Tue 20 Apr – Tue 4 May")
-  tab.type("Fly out", "2027-04-18")
+  begin_swap(tab, "Tue 20 Apr – Tue 4 May", out: "04-18")
   expect tab.has_text(css(".plan-total"), "from 4 sessions together to 3.")
   wait(31s)
   expect tab.has_text(css(".plan-total"), "from 4 sessions together to 2.")
-  tab.click("Save swap")
-  tab.click("Our plan")
+  confirm_swap(tab)
   expect totals(tab) == ["2 sessions", "$132"]
 }
 

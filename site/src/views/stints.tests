@@ -1,7 +1,8 @@
 // Which stints are listed once the roster has changed. On 8/6 he flies out on 2, 16 and 30 March.
 import test_tabs { BrowserTab, css, open_tab }
 import ./helpers {
-  choose_roster, come_back, day_label, notice, open_course, plan_from, stints, totals,
+  begin_swap, choose_roster, come_back, day_label, give_away, notice, open_course, plan_from,
+  put_back, stints, totals,
 }
 
 with test_tabs
@@ -16,10 +17,7 @@ const on_14_and_7: List<Text> = ["Tue 16 Feb – Tue 2 Mar", "Tue 9 Mar – Tue 
 // The stint of 9 March is given away, and that's forgotten while the roster is 8/6.
 fn forgotten_at(time: Str) -> BrowserTab {
   var tab = open_tab("/")
-  tab.click("Calendar and swaps")
-  tab.click("Swap Tue 9 Mar – Tue 23 Mar")
-  tab.click("Give this stint away, and stay home")
-  tab.click("Save swap")
+  give_away(tab, "Tue 9 Mar – Tue 23 Mar")
   plan_from(tab, "Climbing Buddies", "12 Mar")
   come_back(edit tab, time)
   choose_roster(tab, "8 away, 6 home")
@@ -35,15 +33,14 @@ test "a forgotten swap that still counts is listed with its stint, and can be pu
   expect not stints(tab).has("Tue 9 Mar – Tue 23 Mar")
   expect tab.texts(css(".stints small")) == ["Gave away Tue 9 Mar – Tue 23 Mar"]
   if each(true, false) {
-    tab.click("Swap Tue 9 Mar – Tue 23 Mar")
+    begin_swap(tab, "Tue 9 Mar – Tue 23 Mar")
     expect tab.is_checked("Give this stint away, and stay home")
     tab.click("Save swap")
   }
 
   tab.click("Our plan")
   expect totals(tab) == ["6 sessions", "$129"]
-  tab.click("Calendar and swaps")
-  tab.click("Put back Tue 9 Mar – Tue 23 Mar")
+  put_back(tab, "Tue 9 Mar – Tue 23 Mar")
   expect day_label(tab, "Fri 12 Mar") == "Fri 12 Mar: Away"
   tab.click("Our plan")
   expect notice(tab, "climbing").starts_with("This start can't be done")

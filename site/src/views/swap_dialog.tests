@@ -1,7 +1,8 @@
 import test_tabs { BrowserTab, css, open_tab }
 import ../rules/helpers as rules { day }
 import ./helpers {
-  Choice, enter, figures, is_listed, open_with_plan, picks_of, plan, plan_from, stints, totals,
+  Choice, begin_swap, enter, figures, give_away, is_listed, open_with_plan, picks_of, plan,
+  plan_from, put_back, stints, swap, totals,
 }
 
 with test_tabs
@@ -11,18 +12,9 @@ const usual_stints: List<Text> = [
   "Tue 20 Apr – Tue 4 May", "Tue 11 May – Tue 25 May",
 ]
 
-fn begin_swap() -> BrowserTab {
-  tab = open_tab("/")
-  tab.click("Calendar and swaps")
-  tab.click("Swap Tue 20 Apr – Tue 4 May")
-  tab
-}
-
 test "a swap moves its own stint and no other, lasts, and can be put back" {
-  tab = begin_swap()
-  tab.type("Fly out", "2027-04-18")
-  tab.type("Fly home", "2027-04-30")
-  tab.click("Save swap")
+  tab = open_tab("/")
+  swap(tab, "Tue 20 Apr – Tue 4 May", out: "04-18", back: "04-30")
   tab.reload()
   tab.click("Calendar and swaps")
 
@@ -31,12 +23,13 @@ test "a swap moves its own stint and no other, lasts, and can be put back" {
   expect stints(tab) == expected
   expect tab.texts(css("[data-day=flies_out]")) == ["9", "30", "18", "11"]
 
-  tab.click("Put back Tue 20 Apr – Tue 4 May")
+  put_back(tab, "Tue 20 Apr – Tue 4 May")
   expect stints(tab) == usual_stints
 }
 
 test "the preview says what a swap would do, and the directory then agrees" {
-  tab = begin_swap()
+  tab = open_tab("/")
+  begin_swap(tab, "Tue 20 Apr – Tue 4 May")
   expect tab.is_visible("No activity gains or loses any.")
 
   // He'd be rested for sailing's two compulsory Sundays, 2 and 9 May, and home on 30 May and 20
@@ -55,7 +48,8 @@ test "the preview says what a swap would do, and the directory then agrees" {
 }
 
 test "a stint can be given away, even with its dates half filled" {
-  tab = begin_swap()
+  tab = open_tab("/")
+  begin_swap(tab, "Tue 20 Apr – Tue 4 May")
   tab.type("Fly out", "")
   tab.click("Give this stint away, and stay home")
   tab.click("Save swap")
@@ -64,7 +58,8 @@ test "a stint can be given away, even with its dates half filled" {
 }
 
 test "dates that make no sense can't be saved, and cancelling changes nothing" {
-  tab = begin_swap()
+  tab = open_tab("/")
+  begin_swap(tab, "Tue 20 Apr – Tue 4 May")
 
   // A date field takes the year 0027 to be still half typed.
   for (typed, problem) in [
@@ -78,14 +73,13 @@ test "dates that make no sense can't be saved, and cancelling changes nothing" {
   tab.type("Fly out", "2027-04-22")
   tab.press("escape")
   expect stints(tab) == usual_stints
-  tab.click("Swap Tue 20 Apr – Tue 4 May")
+  begin_swap(tab, "Tue 20 Apr – Tue 4 May")
   expect tab.value("Fly out") == "2027-04-20"
 }
 
 test "a swap whose stint has gone from the roster is pointed out, and comes back with it" {
-  tab = begin_swap()
-  tab.click("Give this stint away, and stay home")
-  tab.click("Save swap")
+  tab = open_tab("/")
+  give_away(tab, "Tue 20 Apr – Tue 4 May")
   enter(tab, "Days home", "8")
   expect tab.has_text(css(".stray"), "from Tue 20 Apr 2027") and not stints(tab).has("Staying home")
   expect tab.has_text(css(".stray"), "That swap isn't being counted.")
@@ -106,8 +100,7 @@ test "the preview warns about what's already in the plan" {
   tab = open_tab("/")
   plan(tab, "Pottery for Two")
   plan(tab, "Foreshore Fun Run")
-  tab.click("Calendar and swaps")
-  tab.click("Swap Tue 9 Mar – Tue 23 Mar")
+  begin_swap(tab, "Tue 9 Mar – Tue 23 Mar")
   expect tab.count(css(".plan-effect")) == 0
   tab.type("Fly home", "2027-03-27")
   expect tab.texts(css(".plan-effect")) == [
@@ -117,8 +110,8 @@ test "the preview warns about what's already in the plan" {
 }
 
 test "the preview draws the swapped stint sooner, and its neighbours where they were" {
-  tab = begin_swap()
-  tab.type("Fly out", "2027-04-18")
+  tab = open_tab("/")
+  begin_swap(tab, "Tue 20 Apr – Tue 4 May", out: "04-18")
   stretches = tab.bounding_boxes(css(".before-and-after [data-band=away]")).map(box => box.x)
   [first, usual, last, first_after, swapped, last_after] =
     stretches else panic("there are three stints on each")
@@ -129,22 +122,16 @@ test "the preview draws the swapped stint sooner, and its neighbours where they 
 }
 
 test "a swapped stint opens again at its new dates" {
-  tab = begin_swap()
-  tab.type("Fly out", "2027-04-18")
-  tab.type("Fly home", "2027-04-30")
-  tab.click("Save swap")
-  tab.click("Swap Tue 20 Apr – Tue 4 May")
+  tab = open_tab("/")
+  swap(tab, "Tue 20 Apr – Tue 4 May", out: "04-18", back: "04-30")
+  begin_swap(tab, "Tue 20 Apr – Tue 4 May")
   expect (tab.value("Fly out"), tab.value("Fly home")) == ("2027-04-18", "2027-04-30")
 }
 
 test "a stint that was moved onto another's day can be swapped again, and the other stays" {
-  tab = begin_swap()
-  tab.type("Fly out", "2027-05-11")
-  tab.type("Fly home", "2027-05-13")
-  tab.click("Save swap")
-  tab.click("Swap Tue 20 Apr – Tue 4 May")
-  tab.type("Fly out", "2027-04-18")
-  tab.type("Fly home", "2027-04-30")
+  tab = open_tab("/")
+  swap(tab, "Tue 20 Apr – Tue 4 May", out: "05-11", back: "05-13")
+  begin_swap(tab, "Tue 20 Apr – Tue 4 May", out: "04-18", back: "04-30")
 
   // He's away from 11 May either way, so this frees no time.
   expect tab.count(css(".effects .success")) == 0 and tab.count(css(".effects .danger")) > 0
@@ -155,10 +142,9 @@ test "a stint that was moved onto another's day can be swapped again, and the ot
 }
 
 test "a stint that was given away opens that way, and can be taken on again" {
-  tab = begin_swap()
-  tab.click("Give this stint away, and stay home")
-  tab.click("Save swap")
-  tab.click("Swap Tue 20 Apr – Tue 4 May")
+  tab = open_tab("/")
+  give_away(tab, "Tue 20 Apr – Tue 4 May")
+  begin_swap(tab, "Tue 20 Apr – Tue 4 May")
   expect tab.is_checked("Give this stint away, and stay home")
   tab.click("Give this stint away, and stay home")
   tab.click("Save swap")
@@ -166,9 +152,9 @@ test "a stint that was given away opens that way, and can be taken on again" {
 }
 
 test "swaps that are open in two tabs at once both last" {
-  (one, other) = (begin_swap(), open_tab("/"))
-  other.click("Calendar and swaps")
-  other.click("Swap Tue 9 Mar – Tue 23 Mar")
+  (one, other) = (open_tab("/"), open_tab("/"))
+  begin_swap(one, "Tue 20 Apr – Tue 4 May")
+  begin_swap(other, "Tue 9 Mar – Tue 23 Mar")
   one.type("Fly out", "2027-04-18")
   other.type("Fly home", "2027-03-21")
   one.click("Save swap")
@@ -182,11 +168,8 @@ test "swaps that are open in two tabs at once both last" {
 test "the preview says when a swap would give back a compulsory session" {
   tab = open_tab("/")
   plan(tab, "Pottery for Two")
-  tab.click("Calendar and swaps")
-  tab.click("Swap Tue 9 Mar – Tue 23 Mar")
-  tab.type("Fly home", "2027-03-27")
-  tab.click("Save swap")
-  tab.click("Swap Tue 9 Mar – Tue 23 Mar")
+  swap(tab, "Tue 9 Mar – Tue 23 Mar", back: "03-27")
+  begin_swap(tab, "Tue 9 Mar – Tue 23 Mar")
   expect tab.count(css(".plan-effect")) == 0
   tab.type("Fly home", "2027-03-25")
   expect tab.texts(css(".plan-effect"))
@@ -197,8 +180,7 @@ test "the preview allows for another planned activity, which a makeup has to go 
   tab = open_tab("/")
   plan(tab, "Fossil Dig")
   plan_from(tab, "Side-by-Side Swimming", "25 Mar")
-  tab.click("Calendar and swaps")
-  tab.click("Swap Tue 9 Mar – Tue 23 Mar")
+  begin_swap(tab, "Tue 9 Mar – Tue 23 Mar")
 
   // The swim on the 25th could only be made up on the 27th, while they're at the dig.
   tab.type("Fly home", "2027-03-24")
@@ -230,10 +212,12 @@ test "the preview speaks up just when saving would change the plan, and has its 
   (was, old_agenda) = read_plan(tab)
 
   usual_out = day("03-09") + 21 * turn
-  tab.click("Calendar and swaps")
-  tab.click("Swap {usual_stints[turn + 1]}")
-  tab.type("Fly out", "{date_of(usual_out - days_early)}")
-  tab.type("Fly home", "{date_of(usual_out + 14 + days_late)}")
+  begin_swap(
+    tab,
+    usual_stints[turn + 1],
+    out: "{date_of(usual_out - days_early)}",
+    back: "{date_of(usual_out + 14 + days_late)}",
+  )
   (said, cost) = (tab.texts(css(".plan-effect, .plan-total")), tab.texts(css(".plan-cost")))
   tab.click("Save swap")
 
@@ -250,19 +234,15 @@ test "a stint that should have ended yesterday, in last month, can be made longe
   enter(tab, "A day of flying out", "2027-02-14")
   tab.click("Calendar and swaps")
   tab.click("Earlier")
-  tab.click("Swap Sun 14 Feb – Sun 28 Feb")
-  tab.type("Fly home", "2027-03-04")
-  tab.click("Save swap")
+  swap(tab, "Sun 14 Feb – Sun 28 Feb", back: "03-04")
   tab.click("Later")
   expect tab.texts(css(".month:first-child [data-day=flies_home]")) == ["4", "21"]
 }
 
 test "the furthest and longest swap is read back, even once the pattern has changed" {
-  tab = begin_swap()
+  tab = open_tab("/")
   out = day("04-20") + each(-183, 183)
-  tab.type("Fly out", "{date_of(out)}")
-  tab.type("Fly home", "{date_of(out + 90)}")
-  tab.click("Save swap")
+  swap(tab, "Tue 20 Apr – Tue 4 May", out: "{date_of(out)}", back: "{date_of(out + 90)}")
   enter(tab, "Days away", "15")
   tab.reload()
   expect tab.has_text(css(".stray"), "from Tue 20 Apr 2027")
