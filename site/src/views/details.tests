@@ -1,6 +1,7 @@
 import test_tabs { BrowserTab, css, open_tab, wait }
 import ./helpers {
-  come_back, confirm, enter, heading, look_at, open_course, sessions, totals, unfold, wait_until,
+  agenda, come_back, confirm, enter, heading, look_at, open_at, open_course, sessions, totals,
+  unfold, wait_until,
 }
 
 with test_tabs
@@ -75,6 +76,24 @@ test "a dropped activity opens too, even with no start to show" {
   tab.click("Robot Workshop")
   expect tab.is_visible("It has no start date in the next 6 weeks.")
     and sessions(tab, :outcome) == []
+}
+
+test "a start with no session to share says so, and has no button and no preview" {
+  tab = open_at("03-01 12:00")
+  look_at(tab, "Chess and Toasties", "2 Mar")
+  expect tab.texts(css(".course .alert"))
+    == ["This start can't be done: there's no session that you could both go to."]
+  expect tab.count(css("dialog .plan, .preview")) == 0
+}
+
+test "a free course has nothing to pay, and still counts in the plan" {
+  tab = open_at("03-01 12:00")
+  look_at(tab, "Wetland Bird Count", "14 Mar")
+  expect course_figures(tab) == ["Starting Sun 14 Mar", "Nothing to pay", "2 of 6", "Free"]
+  confirm(tab)
+  expect totals(tab) == ["2 sessions", "$0"]
+  expect agenda(tab, :date) == ["Sun 28 Mar", "Sun 9 May"]
+  expect agenda(tab, :trip) == ["6:10am–8:50am", "6:10am–8:50am"]
 }
 
 test "the longest course has all its sessions listed, and opens from anywhere on its card" {

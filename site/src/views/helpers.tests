@@ -123,6 +123,11 @@ pub fn days_together(tab: BrowserTab) -> Text {
 // Lets the clock run to a time such as "03-07 12:00".
 pub fn wait_until(time: Str) { wait(Duration.from_ms(at(time) * 60_000 - Clock.now().ms())) }
 
+pub fn open_at(time: Str) -> BrowserTab {
+  wait_until(time)
+  open_tab("/")
+}
+
 pub fn reload_plan(tab: BrowserTab) {
   tab.reload()
   tab.click("Our plan")
@@ -132,8 +137,7 @@ pub fn reload_plan(tab: BrowserTab) {
 // looks at the clock every minute, and weeks of that are slow.
 pub fn come_back(edit tab: BrowserTab, time: Str) {
   tab.close()
-  wait_until(time)
-  tab = open_tab("/")
+  tab = open_at(time)
   tab.click("Our plan")
 }
 

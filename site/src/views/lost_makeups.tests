@@ -7,7 +7,8 @@ import ../rules/helpers as rules { example_history }
 import ../rules/plan
 import ../wording
 import ./helpers {
-  Choice, confirm, look_at, notice, open_with_plan, picks_of, plan_from, preview, set, totals,
+  Choice, confirm, look_at, notice, open_at, open_with_plan, order, picks_of, plan_from, preview,
+  set, totals,
 }
 
 with test_tabs
@@ -51,6 +52,40 @@ test "the preview says so too when it's a planned course whose makeups would giv
   look_at(tab, "Community Garden Plot", "6 Mar")
   expect preview(tab)
     == "Our plan would have 12 sessions for $240. Side-by-Side Swimming would lose 3 sessions. Its makeups would give way to Community Garden Plot."
+}
+
+test "a course whose sessions give way to one activity, and its makeups to another, names both" {
+  tab = open_at("03-01 12:00")
+  plan_from(tab, "Community Garden Plot", "6 Mar")
+  plan_from(tab, "Archery Pairs", "7 Mar")
+  look_at(tab, "Pottery for Two", "27 Mar")
+  expect preview(tab)
+    == [
+      "Our plan would have 12 sessions for $453.",
+      "Community Garden Plot would lose 1 session.",
+      "This course would keep 2 of its 5 sessions together, as it gives way to Community Garden Plot and Archery Pairs.",
+    ].join(" ")
+
+  confirm(tab)
+  expect order(tab) == "Community Archery Pottery"
+  expect tab.texts(css(".booking .shared")) == ["7 of 14", "3 of 9", "2 of 8"]
+  expect notice(tab, "pottery")
+    == "Gives way to Community Garden Plot on 8 May and 29 May. Its makeups give way to Archery Pairs on 9 May."
+  expect notice(tab, "garden") == "Gives way to Pottery for Two on 27 Mar."
+  expect notice(tab, "archery") == ""
+}
+
+test "the preview says when a planned course would be left with nothing to share" {
+  tab = open_at("03-01 12:00")
+  set(tab, "Roster", "Recovery days", "2")
+  plan_from(tab, "Side-by-Side Swimming", "4 Mar")
+  look_at(tab, "Community Garden Plot", "6 Mar")
+  expect preview(tab)
+    == [
+      "Our plan would have 8 sessions for $60.",
+      "Side-by-Side Swimming would lose 4 sessions, and have nothing to share.",
+      "Its makeups would give way to Community Garden Plot.",
+    ].join(" ")
 }
 
 // These all meet, or hold makeups, on Saturday mornings.

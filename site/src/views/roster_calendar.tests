@@ -2,8 +2,8 @@ import test_tabs { BrowserTab, css, open_tab }
 import ../rules/helpers as rules { day }
 import ../wording
 import ./helpers {
-  block, choose_roster, clear, come_back, day_label, enter, open_course, plan, set, stints, swap,
-  unfold,
+  block, choose_roster, clear, come_back, day_label, enter, open_at, open_course, plan, set, stints,
+  swap, unfold,
 }
 
 with test_tabs
@@ -76,6 +76,18 @@ test "a day at home between a morning landing and an evening flight isn't shown 
   swap(tab, "Tue 9 Mar – Tue 23 Mar", back: "03-30")
   expect tab.name_of(css(".month:first-child .day", text: "30"))
     == "Tue 30 Mar: Flies home and out again. Chess and Toasties at 4pm"
+}
+
+test "a flight just after midnight makes the day before it one of travelling" {
+  tab = open_at("03-01 12:00")
+  expect tab.texts(css(".overview em")) == ["25 whole days", "5 weekends"]
+  set(tab, "Flights", "Flight out leaves", "01:00")
+  expect tab.has_text(css(".door-to-door"), "Dad leaves the house at 11:30pm")
+  expect tab.texts(css(".overview em")) == ["20 whole days", "5 weekends"]
+  tab.click("Calendar and swaps")
+  expect day_label(tab, "Sun 7 Mar") == "Sun 7 Mar: Home and rested"
+  expect day_label(tab, "Mon 8 Mar") == "Mon 8 Mar: Travelling"
+  expect day_label(tab, "Tue 9 Mar") == "Tue 9 Mar: Flies out"
 }
 
 test "every stint that a swap could move to today can be reached, whichever day he flies" {
