@@ -1,7 +1,10 @@
 import test_tabs { css, open_blank_tab, open_tab }
 import ./rules/helpers as rules { day, example_history }
 import ./rules/plan as plan_rules { bookings, outings }
-import ./views/helpers { Choice, agenda, block, come_back, day_label, enter, open_course, open_with_plan, picks_of, plan, set, swap, totals }
+import ./views/helpers {
+  Choice, agenda, block, come_back, day_label, enter, open_course, open_with_plan, picks_of, plan,
+  set, swap, totals,
+}
 import ./wording
 
 with test_tabs

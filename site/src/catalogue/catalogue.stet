@@ -8,5 +8,3 @@ import ./events
 pub const town = "Banksia Bay"
 
 pub const activities: List<Activity> = classes.all + clubs.all + events.all
-
-pub fn find(id: Str) -> read Activity? { activities.first_where(activity => activity.id == id) }

@@ -2,6 +2,10 @@ import ../rules/calendar { minutes_in_day }
 import ../rules/helpers { day }
 import ../rules/school
 
+pub fn activity_of(id: Str) -> Activity {
+  activities.first_where(activity => activity.id == id) else panic("no activity has that id")
+}
+
 test "no two activities have the same id or the same name" {
   expect Set.of(activities.map(activity => activity.id)).size == activities.size
   expect Set.of(activities.map(activity => activity.name)).size == activities.size

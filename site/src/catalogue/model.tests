@@ -246,7 +246,7 @@ fn compare(sample: Sample) {
   var filled = copy diary
   history = History { family }
   for outing in plan.outings(plan.bookings(catalogue.activities, picks, history), history) {
-    activity = catalogue.find(outing.id) else panic("it came from the catalogue")
+    activity = catalogue.activity_of(outing.id)
     expect filled.is_free(outing.time.start, activity)
     expect (outing.trip.start, outing.trip.end) == diary.door_to_door(outing.time.start, activity)
     filled.fill(outing.trip.start, outing.trip.end)

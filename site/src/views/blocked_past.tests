@@ -1,6 +1,8 @@
 // Blocking a day, clearing it or changing its note leaves each session that has started as it was.
 import test_tabs { BrowserTab, css, open_tab }
-import ./helpers { block, clear, come_back, give_away, open_course, outcomes, plan_from, reload_plan, set, totals }
+import ./helpers {
+  block, clear, come_back, give_away, open_course, outcomes, plan_from, reload_plan, set, totals,
+}
 
 with test_tabs
 

@@ -1,6 +1,9 @@
 // What blocked days do to the directory and the plan.
 import test_tabs { BrowserTab, css, open_tab }
-import ./helpers { agenda, begin_swap, block, clear, downloaded, figures, notice, outcomes, plan_from, set, swap_preview, totals, why_dropped }
+import ./helpers {
+  agenda, begin_swap, block, clear, downloaded, figures, notice, outcomes, plan_from, set,
+  swap_preview, totals, why_dropped,
+}
 
 with test_tabs
 

@@ -2,7 +2,10 @@
 // 26 April and from 13 to 24 May.
 import test_tabs { BrowserTab, css, open_tab }
 import ../rules/helpers as rules { day }
-import ./helpers { agenda, begin_swap, confirm_swap, downloaded, notice, open_with_plan, order, outcomes, plan_from, reload_plan, totals }
+import ./helpers {
+  agenda, begin_swap, confirm_swap, downloaded, notice, open_with_plan, order, outcomes, plan_from,
+  reload_plan, totals,
+}
 
 with test_tabs
 

@@ -222,7 +222,7 @@ pub data Choice { activity: Rival, start: Int where 0 <= it <= 2 }
 pub fn picks_of(choices: [Choice]) -> Picks {
   window = Window { first: day("03-02"), last: day("05-31") }
   Map.of(choices, choice => {
-    activity = catalogue.find(choice.activity.name) else panic("it's in the catalogue")
+    activity = catalogue.activity_of(choice.activity.name)
     starts = ranking.enrolments(activity, example_family(), window).filter(it => it.is_possible())
     (copy activity.id, starts[choice.start % starts.size].start)
   })

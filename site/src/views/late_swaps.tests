@@ -1,7 +1,10 @@
 // Swaps that are entered after their sessions have gone by. On Mondays, the Garden's makeups are at
 // 4pm and Robot Workshop's at 5:30, so they can't go to both.
 import test_tabs { BrowserTab, css, open_tab }
-import ./helpers { agenda, begin_swap, block, choose_roster, come_back, confirm_swap, day_label, notice, plan_from, put_back, reload_plan, sessions, set, swap, swap_preview, totals }
+import ./helpers {
+  agenda, begin_swap, block, choose_roster, come_back, confirm_swap, day_label, notice, plan_from,
+  put_back, reload_plan, sessions, set, swap, swap_preview, totals,
+}
 
 with test_tabs
 

@@ -96,9 +96,7 @@ test "whenever a course has fewer sessions than it would alone, the page names t
   first = Choice { activity: saturdays[each(0..3)], start: 0 }
   others = saturdays.filter(it => it != first.activity)
   second = Choice { activity: others[each(0..2)], start: each(0, 1, 2) }
-  activities = [first, second].map(
-    it => copy (catalogue.find(it.activity.name) else panic("it's in the catalogue"))
-  )
+  activities = [first, second].map(it => catalogue.activity_of(it.activity.name))
   bookings = plan.bookings(activities, picks_of([first, second]), example_history())
 
   tab = open_with_plan(picks_of([first]))

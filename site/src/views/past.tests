@@ -2,7 +2,10 @@
 // rested from Friday to Monday on 26–29 March, 9–12 April, 23–26 April, 7–10 May and 21–24 May.
 import test_tabs { BrowserTab, css, open_blank_tab, open_tab, wait }
 import ../rules/helpers as rules { day }
-import ./helpers { agenda, begin_swap, choose_roster, come_back, confirm_swap, days_together, give_away, open_course, plan_from, put_back, reload_plan, sessions, set, totals }
+import ./helpers {
+  agenda, begin_swap, choose_roster, come_back, confirm_swap, days_together, give_away, open_course,
+  plan_from, put_back, reload_plan, sessions, set, totals,
+}
 
 with test_tabs
 

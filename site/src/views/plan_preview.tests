@@ -1,5 +1,7 @@
 import test_tabs { BrowserTab, css, open_tab }
-import ./helpers { come_back, confirm, figures, heading, look_at, plan_from, preview, ranked_names, totals }
+import ./helpers {
+  come_back, confirm, figures, heading, look_at, plan_from, preview, ranked_names, totals,
+}
 
 with test_tabs
 

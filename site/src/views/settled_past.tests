@@ -1,6 +1,9 @@
 // Clashes that were settled before their sessions started stay settled.
 import test_tabs { BrowserTab, css, open_tab, wait }
-import ./helpers { begin_swap, come_back, confirm_swap, notice, order, outcomes, plan_from, put_back, set, swap, swap_preview, totals }
+import ./helpers {
+  begin_swap, come_back, confirm_swap, notice, order, outcomes, plan_from, put_back, set, swap,
+  swap_preview, totals,
+}
 
 with test_tabs
 

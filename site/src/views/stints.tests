@@ -1,6 +1,9 @@
 // Which stints are listed once the roster has changed. On 8/6 he flies out on 2, 16 and 30 March.
 import test_tabs { BrowserTab, css, open_tab }
-import ./helpers { begin_swap, choose_roster, come_back, day_label, give_away, notice, open_course, plan_from, put_back, stints, totals }
+import ./helpers {
+  begin_swap, choose_roster, come_back, day_label, give_away, notice, open_course, plan_from,
+  put_back, stints, totals,
+}
 
 with test_tabs
 

@@ -1,6 +1,9 @@
 import test_tabs { BrowserTab, css, open_tab }
 import ../rules/helpers as rules { day }
-import ./helpers { Choice, begin_swap, enter, figures, give_away, is_listed, open_with_plan, picks_of, plan, plan_from, put_back, stints, swap, totals }
+import ./helpers {
+  Choice, begin_swap, enter, figures, give_away, is_listed, open_with_plan, picks_of, plan,
+  plan_from, put_back, stints, swap, totals,
+}
 
 with test_tabs
 
