@@ -16,7 +16,7 @@ pub fn Scale.covering(first: Day, last: Day) -> Scale {
 
 pub fn Scale.of_course(enrolment: Enrolment) -> Scale {
   var last = enrolment.start
-  for session in enrolment.sessions { last = max(last, (session.makeup else session.time).day()) }
+  for session in enrolment.sessions { last = max(last, session.real_time().day()) }
 
   Scale.covering(enrolment.start, last)
 }

@@ -67,7 +67,7 @@ fn Trial.check_rules(self, before: [Booking], is_swap: Bool) {
     for session in enrolment.sessions {
       some(:lost(:gave_way(name))) = session.obstacle else continue
       if session.time.start <= @life.now { continue }
-      trip = @life.history.family.outing(session.time, activity.minutes_each_way)
+      trip = @life.history.family.trip(session.time, activity.minutes_each_way)
       expect bookings.any(other => {
         other.activity.name == name
           and other.outings(@life.history).any(it => it.trip.overlaps(trip))
@@ -88,7 +88,7 @@ fn Trial.check_rivals(edit self) {
   for booking in @life.bookings() {
     for time in booking.enrolment.times(booking.activity) {
       some(:gave_way(name)) = booking.losses.get(time.start) else continue
-      trip = @life.history.at(time.start).outing(time, booking.activity.minutes_each_way)
+      trip = @life.history.trip(time, booking.activity)
       expect @ever.any(outing => outing.name == name and outing.trip.overlaps(trip))
     }
   }

@@ -18,6 +18,21 @@ pub data Enrolment { start: Day, sessions: List<Session>, bill: Bill }
 
 pub fn Session.is_shared(self) -> Bool { @obstacle is none or @makeup is not none }
 
+// When they really go, if the session is shared.
+pub fn Session.real_time(self) -> Span {
+  claim result == real_time_of(self)
+
+  @makeup else @time
+}
+
+// The claims have their own, so that one slip can't change both them and the code.
+pub spec fn real_time_of(session: Session) -> Span {
+  match session.makeup {
+    some(makeup) => makeup
+    none => session.time
+  }
+}
+
 // A makeup counts as a session shared.
 pub fn Enrolment.shared(self) -> Size {
   claim result == @sessions.count(it => it.obstacle is none or it.makeup is not none)
@@ -291,7 +306,7 @@ pub proof fn keeps_the_past(
   claim if enrol(activity, before, start) returns was
       and enrol(activity, after, start) returns course {
     every i, session in course.sessions {
-      time = session.makeup else session.time
+      time = real_time_of(session)
       session.time == was.sessions[i].time
         and (if session.time.start <= now { session.obstacle == was.sessions[i].obstacle })
         and if session.is_shared() and time.start > now {
@@ -323,7 +338,7 @@ pub proof fn is_ruled_out_alike(
 // None of the losses is of a session or a makeup that they would go to.
 pub spec fn spares(losses: Losses, enrolment: Enrolment) -> Bool {
   every session in enrolment.sessions {
-    if session.is_shared() { not losses.has((session.makeup else session.time).start) }
+    if session.is_shared() { not losses.has(real_time_of(session).start) }
   }
 }
 

@@ -21,17 +21,17 @@ pub type Obstacle = away | recovering | at_school | blocked(Note) | lost(Loss)
 
 // The rule for a session: both are free for all of it, and for the trips there and back.
 pub spec fn can_both_go(family: Family, session: Span, minutes_each_way: TripMinutes) -> Bool {
-  trip = minutes_each_way + family.extra_minutes
-  (leave, get_back) = (session.start - trip, session.end + trip)
+  travel = minutes_each_way + family.extra_minutes
+  (leave, get_back) = (session.start - travel, session.end + travel)
   is_home(family.roster, leave, get_back)
     and is_out_of_school(family.school, leave, get_back)
     and is_unblocked(family.blocks, leave, get_back)
 }
 
 // From leaving the house for a session to walking back in.
-pub fn Family.outing(self, session: Span, minutes_each_way: TripMinutes) -> Span {
-  trip = minutes_each_way + @extra_minutes
-  Span { start: session.start - trip, end: session.end + trip }
+pub fn Family.trip(self, session: Span, minutes_each_way: TripMinutes) -> Span {
+  travel = minutes_each_way + @extra_minutes
+  Span { start: session.start - travel, end: session.end + travel }
 }
 
 // What keeps them from a session, or none if they can go. Of several, it's the hardest to change.
@@ -40,7 +40,7 @@ pub fn Family.obstacle(self, session: Span, minutes_each_way: TripMinutes) -> Ob
   claim result is not some(:lost(_))
 
   // School is only blamed if it's in the way, and recovery only if neither that nor work is.
-  spec trip = @outing(session, minutes_each_way)
+  spec trip = @trip(session, minutes_each_way)
   spec is_away = any usual_out: DayNumber {
     @roster.stint_for(usual_out) is some(stint) and @roster.flights.time_away(stint).overlaps(trip)
   }
@@ -57,10 +57,10 @@ pub fn Family.obstacle(self, session: Span, minutes_each_way: TripMinutes) -> Ob
     result is some(:away | :recovering | :at_school)
   }
 
-  outing = @outing(session, minutes_each_way)
-  stints = @roster.stints_during(outing)
-  if stints.any(stint => @roster.flights.time_away(stint).overlaps(outing)) { return :away }
-  if @school.takes_up(outing) { return :at_school }
+  time_out = @trip(session, minutes_each_way)
+  stints = @roster.stints_during(time_out)
+  if stints.any(stint => @roster.flights.time_away(stint).overlaps(time_out)) { return :away }
+  if @school.takes_up(time_out) { return :at_school }
   if not stints.is_empty() { return :recovering }
-  some(:blocked(try note_during(@blocks, outing)))
+  some(:blocked(try note_during(@blocks, time_out)))
 }

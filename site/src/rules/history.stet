@@ -16,6 +16,19 @@ pub fn History.at(self, minute: Minute) -> read Family {
   if @earlier.find_where(it => minute < it.until) is some(i) { @earlier[i].family } else { @family }
 }
 
+// From leaving the house for a session or a makeup to walking back in, by the details of its time.
+pub fn History.trip(self, time: Span, activity: Activity) -> Span {
+  claim (result.start, result.end) == door_to_door(time, activity, self)
+
+  @at(time.start).trip(time, activity.minutes_each_way)
+}
+
+// The minutes at which they'd leave for it, and get back.
+pub spec fn door_to_door(time: Span, activity: Activity, history: History) -> (Int, Int) {
+  travel = activity.minutes_each_way + history.at(time.start).extra_minutes
+  (time.start - travel, time.end + travel)
+}
+
 // The same history from this minute on, with the details of that time standing for all before it.
 pub fn History.since(self, first: Minute) -> History {
   claim result.family == @family

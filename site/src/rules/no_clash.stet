@@ -1,10 +1,10 @@
 // When nothing clashes or has clashed, each course has just what it would have alone.
 import ./activity { Activity }
 import ./calendar { Span }
-import ./enrolment { enrol, ignores_idle_losses, is_ruled_out_alike, spares }
-import ./history { History }
+import ./enrolment { enrol, ignores_idle_losses, is_ruled_out_alike, real_time_of, spares }
+import ./history { History, door_to_door }
 import ./past { Past, past_of }
-import ./plan { Booking, Outing, Picks, are_apart, door_to_door, is_clear_of }
+import ./plan { Booking, Outing, Picks, are_apart, is_clear_of }
 
 // A course that's ruled out has no outings, but still shows the sessions that they could go to. So
 // the rule holds in two ways: of every course, and of just those that aren't ruled out, whatever
@@ -122,7 +122,7 @@ pub spec fn nothing_kept_clashes(
 pub spec fn goes_round(one: Booking, past: Past, activity: Activity, history: History) -> Bool {
   every time: Span {
     every own in one.enrolment.sessions {
-      (leave, back) = door_to_door(own.makeup else own.time, one.activity, history)
+      (leave, back) = door_to_door(real_time_of(own), one.activity, history)
       (from, to) = door_to_door(time, activity, history)
       if own.is_shared()
           and past.kept.has(time.start)

@@ -2,7 +2,7 @@
 // so that the change settles only what's still to come.
 import time { DayNumber }
 import ./calendar { Minute }
-import ./enrolment { Losses }
+import ./enrolment { Losses, real_time_of }
 import ./history { History }
 import ./plan { Booking, Outing }
 
@@ -77,7 +77,7 @@ spec fn is_noted(past: Past, pasts: [Past], booking: Booking, now: Minute) -> Bo
 
 spec fn is_shared_at(minute: Minute, booking: Booking) -> Bool {
   any session in booking.enrolment.sessions {
-    session.is_shared() and (session.makeup else session.time).start == minute
+    session.is_shared() and real_time_of(session).start == minute
   }
 }
 
@@ -157,7 +157,7 @@ fn shared_starts(booking: Booking) -> Set<Minute> {
   claim every minute: Minute { result.has(minute) == is_shared_at(minute, booking) }
 
   shared = booking.enrolment.sessions.filter(session => session.is_shared())
-  Set.of(shared.map(session => (session.makeup else session.time).start))
+  Set.of(shared.map(session => session.real_time().start))
 }
 
 // Each session and makeup that another activity's outing is in the way of.
@@ -169,8 +169,7 @@ fn clashes(booking: Booking, outings: [Outing], history: History) -> Losses {
   activity = booking.activity
   var found: Losses = Map()
   for time in booking.enrolment.times(activity) {
-    trip = history.at(time.start).outing(time, activity.minutes_each_way)
-    other = plan.clash(activity.id, trip, outings) else continue
+    other = plan.clash(activity.id, history.trip(time, activity), outings) else continue
     found[time.start] = :gave_way(other.name)
   }
 

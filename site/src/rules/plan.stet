@@ -3,9 +3,11 @@ import time { DayNumber }
 import ./activity { Activity }
 import ./blocks { is_unblocked }
 import ./calendar { Minute, Span, day_of, takes_any_of }
-import ./enrolment { Enrolment, Losses, Session, enrol, is_enrolled, is_ruled_out_alike }
+import ./enrolment {
+  Enrolment, Losses, Session, enrol, is_enrolled, is_ruled_out_alike, real_time_of,
+}
 import ./family { can_both_go }
-import ./history { History, is_changed_at }
+import ./history { History, door_to_door, is_changed_at }
 import ./past { Past, past_of }
 import ./roster { is_home }
 import ./school { is_out_of_school }
@@ -182,13 +184,13 @@ pub fn Booking.outings(self, history: History) -> List<Outing> {
   var found = List<Outing>()
   for session in @enrolment.sessions {
     if not session.is_shared() { continue }
-    time = session.makeup else session.time
+    time = session.real_time()
     found.push(Outing {
       id: @activity.id,
       name: @activity.name,
       venue: @activity.venue,
       time,
-      trip: history.at(time.start).outing(time, @activity.minutes_each_way),
+      trip: history.trip(time, @activity),
       is_makeup: session.makeup is not none,
       is_compulsory: session.is_compulsory,
     })
@@ -319,17 +321,11 @@ proof fn keep_apart(one: Outing, other: Outing, first: Booking, second: Booking,
   }
 }
 
-// The minutes at which they'd leave for it, and get back.
-pub spec fn door_to_door(time: Span, activity: Activity, history: History) -> (Int, Int) {
-  travel = activity.minutes_each_way + history.at(time.start).extra_minutes
-  (time.start - travel, time.end + travel)
-}
-
 pub spec fn are_apart(one: Booking, other: Booking, history: History) -> Bool {
   one.activity.id == other.activity.id or every own in one.enrolment.sessions {
     every session in other.enrolment.sessions {
-      (leave, back) = door_to_door(own.makeup else own.time, one.activity, history)
-      (from, to) = door_to_door(session.makeup else session.time, other.activity, history)
+      (leave, back) = door_to_door(real_time_of(own), one.activity, history)
+      (from, to) = door_to_door(real_time_of(session), other.activity, history)
       if own.is_shared() and session.is_shared() { min(back, to) <= max(leave, from) }
     }
   }
@@ -346,7 +342,7 @@ pub spec fn is_free(time: Span, activity: Activity, outings: [Outing], history: 
 pub spec fn is_clear_of(outings: [Outing], booking: Booking, history: History) -> Bool {
   every session in booking.enrolment.sessions {
     if session.is_shared() {
-      is_free(session.makeup else session.time, booking.activity, outings, history)
+      is_free(real_time_of(session), booking.activity, outings, history)
     }
   }
 }

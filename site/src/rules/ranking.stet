@@ -1,7 +1,7 @@
 // Which start date is best for each activity, and which activities are best for the family.
 import ./activity { Activity }
 import ./calendar { Day }
-import ./enrolment { Enrolment, enrol, is_true_course }
+import ./enrolment { Enrolment, enrol, is_true_course, real_time_of }
 import ./family { Family, can_both_go }
 import ./history { History }
 import ./timetable { is_start_day }
@@ -80,9 +80,7 @@ spec fn can_be_relied_on(found: Match, family: Family) -> Bool {
     if i < found.activity.compulsory {
       can_both_go(family, session.time, travel)
     } else {
-      if session.is_shared() {
-        can_both_go(family, session.makeup else session.time, travel)
-      }
+      if session.is_shared() { can_both_go(family, real_time_of(session), travel) }
     }
   }
 }

@@ -1,6 +1,6 @@
 // Hands out the family's time among the plan's courses, so that no two of them have the same.
 import ./calendar { Minute }
-import ./enrolment { Losses, enrol, ignores_idle_losses, is_ruled_out_alike, spares }
+import ./enrolment { Losses, enrol, ignores_idle_losses, is_ruled_out_alike, real_time_of, spares }
 import ./history { History }
 import ./no_clash {
   Scope, are_unchanged, goes_round, is_calm, is_in, leaves_room, nothing_clashes,
@@ -188,8 +188,7 @@ fn give_way(edit booking: Booking, past: Past, held: [Outing], history: History)
     }
 
     if losses.has(time.start) or (is_ruled_out and past.shown.has(time.start)) { continue }
-    trip = history.at(time.start).outing(time, activity.minutes_each_way)
-    other = plan.clash(activity.id, trip, held) else continue
+    other = plan.clash(activity.id, history.trip(time, activity), held) else continue
     losses[time.start] = :gave_way(other.name)
   }
 
@@ -204,7 +203,7 @@ fn give_way(edit booking: Booking, past: Past, held: [Outing], history: History)
   }
 
   prove every session in booking.enrolment.sessions {
-    time = session.makeup else session.time
+    time = real_time_of(session)
     if session.is_shared() { times.has(time) and not booking.losses.has(time.start) }
   }
 }

@@ -9,7 +9,7 @@ import ../state/planning
 import ../state/today
 import ../wording
 
-data Row { id: Text, date: Text, activity: Text, outing: Text, note: Text }
+data Row { id: Text, date: Text, activity: Text, trip: Text, note: Text }
 Row is fields.Fields
 
 pub view Agenda() {
@@ -17,7 +17,7 @@ pub view Agenda() {
   live columns = [
     data_table.column("date", "Date", sortable: false),
     data_table.column("activity", "Activity", sortable: false),
-    data_table.column("outing", "Door to door", sortable: false),
+    data_table.column("trip", "Door to door", sortable: false),
     data_table.column("note", "Note", sortable: false, cell_class: "wrap"),
   ]
   live rows = @coming.map(outing => row_for(outing))
@@ -50,7 +50,7 @@ fn row_for(outing: Outing) -> Row {
     id: "{outing.id} {outing.time.start}",
     date: wording.date(outing.time.day()),
     activity: outing.name,
-    outing: wording.hours(outing.trip.start, outing.trip.end),
+    trip: wording.hours(outing.trip.start, outing.trip.end),
     note: notes.join(". "),
   }
 }

@@ -7,13 +7,13 @@ import ../state/household
 import ../wording
 import ./explanations
 
-data Row { session: Text, outing: Text, outcome: Text, is_shared: Bool }
+data Row { session: Text, trip: Text, outcome: Text, is_shared: Bool }
 Row is fields.Fields
 
 pub view SessionTable(activity: Activity, enrolment: Enrolment) {
   live columns = [
     data_table.column("session", "Session", sortable: false),
-    data_table.column("outing", "Door to door", sortable: false),
+    data_table.column("trip", "Door to door", sortable: false),
     data_table.column("outcome", "What happens", sortable: false, cell_class: "wrap"),
   ]
   live rows = enrolment.sessions.map(session => row_for(session, activity))
@@ -29,11 +29,11 @@ pub view SessionTable(activity: Activity, enrolment: Enrolment) {
 }
 
 fn row_for(session: Session, activity: Activity) -> Row {
-  outing = household.history.at(session.time.start).outing(session.time, activity.minutes_each_way)
+  trip = household.history.trip(session.time, activity)
   note = if session.is_compulsory { " (compulsory)" } else { "" }
   Row {
     session: "{wording.date(session.time.day())}{note}",
-    outing: wording.hours(outing.start, outing.end),
+    trip: wording.hours(trip.start, trip.end),
     outcome: outcome(session),
     is_shared: session.is_shared(),
   }

@@ -23,7 +23,7 @@ table Mark | label: Str {
 pub view CourseTimeline(enrolment: Enrolment) {
   scale = Scale.of_course(enrolment)
   shared = enrolment.sessions.filter(session => session.is_shared())
-  days = shared.map(session => (session.makeup else session.time).day()).sorted()
+  days = shared.map(session => session.real_time().day()).sorted()
   label = "Days together: {wording.listed(days.map(day => wording.day_and_month(day)))}"
 
   <Timeline

@@ -54,7 +54,7 @@ proof fn holds_only_what_it_kept(
   }
 
   prove every session in booking.enrolment.sessions {
-    time = session.makeup else session.time
+    time = real_time_of(session)
     time.end - time.start == booking.activity.timetable.minutes
   }
 }
