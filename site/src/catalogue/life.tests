@@ -2,7 +2,7 @@
 // and checks nothing itself.
 import ./almanac
 import ./catalogue { activity_of }
-import ../rules/choices { Choices, Lost }
+import ../rules/choices { Choices, FormerChoice }
 import ../rules/forecast
 import ../rules/helpers { at, day, example_family }
 import ../rules/history { History }
@@ -50,7 +50,7 @@ pub type Life {
   pub now: Int,
   pub readonly picks: List<(Text, Int)> = [],
   choices: Choices = Choices(),
-  removed: (Lost, List<(Text, Int)>)? = none,
+  removed: (FormerChoice, List<(Text, Int)>)? = none,
 }
 
 pub fn Life.new(weeks_home: Few) -> Life {
@@ -110,11 +110,11 @@ pub fn Life.make(edit self, change: Change) {
       @removed = none
     }
     :remove(i) => if i < @picks.size {
-      @removed = @choices.remove(@picks[i].0).map(lost => (lost, copy @picks))
+      @removed = @choices.remove(@picks[i].0).map(former => (former, copy @picks))
       _ = @picks.remove(i)
     }
-    :undo => if @removed.take() is some((lost, picks)) {
-      @choices.restore(lost)
+    :undo => if @removed.take() is some((former, picks)) {
+      @choices.restore(former)
       @picks = picks
     }
     :put(i, place) => if max(i, place) < @picks.size {

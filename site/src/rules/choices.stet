@@ -24,16 +24,16 @@ pub Choices is Json
 
 pub fn Choices.new() -> Choices { Choices {} }
 
-// A choice that a move or a removal took out of the plan, and the number of the move.
-pub type Lost { id: Text, start: DayNumber, number: Size, place: Size, moved_by: Size? }
+// What Undo needs: a choice that a move or a removal took out of the plan, and the move's number.
+pub type FormerChoice { id: Text, start: DayNumber, number: Size, place: Size, moved_by: Size? }
 
 // An activity is in the plan once at most, so picking it again moves its start.
-pub fn Choices.pick(edit self, id: Str, start: DayNumber, today: Day) -> Lost? {
+pub fn Choices.pick(edit self, id: Str, start: DayNumber, today: Day) -> FormerChoice? {
   // A start that's today or earlier changes nothing, and any later one is taken.
   claim if start <= today { identical(self, old self) } else { @picks.get(id) == start }
   claim keeps_others(old @picks, @picks, id)
   claim (result is not none) == ((old @picks).has(id) and (old @picks).get(id) != @picks.get(id))
-  claim if result is some(lost) { can_restore(old self, self, id, lost) }
+  claim if result is some(former) { can_restore(old self, self, id, former) }
 
   // A move keeps its place, and a new course goes after every other.
   claim keeps_other_places(old self, self, id)
@@ -44,50 +44,51 @@ pub fn Choices.pick(edit self, id: Str, start: DayNumber, today: Day) -> Lost? {
   }
 
   // No Undo from before a new choice can override it.
-  claim every lost: Lost {
-    if lost.id == id
-        and (lost.moved_by else 0) <= old @made
+  claim every former: FormerChoice {
+    if former.id == id
+        and (former.moved_by else 0) <= old @made
         and (old @picks).get(id) != @picks.get(id) {
-      @has_newer_choice(lost)
+      @has_newer_choice(former)
     }
   }
 
   if start <= today or @picks.get(id) == start { return none }
   @made += 1
-  lost = @picks.get(id).map(was => @lost(id, was, @made))
-  if lost is none { @places[id] = (@places.values().max() else 0) + 1 }
+  former = @picks.get(id).map(was => @former_choice(id, was, @made))
+  if former is none { @places[id] = (@places.values().max() else 0) + 1 }
   @picks[id] = start
   @numbers[id] = @made
-  lost
+  former
 }
 
-pub fn Choices.remove(edit self, id: Str) -> Lost? {
+pub fn Choices.remove(edit self, id: Str) -> FormerChoice? {
   claim not @picks.has(id) and keeps_others(old @picks, @picks, id)
   claim (result is not none) == (old @picks).has(id) and keeps_other_places(old self, self, id)
-  claim if result is some(lost) { can_restore(old self, self, id, lost) }
+  claim if result is some(former) { can_restore(old self, self, id, former) }
 
   start = try @picks.swap_remove(id)
-  @lost(id, start, none)
+  @former_choice(id, start, none)
 }
 
-fn Choices.lost(self, id: Str, start: DayNumber, moved_by: Size?) -> Lost {
-  Lost { id, start, number: @number(id), place: @place(id), moved_by }
+fn Choices.former_choice(self, id: Str, start: DayNumber, moved_by: Size?) -> FormerChoice {
+  FormerChoice { id, start, number: @number(id), place: @place(id), moved_by }
 }
 
-pub fn Choices.restore(edit self, lost: Lost) {
-  claim keeps_others(old @picks, @picks, lost.id) and keeps_other_places(old self, self, lost.id)
-  claim @place(lost.id)
-    == if (old @picks).has(lost.id) { (old self).place(lost.id) } else { lost.place }
-  claim if (old self).has_newer_choice(lost) {
+pub fn Choices.restore(edit self, former: FormerChoice) {
+  claim keeps_others(old @picks, @picks, former.id)
+    and keeps_other_places(old self, self, former.id)
+  claim @place(former.id)
+    == if (old @picks).has(former.id) { (old self).place(former.id) } else { former.place }
+  claim if (old self).has_newer_choice(former) {
     identical(self, old self)
   } else {
-    @picks.get(lost.id) == lost.start and @number(lost.id) == lost.number
+    @picks.get(former.id) == former.start and @number(former.id) == former.number
   }
 
-  if @has_newer_choice(lost) { return }
-  if not @picks.has(lost.id) { @places[lost.id] = lost.place }
-  @picks[lost.id] = lost.start
-  @numbers[lost.id] = lost.number
+  if @has_newer_choice(former) { return }
+  if not @picks.has(former.id) { @places[former.id] = former.place }
+  @picks[former.id] = former.start
+  @numbers[former.id] = former.number
 }
 
 // The activities that are in the plan, favourite first. A plan that was saved with no places goes
@@ -134,8 +135,8 @@ fn Choices.place(self, id: Str) -> Size { @places.get(id) else 0 }
 
 fn Choices.number(self, id: Str) -> Size { @numbers.get(id) else 0 }
 
-fn Choices.has_newer_choice(self, lost: Lost) -> Bool {
-  @picks.has(lost.id) and lost.moved_by != @number(lost.id)
+fn Choices.has_newer_choice(self, former: FormerChoice) -> Bool {
+  @picks.has(former.id) and former.moved_by != @number(former.id)
 }
 
 spec fn keeps_others(before: Picks, after: Picks, id: Str) -> Bool {
@@ -147,11 +148,11 @@ spec fn keeps_other_places(before: Choices, after: Choices, id: Str) -> Bool {
 }
 
 // It's the choice that they had, and nothing yet stands in the way of bringing it back.
-spec fn can_restore(before: Choices, after: Choices, id: Str, lost: Lost) -> Bool {
-  lost.id == id
-    and before.picks.get(id) == lost.start
-    and before.number(id) == lost.number
-    and before.place(id) == lost.place
-    and (lost.moved_by else 0) <= after.made
-    and not after.has_newer_choice(lost)
+spec fn can_restore(before: Choices, after: Choices, id: Str, former: FormerChoice) -> Bool {
+  former.id == id
+    and before.picks.get(id) == former.start
+    and before.number(id) == former.number
+    and before.place(id) == former.place
+    and (former.moved_by else 0) <= after.made
+    and not after.has_newer_choice(former)
 }

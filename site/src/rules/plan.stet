@@ -226,7 +226,7 @@ pub fn outings(bookings: [Booking], history: History) -> List<Outing> {
 }
 
 // The plan never sends them out while either is busy, or to a course that would turn them away.
-pub proof fn can_be_relied_on(
+pub proof fn never_sends_them_in_vain(
   activities: [Activity],
   picks: Picks,
   history: History,
@@ -266,7 +266,7 @@ pub proof fn keeps_a_blocked_day_free(
     }
   }
 
-  can_be_relied_on(activities, picks, history, pasts)
+  never_sends_them_in_vain(activities, picks, history, pasts)
 }
 
 // They can both go to each compulsory session, and it's among the outings.
@@ -280,7 +280,12 @@ spec fn attends_compulsory(booking: Booking, planned: [Outing], history: History
 }
 
 // Nor does it ever have them at two activities at once.
-pub proof fn can_be_kept(activities: [Activity], picks: Picks, history: History, pasts: [Past]) {
+pub proof fn never_double_books(
+  activities: [Activity],
+  picks: Picks,
+  history: History,
+  pasts: [Past],
+) {
   claim if bookings(activities, picks, history, pasts: pasts) returns booked
       and outings(booked, history) returns planned {
     every one in planned {

@@ -74,7 +74,7 @@ spec fn is_as_good(one: Enrolment, other: Enrolment, order: Order) -> Bool {
 }
 
 // They're never sent to a course that would turn them away, or promised a session that they'd miss.
-spec fn can_be_relied_on(found: Match, family: Family) -> Bool {
+spec fn promises_no_missed_session(found: Match, family: Family) -> Bool {
   travel = found.activity.minutes_each_way
   every i, session in found.best.sessions {
     if i < found.activity.compulsory {
@@ -92,7 +92,7 @@ pub fn directory(activities: [Activity], family: Family, window: Window) -> Dire
   claim is_permutation(result.matches.map(found => found.activity) + result.dropped, activities)
   claim every found in result.matches { not result.dropped.has(found.activity) }
 
-  claim every found in result.matches { can_be_relied_on(found, family) }
+  claim every found in result.matches { promises_no_missed_session(found, family) }
   claim every found in result.matches {
     window.first <= found.best.start <= window.last
       and is_start_day(found.activity.timetable, found.best.start)
@@ -110,12 +110,12 @@ pub fn directory(activities: [Activity], family: Family, window: Window) -> Dire
   var matches = List<Match>(), dropped = List<Activity>()
   for done, activity in activities {
     invariant is_permutation(matches.map(found => found.activity) + dropped, activities[..done])
-    invariant every found in matches { can_be_relied_on(found, family) }
+    invariant every found in matches { promises_no_missed_session(found, family) }
 
     match best_of(enrolments(activity, family, window)) {
       some(best) => {
         prove is_true_course(best, activity, History { family }, Map())
-        prove can_be_relied_on(Match { activity, best }, family)
+        prove promises_no_missed_session(Match { activity, best }, family)
         matches.push(Match { activity, best })
       }
       none => dropped.push(activity)

@@ -46,6 +46,13 @@ pub fn swap(usual_out: time.DayNumber, swap: Swap?) {
   revise(it => it.swap(usual_out, swap))
 }
 
+// The history as `swap` would leave it.
+pub fn history_after_swap(usual_out: time.DayNumber, swap: Swap?) -> History {
+  var swapped = copy @history
+  swapped.swap(usual_out, swap)
+  swapped
+}
+
 pub fn forget_swap(usual_out: time.DayNumber) { revise(it => it.forget(usual_out)) }
 
 pub fn rename(make_change: pure fn(edit Names)) {

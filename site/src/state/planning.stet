@@ -1,15 +1,13 @@
 // The family's plan, which is saved in the browser.
 import json
 import storage
-import time { DayNumber }
 import widgets/toasts
 import ../catalogue/catalogue
 import ../rules/calendar { Day, Minute, date_of }
-import ../rules/choices { Choices, Lost }
+import ../rules/choices { Choices, FormerChoice }
 import ../rules/forecast { Forecast }
 import ../rules/history { History }
 import ../rules/plan { Booking }
-import ../rules/roster { Swap }
 import ../wording
 import ./household
 import ./today
@@ -22,11 +20,16 @@ pub live bookings = @store.value.bookings(catalogue.activities, household.histor
 pub live outings = plan.outings(@bookings, household.history)
 pub live is_unreadable = @store.is_unreadable
 
-// The history as it's drawn. A change from before any planned course began is drawn as if it had
-// always been so, which keeps the example off the calendar of a family that has replaced it.
-pub live history = match @bookings.map(it => it.enrolment.sessions[0].time.start).min() {
-  some(first_session) => household.history.since(first_session)
-  none => History { family: household.family }
+// For the calendar and the timelines. The plan itself goes by all of `household.history`.
+pub live drawn_history = as_drawn(household.history)
+
+// A change from before any planned course began is drawn as if it had always been so, which keeps
+// the example off the calendar of a family that has replaced it.
+pub fn as_drawn(history: History) -> History {
+  match @bookings.map(it => it.enrolment.sessions[0].time.start).min() {
+    some(first_session) => history.since(first_session)
+    none => History { family: history.family }
+  }
 }
 
 // What the plan would become with the activity from each of these starts.
@@ -39,11 +42,9 @@ pub fn forecasts(id: Str, starts: [Day]) -> List<Forecast> {
   )
 }
 
-// What the plan would become with this swap.
-pub fn after_swap(usual_out: DayNumber, swap: Swap?) -> List<Booking> {
-  var swapped = copy household.history
-  swapped.swap(usual_out, swap)
-  as_of_now().bookings(catalogue.activities, swapped)
+// What the plan would become if a swap that's made now left this history.
+pub fn bookings_under(history: History) -> List<Booking> {
+  as_of_now().bookings(catalogue.activities, history)
 }
 
 // The choices as a change that's made now would find them.
@@ -72,24 +73,24 @@ pub fn pick(id: Str, name: Str, start: Day) {
   // The page may be behind if the device has slept, and still be offering a start that has passed.
   today.catch_up()
   day = today.day
-  lost = revise(today.minute, saved => saved.pick(id, start, day)) else return
-  offer_undo("Moved {name} to start on {wording.date(start)}.", lost)
+  former = revise(today.minute, saved => saved.pick(id, start, day)) else return
+  offer_undo("Moved {name} to start on {wording.date(start)}.", former)
 }
 
 pub fn remove(id: Str, name: Str) {
-  lost = revise(today.now(), saved => saved.remove(id)) else return
-  offer_undo("Removed {name} from the plan.", lost)
+  former = revise(today.now(), saved => saved.remove(id)) else return
+  offer_undo("Removed {name} from the plan.", former)
 }
 
 pub fn put_above(id: Str, below: Text?) {
   revise(today.now(), saved => saved.put_above(catalogue.activities, id, below))
 }
 
-action offer_undo(notice: Text, lost: Lost) {
+action offer_undo(notice: Text, former: FormerChoice) {
   overlap if running
 
   if await toasts.show_with_button(notice, "Undo") {
-    revise(today.now(), saved => saved.restore(lost))
+    revise(today.now(), saved => saved.restore(former))
   }
 }
 

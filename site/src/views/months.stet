@@ -34,7 +34,7 @@ view Month(month: YearMonth) {
 }
 
 view DayCell(day: Day) {
-  kind = days.kind_at_the_time(planning.history, day)
+  kind = days.kind_at_the_time(planning.drawn_history, day)
   outings = planning.outings.filter(outing => outing.time.day() == day)
   blocked = household.family.blocks.get(day)
   label = describe(day, kind, blocked, outings)

@@ -21,7 +21,7 @@ pub view Overview() {
     </h2>
     <Timeline
       scale={scale}
-      history={planning.history}
+      history={planning.drawn_history}
       label="The roster for the next {browsing.horizon.label}"
     >
       <OutingDots scale={scale} outings={planning.outings}/>

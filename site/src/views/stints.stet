@@ -9,7 +9,7 @@ import ./swap_dialog { SwapDialog }
 
 pub view Stints(first: Day, last: Day) {
   var swapping: Turn? = none
-  live listed = swaps.listing(planning.history, first, last)
+  live listed = swaps.listing(planning.drawn_history, first, last)
 
   <section class="stints panel">
     <h2>"Stints"</h2>
@@ -71,7 +71,7 @@ view StintRow(turn: Turn, on.swap) {
 // This shows on every tab, since a swap that isn't counted changes every figure.
 pub view StraySwaps() {
   for day in swaps.stray_swaps(household.family.roster) {
-    rosters = planning.history.earlier.map(it => it.family.roster)
+    rosters = planning.drawn_history.earlier.map(it => it.family.roster)
     counted_once = rosters.any(it => it.pattern.flies_out_on(day) and it.swaps.has(day))
 
     <div class="stray alert warning" role="alert">

@@ -75,14 +75,10 @@ table explain(problem: BadDates) -> Str {
   :too_far   => "That's more than six months from the usual date. Check the year."
 }
 
-fn swapped(take history: History, turn: Turn, swap: Swap?) -> History {
-  history.swap(turn.usual.out, swap)
-  history
-}
-
 view Preview(turn: Turn, swap: Swap?) {
-  live after = swapped(planning.history, turn, swap)
-  live bookings = planning.after_swap(turn.usual.out, swap)
+  live after = household.history_after_swap(turn.usual.out, swap)
+  live drawn_after = planning.as_drawn(@after)
+  live bookings = planning.bookings_under(@after)
   live directory = ranking.directory(catalogue.activities, @after.family, browsing.window)
   live changes = swaps.changes(catalogue.activities, browsing.directory, @directory)
 
@@ -93,9 +89,9 @@ view Preview(turn: Turn, swap: Swap?) {
 
   <div class="before-and-after">
     <span>"Now"</span>
-    <Timeline scale={scale} history={planning.history} label="The roster now"/>
+    <Timeline scale={scale} history={planning.drawn_history} label="The roster now"/>
     <span>"After"</span>
-    <Timeline scale={scale} history={@after} label="The roster after the swap"/>
+    <Timeline scale={scale} history={@drawn_after} label="The roster after the swap"/>
   </div>
   <PlanEffects after={@bookings} history={@after}/>
   <PlanTotal after={@bookings} history={@after}/>

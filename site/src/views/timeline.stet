@@ -28,7 +28,7 @@ pub view CourseTimeline(enrolment: Enrolment) {
 
   <Timeline
     scale={scale}
-    history={planning.history}
+    history={planning.drawn_history}
     label={if days.is_empty() { "No days together" } else { label }}
   >
     for i, session in enrolment.sessions key i {
