@@ -1,7 +1,8 @@
 // The stints on the calendar, each of which can be swapped.
 import icons { Icon }
 import ../rules/calendar { Day }
-import ../rules/swaps { Turn }
+import ../rules/swaps
+import ../rules/turns { Turn }
 import ../state/household
 import ../state/planning
 import ../wording
@@ -9,7 +10,7 @@ import ./swap_dialog { SwapDialog }
 
 pub view Stints(first: Day, last: Day) {
   var swapping: Turn? = none
-  live listed = swaps.listing(planning.drawn_history, first, last)
+  live listed = turns.listing(planning.drawn_history, first, last)
 
   <section class="stints panel">
     <h2>"Stints"</h2>

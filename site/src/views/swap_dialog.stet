@@ -3,12 +3,14 @@ import time
 import widgets/dialog
 import ../catalogue/catalogue
 import ../rules/calendar { date_of }
+import ../rules/directory_changes
 import ../rules/history { History }
 import ../rules/lost_makeups { lost_makeups }
 import ../rules/plan { Booking }
 import ../rules/ranking
 import ../rules/roster { Stint, Swap }
-import ../rules/swaps { BadDates, Turn }
+import ../rules/swaps { BadDates }
+import ../rules/turns { Turn }
 import ../scale { Scale }
 import ../state/browsing
 import ../state/household
@@ -80,7 +82,7 @@ view Preview(turn: Turn, swap: Swap?) {
   live drawn_after = planning.as_drawn(@after)
   live bookings = planning.bookings_under(@after)
   live directory = ranking.directory(catalogue.activities, @after.family, browsing.window)
-  live changes = swaps.changes(catalogue.activities, browsing.directory, @directory)
+  live changes = directory_changes.changes(catalogue.activities, browsing.directory, @directory)
 
   // There's room on each side to see that the neighbouring stints stay where they are.
   (was, will_be) = (dates_of(turn), dates_of(Turn { ..turn, swap }))
