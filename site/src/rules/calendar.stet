@@ -2,6 +2,8 @@
 // time zones, and a day always has 24 hours.
 import time
 
+part proofs/calendar
+
 pub const minutes_in_day = 24 * 60
 
 // Day 0 is 1 January 1970, and minute 0 is the midnight that began it. A Day reaches well past the
@@ -59,13 +61,6 @@ pub spec fn is_at(minute: Int, day: Int, time: ClockTime) -> Bool { minute == da
 pub fn days_since_monday(day: Day) -> Int { (day + 3).floor_mod(7) }
 
 pub fn weekday_of(day: Day) -> Weekday { Weekday.all[days_since_monday(day)] }
-
-// Monday 1 March 2027 is day 20878, and each day's weekday follows the one before.
-pub proof fn weekdays_follow_on(day: time.DayNumber) {
-  claim weekday_of(20_878) == :monday
-  claim Int(weekday_of(day + 1)) == (Int(weekday_of(day)) + 1) % 7
-  claim days_since_monday(day) == Int(weekday_of(day))
-}
 
 pub fn monday_of(day: Day) -> Day { day - days_since_monday(day) }
 

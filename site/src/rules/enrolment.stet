@@ -6,8 +6,7 @@ import ./family { Loss, Obstacle, can_both_go }
 import ./history { History, is_changed_at }
 import ./timetable { is_held_at, is_open, keeps_to_timetable }
 
-part proofs/makeups
-part proofs/losses
+part proofs/enrolment
 
 // The sessions and makeups that the plan has no room for, by the minute at which each starts.
 pub type Losses = Map<Minute, Loss>
@@ -293,76 +292,11 @@ pub fn enrol(
   Enrolment { start, sessions, bill }
 }
 
-// A change of details leaves each session that had started as it was: its time, and whether they
-// could go, or why not. One that's still to come is only shared if the new details allow it.
-pub proof fn keeps_the_past(
-  activity: Activity,
-  start: Day,
-  before: History,
-  after: History,
-  now: Minute,
-) {
-  require is_changed_at(now, before, after)
-  claim if enrol(activity, before, start) returns was
-      and enrol(activity, after, start) returns course {
-    every i, session in course.sessions {
-      time = real_time_of(session)
-      session.time == was.sessions[i].time
-        and (if session.time.start <= now { session.obstacle == was.sessions[i].obstacle })
-        and if session.is_shared() and time.start > now {
-          can_both_go(after.family, time, activity.minutes_each_way)
-        }
-    }
-  }
-}
-
-// What the plan takes has no bearing on whether a course is ruled out.
-pub proof fn is_ruled_out_alike(
-  one: Enrolment,
-  other: Enrolment,
-  activity: Activity,
-  history: History,
-  losses: Losses,
-  other_losses: Losses,
-) {
-  require is_enrolled(one, activity, history, losses) and one.start == other.start
-  require is_enrolled(other, activity, history, other_losses)
-  claim one.is_ruled_out() == other.is_ruled_out()
-
-  prove every i, session in one.sessions {
-    other.sessions[i].time == session.time
-      and other.sessions[i].is_compulsory == session.is_compulsory
-  }
-}
-
 // None of the losses is of a session or a makeup that they would go to.
 pub spec fn spares(losses: Losses, enrolment: Enrolment) -> Bool {
   every session in enrolment.sessions {
     if session.is_shared() { not losses.has(real_time_of(session).start) }
   }
-}
-
-// Losing times that it had no use for leaves a course just as it was.
-pub proof fn ignores_idle_losses(
-  was: Enrolment,
-  course: Enrolment,
-  activity: Activity,
-  history: History,
-  fewer: Losses,
-  more: Losses,
-) {
-  require is_enrolled(was, activity, history, fewer)
-    and is_enrolled(course, activity, history, more)
-  require course.start == was.start and spares(more, was)
-  require every minute, loss in fewer { more.get(minute) == loss }
-  claim course == was
-
-  prove every i, session in was.sessions { course.sessions[i].time == session.time }
-  prove every i, session in was.sessions { course.sessions[i].obstacle == session.obstacle }
-
-  have_the_same_makeups(
-    was.sessions, course.sessions, activity, history, fewer, more, was.sessions.size,
-  )
 }
 
 // The first makeup that they can go to for a session on `missed`, leaving out any up to `taken`.
@@ -391,26 +325,4 @@ fn first_makeup(
   }
 
   none
-}
-
-// `enrol` wastes none, so no other way of handing out makeups in date order would give them more.
-pub proof fn makes_up_the_most(
-  ours: [Session],
-  other: [Session],
-  activity: Activity,
-  history: History,
-  losses: Losses,
-) {
-  require wastes_no_makeup(ours, activity, history, losses)
-  require has_fair_makeups(other, activity, history, losses) and differ_only_in_makeups(ours, other)
-  claim other.count(it => it.makeup is not none) <= ours.count(it => it.makeup is not none)
-
-  if ours.count(it => it.makeup is not none) < activity.makeup_limit() {
-    stays_ahead(ours, other, activity, history, losses, ours.size, end_of_time)
-  }
-}
-
-spec fn differ_only_in_makeups(ours: [Session], other: [Session]) -> Bool {
-  ours.size == other.size
-    and every i, session in ours { other[i] == Session { ..session, makeup: other[i].makeup } }
 }

@@ -1,10 +1,11 @@
 // The family's details as they stood at each minute, so that a change never reaches back.
 import time { DayNumber }
 import ./activity { Activity }
-import ./blocks
 import ./calendar { Minute, Span, day_of }
 import ./family { Family }
 import ./roster { Roster, Swap }
+
+part proofs/history
 
 // Details that have since been changed. They stood up to just before `until`.
 pub data Earlier { until: Minute, family: Family }
@@ -104,26 +105,6 @@ pub fn History.trim_blocks(edit self) {
 spec fn agree_around(minute: Minute, one: Family, other: Family) -> Bool {
   identical(Family { ..one, blocks: other.blocks }, other) and every day: DayNumber {
     if day_of(minute) - 1 <= day <= day_of(minute) + 1 {
-      one.blocks.get(day) == other.blocks.get(day)
-    }
-  }
-}
-
-// No session can tell such details apart, so trimming changes no outcome and no reason.
-pub proof fn trimming_changes_nothing(
-  one: Family,
-  other: Family,
-  activity: Activity,
-  session: Span,
-) {
-  require agree_around(session.start, one, other)
-  require session.end - session.start == activity.timetable.minutes
-  claim one.obstacle(session, activity.minutes_each_way)
-    == other.obstacle(session, activity.minutes_each_way)
-
-  travel = activity.minutes_each_way + one.extra_minutes
-  prove every day: DayNumber {
-    if blocks.is_partly_on(day, session.start - travel, session.end + travel) {
       one.blocks.get(day) == other.blocks.get(day)
     }
   }

@@ -1,18 +1,17 @@
 // The activities that the family has chosen, worked out afresh from the history of its details.
 import time { DayNumber }
 import ./activity { Activity }
-import ./blocks { is_unblocked }
-import ./calendar { Minute, Span, day_of, takes_any_of }
+import ./calendar { Minute, Span, takes_any_of }
 import ./enrolment {
   Enrolment, Losses, Session, enrol, is_enrolled, is_ruled_out_alike, real_time_of,
 }
 import ./family { can_both_go }
-import ./history { History, door_to_door, is_changed_at }
+import ./history { History, door_to_door }
 import ./past { Past, past_of }
-import ./roster { is_home }
-import ./school { is_out_of_school }
 import ./settling { is_settled, settle }
 import ./timetable { is_start_day }
+
+part proofs/plan
 
 // The start date that was chosen for each activity, by its id.
 pub type Picks = Map<Text, DayNumber>
@@ -223,107 +222,6 @@ pub fn outings(bookings: [Booking], history: History) -> List<Outing> {
   }
 
   found.sorted_by(outing => outing.time.start)
-}
-
-// The plan never sends them out while either is busy, or to a course that would turn them away.
-pub proof fn never_sends_them_in_vain(
-  activities: [Activity],
-  picks: Picks,
-  history: History,
-  pasts: [Past],
-) {
-  claim if bookings(activities, picks, history, pasts: pasts) returns booked
-      and outings(booked, history) returns planned {
-    every outing in planned {
-      family = history.at(outing.time.start)
-      is_home(family.roster, outing.trip.start, outing.trip.end)
-        and is_out_of_school(family.school, outing.trip.start, outing.trip.end)
-        and is_unblocked(family.blocks, outing.trip.start, outing.trip.end)
-        and any booking in booked {
-          booking.activity.id == outing.id and attends_compulsory(booking, planned, history)
-        }
-    }
-  }
-}
-
-// Once a day is blocked, no outing that's still to start has a minute on it, whatever had been
-// settled before.
-pub proof fn keeps_a_blocked_day_free(
-  activities: [Activity],
-  picks: Picks,
-  pasts: [Past],
-  before: History,
-  history: History,
-  now: Minute,
-) {
-  require is_changed_at(now, before, history)
-  claim if bookings(activities, picks, history, pasts: pasts) returns booked
-      and outings(booked, history) returns planned {
-    every outing in planned {
-      every minute in outing.trip.start..outing.trip.end {
-        every day, _ in history.family.blocks { outing.time.start <= now or day_of(minute) != day }
-      }
-    }
-  }
-
-  never_sends_them_in_vain(activities, picks, history, pasts)
-}
-
-// They can both go to each compulsory session, and it's among the outings.
-spec fn attends_compulsory(booking: Booking, planned: [Outing], history: History) -> Bool {
-  every i, session in booking.enrolment.sessions {
-    if i < booking.activity.compulsory {
-      can_both_go(history.at(session.time.start), session.time, booking.activity.minutes_each_way)
-        and planned.any(outing => outing.id == booking.activity.id and outing.time == session.time)
-    }
-  }
-}
-
-// Nor does it ever have them at two activities at once.
-pub proof fn never_double_books(
-  activities: [Activity],
-  picks: Picks,
-  history: History,
-  pasts: [Past],
-) {
-  claim if bookings(activities, picks, history, pasts: pasts) returns booked
-      and outings(booked, history) returns planned {
-    every one in planned {
-      every other in planned { one.id == other.id or not one.trip.overlaps(other.trip) }
-    }
-  }
-
-  booked = bookings(activities, picks, history, pasts: pasts)
-  prove every one in booked {
-    every other in booked {
-      if one.enrolment.is_possible() and other.enrolment.is_possible() {
-        are_apart(one, other, history)
-      }
-    }
-  }
-
-  planned = outings(booked, history)
-  prove every one in planned {
-    every other in planned {
-      every first in booked {
-        every second in booked {
-          if is_outing_of(one, first, history) and is_outing_of(other, second, history) {
-            one.id == other.id or not one.trip.overlaps(other.trip)
-          }
-        }
-      }
-    }
-  } by {
-    keep_apart(one, other, first, second, history)
-  }
-}
-
-proof fn keep_apart(one: Outing, other: Outing, first: Booking, second: Booking, history: History) {
-  claim if are_apart(first, second, history)
-      and is_outing_of(one, first, history)
-      and is_outing_of(other, second, history) {
-    one.id == other.id or not one.trip.overlaps(other.trip)
-  }
 }
 
 pub spec fn are_apart(one: Booking, other: Booking, history: History) -> Bool {

@@ -2,6 +2,8 @@
 import time { DayNumber }
 import ./calendar { ClockTime, Day, Span, day_of, is_at, midnight, minutes_in_day, takes_any_of }
 
+part proofs/roster
+
 pub const max_days = 90
 pub const max_recovery_days = 7
 pub const max_airport_minutes = 12 * 60
@@ -34,16 +36,6 @@ pub data Roster { pattern: Pattern, flights: Flights, swaps: Map<DayNumber, Swap
 
 pub fn Pattern.flies_out_on(self, day: Day) -> Bool {
   (day - @first_flight).floor_mod(@days_away + @days_home) == 0
-}
-
-// The flights out are the one that was entered, and one each whole turn before and after it.
-pub proof fn repeats_every_turn(pattern: Pattern, day: DayNumber) {
-  spec turn = pattern.days_away + pattern.days_home
-  claim pattern.flies_out_on(pattern.first_flight)
-  claim pattern.flies_out_on(day + turn) == pattern.flies_out_on(day)
-  claim every later in day + 1..day + turn {
-    not (pattern.flies_out_on(day) and pattern.flies_out_on(later))
-  }
 }
 
 pub fn Pattern.stint_from(self, day: Day) -> Stint { Stint { out: day, back: day + @days_away } }

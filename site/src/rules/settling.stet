@@ -2,16 +2,12 @@
 import ./calendar { Minute }
 import ./enrolment { Losses, enrol, ignores_idle_losses, is_ruled_out_alike, real_time_of, spares }
 import ./history { History }
-import ./no_clash {
-  Scope, are_unchanged, goes_round, is_calm, is_in, leaves_room, nothing_clashes,
-  nothing_kept_clashes,
-}
 import ./past { Past, past_of }
 import ./plan {
   Booking, Outing, are_apart, has_outings_in, is_clear_of, is_outing_to, is_true_booking,
 }
 
-part proofs/calm
+part proofs/settling
 
 // Each round goes through the courses in order of preference. The last is for the courses that
 // miss a compulsory session. They aren't counted and are given no time, but may yet come back.
