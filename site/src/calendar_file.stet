@@ -1,6 +1,6 @@
 // Writes outings as an iCalendar file (RFC 5545), which a phone's calendar can open.
 import ./rules/calendar { Minute, date_of, day_of, minutes_in_day }
-import ./rules/plan { Outing }
+import ./rules/outing { Outing }
 import ./wording
 
 const max_line_bytes = 75

@@ -2,11 +2,13 @@
 // and checks nothing itself.
 import ./almanac
 import ./catalogue { activity_of }
+import ../rules/booking { Booking }
 import ../rules/choices { Choices, FormerChoice }
 import ../rules/forecast
 import ../rules/helpers { at, day, example_family }
 import ../rules/history { History }
-import ../rules/plan { Booking, Outing }
+import ../rules/outing { Outing }
+import ../rules/plan
 import ../rules/roster { Stint, Swap }
 
 // These want Friday nights or the weekend, or hold makeups on Mondays.

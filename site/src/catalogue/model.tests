@@ -4,6 +4,7 @@
 import ./almanac
 import ./catalogue
 import ../rules/activity { Activity }
+import ../rules/booking { Booking }
 import ../rules/calendar { Weekday, clock }
 import ../rules/enrolment { Enrolment }
 import ../rules/family { Family }
@@ -286,7 +287,7 @@ data Change {
 }
 
 // Each makeup that had started, beside the session that it was for.
-fn makeups_taken(bookings: [plan.Booking], now: Int) -> List<(Int, Int)> {
+fn makeups_taken(bookings: [Booking], now: Int) -> List<(Int, Int)> {
   bookings.flat_map(booking => booking.enrolment.sessions).filter_map(session => {
     makeup = try session.makeup
     if makeup.start <= now { some((session.time.start, makeup.start)) } else { none }
@@ -294,7 +295,7 @@ fn makeups_taken(bookings: [plan.Booking], now: Int) -> List<(Int, Int)> {
 }
 
 // Each course in a plan of its own, where it has nothing to clash with.
-fn each_alone(picks: plan.Picks, history: History) -> List<plan.Booking> {
+fn each_alone(picks: plan.Picks, history: History) -> List<Booking> {
   catalogue.activities.flat_map(activity => plan.bookings([activity], picks, history))
 }
 

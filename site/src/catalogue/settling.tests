@@ -2,10 +2,12 @@
 // hold, and compares the plan with the model of the three rounds.
 import ./life { Change, Few, Life, Rival, Shift, Step, Timing, moved }
 import ./settling_model { is_among }
+import ../rules/booking { Booking }
 import ../rules/enrolment { enrol }
 import ../rules/helpers { at, day }
 import ../rules/lost_makeups { lost_makeups }
-import ../rules/plan { Booking, Outing }
+import ../rules/outing { Outing, wanted_by }
+import ../rules/plan
 import ../rules/roster { Swap }
 
 // A life, and what the checks remember of it. `ever` has each outing that the plan has had after
@@ -70,7 +72,7 @@ fn Trial.check_rules(self, before: [Booking], is_swap: Bool) {
       trip = @life.history.family.trip(session.time, activity.minutes_each_way)
       expect bookings.any(other => {
         other.activity.name == name
-          and other.outings(@life.history).any(it => it.trip.overlaps(trip))
+          and wanted_by(other, @life.history).any(it => it.trip.overlaps(trip))
       })
     }
 
@@ -220,5 +222,5 @@ test "it does come back over a session of a course that can't be done, which sti
   trial.make_and_check(:swap(1, 0, 0))
   pottery = trial.life.bookings()[1]
   expect trial.goes_to("swimming", "05-22 08:00") and pottery.enrolment.is_ruled_out()
-  expect pottery.outings(trial.life.history).any(outing => outing.time.start == trial.life.now)
+  expect wanted_by(pottery, trial.life.history).any(outing => outing.time.start == trial.life.now)
 }

@@ -4,8 +4,9 @@
 import ./almanac
 import ./catalogue { activity_of }
 import ../rules/activity { Activity }
+import ../rules/booking { Booking }
 import ../rules/history { History }
-import ../rules/plan { Booking, Outing }
+import ../rules/outing { Outing }
 
 // The minutes at which a course's sessions begin, which of them they go to, and the makeups.
 pub type Course {

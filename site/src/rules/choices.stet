@@ -3,10 +3,11 @@
 import json { Json }
 import time { DayNumber }
 import ./activity { Activity }
+import ./booking { Booking }
 import ./calendar { Day, Minute }
 import ./history { History }
 import ./past { Past }
-import ./plan { Booking, Picks }
+import ./plan { Picks }
 
 // Each choice has a number, so that Undo can tell it from a later choice of the same start. One
 // that was saved without a number counts as 0.

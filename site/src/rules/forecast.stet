@@ -1,10 +1,11 @@
 // What the plan would become if an activity were added from a start, or moved to it.
 import time { DayNumber }
 import ./activity { Activity }
+import ./booking { Booking }
 import ./calendar { Day }
 import ./choices { Choices }
 import ./history { History }
-import ./plan { Booking }
+import ./plan
 
 // `own` is how many of the plan's sessions would be this activity's.
 pub data Forecast { start: DayNumber, sessions: Int, cost: Int, own: Int, bookings: List<Booking> }

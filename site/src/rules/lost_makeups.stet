@@ -1,9 +1,9 @@
 // The makeups that a clash has cost a course. Its sessions can't tell, since each of those gives
 // only the reason that it was itself missed.
+import ./booking { Booking }
 import ./calendar { Span }
 import ./enrolment { enrol }
 import ./history { History }
-import ./plan { Booking }
 
 // `rival` is the name of the activity that has the time.
 pub data LostMakeup { time: Span, rival: Text }

@@ -1,10 +1,12 @@
 // How the plan stood for the sessions and makeups that have started. It's noted before each change,
 // so that the change settles only what's still to come.
 import time { DayNumber }
+import ./booking { Booking }
 import ./calendar { Minute }
+import ./clashes { clash, is_free }
 import ./enrolment { Losses, real_time_of }
 import ./history { History }
-import ./plan { Booking, Outing }
+import ./outing { Outing, has_outings_in, is_outing_to, wanted_by }
 
 // `kept` has the minute at which each of the course's outings started. What the roster, school or
 // a blocked day took isn't here, since the history of the details has that, and a late swap may
@@ -103,14 +105,14 @@ spec fn has_clashes(
 
 spec fn is_taken_at(minute: Minute, booking: Booking, outings: [Outing], history: History) -> Bool {
   any time in booking.enrolment.times(booking.activity) {
-    time.start == minute and not plan.is_free(time, booking.activity, outings, history)
+    time.start == minute and not is_free(time, booking.activity, outings, history)
   }
 }
 
 // A course that's no longer counted still had the outings that started while it was.
 fn outings_had(pasts: [Past], bookings: [Booking], history: History) -> List<Outing> {
   claim every booking in bookings {
-    if booking.enrolment.is_possible() { plan.has_outings_in(result, booking, history) }
+    if booking.enrolment.is_possible() { has_outings_in(result, booking, history) }
   }
 
   claim every outing in result {
@@ -118,7 +120,7 @@ fn outings_had(pasts: [Past], bookings: [Booking], history: History) -> List<Out
       past = past_of(pasts, booking.activity.id, booking.enrolment.start)
       (booking.enrolment.is_possible() or past.kept.has(outing.time.start))
         and any session in booking.enrolment.sessions {
-          plan.is_outing_to(outing, session, booking.activity, history)
+          is_outing_to(outing, session, booking.activity, history)
         }
     }
   }
@@ -127,7 +129,7 @@ fn outings_had(pasts: [Past], bookings: [Booking], history: History) -> List<Out
   for booking in bookings {
     past = past_of(pasts, booking.activity.id, booking.enrolment.start)
     is_counted = booking.enrolment.is_possible()
-    had.append(booking.outings(history).filter(it => is_counted or past.kept.has(it.time.start)))
+    had.append(wanted_by(booking, history).filter(it => is_counted or past.kept.has(it.time.start)))
   }
 
   had
@@ -169,7 +171,7 @@ fn clashes(booking: Booking, outings: [Outing], history: History) -> Losses {
   activity = booking.activity
   var found: Losses = Map()
   for time in booking.enrolment.times(activity) {
-    other = plan.clash(activity.id, history.trip(time, activity), outings) else continue
+    other = clash(activity.id, history.trip(time, activity), outings) else continue
     found[time.start] = :gave_way(other.name)
   }
 

@@ -1,11 +1,11 @@
 // Hands out the family's time among the plan's courses, so that no two of them have the same.
+import ./booking { Booking, is_true_booking }
 import ./calendar { Minute }
+import ./clashes { are_apart, clash, is_clear_of, is_free }
 import ./enrolment { Losses, enrol, ignores_idle_losses, is_ruled_out_alike, real_time_of, spares }
 import ./history { History }
+import ./outing { Outing, has_outings_in, is_outing_to, wanted_by }
 import ./past { Past, past_of }
-import ./plan {
-  Booking, Outing, are_apart, has_outings_in, is_clear_of, is_outing_to, is_true_booking,
-}
 
 part proofs/settling
 
@@ -66,7 +66,7 @@ pub fn settle(take bookings: List<Booking>, history: History, pasts: [Past]) -> 
     at = bookings.find_where(it => past.is_of(it.activity.id, it.enrolment.start)) else continue
     give_way(edit bookings[at], past, held, history)
     spec was_held = held
-    held.append(bookings[at].outings(history).filter(outing => past.kept.has(outing.time.start)))
+    held.append(wanted_by(bookings[at], history).filter(outing => past.kept.has(outing.time.start)))
     proof holds_only_its_own(old bookings, at, bookings[at], was_held, held, history)
     proof holds_only_what_it_kept(old bookings, bookings[at], past, was_held, held, history)
   }
@@ -138,7 +138,7 @@ fn hand_out(
       leave_out(edit booking, past, history)
     } else {
       spec was_held = held
-      held.append(booking.outings(history).filter(outing => is_handed_out(outing, round)))
+      held.append(wanted_by(booking, history).filter(outing => is_handed_out(outing, round)))
       proof holds_only_its_own(old bookings, i, booking, was_held, held, history)
     }
   }
@@ -180,11 +180,11 @@ fn give_way(edit booking: Booking, past: Past, held: [Outing], history: History)
     invariant losses.size > booking.losses.size or identical(losses, booking.losses)
     invariant if is_clear_of(held, booking, history) { spares(losses, booking.enrolment) }
     invariant every done in times[..i] {
-      is_ruled_out or losses.has(done.start) or plan.is_free(done, activity, held, history)
+      is_ruled_out or losses.has(done.start) or is_free(done, activity, held, history)
     }
 
     if losses.has(time.start) or (is_ruled_out and past.shown.has(time.start)) { continue }
-    other = plan.clash(activity.id, history.trip(time, activity), held) else continue
+    other = clash(activity.id, history.trip(time, activity), held) else continue
     losses[time.start] = :gave_way(other.name)
   }
 

@@ -3,11 +3,12 @@ import json
 import storage
 import widgets/toasts
 import ../catalogue/catalogue
+import ../rules/booking { Booking }
 import ../rules/calendar { Day, Minute, date_of }
 import ../rules/choices { Choices, FormerChoice }
 import ../rules/forecast { Forecast }
 import ../rules/history { History }
-import ../rules/plan { Booking }
+import ../rules/plan
 import ../wording
 import ./household
 import ./today

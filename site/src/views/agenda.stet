@@ -4,7 +4,8 @@ import fields
 import icons { Icon }
 import extra/data_table
 import ../calendar_file
-import ../rules/plan { Outing }
+import ../rules/outing { Outing }
+import ../rules/plan
 import ../state/planning
 import ../state/today
 import ../wording

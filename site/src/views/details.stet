@@ -2,11 +2,11 @@
 import icons { Icon }
 import widgets/dialog
 import ../rules/activity { Activity }
+import ../rules/booking { Booking }
 import ../rules/calendar { Day }
 import ../rules/enrolment { enrol }
 import ../rules/forecast
 import ../rules/lost_makeups { lost_makeups }
-import ../rules/plan { Booking }
 import ../rules/ranking
 import ../rules/setbacks
 import ../state/browsing

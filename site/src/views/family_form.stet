@@ -5,8 +5,8 @@ import ../rules/roster
 import ../rules/school
 import ../state/household
 import ../wording
-import ./school_fields { SchoolFields }
 import ./fields { Field, TimeField }
+import ./school_fields { SchoolFields }
 
 // These are days away and days home.
 const common_rosters = [(14, 7), (14, 14), (8, 6), (7, 7), (28, 7)]

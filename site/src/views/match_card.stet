@@ -1,8 +1,10 @@
 // One activity in the ranked list.
 import icons { Icon }
+import ../rules/booking { Booking }
+import ../rules/clashes { clashes_with }
 import ../rules/enrolment { Enrolment }
 import ../rules/history { History }
-import ../rules/plan { Booking }
+import ../rules/outing
 import ../rules/ranking { Match }
 import ../state/household
 import ../state/opened
@@ -12,11 +14,12 @@ import ./activity_icon { ActivityIcon }
 import ./timeline { CourseTimeline }
 
 pub view MatchCard(rank: Int, found: Match) {
-  live wanted = Booking { activity: found.activity, enrolment: found.best }.outings(History {
-    family: household.family,
-  })
+  live wanted = outing.wanted_by(
+    Booking { activity: found.activity, enrolment: found.best },
+    History { family: household.family },
+  )
 
-  live clashes = plan.clashes_with(@wanted, planning.outings)
+  live clashes = clashes_with(@wanted, planning.outings)
 
   (activity, best) = (found.activity, found.best)
 

@@ -4,7 +4,7 @@ import time { YearMonth }
 import ../rules/blocks { Note }
 import ../rules/calendar { Day, Weekday, date_of, days_since_monday }
 import ../rules/days { DayKind }
-import ../rules/plan { Outing }
+import ../rules/outing { Outing }
 import ../rules/terms
 import ../state/household
 import ../state/planning

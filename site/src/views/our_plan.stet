@@ -2,8 +2,9 @@
 import icons { Icon }
 import extra/sortable { Sortable }
 import ../catalogue/catalogue
+import ../rules/booking { Booking }
 import ../rules/lost_makeups { lost_makeups }
-import ../rules/plan { Booking }
+import ../rules/plan
 import ../state/household
 import ../state/navigation
 import ../state/opened

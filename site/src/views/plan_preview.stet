@@ -1,9 +1,9 @@
 // What adding a start, or moving to it, would do to the plan.
 import ../rules/activity { Activity }
+import ../rules/booking { Booking }
 import ../rules/enrolment { Enrolment }
 import ../rules/forecast { Forecast, Loser }
 import ../rules/lost_makeups { lost_makeups }
-import ../rules/plan { Booking }
 import ../state/household
 import ../state/planning
 import ../wording

@@ -2,11 +2,12 @@
 import time
 import widgets/dialog
 import ../catalogue/catalogue
+import ../rules/booking { Booking }
 import ../rules/calendar { date_of }
 import ../rules/directory_changes
 import ../rules/history { History }
 import ../rules/lost_makeups { lost_makeups }
-import ../rules/plan { Booking }
+import ../rules/plan
 import ../rules/ranking
 import ../rules/roster { Stint, Swap }
 import ../rules/swaps { BadDates }

@@ -2,7 +2,7 @@
 import ../rules/calendar { Span, midnight }
 import ../rules/enrolment { Enrolment }
 import ../rules/history { History, Period }
-import ../rules/plan { Outing }
+import ../rules/outing { Outing }
 import ../scale { Scale }
 import ../state/planning
 import ../wording

@@ -2,8 +2,10 @@
 part of plan
 
 import ../blocks { is_unblocked }
-import ../calendar { day_of }
-import ../enrolment { ignores_idle_losses, spares }
+import ../calendar { Minute, day_of }
+import ../clashes { are_apart }
+import ../enrolment { ignores_idle_losses, is_ruled_out_alike, spares }
+import ../family { can_both_go }
 import ../history { is_changed_at }
 import ../roster { is_home }
 import ../school { is_out_of_school }
