@@ -94,35 +94,29 @@ pub fn bill(bill: Bill) -> Text {
 }
 
 pub fn why_impossible(enrolment: Enrolment, makeups: [LostMakeup]) -> Text? {
-  if enrolment.is_possible() { return none }
-  missed = enrolment.sessions.filter(it => it.is_compulsory and it.obstacle is not none)
-  if missed.first_where(it => it.obstacle is not some(:lost(_))) is some(session) {
-    return "This start can't be done: the compulsory session on {date(session.time.day())} would be missed."
+  match enrolment.standing() {
+    :possible => none
+    :ruled_out(session) => "This start can't be done: the compulsory session on {date(session.time.day())} would be missed."
+    :left_out(session) => {
+      reason = match session.rival() {
+        some(name) => "gives way to {name}"
+        none => "went by while there was no room for the course"
+      }
+
+      "Left out: its compulsory session on {date(session.time.day())} {reason}. It costs nothing."
+    }
+    :nothing_to_share => if enrolment.sessions.all(it => it.rival() is none)
+        and makeups.is_empty() {
+      "This start can't be done: there's no session that you could both go to."
+    } else {
+      "Nothing to share: each session that you could both go to gives way to {rivals(enrolment.sessions, makeups)}. It costs nothing."
+    }
   }
-
-  if missed.first_where(it => rival(it) is not none) is some(session) {
-    return "Left out: its compulsory session on {date(session.time.day())} gives way to {rivals([session], [])}. It costs nothing."
-  }
-
-  if missed.first() is some(session) {
-    return "Left out: its compulsory session on {date(session.time.day())} went by while there was no room for the course. It costs nothing."
-  }
-
-  if enrolment.sessions.any(it => rival(it) is not none) or not makeups.is_empty() {
-    return "Nothing to share: each session that you could both go to gives way to {rivals(enrolment.sessions, makeups)}. It costs nothing."
-  }
-
-  "This start can't be done: there's no session that you could both go to."
-}
-
-// The activity that the session gave way to.
-fn rival(session: Session) -> Text? {
-  if session.obstacle is some(:lost(:gave_way(name))) { name } else { none }
 }
 
 pub fn rivals(sessions: [Session], makeups: [LostMakeup]) -> Text {
   var names = List<Text>()
-  for name in sessions.filter_map(rival) + makeups.map(it => copy it.rival) {
+  for name in sessions.filter_map(it => it.rival()) + makeups.map(it => copy it.rival) {
     if not names.has(name) { names.push(name) }
   }
 
@@ -130,7 +124,7 @@ pub fn rivals(sessions: [Session], makeups: [LostMakeup]) -> Text {
 }
 
 pub fn giving_way(enrolment: Enrolment, makeups: [LostMakeup]) -> Text? {
-  lost = enrolment.sessions.filter(it => rival(it) is not none)
+  lost = enrolment.sessions.filter(it => it.rival() is not none)
   var sentences = List<Text>()
   if not lost.is_empty() {
     sentences.push("Gives way to {rivals(lost, [])} on {dates(lost.map(it => it.time))}.")

@@ -19,8 +19,8 @@ pub spec fn is_true_booking(booking: Booking, history: History) -> Bool {
   }
 }
 
-// A course that would turn them away has no sessions to share.
-pub fn Booking.shared(self) -> Size {
+// What it adds to the plan's total, which is nothing if the course would turn them away.
+pub fn Booking.counted_sessions(self) -> Size {
   claim result == if @enrolment.misses_compulsory() { 0 } else { @enrolment.shared() }
 
   if @enrolment.is_possible() { @enrolment.shared() } else { 0 }

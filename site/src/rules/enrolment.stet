@@ -15,7 +15,23 @@ pub data Session { time: Span, is_compulsory: Bool, obstacle: Obstacle?, makeup:
 
 pub data Enrolment { start: Day, sessions: List<Session>, bill: Bill }
 
+// Whether a course can be done, and if it can't, why not. Only one that's possible is counted. The
+// last two cases hold the compulsory session that's to blame.
+pub type Standing =
+  | possible
+  // It has no compulsory session, and they can't go to any other.
+  | nothing_to_share
+  // They could go to each compulsory session, but the plan has no room for one.
+  | left_out(Session)
+  // The roster, school or a blocked day takes a compulsory session, whatever else is in the plan.
+  | ruled_out(Session)
+
 pub fn Session.is_shared(self) -> Bool { @obstacle is none or @makeup is not none }
+
+// The name of the activity that it gave way to.
+pub fn Session.rival(self) -> Text? {
+  if @obstacle is some(:lost(:gave_way(name))) { name } else { none }
+}
 
 // When they really go, if the session is shared.
 pub fn Session.real_time(self) -> Span {
@@ -32,7 +48,7 @@ pub spec fn real_time_of(session: Session) -> Span {
   }
 }
 
-// A makeup counts as a session shared.
+// The sessions that they could both go to or make up, whatever the course's standing.
 pub fn Enrolment.shared(self) -> Size {
   claim result == @sessions.count(it => it.obstacle is none or it.makeup is not none)
 
@@ -41,17 +57,35 @@ pub fn Enrolment.shared(self) -> Size {
 
 pub fn Enrolment.makeups(self) -> Size { @sessions.count(session => session.makeup is not none) }
 
-pub fn Enrolment.misses_compulsory(self) -> Bool {
-  @sessions.any(session => session.is_compulsory and session.obstacle is not none)
+pub fn Enrolment.standing(self) -> Standing {
+  spec attends_compulsory = @sessions.all(it => not it.is_compulsory or it.obstacle is none)
+  spec attends_any = @sessions.any(it => it.obstacle is none or it.makeup is not none)
+  claim (result is :possible) == (attends_compulsory and attends_any)
+  claim (result is :nothing_to_share) == (attends_compulsory and not attends_any)
+  claim (result is :ruled_out(_)) == any session in @sessions {
+    session.is_compulsory
+      and session.obstacle is some(:away | :recovering | :at_school | :blocked(_))
+  }
+
+  missed = @first_compulsory(it => it.obstacle is not none) else {
+    return if @shared() > 0 { :possible } else { :nothing_to_share }
+  }
+
+  match @first_compulsory(it => it.obstacle is not none | some(:lost(_))) {
+    some(session) => :ruled_out(session)
+    none => :left_out(@first_compulsory(it => it.rival() is not none) else missed)
+  }
 }
 
-// The roster, school or a blocked day keeps them from a compulsory session, whatever else is in the
-// plan.
-pub fn Enrolment.is_ruled_out(self) -> Bool {
-  @sessions.any(
-    it => it.is_compulsory and it.obstacle is some(:away | :recovering | :at_school | :blocked(_))
-  )
+fn Enrolment.first_compulsory(self, is_wanted: pure fn(Session) -> Bool) -> read Session? {
+  @sessions.first_where(session => session.is_compulsory and is_wanted(session))
 }
+
+pub fn Enrolment.is_possible(self) -> Bool { @standing() is :possible }
+
+pub fn Enrolment.is_ruled_out(self) -> Bool { @standing() is :ruled_out(_) }
+
+pub fn Enrolment.misses_compulsory(self) -> Bool { @standing() is :left_out(_) | :ruled_out(_) }
 
 // Every time that the course could want: its sessions, and the makeups that it holds for them.
 pub fn Enrolment.times(self, activity: Activity) -> List<Span> {
@@ -84,14 +118,6 @@ pub fn Enrolment.times(self, activity: Activity) -> List<Span> {
   }
 
   times
-}
-
-pub fn Enrolment.is_possible(self) -> Bool {
-  spec attends_compulsory = @sessions.all(it => not it.is_compulsory or it.obstacle is none)
-  spec attends_any = @sessions.any(it => it.obstacle is none or it.makeup is not none)
-  claim result == (attends_compulsory and attends_any)
-
-  not @misses_compulsory() and @shared() > 0
 }
 
 // It's rounded to the nearest cent, and is none if there's no session to share the cost over.

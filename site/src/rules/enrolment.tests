@@ -98,3 +98,12 @@ test "another activity is only blamed if they could otherwise have gone" {
   sessions = giving_way(saturday_class(2), ["03-06", "03-13"]).sessions
   expect sessions.map(it => it.obstacle) == [some(:lost(:gave_way("Concert"))), some(:away)]
 }
+
+test "a course is ruled out by the roster, even if an earlier compulsory session gave way" {
+  one = giving_way(Activity { ..saturday_class(4), compulsory: 1 }, ["03-06"])
+  expect one.standing() == :left_out(one.sessions[0])
+  two = giving_way(Activity { ..saturday_class(4), compulsory: 2 }, ["03-06"])
+  expect two.standing() == :ruled_out(two.sessions[1])
+  expect giving_way(saturday_class(4), ["03-06"]).standing() == :possible
+  expect giving_way(saturday_class(4), ["03-06", "03-27"]).standing() == :nothing_to_share
+}

@@ -31,7 +31,7 @@ pub fn forecast(
 }
 
 fn shared_by(id: Str, bookings: [Booking]) -> Int {
-  bookings.sum(booking => if booking.activity.id == id { booking.shared() } else { 0 })
+  bookings.sum(booking => if booking.activity.id == id { booking.counted_sessions() } else { 0 })
 }
 
 spec fn is_as_good(one: Forecast, other: Forecast) -> Bool {
@@ -59,5 +59,5 @@ pub data Loser { booking: Booking, had: Int }
 // The other courses that would have fewer sessions.
 pub fn Forecast.losers(self, id: Str, before: [Booking]) -> List<Loser> {
   courses = @bookings.map(booking => Loser { booking, had: shared_by(booking.activity.id, before) })
-  courses.filter(it => it.booking.activity.id != id and it.booking.shared() < it.had)
+  courses.filter(it => it.booking.activity.id != id and it.booking.counted_sessions() < it.had)
 }

@@ -93,7 +93,7 @@ spec fn is_outing_of(outing: Outing, booking: Booking, history: History) -> Bool
 // Earliest first.
 pub fn outings(bookings: [Booking], history: History) -> List<Outing> {
   // There's one outing for each shared session of a course that they can do, and no other.
-  claim result.size == bookings.sum(booking => booking.shared())
+  claim result.size == bookings.sum(booking => booking.counted_sessions())
   claim every outing in result {
     any booking in bookings { is_outing_of(outing, booking, history) }
   }
@@ -120,12 +120,13 @@ pub fn total_sessions(bookings: [Booking]) -> Int {
   claim result
     == bookings.sum(it => if it.enrolment.misses_compulsory() { 0 } else { it.enrolment.shared() })
 
-  bookings.sum(booking => booking.shared())
+  bookings.sum(booking => booking.counted_sessions())
 }
 
 pub fn total_cost(bookings: [Booking]) -> Int {
   // They pay for just the courses that have something to share.
-  claim result == bookings.sum(it => if it.shared() == 0 { 0 } else { it.enrolment.bill.total() })
+  claim result
+    == bookings.sum(it => if it.counted_sessions() == 0 { 0 } else { it.enrolment.bill.total() })
 
   possible = bookings.filter(booking => booking.enrolment.is_possible())
   possible.sum(booking => booking.enrolment.bill.total())

@@ -26,7 +26,7 @@ test "two activities clash unless there's time to get home from one and out to t
 
 test "a booking that misses a compulsory session adds no outings and no cost" {
   booked = book([class_at("a", clock(10)), Activity { ..class_at("b", clock(14)), compulsory: 2 }])
-  expect booked.map(booking => booking.shared()) == [2, 0]
+  expect booked.map(booking => booking.counted_sessions()) == [2, 0]
   expect days_out(booked) == days("03-06 03-27") and total_cost(booked) == 12000
 }
 
@@ -67,7 +67,8 @@ test "a course that can't have all its compulsory sessions takes no time from an
   activities = [sunday, weekend, Activity { ..saturday_class(1), id: "saturday", compulsory: 1 }]
   picks: Picks = Map.of(activities, it => (copy it.id, day("03-06") + Int(it.id == "sunday")))
   booked = bookings(activities, picks, example_history())
-  expect booked.map(booking => booking.shared()) == [1, 0, 1] and total_cost(booked) == 24000
+  expect booked.map(booking => booking.counted_sessions()) == [1, 0, 1]
+    and total_cost(booked) == 24000
   expect booked[1].enrolment.sessions.map(it => it.obstacle)
     == [some(:lost(:left_out)), some(:lost(:gave_way("Saturday class")))]
 }

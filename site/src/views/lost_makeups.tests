@@ -107,7 +107,7 @@ test "whenever a course has fewer sessions than it would alone, the page names t
     alone = enrol(booking.activity, example_history(), booking.enrolment.start)
     card = notice(tab, booking.activity.id)
     if booking.enrolment == alone { expect card == "" }
-    if booking.shared() == alone.shared() { continue }
+    if booking.counted_sessions() == alone.shared() { continue }
     rival = activities[1 - i].name
     expect card.contains(rival) and not card.contains("can't be done")
     if booking.enrolment.makeups() < alone.makeups() { expect said.contains(rival) }

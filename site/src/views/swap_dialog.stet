@@ -119,7 +119,7 @@ view PlanEffects(after: [Booking], history: History) {
   for booking in after key booking.activity.id {
     before =
       planning.bookings.first_where(it => it.activity.id == booking.activity.id) else continue
-    (was, will_be) = (before.shared(), booking.shared())
+    (was, will_be) = (before.counted_sessions(), booking.counted_sessions())
     if was == will_be { continue }
 
     <p class="alert" class.success={will_be > was} class.danger={will_be < was}>

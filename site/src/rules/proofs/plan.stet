@@ -127,7 +127,7 @@ pub proof fn each_has_what_it_would_alone(
       and nothing_kept_clashes(alone, pasts, history, scope) {
     are_unchanged(alone, booked, scope) and every i, one in alone {
       one.enrolment == enrol(one.activity, history, one.enrolment.start)
-        and booked[i].shared() == one.shared()
+        and booked[i].counted_sessions() == one.counted_sessions()
         // So it has no clash of its own for the past to note.
         and if is_in(scope, one) { spares(booked[i].losses, one.enrolment) }
     }
