@@ -2,9 +2,7 @@
 // they're written as they would be there.
 import time
 import ./rules/activity { Activity, Bill, Price }
-import ./rules/calendar { ClockTime, Day, Minute, Span, date_of, minutes_in_day, weekday_of }
-import ./rules/enrolment { Enrolment, Session }
-import ./rules/lost_makeups { LostMakeup }
+import ./rules/calendar { ClockTime, Day, Minute, date_of, minutes_in_day, weekday_of }
 import ./rules/roster { Stint }
 import ./rules/timetable { Timetable }
 
@@ -92,56 +90,3 @@ pub fn bill(bill: Bill) -> Text {
   if parts.size == 1 and bill.refund == 0 { return "{dollars(bill.total())} in all" }
   "{dollars(bill.total())} in all: {listed(parts)}{refund}"
 }
-
-pub fn why_impossible(enrolment: Enrolment, makeups: [LostMakeup]) -> Text? {
-  match enrolment.standing() {
-    :possible => none
-    :ruled_out(session) => "This start can't be done: the compulsory session on {date(session.time.day())} would be missed."
-    :left_out(session) => {
-      reason = match session.rival() {
-        some(name) => "gives way to {name}"
-        none => "went by while there was no room for the course"
-      }
-
-      "Left out: its compulsory session on {date(session.time.day())} {reason}. It costs nothing."
-    }
-    :nothing_to_share => if enrolment.sessions.all(it => it.rival() is none)
-        and makeups.is_empty() {
-      "This start can't be done: there's no session that you could both go to."
-    } else {
-      "Nothing to share: each session that you could both go to gives way to {rivals(enrolment.sessions, makeups)}. It costs nothing."
-    }
-  }
-}
-
-pub fn rivals(sessions: [Session], makeups: [LostMakeup]) -> Text {
-  var names = List<Text>()
-  for name in sessions.filter_map(it => it.rival()) + makeups.map(it => copy it.rival) {
-    if not names.has(name) { names.push(name) }
-  }
-
-  listed(names)
-}
-
-pub fn giving_way(enrolment: Enrolment, makeups: [LostMakeup]) -> Text? {
-  lost = enrolment.sessions.filter(it => it.rival() is not none)
-  var sentences = List<Text>()
-  if not lost.is_empty() {
-    sentences.push("Gives way to {rivals(lost, [])} on {dates(lost.map(it => it.time))}.")
-  }
-
-  if not makeups.is_empty() {
-    days = dates(makeups.map(it => it.time))
-    sentences.push("Its makeups give way to {rivals([], makeups)} on {days}.")
-  }
-
-  if sentences.is_empty() { none } else { sentences.join(" ") }
-}
-
-// For a preview, after the sentence that says what the course would lose.
-pub fn makeups_at_stake(makeups: [LostMakeup]) -> Text? {
-  if makeups.is_empty() { return none }
-  "Its makeups would give way to {rivals([], makeups)}."
-}
-
-fn dates(times: [Span]) -> Text { listed(times.map(time => day_and_month(time.day()))) }

@@ -4,8 +4,8 @@ import ./life { Change, Few, Life, Rival, Shift, Step, Timing, moved }
 import ./settling_model { is_among }
 import ../rules/booking { Booking }
 import ../rules/enrolment { enrol }
+import ../rules/fate { fate_of }
 import ../rules/helpers { at, day }
-import ../rules/lost_makeups { lost_makeups }
 import ../rules/outing { Outing, wanted_by }
 import ../rules/plan
 import ../rules/roster { Swap }
@@ -61,7 +61,7 @@ fn Trial.check_rules(self, before: [Booking], is_swap: Bool) {
     is_never_left_out = booking.losses.all((_, loss) => loss != :left_out)
     if is_never_left_out and enrolment.sessions.all(it => it.obstacle is not some(:lost(_))) {
       has_fewer = enrolment.shared() < enrol(activity, @life.history, enrolment.start).shared()
-      expect lost_makeups(booking, @life.history).is_empty()
+      expect fate_of(booking, @life.history).lost_makeups.is_empty()
         == (enrolment.is_ruled_out() or not has_fewer)
     }
 

@@ -19,6 +19,11 @@ pub spec fn is_true_booking(booking: Booking, history: History) -> Bool {
   }
 }
 
+// The course with nothing else in the plan, and nothing on record.
+pub fn Booking.alone(take activity: Activity, take enrolment: Enrolment) -> Booking {
+  Booking { activity, enrolment }
+}
+
 // What it adds to the plan's total, which is nothing if the course would turn them away.
 pub fn Booking.counted_sessions(self) -> Size {
   claim result == if @enrolment.misses_compulsory() { 0 } else { @enrolment.shared() }

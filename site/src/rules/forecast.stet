@@ -25,13 +25,9 @@ pub fn forecast(
     start,
     sessions: plan.total_sessions(bookings),
     cost: plan.total_cost(bookings),
-    own: shared_by(id, bookings),
+    own: bookings.first_where(it => it.activity.id == id)?.counted_sessions() else 0,
     bookings,
   }
-}
-
-fn shared_by(id: Str, bookings: [Booking]) -> Int {
-  bookings.sum(booking => if booking.activity.id == id { booking.counted_sessions() } else { 0 })
 }
 
 spec fn is_as_good(one: Forecast, other: Forecast) -> Bool {
@@ -51,13 +47,4 @@ pub fn best_with_plan(forecasts: [Forecast]) -> DayNumber? {
 
   worthwhile = forecasts.filter(it => it.own > 0)
   worthwhile.min_by(it => (-it.sessions, it.cost, it.start))?.start
-}
-
-// A course as it would be, and the sessions that it has now.
-pub data Loser { booking: Booking, had: Int }
-
-// The other courses that would have fewer sessions.
-pub fn Forecast.losers(self, id: Str, before: [Booking]) -> List<Loser> {
-  courses = @bookings.map(booking => Loser { booking, had: shared_by(booking.activity.id, before) })
-  courses.filter(it => it.booking.activity.id != id and it.booking.counted_sessions() < it.had)
 }

@@ -1,12 +1,13 @@
 // All about one activity: its terms, its start dates, and each session from the chosen one.
 import icons { Icon }
 import widgets/dialog
+import ../fate_wording
 import ../rules/activity { Activity }
 import ../rules/booking { Booking }
 import ../rules/calendar { Day }
 import ../rules/enrolment { enrol }
+import ../rules/fate { fate_of }
 import ../rules/forecast
-import ../rules/lost_makeups { lost_makeups }
 import ../rules/ranking
 import ../rules/setbacks
 import ../state/browsing
@@ -81,7 +82,11 @@ fn booking_from(activity: Activity, start: Day) -> Booking {
     if booking.activity.id == activity.id and booking.enrolment.start == start { return booking }
   }
 
-  Booking { activity, enrolment: enrol(activity, household.history, start) }
+  alone_from(activity, start)
+}
+
+fn alone_from(activity: Activity, start: Day) -> Booking {
+  Booking.alone(activity, enrol(activity, household.history, start))
 }
 
 view LaterStart(activity: Activity) {
@@ -115,9 +120,9 @@ view Terms(activity: Activity) {
 }
 
 view Course(booking: Booking) {
-  live alone = enrol(booking.activity, household.history, booking.enrolment.start)
+  live alone = alone_from(booking.activity, booking.enrolment.start)
   live forecast = planning.forecasts(booking.activity.id, [booking.enrolment.start])[0]
-  live makeups = lost_makeups(booking, household.history)
+  live fate = fate_of(booking, household.history)
 
   (activity, enrolment) = (booking.activity, booking.enrolment)
 
@@ -128,14 +133,14 @@ view Course(booking: Booking) {
         if enrolment.is_possible() { <p class="bill">{wording.bill(enrolment.bill)}</p> }
       </hgroup>
       if enrolment.is_possible() { <Figures enrolment={enrolment}/> }
-      if @alone.is_possible() {
+      if @alone.enrolment.is_possible() {
         <PlanButton activity={activity} start={enrolment.start}/>
       }
     </div>
-    if @alone.is_possible() and planning.picks.get(activity.id) != enrolment.start {
-      <PlanPreview activity={activity} alone={@alone} forecast={@forecast}/>
+    if @alone.enrolment.is_possible() and planning.picks.get(activity.id) != enrolment.start {
+      <PlanPreview alone={@alone} forecast={@forecast}/>
     }
-    if wording.why_impossible(enrolment, @makeups) is some(words) {
+    if fate_wording.why_not_counted(@fate) is some(words) {
       <p class="alert danger">{words}</p>
     }
     <CourseTimeline enrolment={enrolment}/>

@@ -14,10 +14,9 @@ import ./activity_icon { ActivityIcon }
 import ./timeline { CourseTimeline }
 
 pub view MatchCard(rank: Int, found: Match) {
-  live wanted = outing.wanted_by(
-    Booking { activity: found.activity, enrolment: found.best },
-    History { family: household.family },
-  )
+  live wanted = outing.wanted_by(Booking.alone(found.activity, found.best), History {
+    family: household.family,
+  })
 
   live clashes = clashes_with(@wanted, planning.outings)
 

@@ -2,8 +2,9 @@
 import icons { Icon }
 import extra/sortable { Sortable }
 import ../catalogue/catalogue
+import ../fate_wording
 import ../rules/booking { Booking }
-import ../rules/lost_makeups { lost_makeups }
+import ../rules/fate { fate_of }
 import ../rules/plan
 import ../state/household
 import ../state/navigation
@@ -77,7 +78,7 @@ view Totals() {
 }
 
 view BookingCard(booking: Booking) {
-  live makeups = lost_makeups(booking, household.history)
+  live fate = fate_of(booking, household.history)
 
   (activity, enrolment) = (booking.activity, booking.enrolment)
 
@@ -89,9 +90,9 @@ view BookingCard(booking: Booking) {
       </hgroup>
       if enrolment.is_possible() { <Figures enrolment={enrolment}/> }
     </header>
-    if wording.why_impossible(enrolment, @makeups) is some(words) {
+    if fate_wording.why_not_counted(@fate) is some(words) {
       <p class="alert danger">{words}</p>
-    } else if wording.giving_way(enrolment, @makeups) is some(words) {
+    } else if fate_wording.giving_way(@fate) is some(words) {
       <p class="gives-way muted">{words}</p>
     }
     <CourseTimeline enrolment={enrolment}/>

@@ -2,11 +2,12 @@
 import time
 import widgets/dialog
 import ../catalogue/catalogue
+import ../fate_wording
 import ../rules/booking { Booking }
 import ../rules/calendar { date_of }
 import ../rules/directory_changes
+import ../rules/fate
 import ../rules/history { History }
-import ../rules/lost_makeups { lost_makeups }
 import ../rules/plan
 import ../rules/ranking
 import ../rules/roster { Stint, Swap }
@@ -116,22 +117,12 @@ view Preview(turn: Turn, swap: Swap?) {
 
 // A planned activity keeps its start date, so a swap can cost it more than the directory shows.
 view PlanEffects(after: [Booking], history: History) {
-  for booking in after key booking.activity.id {
-    before =
-      planning.bookings.first_where(it => it.activity.id == booking.activity.id) else continue
-    (was, will_be) = (before.counted_sessions(), booking.counted_sessions())
-    if was == will_be { continue }
+  for effect in fate.effects(planning.bookings, after, history) {
+    is_worse = effect.is_for_the_worse()
 
-    <p class="alert" class.success={will_be > was} class.danger={will_be < was}>
-      <span class="plan-effect">
-        "In your plan, {booking.activity.name} "
-        if booking.enrolment.misses_compulsory() {
-          "would miss a compulsory session."
-        } else {
-          "would go from {was.with_noun("session", "sessions")} together to {will_be}."
-        }
-      </span>
-      if will_be < was and wording.makeups_at_stake(lost_makeups(booking, history)) is some(words) {
+    <p class="alert" class.success={not is_worse} class.danger={is_worse}>
+      <span class="plan-effect">{fate_wording.effect_of_swap(effect)}</span>
+      if fate_wording.makeups_at_stake(effect) is some(words) {
         " " <span class="plan-makeups">{words}</span>
       }
     </p>
