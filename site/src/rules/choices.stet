@@ -6,6 +6,7 @@ import ./activity { Activity }
 import ./booking { Booking }
 import ./calendar { Day, Minute }
 import ./history { History }
+import ./noting
 import ./past { Past }
 import ./plan { Picks }
 
@@ -109,7 +110,7 @@ pub fn Choices.bookings(self, activities: [Activity], history: History) -> List<
 // This comes before any change to the plan or to the details, and is given the details as they
 // were.
 pub fn Choices.note_past(edit self, activities: [Activity], history: History, now: Minute) {
-  @pasts = past.noted(@pasts, @bookings(activities, history), history, now)
+  @pasts = noting.noted(@pasts, @bookings(activities, history), history, now)
 }
 
 // Puts these courses in this order, in the places that they have between them.

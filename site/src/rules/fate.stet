@@ -33,7 +33,7 @@ pub fn Fate.clashes(self) -> List<Clash> { @lost_sessions + @lost_makeups }
 // Each makeup that gave way, and with which the course would have another session. The sessions
 // can't tell, since each of those gives only the reason that it was itself missed.
 fn lost_makeups(booking: Booking, history: History) -> List<Clash> {
-  Booking { activity, enrolment, losses } = booking
+  Booking { activity, enrolment, losses, .. } = booking
   if losses.is_empty() or enrolment.misses_compulsory() { return [] }
 
   var lost = List<Clash>()

@@ -1,12 +1,8 @@
-// How the plan stood for the sessions and makeups that have started. It's noted before each change,
-// so that the change settles only what's still to come.
+// The record of how the plan stood for the sessions and makeups that have started. noting.stet
+// brings it up to date.
 import time { DayNumber }
-import ./booking { Booking }
 import ./calendar { Minute }
-import ./clashes { clash, is_free }
-import ./enrolment { Losses, real_time_of }
-import ./history { History }
-import ./outing { Outing, has_outings_in, is_outing_to, wanted_by }
+import ./enrolment { Losses }
 
 // `kept` has the minute at which each of the course's outings started. What the roster, school or
 // a blocked day took isn't here, since the history of the details has that, and a late swap may
@@ -26,170 +22,8 @@ pub fn past_of(pasts: [Past], id: Str, start: DayNumber) -> Past {
   pasts.first_where(it => it.is_of(id, start)) else Past { id, start }
 }
 
-// A course that has left the plan keeps its past for Undo, but goes after those that stayed.
-pub fn noted(pasts: [Past], bookings: [Booking], history: History, now: Minute) -> List<Past> {
-  claim result.size >= bookings.size
-  claim every i, booking in bookings { is_noted(result[i], pasts, booking, now) }
-
-  // Any time so far that another course's outing was in the way of is lost, unless it's kept.
-  claim every i, booking in bookings {
-    has_clashes(result[i], booking, outings_had(pasts, bookings, history), pasts, history, now)
-  }
-
-  had = outings_had(pasts, bookings, history)
-  var noted = List<Past>()
-  for done, booking in bookings {
-    invariant noted.size == done and every i in 0..done {
-      is_noted(noted[i], pasts, bookings[i], now)
-        and has_clashes(noted[i], bookings[i], had, pasts, history, now)
-    }
-
-    noted.push(updated(pasts, booking, had, history, now))
-  }
-
-  for past in pasts {
-    if bookings.any(it => past.is_of(it.activity.id, it.enrolment.start)) { continue }
-    started = past.up_to(now)
-    if started.kept.size + started.shown.size + started.losses.size > 0 { noted.push(started) }
-  }
-
-  noted
-}
-
-spec fn is_noted(past: Past, pasts: [Past], booking: Booking, now: Minute) -> Bool {
-  was = past_of(pasts, booking.activity.id, booking.enrolment.start)
-  past.is_of(booking.activity.id, booking.enrolment.start) and every minute: Minute {
-    is_outing = booking.enrolment.is_possible() and is_shared_at(minute, booking)
-
-    // Nothing that's still to come is noted, and nothing is kept but the plan's own outings.
-    if minute > now {
-      not past.kept.has(minute) and not past.shown.has(minute) and not past.losses.has(minute)
-    } else if past.kept.has(minute) {
-      (is_outing or was.kept.has(minute))
-        and not past.shown.has(minute)
-        and past.losses.get(minute) == was.losses.get(minute)
-    } else {
-      not is_outing
-        and past.shown.has(minute) == is_shared_at(minute, booking)
-        and (if was.losses.has(minute) { past.losses.has(minute) })
-        and if booking.losses.get(minute) is some(loss) { past.losses.get(minute) == loss }
-    }
-  }
-}
-
-spec fn is_shared_at(minute: Minute, booking: Booking) -> Bool {
-  any session in booking.enrolment.sessions {
-    session.is_shared() and real_time_of(session).start == minute
-  }
-}
-
-// It has lost the started times that these outings are in the way of, and no others that it hadn't.
-spec fn has_clashes(
-  past: Past,
-  booking: Booking,
-  had: [Outing],
-  pasts: [Past],
-  history: History,
-  now: Minute,
-) -> Bool {
-  was = past_of(pasts, booking.activity.id, booking.enrolment.start)
-  every minute: Minute {
-    if minute <= now and not past.kept.has(minute) {
-      past.losses.has(minute)
-        == (was.losses.has(minute)
-          or booking.losses.has(minute)
-          or is_taken_at(minute, booking, had, history))
-    }
-  }
-}
-
-spec fn is_taken_at(minute: Minute, booking: Booking, outings: [Outing], history: History) -> Bool {
-  any time in booking.enrolment.times(booking.activity) {
-    time.start == minute and not is_free(time, booking.activity, outings, history)
-  }
-}
-
-// A course that's no longer counted still had the outings that started while it was.
-fn outings_had(pasts: [Past], bookings: [Booking], history: History) -> List<Outing> {
-  claim every booking in bookings {
-    if booking.enrolment.is_possible() { has_outings_in(result, booking, history) }
-  }
-
-  claim every outing in result {
-    any booking in bookings {
-      past = past_of(pasts, booking.activity.id, booking.enrolment.start)
-      (booking.enrolment.is_possible() or past.kept.has(outing.time.start))
-        and any session in booking.enrolment.sessions {
-          is_outing_to(outing, session, booking.activity, history)
-        }
-    }
-  }
-
-  var had = List<Outing>()
-  for booking in bookings {
-    past = past_of(pasts, booking.activity.id, booking.enrolment.start)
-    is_counted = booking.enrolment.is_possible()
-    had.append(wanted_by(booking, history).filter(it => is_counted or past.kept.has(it.time.start)))
-  }
-
-  had
-}
-
-fn updated(pasts: [Past], booking: Booking, had: [Outing], history: History, now: Minute) -> Past {
-  claim is_noted(result, pasts, booking, now)
-  claim has_clashes(result, booking, had, pasts, history, now)
-
-  var past = past_of(pasts, booking.activity.id, booking.enrolment.start)
-
-  // An outing that a late swap has taken stays kept, for when the swap is put back, until another
-  // course begins an outing in its time.
-  taken = clashes(booking, had.filter(outing => outing.time.start <= now), history)
-  past.kept.retain(minute => not taken.has(minute))
-  shared = shared_starts(booking)
-  if booking.enrolment.is_possible() { past.kept.add_all(shared) }
-  past.shown = shared.difference(past.kept)
-
-  // Even a time that it has no use for is lost, or a late swap could give it one.
-  losses = joined(clashes(booking, had, history), booking.losses)
-  past.losses = joined(past.losses, losses.filter((minute, _) => not past.kept.has(minute)))
-  past.up_to(now)
-}
-
-fn shared_starts(booking: Booking) -> Set<Minute> {
-  claim every minute: Minute { result.has(minute) == is_shared_at(minute, booking) }
-
-  shared = booking.enrolment.sessions.filter(session => session.is_shared())
-  Set.of(shared.map(session => session.real_time().start))
-}
-
-// Each session and makeup that another activity's outing is in the way of.
-fn clashes(booking: Booking, outings: [Outing], history: History) -> Losses {
-  claim every minute: Minute {
-    result.has(minute) == is_taken_at(minute, booking, outings, history)
-  }
-
-  activity = booking.activity
-  var found: Losses = Map()
-  for time in booking.enrolment.times(activity) {
-    other = clash(activity.id, history.trip(time, activity), outings) else continue
-    found[time.start] = :gave_way(other.name)
-  }
-
-  found
-}
-
-fn joined(take losses: Losses, later: Losses) -> Losses {
-  claim every minute: Minute {
-    result.get(minute)
-      == if later.has(minute) { later.get(minute) } else { (old losses).get(minute) }
-  }
-
-  for minute, loss in later { losses[minute] = loss }
-  losses
-}
-
 // A session that starts in this very minute has started.
-fn Past.up_to(self, now: Minute) -> Past {
+pub fn Past.up_to(self, now: Minute) -> Past {
   claim result.is_of(@id, @start) and every minute: Minute {
     result.kept.has(minute) == (minute <= now and @kept.has(minute))
       and result.shown.has(minute) == (minute <= now and @shown.has(minute))

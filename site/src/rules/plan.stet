@@ -2,7 +2,7 @@
 // outings and totals that it comes to.
 import time { DayNumber }
 import ./activity { Activity }
-import ./booking { Booking, has_losses_of, is_true_booking, resumed }
+import ./booking { Booking, has_losses_on_record, is_true_booking, resumed }
 import ./enrolment { enrol }
 import ./history { History }
 import ./outing { Outing, is_outing_to, wanted_by }
@@ -36,11 +36,11 @@ pub fn bookings(
 
   claim is_settled(result, history)
 
-  // Whatever had been lost stays lost, for the same reason, though a course that's ruled out may
-  // still show it.
+  // Each has its own past. Whatever had been lost stays lost, for the same reason, though a course
+  // that's ruled out may still show it.
   claim every booking in result {
     past = past_of(pasts, booking.activity.id, booking.enrolment.start)
-    every minute, loss in past.losses {
+    identical(booking.past, past) and every minute, loss in past.losses {
       booking.losses.get(minute) == loss
         or (booking.enrolment.is_ruled_out() and past.shown.has(minute))
     }
@@ -58,10 +58,11 @@ pub fn unsettled(
 ) -> List<Booking> {
   claim result.map(it => it.activity) == activities.filter(it => is_bookable(it, picks))
   claim every booking in result {
-    Booking { activity, enrolment, losses } = booking
+    Booking { activity, enrolment, past, losses } = booking
     picks.get(activity.id) == enrolment.start
       and is_start_day(activity.timetable, enrolment.start)
-      and has_losses_of(past_of(pasts, activity.id, enrolment.start), booking)
+      and identical(past, past_of(pasts, activity.id, enrolment.start))
+      and has_losses_on_record(booking)
       and enrolment == enrol(activity, history, enrolment.start, losses: losses)
       and is_true_booking(booking, history)
   }

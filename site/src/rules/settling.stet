@@ -5,7 +5,7 @@ import ./clashes { are_apart, clash, is_clear_of, is_free }
 import ./enrolment { Losses, enrol, ignores_idle_losses, is_ruled_out_alike, real_time_of, spares }
 import ./history { History }
 import ./outing { Outing, has_outings_in, is_outing_to, wanted_by }
-import ./past { Past, past_of }
+import ./past { Past }
 
 part proofs/settling
 
@@ -13,9 +13,10 @@ part proofs/settling
 // miss a compulsory session. They aren't counted and are given no time, but may yet come back.
 type Round = compulsory | ordinary | makeups | left_over
 
-// It's the same course, with all that it had lost, for the same reasons.
+// It's the same course with the same past, and with all that it had lost, for the same reasons.
 pub spec fn follows_from(was: Booking, booking: Booking) -> Bool {
   booking.activity == was.activity
+    and identical(booking.past, was.past)
     and booking.enrolment.start == was.enrolment.start
     and booking.enrolment.is_ruled_out() == was.enrolment.is_ruled_out()
     and every minute: Minute {
@@ -51,7 +52,8 @@ pub fn settle(take bookings: List<Booking>, history: History, pasts: [Past]) -> 
     }
   }
 
-  // An outing that has started keeps its time, even if its course is no longer counted.
+  // An outing that has started keeps its time, even if its course is no longer counted. These go in
+  // the record's order, so that a course which Undo brings back comes after those that stayed.
   var held = List<Outing>()
   for past in pasts {
     invariant all_follow_from(old bookings, bookings, history)
@@ -64,7 +66,7 @@ pub fn settle(take bookings: List<Booking>, history: History, pasts: [Past]) -> 
     }
 
     at = bookings.find_where(it => past.is_of(it.activity.id, it.enrolment.start)) else continue
-    give_way(edit bookings[at], past, held, history)
+    give_way(edit bookings[at], held, history)
     spec was_held = held
     held.append(wanted_by(bookings[at], history).filter(outing => past.kept.has(outing.time.start)))
     proof holds_only_its_own(old bookings, at, bookings[at], was_held, held, history)
@@ -72,20 +74,14 @@ pub fn settle(take bookings: List<Booking>, history: History, pasts: [Past]) -> 
   }
 
   proof stays_calm(old bookings, bookings, held, history)
-  hand_out(:compulsory, edit bookings, edit held, history, pasts)
-  hand_out(:ordinary, edit bookings, edit held, history, pasts)
-  hand_out(:makeups, edit bookings, edit held, history, pasts)
-  hand_out(:left_over, edit bookings, edit held, history, pasts)
+  hand_out(:compulsory, edit bookings, edit held, history)
+  hand_out(:ordinary, edit bookings, edit held, history)
+  hand_out(:makeups, edit bookings, edit held, history)
+  hand_out(:left_over, edit bookings, edit held, history)
   bookings
 }
 
-fn hand_out(
-  round: Round,
-  edit bookings: List<Booking>,
-  edit held: List<Outing>,
-  history: History,
-  pasts: [Past],
-) {
+fn hand_out(round: Round, edit bookings: List<Booking>, edit held: List<Outing>, history: History) {
   proved require every booking in bookings { is_true_booking(booking, history) }
   claim all_follow_from(old bookings, bookings, history)
   claim if round == :makeups { is_settled(bookings, history) }
@@ -132,10 +128,9 @@ fn hand_out(
 
     edit booking = bookings[i]
     if not takes_part(booking, round) { continue }
-    past = past_of(pasts, booking.activity.id, booking.enrolment.start)
-    give_way(edit booking, past, held, history)
+    give_way(edit booking, held, history)
     if round == :compulsory and booking.enrolment.misses_compulsory() {
-      leave_out(edit booking, past, history)
+      leave_out(edit booking, history)
     } else {
       spec was_held = held
       held.append(wanted_by(booking, history).filter(outing => is_handed_out(outing, round)))
@@ -165,7 +160,7 @@ fn is_handed_out(outing: Outing, round: Round) -> Bool {
 
 // The course loses each session and makeup that would clash with another activity's outing. One
 // that's ruled out is spared those that it showed as they started.
-fn give_way(edit booking: Booking, past: Past, held: [Outing], history: History) {
+fn give_way(edit booking: Booking, held: [Outing], history: History) {
   proved require is_true_booking(booking, history)
   claim follows_from(old booking, booking) and is_true_booking(booking, history)
   claim booking.enrolment.is_ruled_out() or is_clear_of(held, booking, history)
@@ -183,7 +178,7 @@ fn give_way(edit booking: Booking, past: Past, held: [Outing], history: History)
       is_ruled_out or losses.has(done.start) or is_free(done, activity, held, history)
     }
 
-    if losses.has(time.start) or (is_ruled_out and past.shown.has(time.start)) { continue }
+    if losses.has(time.start) or (is_ruled_out and booking.past.shown.has(time.start)) { continue }
     other = clash(activity.id, history.trip(time, activity), held) else continue
     losses[time.start] = :gave_way(other.name)
   }
@@ -205,13 +200,13 @@ fn give_way(edit booking: Booking, past: Past, held: [Outing], history: History)
 }
 
 // The course loses everything but what it had or showed as it started.
-fn leave_out(edit booking: Booking, past: Past, history: History) {
+fn leave_out(edit booking: Booking, history: History) {
   proved require is_true_booking(booking, history)
   claim follows_from(old booking, booking) and is_true_booking(booking, history)
 
   var losses = copy booking.losses
   for time in booking.enrolment.times(booking.activity) {
-    if past.kept.has(time.start) or past.shown.has(time.start) { continue }
+    if booking.past.kept.has(time.start) or booking.past.shown.has(time.start) { continue }
     if not losses.has(time.start) { losses[time.start] = :left_out }
   }
 
