@@ -68,7 +68,7 @@ pub fn Life.outings(self) -> List<Outing> { plan.outings(@bookings(), @history) 
 
 // The minutes at which the plan's sessions and makeups begin, earliest first.
 fn Life.times(self) -> List<Int> {
-  @bookings().flat_map(it => it.enrolment.times(it.activity)).map(time => time.start).sorted()
+  @bookings().flat_map(it => it.times()).map(time => time.start).sorted()
 }
 
 pub fn Life.wait(edit self, timing: Timing) {

@@ -88,7 +88,7 @@ fn Trial.check_rules(self, before: [Booking], is_swap: Bool) {
 fn Trial.check_rivals(edit self) {
   @ever.append(@life.outings().filter(outing => not @ever.has(outing)))
   for booking in @life.bookings() {
-    for time in booking.enrolment.times(booking.activity) {
+    for time in booking.times() {
       some(:gave_way(name)) = booking.losses.get(time.start) else continue
       trip = @life.history.trip(time, booking.activity)
       expect @ever.any(outing => outing.name == name and outing.trip.overlaps(trip))

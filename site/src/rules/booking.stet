@@ -1,6 +1,6 @@
 // One course of the plan, and the time that it has lost to the others.
 import ./activity { Activity }
-import ./calendar { Minute }
+import ./calendar { Minute, Span }
 import ./enrolment { Enrolment, Losses, enrol, is_enrolled, is_ruled_out_alike }
 import ./family { can_both_go }
 import ./history { History }
@@ -27,6 +27,11 @@ pub fn Booking.alone(take activity: Activity, take enrolment: Enrolment) -> Book
   Booking { activity, enrolment, past }
 }
 
+pub fn Booking.goes_with(self, past: Past) -> Bool { past.is_of(@activity.id, @enrolment.start) }
+
+// Every time that the course could want: its sessions, and the makeups that it holds for them.
+pub fn Booking.times(self) -> List<Span> { @enrolment.times(@activity) }
+
 // What it adds to the plan's total, which is nothing if the course would turn them away.
 pub fn Booking.counted_sessions(self) -> Size {
   claim result == if @enrolment.misses_compulsory() { 0 } else { @enrolment.shared() }
@@ -34,8 +39,7 @@ pub fn Booking.counted_sessions(self) -> Size {
   if @enrolment.is_possible() { @enrolment.shared() } else { 0 }
 }
 
-// A course that's ruled out goes on showing what it showed, even if another has had that time
-// since. It only loses it when it comes back.
+// It has lost just what the record says, less what it showed if it's ruled out.
 pub spec fn has_losses_on_record(booking: Booking) -> Bool {
   past = booking.past
   (if past.shown.is_empty() { identical(booking.losses, past.losses) }) and every minute: Minute {
@@ -44,19 +48,19 @@ pub spec fn has_losses_on_record(booking: Booking) -> Bool {
   }
 }
 
-pub fn resumed(activity: Activity, history: History, past: Past) -> Booking {
-  claim result.activity == activity and result.enrolment.start == past.start
-  claim result.enrolment == enrol(activity, history, past.start, losses: result.losses)
-  claim identical(result.past, past)
+// The course as its record leaves it, before anything that's still to come is settled.
+pub fn Booking.resumed(activity: Activity, history: History, take past: Past) -> Booking {
+  claim result.activity == activity and result.enrolment.start == result.past.start
+  claim result.enrolment == enrol(activity, history, result.past.start, losses: result.losses)
+  claim identical(result.past, old past)
     and has_losses_on_record(result)
     and is_true_booking(result, history)
 
   enrolment = enrol(activity, history, past.start, losses: past.losses)
-  if past.shown.is_empty() or not enrolment.is_ruled_out() {
-    return Booking { activity, enrolment, past, losses: past.losses }
-  }
+  standing = enrolment.standing()
+  losses = past.losses.filter((minute, _) => not past.spares(minute, :clash, standing))
+  if losses.size == past.losses.size { return Booking { activity, enrolment, past, losses } }
 
-  losses = past.losses.filter((minute, _) => not past.shown.has(minute))
   spared = enrol(activity, history, past.start, losses: losses)
   proof is_ruled_out_alike(enrolment, spared, activity, history, past.losses, losses)
   Booking { activity, enrolment: spared, past, losses }

@@ -1,8 +1,8 @@
 // Two activities clash when their trips overlap.
 import ./activity { Activity }
 import ./booking { Booking }
-import ./calendar { Span, takes_any_of }
-import ./enrolment { real_time_of }
+import ./calendar { Minute, Span, takes_any_of }
+import ./enrolment { Losses, real_time_of }
 import ./history { History, door_to_door }
 import ./outing { Outing }
 
@@ -37,13 +37,41 @@ spec fn is_in_the_way(other: Outing, id: Str, trip: Span) -> Bool {
 }
 
 // Another activity's outing that they'd have to be on at the same time as this activity's trip.
-pub fn clash(id: Str, trip: Span, outings: [Outing]) -> read Outing? {
+fn clash(id: Str, trip: Span, outings: [Outing]) -> read Outing? {
   claim match result {
     some(other) => outings.has(other) and is_in_the_way(other, id, trip)
     none => every other in outings { not is_in_the_way(other, id, trip) }
   }
 
   outings.first_where(other => other.trip.overlaps(trip) and other.id != id)
+}
+
+// Each of the activity's times that another's outing is in the way of.
+pub fn losses_to(outings: [Outing], times: [Span], activity: Activity, history: History) -> Losses {
+  claim every minute: Minute {
+    result.has(minute) == any time in times {
+      time.start == minute and not is_free(time, activity, outings, history)
+    }
+  }
+
+  var found: Losses = Map()
+  for time in times {
+    other = clash(activity.id, history.trip(time, activity), outings) else continue
+    found[time.start] = :gave_way(other.name)
+  }
+
+  found
+}
+
+// Where both have a time, the later reason stands.
+pub fn joined(take losses: Losses, later: Losses) -> Losses {
+  claim every minute: Minute {
+    result.get(minute)
+      == if later.has(minute) { later.get(minute) } else { (old losses).get(minute) }
+  }
+
+  for minute, loss in later { losses[minute] = loss }
+  losses
 }
 
 // The names of the other activities whose outings clash with any of these, each once.

@@ -319,7 +319,7 @@ pub fn enrol(
 }
 
 // None of the losses is of a session or a makeup that they would go to.
-pub spec fn spares(losses: Losses, enrolment: Enrolment) -> Bool {
+pub spec fn are_idle(losses: Losses, enrolment: Enrolment) -> Bool {
   every session in enrolment.sessions {
     if session.is_shared() { not losses.has(real_time_of(session).start) }
   }

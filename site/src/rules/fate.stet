@@ -37,7 +37,7 @@ fn lost_makeups(booking: Booking, history: History) -> List<Clash> {
   if losses.is_empty() or enrolment.misses_compulsory() { return [] }
 
   var lost = List<Clash>()
-  for time in enrolment.times(activity) {
+  for time in booking.times() {
     some(:gave_way(rival)) = losses.get(time.start) else continue
     if enrolment.sessions.any(session => session.time == time) { continue }
     others = losses.filter((minute, _) => minute != time.start)

@@ -2,7 +2,7 @@
 // settles only what's still to come.
 import ./booking { Booking }
 import ./calendar { Minute }
-import ./clashes { clash, is_free }
+import ./clashes { is_free, joined, losses_to }
 import ./enrolment { Losses, real_time_of }
 import ./history { History }
 import ./outing { Outing, has_outings_in, is_outing_to, wanted_by }
@@ -29,7 +29,7 @@ pub fn noted(pasts: [Past], bookings: [Booking], history: History, now: Minute) 
   }
 
   for past in pasts {
-    if bookings.any(it => past.is_of(it.activity.id, it.enrolment.start)) { continue }
+    if bookings.any(it => it.goes_with(past)) { continue }
     started = past.up_to(now)
     if started.kept.size + started.shown.size + started.losses.size > 0 { noted.push(started) }
   }
@@ -119,20 +119,31 @@ fn updated(booking: Booking, had: [Outing], history: History, now: Minute) -> Pa
   claim is_noted(result, booking, now)
   claim has_clashes(result, booking, had, history, now)
 
-  var past = Past { ..booking.past, id: booking.activity.id, start: booking.enrolment.start }
+  kept = kept_times(booking, had, history, now)
+  shown = shown_times(booking, kept)
+  losses = lost_times(booking, kept, had, history)
+  Past { id: booking.activity.id, start: booking.enrolment.start, kept, shown, losses }.up_to(now)
+}
 
-  // An outing that a late swap has taken stays kept, for when the swap is put back, until another
-  // course begins an outing in its time.
-  taken = clashes(booking, had.filter(outing => outing.time.start <= now), history)
-  past.kept.retain(minute => not taken.has(minute))
-  shared = shared_starts(booking)
-  if booking.enrolment.is_possible() { past.kept.add_all(shared) }
-  past.shown = shared.difference(past.kept)
+// An outing that a late swap has taken stays kept, for when the swap is put back, until another
+// course begins an outing in its time.
+fn kept_times(booking: Booking, had: [Outing], history: History, now: Minute) -> Set<Minute> {
+  begun = had.filter(outing => outing.time.start <= now)
+  times = booking.times().filter(time => booking.past.kept.has(time.start))
+  overtaken = losses_to(begun, times, booking.activity, history)
+  var kept = booking.past.kept.filter(minute => not overtaken.has(minute))
+  if booking.enrolment.is_possible() { kept.add_all(shared_starts(booking)) }
+  kept
+}
 
-  // Even a time that it has no use for is lost, or a late swap could give it one.
-  losses = joined(clashes(booking, had, history), booking.losses)
-  past.losses = joined(past.losses, losses.filter((minute, _) => not past.kept.has(minute)))
-  past.up_to(now)
+fn shown_times(booking: Booking, kept: Set<Minute>) -> Set<Minute> {
+  if booking.enrolment.is_possible() { Set() } else { shared_starts(booking).difference(kept) }
+}
+
+// Even a time that the course has no use for is lost, or a late swap could give it one.
+fn lost_times(booking: Booking, kept: Set<Minute>, had: [Outing], history: History) -> Losses {
+  losses = joined(losses_to(had, booking.times(), booking.activity, history), booking.losses)
+  joined(booking.past.losses, losses.filter((minute, _) => not kept.has(minute)))
 }
 
 fn shared_starts(booking: Booking) -> Set<Minute> {
@@ -140,30 +151,4 @@ fn shared_starts(booking: Booking) -> Set<Minute> {
 
   shared = booking.enrolment.sessions.filter(session => session.is_shared())
   Set.of(shared.map(session => session.real_time().start))
-}
-
-// Each session and makeup that another activity's outing is in the way of.
-fn clashes(booking: Booking, outings: [Outing], history: History) -> Losses {
-  claim every minute: Minute {
-    result.has(minute) == is_taken_at(minute, booking, outings, history)
-  }
-
-  activity = booking.activity
-  var found: Losses = Map()
-  for time in booking.enrolment.times(activity) {
-    other = clash(activity.id, history.trip(time, activity), outings) else continue
-    found[time.start] = :gave_way(other.name)
-  }
-
-  found
-}
-
-fn joined(take losses: Losses, later: Losses) -> Losses {
-  claim every minute: Minute {
-    result.get(minute)
-      == if later.has(minute) { later.get(minute) } else { (old losses).get(minute) }
-  }
-
-  for minute, loss in later { losses[minute] = loss }
-  losses
 }

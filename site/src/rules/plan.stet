@@ -2,7 +2,7 @@
 // outings and totals that it comes to.
 import time { DayNumber }
 import ./activity { Activity }
-import ./booking { Booking, has_losses_on_record, is_true_booking, resumed }
+import ./booking { Booking, has_losses_on_record, is_true_booking }
 import ./enrolment { enrol }
 import ./history { History }
 import ./outing { Outing, is_outing_to, wanted_by }
@@ -71,7 +71,7 @@ pub fn unsettled(
   for activity in activities {
     start = picks.get(activity.id) else continue
     if not activity.timetable.starts_on(start) { continue }
-    found.push(resumed(activity, history, past_of(pasts, activity.id, start)))
+    found.push(Booking.resumed(activity, history, past_of(pasts, activity.id, start)))
   }
 
   found

@@ -1,11 +1,14 @@
 // Hands out the family's time among the plan's courses, so that no two of them have the same.
 import ./booking { Booking, is_true_booking }
-import ./calendar { Minute }
-import ./clashes { are_apart, clash, is_clear_of, is_free }
-import ./enrolment { Losses, enrol, ignores_idle_losses, is_ruled_out_alike, real_time_of, spares }
+import ./calendar { Minute, Span }
+import ./clashes { are_apart, is_clear_of, is_free, joined, losses_to }
+import ./enrolment {
+  Losses, are_idle, enrol, ignores_idle_losses, is_ruled_out_alike, real_time_of,
+}
+import ./family { Loss }
 import ./history { History }
 import ./outing { Outing, has_outings_in, is_outing_to, wanted_by }
-import ./past { Past }
+import ./past { Past, Threat }
 
 part proofs/settling
 
@@ -65,7 +68,7 @@ pub fn settle(take bookings: List<Booking>, history: History, pasts: [Past]) -> 
       }
     }
 
-    at = bookings.find_where(it => past.is_of(it.activity.id, it.enrolment.start)) else continue
+    at = bookings.find_where(it => it.goes_with(past)) else continue
     give_way(edit bookings[at], held, history)
     spec was_held = held
     held.append(wanted_by(bookings[at], history).filter(outing => past.kept.has(outing.time.start)))
@@ -158,8 +161,7 @@ fn is_handed_out(outing: Outing, round: Round) -> Bool {
   }
 }
 
-// The course loses each session and makeup that would clash with another activity's outing. One
-// that's ruled out is spared those that it showed as they started.
+// The course loses each time at risk that would clash with another activity's outing.
 fn give_way(edit booking: Booking, held: [Outing], history: History) {
   proved require is_true_booking(booking, history)
   claim follows_from(old booking, booking) and is_true_booking(booking, history)
@@ -167,68 +169,64 @@ fn give_way(edit booking: Booking, held: [Outing], history: History) {
   claim if (old booking).enrolment.misses_compulsory() { booking.enrolment.misses_compulsory() }
   claim if is_clear_of(held, old booking, history) { booking.enrolment == (old booking).enrolment }
 
-  (activity, times) = (booking.activity, booking.enrolment.times(booking.activity))
-  is_ruled_out = booking.enrolment.is_ruled_out()
-  var losses = copy booking.losses
-  for i, time in times {
-    invariant every minute, loss in booking.losses { losses.get(minute) == loss }
-    invariant losses.size > booking.losses.size or identical(losses, booking.losses)
-    invariant if is_clear_of(held, booking, history) { spares(losses, booking.enrolment) }
-    invariant every done in times[..i] {
-      is_ruled_out or losses.has(done.start) or is_free(done, activity, held, history)
+  spec was = booking
+  losses = losses_to(held, at_risk(booking, :clash), booking.activity, history)
+  lose(edit booking, losses, history)
+  prove every i, session in booking.enrolment.sessions {
+    session.time == was.enrolment.sessions[i].time and booking.enrolment.start <= session.time.day()
+  }
+
+  prove every i, session in booking.enrolment.sessions {
+    if session.makeup is some(makeup) {
+      was.times().has(makeup)
+    } else {
+      was.times().has(was.enrolment.sessions[i].time)
     }
-
-    if losses.has(time.start) or (is_ruled_out and booking.past.shown.has(time.start)) { continue }
-    other = clash(activity.id, history.trip(time, activity), held) else continue
-    losses[time.start] = :gave_way(other.name)
-  }
-
-  spec was = booking.enrolment.sessions
-  if losses.size > booking.losses.size { enrol_again(edit booking, losses, history) }
-  prove every i, session in booking.enrolment.sessions {
-    session.time == was[i].time and booking.enrolment.start <= session.time.day()
-  }
-
-  prove every i, session in booking.enrolment.sessions {
-    if session.makeup is some(makeup) { times.has(makeup) } else { times.has(was[i].time) }
   }
 
   prove every session in booking.enrolment.sessions {
     time = real_time_of(session)
-    if session.is_shared() { times.has(time) and not booking.losses.has(time.start) }
+    if session.is_shared() { was.times().has(time) and not booking.losses.has(time.start) }
   }
 }
 
-// The course loses everything but what it had or showed as it started.
+// The course loses every time at risk.
 fn leave_out(edit booking: Booking, history: History) {
   proved require is_true_booking(booking, history)
   claim follows_from(old booking, booking) and is_true_booking(booking, history)
 
-  var losses = copy booking.losses
-  for time in booking.enrolment.times(booking.activity) {
-    if booking.past.kept.has(time.start) or booking.past.shown.has(time.start) { continue }
-    if not losses.has(time.start) { losses[time.start] = :left_out }
-  }
-
-  enrol_again(edit booking, losses, history)
+  losses = Map.of(at_risk(booking, :being_left_out), time => (time.start, Loss.left_out))
+  lose(edit booking, losses, history)
 }
 
-fn enrol_again(edit booking: Booking, take losses: Losses, history: History) {
+// The times that the course hasn't lost yet, and that its past doesn't spare it.
+fn at_risk(booking: Booking, threat: Threat) -> List<Span> {
+  standing = booking.enrolment.standing()
+  booking.times().filter(time => {
+    not booking.losses.has(time.start) and not booking.past.spares(time.start, threat, standing)
+  })
+}
+
+fn lose(edit booking: Booking, more: Losses, history: History) {
   proved require is_true_booking(booking, history)
-  proved require every minute, loss in booking.losses { losses.get(minute) == loss }
+  proved require every minute, _ in more { not booking.losses.has(minute) }
   claim follows_from(old booking, booking) and is_true_booking(booking, history)
-  claim identical(booking.losses, old losses)
-  claim if spares(old losses, (old booking).enrolment) {
-    booking.enrolment == (old booking).enrolment
+  claim every minute: Minute {
+    booking.losses.get(minute)
+      == if more.has(minute) { more.get(minute) } else { (old booking).losses.get(minute) }
   }
 
+  claim if are_idle(more, (old booking).enrolment) { booking.enrolment == (old booking).enrolment }
+
+  if more.is_empty() { return }
   spec was = booking
-  booking.enrolment = enrol(booking.activity, history, booking.enrolment.start, losses: losses)
-  booking.losses = losses
+  booking.losses = joined(booking.losses, more)
+  booking.enrolment =
+    enrol(booking.activity, history, booking.enrolment.start, losses: booking.losses)
   proof is_ruled_out_alike(
     was.enrolment, booking.enrolment, was.activity, history, was.losses, booking.losses,
   )
-  prove if spares(booking.losses, was.enrolment) { booking.enrolment == was.enrolment } by {
+  prove if are_idle(more, was.enrolment) { booking.enrolment == was.enrolment } by {
     ignores_idle_losses(
       was.enrolment, booking.enrolment, was.activity, history, was.losses, booking.losses,
     )

@@ -55,7 +55,7 @@ pub proof fn ignores_idle_losses(
 ) {
   require is_enrolled(was, activity, history, fewer)
     and is_enrolled(course, activity, history, more)
-  require course.start == was.start and spares(more, was)
+  require course.start == was.start and are_idle(more, was)
   require every minute, loss in fewer { more.get(minute) == loss }
   claim course == was
 

@@ -4,7 +4,7 @@ part of plan
 import ../blocks { is_unblocked }
 import ../calendar { Minute, day_of }
 import ../clashes { are_apart }
-import ../enrolment { ignores_idle_losses, is_ruled_out_alike, spares }
+import ../enrolment { are_idle, ignores_idle_losses, is_ruled_out_alike }
 import ../family { can_both_go }
 import ../history { is_changed_at }
 import ../roster { is_home }
@@ -129,7 +129,7 @@ pub proof fn each_has_what_it_would_alone(
       one.enrolment == enrol(one.activity, history, one.enrolment.start)
         and booked[i].counted_sessions() == one.counted_sessions()
         // So it has no clash of its own for the past to note.
-        and if is_in(scope, one) { spares(booked[i].losses, one.enrolment) }
+        and if is_in(scope, one) { are_idle(booked[i].losses, one.enrolment) }
     }
   }
 
@@ -173,7 +173,7 @@ pub proof fn each_has_what_it_would_alone(
     prove is_calm(found, history, scope)
     prove nothing_kept_clashes(found, pasts, history, scope)
     prove are_unchanged(found, booked, scope)
-    prove every booking in booked { spares(booking.losses, booking.enrolment) }
+    prove every booking in booked { are_idle(booking.losses, booking.enrolment) }
   }
 }
 
@@ -181,7 +181,7 @@ pub proof fn each_has_what_it_would_alone(
 spec fn nothing_was_lost(alone: [Booking], pasts: [Past], scope: Scope) -> Bool {
   every one in alone {
     if is_in(scope, one) {
-      spares(past_of(pasts, one.activity.id, one.enrolment.start).losses, one.enrolment)
+      are_idle(past_of(pasts, one.activity.id, one.enrolment.start).losses, one.enrolment)
     }
   }
 }
