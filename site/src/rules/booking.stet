@@ -58,9 +58,11 @@ pub fn Booking.resumed(activity: Activity, history: History, take past: Past) ->
 
   enrolment = enrol(activity, history, past.start, losses: past.losses)
   standing = enrolment.standing()
-  losses = past.losses.filter((minute, _) => not past.spares(minute, :clash, standing))
-  if losses.size == past.losses.size { return Booking { activity, enrolment, past, losses } }
+  if not past.losses.any((minute, _) => past.spares(minute, :clash, standing)) {
+    return Booking { activity, enrolment, past, losses: past.losses }
+  }
 
+  losses = past.losses.filter((minute, _) => not past.spares(minute, :clash, standing))
   spared = enrol(activity, history, past.start, losses: losses)
   proof is_ruled_out_alike(enrolment, spared, activity, history, past.losses, losses)
   Booking { activity, enrolment: spared, past, losses }

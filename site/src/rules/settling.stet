@@ -129,6 +129,7 @@ fn hand_out(round: Round, edit bookings: List<Booking>, edit held: List<Outing>,
       }
     }
 
+    spec so_far = bookings
     edit booking = bookings[i]
     if not takes_part(booking, round) { continue }
     give_way(edit booking, held, history)
@@ -138,6 +139,17 @@ fn hand_out(round: Round, edit bookings: List<Booking>, edit held: List<Outing>,
       spec was_held = held
       held.append(wanted_by(booking, history).filter(outing => is_handed_out(outing, round)))
       proof holds_only_its_own(old bookings, i, booking, was_held, held, history)
+      prove every j in 0..i {
+        if round == :makeups
+            and not so_far[j].enrolment.misses_compulsory()
+            and not booking.enrolment.is_ruled_out() {
+          are_apart(booking, so_far[j], history)
+        }
+      } by {
+        goes_round_held(booking, so_far[j], was_held, history)
+      }
+
+      prove if round == :makeups { has_outings_in(held, booking, history) }
     }
   }
 
@@ -165,12 +177,39 @@ fn is_handed_out(outing: Outing, round: Round) -> Bool {
 fn give_way(edit booking: Booking, held: [Outing], history: History) {
   proved require is_true_booking(booking, history)
   claim follows_from(old booking, booking) and is_true_booking(booking, history)
-  claim booking.enrolment.is_ruled_out() or is_clear_of(held, booking, history)
   claim if (old booking).enrolment.misses_compulsory() { booking.enrolment.misses_compulsory() }
   claim if is_clear_of(held, old booking, history) { booking.enrolment == (old booking).enrolment }
 
+  // It ends up clear of the time that's held. So does a course that's ruled out, except for what it
+  // showed as it started.
+  claim booking.enrolment.is_ruled_out() or is_clear_of(held, booking, history)
+  claim every session in booking.enrolment.sessions {
+    time = real_time_of(session)
+    if session.is_shared() and not booking.past.shown.has(time.start) {
+      is_free(time, booking.activity, held, history)
+    }
+  }
+
   spec was = booking
   losses = losses_to(held, at_risk(booking, :clash), booking.activity, history)
+  prove every time in was.times() { time.end - time.start == booking.activity.timetable.minutes }
+  prove every session in was.enrolment.sessions {
+    time = real_time_of(session)
+    time.end - time.start == booking.activity.timetable.minutes
+  }
+
+  prove every session in was.enrolment.sessions {
+    time = real_time_of(session)
+    if is_free(time, booking.activity, held, history) { not losses.has(time.start) }
+  }
+
+  prove every time in was.times() {
+    is_free(time, booking.activity, held, history)
+      or was.losses.has(time.start)
+      or losses.has(time.start)
+      or (was.enrolment.is_ruled_out() and was.past.shown.has(time.start))
+  }
+
   lose(edit booking, losses, history)
   prove every i, session in booking.enrolment.sessions {
     session.time == was.enrolment.sessions[i].time and booking.enrolment.start <= session.time.day()

@@ -137,6 +137,13 @@ proof fn holds_only_what_it_kept(
   }
 }
 
+// A course that's clear of the time that's held is apart from each course that holds its own.
+proof fn goes_round_held(booking: Booking, other: Booking, held: [Outing], history: History) {
+  claim if is_clear_of(held, booking, history) and has_outings_in(held, other, history) {
+    are_apart(booking, other, history)
+  }
+}
+
 proof fn stays_calm(before: [Booking], bookings: [Booking], held: [Outing], history: History) {
   require all_follow_from(before, bookings, history)
   claim every scope: Scope {
