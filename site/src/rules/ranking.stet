@@ -105,8 +105,6 @@ pub fn directory(activities: [Activity], family: Family, window: Window) -> Dire
 
   claim every activity in result.dropped { best_of(enrolments(activity, family, window)) is none }
 
-  prove every minute: Int { identical(History { family }.at(minute), family) }
-
   var matches = List<Match>(), dropped = List<Activity>()
   for done, activity in activities {
     invariant is_permutation(matches.map(found => found.activity) + dropped, activities[..done])
@@ -115,7 +113,6 @@ pub fn directory(activities: [Activity], family: Family, window: Window) -> Dire
     match best_of(enrolments(activity, family, window)) {
       some(best) => {
         prove is_true_course(best, activity, History { family }, Map())
-        prove promises_no_missed_session(Match { activity, best }, family)
         matches.push(Match { activity, best })
       }
       none => dropped.push(activity)

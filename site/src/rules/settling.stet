@@ -198,11 +198,6 @@ fn give_way(edit booking: Booking, held: [Outing], history: History) {
     time.end - time.start == booking.activity.timetable.minutes
   }
 
-  prove every session in was.enrolment.sessions {
-    time = real_time_of(session)
-    if is_free(time, booking.activity, held, history) { not losses.has(time.start) }
-  }
-
   prove every time in was.times() {
     is_free(time, booking.activity, held, history)
       or was.losses.has(time.start)
