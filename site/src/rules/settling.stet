@@ -17,7 +17,7 @@ part proofs/settling
 type Round = compulsory | ordinary | makeups | left_over
 
 // It's the same course with the same past, and with all that it had lost, for the same reasons.
-pub spec fn follows_from(was: Booking, booking: Booking) -> Bool {
+spec fn follows_from(was: Booking, booking: Booking) -> Bool {
   booking.activity == was.activity
     and identical(booking.past, was.past)
     and booking.enrolment.start == was.enrolment.start
@@ -139,16 +139,7 @@ fn hand_out(round: Round, edit bookings: List<Booking>, edit held: List<Outing>,
       spec was_held = held
       held.append(wanted_by(booking, history).filter(outing => is_handed_out(outing, round)))
       proof holds_only_its_own(old bookings, i, booking, was_held, held, history)
-      prove every j in 0..i {
-        if round == :makeups
-            and not so_far[j].enrolment.misses_compulsory()
-            and not booking.enrolment.is_ruled_out() {
-          are_apart(booking, so_far[j], history)
-        }
-      } by {
-        goes_round_held(booking, so_far[j], was_held, history)
-      }
-
+      proof goes_round_held(booking, so_far, was_held, history)
       prove if round == :makeups { has_outings_in(held, booking, history) }
     }
   }
@@ -192,35 +183,13 @@ fn give_way(edit booking: Booking, held: [Outing], history: History) {
 
   spec was = booking
   losses = losses_to(held, at_risk(booking, :clash), booking.activity, history)
-  prove every time in was.times() { time.end - time.start == booking.activity.timetable.minutes }
-  prove every session in was.enrolment.sessions {
-    time = real_time_of(session)
-    time.end - time.start == booking.activity.timetable.minutes
-  }
-
+  lose(edit booking, losses, history)
+  proof are_all_as_long(was, history)
+  proof goes_at_its_own_times(was, booking, history)
   prove every time in was.times() {
     is_free(time, booking.activity, held, history)
-      or was.losses.has(time.start)
-      or losses.has(time.start)
+      or booking.losses.has(time.start)
       or (was.enrolment.is_ruled_out() and was.past.shown.has(time.start))
-  }
-
-  lose(edit booking, losses, history)
-  prove every i, session in booking.enrolment.sessions {
-    session.time == was.enrolment.sessions[i].time and booking.enrolment.start <= session.time.day()
-  }
-
-  prove every i, session in booking.enrolment.sessions {
-    if session.makeup is some(makeup) {
-      was.times().has(makeup)
-    } else {
-      was.times().has(was.enrolment.sessions[i].time)
-    }
-  }
-
-  prove every session in booking.enrolment.sessions {
-    time = real_time_of(session)
-    if session.is_shared() { was.times().has(time) and not booking.losses.has(time.start) }
   }
 }
 

@@ -137,10 +137,12 @@ proof fn holds_only_what_it_kept(
   }
 }
 
-// A course that's clear of the time that's held is apart from each course that holds its own.
-proof fn goes_round_held(booking: Booking, other: Booking, held: [Outing], history: History) {
-  claim if is_clear_of(held, booking, history) and has_outings_in(held, other, history) {
-    are_apart(booking, other, history)
+// A course that's clear of the time that's held is apart from each course whose time is among it.
+proof fn goes_round_held(booking: Booking, others: [Booking], held: [Outing], history: History) {
+  claim every other in others {
+    if is_clear_of(held, booking, history) and has_outings_in(held, other, history) {
+      are_apart(booking, other, history)
+    }
   }
 }
 
@@ -156,4 +158,35 @@ proof fn stays_calm(before: [Booking], bookings: [Booking], held: [Outing], hist
   }
 
   prove every i, booking in bookings { booking.activity == before[i].activity }
+}
+
+// So two of a course's times that start together are the same time.
+proof fn are_all_as_long(booking: Booking, history: History) {
+  require is_true_booking(booking, history)
+
+  spec minutes = booking.activity.timetable.minutes
+  claim every time in booking.times() { time.end - time.start == minutes }
+  claim every session in booking.enrolment.sessions {
+    real_time_of(session).end - real_time_of(session).start == minutes
+  }
+}
+
+// Whatever a course loses, it only ever goes at one of its times that it hasn't lost.
+proof fn goes_at_its_own_times(was: Booking, booking: Booking, history: History) {
+  require is_true_booking(was, history) and is_true_booking(booking, history)
+  require follows_from(was, booking)
+  require was.times() returns _
+  claim every session in booking.enrolment.sessions {
+    time = real_time_of(session)
+    if session.is_shared() { was.times().has(time) and not booking.losses.has(time.start) }
+  }
+
+  (before, times) = (was.enrolment.sessions, was.times())
+  prove every i, session in booking.enrolment.sessions {
+    session.time == before[i].time and booking.enrolment.start <= session.time.day()
+  }
+
+  prove every i, session in booking.enrolment.sessions {
+    if session.makeup is some(makeup) { times.has(makeup) } else { times.has(before[i].time) }
+  }
 }
