@@ -2,12 +2,33 @@ import test_tabs { css, open_blank_tab, open_tab }
 import ./rules/helpers as rules { day, example_history }
 import ./rules/plan as plan_rules { bookings, outings }
 import ./views/helpers {
-  Choice, agenda, block, come_back, day_label, enter, open_course, open_with_plan, picks_of, plan,
-  set, swap, totals,
+  Choice, agenda, block, come_back, day_label, enter, heading, open_course, open_with_plan,
+  picks_of, plan, set, swap, totals,
 }
 import ./wording
 
 with test_tabs
+
+test "the example in README.md runs as it's shown" {
+  tab = open_tab("/")
+  for (name, start, shared, bill) in [
+    ("Pottery for Two", "Starting Sat 27 Mar", "5 of 8", "$240 in all"),
+    ("Stargazing Nights", "Starting Fri 5 Mar", "3 of 3", "$72 in all"),
+  ] {
+    tab.click(name)
+    expect heading(tab) == start
+      and tab.texts(css(".course :is(.bill, dd.shared)")) == [bill, shared]
+    tab.click("Add to our plan")
+    tab.click("Close")
+  }
+
+  tab.click("Our plan")
+  expect tab.texts(css(".totals")) == ["8 sessions together, for $312 in all"]
+  expect ["pottery", "stars"].map(id => tab.name_of(css(".booking[data-id={id}] .timeline"))) == [
+    "Days together: 27 Mar, 8 May, 9 May, 29 May and 30 May",
+    "Days together: 5 Mar, 26 Mar and 16 Apr",
+  ]
+}
 
 test "every screen fits a small phone" {
   tab = open_tab("/")
