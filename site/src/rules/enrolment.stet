@@ -40,7 +40,7 @@ pub fn Session.real_time(self) -> Span {
   @makeup else @time
 }
 
-// The claims have their own, so that one slip can't change both them and the code.
+// The claims use this one, so that a slip can't change both them and the code.
 pub spec fn real_time_of(session: Session) -> Span {
   match session.makeup {
     some(makeup) => makeup
@@ -71,7 +71,7 @@ pub fn Enrolment.standing(self) -> Standing {
     return if @shared() > 0 { :possible } else { :nothing_to_share }
   }
 
-  match @first_compulsory(it => it.obstacle is not none | some(:lost(_))) {
+  match @first_compulsory(it => it.obstacle is some(reason) and reason is not :lost(_)) {
     some(session) => :ruled_out(session)
     none => :left_out(@first_compulsory(it => it.rival() is not none) else missed)
   }

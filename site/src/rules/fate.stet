@@ -1,5 +1,5 @@
-// What the plan makes of a course, and what a change would do to it. The page's words about a
-// course all come from here.
+// What the plan makes of a course, and what a change would do to it. fate_wording.stet puts both
+// into words.
 import ./booking { Booking }
 import ./calendar { Span }
 import ./enrolment { Standing, enrol }
